@@ -17,7 +17,7 @@ pub Role is Row
 pub type Admin = Staff<Text>
 
 // The first migration adds this account, which is an admin's.
-const first_admin_id = 1
+pub const first_admin_id = 1
 
 data TokenOwner is Row { id: Int, role: Role }
 

@@ -1,4 +1,5 @@
 // These tests run the real server beside an empty database, on a simulated network and clock.
+import json
 import keys { FakeKeys }
 import server/db { Schema }
 import server/scenarios { TestClient, anonymous, as_user }
@@ -20,6 +21,12 @@ fn with_token(name: Str, token: Str) -> TestClient {
 
 fn admin() -> TestClient { with_token("admin", admin_token) }
 
+fn add_member(name: Str, role: Role) -> TestClient {
+  body = json.object().put("name", name).put("role", role).finish()
+  id = admin().post("/accounts", body).int_at("id")
+  with_token(name, admin().post("/accounts/{id}/token", "").text_at("token"))
+}
+
 // ## Accounts
 
 test "the admin adds accounts, and a stranger can't" {
@@ -29,5 +36,34 @@ test "the admin adds accounts, and a stranger can't" {
     expect admin().post("/accounts", `{"name":"bo","role":"king"}`).status() == 400
     expect anonymous().post("/accounts", body).status() == 401
     expect with_token("eve", "a guess").post("/accounts", body).status() == 401
+  })
+}
+
+test "only admins manage accounts" {
+  with_server(() => {
+    member = add_member("ann", each(Role.analyst, Role.curator))
+    expect member.get("/accounts").status() == 403
+    expect member.post("/accounts", `{"name":"bo","role":"admin"}`).status() == 403
+    expect member.post("/accounts/2/token", "").status() == 403
+    expect member.delete("/accounts/2").status() == 403
+    expect admin().get("/accounts").text_at("items.1.name") == "ann"
+  })
+}
+
+test "a token ends when it's replaced, or its account is removed" {
+  with_server(() => {
+    (ann, bo) = (add_member("ann", :admin), add_member("bo", :admin))
+    expect ann.get("/accounts").status() == 200 and bo.get("/accounts").status() == 200
+    expect admin().post("/accounts/2/token", "").status() == 201
+    expect admin().delete("/accounts/3").status() == 204
+    expect ann.get("/accounts").status() == 401 and bo.get("/accounts").status() == 401
+    expect admin().delete("/accounts/3").status() == 404
+  })
+}
+
+test "the first admin can't be removed, or given a second token" {
+  with_server(() => {
+    expect admin().delete("/accounts/1").text_at("code") == "first_admin"
+    expect admin().post("/accounts/1/token", "").text_at("code") == "first_admin"
   })
 }
