@@ -5,8 +5,9 @@ import json { Json }
 import keys
 import sql { Row }
 import server/auth
-import server/http { Staff }
+import server/http { SignedIn, Staff }
 import server/tables
+import server/verbs
 
 // In order of rank, since the library knows a role by its number. Each may do all that those
 // before it may.
@@ -14,6 +15,8 @@ pub type Role = analyst | curator | admin
 pub Role is Json
 pub Role is Row
 
+pub type Member = SignedIn<Text>
+pub type Curator = verbs.HasRole<Text, 1>
 pub type Admin = Staff<Text>
 
 // The first migration adds this account, which is an admin's.
@@ -41,3 +44,12 @@ pub type Accounts {}
 Accounts is tables.Shared { name = "account" }
 
 pub fn accounts(_: Admin) -> sql.Writable<Accounts, sql.Everyone> { Accounts.rows() }
+
+pub type DecayTables {}
+DecayTables is tables.Shared { name = "decay_table" }
+
+pub fn decay_tables(_: Member) -> sql.Rows<DecayTables> { DecayTables.rows().read_only() }
+
+pub fn editable_decay_tables(_: Curator) -> sql.Writable<DecayTables, sql.Everyone> {
+  DecayTables.rows()
+}

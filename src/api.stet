@@ -1,4 +1,5 @@
 // What the routes have in common.
+import error
 import json { Json }
 import sql { Row }
 import server/owned
@@ -10,3 +11,12 @@ pub Added is Row
 
 // Reads a list's `after` and `limit` from the query string.
 pub type Paging = owned.Wanted<500>
+
+// Refuses to add one more where there are `most` already.
+pub fn check_quota(count: Int, most: Int) {
+  if count >= most {
+    fail error.conflict("There's only room for {most}.", code: "quota")
+  }
+}
+
+pub fn name_taken() -> error.Error { error.conflict("That name is taken.", code: "name_taken") }

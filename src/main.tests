@@ -1,6 +1,7 @@
 // These tests run the real server beside an empty database, on a simulated network and clock.
 import json
 import keys { FakeKeys }
+import sql
 import server/db { Schema }
 import server/scenarios { TestClient, anonymous, as_user }
 import server/test_db
@@ -65,5 +66,35 @@ test "the first admin can't be removed, or given a second token" {
   with_server(() => {
     expect admin().delete("/accounts/1").text_at("code") == "first_admin"
     expect admin().post("/accounts/1/token", "").text_at("code") == "first_admin"
+  })
+}
+
+// ## Tables
+
+// Returns the table's path.
+fn add_table(name: Str) -> Text {
+  "/tables/{admin().post("/tables", json.object().put("name", name).finish()).int_at("id")}"
+}
+
+test "curators add and remove tables, and analysts only list them" {
+  with_server(() => {
+    (curator, analyst) = (add_member("cy", :curator), add_member("ann", :analyst))
+    expect analyst.post("/tables", `{"name":"charm"}`).status() == 403
+    id = curator.post("/tables", `{"name":"charm"}`).int_at("id")
+    expect curator.post("/tables", `{"name":"charm"}`).text_at("code") == "name_taken"
+    expect analyst.get("/tables").text_at("items.0.name") == "charm"
+    expect anonymous().get("/tables").status() == 401
+
+    expect analyst.delete("/tables/{id}").status() == 403
+    expect curator.delete("/tables/{id}").status() == 204
+    expect analyst.get("/tables").int_at("items.size") == 0
+  })
+}
+
+test "there's room for 1,000 tables" {
+  nearly_full: Sql = "insert into decay_table (name) select n::text from generate_series(1, 999) n"
+  test_db.run(main, database.Migrations.steps, inserts: [nearly_full], () => {
+    _ = add_table("the last")
+    expect admin().post("/tables", `{"name":"one more"}`).text_at("code") == "quota"
   })
 }

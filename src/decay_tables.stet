@@ -1,0 +1,42 @@
+// A collaboration keeps any number of named tables, each with its own particles and decays.
+import json { Json }
+import sql { Row }
+import server/db { Page, Tx }
+import server/http { Created }
+import server/row
+import server/verbs { Verbs }
+import ./access { Curator, Member }
+import ./api { Added, Paging }
+
+pub fn add_routes(edit router: http.Router<Text>) {
+  router.read("GET /tables", list_tables)
+  router.change("POST /tables", add_table)
+  router.change("DELETE /tables/:table_id", remove_table)
+}
+
+const max_tables = 1_000
+
+type TableName = Text where 1 <= it.char_count() <= 100
+
+data NewTable is Json { name: TableName }
+data DecayTable is Json, Row { id: Int, name: Text }
+
+fn list_tables(member: Member, paging: Paging) -> Page<DecayTable> {
+  db.page<DecayTable>(access.decay_tables(member), "id", paging.page())
+}
+
+fn add_table(curator: Curator, edit tx: Tx, new: NewTable) -> Created<Added> {
+  rows = access.editable_decay_tables(curator)
+  api.check_quota(row.required(tx.one<Int>("select count(*) from {rows}")), max_tables)
+  Created(
+    tx.execute_one<Added>("""
+      insert into {rows} (name) values ({new.name}) on conflict (name) do nothing returning id
+      """)
+      else fail api.name_taken()
+  )
+}
+
+// Everything in the table goes with it.
+fn remove_table(curator: Curator, edit tx: Tx, table_id: Int) {
+  tx.must_change("delete from {access.editable_decay_tables(curator)} where id = {table_id}")
+}
