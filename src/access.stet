@@ -53,3 +53,19 @@ pub fn decay_tables(_: Member) -> sql.Rows<DecayTables> { DecayTables.rows().rea
 pub fn editable_decay_tables(_: Curator) -> sql.Writable<DecayTables, sql.Everyone> {
   DecayTables.rows()
 }
+
+// A particle's charge is fixed, so a decay that balanced when it was accepted still does.
+pub type Particles {}
+
+Particles is tables.Shared {
+  name = "particle"
+  fixed = ["table_id", "charge_thirds"]
+}
+
+pub fn particles(_: Member, table_id: Int) -> sql.Rows<Particles> {
+  Particles.rows().where("table_id = {table_id}").read_only()
+}
+
+pub fn editable_particles(_: Curator, table_id: Int) -> sql.Writable<Particles, sql.Everyone> {
+  Particles.rows().where("table_id = {table_id}")
+}

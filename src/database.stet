@@ -27,5 +27,18 @@ pub Migrations is db.Schema {
       "create_decay_table",
       "create table decay_table (id bigserial primary key, name text not null unique)",
     ),
+    db.step(
+      "create_particle",
+      """
+        create table particle (
+          id bigserial primary key,
+          table_id bigint not null references decay_table on delete cascade,
+          name text not null,
+          charge_thirds integer not null,
+          is_stable boolean not null,
+          unique (table_id, name),
+          unique (table_id, id))
+        """,
+    ),
   ]
 }

@@ -1,4 +1,5 @@
 // A collaboration keeps any number of named tables, each with its own particles and decays.
+import error
 import json { Json }
 import sql { Row }
 import server/db { Page, Tx }
@@ -20,6 +21,11 @@ type TableName = Text where 1 <= it.char_count() <= 100
 
 data NewTable is Json { name: TableName }
 data DecayTable is Json, Row { id: Int, name: Text }
+
+// Fails with 404 if there's no such table.
+pub fn check_exists(edit tx: Tx, member: Member, table_id: Int) {
+  _ = error.found(tx.find<DecayTable>(access.decay_tables(member), table_id))
+}
 
 fn list_tables(member: Member, paging: Paging) -> Page<DecayTable> {
   db.page<DecayTable>(access.decay_tables(member), "id", paging.page())

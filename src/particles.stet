@@ -1,0 +1,95 @@
+// The particles of a table.
+import error
+import json { Json }
+import sql { Row }
+import server/db { Page, Tx }
+import server/http { Created }
+import server/row
+import server/verbs { Verbs }
+import ./access { Curator, Member }
+import ./api { Added, Paging }
+import ./charge { Charge, Thirds }
+import ./decay_tables
+
+pub fn add_routes(edit router: http.Router<Text>) {
+  router.query("GET /tables/:table_id/particles", list_particles)
+  router.change("POST /tables/:table_id/particles", add_particle)
+  router.change("PATCH /tables/:table_id/particles/:id", change_particle)
+  router.change("DELETE /tables/:table_id/particles/:id", remove_particle)
+}
+
+const max_per_table = 2_000
+
+// A route is written with spaces, brackets and arrows between its names, so a name has none.
+pub type Name = Text where is_name(it), "must be 1 to 40 bytes, with no space, bracket or arrow"
+
+fn is_name(text: Str) -> Bool {
+  1 <= text.size <= 40
+    and not text.contains("->")
+    and not text.char_list().any(c => c.is_space() or c.is_unsafe_to_print() or c is '[' | ']')
+}
+
+// An unstable particle may have no decays yet. They're then missing from the table.
+pub data Particle { id: Int, name: Text, charge_thirds: Thirds, is_stable: Bool }
+pub Particle is Row
+
+data NewParticle is Json { name: Name, charge: Charge, stable: Bool }
+data ParticleView is Json { id: Int, name: Text, charge: Charge, stable: Bool }
+
+// The charge isn't here, since the decays that were accepted depend on it.
+data Editable is Json { name: Name, stable: Bool }
+
+fn list_particles(
+  member: Member,
+  edit tx: Tx,
+  table_id: Int,
+  paging: Paging,
+) -> Page<ParticleView> {
+  decay_tables.check_exists(edit tx, member, table_id)
+  page = tx.page<Particle>(access.particles(member, table_id), "id", paging.page())
+  items = page.items.map(particle => ParticleView {
+    id: particle.id,
+    name: particle.name,
+    charge: Charge { thirds: particle.charge_thirds },
+    stable: particle.is_stable,
+  })
+
+  Page { items, next: page.next }
+}
+
+fn add_particle(curator: Curator, edit tx: Tx, table_id: Int, new: NewParticle) -> Created<Added> {
+  decay_tables.check_exists(edit tx, curator.caller, table_id)
+  rows = access.editable_particles(curator, table_id)
+  api.check_quota(row.required(tx.one<Int>("select count(*) from {rows}")), max_per_table)
+  check_name_is_free(edit tx, curator.caller, table_id, new.name)
+  Created(row.required(tx.execute_one<Added>("""
+    insert into {rows} (table_id, name, charge_thirds, is_stable)
+    values ({table_id}, {new.name}, {new.charge.thirds}, {new.stable}) returning id
+    """)))
+}
+
+fn change_particle(
+  curator: Curator,
+  edit tx: Tx,
+  table_id: Int,
+  id: Int,
+  patch: http.Patch<Editable>,
+) {
+  rows = access.editable_particles(curator, table_id)
+  saved = error.found(tx.find<Particle>(rows, id))
+  changed = patch.applied_to(Editable { name: saved.name, stable: saved.is_stable })
+  if changed.name != saved.name {
+    check_name_is_free(edit tx, curator.caller, table_id, changed.name)
+  }
+
+  tx.save(rows, saved, Particle { ..saved, name: changed.name, is_stable: changed.stable })
+}
+
+fn remove_particle(curator: Curator, edit tx: Tx, table_id: Int, id: Int) {
+  tx.must_change("delete from {access.editable_particles(curator, table_id)} where id = {id}")
+}
+
+fn check_name_is_free(edit tx: Tx, member: Member, table_id: Int, name: Str) {
+  rows = access.particles(member, table_id)
+  if tx.one<Int>("select id from {rows} where name = {name}") is not none { fail api.name_taken() }
+}
