@@ -1,0 +1,62 @@
+// Decides whether a decay may go in a table.
+import ./particles { Particle }
+
+// The probability that a particle decays in one particular way.
+pub type Fraction = Decimal(18) where 0 < it <= 1
+
+// A decay as it's stored. `products` has a particle's id once for each copy of it.
+pub data Listed { id: Int, parent_id: Int, products: List<Int>, probability: Fraction }
+
+// A decay that may be saved. Only `accept` makes one.
+pub type Accepted {
+  pub readonly parent: Particle,
+  pub readonly products: List<Particle>,
+  pub readonly probability: Fraction,
+}
+  claim @products.sum(product => product.charge_thirds) == @parent.charge_thirds
+  claim @products.size >= 2 and not @parent.is_stable
+
+pub type Refusal =
+  | too_few_products
+  | charge_not_conserved
+  | stable_parent
+  | duplicate_decay
+  | over_certainty
+
+// `others` are the parent's other decays.
+pub fn accept(
+  parent: Particle,
+  products: [Particle],
+  probability: Fraction,
+  others: [Listed],
+) -> Accepted {
+  claim if succeeds {
+    result.parent == parent and result.products == products and result.probability == probability
+  }
+
+  claim succeeds
+    == (products.size >= 2
+      and products.sum(product => product.charge_thirds) == parent.charge_thirds
+      and not parent.is_stable
+      and not is_listed(products, others)
+      and others.sum(other => other.probability.units) + probability.units <= 10.pow(18))
+
+  if products.size < 2 { fail Refusal.too_few_products }
+  if products.sum(product => Int(product.charge_thirds)) != parent.charge_thirds {
+    fail Refusal.charge_not_conserved
+  }
+
+  if parent.is_stable { fail Refusal.stable_parent }
+  if is_listed(products, others) { fail Refusal.duplicate_decay }
+  if others.sum(other => i128(other.probability.units)) + probability.units > 10.pow(18) {
+    fail Refusal.over_certainty
+  }
+
+  Accepted { parent, products, probability }
+}
+
+// The same products in another order are the same decay.
+fn is_listed(products: [Particle], others: [Listed]) -> Bool {
+  ids = products.map(product => product.id).sorted()
+  others.any(other => other.products.sorted() == ids)
+}
