@@ -69,3 +69,34 @@ pub fn particles(_: Member, table_id: Int) -> sql.Rows<Particles> {
 pub fn editable_particles(_: Curator, table_id: Int) -> sql.Writable<Particles, sql.Everyone> {
   Particles.rows().where("table_id = {table_id}")
 }
+
+// Only a decay's probability can change. A product is one copy of one particle.
+pub type Decays {}
+
+Decays is tables.Shared {
+  name = "decay"
+  fixed = ["table_id", "parent_id"]
+}
+
+pub type Products {}
+
+Products is tables.Shared {
+  name = "product"
+  fixed = ["table_id", "decay_id", "particle_id"]
+}
+
+pub fn decays(_: Member, table_id: Int) -> sql.Rows<Decays> {
+  Decays.rows().where("table_id = {table_id}").read_only()
+}
+
+pub fn editable_decays(_: Curator, table_id: Int) -> sql.Writable<Decays, sql.Everyone> {
+  Decays.rows().where("table_id = {table_id}")
+}
+
+pub fn products(_: Member, table_id: Int) -> sql.Rows<Products> {
+  Products.rows().where("table_id = {table_id}").read_only()
+}
+
+pub fn editable_products(_: Curator, table_id: Int) -> sql.Writable<Products, sql.Everyone> {
+  Products.rows().where("table_id = {table_id}")
+}

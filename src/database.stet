@@ -40,5 +40,27 @@ pub Migrations is db.Schema {
           unique (table_id, id))
         """,
     ),
+    db.step(
+      "create_decay",
+      """
+        create table decay (
+          id bigserial primary key,
+          table_id bigint not null,
+          parent_id bigint not null,
+          probability numeric(19, 18) not null check (probability > 0 and probability <= 1),
+          unique (table_id, id),
+          foreign key (table_id, parent_id) references particle (table_id, id));
+        create index decay_by_parent on decay (parent_id);
+        create table product (
+          table_id bigint not null,
+          decay_id bigint not null,
+          position integer not null,
+          particle_id bigint not null,
+          primary key (decay_id, position),
+          foreign key (table_id, decay_id) references decay (table_id, id) on delete cascade,
+          foreign key (table_id, particle_id) references particle (table_id, id));
+        create index product_by_particle on product (particle_id)
+        """,
+    ),
   ]
 }

@@ -1,4 +1,5 @@
 // Decides whether a decay may go in a table.
+import sql { Row }
 import ./particles { Particle }
 
 // The probability that a particle decays in one particular way.
@@ -6,6 +7,7 @@ pub type Fraction = Decimal(18) where 0 < it <= 1
 
 // A decay as it's stored. `products` has a particle's id once for each copy of it.
 pub data Listed { id: Int, parent_id: Int, products: List<Int>, probability: Fraction }
+pub Listed is Row
 
 // A decay that may be saved. Only `accept` makes one.
 pub type Accepted {

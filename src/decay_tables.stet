@@ -42,7 +42,8 @@ fn add_table(curator: Curator, edit tx: Tx, new: NewTable) -> Created<Added> {
   )
 }
 
-// Everything in the table goes with it.
+// Everything in the table goes with it. The decays go first, since they refer to its particles.
 fn remove_table(curator: Curator, edit tx: Tx, table_id: Int) {
+  tx.execute("delete from {access.editable_decays(curator, table_id)} where true")
   tx.must_change("delete from {access.editable_decay_tables(curator)} where id = {table_id}")
 }

@@ -12,12 +12,14 @@ import ./access { Role }
 import ./accounts
 import ./database
 import ./decay_tables
+import ./decays
 import ./particles
 
 fn add_routes(edit router: http.Router<Text>) {
   accounts.add_routes(edit router)
   decay_tables.add_routes(edit router)
   particles.add_routes(edit router)
+  decays.add_routes(edit router)
   router.health("/healthz", () => true)
 }
 

@@ -2,6 +2,7 @@
 import json
 import keys { FakeKeys }
 import sql
+import tasks
 import server/db { Schema }
 import server/scenarios { Reply, TestClient, anonymous, as_user }
 import server/test_db
@@ -154,5 +155,85 @@ test "each table has its own particles" {
     expect admin().delete(first).status() == 204
     expect admin().get("{first}/particles").status() == 404
     expect post_particle(first, "X", "0").status() == 404
+  })
+}
+
+// ## Decays
+
+fn names_json(names: Str) -> Text { json.encode(names.words().list()) }
+
+// `products` has spaces between its names.
+fn post_decay(table: Str, parent: Str, products: Str, probability: Str) -> Reply {
+  body = json.object().put("parent", parent).raw("products", names_json(products))
+  admin().post("{table}/decays", body.raw("probability", probability).finish())
+}
+
+// Returns the decay's path.
+fn add_decay(table: Str, parent: Str, products: Str, probability: Str) -> Text {
+  "{table}/decays/{post_decay(table, parent, products, probability).int_at("id")}"
+}
+
+// Adds a table that has particles and no decays. Their ids count from 1, if it's the first.
+fn add_charm_table(name: Str = "charm") -> Text {
+  table = add_table(name)
+  _ = add_particle(table, "D*+", "1")
+  _ = add_particle(table, "D0", "0")
+  _ = add_particle(table, "pi0", "0")
+  for (particle, charge) in [("K-", "-1"), ("pi+", "1"), ("pi-", "-1"), ("gamma", "0")] {
+    _ = add_particle(table, particle, charge, stable: true)
+  }
+
+  table
+}
+
+test "decays are listed as they were given" {
+  with_server(() => {
+    table = add_charm_table()
+    _ = add_decay(table, "D0", "pi+ K- pi+ pi-", "8.22e-2")
+    _ = add_decay(table, "pi0", "gamma gamma", "1")
+    expect admin().get("{table}/decays").json_at("items.0")
+      == `{"id":1,"parent":"D0","products":["pi+","K-","pi+","pi-"],"probability":0.082200000000000000}`
+    of_pi0 = admin().get("{table}/decays?parent_id=3")
+    expect of_pi0.int_at("items.size") == 1 and of_pi0.text_at("items.0.parent") == "pi0"
+    expect admin().get("{add_table("empty")}/decays").int_at("items.size") == 0
+
+    expect admin().delete(table).status() == 204
+    expect admin().get("{table}/decays").status() == 404
+  })
+}
+
+test "a decay that breaks a rule is refused, with the reason" {
+  with_server(() => {
+    table = add_charm_table()
+    _ = add_particle(add_table("other"), "X", "0")
+    _ = add_decay(table, "D0", "K- pi+", "0.6")
+    for (parent, products, probability, status, code) in [
+      ("D0", "K- pi+ pi+", "0.1", 422, "charge_not_conserved"),
+      ("D0", "pi0", "0.1", 422, "too_few_products"),
+      ("D0", "pi0 X", "0.1", 422, "unknown_particle"),
+      ("gamma", "pi+ pi-", "0.1", 409, "stable_parent"),
+      ("D0", "pi+ K-", "0.1", 409, "duplicate_decay"),
+      ("D0", "pi+ pi-", "0.400000000000000001", 409, "over_certainty"),
+    ] {
+      reply = post_decay(table, parent, products, probability)
+      expect reply.status() == status and reply.text_at("code") == code
+    }
+
+    expect post_decay(table, "D0", "pi0 X", "0.1").text_at("field") == "products[1]"
+    for probability in ["0", "-0.1", "1.1", "1e-19", "0.1000000000000000001", "1e400"] {
+      expect post_decay(table, "D0", "pi+ pi-", probability).status() == 400
+    }
+
+    expect admin().get("{table}/decays").int_at("items.size") == 1
+  })
+}
+
+test "of two decays that can't both be added, only one is, even if they're sent at once" {
+  (second, probability) = each(("pi+ pi-", "0.6"), ("pi+ K-", "0.1"))
+  with_server(() => {
+    (table, products) = (add_charm_table(), ["K- pi+", second])
+    statuses = tasks.map_index(2, i => post_decay(table, "D0", products[i], probability).status())
+    expect statuses.has(201) and statuses.has(409)
+    expect admin().get("{table}/decays").int_at("items.size") == 1
   })
 }

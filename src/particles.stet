@@ -93,3 +93,22 @@ fn check_name_is_free(edit tx: Tx, member: Member, table_id: Int, name: Str) {
   rows = access.particles(member, table_id)
   if tx.one<Int>("select id from {rows} where name = {name}") is not none { fail api.name_taken() }
 }
+
+// Returns those of the table's particles that have one of these names.
+pub fn named(edit tx: Tx, member: Member, table_id: Int, names: [Text]) -> List<Particle> {
+  tx.all<Particle>("select * from {access.particles(member, table_id)} where name = any({names})")
+}
+
+// Returns the particle that a request's `field` names, or fails with 422.
+pub fn find(known: [Particle], name: Str, field: Str) -> Particle {
+  known.first_where(particle => particle.name == name) else fail error.with_field(
+    error.new(422, "isn't a particle of this table", code: "unknown_particle"),
+    field,
+  )
+}
+
+pub fn find_all(known: [Particle], names: [Text], field: Str) -> List<Particle> {
+  var found = List<Particle>()
+  for index, name in names { found.push(find(known, name, "{field}[{index}]")) }
+  found
+}
