@@ -5,6 +5,9 @@ import ./particles { Particle }
 // The probability that a particle decays in one particular way.
 pub type Fraction = Decimal(18) where 0 < it <= 1
 
+// The probability 1, in a Fraction's units.
+pub const certainty = 1_000_000_000_000_000_000
+
 // A decay as it's stored. `products` has a particle's id once for each copy of it.
 pub data Listed { id: Int, parent_id: Int, products: List<Int>, probability: Fraction }
 pub Listed is Row
@@ -41,7 +44,7 @@ pub fn accept(
       and products.sum(product => product.charge_thirds) == parent.charge_thirds
       and not parent.is_stable
       and not is_listed(products, others)
-      and others.sum(other => other.probability.units) + probability.units <= 10.pow(18))
+      and others.sum(other => other.probability.units) + probability.units <= certainty)
 
   if products.size < 2 { fail Refusal.too_few_products }
   if products.sum(product => Int(product.charge_thirds)) != parent.charge_thirds {
@@ -50,11 +53,14 @@ pub fn accept(
 
   if parent.is_stable { fail Refusal.stable_parent }
   if is_listed(products, others) { fail Refusal.duplicate_decay }
-  if others.sum(other => i128(other.probability.units)) + probability.units > 10.pow(18) {
-    fail Refusal.over_certainty
-  }
+  if not has_room(others, probability) { fail Refusal.over_certainty }
 
   Accepted { parent, products, probability }
+}
+
+// Whether a parent with these other decays can have one more with this probability.
+pub fn has_room(others: [Listed], probability: Fraction) -> Bool {
+  others.sum(other => i128(other.probability.units)) + probability.units <= certainty
 }
 
 // The same products in another order are the same decay.

@@ -15,6 +15,8 @@ import ./particles { Name, Particle }
 pub fn add_routes(edit router: http.Router<Text>) {
   router.query("GET /tables/:table_id/decays", list_decays)
   router.change("POST /tables/:table_id/decays", add_decay)
+  router.change("PATCH /tables/:table_id/decays/:id", change_decay)
+  router.change("DELETE /tables/:table_id/decays/:id", remove_decay)
 }
 
 const max_per_table = 20_000
@@ -25,6 +27,7 @@ type Products = List<Name> where it.size <= max_products
 
 data NewDecay is Json { parent: Name, products: Products, probability: Fraction }
 data DecayView is Json, Row { id: Int, parent: Text, products: List<Text>, probability: Fraction }
+data Revision is Json { probability: Fraction }
 data Filter is http.Query { parent_id: Int? = none }
 
 fn list_decays(
@@ -79,6 +82,21 @@ fn insert(edit tx: Tx, curator: Curator, table_id: Int, accepted: Accepted) -> A
     from unnest({ids}::bigint[]) with ordinality as given (id, position)
     """)
   added
+}
+
+fn change_decay(curator: Curator, edit tx: Tx, table_id: Int, id: Int, revision: Revision) {
+  member = curator.caller
+  saved = error.found(tx.find<Listed>(listed(member, table_id), id))
+  others = decays_of(edit tx, member, table_id, saved.parent_id).filter(other => other.id != id)
+  if not decay.has_room(others, revision.probability) { fail explain(:over_certainty) }
+  tx.must_change("""
+    update {access.editable_decays(curator, table_id)}
+    set probability = {revision.probability} where id = {id}
+    """)
+}
+
+fn remove_decay(curator: Curator, edit tx: Tx, table_id: Int, id: Int) {
+  tx.must_change("delete from {access.editable_decays(curator, table_id)} where id = {id}")
 }
 
 fn decays_of(edit tx: Tx, member: Member, table_id: Int, parent_id: Int) -> List<Listed> {

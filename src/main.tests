@@ -237,3 +237,45 @@ test "of two decays that can't both be added, only one is, even if they're sent 
     expect admin().get("{table}/decays").int_at("items.size") == 1
   })
 }
+
+test "a decay's probability is revised within what the others leave" {
+  with_server(() => {
+    table = add_charm_table()
+    first = add_decay(table, "D0", "K- pi+", "0.6")
+    second = add_decay(table, "D0", "pi+ pi-", "0.3")
+    expect admin().patch(second, `{"probability":0.41}`).text_at("code") == "over_certainty"
+    expect admin().patch(second, `{"probability":0.4}`).status() == 204
+    expect admin().get("{table}/decays").json_at("items.1.probability") == "0.400000000000000000"
+
+    elsewhere = "{add_table("other")}/decays/1"
+    expect admin().patch(elsewhere, `{"probability":0.1}`).status() == 404
+    expect admin().delete(elsewhere).status() == 404
+
+    expect admin().delete(first).status() == 204
+    expect admin().patch(second, `{"probability":1}`).status() == 204
+  })
+}
+
+test "two revisions at once can't both take what's left" {
+  with_server(() => {
+    table = add_charm_table()
+    paths = [add_decay(table, "D0", "K- pi+", "0.3"), add_decay(table, "D0", "pi+ pi-", "0.3")]
+    statuses = tasks.map_index(2, i => admin().patch(paths[i], `{"probability":0.7}`).status())
+    expect statuses.has(204) and statuses.has(409)
+  })
+}
+
+test "a particle stays, and stays unstable, while a decay needs it" {
+  with_server(() => {
+    table = add_charm_table()
+    (pi0, gamma) = ("{table}/particles/3", "{table}/particles/7")
+    to_photons = add_decay(table, "pi0", "gamma gamma", "1")
+    expect admin().patch(pi0, `{"stable":true}`).text_at("code") == "has_decays"
+    expect admin().delete(pi0).text_at("code") == "in_use"
+    expect admin().delete(gamma).text_at("code") == "in_use"
+
+    expect admin().delete(to_photons).status() == 204
+    expect admin().patch(pi0, `{"stable":true}`).status() == 204
+    expect admin().delete(gamma).status() == 204
+  })
+}

@@ -82,11 +82,30 @@ fn change_particle(
     check_name_is_free(edit tx, curator.caller, table_id, changed.name)
   }
 
+  if changed.stable and is_parent(edit tx, curator.caller, table_id, id) {
+    fail error.conflict("A particle that has decays can't be stable.", code: "has_decays")
+  }
+
   tx.save(rows, saved, Particle { ..saved, name: changed.name, is_stable: changed.stable })
 }
 
 fn remove_particle(curator: Curator, edit tx: Tx, table_id: Int, id: Int) {
+  member = curator.caller
+  if is_parent(edit tx, member, table_id, id) or is_product(edit tx, member, table_id, id) {
+    fail error.conflict("Remove the decays that name this particle first.", code: "in_use")
+  }
+
   tx.must_change("delete from {access.editable_particles(curator, table_id)} where id = {id}")
+}
+
+fn is_parent(edit tx: Tx, member: Member, table_id: Int, id: Int) -> Bool {
+  rows = access.decays(member, table_id)
+  tx.one<Int>("select id from {rows} where parent_id = {id} limit 1") is not none
+}
+
+fn is_product(edit tx: Tx, member: Member, table_id: Int, id: Int) -> Bool {
+  rows = access.products(member, table_id)
+  tx.one<Int>("select decay_id from {rows} where particle_id = {id} limit 1") is not none
 }
 
 fn check_name_is_free(edit tx: Tx, member: Member, table_id: Int, name: Str) {
