@@ -1,5 +1,6 @@
 // The database's tables, and the rules that it keeps whoever writes to them.
 import server/db
+import server/db_rules
 import server/idempotency_sql
 
 pub type Migrations {}
@@ -60,6 +61,31 @@ pub Migrations is db.Schema {
           foreign key (table_id, decay_id) references decay (table_id, id) on delete cascade,
           foreign key (table_id, particle_id) references particle (table_id, id));
         create index product_by_particle on product (particle_id)
+        """,
+    ),
+
+    // The routes refuse all that these do. These also cover an import, or an edit by hand.
+    db_rules.always(
+      "decay_conserves_charge",
+      "decay",
+      """
+        (select charge_thirds from particle where particle.id = decay.parent_id)
+          = (select sum(particle.charge_thirds)
+            from product join particle on particle.id = product.particle_id
+            where product.decay_id = decay.id)
+        """,
+    ),
+    db_rules.always(
+      "decay_has_two_products",
+      "decay",
+      "2 <= (select count(*) from product where product.decay_id = decay.id)",
+    ),
+    db_rules.always(
+      "decays_within_certainty",
+      "particle",
+      """
+        (select coalesce(sum(probability), 0) from decay where decay.parent_id = particle.id)
+          <= case when is_stable then 0 else 1 end
         """,
     ),
   ]

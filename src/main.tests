@@ -279,3 +279,30 @@ test "a particle stays, and stays unstable, while a decay needs it" {
     expect admin().delete(gamma).status() == 204
   })
 }
+
+test "the database itself refuses a write that breaks a table's rules" {
+  writes: List<(Sql, Str)> = [
+    ("update particle set charge_thirds = 2 where name = 'pi+'", "decay_conserves_charge"),
+    ("update particle set charge_thirds = 1 where name = 'D0'", "decay_conserves_charge"),
+    ("update product set particle_id = 5 where particle_id = 4", "decay_conserves_charge"),
+    ("delete from product where particle_id = 7 and position = 1", "decay_has_two_products"),
+    ("update decay set probability = 0.6", "decays_within_certainty"),
+    ("update particle set is_stable = true", "decays_within_certainty"),
+  ]
+
+  with_server(() => {
+    table = add_charm_table()
+    _ = add_decay(table, "D0", "K- pi+", "0.5")
+    _ = add_decay(table, "D0", "gamma gamma", "0.5")
+    with db.Pool = db.new_pool(), db.Db = test_db.of_scene() {
+      for (write, rule) in writes {
+        db.transaction(tx => tx.execute(db.unchecked(write))) catch e {
+          expect "{e}".contains(rule)
+          continue
+        }
+
+        panic("a write got past {rule}")
+      }
+    }
+  })
+}
