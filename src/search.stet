@@ -1,0 +1,157 @@
+// Follows a particle through its decays.
+//
+// The search keeps a weight for each outcome, and all of them have one denominator. In each round,
+// one more particle decays on each unfinished route, and the route's weight is shared out among
+// what may follow. Orderings of one route take the same number of rounds and are equal as Routes,
+// so their weights meet in one entry. Nothing is ever divided or rounded.
+import big { Nat }
+import ./catalog { Catalog }
+import ./decay { certainty }
+import ./route { Route }
+import ./target
+
+// A route is followed while it has at most one end more, which is what Route.orderings allows.
+pub const max_wanted = 32
+
+pub type Cutoff = Decimal(18) where 0 <= it <= 1
+
+// Stable particles don't decay, and nor do those in `wanted` or `undecayed`.
+pub data Question { start: Int, wanted: List<Int>, undecayed: List<Int> = [], cutoff: Cutoff }
+  where wanted.size <= max_wanted
+
+pub data Match { route: Route, weight: Nat }
+pub data Lookalike { route: Route, weight: Nat, undetected: Int }
+
+// The decays of this particle that the table lacks.
+pub data Gap { particle: Int, weight: Nat }
+
+// A probability is a weight divided by 10 to the power of `places`.
+pub data Answer {
+  places: Size,
+  matches: List<Match> = [],
+  lookalikes: List<Lookalike> = [],
+  other: Nat = Nat.zero(),
+  below_cutoff: Nat = Nat.zero(),
+  gaps: List<Gap> = [],
+}
+
+type Outcome = followed(Route) | other | below_cutoff | missing(Int)
+
+// `share` is the part of a weight that goes to this outcome, in a Fraction's units.
+data Branch { outcome: Outcome, share: Int }
+
+type Weights = Map<Outcome, Nat>
+
+// What stays the same throughout a search. `is_final` has an item for each particle.
+type Search { catalog: read Catalog, question: read Question, is_final: List<Bool> }
+
+pub fn run(catalog: Catalog, question: Question) -> Answer {
+  var is_final = catalog.species.map(species => species.is_stable)
+  for particle in question.wanted + question.undecayed { is_final[particle] = true }
+  search = Search { catalog, question, is_final }
+
+  // `least` is the cutoff, as a weight.
+  var weights = Weights(), places: Size = 18, least = nat(question.cutoff.units)
+  add(edit weights, :followed(Route(question.start)), nat(certainty))
+  while weights.any((outcome, _) => search.is_unfinished(outcome)) {
+    places += 18
+    least = least.mul(nat(certainty))
+    weights = search.next_round(weights, least)
+  }
+
+  sort_out(weights, places, question.wanted, least)
+}
+
+fn nat(number: Int) -> Nat { Nat.from_u64(u64(number)) }
+
+fn Search.is_unfinished(self, outcome: Outcome) -> Bool {
+  outcome is :followed(route) and route.ends().any(particle => not @is_final[particle])
+}
+
+// The new weights, and `least`, have 18 more places than the old.
+fn Search.next_round(self, weights: Weights, least: Nat) -> Weights {
+  var next = Weights()
+  for outcome, weight in weights {
+    for branch in @branches(outcome) {
+      part = weight.mul(nat(branch.share))
+      is_dropped = branch.outcome is :followed(route) and not may_reach(route, part, least)
+      add(edit next, if is_dropped { :below_cutoff } else { branch.outcome }, part)
+    }
+  }
+
+  next
+}
+
+fn add(edit weights: Weights, outcome: Outcome, weight: Nat) {
+  edit sum = weights.get_or_insert(outcome, Nat.zero())
+  sum = sum.add(weight)
+}
+
+// Whether a route that grows from this one could reach the cutoff. `part` may be the weight of just
+// one ordering, and dropping that by itself would leave the others with too little.
+fn may_reach(route: Route, part: Nat, least: Nat) -> Bool {
+  part.compare(least) >= 0
+    or part.mul(big.Integer.from_i128(route.orderings()).magnitude).compare(least) >= 0
+}
+
+// All that may follow an outcome, when one more particle decays.
+fn Search.branches(self, outcome: Outcome) -> List<Branch> {
+  if outcome is :followed(route) {
+    ends = route.ends()
+    if ends.first_where(particle => not @is_final[particle]) is some(parent) {
+      return @decays(route, ends, parent)
+    }
+  }
+
+  [Branch { outcome, share: certainty }]
+}
+
+fn Search.decays(self, route: Route, ends: [Int], parent: Int) -> List<Branch> {
+  species = @catalog.species[parent]
+  unlisted = species.unlisted()
+  settled = ends.filter(particle => @is_final[particle])
+
+  var branches = List<Branch>(), ruled_out = 0
+  for channel in species.channels {
+    if @is_ruled_out(ends.size - 1 + channel.products.size, settled, channel.products) {
+      ruled_out += channel.probability.units
+    } else {
+      longer = route.with_decay(parent, channel.products)
+      branches.push(Branch { outcome: :followed(longer), share: channel.probability.units })
+    }
+  }
+
+  if ruled_out > 0 { branches.push(Branch { outcome: :other, share: ruled_out }) }
+  if unlisted > 0 {
+    branches.push(Branch { outcome: :missing(parent), share: unlisted })
+  }
+
+  branches
+}
+
+// Whether a route is of no interest once it has these products, and `end_count` ends in all.
+fn Search.is_ruled_out(self, end_count: Int, settled: [Int], products: [Int]) -> Bool {
+  now_settled = settled + products.filter(particle => @is_final[particle])
+  if now_settled.size == end_count { return target.judge(now_settled, @question.wanted) is :other }
+  target.is_out_of_reach(end_count, now_settled, @question.wanted)
+}
+
+// Every route is finished by now, and has the weight of all its orderings.
+fn sort_out(weights: Weights, places: Size, wanted: [Int], least: Nat) -> Answer {
+  var answer = Answer { places }
+  for outcome, weight in weights {
+    match outcome {
+      :other => answer.other = answer.other.add(weight)
+      :below_cutoff => answer.below_cutoff = answer.below_cutoff.add(weight)
+      :missing(particle) => answer.gaps.push(Gap { particle, weight })
+      :followed(route) => match target.judge(route.ends(), wanted) {
+        :other => answer.other = answer.other.add(weight)
+        _ if weight.compare(least) < 0 => answer.below_cutoff = answer.below_cutoff.add(weight)
+        :exact => answer.matches.push(Match { route, weight })
+        :lookalike(undetected) => answer.lookalikes.push(Lookalike { route, weight, undetected })
+      }
+    }
+  }
+
+  answer
+}
