@@ -92,3 +92,154 @@ test "the longest and least likely route isn't rounded away" {
   found = lines([("AAx", 0.000000000000000001), ("Axy", 0.1)], from_a("x".repeat(max_wanted)))
   expect found[0].ends_with("less y: 0.{"0".repeat(18 * 31)}1")
 }
+
+// ## A plain model
+// It writes out every ordering of every small tree, with no pruning and none of the search's code,
+// and adds up those that read the same once their products are sorted.
+
+type Chance = Decimal(18)
+data Tree { text: Text, ends: Text, probability: Chance }
+
+// Every finished tree from `particle` that has at most `room` ends. The tables are in tenths and
+// the trees are small, so no product is rounded.
+fn trees(decays: [(Str, Fraction)], whole: Str, particle: u8, room: Int) -> List<Tree> {
+  name = "{Char(particle)}"
+  if room < 1 { return [] }
+  if particle >= 'a' or whole.contains(name) {
+    return [Tree { text: copy name, ends: name, probability: 1 }]
+  }
+
+  var all = List<Tree>()
+  for (letters_of_decay, probability) in decays {
+    if letters_of_decay[0] != particle { continue }
+    products = letters_of_decay.bytes[1..]
+    var partial: List<(List<Text>, Text, Chance)> = [([], "", Chance.units(probability.units))]
+    for index, product in products {
+      var longer = List<(List<Text>, Text, Chance)>()
+      for (texts, ends, so_far) in partial {
+        for tree in trees(decays, whole, product, room - ends.size - (products.size - 1 - index)) {
+          both = so_far.mul(tree.probability, :down) else panic("it's at most 1")
+          longer.push((texts + [tree.text], ends + tree.ends, both))
+        }
+      }
+
+      partial = longer
+    }
+
+    for (texts, ends, product) in partial {
+      all.push(Tree { text: "{name}({texts.sorted().join(",")})", ends, probability: product })
+    }
+  }
+
+  all
+}
+
+// Each match and lookalike, with "" or the letter that's undetected.
+fn model(decays: [(Str, Fraction)], wanted: Str, undecayed: Str) -> Map<(Text, Text), Chance> {
+  var found = Map<(Text, Text), Chance>()
+  for tree in trees(decays, wanted + undecayed, 'A', wanted.size + 1) {
+    for undetected in ["", "A", "B", "C", "x", "y"] {
+      if tree.ends.bytes.sorted() == (wanted + undetected).bytes.sorted() {
+        found.get_or_insert((copy tree.text, copy undetected), 0) += tree.probability
+      }
+    }
+  }
+
+  found
+}
+
+// Rewrites what Route.describe wrote in the model's way, and removes those words.
+fn read_tree(edit words: Deque<Text>) -> Text {
+  name = words.pop_front() else panic("a route has a name here")
+  if name != "[" { return name }
+  parent = read_tree(edit words)
+  _ = words.pop_front()
+  var products = List<Text>()
+  while words[0] != "]" { products.push(read_tree(edit words)) }
+  _ = words.pop_front()
+  "{parent}({products.sorted().join(",")})"
+}
+
+fn as_in_model(route: Route, names: [Text]) -> Text {
+  text = route.describe(names)
+  if not text.contains("->") { return text }
+  var words = Deque<Text>()
+  for word in "[{text}]".replace("[", "[ ").replace("]", " ]").words() { words.push_back(word) }
+  read_tree(edit words)
+}
+
+fn expect_as_model(decays: [(Str, Fraction)], wanted: Str, undecayed: Str) {
+  (catalog, all) = (catalog_of(decays), model(decays, wanted, undecayed))
+
+  // Each route's own probability is a cutoff that it has to pass by a tie.
+  for cutoff in Set.of(all.values().first_items(6) + [0, 0.05]) {
+    answer = run(catalog, from_a(wanted, Cutoff.units(cutoff.units), undecayed))
+    listed = answer.matches.map(found => (found.route, "", found.weight))
+      + answer.lookalikes.map(found => {
+        (found.route, catalog.names[found.undetected][..], found.weight)
+      })
+
+    var found = Map<(Text, Text), Chance>()
+    for (route, undetected, weight) in listed {
+      probability = Chance.read(exact.decimal(weight, answer.places)) else panic("it's short")
+      found[(as_in_model(route, catalog.names), copy undetected)] = probability
+    }
+
+    var expected = copy all
+    expected.retain((_, probability) => probability >= cutoff)
+    expect found == expected and listed.size == expected.size
+
+    // What was left out is in the remainder, and not among the outcomes of no interest.
+    dropped = all.values().filter(probability => probability < cutoff).sum(each => each.units)
+    least = nat(dropped).mul(nat(10).pow(answer.places - 18))
+    expect answer.below_cutoff.compare(least) >= 0
+    expect cutoff > 0 or answer.below_cutoff.is_zero()
+  }
+}
+
+type Letter = Int where 0 <= it <= 4
+type Tenths = Int where 1 <= it <= 5
+data Drawn { parent: Letter, first: Letter, second: Letter, third: Letter?, tenths: Tenths }
+
+// Keeps the decays that a table would accept, charge aside.
+fn table_of(drawn: [Drawn]) -> List<(Text, Fraction)> {
+  var decays = Map<Text, Fraction>(), used = [0; 3]
+  for each in drawn {
+    var products: List<Int> = [each.first, each.second]
+    if each.third is some(third) { products.push(third) }
+    parent = each.parent % 3
+    text = ([parent] + products.sorted()).map(at => "{Char("ABCxy"[at])}").join("")
+    if decays.has(text) or used[parent] + each.tenths > 10 { continue }
+    used[parent] += each.tenths
+    decays[text] = Fraction.units(each.tenths * (certainty / 10))
+  }
+
+  decays.map((text, probability) => (copy text, probability))
+}
+
+test "a search agrees with the model on generated tables" (drawn: [Drawn; 12], keeps_c: Bool) {
+  set_time_limit(120s)
+  table = table_of(drawn)
+  decays = table.map(decay => (decay.0[..], decay.1))
+  for wanted in ["xy", "xxy", "Bxy", "xxyy"] {
+    expect_as_model(decays, wanted, if keeps_c { "C" } else { "" })
+  }
+}
+
+test "a search agrees with the model where twins have twins" {
+  set_time_limit(120s)
+  decays: List<(Str, Fraction)> = [
+    ("ABB", 0.5),
+    ("ACCC", 0.3),
+    ("ABCx", 0.1),
+    ("BCC", 0.6),
+    ("BCy", 0.3),
+    ("Cxx", 0.2),
+    ("Cxy", 0.3),
+    ("Cyy", 0.4),
+  ]
+
+  for xs in 0..=5 {
+    for ys in 1..=4 { expect_as_model(decays, "x".repeat(xs) + "y".repeat(ys), "") }
+  }
+}
