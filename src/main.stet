@@ -14,12 +14,14 @@ import ./database
 import ./decay_tables
 import ./decays
 import ./particles
+import ./searches
 
 fn add_routes(edit router: http.Router<Text>) {
   accounts.add_routes(edit router)
   decay_tables.add_routes(edit router)
   particles.add_routes(edit router)
   decays.add_routes(edit router)
+  searches.add_routes(edit router)
   router.health("/healthz", () => true)
 }
 

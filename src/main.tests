@@ -4,7 +4,7 @@ import keys { FakeKeys }
 import sql
 import tasks
 import server/db { Schema }
-import server/scenarios { Reply, TestClient, anonymous, as_user }
+import server/scenarios { Reply, TestClient, anonymous, as_user, kill, start }
 import server/test_db
 
 with scenarios
@@ -304,5 +304,88 @@ test "the database itself refuses a write that breaks a table's rules" {
         panic("a write got past {rule}")
       }
     }
+  })
+}
+
+// ## Searches
+
+const charm_decays: List<(Text, Text, Text)> = [
+  ("D*+", "D0 pi+", "0.677"),
+  ("D0", "K- pi+", "0.04"),
+  ("D0", "K- pi+ gamma", "0.0004"),
+  ("D0", "K- pi+ pi0", "0.144"),
+  ("D0", "pi+ pi-", "0.0015"),
+  ("pi0", "gamma gamma", "0.988"),
+]
+
+fn add_charm_decays(table: Str, decays: [(Text, Text, Text)] = charm_decays) {
+  for (parent, products, probability) in decays {
+    _ = add_decay(table, parent, products, probability)
+  }
+}
+
+const golden_mode: Str =
+  `{"start":"D*+","final":["K-","pi+","pi+"],"undecayed":["pi0"],"cutoff":1e-4,"count":1000000}`
+
+test "a search returns matches, lookalikes and the remainder, with expected counts" {
+  with_server(() => {
+    table = add_charm_table()
+    add_charm_decays(table)
+    reply = add_member("ann", :analyst).post("{table}/search", golden_mode)
+    expect reply.json_at("matches")
+      == `[{"route":"D*+ -> [D0 -> K- pi+] pi+","probability":0.02708,"expected":27080}]`
+    expect reply.json_at("lookalikes.0")
+      == `{"route":"D*+ -> [D0 -> K- pi+ pi0] pi+","undetected":"pi0","probability":0.097488,"expected":97488}`
+    expect reply.text_at("lookalikes.1.undetected") == "gamma"
+    expect reply.json_at("remainder.missing_from")
+      == `[{"particle":"D0","probability":0.5511457,"expected":551145.7},{"particle":"D*+","probability":0.323,"expected":323000}]`
+
+    stricter = admin().post("{table}/search", golden_mode.replace("1e-4", "1e-3"))
+    expect stricter.int_at("lookalikes.size") == 1
+    for (path, expected) in [
+      ("remainder.below_cutoff", "270.8"),
+      ("remainder.missing", "874145.7"),
+      ("totals.matches", "27080"),
+      ("totals.lookalikes", "97488"),
+      ("totals.other", "1015.5"),
+      ("totals.remainder", "874416.5"),
+    ] {
+      expect stricter.json_at("{path}.expected") == expected
+    }
+  })
+}
+
+test "an answer doesn't depend on the order of the table or the question, and outlasts a restart" {
+  with_server(() => {
+    (first, second) = (add_charm_table("first"), add_charm_table("second"))
+    add_charm_decays(first)
+    add_charm_decays(second, charm_decays.reversed())
+    before = admin().post("{first}/search", golden_mode)
+    kill()
+    start([])
+    after = admin().post("{second}/search", golden_mode.replace(`"K-","pi+"`, `"pi+","K-"`))
+    expect after.status() == 200 and after.body == before.body
+  })
+}
+
+test "a search that makes no sense is refused" {
+  with_server(() => {
+    table = add_charm_table()
+    for (from, to, status, field) in [
+      ("D*+", "B0", 422, "start"),
+      ("K-", "K+", 422, "final[0]"),
+      ("pi0", "eta", 422, "undecayed[0]"),
+      (`"K-","pi+","pi+"`, "", 400, "final"),
+      (`"K-",`, `"K-",`.repeat(31)[..], 400, "final"),
+      ("1e-4", "-1e-4", 400, "cutoff"),
+      ("1e-4", "1.1", 400, "cutoff"),
+      ("1000000", "0", 400, "count"),
+    ] {
+      reply = admin().post("{table}/search", golden_mode.replace(from, to))
+      expect reply.status() == status and reply.text_at("field") == field
+    }
+
+    expect admin().post("/tables/9/search", golden_mode).status() == 404
+    expect anonymous().post("{table}/search", golden_mode).status() == 401
   })
 }

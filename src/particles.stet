@@ -120,14 +120,18 @@ pub fn named(edit tx: Tx, member: Member, table_id: Int, names: [Text]) -> List<
 
 // Returns the particle that a request's `field` names, or fails with 422.
 pub fn find(known: [Particle], name: Str, field: Str) -> Particle {
-  known.first_where(particle => particle.name == name) else fail error.with_field(
-    error.new(422, "isn't a particle of this table", code: "unknown_particle"),
-    field,
-  )
+  known.first_where(particle => particle.name == name) else fail unknown(field)
 }
 
 pub fn find_all(known: [Particle], names: [Text], field: Str) -> List<Particle> {
   var found = List<Particle>()
   for index, name in names { found.push(find(known, name, "{field}[{index}]")) }
   found
+}
+
+pub fn unknown(field: Str) -> error.Error {
+  error.with_field(
+    error.new(422, "isn't a particle of this table", code: "unknown_particle"),
+    field,
+  )
 }

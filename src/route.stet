@@ -3,8 +3,7 @@
 // The products are kept sorted, so routes that differ only in their order are equal. A particle
 // that hasn't decayed has none.
 pub type Route { particle: Int, products: List<Route> = [] }
-pub Route is Equal
-Route is Ordered
+pub Route is Ordered
 
 // The route on which nothing has happened yet.
 pub fn Route.new(particle: Int) -> Route { Route { particle } }

@@ -25,7 +25,8 @@ pub data Lookalike { route: Route, weight: Nat, undetected: Int }
 // The decays of this particle that the table lacks.
 pub data Gap { particle: Int, weight: Nat }
 
-// A probability is a weight divided by 10 to the power of `places`.
+// A probability is a weight divided by 10 to the power of `places`. Each list has its likeliest
+// first.
 pub data Answer {
   places: Size,
   matches: List<Match> = [],
@@ -33,6 +34,25 @@ pub data Answer {
   other: Nat = Nat.zero(),
   below_cutoff: Nat = Nat.zero(),
   gaps: List<Gap> = [],
+}
+
+// The remainder is what's missing and what's below the cutoff.
+pub data Totals { matches: Nat, lookalikes: Nat, missing: Nat, remainder: Nat }
+
+pub fn Answer.totals(self) -> Totals {
+  missing = total(@gaps, gap => gap.weight)
+  Totals {
+    matches: total(@matches, found => found.weight),
+    lookalikes: total(@lookalikes, found => found.weight),
+    remainder: missing.add(@below_cutoff),
+    missing,
+  }
+}
+
+fn total<T>(items: [T], weight_of: fn(T) -> Nat) -> Nat {
+  var sum = Nat.zero()
+  for item in items { sum = sum.add(weight_of(item)) }
+  sum
 }
 
 type Outcome = followed(Route) | other | below_cutoff | missing(Int)
@@ -153,5 +173,12 @@ fn sort_out(weights: Weights, places: Size, wanted: [Int], least: Nat) -> Answer
     }
   }
 
+  answer.matches.sort_with((a, b) => comes_first(a.weight, b.weight, a.route < b.route))
+  answer.lookalikes.sort_with((a, b) => comes_first(a.weight, b.weight, a.route < b.route))
+  answer.gaps.sort_with((a, b) => comes_first(a.weight, b.weight, a.particle < b.particle))
   answer
+}
+
+fn comes_first(weight: Nat, other: Nat, wins_tie: Bool) -> Bool {
+  if weight == other { wins_tie } else { weight.compare(other) > 0 }
 }

@@ -1,0 +1,137 @@
+// The route that searches a table, and its reply.
+import big { Nat }
+import format
+import json { Json, RawJson }
+import server/db
+import server/http
+import server/verbs { Verbs }
+import ./access { Member }
+import ./catalog { Catalog }
+import ./decay { Listed }
+import ./decay_tables
+import ./decays
+import ./exact
+import ./particles { Name, Particle }
+import ./search { Answer, Cutoff, Question }
+
+// This saves nothing. It's a POST because a + in a query string, as in pi+, would be read as a
+// space.
+pub fn add_routes(edit router: http.Router<Text>) {
+  router.read("POST /tables/:table_id/search", search_table)
+}
+
+type Wanted = List<Name> where 1 <= it.size <= search.max_wanted
+type Count = Int where it >= 1
+
+// `count` is how many starting particles there are.
+data NewSearch is Json {
+  start: Name,
+  final: Wanted,
+  cutoff: Cutoff,
+  count: Count = 1,
+  undecayed: List<Name> = [],
+}
+
+// These are JSON numbers, which may have hundreds of digits.
+data Amount is Json { probability: RawJson, expected: RawJson }
+
+data RouteView is Json { route: Text, undetected: Text?, amount: format.Flat<Amount> }
+data GapView is Json { particle: Text, amount: format.Flat<Amount> }
+
+data TotalsView is Json { matches: Amount, lookalikes: Amount, other: Amount, remainder: Amount }
+
+data RemainderView is Json { below_cutoff: Amount, missing: Amount, missing_from: List<GapView> }
+
+data AnswerView is Json {
+  matches: List<RouteView>,
+  lookalikes: List<RouteView>,
+  remainder: RemainderView,
+  totals: TotalsView,
+}
+
+fn search_table(
+  member: Member,
+  request: http.Request,
+  table_id: Int,
+  new: NewSearch,
+) -> AnswerView {
+  // One snapshot, so that a curator's change is seen whole or not at all. It ends before the search
+  // begins, which then holds no connection.
+  (known, listed) = db.snapshot(tx => {
+    decay_tables.check_exists(edit tx, member, table_id)
+    (
+      tx.all<Particle>("select * from {access.particles(member, table_id)}"),
+      tx.all<Listed>("select * from {decays.listed(member, table_id)}"),
+    )
+  })
+
+  request.compute(() => {
+    catalog = Catalog(known, listed)
+    answer = search.run(catalog, question_of(new, catalog))
+    view(answer, catalog.names, new.count)
+  })
+}
+
+fn question_of(new: NewSearch, catalog: Catalog) -> Question {
+  Question {
+    start: position_of(catalog, new.start, "start"),
+    wanted: positions_of(catalog, new.final, "final"),
+    undecayed: positions_of(catalog, new.undecayed, "undecayed"),
+    cutoff: new.cutoff,
+  }
+}
+
+fn position_of(catalog: Catalog, name: Str, field: Str) -> Int {
+  catalog.names.find_where(each => each == name) else fail particles.unknown(field)
+}
+
+fn positions_of(catalog: Catalog, names: [Text], field: Str) -> List<Int> {
+  var positions = List<Int>()
+  for index, name in names {
+    positions.push(position_of(catalog, name, "{field}[{index}]"))
+  }
+
+  positions
+}
+
+// Turns an answer's weights into the reply's numbers.
+data Scale { places: Size, count: Count }
+
+fn Scale.amount(self, weight: Nat) -> Amount {
+  Amount { probability: @number(weight), expected: @number(weight.mul(Nat.from_u64(u64(@count)))) }
+}
+
+fn Scale.number(self, units: Nat) -> RawJson {
+  RawJson.read_json(exact.decimal(units, @places)) else panic("a decimal is a JSON number")
+}
+
+fn view(answer: Answer, names: [Text], count: Count) -> AnswerView {
+  scale = Scale { places: answer.places, count }
+  totals = answer.totals()
+  AnswerView {
+    matches: answer.matches.map(found => RouteView {
+      route: found.route.describe(names),
+      undetected: none,
+      amount: format.Flat(scale.amount(found.weight)),
+    }),
+    lookalikes: answer.lookalikes.map(found => RouteView {
+      route: found.route.describe(names),
+      undetected: copy names[found.undetected],
+      amount: format.Flat(scale.amount(found.weight)),
+    }),
+    remainder: RemainderView {
+      below_cutoff: scale.amount(answer.below_cutoff),
+      missing: scale.amount(totals.missing),
+      missing_from: answer.gaps.map(gap => GapView {
+        particle: copy names[gap.particle],
+        amount: format.Flat(scale.amount(gap.weight)),
+      }),
+    },
+    totals: TotalsView {
+      matches: scale.amount(totals.matches),
+      lookalikes: scale.amount(totals.lookalikes),
+      other: scale.amount(answer.other),
+      remainder: scale.amount(totals.remainder),
+    },
+  }
+}
