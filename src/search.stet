@@ -19,6 +19,15 @@ pub type Cutoff = Decimal(18) where 0 <= it <= 1
 pub data Question { start: Int, wanted: List<Int>, undecayed: List<Int> = [], cutoff: Cutoff }
   where wanted.size <= max_wanted
 
+// A search that would pass one of these fails, and never returns part of an answer.
+pub data Limits {
+  tries: Size = 2_000_000,  // decays that are tried, each counted once for each end of its route
+  held: Size = 50_000,      // outcomes in one round
+  listed: Size = 10_000,    // matches and lookalikes
+}
+
+pub data TooWide {}
+
 pub data Match { route: Route, weight: Nat }
 pub data Lookalike { route: Route, weight: Nat, undetected: Int }
 
@@ -63,23 +72,25 @@ data Branch { outcome: Outcome, share: Int }
 type Weights = Map<Outcome, Nat>
 
 // What stays the same throughout a search. `is_final` has an item for each particle.
-type Search { catalog: read Catalog, question: read Question, is_final: List<Bool> }
+type Search { catalog: read Catalog, question: read Question, is_final: List<Bool>, limits: Limits }
 
-pub fn run(catalog: Catalog, question: Question) -> Answer {
+pub fn run(catalog: Catalog, question: Question, limits: Limits = Limits {}) -> Answer {
   var is_final = catalog.species.map(species => species.is_stable)
   for particle in question.wanted + question.undecayed { is_final[particle] = true }
-  search = Search { catalog, question, is_final }
+  search = Search { catalog, question, is_final, limits }
 
   // `least` is the cutoff, as a weight.
-  var weights = Weights(), places: Size = 18, least = nat(question.cutoff.units)
+  var weights = Weights(), places: Size = 18, least = nat(question.cutoff.units), tries = 0
   add(edit weights, :followed(Route(question.start)), nat(certainty))
   while weights.any((outcome, _) => search.is_unfinished(outcome)) {
     places += 18
     least = least.mul(nat(certainty))
-    weights = search.next_round(weights, least)
+    weights = search.next_round(weights, least, edit tries)
   }
 
-  sort_out(weights, places, question.wanted, least)
+  answer = sort_out(weights, places, question.wanted, least)
+  if answer.matches.size + answer.lookalikes.size > limits.listed { fail TooWide {} }
+  answer
 }
 
 fn nat(number: Int) -> Nat { Nat.from_u64(u64(number)) }
@@ -89,14 +100,16 @@ fn Search.is_unfinished(self, outcome: Outcome) -> Bool {
 }
 
 // The new weights, and `least`, have 18 more places than the old.
-fn Search.next_round(self, weights: Weights, least: Nat) -> Weights {
+fn Search.next_round(self, weights: Weights, least: Nat, edit tries: Int) -> Weights {
   var next = Weights()
   for outcome, weight in weights {
-    for branch in @branches(outcome) {
+    for branch in @branches(outcome, edit tries) {
       part = weight.mul(nat(branch.share))
       is_dropped = branch.outcome is :followed(route) and not may_reach(route, part, least)
       add(edit next, if is_dropped { :below_cutoff } else { branch.outcome }, part)
     }
+
+    if tries > @limits.tries or next.size > @limits.held { fail TooWide {} }
   }
 
   next
@@ -115,10 +128,11 @@ fn may_reach(route: Route, part: Nat, least: Nat) -> Bool {
 }
 
 // All that may follow an outcome, when one more particle decays.
-fn Search.branches(self, outcome: Outcome) -> List<Branch> {
+fn Search.branches(self, outcome: Outcome, edit tries: Int) -> List<Branch> {
   if outcome is :followed(route) {
     ends = route.ends()
     if ends.first_where(particle => not @is_final[particle]) is some(parent) {
+      tries += @catalog.species[parent].channels.size * ends.size
       return @decays(route, ends, parent)
     }
   }

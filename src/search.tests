@@ -93,6 +93,14 @@ test "the longest and least likely route isn't rounded away" {
   expect found[0].ends_with("less y: 0.{"0".repeat(18 * 31)}1")
 }
 
+test "a search that passes a limit fails, and a higher cutoff brings it within" {
+  catalog = catalog_of([("ABB", 1), ("BCC", 0.9), ("Bxx", 0.1), ("Cxy", 0.9), ("Cxx", 0.1)])
+  limits = each(Limits { tries: 45 }, Limits { held: 4 }, Limits { listed: 0 })
+  expect run(catalog, from_a("xxxxxxyy")).matches.size == 2
+  expect run(catalog, from_a("xxxxxxyy"), limits) fails TooWide {}
+  expect run(catalog, from_a("xxxxxxyy", cutoff: 0.9), limits).matches.is_empty()
+}
+
 // ## A plain model
 // It writes out every ordering of every small tree, with no pruning and none of the search's code,
 // and adds up those that read the same once their products are sorted.

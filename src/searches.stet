@@ -1,5 +1,6 @@
 // The route that searches a table, and its reply.
 import big { Nat }
+import error
 import format
 import json { Json, RawJson }
 import server/db
@@ -67,7 +68,11 @@ fn search_table(
 
   request.compute(() => {
     catalog = Catalog(known, listed)
-    answer = search.run(catalog, question_of(new, catalog))
+    question = question_of(new, catalog)
+    answer = search.run(catalog, question) catch _ {
+      fail error.new(422, "There are too many routes. Raise the cutoff.", code: "too_wide")
+    }
+
     view(answer, catalog.names, new.count)
   })
 }
