@@ -12,7 +12,11 @@ import ./api { Added, Paging }
 pub fn add_routes(edit router: http.Router<Text>) {
   router.read("GET /tables", list_tables)
   router.change("POST /tables", add_table)
-  router.change("DELETE /tables/:table_id", remove_table)
+
+  // The fullest table takes about ten seconds to remove.
+  router.with(http.Options { time_limit: 3m }, group => {
+    group.change("DELETE /tables/:table_id", remove_table)
+  })
 }
 
 const max_tables = 1_000

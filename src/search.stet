@@ -21,7 +21,7 @@ pub data Question { start: Int, wanted: List<Int>, undecayed: List<Int> = [], cu
 
 // A search that would pass one of these fails, and never returns part of an answer.
 pub data Limits {
-  tries: Size = 2_000_000,  // decays that are tried, each counted once for each end of its route
+  work: Size = 20_000_000,  // ends and products, added up over each decay that is tried
   held: Size = 50_000,      // outcomes in one round
   listed: Size = 10_000,    // matches and lookalikes
 }
@@ -80,12 +80,12 @@ pub fn run(catalog: Catalog, question: Question, limits: Limits = Limits {}) -> 
   search = Search { catalog, question, is_final, limits }
 
   // `least` is the cutoff, as a weight.
-  var weights = Weights(), places: Size = 18, least = nat(question.cutoff.units), tries = 0
+  var weights = Weights(), places: Size = 18, least = nat(question.cutoff.units), work = 0
   add(edit weights, :followed(Route(question.start)), nat(certainty))
   while weights.any((outcome, _) => search.is_unfinished(outcome)) {
     places += 18
     least = least.mul(nat(certainty))
-    weights = search.next_round(weights, least, edit tries)
+    weights = search.next_round(weights, least, edit work)
   }
 
   answer = sort_out(weights, places, question.wanted, least)
@@ -100,16 +100,16 @@ fn Search.is_unfinished(self, outcome: Outcome) -> Bool {
 }
 
 // The new weights, and `least`, have 18 more places than the old.
-fn Search.next_round(self, weights: Weights, least: Nat, edit tries: Int) -> Weights {
+fn Search.next_round(self, weights: Weights, least: Nat, edit work: Int) -> Weights {
   var next = Weights()
   for outcome, weight in weights {
-    for branch in @branches(outcome, edit tries) {
+    for branch in @branches(outcome, edit work) {
       part = weight.mul(nat(branch.share))
       is_dropped = branch.outcome is :followed(route) and not may_reach(route, part, least)
       add(edit next, if is_dropped { :below_cutoff } else { branch.outcome }, part)
     }
 
-    if tries > @limits.tries or next.size > @limits.held { fail TooWide {} }
+    if work > @limits.work or next.size > @limits.held { fail TooWide {} }
   }
 
   next
@@ -128,11 +128,11 @@ fn may_reach(route: Route, part: Nat, least: Nat) -> Bool {
 }
 
 // All that may follow an outcome, when one more particle decays.
-fn Search.branches(self, outcome: Outcome, edit tries: Int) -> List<Branch> {
+fn Search.branches(self, outcome: Outcome, edit work: Int) -> List<Branch> {
   if outcome is :followed(route) {
     ends = route.ends()
     if ends.first_where(particle => not @is_final[particle]) is some(parent) {
-      tries += @catalog.species[parent].channels.size * ends.size
+      work += @catalog.species[parent].channels.sum(channel => ends.size + channel.products.size)
       return @decays(route, ends, parent)
     }
   }

@@ -95,7 +95,7 @@ test "the longest and least likely route isn't rounded away" {
 
 test "a search that passes a limit fails, and a higher cutoff brings it within" {
   catalog = catalog_of([("ABB", 1), ("BCC", 0.9), ("Bxx", 0.1), ("Cxy", 0.9), ("Cxx", 0.1)])
-  limits = each(Limits { tries: 45 }, Limits { held: 4 }, Limits { listed: 0 })
+  limits = each(Limits { work: 70 }, Limits { held: 4 }, Limits { listed: 0 })
   expect run(catalog, from_a("xxxxxxyy")).matches.size == 2
   expect run(catalog, from_a("xxxxxxyy"), limits) fails TooWide {}
   expect run(catalog, from_a("xxxxxxyy", cutoff: 0.9), limits).matches.is_empty()

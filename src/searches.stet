@@ -18,7 +18,10 @@ import ./search { Answer, Cutoff, Question }
 // This saves nothing. It's a POST because a + in a query string, as in pi+, would be read as a
 // space.
 pub fn add_routes(edit router: http.Router<Text>) {
-  router.read("POST /tables/:table_id/search", search_table)
+  // The widest search that search.Limits allows takes a few seconds, and a few hundred megabytes.
+  router.with(http.Options { slow: :cut, memory: 512 << 20 }, group => {
+    group.read("POST /tables/:table_id/search", search_table)
+  })
 }
 
 type Wanted = List<Name> where 1 <= it.size <= search.max_wanted
@@ -55,7 +58,7 @@ fn search_table(
   request: http.Request,
   table_id: Int,
   new: NewSearch,
-) -> AnswerView {
+) -> http.Response {
   // One snapshot, so that a curator's change is seen whole or not at all. It ends before the search
   // begins, which then holds no connection.
   (known, listed) = db.snapshot(tx => {
@@ -66,15 +69,17 @@ fn search_table(
     )
   })
 
-  request.compute(() => {
+  body = request.compute(() => {
     catalog = Catalog(known, listed)
     question = question_of(new, catalog)
     answer = search.run(catalog, question) catch _ {
       fail error.new(422, "There are too many routes. Raise the cutoff.", code: "too_wide")
     }
 
-    view(answer, catalog.names, new.count)
+    json.encode(view(answer, catalog.names, new.count))
   })
+
+  http.json(200, body)
 }
 
 fn question_of(new: NewSearch, catalog: Catalog) -> Question {

@@ -1,0 +1,137 @@
+#!/usr/bin/env python3
+"""Fills a table to its limits through the built server, and runs the widest searches on it."""
+import http.client, itertools, json, os, subprocess, sys, time
+from decimal import Decimal
+from fractions import Fraction
+from math import comb
+
+TOKEN = "the admin's token for this script"
+PORT = int(os.environ["PORT"])
+server = subprocess.Popen(
+    [os.environ["PROGRAM"]], env={**os.environ, "ADMIN_TOKEN": TOKEN}, stderr=open("log", "w"))
+connection = http.client.HTTPConnection("127.0.0.1", PORT, timeout=200)
+
+
+def call(method, path, body=None, status=200):
+    headers = {"authorization": f"Bearer {TOKEN}", "content-type": "application/json"}
+    connection.request(method, path, body and json.dumps(body), headers)
+    reply = connection.getresponse()
+    text = reply.read()
+    assert reply.status == status, (method, path, reply.status, text[:300])
+    return json.loads(text, parse_float=Decimal) if text else None
+
+
+def timed(what, *request, **options):
+    began = time.monotonic()
+    reply = call(*request, **options)
+    print(f"{what}: {time.monotonic() - began:.2f} s", flush=True)
+    return reply
+
+
+def wait_for_server():
+    for _ in range(300):
+        try:
+            return connection.connect()
+        except ConnectionRefusedError:
+            time.sleep(0.1)
+    sys.exit("the server didn't start")
+
+
+def name(number):
+    return f"p{number:039}"
+
+
+def load(title, particles, unstable, decays):
+    """Adds a table of neutral particles. Its rows go in by SQL, which is far quicker."""
+    table = call("POST", "/tables", {"name": title}, 201)["id"]
+    base = table * 1_000_000
+    lines = ["begin;", "copy particle (id, table_id, name, charge_thirds, is_stable) from stdin;"]
+    lines += [f"{base + n}\t{table}\t{name(n)}\t0\t{n >= unstable}" for n in range(particles)]
+    lines += ["\\.", "copy decay (id, table_id, parent_id, probability) from stdin;"]
+    lines += [f"{base + n}\t{table}\t{base + d[0]}\t{d[2]}" for n, d in enumerate(decays)]
+    lines += ["\\.", "copy product (table_id, decay_id, position, particle_id) from stdin;"]
+    for n, (_, products, _) in enumerate(decays):
+        lines += [f"{table}\t{base + n}\t{at}\t{base + p}" for at, p in enumerate(products, 1)]
+    lines += ["\\.", "analyze particle, decay, product;", "commit;"]
+    began = time.monotonic()
+    subprocess.run(["psql", "-q", "-v", "ON_ERROR_STOP=1", os.environ["DATABASE_URL"]],
+                   input="\n".join(lines), text=True, check=True)
+    print(f"loading {title}: {time.monotonic() - began:.2f} s", flush=True)
+    return f"/tables/{table}"
+
+
+def search(what, table, final, cutoff, status=200):
+    count = 2**63 - 1
+    body = {"start": name(0), "final": [name(n) for n in final], "cutoff": cutoff, "count": count}
+    reply = timed(what, "POST", f"{table}/search", body, status=status)
+    if status != 200:
+        assert reply["code"] == "too_wide", reply
+        return None
+    parts = reply["matches"] + reply["lookalikes"] + reply["remainder"]["missing_from"]
+    parts += [reply["remainder"]["below_cutoff"], reply["totals"]["other"]]
+    for amounts in parts, reply["totals"].values():
+        assert sum(Fraction(amount["probability"]) for amount in amounts) == 1
+        assert sum(Fraction(amount["expected"]) for amount in amounts) == count
+    return reply
+
+
+def fullest_table():
+    """2,000 particles and 20,000 decays of 32 products, with 2,000 for each parent."""
+    decays = [(parent, [12] * 30 + [11 + n // 50, 100 + n % 50], "0.0004")
+              for parent in range(10) for n in range(2000)]
+    table = load("the fullest table", 2000, 11, decays[1:])
+    last = {"parent": name(0), "products": [name(12)] * 30 + [name(11), name(100)], "probability": 0.0004}
+    added = timed("adding the last decay", "POST", f"{table}/decays", last, status=201)["id"]
+    assert call("POST", f"{table}/decays", {**last, "parent": name(10)}, 409)["code"] == "quota"
+    particle = {"name": "x", "charge": 0, "stable": True}
+    assert call("POST", f"{table}/particles", particle, 409)["code"] == "quota"
+    timed("revising a decay", "PATCH", f"{table}/decays/{added}", {"probability": 0.1}, status=204)
+    assert len(timed("listing decays", "GET", f"{table}/decays")["items"]) == 500
+    assert len(search("searching it", table, [12] * 30 + [11], 0)["lookalikes"]) == 50
+    common = call("GET", f"{table}/particles")["items"][12]["id"]
+    timed("renaming a product of every decay", "PATCH", f"{table}/particles/{common}", {"name": "x"}, status=204)
+    timed("removing it", "DELETE", table, status=204)
+
+
+def many_twins():
+    """Sixteen identical particles that each go one of two ways, which has a known answer."""
+    table = load("twins", 4, 2, [(0, [1] * 16, "1"), (1, [2, 2], "0.25"), (1, [3, 3], "0.75")])
+    [match] = search("sixteen twins", table, [2] * 16 + [3] * 16, 0.01)["matches"]
+    assert Fraction(match["probability"]) == comb(16, 8) * Fraction(3, 16) ** 8
+
+
+def longest_reply():
+    """Nearly 10,000 routes of 31 decays, each with the longest names and numbers."""
+    fraction = "0.009999999999999999"
+    chain = [(n, [n + 1, 228], fraction) for n in range(28)]
+    chain += [(28, [30 + n, 228], fraction) for n in range(99)]
+    chain += [(30 + n, [129 + m, 228], fraction) for n in range(99) for m in range(99)]
+    chain += [(129 + m, [228, 228], fraction) for m in range(99)]
+    table = load("chains", 229, 228, chain)
+    assert len(search("the longest reply", table, [228] * 32, 0)["matches"]) == 99 * 99
+
+
+def endless_choices():
+    """Twelve particles that decay into any pair, which gives more routes than could ever be listed."""
+    pairs = list(itertools.combinations_with_replacement(range(13), 2))
+    table = load("pairs", 13, 12, [(p, pair, "0.01") for p in range(12) for pair in pairs])
+    search("no cutoff", table, [12] * 32, 0, status=422)
+    search("a cutoff", table, [12] * 4, 1e-5)
+    search("a cutoff and many final particles", table, [12] * 32, 1e-5)
+    deep = [(n, [n + 1, 40], "1") for n in range(25)]
+    deep += [(25 + p, [25 + a, 25 + b], "0.01") for p in range(12) for a, b in pairs]
+    table, final = load("deep", 41, 37, deep), [40] * 25 + [37] * 7
+    search("long routes and no cutoff", table, final, 0, status=422)
+    search("long routes and a cutoff", table, final, 1e-5, status=422)
+
+
+try:
+    wait_for_server()
+    for scene in many_twins, longest_reply, endless_choices, fullest_table:
+        scene()
+except BaseException:
+    print("".join(open("log").readlines()[-10:]))
+    raise
+finally:
+    server.terminate()
+    server.wait()
