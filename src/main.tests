@@ -3,6 +3,7 @@ import json
 import keys { FakeKeys }
 import sql
 import tasks
+import server/access_test { Customer }
 import server/db { Schema }
 import server/scenarios { Reply, TestClient, anonymous, as_user, kill, start }
 import server/test_db
@@ -388,4 +389,43 @@ test "a search that makes no sense is refused" {
     expect admin().post("/tables/9/search", golden_mode).status() == 404
     expect anonymous().post("{table}/search", golden_mode).status() == 401
   })
+}
+
+// ## Every route
+
+test "a retry doesn't add a decay twice, even if a reply is lost" {
+  with_server(() => {
+    path = "{add_charm_table()}/decays"
+    curator = add_member("cy", :curator).with_header("idempotency-key", "k")
+    body = `{"parent":"D0","products":["K-","pi+"],"probability":0.04}`
+    _ = simulate(only: [:lost_reply], () => curator.post(path, body))
+    expect curator.post(path, body).status() == 201
+    expect admin().get(path).int_at("items.size") == 1
+  })
+}
+
+fn set_up_team(name: Str) -> Customer {
+  (curator, analyst) = (add_member("{name}-cy", :curator), add_member("{name}-ann", :analyst))
+  table = add_charm_table(name)
+  _ = curator.post("{table}/particles", `{"name":"eta","charge":0,"stable":false}`)
+  _ = curator.post("{table}/decays", `{"parent":"D0","products":["K-","pi+"],"probability":0.04}`)
+  _ = analyst.post("{table}/search", golden_mode)
+  Customer {
+    people: [curator, analyst],
+    staff: [admin()],
+    staff_only: ["/accounts/*"],
+    never_changes: [
+      ([analyst], "select * from decay_table"),
+      ([analyst], "select * from particle"),
+      ([analyst], "select * from decay"),
+      ([analyst], "select * from product"),
+      ([curator, analyst], "select id, name, role, token_hash::text from account"),
+    ],
+  }
+}
+
+// This finds each route by itself, including any that's added later. Members share all the tables.
+test "no route lets a stranger in, or a member go beyond their role" {
+  set_time_limit(5m)
+  access_test.run(with_server, set_up_team, [:shared("/tables/*")], read_rows: test_db.rows)
 }
