@@ -60,6 +60,8 @@ pub fn accept(
 
 // Whether a parent with these other decays can have one more with this probability.
 pub fn has_room(others: [Listed], probability: Fraction) -> Bool {
+  claim result == (others.sum(other => other.probability.units) + probability.units <= certainty)
+
   others.sum(other => i128(other.probability.units)) + probability.units <= certainty
 }
 

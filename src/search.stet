@@ -4,7 +4,7 @@
 // one more particle decays on each unfinished route, and the route's weight is shared out among
 // what may follow. Orderings of one route take the same number of rounds and are equal as Routes,
 // so their weights meet in one entry. Nothing is ever divided or rounded.
-import big { Nat }
+import big { Nat, power }
 import ./catalog { Catalog }
 import ./decay { certainty }
 import ./route { Route }
@@ -45,10 +45,35 @@ pub data Answer {
   gaps: List<Gap> = [],
 }
 
+// The weight of everything in the answer.
+spec fn Answer.whole(self) -> Int {
+  @matches.sum(found => found.weight.value())
+    + @lookalikes.sum(found => found.weight.value())
+    + @other.value()
+    + @below_cutoff.value()
+    + @gaps.sum(gap => gap.weight.value())
+}
+
+// Whether each route that's listed is what it's said to be, and weighs at least `least`.
+spec fn Answer.lists_only(self, wanted: [Int], least: Int) -> Bool {
+  (every found in @matches {
+    target.is_same(found.route.ends(), wanted) and found.weight.value() >= least
+  })
+    and every found in @lookalikes {
+      target.is_same(found.route.ends(), wanted + [found.undetected])
+        and found.weight.value() >= least
+    }
+}
+
 // The remainder is what's missing and what's below the cutoff.
 pub data Totals { matches: Nat, lookalikes: Nat, missing: Nat, remainder: Nat }
 
 pub fn Answer.totals(self) -> Totals {
+  claim result.matches.value() == @matches.sum(found => found.weight.value())
+  claim result.lookalikes.value() == @lookalikes.sum(found => found.weight.value())
+  claim result.missing.value() == @gaps.sum(gap => gap.weight.value())
+  claim result.remainder.value() == result.missing.value() + @below_cutoff.value()
+
   missing = total(@gaps, gap => gap.weight)
   Totals {
     matches: total(@matches, found => found.weight),
@@ -59,8 +84,15 @@ pub fn Answer.totals(self) -> Totals {
 }
 
 fn total<T>(items: [T], weight_of: fn(T) -> Nat) -> Nat {
+  claim result.value() == items.sum(item => weight_of(item).value())
+
   var sum = Nat.zero()
-  for item in items { sum = sum.add(weight_of(item)) }
+  for done, item in items {
+    invariant sum.value() == items[..done].sum(each => weight_of(each).value())
+
+    sum = sum.add(weight_of(item))
+  }
+
   sum
 }
 
@@ -71,18 +103,33 @@ data Branch { outcome: Outcome, share: Int }
 
 type Weights = Map<Outcome, Nat>
 
+spec fn weight_in(weights: Weights) -> Int { weights.values().sum(weight => weight.value()) }
+
 // What stays the same throughout a search. `is_final` has an item for each particle.
 type Search { catalog: read Catalog, question: read Question, is_final: List<Bool>, limits: Limits }
 
 pub fn run(catalog: Catalog, question: Question, limits: Limits = Limits {}) -> Answer {
+  // No probability is lost or counted twice.
+  claim if succeeds { result.whole() == power(10, result.places) }
+  claim if succeeds {
+    result.lists_only(question.wanted, question.cutoff.units * power(10, result.places - 18))
+  }
+
   var is_final = catalog.species.map(species => species.is_stable)
   for particle in question.wanted + question.undecayed { is_final[particle] = true }
   search = Search { catalog, question, is_final, limits }
+
+  prove power(10, 18) == certainty by { unfold power(10, 18) 19 }
 
   // `least` is the cutoff, as a weight.
   var weights = Weights(), places: Size = 18, least = nat(question.cutoff.units), work = 0
   add(edit weights, :followed(Route(question.start)), nat(certainty))
   while weights.any((outcome, _) => search.is_unfinished(outcome)) {
+    invariant places >= 18 and weight_in(weights) == power(10, places)
+    invariant least.value() == question.cutoff.units * power(10, places - 18)
+
+    proof big.exponents_add(10, places, 18)
+    proof big.exponents_add(10, places - 18, 18)
     places += 18
     least = least.mul(nat(certainty))
     weights = search.next_round(weights, least, edit work)
@@ -101,21 +148,34 @@ fn Search.is_unfinished(self, outcome: Outcome) -> Bool {
 
 // The new weights, and `least`, have 18 more places than the old.
 fn Search.next_round(self, weights: Weights, least: Nat, edit work: Int) -> Weights {
+  claim if succeeds { weight_in(result) == weight_in(weights) * certainty }
+
   var next = Weights()
   for outcome, weight in weights {
-    for branch in @branches(outcome, edit work) {
-      part = weight.mul(nat(branch.share))
-      is_dropped = branch.outcome is :followed(route) and not may_reach(route, part, least)
-      add(edit next, if is_dropped { :below_cutoff } else { branch.outcome }, part)
-    }
-
+    share_out(edit next, weight, @branches(outcome, edit work), least)
     if work > @limits.work or next.size > @limits.held { fail TooWide {} }
   }
 
   next
 }
 
+fn share_out(edit weights: Weights, weight: Nat, branches: [Branch], least: Nat) {
+  claim weight_in(weights)
+    == weight_in(old weights) + weight.value() * branches.sum(branch => branch.share)
+
+  for done, branch in branches {
+    invariant weight_in(weights)
+      == weight_in(old weights) + weight.value() * branches[..done].sum(each => each.share)
+
+    part = weight.mul(nat(branch.share))
+    is_dropped = branch.outcome is :followed(route) and not may_reach(route, part, least)
+    add(edit weights, if is_dropped { :below_cutoff } else { branch.outcome }, part)
+  }
+}
+
 fn add(edit weights: Weights, outcome: Outcome, weight: Nat) {
+  claim weight_in(weights) == weight_in(old weights) + weight.value()
+
   edit sum = weights.get_or_insert(outcome, Nat.zero())
   sum = sum.add(weight)
 }
@@ -129,6 +189,8 @@ fn may_reach(route: Route, part: Nat, least: Nat) -> Bool {
 
 // All that may follow an outcome, when one more particle decays.
 fn Search.branches(self, outcome: Outcome, edit work: Int) -> List<Branch> {
+  claim result.sum(branch => branch.share) == certainty
+
   if outcome is :followed(route) {
     ends = route.ends()
     if ends.first_where(particle => not @is_final[particle]) is some(parent) {
@@ -141,12 +203,18 @@ fn Search.branches(self, outcome: Outcome, edit work: Int) -> List<Branch> {
 }
 
 fn Search.decays(self, route: Route, ends: [Int], parent: Int) -> List<Branch> {
+  claim result.sum(branch => branch.share) == certainty
+
   species = @catalog.species[parent]
   unlisted = species.unlisted()
   settled = ends.filter(particle => @is_final[particle])
 
   var branches = List<Branch>(), ruled_out = 0
-  for channel in species.channels {
+  for done, channel in species.channels {
+    invariant ruled_out >= 0
+    invariant branches.sum(branch => branch.share) + ruled_out
+      == species.channels[..done].sum(each => each.probability.units)
+
     if @is_ruled_out(ends.size - 1 + channel.products.size, settled, channel.products) {
       ruled_out += channel.probability.units
     } else {
@@ -172,6 +240,9 @@ fn Search.is_ruled_out(self, end_count: Int, settled: [Int], products: [Int]) ->
 
 // Every route is finished by now, and has the weight of all its orderings.
 fn sort_out(weights: Weights, places: Size, wanted: [Int], least: Nat) -> Answer {
+  claim result.places == places and result.whole() == weight_in(weights)
+  claim result.lists_only(wanted, least.value())
+
   var answer = Answer { places }
   for outcome, weight in weights {
     match outcome {
