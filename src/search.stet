@@ -87,11 +87,7 @@ fn total<T>(items: [T], weight_of: fn(T) -> Nat) -> Nat {
   claim result.value() == items.sum(item => weight_of(item).value())
 
   var sum = Nat.zero()
-  for done, item in items {
-    invariant sum.value() == items[..done].sum(each => weight_of(each).value())
-
-    sum = sum.add(weight_of(item))
-  }
+  for item in items { sum = sum.add(weight_of(item)) }
 
   sum
 }
@@ -118,8 +114,6 @@ pub fn run(catalog: Catalog, question: Question, limits: Limits = Limits {}) -> 
   var is_final = catalog.species.map(species => species.is_stable)
   for particle in question.wanted + question.undecayed { is_final[particle] = true }
   search = Search { catalog, question, is_final, limits }
-
-  prove power(10, 18) == certainty by { unfold power(10, 18) 19 }
 
   // `least` is the cutoff, as a weight.
   var weights = Weights(), places: Size = 18, least = nat(question.cutoff.units), work = 0

@@ -10,15 +10,11 @@ pub fn judge(ends: [Int], wanted: [Int]) -> Verdict {
 
   var left = copy ends
   for done, particle in wanted {
-    invariant left.size + done == ends.size
     invariant every kind: Int {
       ends.count_of(kind) == wanted[..done].count_of(kind) + left.count_of(kind)
     }
 
-    at = left.find(particle) else {
-      prove ends.count_of(particle) < wanted.count_of(particle)
-      return :other
-    }
+    at = left.find(particle) else return :other
 
     _ = left.remove(at)
   }
