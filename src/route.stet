@@ -28,7 +28,10 @@ pub fn Route.with_decay(self, parent: Int, products: [Int]) -> Route {
 }
 
 // Returns false if no end is a `parent`.
+// allow(deep-input): every decay adds an end, and a search follows at most 33 ends.
 fn Route.decay_first(edit self, parent: Int, products: [Int]) -> Bool {
+  claim terminates
+
   if @products.is_empty() {
     if @particle != parent { return false }
     @products = products.sorted().map(product => Route(product))
