@@ -409,6 +409,8 @@ fn set_up_team(name: Str) -> Customer {
   table = add_charm_table(name)
   _ = curator.post("{table}/particles", `{"name":"eta","charge":0,"stable":false}`)
   _ = curator.post("{table}/decays", `{"parent":"D0","products":["K-","pi+"],"probability":0.04}`)
+  _ = add_decay(table, "pi0", "gamma gamma", "0.988")
+  _ = analyst.get("{table}/decays?after={analyst.get("{table}/decays?limit=1").text_at("next")}")
   _ = analyst.post("{table}/search", golden_mode)
   Customer {
     people: [curator, analyst],
