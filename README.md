@@ -1,3 +1,72 @@
 # Particle Decay Path Finder
 
-An HTTP service on Postgres that follows unstable particles through successive decays. SPEC.md says what it's for.
+An HTTP service on Postgres. Curators keep tables of particles and their decays. An analyst names a starting particle and some final ones, and gets the routes between them with expected counts, the routes that look the same if one particle goes undetected, and a remainder. The arithmetic is exact.
+
+## Running it
+
+    stet build
+    export ADMIN_TOKEN=$(openssl rand -hex 16)
+    DATABASE_URL=postgres://localhost/decays tmp/main
+
+It needs an empty database on Postgres 14 or later, and listens on 127.0.0.1:8080 unless HOST or PORT says otherwise. Then, with the same ADMIN_TOKEN:
+
+    post() { curl -s "127.0.0.1:8080$1" -H "Authorization: Bearer $ADMIN_TOKEN" --json "$2"; echo; }
+    post /tables '{"name": "charm"}'
+    post /tables/1/particles '{"name": "D*+", "charge": 1, "stable": false}'
+    post /tables/1/particles '{"name": "D0", "charge": 0, "stable": false}'
+    post /tables/1/particles '{"name": "pi0", "charge": 0, "stable": false}'
+    post /tables/1/particles '{"name": "K-", "charge": -1, "stable": true}'
+    post /tables/1/particles '{"name": "pi+", "charge": 1, "stable": true}'
+    post /tables/1/decays '{"parent": "D*+", "products": ["D0", "pi+"], "probability": 0.677}'
+    post /tables/1/decays '{"parent": "D0", "products": ["K-", "pi+"], "probability": 0.04}'
+    post /tables/1/decays '{"parent": "D0", "products": ["K-", "pi+", "pi0"], "probability": 0.144}'
+    post /tables/1/search '{"start": "D*+", "final": ["K-", "pi+", "pi+"], "undecayed": ["pi0"], "cutoff": 1e-6, "count": 1000000}'
+
+The search answers:
+
+    {"matches": [{"route": "D*+ -> [D0 -> K- pi+] pi+", "probability": 0.02708, "expected": 27080}],
+     "lookalikes": [{"route": "D*+ -> [D0 -> K- pi+ pi0] pi+", "undetected": "pi0", "probability": 0.097488, "expected": 97488}],
+     "remainder": {
+       "below_cutoff": {"probability": 0, "expected": 0},
+       "missing": {"probability": 0.875432, "expected": 875432},
+       "missing_from": [{"particle": "D0", "probability": 0.552432, "expected": 552432},
+                        {"particle": "D*+", "probability": 0.323, "expected": 323000}]},
+     "totals": {
+       "matches": {"probability": 0.02708, "expected": 27080},
+       "lookalikes": {"probability": 0.097488, "expected": 97488},
+       "other": {"probability": 0, "expected": 0},
+       "remainder": {"probability": 0.875432, "expected": 875432}}}
+
+## The API
+Every request but `GET /healthz` needs a bearer token. A curator may do all that an analyst may, and an admin all that a curator may.
+
+| Route | Who | Body |
+|-|-|-|
+| `GET`, `POST /accounts` | admin | `name`, and `role`: `analyst`, `curator` or `admin` |
+| `POST /accounts/:id/token` | admin | None. It returns a new `token`, and ends the last |
+| `DELETE /accounts/:id` | admin | |
+| `GET /tables`, `/tables/:id/particles`, `/tables/:id/decays` | analyst | Decays can be narrowed by `?parent_id=` |
+| `POST /tables` | curator | `name` |
+| `POST /tables/:id/particles` | curator | `name`, `stable`, and `charge`, such as `1` or `"-2/3"` |
+| `PATCH /tables/:id/particles/:id` | curator | `name` or `stable` |
+| `POST /tables/:id/decays` | curator | `parent`, `products`, and `probability`, with up to 18 decimal places |
+| `PATCH /tables/:id/decays/:id` | curator | `probability` |
+| `DELETE` a table, a particle or a decay | curator | |
+| `POST /tables/:id/search` | analyst | `start`, `final`, `cutoff`, and optionally `count` and `undecayed` |
+
+A list has `items`, and a `next` to pass as `?after=` if there are more. Adding something returns its `id`, and is safe to retry under one `idempotency-key` header. A refusal has an `error`, and may have a `code`, such as `charge_not_conserved`, or the `field` at fault.
+
+In a search, particles decay until they're stable, or are named in `final` or `undecayed`. List a particle in `final` once for each copy. A route is listed, likeliest first, if its probability is at least `cutoff`, which may be 0. `expected` is the probability times `count`, the number of starting particles, which is 1 by default. `other` is what can be neither a match nor a lookalike. The remainder is what the cutoff dropped or the table lacks, and `missing_from` says whose decays those are. Numbers aren't rounded, so one may have hundreds of digits.
+
+## What's proved
+These are about the calls that return.
+- The check on a new decay passes only if the products' charges add up to the parent's, there are at least two, and the parent is unstable. It doesn't refuse a sound decay that's new and fits.
+- The check on a new or revised probability passes only if it and the parent's other decays add up to at most 1.
+- A search's matches, lookalikes, other outcomes and remainder add up to exactly 1, and each total is the sum of its parts.
+- Each match ends in exactly the particles asked for, each lookalike in those and its undetected particle, and neither is below the cutoff. Reading a route's final particles off its tree is only tested.
+
+## What's tested, or checked as it runs
+- That every route which reaches the cutoff is listed, once and with the right probability, is tested against a plain model that writes out every ordering. How the rest divides between `other` and the remainder is tested on examples.
+- Loading and saving rows, spotting a duplicate decay, expected counts and writing the reply are tested, and so are roles, retries and curators who write at the same time.
+- Postgres checks charge, the two products and each particle's total again at every commit, whoever writes.
+- test/largest.py runs the fullest table and the widest searches through the built program. It needs Python and `psql`.
