@@ -1,27 +1,60 @@
 // A route is a tree of decays. Its particles are numbers, which are positions in a catalog.
+part proofs/route
 
 // The products are kept sorted, so routes that differ only in their order are equal. A particle
 // that hasn't decayed has none.
-pub type Route { particle: Int, products: List<Route> = [] }
+pub type Route { pub readonly particle: Int, pub readonly products: List<Route> = [] }
 pub Route is Ordered
 
 // The route on which nothing has happened yet.
 pub fn Route.new(particle: Int) -> Route { Route { particle } }
 
+// What `ends` has to return: the particles at the tips of the tree, from left to right.
+pub spec fn Route.leaves(self) -> [Int] {
+  if @products.is_empty() { [@particle] } else { @products.flat_map(product => product.leaves()) }
+}
+
+// What `with_decay` has to return: the first end that's a `parent` gets the products, and each list
+// above it is sorted again.
+pub spec fn Route.grown(self, parent: Int, products: [Int]) -> Route {
+  require products.size <= 1 << 48  // which is all that any list holds
+  claim result.particle == @particle
+
+  if not @leaves().has(parent) { return self }
+  if @products.is_empty() {
+    return Route {
+      particle: @particle,
+      products: products.sorted().map(particle => Route { particle }),
+    }
+  }
+
+  at = @products.find_where(product => product.leaves().has(parent)) else return self
+  Route {
+    particle: @particle,
+    products: @products.with_item_at(at, @products[at].grown(parent, products)).sorted(),
+  }
+}
+
 // The particles that haven't decayed.
 pub fn Route.ends(self) -> List<Int> {
+  claim result == @leaves()
+
   var ends = List<Int>()
   @add_ends(edit ends)
   ends
 }
 
 fn Route.add_ends(self, edit ends: List<Int>) {
+  claim ends == old ends + @leaves()
+
   if @products.is_empty() { ends.push(@particle) }
   for product in @products { product.add_ends(edit ends) }
 }
 
 // Returns the route on which one of this one's ends, a `parent`, goes on to decay.
 pub fn Route.with_decay(self, parent: Int, products: [Int]) -> Route {
+  claim result == @grown(parent, products)
+
   var longer = copy self
   if not longer.decay_first(parent, products) { panic("the parent is one of the route's ends") }
   longer
@@ -31,6 +64,8 @@ pub fn Route.with_decay(self, parent: Int, products: [Int]) -> Route {
 // allow(deep-input): every decay adds an end, and a search follows at most 33 ends.
 fn Route.decay_first(edit self, parent: Int, products: [Int]) -> Bool {
   claim terminates
+  claim result == (old self).leaves().has(parent)
+  claim self == (old self).grown(parent, products)
 
   if @products.is_empty() {
     if @particle != parent { return false }
@@ -39,6 +74,9 @@ fn Route.decay_first(edit self, parent: Int, products: [Int]) -> Bool {
   }
 
   for index in 0..@products.size {
+    invariant self == old self
+    invariant every product in @products[..index] { not product.leaves().has(parent) }
+
     if @products[index].decay_first(parent, products) {
       @products.sort()
       return true
