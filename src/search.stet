@@ -4,8 +4,10 @@
 // one more particle decays on each unfinished route, and the route's weight is shared out among
 // what may follow. Orderings of one route take the same number of rounds and are equal as Routes,
 // so their weights meet in one entry. Nothing is ever divided or rounded.
+part search_spec, proofs/search
+
 import big { Nat, power }
-import ./catalog { Catalog }
+import ./catalog { Catalog, Channel }
 import ./decay { certainty }
 import ./route { Route }
 import ./target
@@ -43,26 +45,6 @@ pub data Answer {
   other: Nat = Nat.zero(),
   below_cutoff: Nat = Nat.zero(),
   gaps: List<Gap> = [],
-}
-
-// The weight of everything in the answer.
-spec fn Answer.whole(self) -> Int {
-  @matches.sum(found => found.weight.value())
-    + @lookalikes.sum(found => found.weight.value())
-    + @other.value()
-    + @below_cutoff.value()
-    + @gaps.sum(gap => gap.weight.value())
-}
-
-// Whether each route that's listed is what it's said to be, and weighs at least `least`.
-spec fn Answer.lists_only(self, wanted: [Int], least: Int) -> Bool {
-  (every found in @matches {
-    target.is_same(found.route.ends(), wanted) and found.weight.value() >= least
-  })
-    and every found in @lookalikes {
-      target.is_same(found.route.ends(), wanted + [found.undetected])
-        and found.weight.value() >= least
-    }
 }
 
 // The remainder is what's missing and what's below the cutoff.
@@ -103,6 +85,10 @@ spec fn weight_in(weights: Weights) -> Int { weights.values().sum(weight => weig
 
 // What stays the same throughout a search. `is_final` has an item for each particle.
 type Search { catalog: read Catalog, question: read Question, is_final: List<Bool>, limits: Limits }
+  claim @is_final.size == @catalog.species.size
+  claim every particle, is_final in @is_final {
+    is_final == is_left_whole(@catalog, @question, particle)
+  }
 
 pub fn run(catalog: Catalog, question: Question, limits: Limits = Limits {}) -> Answer {
   // No probability is lost or counted twice.
@@ -111,9 +97,13 @@ pub fn run(catalog: Catalog, question: Question, limits: Limits = Limits {}) -> 
     result.lists_only(question.wanted, question.cutoff.units * power(10, result.places - 18))
   }
 
-  var is_final = catalog.species.map(species => species.is_stable)
-  for particle in question.wanted + question.undecayed { is_final[particle] = true }
-  search = Search { catalog, question, is_final, limits }
+  // Each listed route leads from the starting particle to its ends by the table's decays.
+  claim if succeeds {
+    (every found in result.matches { is_whole_route(catalog, question, found.route) })
+      and every found in result.lookalikes { is_whole_route(catalog, question, found.route) }
+  }
+
+  search = Search { catalog, question, is_final: final_particles(catalog, question), limits }
 
   // `least` is the cutoff, as a weight.
   var weights = Weights(), places: Size = 18, least = nat(question.cutoff.units), work = 0
@@ -121,6 +111,7 @@ pub fn run(catalog: Catalog, question: Question, limits: Limits = Limits {}) -> 
   while weights.any((outcome, _) => search.is_unfinished(outcome)) {
     invariant places >= 18 and weight_in(weights) == power(10, places)
     invariant least.value() == question.cutoff.units * power(10, places - 18)
+    invariant every outcome, _ in weights { search.can_happen(outcome) }
 
     proof big.exponents_add(10, places, 18)
     proof big.exponents_add(10, places - 18, 18)
@@ -134,18 +125,47 @@ pub fn run(catalog: Catalog, question: Question, limits: Limits = Limits {}) -> 
   answer
 }
 
+fn final_particles(catalog: Catalog, question: Question) -> List<Bool> {
+  claim result.size == catalog.species.size
+  claim every particle, is_final in result {
+    is_final == is_left_whole(catalog, question, particle)
+  }
+
+  var is_final = catalog.species.map(species => species.is_stable)
+  named = question.wanted + question.undecayed
+  for done, particle in named {
+    invariant is_final.size == catalog.species.size
+    invariant every each in 0..is_final.size {
+      is_final[each] == (catalog.species[each].is_stable or named[..done].has(each))
+    }
+
+    is_final[particle] = true
+  }
+
+  is_final
+}
+
 fn nat(number: Int) -> Nat { Nat.from_u64(u64(number)) }
 
 fn Search.is_unfinished(self, outcome: Outcome) -> Bool {
+  claim result
+    == (outcome is :followed(route) and not is_finished(@catalog, @question, route.leaves()))
+
   outcome is :followed(route) and route.ends().any(particle => not @is_final[particle])
 }
 
 // The new weights, and `least`, have 18 more places than the old.
 fn Search.next_round(self, weights: Weights, least: Nat, edit work: Int) -> Weights {
+  proved require every outcome, _ in weights { @can_happen(outcome) }
   claim if succeeds { weight_in(result) == weight_in(weights) * certainty }
+  claim if succeeds {
+    every outcome, _ in result { @can_happen(outcome) }
+  }
 
   var next = Weights()
   for outcome, weight in weights {
+    invariant every each, _ in next { @can_happen(each) }
+
     share_out(edit next, weight, @branches(outcome, edit work), least)
     if work > @limits.work or next.size > @limits.held { fail TooWide {} }
   }
@@ -156,8 +176,19 @@ fn Search.next_round(self, weights: Weights, least: Nat, edit work: Int) -> Weig
 fn share_out(edit weights: Weights, weight: Nat, branches: [Branch], least: Nat) {
   claim weight_in(weights)
     == weight_in(old weights) + weight.value() * branches.sum(branch => branch.share)
+  claim every outcome, _ in weights {
+    outcome is :below_cutoff
+      or (old weights).has(outcome)
+      or branches.any(branch => branch.outcome == outcome)
+  }
 
   for done, branch in branches {
+    invariant every outcome, _ in weights {
+      outcome is :below_cutoff
+        or (old weights).has(outcome)
+        or branches.any(each => each.outcome == outcome)
+    }
+
     invariant weight_in(weights)
       == weight_in(old weights) + weight.value() * branches[..done].sum(each => each.share)
 
@@ -169,6 +200,7 @@ fn share_out(edit weights: Weights, weight: Nat, branches: [Branch], least: Nat)
 
 fn add(edit weights: Weights, outcome: Outcome, weight: Nat) {
   claim weight_in(weights) == weight_in(old weights) + weight.value()
+  claim every each, _ in weights { each == outcome or (old weights).has(each) }
 
   edit sum = weights.get_or_insert(outcome, Nat.zero())
   sum = sum.add(weight)
@@ -183,7 +215,9 @@ fn may_reach(route: Route, part: Nat, least: Nat) -> Bool {
 
 // All that may follow an outcome, when one more particle decays.
 fn Search.branches(self, outcome: Outcome, edit work: Int) -> List<Branch> {
+  proved require @can_happen(outcome)
   claim result.sum(branch => branch.share) == certainty
+  claim every branch in result { @can_happen(branch.outcome) }
 
   if outcome is :followed(route) {
     ends = route.ends()
@@ -197,7 +231,10 @@ fn Search.branches(self, outcome: Outcome, edit work: Int) -> List<Branch> {
 }
 
 fn Search.decays(self, route: Route, ends: [Int], parent: Int) -> List<Branch> {
+  proved require @can_happen(:followed(route)) and ends == route.leaves()
+  proved require ends.has(parent) and not is_left_whole(@catalog, @question, parent)
   claim result.sum(branch => branch.share) == certainty
+  claim every branch in result { @can_happen(branch.outcome) }
 
   species = @catalog.species[parent]
   unlisted = species.unlisted()
@@ -206,12 +243,14 @@ fn Search.decays(self, route: Route, ends: [Int], parent: Int) -> List<Branch> {
   var branches = List<Branch>(), ruled_out = 0
   for done, channel in species.channels {
     invariant ruled_out >= 0
+    invariant every branch in branches { @can_happen(branch.outcome) }
     invariant branches.sum(branch => branch.share) + ruled_out
       == species.channels[..done].sum(each => each.probability.units)
 
     if @is_ruled_out(ends.size - 1 + channel.products.size, settled, channel.products) {
       ruled_out += channel.probability.units
     } else {
+      proof grown_is_in_table(@catalog, @question, route, parent, channel)
       longer = route.with_decay(parent, channel.products)
       branches.push(Branch { outcome: :followed(longer), share: channel.probability.units })
     }
@@ -236,6 +275,8 @@ fn Search.is_ruled_out(self, end_count: Int, settled: [Int], products: [Int]) ->
 fn sort_out(weights: Weights, places: Size, wanted: [Int], least: Nat) -> Answer {
   claim result.places == places and result.whole() == weight_in(weights)
   claim result.lists_only(wanted, least.value())
+  claim every found in result.matches { weights.has(:followed(found.route)) }
+  claim every found in result.lookalikes { weights.has(:followed(found.route)) }
 
   var answer = Answer { places }
   for outcome, weight in weights {
