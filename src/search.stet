@@ -9,7 +9,7 @@ part search_spec, proofs/search
 import big { Nat, power }
 import ./catalog { Catalog, Channel }
 import ./decay { certainty }
-import ./route { Route }
+import ./route { Route, grown_leaves }
 import ./target
 
 // A route is followed while it has at most one end more, which is what Route.orderings allows.
@@ -247,10 +247,14 @@ fn Search.decays(self, route: Route, ends: [Int], parent: Int) -> List<Branch> {
     invariant branches.sum(branch => branch.share) + ruled_out
       == species.channels[..done].sum(each => each.probability.units)
 
+    proof grown_is_hopeless(@catalog, @question, route, parent, channel.products)
+    spec is_lost = is_other(@catalog, @question, route.grown(parent, channel.products))
     if @is_ruled_out(ends.size - 1 + channel.products.size, settled, channel.products) {
+      prove is_lost
       ruled_out += channel.probability.units
     } else {
       proof grown_is_in_table(@catalog, @question, route, parent, channel)
+      prove not is_lost
       longer = route.with_decay(parent, channel.products)
       branches.push(Branch { outcome: :followed(longer), share: channel.probability.units })
     }
@@ -266,6 +270,9 @@ fn Search.decays(self, route: Route, ends: [Int], parent: Int) -> List<Branch> {
 
 // Whether a route is of no interest once it has these products, and `end_count` ends in all.
 fn Search.is_ruled_out(self, end_count: Int, settled: [Int], products: [Int]) -> Bool {
+  claim result
+    == is_hopeless(@question, end_count, settled + settled_of(@catalog, @question, products))
+
   now_settled = settled + products.filter(particle => @is_final[particle])
   if now_settled.size == end_count { return target.judge(now_settled, @question.wanted) is :other }
   target.is_out_of_reach(end_count, now_settled, @question.wanted)

@@ -59,3 +59,52 @@ spec fn Search.can_happen(self, outcome: Outcome) -> Bool {
     route.particle == @question.start and is_in_table(@catalog, @question, route)
   }
 }
+
+// ## Which routes are of no interest
+
+spec fn settled_of(catalog: Catalog, question: Question, ends: [Int]) -> [Int] {
+  ends.filter(particle => is_left_whole(catalog, question, particle))
+}
+
+// A route with this many ends, of which `settled` won't decay, has ended as neither a match nor a
+// lookalike, or has two particles too many.
+spec fn is_hopeless(question: Question, end_count: Int, settled: [Int]) -> Bool {
+  if settled.size == end_count { return not target.is_of_interest(settled, question.wanted) }
+  end_count > question.wanted.size + 1 or target.has_two_unwanted(settled, question.wanted)
+}
+
+spec fn is_other(catalog: Catalog, question: Question, route: Route) -> Bool {
+  is_hopeless(question, route.leaves().size, settled_of(catalog, question, route.leaves()))
+}
+
+// What's counted as `other` is neither a match nor a lookalike, and doesn't become one by any
+// further decay, even one that the table lacks.
+pub proof fn other_stays_other(
+  catalog: Catalog,
+  question: Question,
+  route: Route,
+  parent: Int,
+  products: [Int],
+) {
+  require is_other(catalog, question, route)
+  claim if is_finished(catalog, question, route.leaves()) {
+    not target.is_of_interest(route.leaves(), question.wanted)
+  }
+
+  claim if route.leaves().has(parent)
+      and not is_left_whole(catalog, question, parent)
+      and 0 < products.size <= 1 << 48 {
+    is_other(catalog, question, route.grown(parent, products))
+  }
+
+  settled_is_all(catalog, question, route.leaves())
+  if route.leaves().has(parent)
+      and not is_left_whole(catalog, question, parent)
+      and 0 < products.size <= 1 << 48 {
+    before = settled_of(catalog, question, route.leaves())
+    after = settled_of(catalog, question, route.grown(parent, products).leaves())
+    grown_settled(catalog, question, route, parent, products)
+    prove every kind: Int { before.count_of(kind) <= after.count_of(kind) }
+    target.unwanted_stay(before, after, question.wanted)
+  }
+}

@@ -1,4 +1,5 @@
 // Compares the particles that a route ends in with those that the analyst wants.
+part proofs/target
 
 // A lookalike holds the particle that would have to go undetected.
 pub type Verdict = exact | lookalike(Int) | other
@@ -6,13 +7,15 @@ pub type Verdict = exact | lookalike(Int) | other
 pub fn judge(ends: [Int], wanted: [Int]) -> Verdict {
   claim if result is :exact { is_same(ends, wanted) }
   claim if result is :lookalike(undetected) { is_same(ends, wanted + [undetected]) }
-  claim if result is :other { not is_of_interest(ends, wanted) }
+  claim (result is :other) == not is_of_interest(ends, wanted)
 
   var left = copy ends
   for done, particle in wanted {
     invariant every kind: Int {
       ends.count_of(kind) == wanted[..done].count_of(kind) + left.count_of(kind)
     }
+
+    invariant ends.size == done + left.size
 
     at = left.find(particle) else return :other
 
@@ -32,13 +35,28 @@ pub spec fn is_same(a: [Int], b: [Int]) -> Bool {
 }
 
 // All of the wanted particles are there, with at most one more.
-spec fn is_of_interest(ends: [Int], wanted: [Int]) -> Bool {
-  ends.size <= wanted.size + 1 and every kind: Int { wanted.count_of(kind) <= ends.count_of(kind) }
+pub spec fn is_of_interest(ends: [Int], wanted: [Int]) -> Bool {
+  ends.size <= wanted.size + 1
+    and every kind in wanted { wanted.count_of(kind) <= ends.count_of(kind) }
+}
+
+// There are two particles here beyond those that are wanted, of one kind or of two.
+pub spec fn has_two_unwanted(settled: [Int], wanted: [Int]) -> Bool {
+  any first in settled {
+    any second in settled { are_unwanted(first, second, settled, wanted) }
+  }
+}
+
+spec fn are_unwanted(first: Int, second: Int, ends: [Int], wanted: [Int]) -> Bool {
+  ends.count_of(first) > wanted.count_of(first) + Int(first == second)
+    and ends.count_of(second) > wanted.count_of(second)
 }
 
 // Whether a route can be neither a match nor a lookalike, however it goes on. It has `end_count`
 // ends, which decays only add to, and `settled` are those that won't decay.
 pub fn is_out_of_reach(end_count: Int, settled: [Int], wanted: [Int]) -> Bool {
+  claim result == (end_count > wanted.size + 1 or has_two_unwanted(settled, wanted))
+
   // No match or lookalike is given up on: none has room for these settled particles.
   claim every undetected: Int {
     if result and end_count <= wanted.size + 1 {
@@ -51,8 +69,14 @@ pub fn is_out_of_reach(end_count: Int, settled: [Int], wanted: [Int]) -> Bool {
   if end_count > wanted.size + 1 { return true }
 
   var unwanted: Int? = none
-  for particle in settled {
-    invariant if unwanted is some(first) { settled.count_of(first) > wanted.count_of(first) }
+  for done, particle in settled {
+    invariant if unwanted is some(first) {
+      settled.has(first) and settled.count_of(first) == wanted.count_of(first) + 1
+    }
+
+    invariant every each in settled[..done] {
+      settled.count_of(each) <= wanted.count_of(each) or unwanted == each
+    }
 
     surplus = settled.count(each => each == particle) - wanted.count(each => each == particle)
     if surplus <= 0 { continue }
