@@ -11,6 +11,8 @@ pub fn Route.new(particle: Int) -> Route { Route { particle } }
 
 // What `ends` has to return: the particles at the tips of the tree, from left to right.
 pub spec fn Route.leaves(self) -> [Int] {
+  claim every particle in result { Int.min_value() <= particle <= Int.max_value() }
+
   if @products.is_empty() { [@particle] } else { @products.flat_map(product => product.leaves()) }
 }
 

@@ -103,24 +103,68 @@ pub fn run(catalog: Catalog, question: Question, limits: Limits = Limits {}) -> 
       and every found in result.lookalikes { is_whole_route(catalog, question, found.route) }
   }
 
+  // Each route, `other` and each particle's missing decays get their true probability, less only
+  // what's in `below_cutoff`.
+  claim if succeeds and is_sound(catalog) {
+    every outcome: Outcome {
+      every more: Size { result.is_true_to(catalog, question, outcome, more) }
+    }
+  }
+
   search = Search { catalog, question, is_final: final_particles(catalog, question), limits }
 
   // `least` is the cutoff, as a weight.
   var weights = Weights(), places: Size = 18, least = nat(question.cutoff.units), work = 0
-  add(edit weights, :followed(Route(question.start)), nat(certainty))
+  search.add(edit weights, :followed(Route(question.start)), nat(certainty))
+  spec var rounds = 0
+  spec start = Outcome.followed(Route(question.start))
   while weights.any((outcome, _) => search.is_unfinished(outcome)) {
     invariant places >= 18 and weight_in(weights) == power(10, places)
     invariant least.value() == question.cutoff.units * power(10, places - 18)
     invariant every outcome, _ in weights { search.can_happen(outcome) }
+    invariant rounds >= 0 and places == 18 * (rounds + 1)
+    invariant every goal: Goal {
+      if is_sound(catalog) {
+        goal.allows(
+          search.worth_of(weights, goal),
+          certainty * chance(catalog, question, start, goal.outcome, rounds + goal.rounds),
+        )
+      }
+    }
 
     proof big.exponents_add(10, places, 18)
     proof big.exponents_add(10, places - 18, 18)
     places += 18
     least = least.mul(nat(certainty))
+    spec before = weights
     weights = search.next_round(weights, least, edit work)
+    prove every goal: Goal {
+      if is_sound(catalog) {
+        goal.allows(
+          search.worth_of(weights, goal),
+          certainty * chance(catalog, question, start, goal.outcome, rounds + 1 + goal.rounds),
+        )
+      }
+    } by {
+      prove goal.allows(
+        search.worth_of(before, goal.earlier()),
+        certainty * chance(catalog, question, start, goal.outcome, rounds + goal.earlier().rounds),
+      )
+    }
+
+    spec rounds += 1
   }
 
-  answer = sort_out(weights, places, question.wanted, least)
+  answer = search.sort_out(weights, places, least)
+  prove every outcome: Outcome {
+    every more: Size {
+      if is_sound(catalog) { answer.is_true_to(catalog, question, outcome, more) }
+    }
+  } by {
+    finished_is_true(search, weights, answer, Goal { outcome, rounds: more, has_dropped: false })
+    finished_is_true(search, weights, answer, Goal { outcome, rounds: more, has_dropped: true })
+  }
+
   if answer.matches.size + answer.lookalikes.size > limits.listed { fail TooWide {} }
   answer
 }
@@ -162,24 +206,48 @@ fn Search.next_round(self, weights: Weights, least: Nat, edit work: Int) -> Weig
     every outcome, _ in result { @can_happen(outcome) }
   }
 
+  claim every goal: Goal {
+    if succeeds and is_sound(@catalog) {
+      goal.allows(@worth_of(result, goal), @worth_of(weights, goal.earlier()))
+    }
+  }
+
   var next = Weights()
   for outcome, weight in weights {
     invariant every each, _ in next { @can_happen(each) }
+    invariant every goal: Goal {
+      if is_sound(@catalog) {
+        goal.allows(
+          @worth_of(next, goal) + _rest.entry_list()
+            .sum(entry => entry.value.value() * @worth(entry.key, goal.earlier())),
+          @worth_of(weights, goal.earlier()),
+        )
+      }
+    }
 
-    share_out(edit next, weight, @branches(outcome, edit work), least)
+    @share_out(edit next, weight, @branches(outcome, edit work), least)
     if work > @limits.work or next.size > @limits.held { fail TooWide {} }
   }
 
   next
 }
 
-fn share_out(edit weights: Weights, weight: Nat, branches: [Branch], least: Nat) {
+fn Search.share_out(self, edit weights: Weights, weight: Nat, branches: [Branch], least: Nat) {
   claim weight_in(weights)
     == weight_in(old weights) + weight.value() * branches.sum(branch => branch.share)
   claim every outcome, _ in weights {
     outcome is :below_cutoff
       or (old weights).has(outcome)
       or branches.any(branch => branch.outcome == outcome)
+  }
+
+  claim every goal: Goal {
+    if is_sound(@catalog) {
+      goal.allows(
+        @worth_of(weights, goal),
+        @worth_of(old weights, goal) + weight.value() * @worth_of_branches(branches, goal),
+      )
+    }
   }
 
   for done, branch in branches {
@@ -192,13 +260,45 @@ fn share_out(edit weights: Weights, weight: Nat, branches: [Branch], least: Nat)
     invariant weight_in(weights)
       == weight_in(old weights) + weight.value() * branches[..done].sum(each => each.share)
 
+    invariant every goal: Goal {
+      if is_sound(@catalog) {
+        goal.allows(
+          @worth_of(weights, goal),
+          @worth_of(old weights, goal)
+            + weight.value() * @worth_of_branches(branches[..done], goal),
+        )
+      }
+    }
+
+    spec before = weights
     part = weight.mul(nat(branch.share))
     is_dropped = branch.outcome is :followed(route) and not may_reach(route, part, least)
-    add(edit weights, if is_dropped { :below_cutoff } else { branch.outcome }, part)
+    @add(edit weights, if is_dropped { :below_cutoff } else { branch.outcome }, part)
+    prove every goal: Goal {
+      if is_sound(@catalog) {
+        goal.allows(
+          @worth_of(weights, goal),
+          @worth_of(before, goal) + part.value() * @worth(branch.outcome, goal),
+        )
+      }
+    } by {
+      dropping_is_allowed(self, branch.outcome, goal, part.value())
+    }
+
+    prove every goal: Goal {
+      weight.value() * @worth_of_branches(branches[..done + 1], goal)
+        == weight.value() * @worth_of_branches(branches[..done], goal)
+          + part.value() * @worth(branch.outcome, goal)
+    }
   }
 }
 
-fn add(edit weights: Weights, outcome: Outcome, weight: Nat) {
+fn Search.add(self, edit weights: Weights, outcome: Outcome, weight: Nat) {
+  claim every goal: Goal {
+    @worth_of(weights, goal)
+      == @worth_of(old weights, goal) + weight.value() * @worth(outcome, goal)
+  }
+
   claim weight_in(weights) == weight_in(old weights) + weight.value()
   claim every each, _ in weights { each == outcome or (old weights).has(each) }
 
@@ -218,6 +318,9 @@ fn Search.branches(self, outcome: Outcome, edit work: Int) -> List<Branch> {
   proved require @can_happen(outcome)
   claim result.sum(branch => branch.share) == certainty
   claim every branch in result { @can_happen(branch.outcome) }
+  claim every goal: Goal {
+    @worth_of_branches(result, goal) == @worth(outcome, goal.earlier())
+  }
 
   if outcome is :followed(route) {
     ends = route.ends()
@@ -232,9 +335,12 @@ fn Search.branches(self, outcome: Outcome, edit work: Int) -> List<Branch> {
 
 fn Search.decays(self, route: Route, ends: [Int], parent: Int) -> List<Branch> {
   proved require @can_happen(:followed(route)) and ends == route.leaves()
-  proved require ends.has(parent) and not is_left_whole(@catalog, @question, parent)
+  proved require next_parent(@catalog, @question, :followed(route)) == parent
   claim result.sum(branch => branch.share) == certainty
   claim every branch in result { @can_happen(branch.outcome) }
+  claim every goal: Goal {
+    @worth_of_branches(result, goal) == @worth(:followed(route), goal.earlier())
+  }
 
   species = @catalog.species[parent]
   unlisted = species.unlisted()
@@ -243,6 +349,19 @@ fn Search.decays(self, route: Route, ends: [Int], parent: Int) -> List<Branch> {
   var branches = List<Branch>(), ruled_out = 0
   for done, channel in species.channels {
     invariant ruled_out >= 0
+    invariant every goal: Goal {
+      @worth_of_branches(branches, goal) + ruled_out * @worth(:other, goal)
+        == species.channels[..done].sum(
+          each => each.probability.units * chance(
+            @catalog,
+            @question,
+            outcome_of(@catalog, @question, route.grown(parent, each.products)),
+            goal.outcome,
+            goal.rounds,
+          )
+        )
+    }
+
     invariant every branch in branches { @can_happen(branch.outcome) }
     invariant branches.sum(branch => branch.share) + ruled_out
       == species.channels[..done].sum(each => each.probability.units)
@@ -258,6 +377,16 @@ fn Search.decays(self, route: Route, ends: [Int], parent: Int) -> List<Branch> {
       longer = route.with_decay(parent, channel.products)
       branches.push(Branch { outcome: :followed(longer), share: channel.probability.units })
     }
+  }
+
+  prove every goal: Goal {
+    @worth(:followed(route), goal.earlier())
+      == @worth_of_branches(branches, goal)
+        + ruled_out * @worth(:other, goal)
+        + unlisted * @worth(:missing(parent), goal)
+  } by {
+    prove species.channels[..species.channels.size] == channels_of(@catalog, parent)
+    prove unlisted == unlisted_of(@catalog, parent)
   }
 
   if ruled_out > 0 { branches.push(Branch { outcome: :other, share: ruled_out }) }
@@ -279,19 +408,33 @@ fn Search.is_ruled_out(self, end_count: Int, settled: [Int], products: [Int]) ->
 }
 
 // Every route is finished by now, and has the weight of all its orderings.
-fn sort_out(weights: Weights, places: Size, wanted: [Int], least: Nat) -> Answer {
+fn Search.sort_out(self, weights: Weights, places: Size, least: Nat) -> Answer {
+  proved require every outcome, _ in weights { next_parent(@catalog, @question, outcome) is none }
+  claim every goal: Goal {
+    goal.allows(result.counted(goal), @ended_in(weights.entry_list(), goal))
+  }
+
   claim result.places == places and result.whole() == weight_in(weights)
-  claim result.lists_only(wanted, least.value())
+  claim result.lists_only(@question.wanted, least.value())
   claim every found in result.matches { weights.has(:followed(found.route)) }
   claim every found in result.lookalikes { weights.has(:followed(found.route)) }
 
   var answer = Answer { places }
   for outcome, weight in weights {
+    invariant every goal: Goal {
+      goal.allows(
+        answer.counted(goal) + @ended_in(_rest.entry_list(), goal),
+        @ended_in(weights.entry_list(), goal),
+      )
+    }
+
+    prove next_parent(@catalog, @question, outcome) is none
+    proof finished_outcome(@catalog, @question, outcome)
     match outcome {
       :other => answer.other = answer.other.add(weight)
       :below_cutoff => answer.below_cutoff = answer.below_cutoff.add(weight)
       :missing(particle) => answer.gaps.push(Gap { particle, weight })
-      :followed(route) => match target.judge(route.ends(), wanted) {
+      :followed(route) => match target.judge(route.ends(), @question.wanted) {
         :other => answer.other = answer.other.add(weight)
         _ if weight.compare(least) < 0 => answer.below_cutoff = answer.below_cutoff.add(weight)
         :exact => answer.matches.push(Match { route, weight })

@@ -108,3 +108,90 @@ pub proof fn other_stays_other(
     target.unwanted_stay(before, after, question.wanted)
   }
 }
+
+// ## Where the probability goes
+
+// No particle's decays add up to more than 1.
+spec fn is_sound(catalog: Catalog) -> Bool {
+  every species in catalog.species {
+    species.channels.sum(channel => channel.probability.units) <= certainty
+  }
+}
+
+spec fn unlisted_of(catalog: Catalog, particle: Int) -> Int {
+  certainty - channels_of(catalog, particle).sum(channel => channel.probability.units)
+}
+
+spec fn outcome_of(catalog: Catalog, question: Question, route: Route) -> Outcome {
+  if is_other(catalog, question, route) { :other } else { :followed(route) }
+}
+
+spec fn next_parent(catalog: Catalog, question: Question, outcome: Outcome) -> Int? {
+  :followed(route) = outcome else return none
+  route.leaves().first_where(particle => not is_left_whole(catalog, question, particle))
+}
+
+spec fn ends_as(catalog: Catalog, question: Question, from: Outcome, to: Outcome) -> Bool {
+  :followed(route) = from else return from == to
+  is_finished(catalog, question, route.leaves()) and outcome_of(catalog, question, route) == to
+}
+
+// The true probability that `from` ends as `to` within `rounds` decays, times `certainty` to the
+// power of `rounds`. It follows each sequence of decays by itself, and has no cutoff.
+spec fn chance(
+  catalog: Catalog,
+  question: Question,
+  from: Outcome,
+  to: Outcome,
+  rounds: Int,
+) -> Int {
+  decreases rounds
+
+  if rounds <= 0 { return Int(ends_as(catalog, question, from, to)) }
+  if from is :followed(route) and next_parent(catalog, question, from) is some(parent) {
+    return unlisted_of(catalog, parent) * chance(
+      catalog,
+      question,
+      :missing(parent),
+      to,
+      rounds - 1,
+    )
+      + channels_of(catalog, parent).sum(channel => {
+        next = outcome_of(catalog, question, route.grown(parent, channel.products))
+        channel.probability.units * chance(catalog, question, next, to, rounds - 1)
+      })
+  }
+
+  certainty * chance(catalog, question, from, to, rounds - 1)
+}
+
+// The weight that the answer gives to a route, to `other` or to a particle's missing decays.
+spec fn Answer.weight_of(self, outcome: Outcome) -> Int {
+  (if outcome is :other { @other.value() } else { 0 })
+    + @matches.sum(found => if outcome == :followed(found.route) {
+      found.weight.value()
+    } else {
+      0
+    })
+    + @lookalikes.sum(found => if outcome == :followed(found.route) {
+      found.weight.value()
+    } else {
+      0
+    })
+    + @gaps.sum(gap => if outcome == :missing(gap.particle) { gap.weight.value() } else { 0 })
+}
+
+// The outcome has no more than its true probability, and lacks no more than is below the cutoff.
+// That's after `more` decays beyond those that the search followed.
+spec fn Answer.is_true_to(
+  self,
+  catalog: Catalog,
+  question: Question,
+  outcome: Outcome,
+  more: Int,
+) -> Bool {
+  start = Outcome.followed(Route(question.start))
+  truth = certainty * chance(catalog, question, start, outcome, @places / 18 - 1 + more)
+  scale = power(certainty, more)
+  @weight_of(outcome) * scale <= truth <= (@weight_of(outcome) + @below_cutoff.value()) * scale
+}

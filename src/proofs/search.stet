@@ -107,3 +107,166 @@ proof fn grown_is_hopeless(
   target.unwanted_stay(after, settled, question.wanted)
   target.unwanted_stay(settled, after, question.wanted)
 }
+
+// ## Where the probability goes
+// For any goal, each weight times the chance that its outcome goes on to the goal adds up to the
+// chance at the start. A round changes that sum only by what it drops.
+
+// An outcome to be reached within some number of decays. What the cutoff dropped might have reached
+// it. With `has_dropped` all of that is counted, and otherwise none is.
+spec data Goal { outcome: Outcome, rounds: Int, has_dropped: Bool } where rounds >= 0
+
+// The same goal, as it's seen one round before.
+spec fn Goal.earlier(self) -> Goal { Goal { ..self, rounds: @rounds + 1 } }
+
+spec fn Goal.allows(self, counted: Int, truth: Int) -> Bool {
+  if @has_dropped { counted >= truth } else { counted <= truth }
+}
+
+spec fn Search.worth(self, from: Outcome, goal: Goal) -> Int {
+  if from is :below_cutoff { return Int(goal.has_dropped) * power(certainty, goal.rounds) }
+  chance(@catalog, @question, from, goal.outcome, goal.rounds)
+}
+
+spec fn Search.worth_of(self, weights: Weights, goal: Goal) -> Int {
+  weights.entry_list().sum(entry => entry.value.value() * @worth(entry.key, goal))
+}
+
+spec fn Search.worth_of_branches(self, branches: [Branch], goal: Goal) -> Int {
+  branches.sum(branch => branch.share * @worth(branch.outcome, goal))
+}
+
+spec fn Search.has_ended_in(self, from: Outcome, goal: Goal) -> Bool {
+  if from is :below_cutoff {
+    goal.has_dropped
+  } else {
+    ends_as(@catalog, @question, from, goal.outcome)
+  }
+}
+
+spec fn Search.ended_in(self, entries: [MapEntry<Outcome, Nat>], goal: Goal) -> Int {
+  entries.sum(entry => if @has_ended_in(entry.key, goal) { entry.value.value() } else { 0 })
+}
+
+spec fn Answer.counted(self, goal: Goal) -> Int {
+  @weight_of(goal.outcome) + if goal.has_dropped { @below_cutoff.value() } else { 0 }
+}
+
+proof fn chance_is_bounded(
+  catalog: Catalog,
+  question: Question,
+  from: Outcome,
+  to: Outcome,
+  rounds: Int,
+) {
+  require is_sound(catalog)
+  decreases rounds
+  claim 0 <= chance(catalog, question, from, to, rounds) <= power(certainty, rounds)
+
+  if rounds <= 0 { return }
+  chance_is_bounded(catalog, question, from, to, rounds - 1)
+  if from is :followed(route) and next_parent(catalog, question, from) is some(parent) {
+    most = power(certainty, rounds - 1)
+    channels = channels_of(catalog, parent)
+    chance_is_bounded(catalog, question, :missing(parent), to, rounds - 1)
+    prove every channel in channels {
+      0
+        <= chance(
+          catalog,
+          question,
+          outcome_of(catalog, question, route.grown(parent, channel.products)),
+          to,
+          rounds - 1,
+        )
+        <= most
+    } by {
+      chance_is_bounded(
+        catalog,
+        question,
+        outcome_of(catalog, question, route.grown(parent, channel.products)),
+        to,
+        rounds - 1,
+      )
+    }
+
+    weighted_sum(
+      channels,
+      channel => channel.probability.units,
+      channel => chance(
+        catalog,
+        question,
+        outcome_of(catalog, question, route.grown(parent, channel.products)),
+        to,
+        rounds - 1,
+      ),
+      most,
+    )
+    prove unlisted_of(catalog, parent) >= 0
+    mul_monotonic(
+      chance(catalog, question, :missing(parent), to, rounds - 1),
+      most,
+      unlisted_of(catalog, parent),
+    )
+  }
+}
+
+proof fn weighted_sum<T: Exact>(items: [T], weight: fn(T) -> Int, value: fn(T) -> Int, most: Int) {
+  require every item in items { weight(item) >= 0 and 0 <= value(item) <= most }
+  claim 0 <= items.sum(item => weight(item) * value(item)) <= items.sum(weight) * most
+}
+
+proof fn chance_at_rest(
+  catalog: Catalog,
+  question: Question,
+  from: Outcome,
+  to: Outcome,
+  rounds: Int,
+) {
+  require next_parent(catalog, question, from) is none
+  claim chance(catalog, question, from, to, rounds)
+    == Int(ends_as(catalog, question, from, to)) * power(certainty, rounds)
+}
+
+proof fn dropping_is_allowed(search: Search, outcome: Outcome, goal: Goal, part: Int) {
+  require is_sound(search.catalog), part >= 0
+  claim goal.allows(part * search.worth(:below_cutoff, goal), part * search.worth(outcome, goal))
+
+  chance_is_bounded(search.catalog, search.question, outcome, goal.outcome, goal.rounds)
+}
+
+proof fn finished_outcome(catalog: Catalog, question: Question, outcome: Outcome) {
+  require next_parent(catalog, question, outcome) is none
+  claim if outcome is :followed(route) {
+    is_finished(catalog, question, route.leaves())
+      and is_other(catalog, question, route)
+        == not target.is_of_interest(route.leaves(), question.wanted)
+  }
+
+  if outcome is :followed(route) { settled_is_all(catalog, question, route.leaves()) }
+}
+
+proof fn finished_is_true(search: Search, weights: Weights, answer: Answer, goal: Goal) {
+  require every outcome, _ in weights {
+    next_parent(search.catalog, search.question, outcome) is none
+  }
+
+  require goal.allows(answer.counted(goal), search.ended_in(weights.entry_list(), goal))
+  claim goal.allows(
+    answer.counted(goal) * power(certainty, goal.rounds),
+    search.worth_of(weights, goal),
+  )
+
+  scale = power(certainty, goal.rounds)
+  prove every entry in weights.entry_list() {
+    search.worth(entry.key, goal) == if search.has_ended_in(entry.key, goal) { scale } else { 0 }
+  } by {
+    chance_at_rest(search.catalog, search.question, entry.key, goal.outcome, goal.rounds)
+  }
+
+  sum_scaled(
+    weights.entry_list(),
+    scale,
+    entry => if search.has_ended_in(entry.key, goal) { entry.value.value() } else { 0 },
+    entry => entry.value.value() * search.worth(entry.key, goal),
+  )
+}
