@@ -4,7 +4,82 @@ part proofs/route
 // The products are kept sorted, so routes that differ only in their order are equal. A particle
 // that hasn't decayed has none.
 pub type Route { pub readonly particle: Int, pub readonly products: List<Route> = [] }
-pub Route is Ordered
+pub Route is Equal
+
+// What `compare` has to return. Routes go by their particles, and then by their products in turn.
+pub spec fn order(a: Route, b: Route) -> Int {
+  if a.particle != b.particle {
+    return if a.particle < b.particle { -1 } else { 1 }
+  }
+
+  order_from(a, b, 0)
+}
+
+spec fn order_from(a: Route, b: Route, at: Int) -> Int {
+  if at < 0 or at >= a.products.size or at >= b.products.size {
+    return a.products.size - b.products.size
+  }
+
+  first = order(a.products[at], b.products[at])
+  if first != 0 { first } else { order_from(a, b, at + 1) }
+}
+
+// Returns a negative number if this route comes first, and 0 if they're equal.
+pub fn Route.compare(self, other: Route) -> Int {
+  claim terminates
+  claim never panics except ["deep recursion"]
+  claim result == order(self, other)
+
+  if @particle != other.particle {
+    return if @particle < other.particle { -1 } else { 1 }
+  }
+
+  for at in 0..min(@products.size, other.products.size) {
+    invariant order(self, other) == order_from(self, other, at)
+
+    first = @products[at].compare(other.products[at])
+    if first != 0 { return first }
+  }
+
+  @products.size - other.products.size
+}
+
+spec fn is_in_order(routes: [Route]) -> Bool {
+  every j in 0..routes.size {
+    every i in 0..j { order(routes[i], routes[j]) <= 0 }
+  }
+}
+
+pub spec fn Route.is_sorted(self) -> Bool {
+  is_in_order(@products) and every product in @products { product.is_sorted() }
+}
+
+// The two are the same tree, apart from the order of products in the top `depth` levels.
+pub spec fn is_reordering(a: Route, b: Route, depth: Int) -> Bool {
+  decreases depth
+
+  if depth <= 0 { return a == b }
+  a.particle == b.particle
+    and (every product in a.products {
+      a.products.count(each => is_reordering(product, each, depth - 1))
+        == b.products.count(each => is_reordering(product, each, depth - 1))
+    })
+    and every each in b.products {
+      any product in a.products { is_reordering(product, each, depth - 1) }
+    }
+}
+
+spec fn in_order(routes: [Route]) -> [Route] {
+  claim is_permutation(result, routes) and result.size == routes.size
+  claim is_in_order(result)
+
+  if routes.size == 0 { return [] }
+  last = routes[routes.size - 1]
+  others = in_order(routes[..routes.size - 1])
+  at = others.find_where(other => order(other, last) > 0) else others.size
+  proof insert_keeps_order(others, last, at)
+  others[..at] + [last] + others[at..]
+}
 
 // The route on which nothing has happened yet.
 pub fn Route.new(particle: Int) -> Route { Route { particle } }
@@ -33,7 +108,7 @@ pub spec fn Route.grown(self, parent: Int, products: [Int]) -> Route {
   at = @products.find_where(product => product.leaves().has(parent)) else return self
   Route {
     particle: @particle,
-    products: @products.with_item_at(at, @products[at].grown(parent, products)).sorted(),
+    products: in_order(@products.with_item_at(at, @products[at].grown(parent, products))),
   }
 }
 
@@ -80,12 +155,20 @@ fn Route.decay_first(edit self, parent: Int, products: [Int]) -> Bool {
     invariant every product in @products[..index] { not product.leaves().has(parent) }
 
     if @products[index].decay_first(parent, products) {
-      @products.sort()
+      sort(edit @products)
       return true
     }
   }
 
   false
+}
+
+fn sort(edit routes: List<Route>) {
+  claim routes == in_order(old routes)
+
+  proof order_is_valid(routes)
+  routes.sort_with((a, b) => a.compare(b) < 0)
+  proof one_order(routes, in_order(old routes))
 }
 
 // In how many ways the route could happen, if identical products could be told apart. That's at

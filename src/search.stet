@@ -9,7 +9,7 @@ part search_spec, proofs/search
 import big { Nat, power }
 import ./catalog { Catalog, Channel }
 import ./decay { certainty }
-import ./route { Route, grown_leaves }
+import ./route { Route, grown_is_sorted, grown_leaves }
 import ./target
 
 // A route is followed while it has at most one end more, which is what Route.orderings allows.
@@ -101,6 +101,11 @@ pub fn run(catalog: Catalog, question: Question, limits: Limits = Limits {}) -> 
   claim if succeeds {
     (every found in result.matches { is_whole_route(catalog, question, found.route) })
       and every found in result.lookalikes { is_whole_route(catalog, question, found.route) }
+  }
+
+  // No route is listed twice. They're sorted, so that covers their other orderings too.
+  claim every route: Route {
+    if succeeds { result.times_listed(route) <= 1 }
   }
 
   // Each route, `other` and each particle's missing decays get their true probability, less only
@@ -374,6 +379,7 @@ fn Search.decays(self, route: Route, ends: [Int], parent: Int) -> List<Branch> {
     } else {
       proof grown_is_in_table(@catalog, @question, route, parent, channel)
       prove not is_lost
+      proof grown_is_sorted(route, parent, channel.products)
       longer = route.with_decay(parent, channel.products)
       branches.push(Branch { outcome: :followed(longer), share: channel.probability.units })
     }
@@ -414,6 +420,7 @@ fn Search.sort_out(self, weights: Weights, places: Size, least: Nat) -> Answer {
     goal.allows(result.counted(goal), @ended_in(weights.entry_list(), goal))
   }
 
+  claim every route: Route { result.times_listed(route) <= 1 }
   claim result.places == places and result.whole() == weight_in(weights)
   claim result.lists_only(@question.wanted, least.value())
   claim every found in result.matches { weights.has(:followed(found.route)) }
@@ -426,6 +433,10 @@ fn Search.sort_out(self, weights: Weights, places: Size, least: Nat) -> Answer {
         answer.counted(goal) + @ended_in(_rest.entry_list(), goal),
         @ended_in(weights.entry_list(), goal),
       )
+    }
+
+    invariant every route: Route {
+      answer.times_listed(route) + Int(_rest.has(:followed(route))) <= 1
     }
 
     prove next_parent(@catalog, @question, outcome) is none
@@ -443,8 +454,10 @@ fn Search.sort_out(self, weights: Weights, places: Size, least: Nat) -> Answer {
     }
   }
 
-  answer.matches.sort_with((a, b) => comes_first(a.weight, b.weight, a.route < b.route))
-  answer.lookalikes.sort_with((a, b) => comes_first(a.weight, b.weight, a.route < b.route))
+  answer.matches.sort_with((a, b) => comes_first(a.weight, b.weight, a.route.compare(b.route) < 0))
+  answer.lookalikes.sort_with(
+    (a, b) => comes_first(a.weight, b.weight, a.route.compare(b.route) < 0)
+  )
   answer.gaps.sort_with((a, b) => comes_first(a.weight, b.weight, a.particle < b.particle))
   answer
 }

@@ -50,13 +50,20 @@ spec fn is_in_table(catalog: Catalog, question: Question, route: Route) -> Bool 
 
 spec fn is_whole_route(catalog: Catalog, question: Question, route: Route) -> Bool {
   route.particle == question.start
+    and route.is_sorted()
     and is_in_table(catalog, question, route)
     and is_finished(catalog, question, route.leaves())
 }
 
+spec fn Answer.times_listed(self, route: Route) -> Int {
+  @matches.count(found => found.route == route) + @lookalikes.count(found => found.route == route)
+}
+
 spec fn Search.can_happen(self, outcome: Outcome) -> Bool {
   if outcome is :followed(route) {
-    route.particle == @question.start and is_in_table(@catalog, @question, route)
+    route.particle == @question.start
+      and route.is_sorted()
+      and is_in_table(@catalog, @question, route)
   }
 }
 
