@@ -171,15 +171,64 @@ fn sort(edit routes: List<Route>) {
   proof one_order(routes, in_order(old routes))
 }
 
+// In how many ways identical particles can be swapped, among the first `count` products and all
+// that's below them. For n of one kind, that has the factor n!.
+pub spec fn swaps(route: Route, count: Int) -> Int {
+  claim result >= 1
+
+  if count <= 0 or count > route.products.size { return 1 }
+  last = route.products[count - 1]
+  twins = route.products[..count - 1].count(each => each.particle == last.particle)
+  swaps(route, count - 1) * (twins + 1) * swaps(last, last.products.size)
+}
+
+// How many of those swaps change nothing, since the particles do the same thing.
+pub spec fn idle_swaps(route: Route, count: Int) -> Int {
+  claim 1 <= result <= swaps(route, count)
+
+  if count <= 0 or count > route.products.size { return 1 }
+  last = route.products[count - 1]
+  twins = route.products[..count - 1].count_of(last)
+  idle_swaps(route, count - 1) * (twins + 1) * idle_swaps(last, last.products.size)
+}
+
 // In how many ways the route could happen, if identical products could be told apart. That's at
 // most the factorial of the number of ends, so it fits for up to 33.
 pub fn Route.orderings(self) -> i128 {
+  proved require @is_sorted()
+  claim result * idle_swaps(self, @products.size) == swaps(self, @products.size)
+
   var orderings: i128 = 1, same_particle = 0, same_route = 0
+  spec var rest = 1
   for index, product in @products {
+    invariant orderings * idle_swaps(self, index) == swaps(self, index)
+    invariant 0 <= same_route <= same_particle
+      and orderings == rest * choose(same_particle, same_route)
+    invariant if index > 0 {
+      same_particle
+          == @products[..index].count(each => each.particle == @products[index - 1].particle)
+        and same_route == @products[..index].count_of(@products[index - 1])
+    }
+
+    spec was = (orderings, same_particle, same_route)
+    proof twins_are_adjacent(@products, index)
+
     is_twin = index > 0 and @products[index - 1].particle == product.particle
     same_particle = if is_twin { same_particle + 1 } else { 1 }
     same_route = if is_twin and @products[index - 1] == product { same_route + 1 } else { 1 }
-    orderings = orderings * same_particle / same_route * product.orderings()
+    proof choose_one_more(was.1, was.2)
+    proof choose_one_more(same_particle - 1, 0)
+    spec rest = if same_route == 1 { was.0 } else { rest }
+    prove orderings * same_particle == rest * choose(same_particle, same_route) * same_route
+    prove orderings * same_particle / same_route == rest * choose(same_particle, same_route)
+    inner = product.orderings()
+    orderings = orderings * same_particle / same_route * inner
+    spec rest *= inner
+    prove orderings * same_route == was.0 * same_particle * inner
+    prove idle_swaps(self, index + 1)
+      == idle_swaps(self, index) * same_route * idle_swaps(product, product.products.size)
+    prove swaps(self, index + 1)
+      == swaps(self, index) * same_particle * swaps(product, product.products.size)
   }
 
   orderings

@@ -9,7 +9,7 @@ part search_spec, proofs/search
 import big { Nat, power }
 import ./catalog { Catalog, Channel }
 import ./decay { certainty }
-import ./route { Route, grown_is_sorted, grown_leaves }
+import ./route { Route, grown_is_sorted, grown_leaves, idle_swaps, swaps }
 import ./target
 
 // A route is followed while it has at most one end more, which is what Route.orderings allows.
@@ -238,6 +238,7 @@ fn Search.next_round(self, weights: Weights, least: Nat, edit work: Int) -> Weig
 }
 
 fn Search.share_out(self, edit weights: Weights, weight: Nat, branches: [Branch], least: Nat) {
+  proved require every branch in branches { @can_happen(branch.outcome) }
   claim weight_in(weights)
     == weight_in(old weights) + weight.value() * branches.sum(branch => branch.share)
   claim every outcome, _ in weights {
@@ -314,6 +315,9 @@ fn Search.add(self, edit weights: Weights, outcome: Outcome, weight: Nat) {
 // Whether a route that grows from this one could reach the cutoff. `part` may be the weight of just
 // one ordering, and dropping that by itself would leave the others with too little.
 fn may_reach(route: Route, part: Nat, least: Nat) -> Bool {
+  proved require route.is_sorted()
+  claim result == not is_too_light(route, part.value(), least.value())
+
   part.compare(least) >= 0
     or part.mul(big.Integer.from_i128(route.orderings()).magnitude).compare(least) >= 0
 }

@@ -202,3 +202,8 @@ spec fn Answer.is_true_to(
   scale = power(certainty, more)
   @weight_of(outcome) * scale <= truth <= (@weight_of(outcome) + @below_cutoff.value()) * scale
 }
+
+// The route would be under the cutoff even if each of its orderings had this weight.
+spec fn is_too_light(route: Route, part: Int, least: Int) -> Bool {
+  part * swaps(route, route.products.size) < least * idle_swaps(route, route.products.size)
+}

@@ -179,3 +179,40 @@ pub proof fn reorderings_are_equal(a: Route, b: Route, depth: Int) {
     one_order(a.products, b.products)
   }
 }
+
+proof fn twins_are_adjacent(routes: [Route], at: Int) {
+  require is_in_order(routes), 0 <= at < routes.size
+  claim if at > 0 and routes[at - 1].particle != routes[at].particle {
+    routes[..at].count(each => each.particle == routes[at].particle) == 0
+  }
+
+  claim if at > 0 and routes[at - 1] != routes[at] { routes[..at].count_of(routes[at]) == 0 }
+
+  if at == 0 { return }
+  prove every i in 0..at {
+    routes[i].particle <= routes[at - 1].particle <= routes[at].particle
+  }
+
+  order_flips(routes[at - 1], routes[at])
+  prove every i in 0..at {
+    if routes[i] == routes[at] { routes[at - 1] == routes[at] }
+  }
+}
+
+spec fn choose(n: Int, k: Int) -> Int {
+  decreases n
+
+  if k == 0 { 1 } else if k < 0 or n <= 0 { 0 } else { choose(n - 1, k - 1) + choose(n - 1, k) }
+}
+
+// This is why the division in `orderings` leaves nothing over.
+proof fn choose_one_more(n: Int, k: Int) {
+  require n >= 0, k >= 0
+  decreases n
+  claim choose(n + 1, k + 1) * (k + 1) == choose(n, k) * (n + 1)
+
+  if n > 0 {
+    choose_one_more(n - 1, k)
+    if k > 0 { choose_one_more(n - 1, k - 1) }
+  }
+}
