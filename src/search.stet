@@ -4,11 +4,12 @@
 // one more particle decays on each unfinished route, and the route's weight is shared out among
 // what may follow. Orderings of one route take the same number of rounds and are equal as Routes,
 // so their weights meet in one entry. Nothing is ever divided or rounded.
-part search_spec, proofs/search
+part search_spec, proofs/search, proofs/cutoff, proofs/fits, proofs/one_ordering
 
 import big { Nat, power }
 import ./catalog { Catalog, Channel }
 import ./decay { certainty }
+import ./proofs/pairing { Column, Share, permanent, removed }
 import ./route { Route, grown_is_sorted, grown_leaves, idle_swaps, swaps }
 import ./target
 
@@ -83,6 +84,12 @@ type Weights = Map<Outcome, Nat>
 
 spec fn weight_in(weights: Weights) -> Int { weights.values().sum(weight => weight.value()) }
 
+spec fn weight_at(weights: Weights, outcome: Outcome) -> Int {
+  claim result >= 0
+
+  if weights.get(outcome) is some(weight) { weight.value() } else { 0 }
+}
+
 // What stays the same throughout a search. `is_final` has an item for each particle.
 type Search { catalog: read Catalog, question: read Question, is_final: List<Bool>, limits: Limits }
   claim @is_final.size == @catalog.species.size
@@ -116,26 +123,28 @@ pub fn run(catalog: Catalog, question: Question, limits: Limits = Limits {}) -> 
     }
   }
 
+  // A route that reaches the cutoff is listed, with all of its probability.
+  claim if succeeds and is_sound(catalog) and has_no_repeats(catalog) {
+    every route: Route {
+      every more: Size { result.has_all_of(catalog, question, route, more) }
+    }
+  }
+
   search = Search { catalog, question, is_final: final_particles(catalog, question), limits }
 
   // `least` is the cutoff, as a weight.
   var weights = Weights(), places: Size = 18, least = nat(question.cutoff.units), work = 0
   search.add(edit weights, :followed(Route(question.start)), nat(certainty))
   spec var rounds = 0
-  spec start = Outcome.followed(Route(question.start))
+
   while weights.any((outcome, _) => search.is_unfinished(outcome)) {
     invariant places >= 18 and weight_in(weights) == power(10, places)
     invariant least.value() == question.cutoff.units * power(10, places - 18)
     invariant every outcome, _ in weights { search.can_happen(outcome) }
     invariant rounds >= 0 and places == 18 * (rounds + 1)
-    invariant every goal: Goal {
-      if is_sound(catalog) {
-        goal.allows(
-          search.worth_of(weights, goal),
-          certainty * chance(catalog, question, start, goal.outcome, rounds + goal.rounds),
-        )
-      }
-    }
+    invariant least.value() == question.cutoff.units * power(certainty, rounds)
+    invariant search.is_on_track(weights, rounds)
+      and search.all_have_one_ordering(weights, least.value())
 
     proof big.exponents_add(10, places, 18)
     proof big.exponents_add(10, places - 18, 18)
@@ -143,33 +152,12 @@ pub fn run(catalog: Catalog, question: Question, limits: Limits = Limits {}) -> 
     least = least.mul(nat(certainty))
     spec before = weights
     weights = search.next_round(weights, least, edit work)
-    prove every goal: Goal {
-      if is_sound(catalog) {
-        goal.allows(
-          search.worth_of(weights, goal),
-          certainty * chance(catalog, question, start, goal.outcome, rounds + 1 + goal.rounds),
-        )
-      }
-    } by {
-      prove goal.allows(
-        search.worth_of(before, goal.earlier()),
-        certainty * chance(catalog, question, start, goal.outcome, rounds + goal.earlier().rounds),
-      )
-    }
-
+    proof round_stays_on_track(search, before, weights, rounds)
     spec rounds += 1
   }
 
   answer = search.sort_out(weights, places, least)
-  prove every outcome: Outcome {
-    every more: Size {
-      if is_sound(catalog) { answer.is_true_to(catalog, question, outcome, more) }
-    }
-  } by {
-    finished_is_true(search, weights, answer, Goal { outcome, rounds: more, has_dropped: false })
-    finished_is_true(search, weights, answer, Goal { outcome, rounds: more, has_dropped: true })
-  }
-
+  proof answer_is_true(search, weights, answer, rounds, least.value())
   if answer.matches.size + answer.lookalikes.size > limits.listed { fail TooWide {} }
   answer
 }
@@ -206,22 +194,25 @@ fn Search.is_unfinished(self, outcome: Outcome) -> Bool {
 // The new weights, and `least`, have 18 more places than the old.
 fn Search.next_round(self, weights: Weights, least: Nat, edit work: Int) -> Weights {
   proved require every outcome, _ in weights { @can_happen(outcome) }
+  proved require every outcome, weight in weights {
+    @has_one_ordering(outcome, weight.value() * certainty, least.value())
+  }
+
   claim if succeeds { weight_in(result) == weight_in(weights) * certainty }
   claim if succeeds {
     every outcome, _ in result { @can_happen(outcome) }
   }
 
-  claim every goal: Goal {
-    if succeeds and is_sound(@catalog) {
-      goal.allows(@worth_of(result, goal), @worth_of(weights, goal.earlier()))
-    }
+  claim if succeeds {
+    @is_next_round(result, weights) and @all_have_one_ordering(result, least.value())
   }
 
   var next = Weights()
   for outcome, weight in weights {
     invariant every each, _ in next { @can_happen(each) }
+    invariant @all_have_one_ordering(next, least.value())
     invariant every goal: Goal {
-      if is_sound(@catalog) {
+      if @keeps(goal) {
         goal.allows(
           @worth_of(next, goal) + _rest.entry_list()
             .sum(entry => entry.value.value() * @worth(entry.key, goal.earlier())),
@@ -230,7 +221,14 @@ fn Search.next_round(self, weights: Weights, least: Nat, edit work: Int) -> Weig
       }
     }
 
-    @share_out(edit next, weight, @branches(outcome, edit work), least)
+    branches = @branches(outcome, edit work)
+    prove every branch in branches {
+      @has_one_ordering(branch.outcome, weight.value() * branch.share, least.value())
+    } by {
+      step_keeps_one_ordering(self, outcome, weight.value(), branch, least.value())
+    }
+
+    @share_out(edit next, weight, branches, least)
     if work > @limits.work or next.size > @limits.held { fail TooWide {} }
   }
 
@@ -238,7 +236,13 @@ fn Search.next_round(self, weights: Weights, least: Nat, edit work: Int) -> Weig
 }
 
 fn Search.share_out(self, edit weights: Weights, weight: Nat, branches: [Branch], least: Nat) {
-  proved require every branch in branches { @can_happen(branch.outcome) }
+  proved require every branch in branches {
+    @can_happen(branch.outcome)
+      and @has_one_ordering(branch.outcome, weight.value() * branch.share, least.value())
+  }
+
+  proved require @all_have_one_ordering(weights, least.value())
+  claim @all_have_one_ordering(weights, least.value())
   claim weight_in(weights)
     == weight_in(old weights) + weight.value() * branches.sum(branch => branch.share)
   claim every outcome, _ in weights {
@@ -248,7 +252,7 @@ fn Search.share_out(self, edit weights: Weights, weight: Nat, branches: [Branch]
   }
 
   claim every goal: Goal {
-    if is_sound(@catalog) {
+    if @keeps(goal) {
       goal.allows(
         @worth_of(weights, goal),
         @worth_of(old weights, goal) + weight.value() * @worth_of_branches(branches, goal),
@@ -257,6 +261,7 @@ fn Search.share_out(self, edit weights: Weights, weight: Nat, branches: [Branch]
   }
 
   for done, branch in branches {
+    invariant @all_have_one_ordering(weights, least.value())
     invariant every outcome, _ in weights {
       outcome is :below_cutoff
         or (old weights).has(outcome)
@@ -267,7 +272,7 @@ fn Search.share_out(self, edit weights: Weights, weight: Nat, branches: [Branch]
       == weight_in(old weights) + weight.value() * branches[..done].sum(each => each.share)
 
     invariant every goal: Goal {
-      if is_sound(@catalog) {
+      if @keeps(goal) {
         goal.allows(
           @worth_of(weights, goal),
           @worth_of(old weights, goal)
@@ -280,15 +285,24 @@ fn Search.share_out(self, edit weights: Weights, weight: Nat, branches: [Branch]
     part = weight.mul(nat(branch.share))
     is_dropped = branch.outcome is :followed(route) and not may_reach(route, part, least)
     @add(edit weights, if is_dropped { :below_cutoff } else { branch.outcome }, part)
+    proof more_has_one_ordering(
+      self,
+      branch.outcome,
+      part.value(),
+      weight_at(before, branch.outcome) + part.value(),
+      least.value(),
+    )
     prove every goal: Goal {
-      if is_sound(@catalog) {
+      if @keeps(goal) {
         goal.allows(
           @worth_of(weights, goal),
           @worth_of(before, goal) + part.value() * @worth(branch.outcome, goal),
         )
       }
     } by {
-      dropping_is_allowed(self, branch.outcome, goal, part.value())
+      if is_dropped and branch.outcome is :followed(dropped) {
+        dropping_is_allowed(self, dropped, goal, part.value(), least.value())
+      }
     }
 
     prove every goal: Goal {
@@ -307,6 +321,10 @@ fn Search.add(self, edit weights: Weights, outcome: Outcome, weight: Nat) {
 
   claim weight_in(weights) == weight_in(old weights) + weight.value()
   claim every each, _ in weights { each == outcome or (old weights).has(each) }
+  claim every each: Outcome {
+    weight_at(weights, each)
+      == weight_at(old weights, each) + if each == outcome { weight.value() } else { 0 }
+  }
 
   edit sum = weights.get_or_insert(outcome, Nat.zero())
   sum = sum.add(weight)
@@ -331,6 +349,8 @@ fn Search.branches(self, outcome: Outcome, edit work: Int) -> List<Branch> {
     @worth_of_branches(result, goal) == @worth(outcome, goal.earlier())
   }
 
+  claim every branch in result { branch.share >= 0 and @is_one_step(outcome, branch) }
+
   if outcome is :followed(route) {
     ends = route.ends()
     if ends.first_where(particle => not @is_final[particle]) is some(parent) {
@@ -350,6 +370,8 @@ fn Search.decays(self, route: Route, ends: [Int], parent: Int) -> List<Branch> {
   claim every goal: Goal {
     @worth_of_branches(result, goal) == @worth(:followed(route), goal.earlier())
   }
+
+  claim every branch in result { branch.share >= 0 and @is_one_step(:followed(route), branch) }
 
   species = @catalog.species[parent]
   unlisted = species.unlisted()
@@ -372,6 +394,10 @@ fn Search.decays(self, route: Route, ends: [Int], parent: Int) -> List<Branch> {
     }
 
     invariant every branch in branches { @can_happen(branch.outcome) }
+    invariant every branch in branches {
+      branch.share >= 0 and @is_one_step(:followed(route), branch)
+    }
+
     invariant branches.sum(branch => branch.share) + ruled_out
       == species.channels[..done].sum(each => each.probability.units)
 
@@ -383,6 +409,7 @@ fn Search.decays(self, route: Route, ends: [Int], parent: Int) -> List<Branch> {
     } else {
       proof grown_is_in_table(@catalog, @question, route, parent, channel)
       prove not is_lost
+      proof channel_is_one_step(self, route, parent, channel)
       proof grown_is_sorted(route, parent, channel.products)
       longer = route.with_decay(parent, channel.products)
       branches.push(Branch { outcome: :followed(longer), share: channel.probability.units })
@@ -421,7 +448,9 @@ fn Search.is_ruled_out(self, end_count: Int, settled: [Int], products: [Int]) ->
 fn Search.sort_out(self, weights: Weights, places: Size, least: Nat) -> Answer {
   proved require every outcome, _ in weights { next_parent(@catalog, @question, outcome) is none }
   claim every goal: Goal {
-    goal.allows(result.counted(goal), @ended_in(weights.entry_list(), goal))
+    if @is_sorted_out(weights, least.value(), goal) {
+      goal.allows(result.counted(goal), @ended_in(weights.entry_list(), goal))
+    }
   }
 
   claim every route: Route { result.times_listed(route) <= 1 }
@@ -433,10 +462,12 @@ fn Search.sort_out(self, weights: Weights, places: Size, least: Nat) -> Answer {
   var answer = Answer { places }
   for outcome, weight in weights {
     invariant every goal: Goal {
-      goal.allows(
-        answer.counted(goal) + @ended_in(_rest.entry_list(), goal),
-        @ended_in(weights.entry_list(), goal),
-      )
+      if @is_sorted_out(weights, least.value(), goal) {
+        goal.allows(
+          answer.counted(goal) + @ended_in(_rest.entry_list(), goal),
+          @ended_in(weights.entry_list(), goal),
+        )
+      }
     }
 
     invariant every route: Route {
@@ -445,6 +476,14 @@ fn Search.sort_out(self, weights: Weights, places: Size, least: Nat) -> Answer {
 
     prove next_parent(@catalog, @question, outcome) is none
     proof finished_outcome(@catalog, @question, outcome)
+    prove every goal: Goal {
+      if goal.outcome is :followed(_) and not goal.has_dropped and @has_ended_in(outcome, goal) {
+        @ended_in(weights.entry_list(), goal) == weight.value()
+      }
+    } by {
+      ended_in_one(self, weights, outcome, weight, goal)
+    }
+
     match outcome {
       :other => answer.other = answer.other.add(weight)
       :below_cutoff => answer.below_cutoff = answer.below_cutoff.add(weight)

@@ -125,6 +125,15 @@ spec fn is_sound(catalog: Catalog) -> Bool {
   }
 }
 
+// No particle has two decays into the same products.
+spec fn has_no_repeats(catalog: Catalog) -> Bool {
+  every species in catalog.species {
+    every channel in species.channels {
+      species.channels.count(other => target.is_same(other.products, channel.products)) == 1
+    }
+  }
+}
+
 spec fn unlisted_of(catalog: Catalog, particle: Int) -> Int {
   certainty - channels_of(catalog, particle).sum(channel => channel.probability.units)
 }
@@ -201,6 +210,22 @@ spec fn Answer.is_true_to(
   truth = certainty * chance(catalog, question, start, outcome, @places / 18 - 1 + more)
   scale = power(certainty, more)
   @weight_of(outcome) * scale <= truth <= (@weight_of(outcome) + @below_cutoff.value()) * scale
+}
+
+// If the route's true probability reaches the cutoff, then it's listed with just that.
+spec fn Answer.has_all_of(
+  self,
+  catalog: Catalog,
+  question: Question,
+  route: Route,
+  more: Int,
+) -> Bool {
+  rounds = @places / 18 - 1 + more
+  truth = certainty
+    * chance(catalog, question, :followed(Route(question.start)), :followed(route), rounds)
+  if truth >= question.cutoff.units * power(certainty, rounds) {
+    @weight_of(:followed(route)) * power(certainty, more) == truth
+  }
 }
 
 // The route would be under the cutoff even if each of its orderings had this weight.

@@ -113,14 +113,30 @@ proof fn grown_is_hopeless(
 // chance at the start. A round changes that sum only by what it drops.
 
 // An outcome to be reached within some number of decays. What the cutoff dropped might have reached
-// it. With `has_dropped` all of that is counted, and otherwise none is.
-spec data Goal { outcome: Outcome, rounds: Int, has_dropped: Bool } where rounds >= 0
+// it. With `has_dropped` all of that is counted, and otherwise none is. A goal with `whole_after`
+// is a route that reaches the cutoff within that many decays of the start, and so lacks nothing.
+spec data Goal {
+  outcome: Outcome,
+  rounds: Int,
+  has_dropped: Bool = false,
+  whole_after: Int? = none,
+} where rounds >= 0
+
+spec fn Search.keeps(self, goal: Goal) -> Bool {
+  is_sound(@catalog)
+    and if goal.whole_after is some(total) {
+      has_no_repeats(@catalog)
+        and goal.outcome is :followed(_)
+        and total >= 0
+        and @reaches_cutoff(goal.outcome, total)
+    }
+}
 
 // The same goal, as it's seen one round before.
 spec fn Goal.earlier(self) -> Goal { Goal { ..self, rounds: @rounds + 1 } }
 
 spec fn Goal.allows(self, counted: Int, truth: Int) -> Bool {
-  if @has_dropped { counted >= truth } else { counted <= truth }
+  if @has_dropped or @whole_after is not none { counted >= truth } else { counted <= truth }
 }
 
 spec fn Search.worth(self, from: Outcome, goal: Goal) -> Int {
@@ -227,11 +243,18 @@ proof fn chance_at_rest(
     == Int(ends_as(catalog, question, from, to)) * power(certainty, rounds)
 }
 
-proof fn dropping_is_allowed(search: Search, outcome: Outcome, goal: Goal, part: Int) {
-  require is_sound(search.catalog), part >= 0
-  claim goal.allows(part * search.worth(:below_cutoff, goal), part * search.worth(outcome, goal))
+proof fn dropping_is_allowed(search: Search, route: Route, goal: Goal, part: Int, least: Int) {
+  require search.keeps(goal), part >= 0, least >= 0
+  require search.has_one_ordering(:followed(route), part, least), is_too_light(route, part, least)
+  claim goal.allows(
+    part * search.worth(:below_cutoff, goal),
+    part * search.worth(:followed(route), goal),
+  )
 
-  chance_is_bounded(search.catalog, search.question, outcome, goal.outcome, goal.rounds)
+  chance_is_bounded(search.catalog, search.question, :followed(route), goal.outcome, goal.rounds)
+  if goal.whole_after is some(total) and goal.outcome is :followed(end) {
+    dropping_loses_nothing(search, route, part, least, end, goal.rounds, total)
+  }
 }
 
 proof fn finished_outcome(catalog: Catalog, question: Question, outcome: Outcome) {
@@ -245,16 +268,13 @@ proof fn finished_outcome(catalog: Catalog, question: Question, outcome: Outcome
   if outcome is :followed(route) { settled_is_all(catalog, question, route.leaves()) }
 }
 
-proof fn finished_is_true(search: Search, weights: Weights, answer: Answer, goal: Goal) {
+proof fn worth_at_rest(search: Search, weights: Weights, goal: Goal) {
   require every outcome, _ in weights {
     next_parent(search.catalog, search.question, outcome) is none
   }
 
-  require goal.allows(answer.counted(goal), search.ended_in(weights.entry_list(), goal))
-  claim goal.allows(
-    answer.counted(goal) * power(certainty, goal.rounds),
-    search.worth_of(weights, goal),
-  )
+  claim search.worth_of(weights, goal)
+    == search.ended_in(weights.entry_list(), goal) * power(certainty, goal.rounds)
 
   scale = power(certainty, goal.rounds)
   prove every entry in weights.entry_list() {
@@ -269,4 +289,151 @@ proof fn finished_is_true(search: Search, weights: Weights, answer: Answer, goal
     entry => if search.has_ended_in(entry.key, goal) { entry.value.value() } else { 0 },
     entry => entry.value.value() * search.worth(entry.key, goal),
   )
+}
+
+// A route's weight is all in one entry.
+proof fn ended_in_one(search: Search, weights: Weights, outcome: Outcome, weight: Nat, goal: Goal) {
+  require weights.get(outcome) == weight,
+    goal.outcome is :followed(_),
+    not goal.has_dropped,
+    search.has_ended_in(outcome, goal)
+  claim search.ended_in(weights.entry_list(), goal) == weight.value()
+
+  entries = weights.entry_list()
+  at = entries.find_where(entry => entry.key == outcome) else return
+  prove every i, entry in entries { i == at or not search.has_ended_in(entry.key, goal) }
+  sum_differs_at(
+    entries,
+    at,
+    entry => if search.has_ended_in(entry.key, goal) { entry.value.value() } else { 0 },
+    _ => 0,
+  )
+}
+
+// The weights that are left after `rounds` decays keep each goal's chance at the start.
+spec fn Search.is_on_track(self, weights: Weights, rounds: Int) -> Bool {
+  every goal: Goal {
+    if @keeps(goal) {
+      goal.allows(
+        @worth_of(weights, goal),
+        certainty * chance(
+          @catalog,
+          @question,
+          :followed(Route(@question.start)),
+          goal.outcome,
+          rounds + goal.rounds,
+        ),
+      )
+    }
+  }
+}
+
+spec fn Search.is_next_round(self, next: Weights, weights: Weights) -> Bool {
+  every goal: Goal {
+    if @keeps(goal) {
+      goal.allows(@worth_of(next, goal), @worth_of(weights, goal.earlier()))
+    }
+  }
+}
+
+proof fn round_stays_on_track(search: Search, weights: Weights, next: Weights, rounds: Int) {
+  require search.is_on_track(weights, rounds), search.is_next_round(next, weights)
+  claim search.is_on_track(next, rounds + 1)
+
+  start = Outcome.followed(Route(search.question.start))
+  prove every goal: Goal {
+    if search.keeps(goal) {
+      goal.allows(
+        search.worth_of(next, goal),
+        certainty
+          * chance(search.catalog, search.question, start, goal.outcome, rounds + 1 + goal.rounds),
+      )
+    }
+  } by {
+    prove search.keeps(goal.earlier())
+    prove goal.allows(
+      search.worth_of(weights, goal.earlier()),
+      certainty * chance(
+        search.catalog,
+        search.question,
+        start,
+        goal.outcome,
+        rounds + goal.earlier().rounds,
+      ),
+    )
+  }
+}
+
+// The goal is a route that has ended with enough weight to be listed, or else isn't about that.
+spec fn Search.is_sorted_out(self, weights: Weights, least: Int, goal: Goal) -> Bool {
+  if goal.whole_after is not none {
+    goal.outcome is :followed(_)
+      and not goal.has_dropped
+      and @ended_in(weights.entry_list(), goal) >= least
+  }
+}
+
+proof fn answer_is_true(search: Search, weights: Weights, answer: Answer, rounds: Int, least: Int) {
+  require every outcome, _ in weights {
+    next_parent(search.catalog, search.question, outcome) is none
+  }
+
+  require search.is_on_track(weights, rounds), rounds >= 0, answer.places == 18 * (rounds + 1)
+  require least == search.question.cutoff.units * power(certainty, rounds)
+  require every goal: Goal {
+    if search.is_sorted_out(weights, least, goal) {
+      goal.allows(answer.counted(goal), search.ended_in(weights.entry_list(), goal))
+    }
+  }
+
+  spec catalog = search.catalog
+  spec question = search.question
+  claim if is_sound(catalog) {
+    every outcome: Outcome {
+      every more: Size { answer.is_true_to(catalog, question, outcome, more) }
+    }
+  }
+
+  claim if is_sound(catalog) and has_no_repeats(catalog) {
+    every route: Route {
+      every more: Size { answer.has_all_of(catalog, question, route, more) }
+    }
+  }
+
+  if not is_sound(catalog) { return }
+  prove every outcome: Outcome {
+    every more: Size { answer.is_true_to(catalog, question, outcome, more) }
+  } by {
+    low = Goal { outcome, rounds: more }
+    high = Goal { outcome, rounds: more, has_dropped: true }
+    worth_at_rest(search, weights, low)
+    worth_at_rest(search, weights, high)
+    prove search.keeps(low) and search.keeps(high)
+    mul_monotonic(
+      answer.counted(low),
+      search.ended_in(weights.entry_list(), low),
+      power(certainty, more),
+    )
+    mul_monotonic(
+      search.ended_in(weights.entry_list(), high),
+      answer.counted(high),
+      power(certainty, more),
+    )
+  }
+
+  if not has_no_repeats(catalog) { return }
+  prove every route: Route {
+    every more: Size { answer.has_all_of(catalog, question, route, more) }
+  } by {
+    goal = Goal { outcome: :followed(route), rounds: more, whole_after: rounds + more }
+    if search.keeps(goal) {
+      ended = search.ended_in(weights.entry_list(), goal)
+      worth_at_rest(search, weights, goal)
+      big.exponents_add(certainty, rounds, more)
+      scaling_keeps_order(ended, least, power(certainty, more))
+      prove ended >= least
+      prove answer.is_true_to(catalog, question, :followed(route), more)
+      mul_monotonic(ended, answer.counted(goal), power(certainty, more))
+    }
+  }
 }
