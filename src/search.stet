@@ -130,6 +130,9 @@ pub fn run(catalog: Catalog, question: Question, limits: Limits = Limits {}) -> 
     }
   }
 
+  // With no cutoff, nothing is dropped.
+  claim if succeeds and question.cutoff == 0 { result.below_cutoff.value() == 0 }
+
   search = Search { catalog, question, is_final: final_particles(catalog, question), limits }
 
   // `least` is the cutoff, as a weight.
@@ -142,6 +145,7 @@ pub fn run(catalog: Catalog, question: Question, limits: Limits = Limits {}) -> 
     invariant least.value() == question.cutoff.units * power(10, places - 18)
     invariant every outcome, _ in weights { search.can_happen(outcome) }
     invariant rounds >= 0 and places == 18 * (rounds + 1)
+    invariant if question.cutoff == 0 { weight_at(weights, :below_cutoff) == 0 }
     invariant least.value() == question.cutoff.units * power(certainty, rounds)
     invariant search.is_on_track(weights, rounds)
       and search.all_have_one_ordering(weights, least.value())
@@ -199,6 +203,10 @@ fn Search.next_round(self, weights: Weights, least: Nat, edit work: Int) -> Weig
   }
 
   claim if succeeds { weight_in(result) == weight_in(weights) * certainty }
+  claim if succeeds and least.value() == 0 and weight_at(weights, :below_cutoff) == 0 {
+    weight_at(result, :below_cutoff) == 0
+  }
+
   claim if succeeds {
     every outcome, _ in result { @can_happen(outcome) }
   }
@@ -210,6 +218,10 @@ fn Search.next_round(self, weights: Weights, least: Nat, edit work: Int) -> Weig
   var next = Weights()
   for outcome, weight in weights {
     invariant every each, _ in next { @can_happen(each) }
+    invariant if least.value() == 0 and weight_at(weights, :below_cutoff) == 0 {
+      weight_at(next, :below_cutoff) == 0
+    }
+
     invariant @all_have_one_ordering(next, least.value())
     invariant every goal: Goal {
       if @keeps(goal) {
@@ -243,6 +255,11 @@ fn Search.share_out(self, edit weights: Weights, weight: Nat, branches: [Branch]
 
   proved require @all_have_one_ordering(weights, least.value())
   claim @all_have_one_ordering(weights, least.value())
+
+  // The cutoff takes only routes that are too light, and never what's ruled out or missing.
+  claim weight_at(weights, :below_cutoff)
+    == weight_at(old weights, :below_cutoff) + dropped_from(weight.value(), branches, least.value())
+
   claim weight_in(weights)
     == weight_in(old weights) + weight.value() * branches.sum(branch => branch.share)
   claim every outcome, _ in weights {
@@ -262,6 +279,9 @@ fn Search.share_out(self, edit weights: Weights, weight: Nat, branches: [Branch]
 
   for done, branch in branches {
     invariant @all_have_one_ordering(weights, least.value())
+    invariant weight_at(weights, :below_cutoff)
+      == weight_at(old weights, :below_cutoff)
+        + dropped_from(weight.value(), branches[..done], least.value())
     invariant every outcome, _ in weights {
       outcome is :below_cutoff
         or (old weights).has(outcome)
@@ -350,6 +370,9 @@ fn Search.branches(self, outcome: Outcome, edit work: Int) -> List<Branch> {
   }
 
   claim every branch in result { branch.share >= 0 and @is_one_step(outcome, branch) }
+  claim every branch in result {
+    if branch.outcome is :below_cutoff { outcome is :below_cutoff }
+  }
 
   if outcome is :followed(route) {
     ends = route.ends()
@@ -372,6 +395,7 @@ fn Search.decays(self, route: Route, ends: [Int], parent: Int) -> List<Branch> {
   }
 
   claim every branch in result { branch.share >= 0 and @is_one_step(:followed(route), branch) }
+  claim every branch in result { branch.outcome is not :below_cutoff }
 
   species = @catalog.species[parent]
   unlisted = species.unlisted()
@@ -380,6 +404,7 @@ fn Search.decays(self, route: Route, ends: [Int], parent: Int) -> List<Branch> {
   var branches = List<Branch>(), ruled_out = 0
   for done, channel in species.channels {
     invariant ruled_out >= 0
+    invariant every branch in branches { branch.outcome is :followed(_) }
     invariant every goal: Goal {
       @worth_of_branches(branches, goal) + ruled_out * @worth(:other, goal)
         == species.channels[..done].sum(
@@ -454,6 +479,10 @@ fn Search.sort_out(self, weights: Weights, places: Size, least: Nat) -> Answer {
   }
 
   claim every route: Route { result.times_listed(route) <= 1 }
+  claim if least.value() == 0 {
+    result.below_cutoff.value() == weight_at(weights, :below_cutoff)
+  }
+
   claim result.places == places and result.whole() == weight_in(weights)
   claim result.lists_only(@question.wanted, least.value())
   claim every found in result.matches { weights.has(:followed(found.route)) }
@@ -472,6 +501,11 @@ fn Search.sort_out(self, weights: Weights, places: Size, least: Nat) -> Answer {
 
     invariant every route: Route {
       answer.times_listed(route) + Int(_rest.has(:followed(route))) <= 1
+    }
+
+    invariant if least.value() == 0 {
+      answer.below_cutoff.value()
+        == if _rest.has(:below_cutoff) { 0 } else { weight_at(weights, :below_cutoff) }
     }
 
     prove next_parent(@catalog, @question, outcome) is none

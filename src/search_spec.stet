@@ -232,3 +232,12 @@ spec fn Answer.has_all_of(
 spec fn is_too_light(route: Route, part: Int, least: Int) -> Bool {
   part * swaps(route, route.products.size) < least * idle_swaps(route, route.products.size)
 }
+
+// The part of a weight that goes below the cutoff, when it's shared out among these branches.
+spec fn dropped_from(weight: Int, branches: [Branch], least: Int) -> Int {
+  branches.sum(branch => match branch.outcome {
+    :followed(route) if is_too_light(route, weight * branch.share, least) => weight * branch.share
+    :below_cutoff => weight * branch.share
+    else => 0
+  })
+}
