@@ -13,18 +13,67 @@ pub data Catalog { names: List<Text>, species: List<Species> }
 
 // The decays have to be those of a table that has these particles.
 pub fn Catalog.new(particles: [Particle], decays: [Listed]) -> Catalog {
-  sorted = particles.sorted_by(particle => particle.name[..])
+  spec sorted_particles = by_name(particles)
+  claim result.names == sorted_particles.map(particle => copy particle.name)
+  claim if has_unique_ids(particles) { holds_just(result.species, sorted_particles, decays) }
+
+  sorted = by_name(particles)
+  prove if has_unique_ids(particles) { has_unique_ids(sorted) }
   var positions = Map<Int, Int>()
-  for position, particle in sorted { positions[particle.id] = position }
+  for position, particle in sorted {
+    invariant every id, at in positions { 0 <= at < sorted.size and sorted[at].id == id }
+
+    positions[particle.id] = position
+  }
 
   var species = sorted.map(particle => Species { is_stable: particle.is_stable, channels: [] })
-  for listed in decays {
+  for done, listed in decays {
+    invariant species.size == sorted.size
+    invariant if has_unique_ids(sorted) { holds_just(species, sorted, decays[..done]) }
+
     products = listed.products.map(id => position_of(positions, id))
     parent = position_of(positions, listed.parent_id)
     species[parent].channels.push(Channel { products, probability: listed.probability })
   }
 
   Catalog { names: sorted.map(particle => copy particle.name), species }
+}
+
+fn by_name(particles: [Particle]) -> List<Particle> {
+  claim is_permutation(result, particles)
+
+  particles.sorted_by(particle => particle.name[..])
+}
+
+spec fn has_unique_ids(particles: [Particle]) -> Bool {
+  every j in 0..particles.size {
+    every i in 0..j { particles[i].id != particles[j].id }
+  }
+}
+
+// Each particle is as stable as it was saved, and has its own decays and no others.
+spec fn holds_just(species: [Species], particles: [Particle], decays: [Listed]) -> Bool {
+  species.size == particles.size and every position, particle in particles {
+    species[position].is_stable == particle.is_stable
+      and are_same(
+        species[position].channels,
+        decays.filter(listed => listed.parent_id == particle.id),
+        particles,
+      )
+  }
+}
+
+spec fn are_same(channels: [Channel], decays: [Listed], particles: [Particle]) -> Bool {
+  channels.size == decays.size
+    and every at, channel in channels { is_same(channel, decays[at], particles) }
+}
+
+spec fn is_same(channel: Channel, listed: Listed, particles: [Particle]) -> Bool {
+  channel.probability == listed.probability
+    and channel.products.size == listed.products.size
+    and every at, position in channel.products {
+      particles.get(position) is some(particle) and particle.id == listed.products[at]
+    }
 }
 
 fn position_of(positions: Map<Int, Int>, id: Int) -> Int {

@@ -67,6 +67,16 @@ pub fn has_room(others: [Listed], probability: Fraction) -> Bool {
 
 // The same products in another order are the same decay.
 fn is_listed(products: [Particle], others: [Listed]) -> Bool {
+  // A search's cutoff relies on this, since it takes a route to have one decay at each step.
+  claim result == any other in others {
+    is_permutation(other.products, products.map(product => product.id))
+  }
+
   ids = products.map(product => product.id).sorted()
+  prove every other in others {
+    (other.products.sorted() == ids)
+      == is_permutation(other.products, products.map(product => product.id))
+  }
+
   others.any(other => other.products.sorted() == ids)
 }
