@@ -32,3 +32,44 @@ test "orderings are counted only where identical particles differ in what they d
   nested = Route(a).with_decay(a, [a, a]).with_decay(a, [b, b]).with_decay(b, [c, c])
   expect nested.orderings() == 4
 }
+
+test "a route of 33 ends, whose twins all differ, has each of their orders" {
+  var route = Route(a).with_decay(a, List.filled(17, b))
+  for other in 0..16 { route = route.with_decay(b, [c, 10 + other]) }
+  expect route.ends().size == 33
+  expect route.orderings() == 355_687_428_096_000  // 17!
+}
+
+type Kind = Int where 0 <= it <= 2
+data Step { end: u8, products: [Kind; 2], third: Kind? }
+type Steps = List<Step> where it.size <= 4
+
+// The route written out in each order that its identical products could take.
+fn spellings(route: Route) -> Set<Text> {
+  var partial: List<(Text, List<Route>)> = [("{route.particle}(", route.products)]
+  for slot in route.products {
+    var longer = List<(Text, List<Route>)>()
+    for (text, left) in partial {
+      for at, product in left {
+        if product.particle != slot.particle { continue }
+        for inner in spellings(product) { longer.push((text + inner, left[..at] + left[at + 1..])) }
+      }
+    }
+
+    partial = longer
+  }
+
+  Set.of(partial.map(((text, _)) => text + ")"))
+}
+
+test "a route has as many orderings as there are ways to write it" (twins: Kind, steps: Steps) {
+  var route = Route(a).with_decay(a, List.filled(3 + twins, b))
+  for step in steps {
+    ends = route.ends()
+    var products: List<Int> = [step.products[0], step.products[1]]
+    if step.third is some(third) { products.push(third) }
+    route = route.with_decay(ends[step.end % ends.size], products)
+  }
+
+  expect route.orderings() == spellings(route).size
+}

@@ -1,3 +1,4 @@
+import arrays
 import ./catalog { Channel, Species }
 import ./decay { Fraction }
 import ./exact
@@ -250,4 +251,46 @@ test "a search agrees with the model where twins have twins" {
   for xs in 0..=5 {
     for ys in 1..=4 { expect_as_model(decays, "x".repeat(xs) + "y".repeat(ys), "") }
   }
+}
+
+// ## Wide decays
+
+type Copies = Int where 0 <= it <= 6
+type Few = Int where 0 <= it <= 2
+
+// A decays into up to eight particles, most of them twins, and those go on to x and y.
+data WideTable { bs: Copies, cs: Few, tenths: [Tenths; 3] }
+
+fn WideTable.decays(self) -> List<(Text, Fraction)> {
+  [first, second, third] = arrays.map(@tenths, tenths => Fraction.units(tenths * (certainty / 10)))
+  [
+    ("A{"B".repeat(@bs)}{"C".repeat(@cs)}{if @bs + @cs < 2 { "xy" } else { "" }}", 1),
+    ("Bxx", first),
+    ("Bxy", 0.2),
+    ("BCy", 0.3),
+    ("Cxy", second),
+    ("Cyy", third),
+  ]
+}
+
+test "a search agrees with the model on wide decays, with up to 17 final particles" (
+  wide: WideTable,
+  xs: Copies,
+  extra: Few,
+) {
+  set_time_limit(120s)
+  table = wide.decays()
+  size = max(2 * (wide.bs + wide.cs) + extra - 1, 2)
+  wanted = "x".repeat(min(xs, size)) + "y".repeat(max(size - xs, 0))
+  expect_as_model(table.map(decay => (decay.0[..], decay.1)), wanted, "")
+}
+
+test "a route of 32 final particles passes a cutoff by a tie, and fails the next one up" {
+  // The route has 12,870 orderings, and each is far below the cutoff.
+  twins = "A" + "B".repeat(16)
+  decays: List<(Str, Fraction)> = [(twins[..], 1), ("Bxx", 0.5), ("Byy", 0.5)]
+  wanted = "x".repeat(16) + "y".repeat(16)
+  tie: Cutoff = 0.196380615234375
+  expect lines(decays, from_a(wanted, tie))[0].ends_with("]: 0.196380615234375")
+  expect run(catalog_of(decays), from_a(wanted, Cutoff.units(tie.units + 1))).matches.is_empty()
 }
