@@ -190,13 +190,15 @@ fn expect_as_model(decays: [(Str, Fraction)], wanted: Str, undecayed: Str) {
 
     var found = Map<(Text, Text), Chance>()
     for (route, undetected, weight) in listed {
-      probability = Chance.read(exact.decimal(weight, answer.places)) else panic("it's short")
+      probability = as_chance(weight, answer)
       found[(as_in_model(route, catalog.names), copy undetected)] = probability
     }
 
     var expected = copy all
     expected.retain((_, probability) => probability >= cutoff)
     expect found == expected and listed.size == expected.size
+    expect answer.matches.map(each => -as_chance(each.weight, answer).units).is_sorted()
+    expect answer.lookalikes.map(each => -as_chance(each.weight, answer).units).is_sorted()
 
     // What was left out is in the remainder, and not among the outcomes of no interest.
     dropped = all.values().filter(probability => probability < cutoff).sum(each => each.units)
@@ -293,4 +295,70 @@ test "a route of 32 final particles passes a cutoff by a tie, and fails the next
   tie: Cutoff = 0.196380615234375
   expect lines(decays, from_a(wanted, tie))[0].ends_with("]: 0.196380615234375")
   expect run(catalog_of(decays), from_a(wanted, Cutoff.units(tie.units + 1))).matches.is_empty()
+}
+
+// ## The remainder
+
+fn as_chance(weight: Nat, answer: Answer) -> Chance {
+  Chance.read(exact.decimal(weight, answer.places)) else panic("the tables are in tenths")
+}
+
+type Percent = Int where 0 <= it <= 20
+
+// The search sees only some of the decays, and the model sees them all.
+test "what a search misses, by its cutoff or by gaps in the table, is at most its remainder" (
+  drawn: [Drawn; 12],
+  hidden: [Bool; 12],
+  percent: Percent,
+) {
+  set_time_limit(120s)
+  table = table_of(drawn)
+  all = table.map(decay => (decay.0[..], decay.1))
+  var known = List<(Str, Fraction)>()
+  for at, decay in all {
+    if not hidden[at] { known.push(decay) }
+  }
+
+  cutoff = Cutoff.units(percent * (certainty / 100))
+  for wanted in ["xy", "xxy", "Bxy", "xxyy"] {
+    answer = run(catalog_of(known), from_a(wanted, cutoff))
+    totals = answer.totals()
+    listed = as_chance(totals.matches.add(totals.lookalikes), answer)
+    truth = model(all, wanted, "").values().sum()
+    expect listed <= truth and truth <= listed + as_chance(totals.remainder, answer)
+  }
+}
+
+// No route here has too many particles, and each kind decays after the last has finished. So a
+// gap's share is the chance that a particle of its kind is the first to go missing.
+test "each particle's gap gets the chance that its decay is the one that's missing" (
+  bs: Few,
+  cs: Few,
+  tenths: [Tenths; 3],
+) {
+  [for_a, for_b, for_c] = arrays.map(tenths, each => Fraction.units(each * (certainty / 10)))
+  first = "A{"B".repeat(bs)}{"C".repeat(cs)}zz"
+  decays: List<(Str, Fraction)> = [(first[..], for_a), ("Bxx", for_b), ("Cyy", for_c)]
+  answer = run(catalog_of(decays), from_a("xx".repeat(bs) + "yy".repeat(cs) + "zz"))
+
+  var reached = certainty, expected = Map<Int, Int>()
+  for particle, copies in [1, bs, cs] {
+    after = reached / 10.pow(copies) * tenths[particle].pow(copies)
+    if after < reached { expected[particle] = reached - after }
+    reached = after
+  }
+
+  expect Map.of(answer.gaps, gap => (gap.particle, as_chance(gap.weight, answer).units)) == expected
+  expect answer.gaps.size == expected.size
+  expect answer.gaps.map(gap => -as_chance(gap.weight, answer).units).is_sorted()
+  expect answer.matches.map(found => as_chance(found.weight, answer).units) == [reached]
+  expect answer.other.is_zero() and answer.below_cutoff.is_zero()
+}
+
+test "the cutoff takes all that's below a dropped route, but not what's already ruled out" {
+  decays: List<(Str, Fraction)> = [("ABx", 0.1), ("Azzzz", 0.001), ("Bxy", 0.5), ("Bzz", 0.3)]
+  expect lines(decays, from_a("xxy", cutoff: 0.1))
+    == ["cut: 0.05", "missing A: 0.899", "missing B: 0.02", "other: 0.031"]
+  expect lines(decays, from_a("xxy", cutoff: 0.100000000000000001))
+    == ["cut: 0.1", "missing A: 0.899", "other: 0.001"]
 }
