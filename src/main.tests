@@ -281,6 +281,21 @@ test "a particle stays, and stays unstable, while a decay needs it" {
   })
 }
 
+test "a decay isn't added while its parent is made stable, or a product is removed" {
+  removes = each(false, true)
+  with_server(() => {
+    table = add_charm_table()
+    statuses = simulate(only: [], () => tasks.map_index(2, i => {
+      if i == 0 { return post_decay(table, "pi0", "gamma gamma", "1").status() }
+      if removes { return admin().delete("{table}/particles/7").status() }
+      admin().patch("{table}/particles/3", `{"stable":true}`).status()
+    }))
+
+    expect statuses == [201, 409] or statuses == [if removes { 422 } else { 409 }, 204]
+    expect admin().get("{table}/decays").int_at("items.size") == Int(statuses[0] == 201)
+  })
+}
+
 test "the database itself refuses a write that breaks a table's rules" {
   writes: List<(Sql, Str)> = [
     ("update particle set charge_thirds = 2 where name = 'pi+'", "decay_conserves_charge"),
@@ -366,6 +381,32 @@ test "an answer doesn't depend on the order of the table or the question, and ou
     start([])
     after = admin().post("{second}/search", golden_mode.replace(`"K-","pi+"`, `"pi+","K-"`))
     expect after.status() == 200 and after.body == before.body
+  })
+}
+
+test "a search combines identical particles, and follows a curator's changes" {
+  with_server(() => {
+    table = add_charm_table()
+    _ = add_decay(table, "D0", "pi0 pi0", "0.5")
+    photons = add_decay(table, "pi0", "gamma gamma", "0.6")
+    pions = add_decay(table, "pi0", "pi- pi+", "0.1")
+    body = `{"start":"D0","final":["gamma","pi+","gamma","pi-"],"cutoff":0.06}`
+
+    // Each of the two orderings has 0.03, which is under the cutoff.
+    reply = admin().post("{table}/search", body)
+    expect reply.json_at("matches")
+      == `[{"route":"D0 -> [pi0 -> gamma gamma] [pi0 -> pi+ pi-]","probability":0.06,"expected":0.06}]`
+    expect reply.json_at("totals.other.probability") == "0.185"
+    expect reply.json_at("remainder.missing_from")
+      == `[{"particle":"D0","probability":0.5,"expected":0.5},{"particle":"pi0","probability":0.255,"expected":0.255}]`
+
+    expect admin().patch(photons, `{"probability":0.5}`).status() == 204
+    revised = admin().post("{table}/search", body)
+    expect revised.int_at("matches.size") == 0
+    expect revised.json_at("remainder.below_cutoff.probability") == "0.05"
+
+    expect admin().delete(pions).status() == 204
+    expect admin().post("{table}/search", body).json_at("remainder.missing.probability") == "0.875"
   })
 }
 
