@@ -18,7 +18,6 @@ pub fn Catalog.new(particles: [Particle], decays: [Listed]) -> Catalog {
   claim if has_unique_ids(particles) { holds_just(result.species, sorted_particles, decays) }
 
   sorted = by_name(particles)
-  prove if has_unique_ids(particles) { has_unique_ids(sorted) }
   var positions = Map<Int, Int>()
   for position, particle in sorted {
     invariant every id, at in positions { 0 <= at < sorted.size and sorted[at].id == id }
@@ -28,7 +27,6 @@ pub fn Catalog.new(particles: [Particle], decays: [Listed]) -> Catalog {
 
   var species = sorted.map(particle => Species { is_stable: particle.is_stable, channels: [] })
   for done, listed in decays {
-    invariant species.size == sorted.size
     invariant if has_unique_ids(sorted) { holds_just(species, sorted, decays[..done]) }
 
     products = listed.products.map(id => position_of(positions, id))

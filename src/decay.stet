@@ -73,10 +73,6 @@ fn is_listed(products: [Particle], others: [Listed]) -> Bool {
   }
 
   ids = products.map(product => product.id).sorted()
-  prove every other in others {
-    (other.products.sorted() == ids)
-      == is_permutation(other.products, products.map(product => product.id))
-  }
 
   others.any(other => other.products.sorted() == ids)
 }

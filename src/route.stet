@@ -35,8 +35,6 @@ pub fn Route.compare(self, other: Route) -> Int {
   }
 
   for at in 0..min(@products.size, other.products.size) {
-    invariant order(self, other) == order_from(self, other, at)
-
     first = @products[at].compare(other.products[at])
     if first != 0 { return first }
   }

@@ -144,9 +144,7 @@ pub fn run(catalog: Catalog, question: Question, limits: Limits = Limits {}) -> 
     invariant places >= 18 and weight_in(weights) == power(10, places)
     invariant least.value() == question.cutoff.units * power(10, places - 18)
     invariant every outcome, _ in weights { search.can_happen(outcome) }
-    invariant rounds >= 0 and places == 18 * (rounds + 1)
     invariant if question.cutoff == 0 { weight_at(weights, :below_cutoff) == 0 }
-    invariant least.value() == question.cutoff.units * power(certainty, rounds)
     invariant search.is_on_track(weights, rounds)
       and search.all_have_one_ordering(weights, least.value())
 
@@ -175,7 +173,6 @@ fn final_particles(catalog: Catalog, question: Question) -> List<Bool> {
   var is_final = catalog.species.map(species => species.is_stable)
   named = question.wanted + question.undecayed
   for done, particle in named {
-    invariant is_final.size == catalog.species.size
     invariant every each in 0..is_final.size {
       is_final[each] == (catalog.species[each].is_stable or named[..done].has(each))
     }
@@ -279,27 +276,6 @@ fn Search.share_out(self, edit weights: Weights, weight: Nat, branches: [Branch]
 
   for done, branch in branches {
     invariant @all_have_one_ordering(weights, least.value())
-    invariant weight_at(weights, :below_cutoff)
-      == weight_at(old weights, :below_cutoff)
-        + dropped_from(weight.value(), branches[..done], least.value())
-    invariant every outcome, _ in weights {
-      outcome is :below_cutoff
-        or (old weights).has(outcome)
-        or branches.any(each => each.outcome == outcome)
-    }
-
-    invariant weight_in(weights)
-      == weight_in(old weights) + weight.value() * branches[..done].sum(each => each.share)
-
-    invariant every goal: Goal {
-      if @keeps(goal) {
-        goal.allows(
-          @worth_of(weights, goal),
-          @worth_of(old weights, goal)
-            + weight.value() * @worth_of_branches(branches[..done], goal),
-        )
-      }
-    }
 
     spec before = weights
     part = weight.mul(nat(branch.share))

@@ -111,7 +111,6 @@ pub proof fn other_stays_other(
     before = settled_of(catalog, question, route.leaves())
     after = settled_of(catalog, question, route.grown(parent, products).leaves())
     grown_settled(catalog, question, route, parent, products)
-    prove every kind: Int { before.count_of(kind) <= after.count_of(kind) }
     target.unwanted_stay(before, after, question.wanted)
   }
 }

@@ -60,8 +60,6 @@ proof fn permanent_at_most(setting: Setting, pattern: Route, columns: [Column], 
     }
   } by {
     permanent_at_most(setting, pattern, removed(columns, column), rows - 1)
-    prove column.route.particle == last.particle
-      and has_same_particles(removed(columns, column), before)
     prove every kind: Int {
       columns.count(each => each.route.particle == kind)
         == removed(columns, column).count(each => each.route.particle == kind)
@@ -69,7 +67,6 @@ proof fn permanent_at_most(setting: Setting, pattern: Route, columns: [Column], 
     }
   }
 
-  prove if permanent(columns, rows) > 0 { has_same_particles(columns, pattern.products[..rows]) }
   sum_at_most(
     columns,
     column => column.at(rows - 1) * permanent(removed(columns, column), rows - 1),
@@ -78,9 +75,6 @@ proof fn permanent_at_most(setting: Setting, pattern: Route, columns: [Column], 
   )
   units_with_last(setting, pattern.products[..rows])
   twins = before.count(each => each.particle == last.particle)
-  prove if permanent(columns, rows) > 0 {
-    columns.count(column => column.route.particle == last.particle) == twins + 1
-  }
 
   prove (twins + 1) * most == swaps(pattern, rows) * setting.units_among(pattern.products[..rows])
 }
@@ -124,7 +118,6 @@ proof fn fits_at_start(setting: Setting, pattern: Route, start: Route, depth: In
     ends = start.grown(start.particle, channel.products).products
     paired_at_start(setting, pattern, ends, depth - 1)
     grown_particles(start, start.particle, channel.products)
-    prove target.is_same(particles_of(ends), channel.products)
   }
 
   pairing.scaled_le(
@@ -142,8 +135,6 @@ proof fn fits_at_start(setting: Setting, pattern: Route, start: Route, depth: In
     channel => channel.probability.units
       * Int(target.is_same(channel.products, particles_of(pattern.products)))
   ) == setting.factor(pattern.particle, particles_of(pattern.products))
-  prove setting.most_fits(pattern)
-    == most * setting.factor(pattern.particle, particles_of(pattern.products))
 }
 
 proof fn paired_at_start(setting: Setting, pattern: Route, ends: [Route], depth: Int) {
@@ -166,12 +157,10 @@ proof fn paired_at_start(setting: Setting, pattern: Route, ends: [Route], depth:
         }
     }
   } by {
-    column_is(setting, pattern, ends[i], depth)
     fits_at_start(setting, product, ends[i], depth)
   }
 
   permanent_at_most(setting, pattern, columns, pattern.products.size)
-  prove identical(pattern.products[..pattern.products.size], pattern.products)
   prove every kind: Int {
     columns.count(column => column.route.particle == kind) == particles_of(ends).count_of(kind)
   }
@@ -221,12 +210,6 @@ proof fn permanent_at_least(setting: Setting, pattern: Route, columns: [Column],
     }
 
     permanent_at_least(setting, pattern, removed(columns, column), rows - 1)
-    product_grows(
-      setting.least_fits(last),
-      idle_swaps(pattern, rows - 1) * setting.units_among(before),
-      column.at(rows - 1),
-      permanent(removed(columns, column), rows - 1),
-    )
   }
 
   sum_at_least(
@@ -236,7 +219,6 @@ proof fn permanent_at_least(setting: Setting, pattern: Route, columns: [Column],
     least,
   )
   units_with_last(setting, pattern.products[..rows])
-  prove columns.count(column => column.route == last) == before.count_of(last) + 1
   prove (before.count_of(last) + 1) * least
     == idle_swaps(pattern, rows) * setting.units_among(pattern.products[..rows])
 }
@@ -264,19 +246,10 @@ proof fn fits_itself(setting: Setting, pattern: Route, depth: Int) {
       if columns[i].route == product { columns[i].at(row) >= setting.least_fits(product) }
     }
   } by {
-    column_is(setting, pattern, pattern.products[i], depth - 1)
     fits_itself(setting, product, depth - 1)
   }
 
-  prove identical(pattern.products[..pattern.products.size], pattern.products)
-  prove every route: Route {
-    columns.count(column => column.route == route) == pattern.products.count_of(route)
-  }
-
   permanent_at_least(setting, pattern, columns, pattern.products.size)
-  prove setting.least_fits(pattern)
-    == certainty
-      * (idle_swaps(pattern, pattern.products.size) * setting.units_among(pattern.products))
 }
 
 // ## The bound
@@ -290,8 +263,6 @@ proof fn only_routes_lead_on(
 ) {
   require from is not :followed(_)
   claim chance(catalog, question, from, :followed(end), rounds) == 0
-
-  chance_at_rest(catalog, question, from, :followed(end), rounds)
 }
 
 // Whatever a route leads to has all the fits that the route has.
@@ -314,7 +285,6 @@ proof fn fits_are_passed_on(
   (catalog, question) = (setting.catalog, setting.question)
   if rounds > 0 and next_parent(catalog, question, :followed(route)) is some(parent) {
     only_routes_lead_on(catalog, question, :missing(parent), end, rounds - 1)
-    only_routes_lead_on(catalog, question, :other, end, rounds - 1)
     prove every channel in channels_of(catalog, parent) {
       if setting.fits(pattern, route, depth)
           > Setting { ..setting, looks_ahead: true }.fits(pattern, end, depth) {
@@ -338,10 +308,6 @@ proof fn fits_are_passed_on(
       )
     }
   } else {
-    if rounds > 0 {
-      chance_at_rest(catalog, question, :followed(route), :followed(end), rounds)
-    }
-
     if is_finished(catalog, question, route.leaves()) {
       fits_when_finished(setting, pattern, route, depth)
     }
@@ -369,7 +335,6 @@ proof fn chance_by_fits(
     at_end = setting.fits(pattern, end, depth)
     scale = power(certainty, rounds - 1)
     only_routes_lead_on(catalog, question, :missing(parent), end, rounds - 1)
-    only_routes_lead_on(catalog, question, :other, end, rounds - 1)
     prove every channel in channels {
       at_end * chance(
         catalog,
@@ -412,8 +377,6 @@ proof fn chance_by_fits(
       certainty * setting.fits(pattern, route, depth),
       scale,
     )
-  } else if rounds > 0 {
-    chance_at_rest(catalog, question, :followed(route), :followed(end), rounds)
   }
 }
 
@@ -455,13 +418,6 @@ proof fn bounded_by_orderings(
   fits_are_passed_on(so_far, route, route, end, rounds, depth)
   chance_by_fits(ahead, route, start, end, total, depth)
   fits_at_start(ahead, route, start, depth)
-  chance_is_bounded(catalog, question, :followed(start), :followed(end), total)
-  mul_monotonic(
-    so_far.least_fits(route),
-    ahead.fits(route, end, depth),
-    chance(catalog, question, :followed(start), :followed(end), total),
-  )
-  mul_monotonic(ahead.fits(route, start, depth), ahead.most_fits(route), power(certainty, total))
 }
 
 // ## In the search
@@ -518,14 +474,6 @@ proof fn only_match(channels: [Channel], channel: Channel) {
   } else {
     0
   }) == channel.probability.units
-
-  at = channels.find_where(other => other == channel) else return
-  prove channels.without(at).count(other => target.is_same(other.products, channel.products)) == 0
-  prove channels.without(at).sum(other => if target.is_same(other.products, channel.products) {
-    other.probability.units
-  } else {
-    0
-  }) == 0
 }
 
 proof fn step_keeps_one_ordering(
@@ -539,14 +487,6 @@ proof fn step_keeps_one_ordering(
     search.is_one_step(from, branch),
     branch.share >= 0
   claim search.has_one_ordering(branch.outcome, weight * branch.share, least)
-
-  if from is :followed(route) and has_no_repeats(search.catalog) {
-    mul_monotonic(
-      least * search.ahead().units(route),
-      search.question.cutoff.units * weight * search.so_far().units(route),
-      branch.share,
-    )
-  }
 }
 
 proof fn more_has_one_ordering(
@@ -558,10 +498,6 @@ proof fn more_has_one_ordering(
 ) {
   require search.has_one_ordering(outcome, weight, least), weight <= more
   claim search.has_one_ordering(outcome, more, least)
-
-  if outcome is :followed(route) {
-    mul_monotonic(weight, more, search.question.cutoff.units * search.so_far().units(route))
-  }
 }
 
 // A route that's dropped leads to none that reaches the cutoff.
@@ -599,13 +535,13 @@ proof fn dropping_loses_nothing(
   scale = power(certainty, total)
   (all, idle) = (swaps(route, route.products.size), idle_swaps(route, route.products.size))
   (units, unit) = (search.ahead().units(route), search.so_far().units(route))
-  prove cutoff > 0
   mul_monotonic(cutoff * scale, truth * certainty, idle * unit)
   scaling_keeps_order(certainty * all * units, cutoff * idle * unit, scale)
+
+  // All of the route's orderings together reach the cutoff, so it wasn't too light after all.
   prove cutoff * idle * unit <= certainty * all * units
   mul_monotonic(cutoff * idle * unit, certainty * all * units, least)
   mul_monotonic(least * certainty * units, cutoff * part * unit, all)
-  prove cutoff * unit >= 1
   scaling_keeps_order(part * all, least * idle, cutoff * unit)
 }
 

@@ -70,8 +70,6 @@ proof fn paired_at(
     pattern.products.size,
   )
 
-  permutation_map(routes, [first] + rest, route => setting.column(pattern, route, depth))
-  map_join([first], rest, route => setting.column(pattern, route, depth))
   pairing.in_any_order(
     routes.map(route => setting.column(pattern, route, depth)),
     [setting.column(pattern, first, depth)]
@@ -91,16 +89,7 @@ proof fn grown_at(route: Route, parent: Int, products: [Int], at: Int) {
 
   child = route.products[at].grown(parent, products)
   prove route.leaves().has(parent)
-  prove is_permutation(
-    route.grown(parent, products).products,
-    route.products.with_item_at(at, child),
-  )
   to_front(route.products, at, child)
-  permutation_transitive(
-    route.grown(parent, products).products,
-    route.products.with_item_at(at, child),
-    [child] + route.products.without(at),
-  )
 }
 
 proof fn to_front(routes: [Route], at: Int, new: Route) {
@@ -132,7 +121,6 @@ proof fn fits_on_average(setting: Setting, pattern: Route, route: Route, parent:
       channel => setting.fits(pattern, route.grown(parent, channel.products), depth),
       same,
     )
-    prove unlisted_of(setting.catalog, parent) >= 0
     return
   }
 
@@ -140,8 +128,6 @@ proof fn fits_on_average(setting: Setting, pattern: Route, route: Route, parent:
     setting.fits(pattern, route.grown(parent, channel.products), depth)
       == certainty
         * setting.paired(pattern, route.grown(parent, channel.products).products, depth - 1)
-  } by {
-    prove route.grown(parent, channel.products).products.size > 0
   }
 
   sum_scaled(
@@ -152,10 +138,7 @@ proof fn fits_on_average(setting: Setting, pattern: Route, route: Route, parent:
     channel => channel.probability.units
       * setting.fits(pattern, route.grown(parent, channel.products), depth),
   )
-  if route.products.is_empty() {
-    prove route.particle == parent and setting.channels(parent) == channels
-    return
-  }
+  if route.products.is_empty() { return }
 
   at = route.products.find_where(product => product.leaves().has(parent)) else return
   child = route.products[at]
@@ -167,7 +150,6 @@ proof fn fits_on_average(setting: Setting, pattern: Route, route: Route, parent:
     weight: channel.probability.units,
   })
 
-  column_is(setting, pattern, child, depth - 1)
   prove every row in 0..rows {
     shares.sum(share => share.weight * share.column.at(row))
       <= certainty * setting.column(pattern, child, depth - 1).at(row)
@@ -191,7 +173,6 @@ proof fn fits_on_average(setting: Setting, pattern: Route, route: Route, parent:
   }
 
   pairing.mixture(shares, certainty, setting.column(pattern, child, depth - 1), rest, rows)
-  to_front(route.products, at, child)
   paired_at(setting, pattern, route.products, child, others, depth - 1)
   prove every i in 0..channels.size {
     setting.paired(pattern, route.grown(parent, channels[i].products).products, depth - 1)
@@ -249,8 +230,6 @@ proof fn fits_stay(
   child = route.products[at]
   longer = child.grown(parent, products)
   others = route.products.without(at)
-  column_is(setting, pattern, child, depth - 1)
-  column_is(setting, pattern, longer, depth - 1)
   prove every row in 0..pattern.products.size {
     setting.column(pattern, child, depth - 1).at(row)
       <= setting.column(pattern, longer, depth - 1).at(row)
@@ -265,7 +244,6 @@ proof fn fits_stay(
     others.map(each => setting.column(pattern, each, depth - 1)),
     pattern.products.size,
   )
-  to_front(route.products, at, child)
   grown_at(route, parent, products, at)
   paired_at(setting, pattern, route.products, child, others, depth - 1)
   paired_at(setting, pattern, route.grown(parent, products).products, longer, others, depth - 1)
@@ -283,23 +261,10 @@ proof fn fits_when_finished(setting: Setting, pattern: Route, route: Route, dept
   prove every each in route.products {
     identical(setting.column(pattern, each, depth - 1), ahead.column(pattern, each, depth - 1))
   } by {
-    prove every particle in each.leaves() { route.leaves().has(particle) }
     prove every product in pattern.products {
       setting.fits(product, each, depth - 1) == ahead.fits(product, each, depth - 1)
     } by {
       fits_when_finished(setting, product, each, depth - 1)
     }
-
-    map_same(
-      pattern.products,
-      product => setting.fits(product, each, depth - 1),
-      product => ahead.fits(product, each, depth - 1),
-    )
   }
-
-  map_same(
-    route.products,
-    each => setting.column(pattern, each, depth - 1),
-    each => ahead.column(pattern, each, depth - 1),
-  )
 }

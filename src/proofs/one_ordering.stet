@@ -46,9 +46,6 @@ proof fn units_with_last(setting: Setting, routes: [Route]) {
   require routes.size > 0
   claim setting.units_among(routes)
     == setting.units_among(routes[..routes.size - 1]) * setting.units(routes[routes.size - 1])
-
-  prove routes.map(route => setting.units(route))[..routes.size - 1]
-    == routes[..routes.size - 1].map(route => setting.units(route))
 }
 
 proof fn units_without(setting: Setting, routes: [Route], at: Int) {
@@ -58,15 +55,10 @@ proof fn units_without(setting: Setting, routes: [Route], at: Int) {
     == setting.units_among(routes.without(at)) * setting.units(routes[at])
 
   last = routes.size - 1
-  units_with_last(setting, routes)
-  if at == last {
-    prove identical(routes.without(at), routes[..last])
-    return
-  }
+  if at == last { return }
 
   units_without(setting, routes[..last], at)
   units_with_last(setting, routes.without(at))
-  prove identical(routes.without(at)[..last - 1], routes[..last].without(at))
 }
 
 proof fn units_in_any_order(setting: Setting, a: [Route], b: [Route]) {
@@ -74,23 +66,15 @@ proof fn units_in_any_order(setting: Setting, a: [Route], b: [Route]) {
   decreases a.size
   claim setting.units_among(a) == setting.units_among(b)
 
-  permutation_size(a, b)
   if a.size == 0 { return }
-  prove b.has(a[0])
   at = b.find_where(route => route == a[0]) else return
   units_without(setting, a, 0)
-  units_without(setting, b, at)
   units_in_any_order(setting, a.without(0), b.without(at))
 }
 
 proof fn factor_in_any_order(setting: Setting, parent: Int, a: [Int], b: [Int]) {
   require is_permutation(a, b)
   claim setting.factor(parent, a) == setting.factor(parent, b)
-
-  prove target.is_same(a, b)
-  prove every channel in channels_of(setting.catalog, parent) {
-    target.is_same(channel.products, a) == target.is_same(channel.products, b)
-  }
 }
 
 // A decay multiplies those by its own factor.
@@ -132,10 +116,7 @@ proof fn units_of_ends(setting: Setting, routes: [Route]) {
   decreases routes.size
   claim setting.units_among(routes) == 1
 
-  if routes.size > 0 {
-    units_with_last(setting, routes)
-    units_of_ends(setting, routes[..routes.size - 1])
-  }
+  if routes.size > 0 { units_of_ends(setting, routes[..routes.size - 1]) }
 }
 
 proof fn grown_particles(route: Route, parent: Int, products: [Int]) {
@@ -151,6 +132,5 @@ proof fn grown_particles(route: Route, parent: Int, products: [Int]) {
   } else if route.products.find_where(product => product.leaves().has(parent)) is some(at) {
     changed = route.products.with_item_at(at, route.products[at].grown(parent, products))
     permutation_map(longer.products, changed, product => product.particle)
-    prove particles_of(changed) == particles_of(route.products)
   }
 }

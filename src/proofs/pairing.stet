@@ -36,12 +36,10 @@ pub proof fn in_any_order(a: [Column], b: [Column], rows: Int) {
   decreases rows
   claim permanent(a, rows) == permanent(b, rows)
 
-  permutation_size(a, b)
   if rows <= 0 { return }
   prove every column in a {
     permanent(removed(a, column), rows - 1) == permanent(removed(b, column), rows - 1)
   } by {
-    prove b.has(column)
     in_any_order(removed(a, column), removed(b, column), rows - 1)
   }
 
@@ -50,7 +48,6 @@ pub proof fn in_any_order(a: [Column], b: [Column], rows: Int) {
     column => column.at(rows - 1) * permanent(removed(a, column), rows - 1),
     column => column.at(rows - 1) * permanent(removed(b, column), rows - 1),
   )
-  permutation_sum(a, b, column => column.at(rows - 1) * permanent(removed(b, column), rows - 1))
 }
 
 // The part of the permanent in which `first` isn't paired with the last row.
@@ -73,11 +70,6 @@ proof fn by_first(first: Column, rest: [Column], rows: Int) {
   }
 
   sum_join([first], rest, column => column.at(rows - 1) * permanent(removed(all, column), rows - 1))
-  sum_same(
-    rest,
-    column => column.at(rows - 1) * permanent(removed(all, column), rows - 1),
-    column => column.at(rows - 1) * permanent([first] + removed(rest, column), rows - 1),
-  )
 }
 
 pub spec data Share { column: Column, weight: Int } where weight >= 0

@@ -80,8 +80,6 @@ proof fn order_is_valid(routes: [Route]) {
   claim is_strict_weak_order(routes, (a, b) => order(a, b) < 0)
   claim every a in routes {
     every b in routes { order(a, b) == -order(b, a) }
-  } by {
-    order_flips(a, b)
   }
 
   prove every a in routes {
@@ -134,17 +132,9 @@ pub proof fn grown_is_sorted(route: Route, parent: Int, products: [Int]) {
   require products.size <= 1 << 48, route.is_sorted()
   claim route.grown(parent, products).is_sorted()
 
-  longer = route.grown(parent, products)
   if not route.leaves().has(parent) { return }
-  if route.products.is_empty() {
-    prove every product in longer.products { product.is_sorted() }
-    prove is_in_order(longer.products)
-  } else if route.products.find_where(product => product.leaves().has(parent)) is some(at) {
+  if route.products.find_where(product => product.leaves().has(parent)) is some(at) {
     grown_is_sorted(route.products[at], parent, products)
-    changed = route.products.with_item_at(at, route.products[at].grown(parent, products))
-    prove is_permutation(longer.products, changed)
-    prove every product in changed { product.is_sorted() }
-    prove every product in longer.products { product.is_sorted() }
   }
 }
 
@@ -167,17 +157,7 @@ pub proof fn reorderings_are_equal(a: Route, b: Route, depth: Int) {
     reorderings_are_equal(product, each, depth - 1)
   }
 
-  prove every product in a.products {
-    a.products.count(each => is_reordering(product, each, depth - 1))
-        == a.products.count_of(product)
-      and b.products.count(each => is_reordering(product, each, depth - 1))
-        == b.products.count_of(product)
-  }
-
-  if is_reordering(a, b, depth) {
-    prove every each in b.products { a.products.has(each) }
-    one_order(a.products, b.products)
-  }
+  if is_reordering(a, b, depth) { one_order(a.products, b.products) }
 }
 
 proof fn twins_are_adjacent(routes: [Route], at: Int) {
@@ -189,14 +169,8 @@ proof fn twins_are_adjacent(routes: [Route], at: Int) {
   claim if at > 0 and routes[at - 1] != routes[at] { routes[..at].count_of(routes[at]) == 0 }
 
   if at == 0 { return }
-  prove every i in 0..at {
-    routes[i].particle <= routes[at - 1].particle <= routes[at].particle
-  }
 
   order_flips(routes[at - 1], routes[at])
-  prove every i in 0..at {
-    if routes[i] == routes[at] { routes[at - 1] == routes[at] }
-  }
 }
 
 spec fn choose(n: Int, k: Int) -> Int {

@@ -14,14 +14,9 @@ proof fn grown_is_in_table(
 
   longer = route.grown(parent, channel.products)
   if not route.leaves().has(parent) { return }
-  if route.products.is_empty() {
-    prove longer.products.map(product => product.particle) == channel.products.sorted()
-    prove is_permutation(longer.products.map(product => product.particle), channel.products)
-    prove every product in longer.products { is_in_table(catalog, question, product) }
-  } else if route.products.find_where(product => product.leaves().has(parent)) is some(at) {
+  if route.products.find_where(product => product.leaves().has(parent)) is some(at) {
     grown_is_in_table(catalog, question, route.products[at], parent, channel)
     changed = route.products.with_item_at(at, route.products[at].grown(parent, channel.products))
-    prove is_permutation(longer.products, changed)
     permutation_map(longer.products, changed, product => product.particle)
     prove changed.map(product => product.particle)
       == route.products.map(product => product.particle)
@@ -29,16 +24,7 @@ proof fn grown_is_in_table(
       if is_permutation(route.products.map(product => product.particle), each.products) {
         is_permutation(longer.products.map(product => product.particle), each.products)
       }
-    } by {
-      permutation_transitive(
-        longer.products.map(product => product.particle),
-        route.products.map(product => product.particle),
-        each.products,
-      )
     }
-
-    prove every product in changed { is_in_table(catalog, question, product) }
-    prove every product in longer.products { is_in_table(catalog, question, product) }
   }
 }
 
@@ -46,11 +32,6 @@ proof fn settled_is_all(catalog: Catalog, question: Question, ends: [Int]) {
   claim (settled_of(catalog, question, ends).size == ends.size)
     == is_finished(catalog, question, ends)
   claim if is_finished(catalog, question, ends) { settled_of(catalog, question, ends) == ends }
-}
-
-proof fn settled_count(catalog: Catalog, question: Question, ends: [Int], kind: Int) {
-  claim settled_of(catalog, question, ends).count_of(kind)
-    == if is_left_whole(catalog, question, kind) { ends.count_of(kind) } else { 0 }
 }
 
 proof fn grown_settled(
@@ -71,16 +52,12 @@ proof fn grown_settled(
     settled_of(catalog, question, route.leaves()) + settled_of(catalog, question, products),
   )
 
-  grown_leaves(route, parent, products, parent)
   prove every kind: Int {
     settled_of(catalog, question, ends).count_of(kind)
       == settled_of(catalog, question, route.leaves()).count_of(kind)
         + settled_of(catalog, question, products).count_of(kind)
   } by {
     grown_leaves(route, parent, products, kind)
-    settled_count(catalog, question, ends, kind)
-    settled_count(catalog, question, route.leaves(), kind)
-    settled_count(catalog, question, products, kind)
   }
 }
 
@@ -103,9 +80,7 @@ proof fn grown_is_hopeless(
   grown_settled(catalog, question, route, parent, products)
   after = settled_of(catalog, question, route.grown(parent, products).leaves())
   prove is_permutation(after, settled)
-  permutation_size(after, settled)
   target.unwanted_stay(after, settled, question.wanted)
-  target.unwanted_stay(settled, after, question.wanted)
 }
 
 // ## Where the probability goes
@@ -217,7 +192,6 @@ proof fn chance_is_bounded(
       ),
       most,
     )
-    prove unlisted_of(catalog, parent) >= 0
     mul_monotonic(
       chance(catalog, question, :missing(parent), to, rounds - 1),
       most,
@@ -264,8 +238,6 @@ proof fn finished_outcome(catalog: Catalog, question: Question, outcome: Outcome
       and is_other(catalog, question, route)
         == not target.is_of_interest(route.leaves(), question.wanted)
   }
-
-  if outcome is :followed(route) { settled_is_all(catalog, question, route.leaves()) }
 }
 
 proof fn worth_at_rest(search: Search, weights: Weights, goal: Goal) {
@@ -298,16 +270,6 @@ proof fn ended_in_one(search: Search, weights: Weights, outcome: Outcome, weight
     not goal.has_dropped,
     search.has_ended_in(outcome, goal)
   claim search.ended_in(weights.entry_list(), goal) == weight.value()
-
-  entries = weights.entry_list()
-  at = entries.find_where(entry => entry.key == outcome) else return
-  prove every i, entry in entries { i == at or not search.has_ended_in(entry.key, goal) }
-  sum_differs_at(
-    entries,
-    at,
-    entry => if search.has_ended_in(entry.key, goal) { entry.value.value() } else { 0 },
-    _ => 0,
-  )
 }
 
 // The weights that are left after `rounds` decays keep each goal's chance at the start.
@@ -339,29 +301,6 @@ spec fn Search.is_next_round(self, next: Weights, weights: Weights) -> Bool {
 proof fn round_stays_on_track(search: Search, weights: Weights, next: Weights, rounds: Int) {
   require search.is_on_track(weights, rounds), search.is_next_round(next, weights)
   claim search.is_on_track(next, rounds + 1)
-
-  start = Outcome.followed(Route(search.question.start))
-  prove every goal: Goal {
-    if search.keeps(goal) {
-      goal.allows(
-        search.worth_of(next, goal),
-        certainty
-          * chance(search.catalog, search.question, start, goal.outcome, rounds + 1 + goal.rounds),
-      )
-    }
-  } by {
-    prove search.keeps(goal.earlier())
-    prove goal.allows(
-      search.worth_of(weights, goal.earlier()),
-      certainty * chance(
-        search.catalog,
-        search.question,
-        start,
-        goal.outcome,
-        rounds + goal.earlier().rounds,
-      ),
-    )
-  }
 }
 
 // The goal is a route that has ended with enough weight to be listed, or else isn't about that.
@@ -408,7 +347,6 @@ proof fn answer_is_true(search: Search, weights: Weights, answer: Answer, rounds
     high = Goal { outcome, rounds: more, has_dropped: true }
     worth_at_rest(search, weights, low)
     worth_at_rest(search, weights, high)
-    prove search.keeps(low) and search.keeps(high)
     mul_monotonic(
       answer.counted(low),
       search.ended_in(weights.entry_list(), low),
@@ -432,8 +370,6 @@ proof fn answer_is_true(search: Search, weights: Weights, answer: Answer, rounds
       big.exponents_add(certainty, rounds, more)
       scaling_keeps_order(ended, least, power(certainty, more))
       prove ended >= least
-      prove answer.is_true_to(catalog, question, :followed(route), more)
-      mul_monotonic(ended, answer.counted(goal), power(certainty, more))
     }
   }
 }

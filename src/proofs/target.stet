@@ -15,7 +15,6 @@ pub proof fn unwanted_stay(settled: [Int], ends: [Int], wanted: [Int]) {
       }
     }
   } by {
-    prove are_unwanted(first, second, ends, wanted)
     two_are_too_many(first, second, ends, wanted)
   }
 }
@@ -24,13 +23,8 @@ proof fn two_are_too_many(first: Int, second: Int, ends: [Int], wanted: [Int]) {
   require are_unwanted(first, second, ends, wanted)
   claim has_two_unwanted(ends, wanted) and not is_of_interest(ends, wanted)
 
-  prove ends.has(first) and ends.has(second)
-
   if is_of_interest(ends, wanted) {
     more = wanted + [first, second]
-    prove every kind in more {
-      more.count_of(kind) == wanted.count_of(kind) + Int(kind == first) + Int(kind == second)
-    }
 
     fits_in(more, ends)
   }
@@ -41,10 +35,6 @@ proof fn fits_in<T: Exact>(part: [T], whole: [T]) {
   claim part.size <= whole.size
 
   if part.size > 0 and whole.find_where(each => identical(each, part[part.size - 1])) is some(at) {
-    prove every kind in part {
-      part[..part.size - 1].count_of(kind) <= whole.without(at).count_of(kind)
-    }
-
     fits_in(part[..part.size - 1], whole.without(at))
   }
 }
