@@ -82,14 +82,6 @@ data Branch { outcome: Outcome, share: Int }
 
 type Weights = Map<Outcome, Nat>
 
-spec fn weight_in(weights: Weights) -> Int { weights.values().sum(weight => weight.value()) }
-
-spec fn weight_at(weights: Weights, outcome: Outcome) -> Int {
-  claim result >= 0
-
-  if weights.get(outcome) is some(weight) { weight.value() } else { 0 }
-}
-
 // What stays the same throughout a search. `is_final` has an item for each particle.
 type Search { catalog: read Catalog, question: read Question, is_final: List<Bool>, limits: Limits }
   claim @is_final.size == @catalog.species.size
@@ -100,6 +92,8 @@ type Search { catalog: read Catalog, question: read Question, is_final: List<Boo
 pub fn run(catalog: Catalog, question: Question, limits: Limits = Limits {}) -> Answer {
   // No probability is lost or counted twice.
   claim if succeeds { result.whole() == power(10, result.places) }
+
+  // Each listed route ends in what it's said to, and reaches the cutoff.
   claim if succeeds {
     result.lists_only(question.wanted, question.cutoff.units * power(10, result.places - 18))
   }
@@ -328,6 +322,7 @@ fn Search.add(self, edit weights: Weights, outcome: Outcome, weight: Nat) {
 
 // Whether a route that grows from this one could reach the cutoff. `part` may be the weight of just
 // one ordering, and dropping that by itself would leave the others with too little.
+// proofs/cutoff.stet shows that this bound is safe.
 fn may_reach(route: Route, part: Nat, least: Nat) -> Bool {
   proved require route.is_sorted()
   claim result == not is_too_light(route, part.value(), least.value())

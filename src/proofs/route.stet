@@ -1,6 +1,8 @@
 // Lemmas about routes.
 part of route
 
+// ## Ends
+
 proof fn leaves_by_product(products: [Route], kind: Int) {
   claim products.flat_map(product => product.leaves()).count_of(kind)
     == products.sum(product => product.leaves().count_of(kind))
@@ -38,6 +40,8 @@ pub proof fn grown_leaves(route: Route, parent: Int, products: [Int], kind: Int)
     prove route.leaves() == route.products.flat_map(product => product.leaves())
   }
 }
+
+// ## Order
 
 proof fn order_flips(a: Route, b: Route) {
   claim order(a, b) == -order(b, a)
@@ -159,6 +163,8 @@ pub proof fn reorderings_are_equal(a: Route, b: Route, depth: Int) {
 
   if is_reordering(a, b, depth) { one_order(a.products, b.products) }
 }
+
+// ## Orderings
 
 proof fn twins_are_adjacent(routes: [Route], at: Int) {
   require is_in_order(routes), 0 <= at < routes.size

@@ -1,6 +1,8 @@
 // Lemmas for the search's claims.
 part of search
 
+// ## Which routes there are, and which are of no interest
+
 proof fn grown_is_in_table(
   catalog: Catalog,
   question: Question,
@@ -303,7 +305,7 @@ proof fn round_stays_on_track(search: Search, weights: Weights, next: Weights, r
   claim search.is_on_track(next, rounds + 1)
 }
 
-// The goal is a route that has ended with enough weight to be listed, or else isn't about that.
+// `sort_out` keeps a route whole only if it has enough weight to be listed.
 spec fn Search.is_sorted_out(self, weights: Weights, least: Int, goal: Goal) -> Bool {
   if goal.whole_after is not none {
     goal.outcome is :followed(_)
