@@ -12,10 +12,13 @@
 4. A route is listed once, with the whole probability of all its orderings, if and only if that reaches the cutoff.
 5. A match ends in exactly the particles that I asked for, and a lookalike in those and one more.
 6. Only members read the tables, only curators change them, and only admins manage accounts.
+7. A listed route begins at my starting particle, and is made of the table's decays.
+8. The remainder is the most that the listed routes could have missed, however the table's gaps are filled in. Nothing that could still become a match or a lookalike is counted as `other`.
+9. A particle has one decay for each set of products, in whatever order they're given. Rule 4 depends on this.
 
 ## Other rules
 - A decay has at least two products, so mixing such as K0 to K0S is entered as a decay straight to K0S. There are no masses, so a table may go round in circles.
-- A decay's probability is above 0. A parent has one decay for each set of products, in whatever order they're given.
+- A decay's probability is above 0.
 - A charge is a whole number of thirds, from -1000 to 1000. It can't be changed: remove the particle and add it again. Antiparticles and their decays are entered separately.
 - A particle can't be removed while a decay names it, or be stable while it has decays. An unstable one with none is all missing.
 - A particle's name has 1 to 40 bytes, with no space, square bracket or `->`. Names are compared byte for byte.

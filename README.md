@@ -59,14 +59,31 @@ A list has `items`, and a `next` to pass as `?after=` if there are more. Adding 
 In a search, particles decay until they're stable, or are named in `final` or `undecayed`. List a particle in `final` once for each copy. A route is listed, likeliest first, if its probability is at least `cutoff`, which may be 0. `expected` is the probability times `count`, the number of starting particles, which is 1 by default. `other` is what can be neither a match nor a lookalike. The remainder is what the cutoff dropped or the table lacks, and `missing_from` says whose decays those are. Numbers aren't rounded, so one may have hundreds of digits.
 
 ## What's proved
-These are about the calls that return.
-- The check on a new decay passes only if the products' charges add up to the parent's, there are at least two, and the parent is unstable. It doesn't refuse a sound decay that's new and fits.
+These are about the calls that return, and so not about a search that's refused as too wide.
+
+**Tables**
+- The check on a new decay passes only if the products' charges add up to the parent's, there are at least two, the parent is unstable, and it has no decay into the same products in any order. It doesn't refuse a sound decay that's new and fits.
 - The check on a new or revised probability passes only if it and the parent's other decays add up to at most 1.
+- Given a table's rows, with no two particles sharing an id, a search sees each particle's own decays, with their products and probabilities, and no others.
+
+**Routes**
+- Each listed route begins at the starting particle and is made of the table's decays. It ends only in particles that are stable or were named in `final` or `undecayed`, and none of those decays on the way.
+- Each match ends in exactly the particles asked for, each lookalike in those and its undetected particle, and neither is below the cutoff.
+- No route is listed twice, even with its products in another order.
+- Every match or lookalike whose true probability reaches the cutoff is listed, with exactly that probability. So dropping a branch early never costs one.
+
+**The remainder**
 - A search's matches, lookalikes, other outcomes and remainder add up to exactly 1, and each total is the sum of its parts.
-- Each match ends in exactly the particles asked for, each lookalike in those and its undetected particle, and neither is below the cutoff. Reading a route's final particles off its tree is only tested.
+- `other`, and each particle in `missing_from`, gets no more than its true probability, and lacks no more than is in `below_cutoff`.
+- A branch is counted as `other` only if it's neither a match nor a lookalike, and no further decay could make it one, even a decay that the table lacks.
+- A branch is dropped early only if it would be under the cutoff even with its weight multiplied by its number of orderings. With a cutoff of 0, `below_cutoff` is 0.
+
+A *true probability* is what comes of following every sequence of decays, one particle at a time and with no cutoff. That's `chance` in src/search_spec.stet. The proofs about it suppose that no particle's decays add up to more than 1, and the one about reaching the cutoff also supposes that no decay is in the table twice. The lemmas are in src/proofs/, and cutoff.stet there begins with the argument for the cutoff.
 
 ## What's tested, or checked as it runs
-- That every route which reaches the cutoff is listed, once and with the right probability, is tested against a plain model that writes out every ordering. How the rest divides between `other` and the remainder is tested on examples.
-- Loading and saving rows, spotting a duplicate decay, expected counts and writing the reply are tested, and so are roles, retries and curators who write at the same time.
-- Postgres checks charge, the two products and each particle's total again at every commit, whoever writes.
+- That a route's true probability is the product of its decays' probabilities, added up over its orderings, is tested against a plain model that writes out every ordering. Its generated tables have up to eight products in a decay, and 17 final particles.
+- That the remainder covers all that the listed routes missed follows from the proofs above, but isn't a claim of its own. It's tested by hiding some of a table's decays from a search.
+- That a search within the limits gets an answer, that its lists have the likeliest first, and that `missing_from` names a particle once, are tested.
+- Loading and saving rows, looking up a request's names, expected counts and writing the reply are tested, and so are roles, retries and curators who write at the same time.
+- Postgres checks charge, the two products and each particle's total again at every commit, whoever writes. Only the API refuses a repeated decay, so an import by SQL has to avoid them itself.
 - test/largest.py runs the fullest table and the widest searches through the built program. It needs Python and `psql`.
