@@ -1,4 +1,3 @@
-import arrays
 import ./catalog { Channel, Species }
 import ./decay { Fraction }
 import ./exact
@@ -212,6 +211,8 @@ type Letter = Int where 0 <= it <= 4
 type Tenths = Int where 1 <= it <= 5
 data Drawn { parent: Letter, first: Letter, second: Letter, third: Letter?, tenths: Tenths }
 
+fn fraction(tenths: Tenths) -> Fraction { Fraction.units(tenths * (certainty / 10)) }
+
 // Keeps the decays that a table would accept, charge aside.
 fn table_of(drawn: [Drawn]) -> List<(Text, Fraction)> {
   var decays = Map<Text, Fraction>(), used = [0; 3]
@@ -222,7 +223,7 @@ fn table_of(drawn: [Drawn]) -> List<(Text, Fraction)> {
     text = ([parent] + products.sorted()).map(at => "{Char("ABCxy"[at])}").join("")
     if decays.has(text) or used[parent] + each.tenths > 10 { continue }
     used[parent] += each.tenths
-    decays[text] = Fraction.units(each.tenths * (certainty / 10))
+    decays[text] = fraction(each.tenths)
   }
 
   decays.map((text, probability) => (copy text, probability))
@@ -264,14 +265,13 @@ type Few = Int where 0 <= it <= 2
 data WideTable { bs: Copies, cs: Few, tenths: [Tenths; 3] }
 
 fn WideTable.decays(self) -> List<(Text, Fraction)> {
-  [first, second, third] = arrays.map(@tenths, tenths => Fraction.units(tenths * (certainty / 10)))
   [
     ("A{"B".repeat(@bs)}{"C".repeat(@cs)}{if @bs + @cs < 2 { "xy" } else { "" }}", 1),
-    ("Bxx", first),
+    ("Bxx", fraction(@tenths[0])),
     ("Bxy", 0.2),
     ("BCy", 0.3),
-    ("Cxy", second),
-    ("Cyy", third),
+    ("Cxy", fraction(@tenths[1])),
+    ("Cyy", fraction(@tenths[2])),
   ]
 }
 
@@ -336,7 +336,7 @@ test "each particle's gap gets the chance that its decay is the one that's missi
   cs: Few,
   tenths: [Tenths; 3],
 ) {
-  [for_a, for_b, for_c] = arrays.map(tenths, each => Fraction.units(each * (certainty / 10)))
+  (for_a, for_b, for_c) = (fraction(tenths[0]), fraction(tenths[1]), fraction(tenths[2]))
   first = "A{"B".repeat(bs)}{"C".repeat(cs)}zz"
   decays: List<(Str, Fraction)> = [(first[..], for_a), ("Bxx", for_b), ("Cyy", for_c)]
   answer = run(catalog_of(decays), from_a("xx".repeat(bs) + "yy".repeat(cs) + "zz"))
