@@ -5,7 +5,7 @@ import sql
 import tasks
 import server/access_test { Customer }
 import server/db { Schema }
-import server/scenarios { Reply, TestClient, anonymous, as_user, kill, start }
+import server/scenarios { Reply, TestClient, anonymous, as_user, kill, start, wait }
 import server/test_db
 
 with scenarios
@@ -61,6 +61,22 @@ test "a token ends when it's replaced, or its account is removed" {
     expect admin().delete("/accounts/3").status() == 204
     expect ann.get("/accounts").status() == 401 and bo.get("/accounts").status() == 401
     expect admin().delete("/accounts/3").status() == 404
+  })
+}
+
+test "a stolen token that's replaced can't get another by a request that it began earlier" {
+  with_server(() => {
+    thief = add_member("ann", :admin).with_slow_body(1s)
+    statuses = tasks.map_index(2, i => {
+      if i == 0 {
+        return thief.post("/accounts/2/token", "{" ".repeat(20)}\{}").status()
+      }
+
+      wait(300ms)
+      admin().post("/accounts/2/token", "").status()
+    })
+
+    expect statuses == [401, 201]
   })
 }
 
