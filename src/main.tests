@@ -461,6 +461,49 @@ test "a retry doesn't add a decay twice, even if a reply is lost" {
   })
 }
 
+// Each request that has a body or changes something.
+const requests: List<(Text, Text, Text)> = [
+  ("POST", "/accounts", `{"name":"bo","role":"admin"}`),
+  ("POST", "/accounts/2/token", "\{}"),
+  ("DELETE", "/accounts/2", "\{}"),
+  ("POST", "/tables", `{"name":"beauty"}`),
+  ("POST", "/tables/1/particles", `{"name":"K+","charge":1,"stable":true}`),
+  ("PATCH", "/tables/1/particles/1", `{"name":"D*"}`),
+  ("DELETE", "/tables/1/particles/1", "\{}"),
+  ("POST", "/tables/1/decays", `{"parent":"D0","products":["pi+","pi-"],"probability":0.1}`),
+  ("PATCH", "/tables/1/decays/1", `{"probability":0.5}`),
+  ("POST", "/tables/1/search", `{"start":"D0","final":["K-","pi+"],"cutoff":0}`),
+  ("DELETE", "/tables/1/decays/1", "\{}"),
+  ("DELETE", "/tables/1", "\{}"),
+]
+
+test "a request that's under way is refused if its token ends, and otherwise goes through" {
+  ending = each("none", "replaced", "removed")
+  with_server(() => {
+    _ = add_decay(add_charm_table(), "D0", "K- pi+", "0.04")
+    _ = add_member("cy", :curator)
+    for index, (method, path, body) in requests {
+      id = admin().post("/accounts", `{"name":"ann","role":"admin"}`).int_at("id")
+      ann = with_token("ann {index}", admin().post("/accounts/{id}/token", "").text_at("token"))
+      statuses = tasks.map_index(2, i => {
+        if i == 0 {
+          return ann.with_slow_body(1s).call(method, path, body.pad_start(20)).status()
+        }
+
+        wait(300ms)
+        match ending {
+          "replaced" => admin().post("/accounts/{id}/token", "").status()
+          "removed" => admin().delete("/accounts/{id}").status()
+          else => 200
+        }
+      })
+
+      expect statuses[1] < 300
+        and if ending == "none" { statuses[0] < 300 } else { statuses[0] == 401 }
+    }
+  })
+}
+
 fn set_up_team(name: Str) -> Customer {
   (curator, analyst) = (add_member("{name}-cy", :curator), add_member("{name}-ann", :analyst))
   table = add_charm_table(name)
