@@ -11,7 +11,7 @@
 3. No probability is lost or counted twice: a search's matches, lookalikes, other outcomes and remainder add up to exactly 1.
 4. A route is listed once, with the whole probability of all its orderings, if and only if that reaches the cutoff.
 5. A match ends in exactly the particles that I asked for, and a lookalike in those and one more.
-6. Only members read the tables, only curators change them, and only admins manage accounts.
+6. Only members read the tables, only curators change them, and only admins manage accounts. Once a token has been replaced, or its account removed, nothing more is saved with it, even by a request that began earlier.
 7. A listed route begins at my starting particle, and is made of the table's decays.
 8. The remainder is the most that the listed routes could have missed, however the table's gaps are filled in. Nothing that could still become a match or a lookalike is counted as `other`.
 9. A particle has one decay for each set of products, in whatever order they're given. Rule 4 depends on this.
@@ -29,3 +29,4 @@
 - A search that would list over 10,000 routes, hold over 50,000 at once or do more than a few seconds' work gets 422 `too_wide`, and never part of an answer.
 - Searches aren't saved, and nor are a table's earlier values.
 - Account 1 is the admin whose token is ADMIN_TOKEN. It can't be removed, or given another token.
+- One account's writes take turns, except for account 1's. A read that has begun when its token ends may finish.

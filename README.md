@@ -84,6 +84,6 @@ A *true probability* is what comes of following every sequence of decays, one pa
 - That a route's true probability is the product of its decays' probabilities, added up over its orderings, is tested against a plain model that writes out every ordering. Its generated tables have up to eight products in a decay, and 17 final particles.
 - That the remainder covers all that the listed routes missed follows from the proofs above, but isn't a claim of its own. It's tested by hiding some of a table's decays from a search.
 - That a search within the limits gets an answer, that its lists have the likeliest first, and that `missing_from` names a particle once, are tested.
-- Loading and saving rows, looking up a request's names, expected counts and writing the reply are tested, and so are roles, retries and curators who write at the same time.
+- Loading and saving rows, looking up a request's names, expected counts and writing the reply are tested, and so are roles, tokens that end during a request, retries and curators who write at the same time.
 - Postgres checks charge, the two products and each particle's total again at every commit, whoever writes. Only the API refuses a repeated decay, so an import by SQL has to avoid them itself.
 - test/largest.py runs the fullest table and the widest searches through the built program. It needs Python and `psql`.

@@ -1,10 +1,12 @@
 // Who is calling, and which rows they may reach. A statement takes each table from one of these
 // functions, and each asks for a caller whose role allows it.
 
+import error
 import json { Json }
 import keys
 import sql { Row }
 import server/auth
+import server/db { Tx }
 import server/http { SignedIn, Staff }
 import server/tables
 import server/verbs
@@ -15,29 +17,88 @@ pub type Role = analyst | curator | admin
 pub Role is Json
 pub Role is Row
 
-pub type Member = SignedIn<Text>
-pub type Curator = verbs.HasRole<Text, 1>
-pub type Admin = Staff<Text>
-
 // The first migration adds this account, which is an admin's.
 pub const first_admin_id = 1
 
+// The token that a request came with. The first admin's is a setting, and every other is stored, as
+// its hash.
+pub type Token = first_admin | stored(account_id: Int, hash: [u8; 32])
+
+fn Token.account_id(self) -> Text {
+  if self is :stored(id, _) { "{id}" } else { "{first_admin_id}" }
+}
+
 data TokenOwner is Row { id: Int, role: Role }
 
-// The first admin's token is a setting. Every other is stored, as its hash.
-pub fn sign_in(request: http.SignInRequest, admin_token: keys.Key) -> auth.SignIn<Text> {
+pub fn sign_in(request: http.SignInRequest, admin_token: keys.Key) -> auth.SignIn<Token> {
   proof = auth.verify_key("ADMIN_TOKEN", request.bearer(), admin_token) catch e {
     return auth.key_unavailable(e)
   }
 
   if proof is not none {
-    return auth.by_proof_lookup(proof, _ => :found("{first_admin_id}", Int(Role.admin)))
+    return auth.by_proof_lookup_with_id(
+      proof,
+      _ => :found(Token.first_admin, Int(Role.admin)),
+      Token.account_id,
+    )
   }
 
-  auth.by_hash(request.bearer(), hash => {
-    owner = Accounts.whole().find_by_token<TokenOwner>("token_hash", hash) else return :unknown
-    :found("{owner.id}", Int(owner.role))
-  })
+  auth.by_hash_with_id(request.bearer(), find_owner, Token.account_id)
+}
+
+fn find_owner(hash: [u8; 32]) -> auth.LookupResult<Token> {
+  owner = Accounts.whole().find_by_token<TokenOwner>("token_hash", hash) else return :unknown
+  :found(:stored(owner.id, hash), Int(owner.role))
+}
+
+data Given { request: http.Request }
+
+// Fails with 401 if the token has ended since sign-in, which may have been seconds ago. A write
+// locks the account's row, so its token can't end until it's been saved. The lock isn't shared, or
+// a stream of overlapping writes could keep an admin from ever ending the token.
+fn hold(edit tx: Tx, token: Token, given: Given) {
+  :stored(id, hash) = token else return
+  account = Accounts.rows().where("id = {id} and token_hash = {hash}")
+  found = if given.request.may_write() {
+    tx.one<Int>("select id from {account} for update")
+  } else {
+    tx.one<Int>("select id from {account}")
+  }
+
+  if found is none { fail error.new(401) }
+}
+
+// Each of these is a caller whose token is good in the request's own transaction.
+pub check Member {}
+pub check Curator { pub member: Member }
+pub check Admin {}
+
+pub Member is verbs.Caller<Token> {
+  checks = ["token"]
+
+  fn admit(take by: SignedIn<Token>, given: Given, edit tx: Tx) -> Member {
+    hold(edit tx, by.id, given)
+    Member {}
+  }
+}
+
+pub Curator is verbs.Caller<Token> {
+  checks = ["token"]
+  role = Int(Role.curator)
+
+  fn admit(take by: SignedIn<Token>, given: Given, edit tx: Tx) -> Curator {
+    hold(edit tx, by.id, given)
+    Curator { member: Member {} }
+  }
+}
+
+pub Admin is verbs.Caller<Token> {
+  checks = ["token"]
+
+  fn admit(take by: Staff<Token>, given: Given, edit tx: Tx) -> Admin {
+    hold(edit tx, by.id, given)
+    Admin {}
+  }
 }
 
 pub type Accounts {}

@@ -6,10 +6,10 @@ import server/db { Page, Tx }
 import server/http { Created }
 import server/row
 import server/verbs { Verbs }
-import ./access { Curator, Member }
+import ./access { Curator, Member, Token }
 import ./api { Added, Paging }
 
-pub fn add_routes(edit router: http.Router<Text>) {
+pub fn add_routes(edit router: http.Router<Token>) {
   router.read("GET /tables", list_tables)
   router.change("POST /tables", add_table)
 

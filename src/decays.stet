@@ -6,13 +6,13 @@ import server/db { Page, Tx }
 import server/http { Created }
 import server/row
 import server/verbs { Verbs }
-import ./access { Curator, Member }
+import ./access { Curator, Member, Token }
 import ./api { Added, Paging }
 import ./decay { Accepted, Fraction, Listed, Refusal }
 import ./decay_tables
 import ./particles { Name, Particle }
 
-pub fn add_routes(edit router: http.Router<Text>) {
+pub fn add_routes(edit router: http.Router<Token>) {
   router.query("GET /tables/:table_id/decays", list_decays)
   router.change("POST /tables/:table_id/decays", add_decay)
   router.change("PATCH /tables/:table_id/decays/:id", change_decay)
@@ -52,7 +52,7 @@ fn list_decays(
 }
 
 fn add_decay(curator: Curator, edit tx: Tx, table_id: Int, new: NewDecay) -> Created<Added> {
-  member = curator.caller
+  member = curator.member
   decay_tables.check_exists(edit tx, member, table_id)
   known = particles.named(edit tx, member, table_id, new.products + [new.parent])
   parent = particles.find(known, new.parent, "parent")
@@ -85,7 +85,7 @@ fn insert(edit tx: Tx, curator: Curator, table_id: Int, accepted: Accepted) -> A
 }
 
 fn change_decay(curator: Curator, edit tx: Tx, table_id: Int, id: Int, revision: Revision) {
-  member = curator.caller
+  member = curator.member
   saved = error.found(tx.find<Listed>(listed(member, table_id), id))
   others = decays_of(edit tx, member, table_id, saved.parent_id).filter(other => other.id != id)
   if not decay.has_room(others, revision.probability) { fail explain(:over_certainty) }

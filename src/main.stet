@@ -8,7 +8,7 @@ import system
 import server/config
 import server/db { Db, Tx }
 import server/http
-import ./access { Role }
+import ./access { Role, Token }
 import ./accounts
 import ./database
 import ./decay_tables
@@ -16,7 +16,7 @@ import ./decays
 import ./particles
 import ./searches
 
-fn add_routes(edit router: http.Router<Text>) {
+fn add_routes(edit router: http.Router<Token>) {
   accounts.add_routes(edit router)
   decay_tables.add_routes(edit router)
   particles.add_routes(edit router)

@@ -80,6 +80,15 @@ test "a stolen token that's replaced can't get another by a request that it bega
   })
 }
 
+test "of two admins who remove each other at once, one is left" {
+  with_server(() => {
+    admins = [add_member("ann", :admin), add_member("bo", :admin)]
+    statuses = tasks.map_index(2, i => admins[i].delete("/accounts/{3 - i}").status())
+    expect statuses.has(204) and statuses.has(401)
+    expect admin().get("/accounts").int_at("items.size") == 2
+  })
+}
+
 test "the first admin can't be removed, or given a second token" {
   with_server(() => {
     expect admin().delete("/accounts/1").text_at("code") == "first_admin"

@@ -6,12 +6,12 @@ import server/db { Page, Tx }
 import server/http { Created }
 import server/row
 import server/verbs { Verbs }
-import ./access { Curator, Member }
+import ./access { Curator, Member, Token }
 import ./api { Added, Paging }
 import ./charge { Charge, Thirds }
 import ./decay_tables
 
-pub fn add_routes(edit router: http.Router<Text>) {
+pub fn add_routes(edit router: http.Router<Token>) {
   router.query("GET /tables/:table_id/particles", list_particles)
   router.change("POST /tables/:table_id/particles", add_particle)
   router.change("PATCH /tables/:table_id/particles/:id", change_particle)
@@ -58,10 +58,10 @@ fn list_particles(
 }
 
 fn add_particle(curator: Curator, edit tx: Tx, table_id: Int, new: NewParticle) -> Created<Added> {
-  decay_tables.check_exists(edit tx, curator.caller, table_id)
+  decay_tables.check_exists(edit tx, curator.member, table_id)
   rows = access.editable_particles(curator, table_id)
   api.check_quota(row.required(tx.one<Int>("select count(*) from {rows}")), max_per_table)
-  check_name_is_free(edit tx, curator.caller, table_id, new.name)
+  check_name_is_free(edit tx, curator.member, table_id, new.name)
   Created(row.required(tx.execute_one<Added>("""
     insert into {rows} (table_id, name, charge_thirds, is_stable)
     values ({table_id}, {new.name}, {new.charge.thirds}, {new.stable}) returning id
@@ -79,10 +79,10 @@ fn change_particle(
   saved = error.found(tx.find<Particle>(rows, id))
   changed = patch.applied_to(Editable { name: saved.name, stable: saved.is_stable })
   if changed.name != saved.name {
-    check_name_is_free(edit tx, curator.caller, table_id, changed.name)
+    check_name_is_free(edit tx, curator.member, table_id, changed.name)
   }
 
-  if changed.stable and is_parent(edit tx, curator.caller, table_id, id) {
+  if changed.stable and is_parent(edit tx, curator.member, table_id, id) {
     fail error.conflict("A particle that has decays can't be stable.", code: "has_decays")
   }
 
@@ -90,7 +90,7 @@ fn change_particle(
 }
 
 fn remove_particle(curator: Curator, edit tx: Tx, table_id: Int, id: Int) {
-  member = curator.caller
+  member = curator.member
   if is_parent(edit tx, member, table_id, id) or is_product(edit tx, member, table_id, id) {
     fail error.conflict("Remove the decays that name this particle first.", code: "in_use")
   }

@@ -6,7 +6,7 @@ import json { Json, RawJson }
 import server/db
 import server/http
 import server/verbs { Verbs }
-import ./access { Member }
+import ./access { Member, Token }
 import ./catalog { Catalog }
 import ./decay { Listed }
 import ./decay_tables
@@ -17,7 +17,7 @@ import ./search { Answer, Cutoff, Question }
 
 // This saves nothing. It's a POST because a + in a query string, as in pi+, would be read as a
 // space.
-pub fn add_routes(edit router: http.Router<Text>) {
+pub fn add_routes(edit router: http.Router<Token>) {
   // The widest search that search.Limits allows takes a few seconds, and a few hundred megabytes.
   router.with(http.Options { slow: :cut, memory: 512 << 20 }, group => {
     group.read("POST /tables/:table_id/search", search_table)

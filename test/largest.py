@@ -1,6 +1,7 @@
 #!/usr/bin/env python3
 """Fills a table to its limits through the built server, and runs the widest searches on it."""
 import http.client, itertools, json, os, subprocess, sys, time
+from concurrent.futures import ThreadPoolExecutor
 from decimal import Decimal
 from fractions import Fraction
 from math import comb
@@ -19,6 +20,18 @@ def call(method, path, body=None, status=200):
     text = reply.read()
     assert reply.status == status, (method, path, reply.status, text[:300])
     return json.loads(text, parse_float=Decimal) if text else None
+
+
+def status_of(token, method, path, body=None):
+    """Makes a call on a connection of its own, so that several can be made at once."""
+    own = http.client.HTTPConnection("127.0.0.1", PORT, timeout=200)
+    own.request(method, path, body and json.dumps(body), {"authorization": f"Bearer {token}"})
+    return own.getresponse().status
+
+
+def add_curator():
+    account = call("POST", "/accounts", {"name": "cy", "role": "curator"}, 201)["id"]
+    return f"/accounts/{account}", call("POST", f"/accounts/{account}/token", status=201)["token"]
 
 
 def timed(what, *request, **options):
@@ -125,9 +138,30 @@ def endless_choices():
     search("long routes and a cutoff", table, final, 1e-5, status=422)
 
 
+def busy_curator():
+    """A curator whose writes always overlap can still be removed."""
+    decays = [(0, [1] * 30 + [2 + n // 50, 50 + n % 50], "0.0004") for n in range(1900)]
+    table = load("the busy table", 100, 1, decays)
+    account, token = add_curator()
+    refused = {"parent": name(0), "products": [name(1), name(2)], "probability": 1}
+    give_up = time.monotonic() + 20
+
+    def keep_writing():
+        while (status := status_of(token, "POST", f"{table}/decays", refused)) == 409:
+            assert time.monotonic() < give_up, "the writes kept their account from being removed"
+        assert status == 401, status
+
+    with ThreadPoolExecutor(8) as pool:
+        writers = [pool.submit(keep_writing) for _ in range(8)]
+        time.sleep(0.5)
+        timed("removing a busy curator", "DELETE", account, status=204)
+        for writer in writers:
+            writer.result()
+
+
 try:
     wait_for_server()
-    for scene in many_twins, longest_reply, endless_choices, fullest_table:
+    for scene in many_twins, longest_reply, endless_choices, busy_curator, fullest_table:
         scene()
 except BaseException:
     print("".join(open("log").readlines()[-10:]))
