@@ -1,7 +1,8 @@
 #!/usr/bin/env python3
 """Fills a table to its limits through the built server, and runs the widest searches on it."""
-import http.client, itertools, json, os, subprocess, sys, time
+import http.client, itertools, json, os, subprocess, sys, threading, time
 from concurrent.futures import ThreadPoolExecutor
+from contextlib import contextmanager
 from decimal import Decimal
 from fractions import Fraction
 from math import comb
@@ -88,6 +89,28 @@ def search(what, table, final, cutoff, status=200):
     return reply
 
 
+@contextmanager
+def another_curator_at_work():
+    """Adds five particles a second to a table of its own."""
+    table = f"/tables/{call('POST', '/tables', {'name': 'elsewhere'}, 201)['id']}"
+    (_, token), is_done = add_curator(), threading.Event()
+
+    def work():
+        for n in itertools.count():
+            particle = {"name": name(n), "charge": 0, "stable": True}
+            assert status_of(token, "POST", f"{table}/particles", particle) == 201
+            if is_done.wait(0.2):
+                return
+
+    with ThreadPoolExecutor(1) as pool:
+        worker = pool.submit(work)
+        try:
+            yield
+        finally:
+            is_done.set()
+        worker.result()
+
+
 def fullest_table():
     """2,000 particles and 20,000 decays of 32 products, with 2,000 for each parent."""
     decays = [(parent, [12] * 30 + [11 + n // 50, 100 + n % 50], "0.0004")
@@ -103,7 +126,8 @@ def fullest_table():
     assert len(search("searching it", table, [12] * 30 + [11], 0)["lookalikes"]) == 50
     common = call("GET", f"{table}/particles")["items"][12]["id"]
     timed("renaming a product of every decay", "PATCH", f"{table}/particles/{common}", {"name": "x"}, status=204)
-    timed("removing it", "DELETE", table, status=204)
+    with another_curator_at_work():
+        timed("removing it", "DELETE", table, status=204)
 
 
 def many_twins():
