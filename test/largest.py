@@ -1,5 +1,6 @@
 #!/usr/bin/env python3
-"""Fills a table to its limits through the built server, and runs the widest searches on it."""
+"""Fills a table to its limits through the built server, and runs the widest searches on it.
+All of that has to work while someone is writing to another table."""
 import http.client, itertools, json, os, subprocess, sys, threading, time
 from concurrent.futures import ThreadPoolExecutor
 from contextlib import contextmanager
@@ -91,15 +92,17 @@ def search(what, table, final, cutoff, status=200):
 
 @contextmanager
 def another_curator_at_work():
-    """Adds five particles a second to a table of its own."""
+    """Keeps adding particles and decays to a table of its own, and none of them may be refused."""
     table = f"/tables/{call('POST', '/tables', {'name': 'elsewhere'}, 201)['id']}"
     (_, token), is_done = add_curator(), threading.Event()
 
     def work():
         for n in itertools.count():
-            particle = {"name": name(n), "charge": 0, "stable": True}
+            particle = {"name": name(n), "charge": 0, "stable": False}
+            decay = {"parent": name(n), "products": [name(0), name(0)], "probability": 1}
             assert status_of(token, "POST", f"{table}/particles", particle) == 201
-            if is_done.wait(0.2):
+            assert status_of(token, "POST", f"{table}/decays", decay) == 201
+            if is_done.wait(0.5):
                 return
 
     with ThreadPoolExecutor(1) as pool:
@@ -126,8 +129,7 @@ def fullest_table():
     assert len(search("searching it", table, [12] * 30 + [11], 0)["lookalikes"]) == 50
     common = call("GET", f"{table}/particles")["items"][12]["id"]
     timed("renaming a product of every decay", "PATCH", f"{table}/particles/{common}", {"name": "x"}, status=204)
-    with another_curator_at_work():
-        timed("removing it", "DELETE", table, status=204)
+    timed("removing it", "DELETE", table, status=204)
 
 
 def many_twins():
@@ -185,8 +187,9 @@ def busy_curator():
 
 try:
     wait_for_server()
-    for scene in many_twins, longest_reply, endless_choices, busy_curator, fullest_table:
-        scene()
+    with another_curator_at_work():
+        for scene in many_twins, longest_reply, endless_choices, busy_curator, fullest_table:
+            scene()
 except BaseException:
     print("".join(open("log").readlines()[-10:]))
     raise
