@@ -11,3 +11,6 @@ limits src/main.stet
 
   // These callers' tokens may have ended since sign-in. Those in src/access.stet are checked again.
   nobody may use http.SignedIn.admit, http.Staff.admit, verbs.HasRole.admit
+
+  // A serializable transaction doesn't notice a conflict with one of these.
+  only src/decay_tables may use db.read_committed

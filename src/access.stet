@@ -51,15 +51,13 @@ fn find_owner(hash: [u8; 32]) -> auth.LookupResult<Token> {
   :found(:stored(owner.id, hash), Int(owner.role))
 }
 
-data Given { request: http.Request }
-
 // Fails with 401 if the token has ended since sign-in, which may have been seconds ago. A write
 // locks the account's row, so its token can't end until it's been saved. The lock isn't shared, or
 // a stream of overlapping writes could keep an admin from ever ending the token.
-fn hold(edit tx: Tx, token: Token, given: Given) {
+fn hold(edit tx: Tx, token: Token, is_write: Bool) {
   :stored(id, hash) = token else return
   account = Accounts.rows().where("id = {id} and token_hash = {hash}")
-  found = if given.request.may_write() {
+  found = if is_write {
     tx.one<Int>("select id from {account} for update")
   } else {
     tx.one<Int>("select id from {account}")
@@ -73,11 +71,13 @@ pub check Member {}
 pub check Curator { pub member: Member }
 pub check Admin {}
 
+data Given { request: http.Request }
+
 pub Member is verbs.Caller<Token> {
   checks = ["token"]
 
   fn admit(take by: SignedIn<Token>, given: Given, edit tx: Tx) -> Member {
-    hold(edit tx, by.id, given)
+    hold(edit tx, by.id, given.request.may_write())
     Member {}
   }
 }
@@ -87,7 +87,7 @@ pub Curator is verbs.Caller<Token> {
   role = Int(Role.curator)
 
   fn admit(take by: SignedIn<Token>, given: Given, edit tx: Tx) -> Curator {
-    hold(edit tx, by.id, given)
+    hold(edit tx, by.id, given.request.may_write())
     Curator { member: Member {} }
   }
 }
@@ -96,9 +96,26 @@ pub Admin is verbs.Caller<Token> {
   checks = ["token"]
 
   fn admit(take by: Staff<Token>, given: Given, edit tx: Tx) -> Admin {
-    hold(edit tx, by.id, given)
+    hold(edit tx, by.id, given.request.may_write())
     Admin {}
   }
+}
+
+// For a route that begins a transaction of its own. They reach no rows until they've entered it.
+pub check WaitingCurator { token: Token }
+
+pub WaitingCurator is verbs.Caller<Token> {
+  checks = []
+  role = Int(Role.curator)
+
+  fn admit(take by: SignedIn<Token>, _given: (), edit _tx: verbs.NoDatabase) -> WaitingCurator {
+    WaitingCurator { token: by.id }
+  }
+}
+
+pub fn WaitingCurator.enter_transaction(self, edit tx: Tx) -> Curator {
+  hold(edit tx, @token, is_write: true)
+  Curator { member: Member {} }
 }
 
 pub type Accounts {}

@@ -6,7 +6,7 @@ import server/db { Page, Tx }
 import server/http { Created }
 import server/row
 import server/verbs { Verbs }
-import ./access { Curator, Member, Token }
+import ./access { Curator, Member, Token, WaitingCurator }
 import ./api { Added, Paging }
 
 pub fn add_routes(edit router: http.Router<Token>) {
@@ -15,7 +15,7 @@ pub fn add_routes(edit router: http.Router<Token>) {
 
   // The fullest table takes about ten seconds to remove.
   router.with(http.Options { time_limit: 3m }, group => {
-    group.change("DELETE /tables/:table_id", remove_table)
+    group.write("DELETE /tables/:table_id", remove_table)
   })
 }
 
@@ -46,8 +46,19 @@ fn add_table(curator: Curator, edit tx: Tx, new: NewTable) -> Created<Added> {
   )
 }
 
-// Everything in the table goes with it. The decays go first, since they refer to its particles.
-fn remove_table(curator: Curator, edit tx: Tx, table_id: Int) {
-  tx.execute("delete from {access.editable_decays(curator, table_id)} where true")
-  tx.must_change("delete from {access.editable_decay_tables(curator)} where id = {table_id}")
+// Everything in the table goes with it. A transaction this long would lose to every other write if
+// it were serializable, even to those in other tables. So it takes locks instead.
+fn remove_table(waiting: WaitingCurator, table_id: Int) {
+  db.read_committed(tx => {
+    curator = waiting.enter_transaction(edit tx)
+    tables = access.editable_decay_tables(curator)
+
+    // A new particle refers to its table, and a new decay to its particles, so now both wait.
+    _ = error.found(tx.one<Int>("select id from {tables} where id = {table_id} for update"))
+    _ = tx.all<Int>("select id from {access.editable_particles(curator, table_id)} for update")
+
+    // The decays go first, since they refer to the particles.
+    tx.execute("delete from {access.editable_decays(curator, table_id)} where true")
+    tx.must_change("delete from {tables} where id = {table_id}")
+  })
 }

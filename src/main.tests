@@ -321,6 +321,32 @@ test "a decay isn't added while its parent is made stable, or a product is remov
   })
 }
 
+test "a table is removed whole, whatever is written to it at the same time" {
+  (method, path, body, status) = each(
+    ("POST", "/particles", `{"name":"K+","charge":1,"stable":true}`, 201),
+    ("PATCH", "/particles/1", `{"name":"D*"}`, 204),
+    ("DELETE", "/particles/1", "", 204),
+    ("POST", "/decays", `{"parent":"pi0","products":["gamma","gamma"],"probability":1}`, 201),
+    ("PATCH", "/decays/1", `{"probability":0.5}`, 204),
+    ("DELETE", "/decays/1", "", 204),
+  )
+
+  with_server(() => {
+    table = add_charm_table()
+    _ = add_decay(table, "D0", "K- pi+", "0.04")
+    statuses = simulate(only: [], () => tasks.map_index(2, i => {
+      if i == 0 {
+        admin().delete(table).status()
+      } else {
+        admin().call(method, table + path, body).status()
+      }
+    }))
+
+    expect statuses == [204, status] or statuses == [204, 404]
+    expect test_db.rows("select id from particle union all select id from decay").is_empty()
+  })
+}
+
 test "the database itself refuses a write that breaks a table's rules" {
   writes: List<(Sql, Str)> = [
     ("update particle set charge_thirds = 2 where name = 'pi+'", "decay_conserves_charge"),

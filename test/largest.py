@@ -185,10 +185,28 @@ def busy_curator():
             writer.result()
 
 
+def growing_table():
+    """A table that's getting new decays is removed, with those too."""
+    decays = [(0, [1] * 30 + [2 + n // 50, 50 + n % 50], "0.0004") for n in range(1000)]
+    table, (_, token) = load("the growing table", 100, 100, decays), add_curator()
+
+    def add_decays():
+        for parent, product in itertools.product(range(1, 100), range(100)):
+            decay = {"parent": name(parent), "products": [name(0), name(product)], "probability": 0.01}
+            if (status := status_of(token, "POST", f"{table}/decays", decay)) != 201:
+                return status
+
+    with ThreadPoolExecutor(1) as pool:
+        writer = pool.submit(add_decays)
+        time.sleep(0.2)
+        timed("removing a growing table", "DELETE", table, status=204)
+        assert writer.result() == 404
+
+
 try:
     wait_for_server()
     with another_curator_at_work():
-        for scene in many_twins, longest_reply, endless_choices, busy_curator, fullest_table:
+        for scene in many_twins, longest_reply, endless_choices, busy_curator, growing_table, fullest_table:
             scene()
 except BaseException:
     print("".join(open("log").readlines()[-10:]))
