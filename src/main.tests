@@ -461,6 +461,34 @@ test "a search combines identical particles, and follows a curator's changes" {
   })
 }
 
+// Writes to the scene's database, as someone might with psql.
+fn import_rows(statements: [Sql]) {
+  with db.Pool = db.new_pool(), db.Db = test_db.of_scene() {
+    db.transaction(tx => {
+      for statement in statements { tx.execute(db.unchecked(statement)) }
+    })
+  }
+}
+
+test "a table that was imported with a decay in it twice isn't searched until one is removed" {
+  with_server(() => {
+    table = add_charm_table()
+    _ = add_decay(table, "D0", "K- pi+", "0.6")
+    import_rows([
+      "insert into decay (table_id, parent_id, probability) values (1, 2, 0.1)",
+      "insert into product values (1, 2, 1, 5), (1, 2, 2, 4)",
+    ])
+
+    body = `{"start":"D0","final":["K-","pi+"],"cutoff":0.5}`
+    refused = admin().post("{table}/search", body)
+    expect refused.status() == 409 and refused.text_at("code") == "duplicate_decay"
+    expect refused.text_at("error").contains("parent_id=2")
+
+    expect admin().delete("{table}/decays/2").status() == 204
+    expect admin().post("{table}/search", body).json_at("matches.0.probability") == "0.6"
+  })
+}
+
 test "a search that makes no sense is refused" {
   with_server(() => {
     table = add_charm_table()
