@@ -1,6 +1,7 @@
 // A table in the form that a search reads.
 import ./decay { Fraction, Listed, certainty }
 import ./particles { Particle }
+import ./target
 
 // One way for a particle to decay.
 pub data Channel { products: List<Int>, probability: Fraction } where products.size >= 2
@@ -72,6 +73,15 @@ spec fn is_same(channel: Channel, listed: Listed, particles: [Particle]) -> Bool
     and every at, position in channel.products {
       particles.get(position) is some(particle) and particle.id == listed.products[at]
     }
+}
+
+// No particle has two decays into the same products.
+pub spec fn has_no_repeats(catalog: Catalog) -> Bool {
+  every species in catalog.species {
+    every channel in species.channels {
+      species.channels.count(other => target.is_same(other.products, channel.products)) == 1
+    }
+  }
 }
 
 fn position_of(positions: Map<Int, Int>, id: Int) -> Int {

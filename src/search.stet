@@ -7,7 +7,7 @@
 part search_spec, proofs/search, proofs/cutoff, proofs/fits, proofs/one_ordering
 
 import big { Nat, power }
-import ./catalog { Catalog, Channel }
+import ./catalog { Catalog, Channel, has_no_repeats }
 import ./decay { certainty }
 import ./proofs/pairing { Column, Share, permanent, removed }
 import ./route { Route, grown_is_sorted, grown_leaves, idle_swaps, swaps }
@@ -90,6 +90,9 @@ type Search { catalog: read Catalog, question: read Question, is_final: List<Boo
   }
 
 pub fn run(catalog: Catalog, question: Question, limits: Limits = Limits {}) -> Answer {
+  // The cutoff would judge each copy of a repeated decay by itself, and lose part of a route.
+  proved require has_no_repeats(catalog)
+
   // No probability is lost or counted twice.
   claim if succeeds { result.whole() == power(10, result.places) }
 
@@ -118,7 +121,7 @@ pub fn run(catalog: Catalog, question: Question, limits: Limits = Limits {}) -> 
   }
 
   // A route that reaches the cutoff is listed, with all of its probability.
-  claim if succeeds and is_sound(catalog) and has_no_repeats(catalog) {
+  claim if succeeds and is_sound(catalog) {
     every route: Route {
       every more: Size { result.has_all_of(catalog, question, route, more) }
     }

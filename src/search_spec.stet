@@ -132,15 +132,6 @@ spec fn is_sound(catalog: Catalog) -> Bool {
   }
 }
 
-// No particle has two decays into the same products.
-spec fn has_no_repeats(catalog: Catalog) -> Bool {
-  every species in catalog.species {
-    every channel in species.channels {
-      species.channels.count(other => target.is_same(other.products, channel.products)) == 1
-    }
-  }
-}
-
 spec fn unlisted_of(catalog: Catalog, particle: Int) -> Int {
   certainty - channels_of(catalog, particle).sum(channel => channel.probability.units)
 }
