@@ -14,7 +14,7 @@
 6. Only members read the tables, only curators change them, and only admins manage accounts. Once a token has been replaced, or its account removed, nothing more is saved with it, even by a request that began earlier.
 7. A listed route begins at my starting particle, and is made of the table's decays.
 8. The remainder is the most that the listed routes could have missed, however the table's gaps are filled in. Nothing that could still become a match or a lookalike is counted as `other`.
-9. A particle has one decay for each set of products, in whatever order they're given. Rule 4 depends on this.
+9. A particle has one decay for each set of products, in whatever order they're given. Rule 4 depends on this, so a table that was imported with a repeat isn't searched.
 
 ## Other rules
 - A decay has at least two products, so mixing such as K0 to K0S is entered as a decay straight to K0S. There are no masses, so a table may go round in circles.

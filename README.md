@@ -65,6 +65,7 @@ These are about the calls that return, and so not about a search that's refused 
 - The check on a new decay passes only if the products' charges add up to the parent's, there are at least two, the parent is unstable, and it has no decay into the same products in any order. It doesn't refuse a sound decay that's new and fits.
 - The check on a new or revised probability passes only if it and the parent's other decays add up to at most 1.
 - Given a table's rows, with no two particles sharing an id, a search sees each particle's own decays, with their products and probabilities, and no others.
+- No search is run on a table that has a decay in it twice. The check for that finds a repeat if and only if there is one.
 
 **Routes**
 - Each listed route begins at the starting particle and is made of the table's decays. It ends only in particles that are stable or were named in `final` or `undecayed`, and none of those decays on the way.
@@ -78,12 +79,12 @@ These are about the calls that return, and so not about a search that's refused 
 - A branch is counted as `other` only if it's neither a match nor a lookalike, and no further decay could make it one, even a decay that the table lacks.
 - A branch is dropped early only if it would be under the cutoff even with its weight multiplied by its number of orderings. With a cutoff of 0, `below_cutoff` is 0.
 
-A *true probability* is what comes of following every sequence of decays, one particle at a time and with no cutoff. That's `chance` in src/search_spec.stet. The proofs about it suppose that no particle's decays add up to more than 1, and the one about reaching the cutoff also supposes that no decay is in the table twice. The lemmas are in src/proofs/, and cutoff.stet there begins with the argument for the cutoff.
+A *true probability* is what comes of following every sequence of decays, one particle at a time and with no cutoff. That's `chance` in src/search_spec.stet. The proofs about it suppose that no particle's decays add up to more than 1. The lemmas are in src/proofs/, and cutoff.stet there begins with the argument for the cutoff.
 
 ## What's tested, or checked as it runs
 - That a route's true probability is the product of its decays' probabilities, added up over its orderings, is tested against a plain model that writes out every ordering. Its generated tables have up to eight products in a decay, and 17 final particles.
 - That the remainder covers all that the listed routes missed follows from the proofs above, but isn't a claim of its own. It's tested by hiding some of a table's decays from a search.
 - That a search within the limits gets an answer, that its lists have the likeliest first, and that `missing_from` names a particle once, are tested.
 - Loading and saving rows, looking up a request's names, expected counts and writing the reply are tested, and so are roles, tokens that end during a request, retries and curators who write at the same time.
-- Postgres checks charge, the two products and each particle's total again at every commit, whoever writes. Only the API refuses a repeated decay, so an import by SQL has to avoid them itself.
+- Postgres checks charge, the two products and each particle's total again at every commit, whoever writes. It doesn't refuse a repeated decay, so after an import by SQL that has one, the table's searches get 409 `duplicate_decay` until a copy is removed.
 - test/largest.py runs the fullest table and the widest searches through the built program. It needs Python and `psql`.

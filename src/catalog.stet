@@ -75,15 +75,6 @@ spec fn is_same(channel: Channel, listed: Listed, particles: [Particle]) -> Bool
     }
 }
 
-// No particle has two decays into the same products.
-pub spec fn has_no_repeats(catalog: Catalog) -> Bool {
-  every species in catalog.species {
-    every channel in species.channels {
-      species.channels.count(other => target.is_same(other.products, channel.products)) == 1
-    }
-  }
-}
-
 fn position_of(positions: Map<Int, Int>, id: Int) -> Int {
   positions.get(id) else panic("foreign keys keep a decay's particles in its table")
 }
@@ -96,4 +87,44 @@ pub fn Species.unlisted(self) -> Int {
   listed = @channels.sum(channel => channel.probability.units)
   if listed > certainty { panic("a particle's decays add up to at most 1") }
   certainty - listed
+}
+
+// No particle has two decays into the same products.
+pub spec fn has_no_repeats(catalog: Catalog) -> Bool {
+  every species in catalog.species { are_distinct(species.channels) }
+}
+
+spec fn are_distinct(channels: [Channel]) -> Bool {
+  every channel in channels {
+    channels.count(other => target.is_same(other.products, channel.products)) == 1
+  }
+}
+
+// Returns the position of a particle that has the same decay twice, as one that was imported may.
+pub fn Catalog.find_repeat(self) -> Int? {
+  claim (result is none) == has_no_repeats(self)
+
+  @species.find_where(species => species.has_repeat())
+}
+
+fn Species.has_repeat(self) -> Bool {
+  claim result == not are_distinct(@channels)
+
+  var seen = Set<List<Int>>()
+  for done, channel in @channels {
+    invariant are_distinct(@channels[..done])
+    invariant every key: List<Int> {
+      seen.has(key) == any each in @channels[..done] { each.products.sorted() == key }
+    }
+
+    products = channel.products.sorted()
+    prove every each in @channels {
+      target.is_same(each.products, channel.products) == (each.products.sorted() == products)
+    }
+
+    if seen.has(products) { return true }
+    seen.add(products)
+  }
+
+  false
 }

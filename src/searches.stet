@@ -71,6 +71,10 @@ fn search_table(
 
   body = request.compute(() => {
     catalog = Catalog(known, listed)
+    if catalog.find_repeat() is some(parent) {
+      fail repeated_decay(particles.find(known, catalog.names[parent], "parent").id)
+    }
+
     question = question_of(new, catalog)
     answer = search.run(catalog, question) catch _ {
       fail error.new(422, "There are too many routes. Raise the cutoff.", code: "too_wide")
@@ -80,6 +84,14 @@ fn search_table(
   })
 
   http.json(200, body)
+}
+
+// The API refuses to add a decay twice, but Postgres doesn't.
+fn repeated_decay(parent_id: Int) -> error.Error {
+  error.conflict(
+    "Two of the decays with parent_id={parent_id} have the same products. Remove one.",
+    code: "duplicate_decay",
+  )
 }
 
 fn question_of(new: NewSearch, catalog: Catalog) -> Question {
