@@ -30,6 +30,15 @@ fn add_member(name: Str, role: Role) -> TestClient {
   with_token(name, admin().post("/accounts/{id}/token", "").text_at("token"))
 }
 
+// Writes to the scene's database, as someone might with psql.
+fn import_rows(statements: [Sql]) {
+  with db.Pool = db.new_pool(), db.Db = test_db.of_scene() {
+    db.transaction(tx => {
+      for statement in statements { tx.execute(db.unchecked(statement)) }
+    })
+  }
+}
+
 // ## Accounts
 
 test "the admin adds accounts, and a stranger can't" {
@@ -166,6 +175,18 @@ test "a name or a charge that could mislead is refused" {
     expect post_particle(table, "d", "-0.33").status() == 400
     expect post_particle(table, "K*(892)0", "0").status() == 201
     expect post_particle(table, "K*(892)0", "1").text_at("code") == "name_taken"
+  })
+}
+
+test "a particle that was imported with a name that the API would refuse can be renamed" {
+  with_server(() => {
+    table = add_table("charm")
+    pion = add_particle(table, "pion", "1")
+    import_rows(["update particle set name = 'pi +'"])
+    expect admin().patch(pion, `{"name":"pi  +"}`).status() == 400
+    expect admin().patch(pion, `{"name":null}`).status() == 400
+    expect admin().patch(pion, `{"name":"pi+"}`).status() == 204
+    expect admin().get("{table}/particles").text_at("items.0.name") == "pi+"
   })
 }
 
@@ -459,15 +480,6 @@ test "a search combines identical particles, and follows a curator's changes" {
     expect admin().delete(pions).status() == 204
     expect admin().post("{table}/search", body).json_at("remainder.missing.probability") == "0.875"
   })
-}
-
-// Writes to the scene's database, as someone might with psql.
-fn import_rows(statements: [Sql]) {
-  with db.Pool = db.new_pool(), db.Db = test_db.of_scene() {
-    db.transaction(tx => {
-      for statement in statements { tx.execute(db.unchecked(statement)) }
-    })
-  }
 }
 
 test "a table that was imported with a decay in it twice isn't searched until one is removed" {
