@@ -1,4 +1,6 @@
 // The particles of a table.
+must only panic explicitly
+
 import error
 import json { Json }
 import sql { Row }
