@@ -39,7 +39,8 @@ data NewParticle is Json { name: Name, charge: Charge, stable: Bool }
 data ParticleView is Json { id: Int, name: Text, charge: Charge, stable: Bool }
 
 // The charge isn't here, since the decays that were accepted depend on it.
-data Editable is Json { name: Name, stable: Bool }
+data Changes { name: Name?, stable: Bool? }
+Changes is Json { null_is_none = false }
 
 fn list_particles(
   member: Member,
@@ -70,25 +71,19 @@ fn add_particle(curator: Curator, edit tx: Tx, table_id: Int, new: NewParticle) 
     """)))
 }
 
-fn change_particle(
-  curator: Curator,
-  edit tx: Tx,
-  table_id: Int,
-  id: Int,
-  patch: http.Patch<Editable>,
-) {
+fn change_particle(curator: Curator, edit tx: Tx, table_id: Int, id: Int, changes: Changes) {
   rows = access.editable_particles(curator, table_id)
   saved = error.found(tx.find<Particle>(rows, id))
-  changed = patch.applied_to(Editable { name: saved.name, stable: saved.is_stable })
-  if changed.name != saved.name {
-    check_name_is_free(edit tx, curator.member, table_id, changed.name)
+  if changes.name is some(name) and name != saved.name {
+    check_name_is_free(edit tx, curator.member, table_id, name)
   }
 
-  if changed.stable and is_parent(edit tx, curator.member, table_id, id) {
+  is_stable = changes.stable else saved.is_stable
+  if is_stable and is_parent(edit tx, curator.member, table_id, id) {
     fail error.conflict("A particle that has decays can't be stable.", code: "has_decays")
   }
 
-  tx.save(rows, saved, Particle { ..saved, name: changed.name, is_stable: changed.stable })
+  tx.save(rows, saved, Particle { ..saved, name: changes.name else saved.name, is_stable })
 }
 
 fn remove_particle(curator: Curator, edit tx: Tx, table_id: Int, id: Int) {
