@@ -79,7 +79,7 @@ These are about the calls that return, and so not about a search that's refused 
 - A branch is counted as `other` only if it's neither a match nor a lookalike, and no further decay could make it one, even a decay that the table lacks.
 - A branch is dropped early only if it would be under the cutoff even with its weight multiplied by its number of orderings. With a cutoff of 0, `below_cutoff` is 0.
 
-A *true probability* is what comes of following every sequence of decays, one particle at a time and with no cutoff. That's `chance` in src/search_spec.stet. The proofs about it suppose that no particle's decays add up to more than 1. The lemmas are in src/proofs/, and cutoff.stet there begins with the argument for the cutoff.
+A *true probability* is what comes of following every sequence of decays, one particle at a time and with no cutoff, until it ends, reaches a gap in the table or can no longer match or look alike. So a gap that's further down such a branch counts as `other`, and not as missing. That's `chance` in src/search_spec.stet. The proofs about it suppose that no particle's decays add up to more than 1. The lemmas are in src/proofs/, and cutoff.stet there begins with the argument for the cutoff.
 
 ## What's tested, or checked as it runs
 - That a route's true probability is the product of its decays' probabilities, added up over its orderings, is tested against a plain model that writes out every ordering. Its generated tables have up to eight products in a decay, and 17 final particles.
@@ -87,4 +87,4 @@ A *true probability* is what comes of following every sequence of decays, one pa
 - That a search within the limits gets an answer, that its lists have the likeliest first, and that `missing_from` names a particle once, are tested.
 - Loading and saving rows, looking up a request's names, expected counts and writing the reply are tested, and so are roles, tokens that end during a request, retries and curators who write at the same time.
 - Postgres checks charge, the two products and each particle's total again at every commit, whoever writes. It doesn't refuse a repeated decay, so after an import by SQL that has one, the table's searches get 409 `duplicate_decay` until a copy is removed.
-- test/largest.py runs the fullest table and the widest searches through the built program. It needs Python and `psql`.
+- test/largest.py runs the fullest table and the widest searches through the built program, while another curator writes. It needs Python and `psql`.
