@@ -60,11 +60,6 @@ proof fn permanent_at_most(setting: Setting, pattern: Route, columns: [Column], 
     }
   } by {
     permanent_at_most(setting, pattern, removed(columns, column), rows - 1)
-    prove every kind: Int {
-      columns.count(each => each.route.particle == kind)
-        == removed(columns, column).count(each => each.route.particle == kind)
-          + Int(last.particle == kind)
-    }
   }
 
   sum_at_most(
@@ -219,8 +214,6 @@ proof fn permanent_at_least(setting: Setting, pattern: Route, columns: [Column],
     least,
   )
   units_with_last(setting, pattern.products[..rows])
-  prove (before.count_of(last) + 1) * least
-    == idle_swaps(pattern, rows) * setting.units_among(pattern.products[..rows])
 }
 
 spec fn decay_count(route: Route) -> Int {

@@ -87,15 +87,7 @@ proof fn grown_at(route: Route, parent: Int, products: [Int], at: Int) {
   )
   claim route.grown(parent, products).products.size == route.products.size
 
-  child = route.products[at].grown(parent, products)
   prove route.leaves().has(parent)
-  to_front(route.products, at, child)
-}
-
-proof fn to_front(routes: [Route], at: Int, new: Route) {
-  require 0 <= at < routes.size
-  claim is_permutation(routes.with_item_at(at, new), [new] + routes.without(at))
-  claim is_permutation(routes, [routes[at]] + routes.without(at))
 }
 
 // On average, a decay doesn't add to the ways that the pattern is expected to fit.
@@ -115,12 +107,6 @@ proof fn fits_on_average(setting: Setting, pattern: Route, route: Route, parent:
       setting.fits(pattern, route.grown(parent, channel.products), depth) == same
     }
 
-    weighted_sum(
-      channels,
-      channel => channel.probability.units,
-      channel => setting.fits(pattern, route.grown(parent, channel.products), depth),
-      same,
-    )
     return
   }
 

@@ -354,11 +354,6 @@ proof fn answer_is_true(search: Search, weights: Weights, answer: Answer, rounds
       search.ended_in(weights.entry_list(), low),
       power(certainty, more),
     )
-    mul_monotonic(
-      search.ended_in(weights.entry_list(), high),
-      answer.counted(high),
-      power(certainty, more),
-    )
   }
 
   if not has_no_repeats(catalog) { return }
