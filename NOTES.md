@@ -28,7 +28,7 @@
 - A route's particles decay one at a time, in an order that goes by their names. Renaming them can move probability among `other`, `missing` and `below_cutoff`, but never changes which routes are found, or their probabilities.
 - There's room for 1,000 tables. Each holds 2,000 particles and 20,000 decays, with 2,000 for one parent. A decay has up to 32 products, and a search up to 32 final particles.
 - A search that would list over 10,000 routes, hold over 50,000 at once or do more than a few seconds' work gets 422 `too_wide`, and never part of an answer.
-- The widest search needs about 400 MB. Several at once can get 429, 503, 504 or 507 on a server that's short of time or memory.
+- The widest search needs a few hundred megabytes. Several at once can get 429, 503, 504 or 507 on a server that's short of time or memory.
 - Searches aren't saved, and nor are a table's earlier values.
 - Account 1 is the admin whose token is ADMIN_TOKEN. It can't be removed, or given another token.
 - One account's writes take turns, except for account 1's. A read that has begun when its token ends may finish.
