@@ -57,13 +57,18 @@ fn find_owner(hash: [u8; 32]) -> auth.LookupResult<Token> {
 fn hold(edit tx: Tx, token: Token, is_write: Bool) {
   :stored(id, hash) = token else return
   account = Accounts.rows().where("id = {id} and token_hash = {hash}")
-  found = if is_write {
+  found = if is_write and can_lock(edit tx) {
     tx.one<Int>("select id from {account} for update")
   } else {
     tx.one<Int>("select id from {account}")
   }
 
   if found is none { fail error.new(401) }
+}
+
+// Ahead of a large body, the library also admits a write's caller in a transaction that only reads.
+fn can_lock(edit tx: Tx) -> Bool {
+  tx.one<Text>("select current_setting('transaction_read_only')") == "off"
 }
 
 // Each of these is a caller whose token is good in the request's own transaction.

@@ -127,6 +127,14 @@ test "curators add and remove tables, and analysts only list them" {
   })
 }
 
+test "a body that's too large gets 413, whoever sends it" {
+  with_server(() => {
+    for caller in [admin(), add_member("cy", :curator)] {
+      expect caller.post("/tables", `{"name":"beauty"}`.pad_start(65_537)).status() == 413
+    }
+  })
+}
+
 test "there's room for 1,000 tables" {
   nearly_full: Sql = "insert into decay_table (name) select n::text from generate_series(1, 999) n"
   test_db.run(main, database.Migrations.steps, inserts: [nearly_full], () => {
