@@ -183,3 +183,37 @@ pub fn products(_: Member, table_id: Int) -> sql.Rows<Products> {
 pub fn editable_products(_: Curator, table_id: Int) -> sql.Writable<Products, sql.Everyone> {
   Products.rows().where("table_id = {table_id}")
 }
+
+pub type Detectors {}
+
+Detectors is tables.Shared {
+  name = "detector"
+  fixed = ["table_id"]
+}
+
+// An efficiency is one detector's, for one particle.
+pub type Efficiencies {}
+
+Efficiencies is tables.Shared {
+  name = "efficiency"
+  fixed = ["table_id", "detector_id", "particle_id"]
+}
+
+pub fn detectors(_: Member, table_id: Int) -> sql.Rows<Detectors> {
+  Detectors.rows().where("table_id = {table_id}").read_only()
+}
+
+pub fn editable_detectors(_: Curator, table_id: Int) -> sql.Writable<Detectors, sql.Everyone> {
+  Detectors.rows().where("table_id = {table_id}")
+}
+
+pub fn efficiencies(_: Member, table_id: Int) -> sql.Rows<Efficiencies> {
+  Efficiencies.rows().where("table_id = {table_id}").read_only()
+}
+
+pub fn editable_efficiencies(
+  _: Curator,
+  table_id: Int,
+) -> sql.Writable<Efficiencies, sql.Everyone> {
+  Efficiencies.rows().where("table_id = {table_id}")
+}

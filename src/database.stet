@@ -88,5 +88,26 @@ pub Migrations is db.Schema {
           <= case when is_stable then 0 else 1 end
         """,
     ),
+
+    db.step(
+      "create_detector",
+      """
+        create table detector (
+          id bigserial primary key,
+          table_id bigint not null references decay_table on delete cascade,
+          name text not null,
+          unique (table_id, name),
+          unique (table_id, id));
+        create table efficiency (
+          table_id bigint not null,
+          detector_id bigint not null,
+          particle_id bigint not null,
+          chance numeric(19, 18) not null,
+          primary key (detector_id, particle_id),
+          foreign key (table_id, detector_id) references detector (table_id, id) on delete cascade,
+          foreign key (table_id, particle_id) references particle (table_id, id));
+        create index efficiency_by_particle on efficiency (particle_id)
+        """,
+    ),
   ]
 }

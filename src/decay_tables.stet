@@ -1,4 +1,5 @@
-// A collaboration keeps any number of named tables, each with its own particles and decays.
+// A collaboration keeps any number of named tables, each with its own particles, decays and
+// detectors.
 import error
 import json { Json }
 import sql { Row }
@@ -21,7 +22,7 @@ pub fn add_routes(edit router: http.Router<Token>) {
 
 const max_tables = 1_000
 
-type TableName = Text where 1 <= it.char_count() <= 100
+pub type TableName = Text where 1 <= it.char_count() <= 100
 
 data NewTable is Json { name: TableName }
 data DecayTable is Json, Row { id: Int, name: Text }
@@ -53,11 +54,16 @@ fn remove_table(waiting: WaitingCurator, table_id: Int) {
     curator = waiting.enter_transaction(edit tx)
     tables = access.editable_decay_tables(curator)
 
-    // A new particle refers to its table, and a new decay to its particles, so now both wait.
+    // A new particle or detector refers to its table, so now it waits.
     _ = error.found(tx.one<Int>("select id from {tables} where id = {table_id} for update"))
+
+    // A write to a detector locks it before its particles, so this keeps to that order.
+    tx.execute("delete from {access.editable_detectors(curator, table_id)} where true")
+
+    // A new decay refers to its particles, so now it waits too.
     _ = tx.all<Int>("select id from {access.editable_particles(curator, table_id)} for update")
 
-    // The decays go first, since they refer to the particles.
+    // The decays go before the particles that they refer to.
     tx.execute("delete from {access.editable_decays(curator, table_id)} where true")
     tx.must_change("delete from {tables} where id = {table_id}")
   })

@@ -13,6 +13,7 @@ import ./accounts
 import ./database
 import ./decay_tables
 import ./decays
+import ./detectors
 import ./particles
 import ./searches
 
@@ -21,6 +22,7 @@ fn add_routes(edit router: http.Router<Token>) {
   decay_tables.add_routes(edit router)
   particles.add_routes(edit router)
   decays.add_routes(edit router)
+  detectors.add_routes(edit router)
   searches.add_routes(edit router)
   router.health("/healthz", () => true)
 }

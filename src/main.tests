@@ -358,11 +358,13 @@ test "a table is removed whole, whatever is written to it at the same time" {
     ("POST", "/decays", `{"parent":"pi0","products":["gamma","gamma"],"probability":1}`, 201),
     ("PATCH", "/decays/1", `{"probability":0.5}`, 204),
     ("DELETE", "/decays/1", "", 204),
+    ("POST", "/detectors", `{"name":"spare","efficiencies":{"gamma":0.7}}`, 201),
   )
 
   with_server(() => {
     table = add_charm_table()
     _ = add_decay(table, "D0", "K- pi+", "0.04")
+    _ = add_detector(table, "main", `{"K-":0.8}`)
     statuses = simulate(only: [], () => tasks.map_index(2, i => {
       if i == 0 {
         admin().delete(table).status()
@@ -373,6 +375,7 @@ test "a table is removed whole, whatever is written to it at the same time" {
 
     expect statuses == [204, status] or statuses == [204, 404]
     expect test_db.rows("select id from particle union all select id from decay").is_empty()
+    expect test_db.rows("select id from detector").is_empty()
   })
 }
 
@@ -400,6 +403,114 @@ test "the database itself refuses a write that breaks a table's rules" {
         panic("a write got past {rule}")
       }
     }
+  })
+}
+
+// ## Detectors
+
+fn post_detector(table: Str, name: Str, efficiencies: Str) -> Reply {
+  body = json.object().put("name", name).raw("efficiencies", efficiencies).finish()
+  admin().post("{table}/detectors", body)
+}
+
+// Returns the detector's path.
+fn add_detector(table: Str, name: Str, efficiencies: Str) -> Text {
+  "{table}/detectors/{post_detector(table, name, efficiencies).int_at("id")}"
+}
+
+test "curators add detectors, and analysts list them in pages" {
+  with_server(() => {
+    (path, body) = ("{add_charm_table()}/detectors", `{"name":"ideal","efficiencies":{}}`)
+    (curator, analyst) = (add_member("cy", :curator), add_member("ann", :analyst))
+    _ = add_detector("/tables/1", "main", `{"K-":0.999999999999999999,"pi+":1,"gamma":0}`)
+    expect analyst.post(path, body).status() == 403
+    expect curator.post(path, body).status() == 201
+
+    first = analyst.get("{path}?limit=1")
+    expect first.json_at("items")
+      == `[{"id":1,"name":"main","efficiencies":{"K-":0.999999999999999999,"pi+":1.000000000000000000,"gamma":0.000000000000000000}}]`
+    expect analyst.get("{path}?after={first.text_at("next")}").json_at("items")
+      == `[{"id":2,"name":"ideal","efficiencies":{}}]`
+    expect analyst.get("{add_table("other")}/detectors").int_at("items.size") == 0
+    expect analyst.get("/tables/9/detectors").status() == 404
+  })
+}
+
+test "a detector that breaks a rule is refused, and nothing of it is saved" {
+  with_server(() => {
+    (table, other) = (add_charm_table(), add_table("other"))
+    _ = add_particle(other, "X", "0")
+    _ = add_detector(table, "main", `{}`)
+    taken = post_detector(table, "main", `{"K-":0.5}`)
+    expect taken.status() == 409 and taken.text_at("code") == "name_taken"
+    unknown = post_detector(table, "spare", `{"K-":0.5,"X":0.5}`)
+    expect unknown.status() == 422 and unknown.text_at("code") == "unknown_particle"
+    expect unknown.text_at("field") == "efficiencies.X"
+    for efficiency in ["1.1", "-0.1", "1e-19", "null", `0.5,"K-":0.6`, `0.5,"pi +":1`] {
+      expect post_detector(table, "spare", "\{\"K-\":{efficiency}}").status() == 400
+    }
+
+    for name in ["", "x".repeat(101), "a\u{0}"] {
+      expect post_detector(table, name, `{}`).status() == 400
+    }
+
+    expect admin().post("{table}/detectors", `{"name":"spare"}`).status() == 400
+    expect post_detector("/tables/9", "spare", `{}`).status() == 404
+
+    expect test_db.rows("select id from detector union all select 0 from efficiency").size == 1
+    expect post_detector(other, "main", `{"X":0.5}`).status() == 201
+  })
+}
+
+test "of two detectors with one name, or with room for one, only one is added" {
+  (count, second, code) = each((1, "main", "name_taken"), (99, "spare", "quota"))
+  with_server(() => {
+    (table, names) = (add_charm_table(), ["main", second])
+    for number in 0..count { _ = add_detector(table, "{number}", `{}`) }
+    replies = tasks.map_index(2, i => post_detector(table, names[i], `{"K-":0.5}`))
+    expect replies.count(reply => reply.status() == 201) == 1
+    expect replies.any(reply => reply.status() == 409 and reply.text_at("code") == code)
+    expect admin().get("{table}/detectors?limit=500").int_at("items.size") == count + 1
+  })
+}
+
+test "a listed particle keeps its efficiency when it's renamed, and goes only with its table" {
+  with_server(() => {
+    table = add_charm_table()
+    _ = add_detector(table, "main", `{"gamma":0.7}`)
+    expect admin().patch("{table}/particles/7", `{"name":"photon"}`).status() == 204
+    expect admin().get("{table}/detectors").json_at("items.0.efficiencies")
+      == `{"photon":0.700000000000000000}`
+    refused = admin().delete("{table}/particles/7")
+    expect refused.status() == 409 and refused.text_at("code") == "in_use"
+
+    expect admin().delete(table).status() == 204
+    expect test_db.rows("select id from detector union all select 0 from efficiency").is_empty()
+  })
+}
+
+test "a detector's body may be larger than any other" {
+  with_server(() => {
+    (table, curator) = (add_charm_table(), add_member("cy", :curator))
+    body = `{"name":"main","efficiencies":{}}`
+    expect curator.post("{table}/detectors", body.pad_start(1 << 20)).status() == 201
+    expect curator.post("{table}/detectors", body.pad_start((1 << 20) + 1)).status() == 413
+  })
+}
+
+test "a detector isn't added while a particle that it lists is removed" {
+  with_server(() => {
+    table = add_charm_table()
+    statuses = simulate(only: [], () => tasks.map_index(2, i => {
+      if i == 0 {
+        return post_detector(table, "main", `{"gamma":0.7}`).status()
+      }
+
+      admin().delete("{table}/particles/7").status()
+    }))
+
+    expect statuses == [201, 409] or statuses == [422, 204]
+    expect admin().get("{table}/detectors").int_at("items.size") == Int(statuses[0] == 201)
   })
 }
 
@@ -544,6 +655,17 @@ test "a retry doesn't add a decay twice, even if a reply is lost" {
   })
 }
 
+test "a retry of a new detector gets its id, even if a reply is lost" {
+  with_server(() => {
+    path = "{add_charm_table()}/detectors"
+    curator = add_member("cy", :curator).with_header("idempotency-key", "k")
+    body = `{"name":"main","efficiencies":{"K-":0.8}}`
+    _ = simulate(only: [:lost_reply], () => curator.post(path, body))
+    expect curator.post(path, body).int_at("id") == admin().get(path).int_at("items.0.id")
+    expect admin().get(path).int_at("items.size") == 1
+  })
+}
+
 // Each request that has a body or changes something.
 const requests: List<(Text, Text, Text)> = [
   ("POST", "/accounts", `{"name":"bo","role":"admin"}`),
@@ -555,6 +677,7 @@ const requests: List<(Text, Text, Text)> = [
   ("DELETE", "/tables/1/particles/1", "\{}"),
   ("POST", "/tables/1/decays", `{"parent":"D0","products":["pi+","pi-"],"probability":0.1}`),
   ("PATCH", "/tables/1/decays/1", `{"probability":0.5}`),
+  ("POST", "/tables/1/detectors", `{"name":"spare","efficiencies":{"K-":0.8}}`),
   ("POST", "/tables/1/search", `{"start":"D0","final":["K-","pi+"],"cutoff":0}`),
   ("DELETE", "/tables/1/decays/1", "\{}"),
   ("DELETE", "/tables/1", "\{}"),
@@ -594,6 +717,11 @@ fn set_up_team(name: Str) -> Customer {
   _ = curator.post("{table}/decays", `{"parent":"D0","products":["K-","pi+"],"probability":0.04}`)
   _ = add_decay(table, "pi0", "gamma gamma", "0.988")
   _ = analyst.get("{table}/decays?after={analyst.get("{table}/decays?limit=1").text_at("next")}")
+  _ = curator.post("{table}/detectors", `{"name":"main","efficiencies":{"K-":0.8,"pi0":0}}`)
+  _ = add_detector(table, "spare", `{"gamma":0}`)
+  _ = analyst.get(
+    "{table}/detectors?after={analyst.get("{table}/detectors?limit=1").text_at("next")}"
+  )
   _ = analyst.post("{table}/search", golden_mode)
   Customer {
     people: [curator, analyst],
@@ -604,6 +732,8 @@ fn set_up_team(name: Str) -> Customer {
       ([analyst], "select * from particle"),
       ([analyst], "select * from decay"),
       ([analyst], "select * from product"),
+      ([analyst], "select * from detector"),
+      ([analyst], "select * from efficiency"),
       ([curator, analyst], "select id, name, role, token_hash::text from account"),
     ],
   }

@@ -92,6 +92,13 @@ fn remove_particle(curator: Curator, edit tx: Tx, table_id: Int, id: Int) {
     fail error.conflict("Remove the decays that name this particle first.", code: "in_use")
   }
 
+  if is_in_detector(edit tx, member, table_id, id) {
+    fail error.conflict(
+      "Remove this particle from the detectors that list it first.",
+      code: "in_use",
+    )
+  }
+
   tx.must_change("delete from {access.editable_particles(curator, table_id)} where id = {id}")
 }
 
@@ -103,6 +110,11 @@ fn is_parent(edit tx: Tx, member: Member, table_id: Int, id: Int) -> Bool {
 fn is_product(edit tx: Tx, member: Member, table_id: Int, id: Int) -> Bool {
   rows = access.products(member, table_id)
   tx.one<Int>("select decay_id from {rows} where particle_id = {id} limit 1") is not none
+}
+
+fn is_in_detector(edit tx: Tx, member: Member, table_id: Int, id: Int) -> Bool {
+  rows = access.efficiencies(member, table_id)
+  tx.one<Int>("select detector_id from {rows} where particle_id = {id} limit 1") is not none
 }
 
 fn check_name_is_free(edit tx: Tx, member: Member, table_id: Int, name: Str) {

@@ -1,0 +1,89 @@
+// The detectors of a table.
+import json { Json }
+import sql { Row }
+import server/db { Page, Tx }
+import server/http { Created }
+import server/row
+import server/verbs { Verbs }
+import ./access { Curator, Member, Token }
+import ./api { Added, Paging }
+import ./decay_tables { TableName }
+import ./particles { Name }
+
+pub fn add_routes(edit router: http.Router<Token>) {
+  router.query("GET /tables/:table_id/detectors", list_detectors)
+
+  // This has room for every particle of a table, even with each byte of its name escaped.
+  router.with(http.Options { max_body: 1 << 20 }, group => {
+    group.change("POST /tables/:table_id/detectors", add_detector)
+  })
+}
+
+const max_per_table = 100
+
+// The chance of detecting one copy of a particle.
+pub type Efficiency = Decimal(18) where 0 <= it <= 1
+
+// Each key is a particle's name.
+pub type Efficiencies = Map<Name, Efficiency>
+
+data NewDetector is Json { name: TableName, efficiencies: Efficiencies }
+data DetectorView is Json { id: Int, name: Text, efficiencies: Map<Text, Efficiency> }
+data Saved is Row { id: Int, name: Text }
+data Listed is Row { particle: Text, efficiency: Efficiency }
+
+fn list_detectors(
+  member: Member,
+  edit tx: Tx,
+  table_id: Int,
+  paging: Paging,
+) -> Page<DetectorView> {
+  decay_tables.check_exists(edit tx, member, table_id)
+  page = tx.page<Saved>(access.detectors(member, table_id), "id", paging.page())
+  items = page.items.map(saved => DetectorView {
+    id: saved.id,
+    name: saved.name,
+    efficiencies: efficiencies_of(edit tx, member, table_id, saved.id),
+  })
+
+  Page { items, next: page.next }
+}
+
+fn efficiencies_of(edit tx: Tx, member: Member, table_id: Int, id: Int) -> Map<Text, Efficiency> {
+  listed = tx.all<Listed>("""
+    select particle.name as particle, efficiency.chance as efficiency
+    from {access.efficiencies(member, table_id)}
+    join {access.particles(member, table_id)} on particle.id = efficiency.particle_id
+    where efficiency.detector_id = {id} order by particle.id
+    """)
+  Map.of(listed, each => (copy each.particle, each.efficiency))
+}
+
+fn add_detector(curator: Curator, edit tx: Tx, table_id: Int, new: NewDetector) -> Created<Added> {
+  decay_tables.check_exists(edit tx, curator.member, table_id)
+  rows = access.editable_detectors(curator, table_id)
+  api.check_quota(row.required(tx.one<Int>("select count(*) from {rows}")), max_per_table)
+  if id_of(edit tx, curator.member, table_id, new.name) is not none { fail api.name_taken() }
+  added = row.required(tx.execute_one<Added>("""
+    insert into {rows} (table_id, name) values ({table_id}, {new.name}) returning id
+    """))
+
+  add_efficiencies(edit tx, curator, table_id, added.id, new.efficiencies)
+  Created(added)
+}
+
+fn add_efficiencies(edit tx: Tx, curator: Curator, table_id: Int, id: Int, given: Efficiencies) {
+  names = given.map((name, _) => Text(name))
+  known = particles.named(edit tx, curator.member, table_id, names)
+  ids = names.map(name => particles.find(known, name, "efficiencies.{name}").id)
+  tx.execute("""
+    insert into {access.editable_efficiencies(curator, table_id)}
+      (table_id, detector_id, particle_id, chance)
+    select {table_id}, {id}, given.id, given.chance
+    from unnest({ids}::bigint[], {given.values()}::numeric[]) as given (id, chance)
+    """)
+}
+
+fn id_of(edit tx: Tx, member: Member, table_id: Int, name: Str) -> Int? {
+  tx.one<Int>("select id from {access.detectors(member, table_id)} where name = {name}")
+}
