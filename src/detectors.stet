@@ -1,4 +1,5 @@
 // The detectors of a table.
+import error
 import json { Json }
 import sql { Row }
 import server/db { Page, Tx }
@@ -12,10 +13,12 @@ import ./particles { Name }
 
 pub fn add_routes(edit router: http.Router<Token>) {
   router.query("GET /tables/:table_id/detectors", list_detectors)
+  router.change("DELETE /tables/:table_id/detectors/:id", remove_detector)
 
   // This has room for every particle of a table, even with each byte of its name escaped.
   router.with(http.Options { max_body: 1 << 20 }, group => {
     group.change("POST /tables/:table_id/detectors", add_detector)
+    group.change("PATCH /tables/:table_id/detectors/:id", change_detector)
   })
 }
 
@@ -29,6 +32,10 @@ pub type Efficiencies = Map<Name, Efficiency>
 
 data NewDetector is Json { name: TableName, efficiencies: Efficiencies }
 data DetectorView is Json { id: Int, name: Text, efficiencies: Map<Text, Efficiency> }
+
+data Changes { name: TableName?, efficiencies: Efficiencies? }
+Changes is Json { null_is_none = false }
+
 data Saved is Row { id: Int, name: Text }
 data Listed is Row { particle: Text, efficiency: Efficiency }
 
@@ -70,6 +77,28 @@ fn add_detector(curator: Curator, edit tx: Tx, table_id: Int, new: NewDetector) 
 
   add_efficiencies(edit tx, curator, table_id, added.id, new.efficiencies)
   Created(added)
+}
+
+fn change_detector(curator: Curator, edit tx: Tx, table_id: Int, id: Int, changes: Changes) {
+  rows = access.editable_detectors(curator, table_id)
+
+  // The detector is locked before its particles, as it is when its table is removed.
+  saved = error.found(tx.find_for_update<Saved>(rows, id))
+  if changes.name is some(name) and name != saved.name {
+    if id_of(edit tx, curator.member, table_id, name) is not none { fail api.name_taken() }
+    tx.must_change("update {rows} set name = {name} where id = {id}")
+  }
+
+  if changes.efficiencies is some(efficiencies) {
+    tx.execute(
+      "delete from {access.editable_efficiencies(curator, table_id)} where detector_id = {id}"
+    )
+    add_efficiencies(edit tx, curator, table_id, id, efficiencies)
+  }
+}
+
+fn remove_detector(curator: Curator, edit tx: Tx, table_id: Int, id: Int) {
+  tx.must_change("delete from {access.editable_detectors(curator, table_id)} where id = {id}")
 }
 
 fn add_efficiencies(edit tx: Tx, curator: Curator, table_id: Int, id: Int, given: Efficiencies) {

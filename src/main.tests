@@ -351,6 +351,7 @@ test "a decay isn't added while its parent is made stable, or a product is remov
 }
 
 test "a table is removed whole, whatever is written to it at the same time" {
+  set_time_limit(120s)
   (method, path, body, status) = each(
     ("POST", "/particles", `{"name":"K+","charge":1,"stable":true}`, 201),
     ("PATCH", "/particles/1", `{"name":"D*"}`, 204),
@@ -359,6 +360,8 @@ test "a table is removed whole, whatever is written to it at the same time" {
     ("PATCH", "/decays/1", `{"probability":0.5}`, 204),
     ("DELETE", "/decays/1", "", 204),
     ("POST", "/detectors", `{"name":"spare","efficiencies":{"gamma":0.7}}`, 201),
+    ("PATCH", "/detectors/1", `{"efficiencies":{"gamma":0.7}}`, 204),
+    ("DELETE", "/detectors/1", "", 204),
   )
 
   with_server(() => {
@@ -486,6 +489,68 @@ test "a listed particle keeps its efficiency when it's renamed, and goes only wi
 
     expect admin().delete(table).status() == 204
     expect test_db.rows("select id from detector union all select 0 from efficiency").is_empty()
+  })
+}
+
+test "curators change and remove detectors, and a refused change saves nothing" {
+  with_server(() => {
+    table = add_charm_table()
+    (curator, analyst) = (add_member("cy", :curator), add_member("ann", :analyst))
+    path = add_detector(table, "main", `{"K-":0.8,"pi+":0.9}`)
+    _ = add_detector(table, "spare", `{"K-":0.5}`)
+    before = analyst.get("{table}/detectors")
+    expect analyst.patch(path, `{"name":"new"}`).status() == 403
+    expect analyst.delete(path).status() == 403
+    for (body, status) in [
+      (`{"name":"new","efficiencies":{"K-":1.1}}`, 400),
+      (`{"name":"new","efficiencies":{"K-":0.1,"X":0.5}}`, 422),
+      (`{"name":"spare","efficiencies":{}}`, 409),
+      (`{"name":null}`, 400),
+      (`{"efficiencies":null}`, 400),
+      (`{"name":"main"}`, 204),
+      (`{}`, 204),
+    ] {
+      expect curator.patch(path, body).status() == status
+    }
+
+    elsewhere = "{add_table("other")}/detectors/1"
+    expect curator.patch(elsewhere, `{"efficiencies":{}}`).status() == 404
+    expect curator.delete(elsewhere).status() == 404
+    expect analyst.get("{table}/detectors").body == before.body
+
+    expect curator.patch(path, `{"efficiencies":{"pi+":0.5,"pi-":0}}`).status() == 204
+    expect curator.patch(path, `{"name":"new"}`).status() == 204
+    expect analyst.get("{table}/detectors").json_at("items.0")
+      == `{"id":1,"name":"new","efficiencies":{"pi+":0.500000000000000000,"pi-":0.000000000000000000}}`
+
+    expect curator.delete(path).status() == 204
+    expect curator.delete(path).status() == 404
+    expect analyst.get("{table}/detectors").json_at("items") == "[{before.json_at("items.1")}]"
+  })
+}
+
+test "a particle can be removed once no detector lists it" {
+  with_server(() => {
+    table = add_charm_table()
+    first = add_detector(table, "main", `{"gamma":0.7}`)
+    second = add_detector(table, "spare", `{"gamma":1}`)
+    expect admin().delete(first).status() == 204
+    expect admin().delete("{table}/particles/7").text_at("code") == "in_use"
+    expect admin().patch(second, `{"efficiencies":{}}`).status() == 204
+    expect admin().delete("{table}/particles/7").status() == 204
+  })
+}
+
+test "two replacements of a detector's efficiencies at once aren't mixed" {
+  earlier = each(`{}`, `{"gamma":0.7}`)
+  with_server(() => {
+    table = add_charm_table()
+    path = add_detector(table, "main", earlier)
+    bodies = [`{"efficiencies":{"K-":0}}`, `{"efficiencies":{"pi+":0}}`]
+    statuses =
+      simulate(only: [], () => tasks.map_index(2, i => admin().patch(path, bodies[i]).status()))
+    expect statuses == [204, 204]
+    expect test_db.rows("select particle_id from efficiency").size == 1
   })
 }
 
@@ -678,6 +743,8 @@ const requests: List<(Text, Text, Text)> = [
   ("POST", "/tables/1/decays", `{"parent":"D0","products":["pi+","pi-"],"probability":0.1}`),
   ("PATCH", "/tables/1/decays/1", `{"probability":0.5}`),
   ("POST", "/tables/1/detectors", `{"name":"spare","efficiencies":{"K-":0.8}}`),
+  ("PATCH", "/tables/1/detectors/1", `{"efficiencies":{"K-":0.5}}`),
+  ("DELETE", "/tables/1/detectors/1", "\{}"),
   ("POST", "/tables/1/search", `{"start":"D0","final":["K-","pi+"],"cutoff":0}`),
   ("DELETE", "/tables/1/decays/1", "\{}"),
   ("DELETE", "/tables/1", "\{}"),
@@ -687,6 +754,7 @@ test "a request that's under way is refused if its token ends, and otherwise goe
   ending = each("none", "replaced", "removed")
   with_server(() => {
     _ = add_decay(add_charm_table(), "D0", "K- pi+", "0.04")
+    _ = add_detector("/tables/1", "main", `{}`)
     _ = add_member("cy", :curator)
     for index, (method, path, body) in requests {
       id = admin().post("/accounts", `{"name":"ann","role":"admin"}`).int_at("id")
@@ -718,7 +786,7 @@ fn set_up_team(name: Str) -> Customer {
   _ = add_decay(table, "pi0", "gamma gamma", "0.988")
   _ = analyst.get("{table}/decays?after={analyst.get("{table}/decays?limit=1").text_at("next")}")
   _ = curator.post("{table}/detectors", `{"name":"main","efficiencies":{"K-":0.8,"pi0":0}}`)
-  _ = add_detector(table, "spare", `{"gamma":0}`)
+  _ = curator.patch(add_detector(table, "spare", `{}`), `{"efficiencies":{"gamma":0,"pi+":0.9}}`)
   _ = analyst.get(
     "{table}/detectors?after={analyst.get("{table}/detectors?limit=1").text_at("next")}"
   )
