@@ -53,7 +53,7 @@ pub fn Route.with_decay(self, parent: Int, products: [Int]) -> Route {
 }
 
 // Returns false if no end is a `parent`.
-// allow(deep-input): every decay adds an end, and a search follows at most 33 ends.
+// allow(deep-input): every decay adds an end, and a search follows a route of at most 33.
 fn Route.decay_first(edit self, parent: Int, products: [Int]) -> Bool {
   claim terminates
   claim result == (old self).leaves().has(parent)
@@ -87,7 +87,8 @@ fn sort(edit routes: List<Route>) {
 }
 
 // In how many ways the route could happen, if identical products could be told apart. That's at
-// most the factorial of the number of ends, so it fits for up to 33.
+// most the factorial of the number of ends, so it fits for up to 33. It still does after one more
+// decay, whose products have only one ordering among themselves.
 pub fn Route.orderings(self) -> i128 {
   proved require @is_sorted()
   claim result * idle_swaps(self, @products.size) == swaps(self, @products.size)

@@ -13,14 +13,31 @@ import ./proofs/pairing { Column, Share, permanent, removed }
 import ./route { Route, grown_is_sorted, grown_leaves, idle_swaps, swaps }
 import ./target
 
-// A route is followed while it has at most one end more, which is what Route.orderings allows.
 pub const max_wanted = 32
+
+// A route is followed while it has at most this many ends, which is what Route.orderings allows.
+// Only invisible particles let a longer one be of interest.
+const max_ends = max_wanted + 1
 
 pub type Cutoff = Decimal(18) where 0 <= it <= 1
 
-// Stable particles don't decay, and nor do those in `wanted` or `undecayed`.
-pub data Question { start: Int, wanted: List<Int>, undecayed: List<Int> = [], cutoff: Cutoff }
-  where wanted.size <= max_wanted
+// Stable particles don't decay, and nor do those in `wanted` or `undecayed`. Ends that are
+// `invisible` don't count toward a match or a lookalike.
+pub data Question {
+  start: Int,
+  wanted: List<Int>,
+  undecayed: List<Int> = [],
+  invisible: Set<Int> = Set(),
+  cutoff: Cutoff,
+} where wanted.size <= max_wanted
+
+fn Question.visible(self, take ends: List<Int>) -> List<Int> {
+  claim result == visible_of(self, ends)
+
+  var visible = ends
+  visible.retain(particle => not @invisible.has(particle))
+  visible
+}
 
 // A search that would pass one of these fails, and never returns part of an answer.
 pub data Limits {
@@ -83,7 +100,15 @@ data Branch { outcome: Outcome, share: Int }
 type Weights = Map<Outcome, Nat>
 
 // What stays the same throughout a search. `is_final` has an item for each particle.
-type Search { catalog: read Catalog, question: read Question, is_final: List<Bool>, limits: Limits }
+// With `can_vanish`, a particle that's still to decay may leave no visible end.
+type Search {
+  catalog: read Catalog,
+  question: read Question,
+  is_final: List<Bool>,
+  can_vanish: Bool,
+  limits: Limits,
+}
+  claim @can_vanish == has_invisible_ends(@catalog, @question)
   claim @is_final.size == @catalog.species.size
   claim every particle, is_final in @is_final {
     is_final == is_left_whole(@catalog, @question, particle)
@@ -96,9 +121,9 @@ pub fn run(catalog: Catalog, question: Question, limits: Limits = Limits {}) -> 
   // No probability is lost or counted twice.
   claim if succeeds { result.whole() == power(10, result.places) }
 
-  // Each listed route ends in what it's said to, and reaches the cutoff.
+  // Each listed route has the visible ends that it's said to, and reaches the cutoff.
   claim if succeeds {
-    result.lists_only(question.wanted, question.cutoff.units * power(10, result.places - 18))
+    result.lists_only(question, question.cutoff.units * power(10, result.places - 18))
   }
 
   // Each listed route leads from the starting particle to its ends by the table's decays.
@@ -130,7 +155,9 @@ pub fn run(catalog: Catalog, question: Question, limits: Limits = Limits {}) -> 
   // With no cutoff, nothing is dropped.
   claim if succeeds and question.cutoff == 0 { result.below_cutoff.value() == 0 }
 
-  search = Search { catalog, question, is_final: final_particles(catalog, question), limits }
+  is_final = final_particles(catalog, question)
+  can_vanish = question.invisible.any(particle => is_final[particle])
+  search = Search { catalog, question, is_final, can_vanish, limits }
 
   // `least` is the cutoff, as a weight.
   var weights = Weights(), places: Size = 18, least = nat(question.cutoff.units), work = 0
@@ -337,20 +364,26 @@ fn may_reach(route: Route, part: Nat, least: Nat) -> Bool {
 // All that may follow an outcome, when one more particle decays.
 fn Search.branches(self, outcome: Outcome, edit work: Int) -> List<Branch> {
   proved require @can_happen(outcome)
-  claim result.sum(branch => branch.share) == certainty
-  claim every branch in result { @can_happen(branch.outcome) }
-  claim every goal: Goal {
-    @worth_of_branches(result, goal) == @worth(outcome, goal.earlier())
+  claim if succeeds { result.sum(branch => branch.share) == certainty }
+  claim if succeeds {
+    every goal: Goal {
+      @worth_of_branches(result, goal) == @worth(outcome, goal.earlier())
+    }
   }
 
-  claim every branch in result { branch.share >= 0 and @is_one_step(outcome, branch) }
-  claim every branch in result {
-    if branch.outcome is :below_cutoff { outcome is :below_cutoff }
+  claim if succeeds {
+    every branch in result {
+      @can_happen(branch.outcome)
+        and branch.share >= 0
+        and @is_one_step(outcome, branch)
+        and if branch.outcome is :below_cutoff { outcome is :below_cutoff }
+    }
   }
 
   if outcome is :followed(route) {
     ends = route.ends()
     if ends.first_where(particle => not @is_final[particle]) is some(parent) {
+      if ends.size > max_ends { fail TooWide {} }
       work += @catalog.species[parent].channels.sum(channel => ends.size + channel.products.size)
       return @decays(route, ends, parent)
     }
@@ -435,12 +468,22 @@ fn Search.decays(self, route: Route, ends: [Int], parent: Int) -> List<Branch> {
 
 // Whether a route is of no interest once it has these products, and `end_count` ends in all.
 fn Search.is_ruled_out(self, end_count: Int, settled: [Int], products: [Int]) -> Bool {
-  claim result
-    == is_hopeless(@question, end_count, settled + settled_of(@catalog, @question, products))
+  claim result == is_hopeless(
+    @catalog,
+    @question,
+    end_count,
+    settled + settled_of(@catalog, @question, products),
+  )
 
   now_settled = settled + products.filter(particle => @is_final[particle])
-  if now_settled.size == end_count { return target.judge(now_settled, @question.wanted) is :other }
-  target.is_out_of_reach(end_count, now_settled, @question.wanted)
+  has_ended = now_settled.size == end_count
+  visible = @question.visible(now_settled)
+  if has_ended { return target.judge(visible, @question.wanted) is :other }
+  target.is_out_of_reach(
+    if @can_vanish { visible.size } else { end_count },
+    visible,
+    @question.wanted,
+  )
 }
 
 // Every route is finished by now, and has the weight of all its orderings.
@@ -458,7 +501,7 @@ fn Search.sort_out(self, weights: Weights, places: Size, least: Nat) -> Answer {
   }
 
   claim result.places == places and result.whole() == weight_in(weights)
-  claim result.lists_only(@question.wanted, least.value())
+  claim result.lists_only(@question, least.value())
   claim every found in result.matches { weights.has(:followed(found.route)) }
   claim every found in result.lookalikes { weights.has(:followed(found.route)) }
 
@@ -496,7 +539,7 @@ fn Search.sort_out(self, weights: Weights, places: Size, least: Nat) -> Answer {
       :other => answer.other = answer.other.add(weight)
       :below_cutoff => answer.below_cutoff = answer.below_cutoff.add(weight)
       :missing(particle) => answer.gaps.push(Gap { particle, weight })
-      :followed(route) => match target.judge(route.ends(), @question.wanted) {
+      :followed(route) => match target.judge(@question.visible(route.ends()), @question.wanted) {
         :other => answer.other = answer.other.add(weight)
         _ if weight.compare(least) < 0 => answer.below_cutoff = answer.below_cutoff.add(weight)
         :exact => answer.matches.push(Match { route, weight })

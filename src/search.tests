@@ -20,8 +20,14 @@ fn catalog_of(decays: [(Str, Fraction)]) -> Catalog {
   Catalog { names: letters.bytes.map(letter => "{Char(letter)}"), species }
 }
 
-fn from_a(wanted: Str, cutoff: Cutoff = 0, undecayed: Str = "") -> Question {
-  Question { start: 0, wanted: positions(wanted), undecayed: positions(undecayed), cutoff }
+fn from_a(wanted: Str, cutoff: Cutoff = 0, undecayed: Str = "", invisible: Str = "") -> Question {
+  Question {
+    start: 0,
+    wanted: positions(wanted),
+    undecayed: positions(undecayed),
+    invisible: Set.of(positions(invisible)),
+    cutoff,
+  }
 }
 
 // A line for each part of the answer that isn't zero, in sorted order.
@@ -101,6 +107,52 @@ test "a search that passes a limit fails, and a higher cutoff brings it within" 
   expect run(catalog, from_a("xxxxxxyy", cutoff: 0.9), limits).matches.is_empty()
 }
 
+// ## Invisible particles
+
+test "invisible ends don't count, and a particle that's still to decay may vanish" {
+  decays: List<(Str, Fraction)> = [("ABBx", 1), ("Bzz", 0.3), ("Bzzz", 0.2)]
+  expect lines(decays, from_a("x")) == ["other: 1"]
+  expect lines(decays, from_a("x", invisible: "z")) == [
+    "A -> [B -> z z z] [B -> z z z] x: 0.04",
+    "A -> [B -> z z] [B -> z z z] x: 0.12",
+    "A -> [B -> z z] [B -> z z] x: 0.09",
+    "missing B: 0.75",
+  ]
+
+  // The decays that the table lacks could be into invisible particles too.
+  expect lines([("ABBx", 1)], from_a("x", invisible: "z")) == ["missing B: 1"]
+  expect lines([("ABxxx", 1)], from_a("x", invisible: "z")) == ["other: 1"]
+}
+
+test "an invisible particle that always decays changes nothing" {
+  decays: List<(Str, Fraction)> = [("AAA", 0.5), ("Axx", 0.4)]
+  expect lines(decays, from_a("xxx", invisible: "A")) == lines(decays, from_a("xxx"))
+}
+
+test "endless routes are followed as far as the cutoff, if that's within 33 ends" {
+  catalog = catalog_of([("AAz", 0.5), ("Axx", 0.5)])
+
+  // A route that has 33 ends and goes on has the probability 2^-32, and the next has 2^-33.
+  expect run(catalog, from_a("xx", 0.000000000232830643, invisible: "z")).matches.size == 32
+  expect run(catalog, from_a("xx", 0.000000000116415322, invisible: "z")).matches.size == 32
+  expect run(catalog, from_a("xx", 0.000000000116415321, invisible: "z")) fails TooWide {}
+  expect run(catalog, from_a("xx", 0, invisible: "z")) fails TooWide {}
+}
+
+test "a longer route is no trouble if it has ended, is ruled out or is below the cutoff" {
+  (first, zs) = ("AB" + "z".repeat(31), "z".repeat(29))
+  (ended, ruled_out, going_on) = ("Bxzz{zs}", "BCyy{zs}", "BCxz{zs}")
+  decays: List<(Str, Fraction)> = [
+    (first[..], 1),
+    (ended[..], 0.5),
+    (ruled_out[..], 0.4),
+    (going_on[..], 0.1),
+  ]
+  found = lines(decays, from_a("x", 0.2, invisible: "z"))
+  expect found[0].ends_with("z: 0.5") and found[1..] == ["cut: 0.1", "other: 0.4"]
+  expect run(catalog_of(decays), from_a("x", 0.1, invisible: "z")) fails TooWide {}
+}
+
 // ## A plain model
 // It writes out every ordering of every small tree, with no pruning and none of the search's code,
 // and adds up those that read the same once their products are sorted.
@@ -142,12 +194,20 @@ fn trees(decays: [(Str, Fraction)], whole: Str, particle: u8, room: Int) -> List
   all
 }
 
-// Each match and lookalike, with "" or the letter that's undetected.
-fn model(decays: [(Str, Fraction)], wanted: Str, undecayed: Str) -> Map<(Text, Text), Chance> {
+// Each match and lookalike, with "" or the letter that's undetected. With invisible particles, the
+// table mustn't go round in circles.
+fn model(
+  decays: [(Str, Fraction)],
+  wanted: Str,
+  undecayed: Str,
+  invisible: Str = "",
+) -> Map<(Text, Text), Chance> {
   var found = Map<(Text, Text), Chance>()
-  for tree in trees(decays, wanted + undecayed, 'A', wanted.size + 1) {
+  room = if invisible.is_empty() { wanted.size + 1 } else { 99 }
+  for tree in trees(decays, wanted + undecayed, 'A', room) {
+    visible = tree.ends.bytes.filter(letter => not invisible.has(letter))
     for undetected in ["", "A", "B", "C", "x", "y"] {
-      if tree.ends.bytes.sorted() == (wanted + undetected).bytes.sorted() {
+      if visible.sorted() == (wanted + undetected).bytes.sorted() {
         found.get_or_insert((copy tree.text, copy undetected), 0) += tree.probability
       }
     }
@@ -176,12 +236,12 @@ fn as_in_model(route: Route, names: [Text]) -> Text {
   read_tree(edit words)
 }
 
-fn expect_as_model(decays: [(Str, Fraction)], wanted: Str, undecayed: Str) {
-  (catalog, all) = (catalog_of(decays), model(decays, wanted, undecayed))
+fn expect_as_model(decays: [(Str, Fraction)], wanted: Str, undecayed: Str, invisible: Str = "") {
+  (catalog, all) = (catalog_of(decays), model(decays, wanted, undecayed, invisible))
 
   // Each route's own probability is a cutoff that it has to pass by a tie.
   for cutoff in Set.of(all.values().first_items(6) + [0, 0.05]) {
-    answer = run(catalog, from_a(wanted, Cutoff.units(cutoff.units), undecayed))
+    answer = run(catalog, from_a(wanted, Cutoff.units(cutoff.units), undecayed, invisible))
     listed = answer.matches.map(found => (found.route, "", found.weight))
       + answer.lookalikes.map(found => {
         (found.route, catalog.names[found.undetected][..], found.weight)
@@ -238,6 +298,31 @@ test "a search agrees with the model on generated tables" (drawn: [Drawn; 12], k
   }
 }
 
+// Each product comes later in the alphabet than its parent, so every route ends.
+fn table_without_circles(drawn: [Drawn]) -> List<(Text, Fraction)> {
+  table_of(drawn.map(each => {
+    later = each.parent % 3 + 1
+    Drawn {
+      ..each,
+      first: later + each.first % (5 - later),
+      second: later + each.second % (5 - later),
+      third: each.third.map(third => Letter(3 + third % 2)),
+    }
+  }))
+}
+
+test "a search with invisible particles agrees with the model on generated tables" (
+  drawn: [Drawn; 8],
+  keeps_c: Bool,
+) {
+  set_time_limit(120s)
+  table = table_without_circles(drawn)
+  decays = table.map(decay => (decay.0[..], decay.1))
+  for (wanted, invisible) in [("x", "y"), ("xx", "y"), ("xxx", "Cy"), ("Bx", "Ay"), ("xy", "C")] {
+    expect_as_model(decays, wanted, if keeps_c { "C" } else { "" }, invisible)
+  }
+}
+
 test "a search agrees with the model where twins have twins" {
   set_time_limit(120s)
   decays: List<(Str, Fraction)> = [
@@ -253,6 +338,7 @@ test "a search agrees with the model where twins have twins" {
 
   for xs in 0..=5 {
     for ys in 1..=4 { expect_as_model(decays, "x".repeat(xs) + "y".repeat(ys), "") }
+    expect_as_model(decays, "x".repeat(xs + 1), "", invisible: "y")
   }
 }
 
@@ -312,7 +398,23 @@ test "what a search misses, by its cutoff or by gaps in the table, is at most it
   percent: Percent,
 ) {
   set_time_limit(120s)
-  table = table_of(drawn)
+  expect_remainder_covers(table_of(drawn), hidden, percent, ["xy", "xxy", "Bxy", "xxyy"], "")
+  expect_remainder_covers(
+    table_without_circles(drawn[..8]),
+    hidden,
+    percent,
+    ["x", "xx", "Cx"],
+    "y",
+  )
+}
+
+fn expect_remainder_covers(
+  table: [(Text, Fraction)],
+  hidden: [Bool],
+  percent: Percent,
+  searches: [Str],
+  invisible: Str,
+) {
   all = table.map(decay => (decay.0[..], decay.1))
   var known = List<(Str, Fraction)>()
   for at, decay in all {
@@ -320,11 +422,11 @@ test "what a search misses, by its cutoff or by gaps in the table, is at most it
   }
 
   cutoff = Cutoff.units(percent * (certainty / 100))
-  for wanted in ["xy", "xxy", "Bxy", "xxyy"] {
-    answer = run(catalog_of(known), from_a(wanted, cutoff))
+  for wanted in searches {
+    answer = run(catalog_of(known), from_a(wanted, cutoff, "", invisible))
     totals = answer.totals()
     listed = as_chance(totals.matches.add(totals.lookalikes), answer)
-    truth = model(all, wanted, "").values().sum()
+    truth = model(all, wanted, "", invisible).values().sum()
     expect listed <= truth and truth <= listed + as_chance(totals.remainder, answer)
   }
 }

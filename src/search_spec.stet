@@ -19,13 +19,16 @@ spec fn Answer.whole(self) -> Int {
 }
 
 // Whether each route that's listed is what it's said to be, and weighs at least `least`.
-spec fn Answer.lists_only(self, wanted: [Int], least: Int) -> Bool {
+spec fn Answer.lists_only(self, question: Question, least: Int) -> Bool {
   (every found in @matches {
-    target.is_same(found.route.leaves(), wanted) and found.weight.value() >= least
+    target.is_same(visible_of(question, found.route.leaves()), question.wanted)
+      and found.weight.value() >= least
   })
     and every found in @lookalikes {
-      target.is_same(found.route.leaves(), wanted + [found.undetected])
-        and found.weight.value() >= least
+      target.is_same(
+        visible_of(question, found.route.leaves()),
+        question.wanted + [found.undetected],
+      ) and found.weight.value() >= least
     }
 }
 
@@ -81,15 +84,26 @@ spec fn settled_of(catalog: Catalog, question: Question, ends: [Int]) -> [Int] {
   ends.filter(particle => is_left_whole(catalog, question, particle))
 }
 
+pub spec fn visible_of(question: Question, ends: [Int]) -> [Int] {
+  ends.filter(particle => not question.invisible.has(particle))
+}
+
+// Whether a finished route can have any. An invisible particle that always decays is never an end.
+spec fn has_invisible_ends(catalog: Catalog, question: Question) -> Bool {
+  any particle in question.invisible { is_left_whole(catalog, question, particle) }
+}
+
 // A route with this many ends, of which `settled` won't decay, has ended as neither a match nor a
-// lookalike, or has two particles too many.
-spec fn is_hopeless(question: Question, end_count: Int, settled: [Int]) -> Bool {
-  if settled.size == end_count { return not target.is_of_interest(settled, question.wanted) }
-  end_count > question.wanted.size + 1 or target.has_two_unwanted(settled, question.wanted)
+// lookalike, or is sure to have two visible particles too many.
+spec fn is_hopeless(catalog: Catalog, question: Question, end_count: Int, settled: [Int]) -> Bool {
+  visible = visible_of(question, settled)
+  if settled.size == end_count { return not target.is_of_interest(visible, question.wanted) }
+  fewest = if has_invisible_ends(catalog, question) { visible.size } else { end_count }
+  fewest > question.wanted.size + 1 or target.has_two_unwanted(visible, question.wanted)
 }
 
 spec fn is_other(catalog: Catalog, question: Question, route: Route) -> Bool {
-  is_hopeless(question, route.leaves().size, settled_of(catalog, question, route.leaves()))
+  is_hopeless(catalog, question, route.leaves().size, settled_of(catalog, question, route.leaves()))
 }
 
 // What's counted as `other` is neither a match nor a lookalike, and doesn't become one by any
@@ -103,7 +117,7 @@ pub proof fn other_stays_other(
 ) {
   require is_other(catalog, question, route)
   claim if is_finished(catalog, question, route.leaves()) {
-    not target.is_of_interest(route.leaves(), question.wanted)
+    not target.is_of_interest(visible_of(question, route.leaves()), question.wanted)
   }
 
   claim if route.leaves().has(parent)

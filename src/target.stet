@@ -52,8 +52,8 @@ spec fn are_unwanted(first: Int, second: Int, ends: [Int], wanted: [Int]) -> Boo
     and ends.count_of(second) > wanted.count_of(second)
 }
 
-// Whether a route can be neither a match nor a lookalike, however it goes on. It has `end_count`
-// ends, which decays only add to, and `settled` are those that won't decay.
+// Whether a route can be neither a match nor a lookalike, however it goes on. It will have at
+// least `end_count` visible ends, and `settled` are those that it has already.
 pub fn is_out_of_reach(end_count: Int, settled: [Int], wanted: [Int]) -> Bool {
   claim result == (end_count > wanted.size + 1 or has_two_unwanted(settled, wanted))
 

@@ -77,7 +77,7 @@ proof fn grown_is_hopeless(
   spec settled =
     settled_of(catalog, question, route.leaves()) + settled_of(catalog, question, products)
   claim is_other(catalog, question, route.grown(parent, products))
-    == is_hopeless(question, route.leaves().size - 1 + products.size, settled)
+    == is_hopeless(catalog, question, route.leaves().size - 1 + products.size, settled)
 
   grown_settled(catalog, question, route, parent, products)
   after = settled_of(catalog, question, route.grown(parent, products).leaves())
@@ -238,7 +238,7 @@ proof fn finished_outcome(catalog: Catalog, question: Question, outcome: Outcome
   claim if outcome is :followed(route) {
     is_finished(catalog, question, route.leaves())
       and is_other(catalog, question, route)
-        == not target.is_of_interest(route.leaves(), question.wanted)
+        == not target.is_of_interest(visible_of(question, route.leaves()), question.wanted)
   }
 }
 
