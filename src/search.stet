@@ -97,7 +97,11 @@ type Outcome = followed(Route) | other | below_cutoff | missing(Int)
 // `share` is the part of a weight that goes to this outcome, in a Fraction's units.
 data Branch { outcome: Outcome, share: Int }
 
-type Weights = Map<Outcome, Nat>
+// `met` is how many of a route's orderings have met in its weight. The cutoff needs that to end
+// routes that could go on forever. Where none can, it's left at 1, which only follows some further.
+data Tally { weight: Nat, met: i128 }
+
+type Weights = Map<Outcome, Tally>
 
 // What stays the same throughout a search. `is_final` has an item for each particle.
 // With `can_vanish`, a particle that's still to decay may leave no visible end.
@@ -161,7 +165,7 @@ pub fn run(catalog: Catalog, question: Question, limits: Limits = Limits {}) -> 
 
   // `least` is the cutoff, as a weight.
   var weights = Weights(), places: Size = 18, least = nat(question.cutoff.units), work = 0
-  search.add(edit weights, :followed(Route(question.start)), nat(certainty))
+  search.add(edit weights, :followed(Route(question.start)), nat(certainty), 1)
   spec var rounds = 0
 
   while weights.any((outcome, _) => search.is_unfinished(outcome)) {
@@ -219,8 +223,8 @@ fn Search.is_unfinished(self, outcome: Outcome) -> Bool {
 // The new weights, and `least`, have 18 more places than the old.
 fn Search.next_round(self, weights: Weights, least: Nat, edit work: Int) -> Weights {
   proved require every outcome, _ in weights { @can_happen(outcome) }
-  proved require every outcome, weight in weights {
-    @has_one_ordering(outcome, weight.value() * certainty, least.value())
+  proved require every outcome, tally in weights {
+    @is_well_counted(outcome, tally.weight.value() * certainty, tally.met, least.value())
   }
 
   claim if succeeds { weight_in(result) == weight_in(weights) * certainty }
@@ -237,7 +241,7 @@ fn Search.next_round(self, weights: Weights, least: Nat, edit work: Int) -> Weig
   }
 
   var next = Weights()
-  for outcome, weight in weights {
+  for outcome, tally in weights {
     invariant every each, _ in next { @can_happen(each) }
     invariant if least.value() == 0 and weight_at(weights, :below_cutoff) == 0 {
       weight_at(next, :below_cutoff) == 0
@@ -248,7 +252,7 @@ fn Search.next_round(self, weights: Weights, least: Nat, edit work: Int) -> Weig
       if @keeps(goal) {
         goal.allows(
           @worth_of(next, goal) + _rest.entry_list()
-            .sum(entry => entry.value.value() * @worth(entry.key, goal.earlier())),
+            .sum(entry => entry.value.weight.value() * @worth(entry.key, goal.earlier())),
           @worth_of(weights, goal.earlier()),
         )
       }
@@ -256,30 +260,49 @@ fn Search.next_round(self, weights: Weights, least: Nat, edit work: Int) -> Weig
 
     branches = @branches(outcome, edit work)
     prove every branch in branches {
-      @has_one_ordering(branch.outcome, weight.value() * branch.share, least.value())
+      @is_well_counted(
+        branch.outcome,
+        tally.weight.value() * branch.share,
+        tally.met,
+        least.value(),
+      )
     } by {
-      step_keeps_one_ordering(self, outcome, weight.value(), branch, least.value())
+      step_keeps_one_ordering(
+        self,
+        outcome,
+        tally.weight.value(),
+        branch,
+        least.value() * tally.met,
+      )
     }
 
-    @share_out(edit next, weight, branches, least)
+    @share_out(edit next, tally.weight, tally.met, branches, least)
     if work > @limits.work or next.size > @limits.held { fail TooWide {} }
   }
 
   next
 }
 
-fn Search.share_out(self, edit weights: Weights, weight: Nat, branches: [Branch], least: Nat) {
+fn Search.share_out(
+  self,
+  edit weights: Weights,
+  weight: Nat,
+  met: i128,
+  branches: [Branch],
+  least: Nat,
+) {
   proved require every branch in branches {
     @can_happen(branch.outcome)
-      and @has_one_ordering(branch.outcome, weight.value() * branch.share, least.value())
+      and @is_well_counted(branch.outcome, weight.value() * branch.share, met, least.value())
   }
 
-  proved require @all_have_one_ordering(weights, least.value())
+  proved require met >= 1 and @all_have_one_ordering(weights, least.value())
   claim @all_have_one_ordering(weights, least.value())
 
   // The cutoff takes only routes that are too light, and never what's ruled out or missing.
   claim weight_at(weights, :below_cutoff)
-    == weight_at(old weights, :below_cutoff) + dropped_from(weight.value(), branches, least.value())
+    == weight_at(old weights, :below_cutoff)
+      + dropped_from(weight.value(), branches, least.value() * met)
 
   claim weight_in(weights)
     == weight_in(old weights) + weight.value() * branches.sum(branch => branch.share)
@@ -298,20 +321,15 @@ fn Search.share_out(self, edit weights: Weights, weight: Nat, branches: [Branch]
     }
   }
 
+  // Multiplying the cutoff by `met` judges the weight of one ordering, with nothing divided.
+  needed = least.mul(big.Integer.from_i128(met).magnitude)
   for done, branch in branches {
     invariant @all_have_one_ordering(weights, least.value())
 
     spec before = weights
     part = weight.mul(nat(branch.share))
-    is_dropped = branch.outcome is :followed(route) and not may_reach(route, part, least)
-    @add(edit weights, if is_dropped { :below_cutoff } else { branch.outcome }, part)
-    proof more_has_one_ordering(
-      self,
-      branch.outcome,
-      part.value(),
-      weight_at(before, branch.outcome) + part.value(),
-      least.value(),
-    )
+    is_dropped = branch.outcome is :followed(route) and not may_reach(route, part, needed)
+    @add(edit weights, if is_dropped { :below_cutoff } else { branch.outcome }, part, met)
     prove every goal: Goal {
       if @keeps(goal) {
         goal.allows(
@@ -321,7 +339,7 @@ fn Search.share_out(self, edit weights: Weights, weight: Nat, branches: [Branch]
       }
     } by {
       if is_dropped and branch.outcome is :followed(dropped) {
-        dropping_is_allowed(self, dropped, goal, part.value(), least.value())
+        dropping_is_allowed(self, dropped, goal, part.value(), needed.value())
       }
     }
 
@@ -333,7 +351,15 @@ fn Search.share_out(self, edit weights: Weights, weight: Nat, branches: [Branch]
   }
 }
 
-fn Search.add(self, edit weights: Weights, outcome: Outcome, weight: Nat) {
+fn Search.add(self, edit weights: Weights, outcome: Outcome, weight: Nat, met: i128) {
+  claim every least: Int {
+    if least >= 0
+        and @all_have_one_ordering(old weights, least)
+        and @is_well_counted(outcome, weight.value(), met, least) {
+      @all_have_one_ordering(weights, least)
+    }
+  }
+
   claim every goal: Goal {
     @worth_of(weights, goal)
       == @worth_of(old weights, goal) + weight.value() * @worth(outcome, goal)
@@ -346,8 +372,9 @@ fn Search.add(self, edit weights: Weights, outcome: Outcome, weight: Nat) {
       == weight_at(old weights, each) + if each == outcome { weight.value() } else { 0 }
   }
 
-  edit sum = weights.get_or_insert(outcome, Nat.zero())
-  sum = sum.add(weight)
+  edit sum = weights.get_or_insert(outcome, Tally { weight: Nat.zero(), met: 0 })
+  sum.weight = sum.weight.add(weight)
+  sum.met = if @can_vanish and outcome is :followed(_) { sum.met + met } else { 1 }
 }
 
 // Whether a route that grows from this one could reach the cutoff. `part` may be the weight of just
@@ -506,7 +533,7 @@ fn Search.sort_out(self, weights: Weights, places: Size, least: Nat) -> Answer {
   claim every found in result.lookalikes { weights.has(:followed(found.route)) }
 
   var answer = Answer { places }
-  for outcome, weight in weights {
+  for outcome, tally in weights {
     invariant every goal: Goal {
       if @is_sorted_out(weights, least.value(), goal) {
         goal.allows(
@@ -525,6 +552,7 @@ fn Search.sort_out(self, weights: Weights, places: Size, least: Nat) -> Answer {
         == if _rest.has(:below_cutoff) { 0 } else { weight_at(weights, :below_cutoff) }
     }
 
+    weight = tally.weight
     prove next_parent(@catalog, @question, outcome) is none
     proof finished_outcome(@catalog, @question, outcome)
     prove every goal: Goal {
@@ -532,7 +560,7 @@ fn Search.sort_out(self, weights: Weights, places: Size, least: Nat) -> Answer {
         @ended_in(weights.entry_list(), goal) == weight.value()
       }
     } by {
-      ended_in_one(self, weights, outcome, weight, goal)
+      ended_in_one(self, weights, outcome, tally, goal)
     }
 
     match outcome {

@@ -139,6 +139,16 @@ test "endless routes are followed as far as the cutoff, if that's within 33 ends
   expect run(catalog, from_a("xx", 0, invisible: "z")) fails TooWide {}
 }
 
+test "the cutoff ends a shower of invisible particles, whose orderings keep doubling" {
+  decays: List<(Str, Fraction)> = [("ABx", 1), ("BBB", 0.5), ("Bzz", 0.5)]
+  expect lines(decays, from_a("x", 0.0625, invisible: "z")) == [
+    "A -> [B -> [B -> [B -> z z] [B -> z z]] [B -> z z]] x: 0.0625",
+    "A -> [B -> [B -> z z] [B -> z z]] x: 0.125",
+    "A -> [B -> z z] x: 0.5",
+    "cut: 0.3125",
+  ]
+}
+
 test "a longer route is no trouble if it has ended, is ruled out or is below the cutoff" {
   (first, zs) = ("AB" + "z".repeat(31), "z".repeat(29))
   (ended, ruled_out, going_on) = ("Bxzz{zs}", "BCyy{zs}", "BCxz{zs}")

@@ -1,12 +1,12 @@
 // The terms of the search's claims. None of this is built into the program.
 part of search
 
-spec fn weight_in(weights: Weights) -> Int { weights.values().sum(weight => weight.value()) }
+spec fn weight_in(weights: Weights) -> Int { weights.values().sum(tally => tally.weight.value()) }
 
 spec fn weight_at(weights: Weights, outcome: Outcome) -> Int {
   claim result >= 0
 
-  if weights.get(outcome) is some(weight) { weight.value() } else { 0 }
+  if weights.get(outcome) is some(tally) { tally.weight.value() } else { 0 }
 }
 
 // The weight of everything in the answer.

@@ -5,7 +5,8 @@
 // 2. On average, a decay doesn't raise that number.
 // 3. P fits itself at least idle_swaps(P) times, and so it fits F as often.
 // So F's probability is at most one ordering's times swaps(P) / idle_swaps(P), which is what
-// Route.orderings returns. The weight that `may_reach` is given is at least one ordering's.
+// Route.orderings returns. The weight that `may_reach` is given is at least one ordering's,
+// times the `met` by which its cutoff was multiplied.
 part of search
 
 // ## At the start
@@ -432,8 +433,15 @@ spec fn Search.has_one_ordering(self, outcome: Outcome, weight: Int, least: Int)
   }
 }
 
+// It's at least that of `met` of them, which is 1 unless a particle can vanish.
+spec fn Search.is_well_counted(self, outcome: Outcome, weight: Int, met: Int, least: Int) -> Bool {
+  met >= 1 and (@can_vanish or met == 1) and @has_one_ordering(outcome, weight, least * met)
+}
+
 spec fn Search.all_have_one_ordering(self, weights: Weights, least: Int) -> Bool {
-  every outcome, weight in weights { @has_one_ordering(outcome, weight.value(), least) }
+  every outcome, tally in weights {
+    @is_well_counted(outcome, tally.weight.value(), tally.met, least)
+  }
 }
 
 // A branch to a route changes nothing, or has the probability of the decay that it adds.
@@ -480,17 +488,6 @@ proof fn step_keeps_one_ordering(
     search.is_one_step(from, branch),
     branch.share >= 0
   claim search.has_one_ordering(branch.outcome, weight * branch.share, least)
-}
-
-proof fn more_has_one_ordering(
-  search: Search,
-  outcome: Outcome,
-  weight: Int,
-  more: Int,
-  least: Int,
-) {
-  require search.has_one_ordering(outcome, weight, least), weight <= more
-  claim search.has_one_ordering(outcome, more, least)
 }
 
 // A route that's dropped leads to none that reaches the cutoff.

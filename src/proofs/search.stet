@@ -122,7 +122,7 @@ spec fn Search.worth(self, from: Outcome, goal: Goal) -> Int {
 }
 
 spec fn Search.worth_of(self, weights: Weights, goal: Goal) -> Int {
-  weights.entry_list().sum(entry => entry.value.value() * @worth(entry.key, goal))
+  weights.entry_list().sum(entry => entry.value.weight.value() * @worth(entry.key, goal))
 }
 
 spec fn Search.worth_of_branches(self, branches: [Branch], goal: Goal) -> Int {
@@ -137,8 +137,8 @@ spec fn Search.has_ended_in(self, from: Outcome, goal: Goal) -> Bool {
   }
 }
 
-spec fn Search.ended_in(self, entries: [MapEntry<Outcome, Nat>], goal: Goal) -> Int {
-  entries.sum(entry => if @has_ended_in(entry.key, goal) { entry.value.value() } else { 0 })
+spec fn Search.ended_in(self, entries: [MapEntry<Outcome, Tally>], goal: Goal) -> Int {
+  entries.sum(entry => if @has_ended_in(entry.key, goal) { entry.value.weight.value() } else { 0 })
 }
 
 spec fn Answer.counted(self, goal: Goal) -> Int {
@@ -260,18 +260,24 @@ proof fn worth_at_rest(search: Search, weights: Weights, goal: Goal) {
   sum_scaled(
     weights.entry_list(),
     scale,
-    entry => if search.has_ended_in(entry.key, goal) { entry.value.value() } else { 0 },
-    entry => entry.value.value() * search.worth(entry.key, goal),
+    entry => if search.has_ended_in(entry.key, goal) { entry.value.weight.value() } else { 0 },
+    entry => entry.value.weight.value() * search.worth(entry.key, goal),
   )
 }
 
 // A route's weight is all in one entry.
-proof fn ended_in_one(search: Search, weights: Weights, outcome: Outcome, weight: Nat, goal: Goal) {
-  require weights.get(outcome) == weight,
+proof fn ended_in_one(
+  search: Search,
+  weights: Weights,
+  outcome: Outcome,
+  tally: Tally,
+  goal: Goal,
+) {
+  require weights.get(outcome) == tally,
     goal.outcome is :followed(_),
     not goal.has_dropped,
     search.has_ended_in(outcome, goal)
-  claim search.ended_in(weights.entry_list(), goal) == weight.value()
+  claim search.ended_in(weights.entry_list(), goal) == tally.weight.value()
 }
 
 // The weights that are left after `rounds` decays keep each goal's chance at the start.
