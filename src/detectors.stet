@@ -9,6 +9,7 @@ import server/verbs { Verbs }
 import ./access { Curator, Member, Token }
 import ./api { Added, Paging }
 import ./decay_tables { TableName }
+import ./detector { Efficiency }
 import ./particles { Name }
 
 pub fn add_routes(edit router: http.Router<Token>) {
@@ -24,11 +25,8 @@ pub fn add_routes(edit router: http.Router<Token>) {
 
 const max_per_table = 100
 
-// The chance of detecting one copy of a particle.
-pub type Efficiency = Decimal(18) where 0 <= it <= 1
-
 // Each key is a particle's name.
-pub type Efficiencies = Map<Name, Efficiency>
+type Efficiencies = Map<Name, Efficiency>
 
 data NewDetector is Json { name: TableName, efficiencies: Efficiencies }
 data DetectorView is Json { id: Int, name: Text, efficiencies: Map<Text, Efficiency> }

@@ -211,7 +211,7 @@ fn final_particles(catalog: Catalog, question: Question) -> List<Bool> {
   is_final
 }
 
-fn nat(number: Int) -> Nat { Nat.from_u64(u64(number)) }
+pub fn nat(number: Int) -> Nat { Nat.from_u64(u64(number)) }
 
 fn Search.is_unfinished(self, outcome: Outcome) -> Bool {
   claim result

@@ -19,7 +19,7 @@ spec fn Answer.whole(self) -> Int {
 }
 
 // Whether each route that's listed is what it's said to be, and weighs at least `least`.
-spec fn Answer.lists_only(self, question: Question, least: Int) -> Bool {
+pub spec fn Answer.lists_only(self, question: Question, least: Int) -> Bool {
   (every found in @matches {
     target.is_same(visible_of(question, found.route.leaves()), question.wanted)
       and found.weight.value() >= least

@@ -1,0 +1,99 @@
+// What a detector sees of a search's routes.
+part detector_spec
+
+import big { Nat, power }
+import ./decay { certainty }
+import ./route { Route }
+import ./search { Answer, Question, nat, visible_of }
+import ./target
+
+// The chance of detecting one copy of a particle.
+pub type Efficiency = Decimal(18) where 0 <= it <= 1
+
+// Each key is a particle's position in a catalog.
+pub data Detector { efficiencies: Map<Int, Efficiency> }
+
+// In a Fraction's units.
+fn Detector.efficiency(self, particle: Int) -> Int {
+  claim result == @units(particle)
+
+  if @efficiencies.get(particle) is some(listed) { listed.units } else { certainty }
+}
+
+// Returns the same question, as it's asked of this detector.
+pub fn Detector.applied_to(self, plain: Question) -> Question {
+  claim result.start == plain.start
+    and result.wanted == plain.wanted
+    and result.cutoff == plain.cutoff
+  claim every particle: Int {
+    result.undecayed.has(particle)
+      == (plain.undecayed.has(particle)
+        or (@efficiencies.has(particle) and particle != plain.start))
+  }
+
+  claim @is_asked_by(result)
+
+  listed = @efficiencies.keys()
+  Question {
+    ..plain,
+    undecayed: plain.undecayed + listed.filter(particle => particle != plain.start),
+    invisible: Set.of(listed.filter(particle => @efficiency(particle) == 0)),
+  }
+}
+
+// A listed route. `seen` is the weight of its happening with just the wanted particles detected.
+pub data Sighting { route: Route, weight: Nat, undetected: Int?, invisible: List<Int>, seen: Nat }
+
+// `places` is for each `seen`. Each list has the likeliest to be seen first.
+pub data Observation { places: Size, matches: List<Sighting>, lookalikes: List<Sighting> }
+
+pub fn Detector.observe(self, question: Question, answer: Answer) -> Observation {
+  proved require @is_asked_by(question)
+  proved require answer.lists_only(question, 0)
+  claim result.places == answer.places + 18 * (question.wanted.size + 1)
+
+  // Each route's `seen` is exact, and no more than its probability.
+  claim every sighting in result.matches { @is_right(sighting, question.wanted) }
+  claim every sighting in result.lookalikes { @is_right(sighting, question.wanted) }
+
+  // The detector loses no route, repeats none and changes no weight.
+  claim is_permutation(
+    result.matches.map(each => (each.route, each.weight)),
+    answer.matches.map(found => (found.route, found.weight)),
+  )
+  claim is_permutation(
+    result.lookalikes.map(each => (each.route, each.weight, each.undetected)),
+    answer.lookalikes.map(found => (found.route, found.weight, some(found.undetected))),
+  )
+
+  wanted = question.wanted
+  Observation {
+    places: answer.places + 18 * (wanted.size + 1),
+    matches: most_seen_first(
+      answer.matches.map(found => @sight(found.route, found.weight, wanted, none))
+    ),
+    lookalikes: most_seen_first(
+      answer.lookalikes.map(found => @sight(found.route, found.weight, wanted, found.undetected))
+    ),
+  }
+}
+
+// `seen` has 18 more places than `weight` for each wanted particle, and 18 for the undetected one.
+fn Detector.sight(self, route: Route, weight: Nat, wanted: [Int], undetected: Int?) -> Sighting {
+  var chance = nat(certainty)
+  if undetected is some(lost) {
+    // Any one of its copies may be the one that's lost.
+    chance = nat(certainty - @efficiency(lost)).mul(nat(wanted.count(each => each == lost) + 1))
+  }
+
+  for particle in wanted { chance = chance.mul(nat(@efficiency(particle))) }
+  invisible = route.ends().filter(particle => @efficiency(particle) == 0).sorted()
+  Sighting { route, weight, undetected, invisible, seen: weight.mul(chance) }
+}
+
+// Ties keep their order.
+fn most_seen_first(take sightings: List<Sighting>) -> List<Sighting> {
+  var sorted = sightings
+  sorted.sort_with((a, b) => a.seen.compare(b.seen) > 0)
+  sorted
+}

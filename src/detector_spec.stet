@@ -1,0 +1,34 @@
+// The terms of the claims about detectors. None of this is built into the program.
+part of detector
+
+// A particle's efficiency, in a Fraction's units.
+spec fn Detector.units(self, particle: Int) -> Int {
+  claim 0 <= result <= certainty
+
+  if @efficiencies.get(particle) is some(listed) { listed.units } else { certainty }
+}
+
+// The question's invisible particles are just those that this detector never sees.
+pub spec fn Detector.is_asked_by(self, question: Question) -> Bool {
+  every particle: Int { question.invisible.has(particle) == (@units(particle) == 0) }
+}
+
+// The true chance that just the `wanted` particles are detected, times `certainty` to the power of
+// the number of ends. Each end in turn is either missed or detected.
+spec fn Detector.chance_to_see(self, ends: [Int], wanted: [Int]) -> Int {
+  decreases ends.size
+
+  last = ends.last() else return Int(wanted.size == 0)
+  others = ends[..ends.size - 1]
+  if_missed = (certainty - @units(last)) * @chance_to_see(others, wanted)
+  at = wanted.find_where(each => each == last) else return if_missed
+  if_missed + @units(last) * @chance_to_see(others, wanted.without(at))
+}
+
+spec fn Detector.is_right(self, sighting: Sighting, wanted: [Int]) -> Bool {
+  ends = sighting.route.leaves()
+  whole = sighting.weight.value() * power(certainty, wanted.size + 1)
+  sighting.seen.value() * power(certainty, ends.size) == whole * @chance_to_see(ends, wanted)
+    and sighting.seen.value() <= whole
+    and sighting.invisible == ends.filter(particle => @units(particle) == 0).sorted()
+}
