@@ -54,6 +54,16 @@ fn list_detectors(
   Page { items, next: page.next }
 }
 
+// Returns the efficiencies of the detector that a search names, or fails with 422.
+pub fn find(edit tx: Tx, member: Member, table_id: Int, name: Str) -> Map<Text, Efficiency> {
+  id = id_of(edit tx, member, table_id, name) else fail error.with_field(
+    error.new(422, "isn't a detector of this table", code: "unknown_detector"),
+    "detector",
+  )
+
+  efficiencies_of(edit tx, member, table_id, id)
+}
+
 fn efficiencies_of(edit tx: Tx, member: Member, table_id: Int, id: Int) -> Map<Text, Efficiency> {
   listed = tx.all<Listed>("""
     select particle.name as particle, efficiency.chance as efficiency

@@ -83,7 +83,7 @@ pub fn Answer.totals(self) -> Totals {
   }
 }
 
-fn total<T>(items: [T], weight_of: fn(T) -> Nat) -> Nat {
+pub fn total<T>(items: [T], weight_of: fn(T) -> Nat) -> Nat {
   claim result.value() == items.sum(item => weight_of(item).value())
 
   var sum = Nat.zero()

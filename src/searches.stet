@@ -9,10 +9,13 @@ import server/verbs { Verbs }
 import ./access { Member, Token }
 import ./catalog { Catalog }
 import ./decay { Listed }
-import ./decay_tables
+import ./decay_tables { TableName }
 import ./decays
+import ./detector { Detector, Efficiency, Observation, Sighting }
+import ./detectors
 import ./exact
 import ./particles { Name, Particle }
+import ./route { Route }
 import ./search { Answer, Cutoff, Question }
 
 // This saves nothing. It's a POST because a + in a query string, as in pi+, would be read as a
@@ -34,15 +37,30 @@ data NewSearch is Json {
   cutoff: Cutoff,
   count: Count = 1,
   undecayed: List<Name> = [],
+  detector: TableName? = none,
 }
 
 // These are JSON numbers, which may have hundreds of digits.
 data Amount is Json { probability: RawJson, expected: RawJson }
 
-data RouteView is Json { route: Text, undetected: Text?, amount: format.Flat<Amount> }
+// Only a search with a detector has `invisible` and `seen`.
+data RouteView is Json {
+  route: Text,
+  undetected: Text?,
+  invisible: List<Text>? = none,
+  amount: format.Flat<Amount>,
+  seen: Amount? = none,
+}
+
+data TotalView is Json { amount: format.Flat<Amount>, seen: Amount? }
 data GapView is Json { particle: Text, amount: format.Flat<Amount> }
 
-data TotalsView is Json { matches: Amount, lookalikes: Amount, other: Amount, remainder: Amount }
+data TotalsView is Json {
+  matches: TotalView,
+  lookalikes: TotalView,
+  other: Amount,
+  remainder: Amount,
+}
 
 data RemainderView is Json { below_cutoff: Amount, missing: Amount, missing_from: List<GapView> }
 
@@ -61,11 +79,12 @@ fn search_table(
 ) -> http.Response {
   // One snapshot, so that a curator's change is seen whole or not at all. It ends before the search
   // begins, which then holds no connection.
-  (known, listed) = db.snapshot(tx => {
+  (known, listed, efficiencies) = db.snapshot(tx => {
     decay_tables.check_exists(edit tx, member, table_id)
     (
       tx.all<Particle>("select * from {access.particles(member, table_id)}"),
       tx.all<Listed>("select * from {decays.listed(member, table_id)}"),
+      new.detector.map(name => detectors.find(edit tx, member, table_id, name)),
     )
   })
 
@@ -75,15 +94,29 @@ fn search_table(
       fail repeated_decay(particles.find(known, catalog.names[parent], "parent").id)
     }
 
-    question = question_of(new, catalog)
+    plain = question_of(new, catalog)
+    detector = efficiencies.map(by_name => detector_of(by_name, catalog))
+    question = if detector is some(named) { named.applied_to(plain) } else { plain }
+    if question.wanted.find_where(particle => question.invisible.has(particle)) is some(index) {
+      fail invisible_particle("final[{index}]")
+    }
+
     answer = search.run(catalog, question) catch _ {
       fail error.new(422, "There are too many routes. Raise the cutoff.", code: "too_wide")
     }
 
-    json.encode(view(answer, catalog.names, new.count))
+    observation = detector.map(named => named.observe(question, answer))
+    json.encode(view(answer, observation, catalog.names, new.count))
   })
 
   http.json(200, body)
+}
+
+fn invisible_particle(field: Str) -> error.Error {
+  error.with_field(
+    error.new(422, "is invisible to this detector", code: "invisible_particle"),
+    field,
+  )
 }
 
 // The API refuses to add a decay twice, but Postgres doesn't.
@@ -101,6 +134,15 @@ fn question_of(new: NewSearch, catalog: Catalog) -> Question {
     undecayed: positions_of(catalog, new.undecayed, "undecayed"),
     cutoff: new.cutoff,
   }
+}
+
+fn detector_of(efficiencies: Map<Text, Efficiency>, catalog: Catalog) -> Detector {
+  var by_position = Map<Int, Efficiency>()
+  for position, name in catalog.names {
+    if efficiencies.get(name) is some(efficiency) { by_position[position] = efficiency }
+  }
+
+  Detector { efficiencies: by_position }
 }
 
 fn position_of(catalog: Catalog, name: Str, field: Str) -> Int {
@@ -127,20 +169,55 @@ fn Scale.number(self, units: Nat) -> RawJson {
   RawJson.read_json(exact.decimal(units, @places)) else panic("a decimal is a JSON number")
 }
 
-fn view(answer: Answer, names: [Text], count: Count) -> AnswerView {
+fn Scale.route(self, route: Route, weight: Nat, undetected: Int?, names: [Text]) -> RouteView {
+  RouteView {
+    route: route.describe(names),
+    undetected: undetected.map(particle => copy names[particle]),
+    amount: format.Flat(@amount(weight)),
+  }
+}
+
+// The matches or the lookalikes. With a detector, `seen` is their total.
+data Listing { routes: List<RouteView>, seen: Amount? = none }
+
+fn listings(
+  answer: Answer,
+  observation: Observation?,
+  scale: Scale,
+  names: [Text],
+) -> (Listing, Listing) {
+  if observation is some(observed) {
+    finer = Scale { ..scale, places: observed.places }
+    return (
+      seen_listing(observed.matches, scale, finer, names),
+      seen_listing(observed.lookalikes, scale, finer, names),
+    )
+  }
+
+  matches = answer.matches.map(found => scale.route(found.route, found.weight, none, names))
+  lookalikes =
+    answer.lookalikes.map(found => scale.route(found.route, found.weight, found.undetected, names))
+  (Listing { routes: matches }, Listing { routes: lookalikes })
+}
+
+// `finer` is the scale of what's seen.
+fn seen_listing(sightings: [Sighting], scale: Scale, finer: Scale, names: [Text]) -> Listing {
+  routes = sightings.map(each => RouteView {
+    ..scale.route(each.route, each.weight, each.undetected, names),
+    invisible: each.invisible.map(particle => copy names[particle]),
+    seen: finer.amount(each.seen),
+  })
+
+  Listing { routes, seen: finer.amount(search.total(sightings, each => each.seen)) }
+}
+
+fn view(answer: Answer, observation: Observation?, names: [Text], count: Count) -> AnswerView {
   scale = Scale { places: answer.places, count }
   totals = answer.totals()
+  (matches, lookalikes) = listings(answer, observation, scale, names)
   AnswerView {
-    matches: answer.matches.map(found => RouteView {
-      route: found.route.describe(names),
-      undetected: none,
-      amount: format.Flat(scale.amount(found.weight)),
-    }),
-    lookalikes: answer.lookalikes.map(found => RouteView {
-      route: found.route.describe(names),
-      undetected: copy names[found.undetected],
-      amount: format.Flat(scale.amount(found.weight)),
-    }),
+    matches: take matches.routes,
+    lookalikes: take lookalikes.routes,
     remainder: RemainderView {
       below_cutoff: scale.amount(answer.below_cutoff),
       missing: scale.amount(totals.missing),
@@ -150,8 +227,11 @@ fn view(answer: Answer, names: [Text], count: Count) -> AnswerView {
       }),
     },
     totals: TotalsView {
-      matches: scale.amount(totals.matches),
-      lookalikes: scale.amount(totals.lookalikes),
+      matches: TotalView { amount: format.Flat(scale.amount(totals.matches)), seen: matches.seen },
+      lookalikes: TotalView {
+        amount: format.Flat(scale.amount(totals.lookalikes)),
+        seen: lookalikes.seen,
+      },
       other: scale.amount(answer.other),
       remainder: scale.amount(totals.remainder),
     },
