@@ -1,0 +1,125 @@
+"""Starts the built server, and has what the scripts beside it need to fill its tables and call it."""
+import http.client, itertools, json, os, subprocess, sys, threading, time
+from concurrent.futures import ThreadPoolExecutor
+from contextlib import contextmanager
+from decimal import Decimal
+from fractions import Fraction
+
+TOKEN = "the admin's token for this script"
+PORT = int(os.environ["PORT"])
+server = subprocess.Popen(
+    [os.environ["PROGRAM"]], env={**os.environ, "ADMIN_TOKEN": TOKEN}, stderr=open("log", "w"))
+connection = http.client.HTTPConnection("127.0.0.1", PORT, timeout=200)
+
+
+def call(method, path, body=None, status=200):
+    headers = {"authorization": f"Bearer {TOKEN}", "content-type": "application/json"}
+    connection.request(method, path, body and json.dumps(body), headers)
+    reply = connection.getresponse()
+    text = reply.read()
+    assert reply.status == status, (method, path, reply.status, text[:300])
+    return json.loads(text, parse_float=Decimal) if text else None
+
+
+def status_of(token, method, path, body=None):
+    """Makes a call on a connection of its own, so that several can be made at once."""
+    own = http.client.HTTPConnection("127.0.0.1", PORT, timeout=200)
+    own.request(method, path, body and json.dumps(body), {"authorization": f"Bearer {token}"})
+    return own.getresponse().status
+
+
+def add_curator():
+    account = call("POST", "/accounts", {"name": "cy", "role": "curator"}, 201)["id"]
+    return f"/accounts/{account}", call("POST", f"/accounts/{account}/token", status=201)["token"]
+
+
+def timed(what, *request, **options):
+    began = time.monotonic()
+    reply = call(*request, **options)
+    print(f"{what}: {time.monotonic() - began:.2f} s", flush=True)
+    return reply
+
+
+def wait_for_server():
+    for _ in range(300):
+        try:
+            return connection.connect()
+        except ConnectionRefusedError:
+            time.sleep(0.1)
+    sys.exit("the server didn't start")
+
+
+def name(number):
+    return f"p{number:039}"
+
+
+def load(title, particles, unstable, decays):
+    """Adds a table of neutral particles. Its rows go in by SQL, which is far quicker."""
+    table = call("POST", "/tables", {"name": title}, 201)["id"]
+    base = table * 1_000_000
+    lines = ["begin;", "copy particle (id, table_id, name, charge_thirds, is_stable) from stdin;"]
+    lines += [f"{base + n}\t{table}\t{name(n)}\t0\t{n >= unstable}" for n in range(particles)]
+    lines += ["\\.", "copy decay (id, table_id, parent_id, probability) from stdin;"]
+    lines += [f"{base + n}\t{table}\t{base + d[0]}\t{d[2]}" for n, d in enumerate(decays)]
+    lines += ["\\.", "copy product (table_id, decay_id, position, particle_id) from stdin;"]
+    for n, (_, products, _) in enumerate(decays):
+        lines += [f"{table}\t{base + n}\t{at}\t{base + p}" for at, p in enumerate(products, 1)]
+    lines += ["\\.", "analyze particle, decay, product;", "commit;"]
+    began = time.monotonic()
+    subprocess.run(["psql", "-q", "-v", "ON_ERROR_STOP=1", os.environ["DATABASE_URL"]],
+                   input="\n".join(lines), text=True, check=True)
+    print(f"loading {title}: {time.monotonic() - began:.2f} s", flush=True)
+    return f"/tables/{table}"
+
+
+def search(what, table, final, cutoff, status=200):
+    count = 2**63 - 1
+    body = {"start": name(0), "final": [name(n) for n in final], "cutoff": cutoff, "count": count}
+    reply = timed(what, "POST", f"{table}/search", body, status=status)
+    if status != 200:
+        assert reply["code"] == "too_wide", reply
+        return None
+    parts = reply["matches"] + reply["lookalikes"] + reply["remainder"]["missing_from"]
+    parts += [reply["remainder"]["below_cutoff"], reply["totals"]["other"]]
+    for amounts in parts, reply["totals"].values():
+        assert sum(Fraction(amount["probability"]) for amount in amounts) == 1
+        assert sum(Fraction(amount["expected"]) for amount in amounts) == count
+    return reply
+
+
+@contextmanager
+def another_curator_at_work():
+    """Keeps adding particles and decays to a table of its own, and none of them may be refused."""
+    table = f"/tables/{call('POST', '/tables', {'name': 'elsewhere'}, 201)['id']}"
+    (_, token), is_done = add_curator(), threading.Event()
+
+    def work():
+        for n in itertools.count():
+            particle = {"name": name(n), "charge": 0, "stable": False}
+            decay = {"parent": name(n), "products": [name(0), name(0)], "probability": 1}
+            assert status_of(token, "POST", f"{table}/particles", particle) == 201
+            assert status_of(token, "POST", f"{table}/decays", decay) == 201
+            if is_done.wait(0.5):
+                return
+
+    with ThreadPoolExecutor(1) as pool:
+        worker = pool.submit(work)
+        try:
+            yield
+        finally:
+            is_done.set()
+        worker.result()
+
+
+def run(*scenes):
+    try:
+        wait_for_server()
+        with another_curator_at_work():
+            for scene in scenes:
+                scene()
+    except BaseException:
+        print("".join(open("log").readlines()[-10:]))
+        raise
+    finally:
+        server.terminate()
+        server.wait()
