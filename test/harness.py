@@ -72,10 +72,10 @@ def load(title, particles, unstable, decays):
     return f"/tables/{table}"
 
 
-def search(what, table, final, cutoff, status=200):
+def search(what, table, final, cutoff, status=200, **more):
     count = 2**63 - 1
     body = {"start": name(0), "final": [name(n) for n in final], "cutoff": cutoff, "count": count}
-    reply = timed(what, "POST", f"{table}/search", body, status=status)
+    reply = timed(what, "POST", f"{table}/search", {**body, **more}, status=status)
     if status != 200:
         assert reply["code"] == "too_wide", reply
         return None
