@@ -1,10 +1,10 @@
 // What a detector sees of a search's routes.
-part detector_spec
+part detector_spec, proofs/detector
 
 import big { Nat, power }
 import ./decay { certainty }
 import ./route { Route }
-import ./search { Answer, Question, nat, visible_of }
+import ./search { Answer, Question, nat, visible_counts, visible_of }
 import ./target
 
 // The chance of detecting one copy of a particle.
@@ -67,6 +67,16 @@ pub fn Detector.observe(self, question: Question, answer: Answer) -> Observation
   )
 
   wanted = question.wanted
+  prove every found in answer.matches { @looks_like(found.route.leaves(), wanted, none) } by {
+    visible_counts(question, found.route.leaves())
+  }
+
+  prove every found in answer.lookalikes {
+    @looks_like(found.route.leaves(), wanted, found.undetected)
+  } by {
+    visible_counts(question, found.route.leaves())
+  }
+
   Observation {
     places: answer.places + 18 * (wanted.size + 1),
     matches: most_seen_first(
@@ -80,19 +90,32 @@ pub fn Detector.observe(self, question: Question, answer: Answer) -> Observation
 
 // `seen` has 18 more places than `weight` for each wanted particle, and 18 for the undetected one.
 fn Detector.sight(self, route: Route, weight: Nat, wanted: [Int], undetected: Int?) -> Sighting {
+  proved require @looks_like(route.leaves(), wanted, undetected)
+  claim result.route == route and result.weight == weight and result.undetected == undetected
+  claim @is_right(result, wanted)
+
   var chance = nat(certainty)
   if undetected is some(lost) {
     // Any one of its copies may be the one that's lost.
     chance = nat(certainty - @efficiency(lost)).mul(nat(wanted.count(each => each == lost) + 1))
   }
 
-  for particle in wanted { chance = chance.mul(nat(@efficiency(particle))) }
-  invisible = route.ends().filter(particle => @efficiency(particle) == 0).sorted()
+  for done, particle in wanted {
+    invariant chance.value() == @loss(wanted, undetected) * @all_detected(wanted[..done])
+
+    chance = chance.mul(nat(@efficiency(particle)))
+  }
+
+  ends = route.ends()
+  proof formula_is_right(self, ends, wanted, undetected, weight)
+  invisible = ends.filter(particle => @efficiency(particle) == 0).sorted()
   Sighting { route, weight, undetected, invisible, seen: weight.mul(chance) }
 }
 
 // Ties keep their order.
 fn most_seen_first(take sightings: List<Sighting>) -> List<Sighting> {
+  claim is_permutation(result, sightings)
+
   var sorted = sightings
   sorted.sort_with((a, b) => a.seen.compare(b.seen) > 0)
   sorted

@@ -30,5 +30,6 @@ spec fn Detector.is_right(self, sighting: Sighting, wanted: [Int]) -> Bool {
   whole = sighting.weight.value() * power(certainty, wanted.size + 1)
   sighting.seen.value() * power(certainty, ends.size) == whole * @chance_to_see(ends, wanted)
     and sighting.seen.value() <= whole
-    and sighting.invisible == ends.filter(particle => @units(particle) == 0).sorted()
+    and is_permutation(sighting.invisible, ends.filter(particle => @units(particle) == 0))
+    and sighting.invisible.is_sorted()
 }

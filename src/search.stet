@@ -323,11 +323,16 @@ fn Search.share_out(
 
   // Multiplying the cutoff by `met` judges the weight of one ordering, with nothing divided.
   needed = least.mul(big.Integer.from_i128(met).magnitude)
+  prove needed.value() == least.value() * met
   for done, branch in branches {
     invariant @all_have_one_ordering(weights, least.value())
+    invariant weight_at(weights, :below_cutoff)
+      == weight_at(old weights, :below_cutoff)
+        + dropped_from(weight.value(), branches[..done], needed.value())
 
     spec before = weights
     part = weight.mul(nat(branch.share))
+    prove @is_well_counted(branch.outcome, part.value(), met, least.value())
     is_dropped = branch.outcome is :followed(route) and not may_reach(route, part, needed)
     @add(edit weights, if is_dropped { :below_cutoff } else { branch.outcome }, part, met)
     prove every goal: Goal {
@@ -352,11 +357,10 @@ fn Search.share_out(
 }
 
 fn Search.add(self, edit weights: Weights, outcome: Outcome, weight: Nat, met: i128) {
-  claim every least: Int {
-    if least >= 0
-        and @all_have_one_ordering(old weights, least)
-        and @is_well_counted(outcome, weight.value(), met, least) {
-      @all_have_one_ordering(weights, least)
+  claim every least: Nat {
+    if @all_have_one_ordering(old weights, least.value())
+        and @is_well_counted(outcome, weight.value(), met, least.value()) {
+      @all_have_one_ordering(weights, least.value())
     }
   }
 
@@ -373,8 +377,23 @@ fn Search.add(self, edit weights: Weights, outcome: Outcome, weight: Nat, met: i
   }
 
   edit sum = weights.get_or_insert(outcome, Tally { weight: Nat.zero(), met: 0 })
-  sum.weight = sum.weight.add(weight)
-  sum.met = if @can_vanish and outcome is :followed(_) { sum.met + met } else { 1 }
+  sum = @joined(outcome, sum, weight, met)
+}
+
+fn Search.joined(self, outcome: Outcome, earlier: Tally, weight: Nat, met: i128) -> Tally {
+  claim result.weight.value() == earlier.weight.value() + weight.value()
+  claim every least: Nat {
+    if @is_well_counted(outcome, weight.value(), met, least.value())
+        and (earlier.met == 0
+          or @is_well_counted(outcome, earlier.weight.value(), earlier.met, least.value())) {
+      @is_well_counted(outcome, result.weight.value(), result.met, least.value())
+    }
+  } by {
+    orderings_meet(self, outcome, earlier, weight.value(), met, least.value())
+  }
+
+  is_counted = @can_vanish and outcome is :followed(_)
+  Tally { weight: earlier.weight.add(weight), met: if is_counted { earlier.met + met } else { 1 } }
 }
 
 // Whether a route that grows from this one could reach the cutoff. `part` may be the weight of just

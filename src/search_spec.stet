@@ -133,7 +133,8 @@ pub proof fn other_stays_other(
     before = settled_of(catalog, question, route.leaves())
     after = settled_of(catalog, question, route.grown(parent, products).leaves())
     grown_settled(catalog, question, route, parent, products)
-    target.unwanted_stay(before, after, question.wanted)
+    visible_grows(question, before, after)
+    settled_are_visible(catalog, question, route.grown(parent, products).leaves())
   }
 }
 

@@ -63,6 +63,39 @@ proof fn grown_settled(
   }
 }
 
+pub proof fn visible_counts(question: Question, ends: [Int]) {
+  claim every kind: Int {
+    visible_of(question, ends).count_of(kind)
+      == if question.invisible.has(kind) { 0 } else { ends.count_of(kind) }
+  }
+}
+
+// More ends have more visible ones.
+proof fn visible_grows(question: Question, fewer: [Int], more: [Int]) {
+  require every kind in fewer { fewer.count_of(kind) <= more.count_of(kind) }
+
+  spec before = visible_of(question, fewer)
+  spec after = visible_of(question, more)
+  claim before.size <= after.size
+  claim every kind in before { before.count_of(kind) <= after.count_of(kind) }
+  claim if target.has_two_unwanted(before, question.wanted) {
+    target.has_two_unwanted(after, question.wanted)
+      and not target.is_of_interest(after, question.wanted)
+  }
+
+  prove every kind in before {
+    before.count_of(kind) == fewer.count_of(kind) and after.count_of(kind) == more.count_of(kind)
+  }
+
+  target.fits_in(before, after)
+  target.unwanted_stay(before, after, question.wanted)
+}
+
+proof fn settled_are_visible(catalog: Catalog, question: Question, ends: [Int]) {
+  spec settled = settled_of(catalog, question, ends)
+  claim has_invisible_ends(catalog, question) or visible_of(question, settled).size == settled.size
+}
+
 proof fn grown_is_hopeless(
   catalog: Catalog,
   question: Question,
@@ -82,7 +115,8 @@ proof fn grown_is_hopeless(
   grown_settled(catalog, question, route, parent, products)
   after = settled_of(catalog, question, route.grown(parent, products).leaves())
   prove is_permutation(after, settled)
-  target.unwanted_stay(after, settled, question.wanted)
+  visible_grows(question, after, settled)
+  visible_grows(question, settled, after)
 }
 
 // ## Where the probability goes

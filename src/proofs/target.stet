@@ -30,7 +30,7 @@ proof fn two_are_too_many(first: Int, second: Int, ends: [Int], wanted: [Int]) {
   }
 }
 
-proof fn fits_in<T: Exact>(part: [T], whole: [T]) {
+pub proof fn fits_in<T: Exact>(part: [T], whole: [T]) {
   require every kind in part { part.count_of(kind) <= whole.count_of(kind) }
   claim part.size <= whole.size
 

@@ -1,0 +1,163 @@
+// Why the formula for what's seen gives the true chance.
+part of detector
+
+// The visible ends are the wanted particles, and any undetected one.
+spec fn Detector.looks_like(self, ends: [Int], wanted: [Int], undetected: Int?) -> Bool {
+  (every kind in wanted { Int.min_value() <= kind <= Int.max_value() })
+    and (if undetected is some(lost) { ends.has(lost) })
+    and every kind: Int {
+      wanted.count_of(kind) + Int(undetected == kind)
+        == if @units(kind) == 0 { 0 } else { ends.count_of(kind) }
+    }
+}
+
+spec fn Detector.all_detected(self, particles: [Int]) -> Int {
+  decreases particles.size
+
+  last = particles.last() else return 1
+  @all_detected(particles[..particles.size - 1]) * @units(last)
+}
+
+spec fn Detector.loss(self, wanted: [Int], undetected: Int?) -> Int {
+  lost = undetected else return certainty
+  (certainty - @units(lost)) * (wanted.count_of(lost) + 1)
+}
+
+proof fn detected_without(detector: Detector, particles: [Int], at: Int) {
+  require 0 <= at < particles.size
+  decreases particles.size
+  claim detector.all_detected(particles)
+    == detector.all_detected(particles.without(at)) * detector.units(particles[at])
+
+  last = particles.size - 1
+  if at == last { return }
+  detected_without(detector, particles[..last], at)
+  prove particles.without(at)[..last - 1] == particles[..last].without(at)
+}
+
+proof fn too_few_are_never_seen(detector: Detector, ends: [Int], wanted: [Int], kind: Int) {
+  require ends.count_of(kind) < wanted.count_of(kind)
+  decreases ends.size
+  claim detector.chance_to_see(ends, wanted) == 0
+
+  last = ends.last() else return
+  too_few_are_never_seen(detector, ends[..ends.size - 1], wanted, kind)
+  at = wanted.find_where(each => each == last) else return
+  too_few_are_never_seen(detector, ends[..ends.size - 1], wanted.without(at), kind)
+}
+
+proof fn at_most_certain(detector: Detector, ends: [Int], wanted: [Int]) {
+  decreases ends.size
+  claim 0 <= detector.chance_to_see(ends, wanted) <= power(certainty, ends.size)
+
+  last = ends.last() else return
+  others = ends[..ends.size - 1]
+  most = power(certainty, others.size)
+  at_most_certain(detector, others, wanted)
+  mul_monotonic(detector.chance_to_see(others, wanted), most, certainty - detector.units(last))
+  at = wanted.find_where(each => each == last) else return
+  at_most_certain(detector, others, wanted.without(at))
+  mul_monotonic(detector.chance_to_see(others, wanted.without(at)), most, detector.units(last))
+}
+
+// Both sides have the same denominator.
+spec fn Detector.has_formula(self, ends: [Int], wanted: [Int], undetected: Int?) -> Bool {
+  @chance_to_see(ends, wanted) * power(certainty, wanted.size + 1)
+    == @loss(wanted, undetected) * @all_detected(wanted) * power(certainty, ends.size)
+}
+
+proof fn formula_holds(detector: Detector, ends: [Int], wanted: [Int], undetected: Int?) {
+  require detector.looks_like(ends, wanted, undetected)
+  decreases ends.size
+  claim detector.has_formula(ends, wanted, undetected)
+
+  if ends.size == 0 {
+    if wanted.size > 0 { prove wanted.count_of(wanted[0]) > 0 }
+    prove wanted.size == 0 and undetected is none
+    return
+  }
+
+  last = ends[ends.size - 1]
+  others = ends[..ends.size - 1]
+  prove every kind: Int {
+    ends.count_of(kind) == others.count_of(kind) + Int(kind == last)
+  }
+
+  if detector.units(last) == 0 {
+    formula_holds(detector, others, wanted, undetected)
+    prove detector.chance_to_see(ends, wanted) == certainty * detector.chance_to_see(others, wanted)
+    return
+  }
+
+  // The last end can be missed only if it's of the undetected kind.
+  if undetected == last {
+    formula_holds(detector, others, wanted, none)
+  } else {
+    too_few_are_never_seen(detector, others, wanted, last)
+  }
+
+  if wanted.find_where(each => each == last) is some(at) {
+    fewer = wanted.without(at)
+    prove every kind: Int {
+      wanted.count_of(kind) == fewer.count_of(kind) + Int(kind == last)
+    }
+
+    formula_holds(detector, others, fewer, undetected)
+    detected_without(detector, wanted, at)
+    prove detector.loss(wanted, undetected)
+      == detector.loss(fewer, undetected)
+        + Int(undetected == last) * (certainty - detector.units(last))
+    prove detector.chance_to_see(ends, wanted)
+      == (certainty - detector.units(last)) * detector.chance_to_see(others, wanted)
+        + detector.units(last) * detector.chance_to_see(others, fewer)
+    missed_or_detected(
+      detector.units(last),
+      detector.chance_to_see(others, wanted),
+      detector.chance_to_see(others, fewer),
+      Int(undetected == last),
+      detector.loss(fewer, undetected),
+      detector.all_detected(fewer),
+      power(certainty, wanted.size),
+      power(certainty, others.size),
+    )
+  } else {
+    prove wanted.count_of(last) == 0 and undetected == last
+  }
+}
+
+// The algebra of that step, for a last end that's wanted. `is_lost` is 1 if it may be missed.
+proof fn missed_or_detected(
+  units: Int,
+  if_missed: Int,
+  if_detected: Int,
+  is_lost: Int,
+  loss: Int,
+  rest: Int,
+  wanted_scale: Int,
+  ends_scale: Int,
+) {
+  require if_missed * wanted_scale == is_lost * rest * units * ends_scale
+  require if_detected * wanted_scale == loss * rest * ends_scale
+  claim ((certainty - units) * if_missed + units * if_detected) * (certainty * wanted_scale)
+    == (loss + is_lost * (certainty - units)) * (rest * units) * (certainty * ends_scale)
+}
+
+proof fn formula_is_right(
+  detector: Detector,
+  ends: [Int],
+  wanted: [Int],
+  undetected: Int?,
+  weight: Nat,
+) {
+  require detector.looks_like(ends, wanted, undetected)
+
+  spec seen = weight.value() * (detector.loss(wanted, undetected) * detector.all_detected(wanted))
+  spec whole = weight.value() * power(certainty, wanted.size + 1)
+  claim seen * power(certainty, ends.size) == whole * detector.chance_to_see(ends, wanted)
+  claim seen <= whole
+
+  formula_holds(detector, ends, wanted, undetected)
+  at_most_certain(detector, ends, wanted)
+  mul_monotonic(detector.chance_to_see(ends, wanted), power(certainty, ends.size), whole)
+  scaling_keeps_order(seen, whole, power(certainty, ends.size))
+}
