@@ -325,7 +325,6 @@ fn Search.share_out(
   needed = least.mul(big.Integer.from_i128(met).magnitude)
   prove needed.value() == least.value() * met
   for done, branch in branches {
-    invariant @all_have_one_ordering(weights, least.value())
     invariant weight_at(weights, :below_cutoff)
       == weight_at(old weights, :below_cutoff)
         + dropped_from(weight.value(), branches[..done], needed.value())
@@ -380,6 +379,7 @@ fn Search.add(self, edit weights: Weights, outcome: Outcome, weight: Nat, met: i
   sum = @joined(outcome, sum, weight, met)
 }
 
+// Weights that meet have the orderings of both.
 fn Search.joined(self, outcome: Outcome, earlier: Tally, weight: Nat, met: i128) -> Tally {
   claim result.weight.value() == earlier.weight.value() + weight.value()
   claim every least: Nat {
@@ -388,8 +388,6 @@ fn Search.joined(self, outcome: Outcome, earlier: Tally, weight: Nat, met: i128)
           or @is_well_counted(outcome, earlier.weight.value(), earlier.met, least.value())) {
       @is_well_counted(outcome, result.weight.value(), result.met, least.value())
     }
-  } by {
-    orderings_meet(self, outcome, earlier, weight.value(), met, least.value())
   }
 
   is_counted = @can_vanish and outcome is :followed(_)

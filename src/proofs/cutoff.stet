@@ -490,28 +490,6 @@ proof fn step_keeps_one_ordering(
   claim search.has_one_ordering(branch.outcome, weight * branch.share, least)
 }
 
-// Weights that meet have the orderings of both.
-proof fn orderings_meet(
-  search: Search,
-  outcome: Outcome,
-  earlier: Tally,
-  weight: Int,
-  met: Int,
-  least: Int,
-) {
-  require least >= 0, weight >= 0, search.is_well_counted(outcome, weight, met, least)
-  require earlier.met == 0
-    or search.is_well_counted(outcome, earlier.weight.value(), earlier.met, least)
-
-  spec sum = earlier.weight.value() + weight
-  claim search.has_one_ordering(outcome, sum, least * (earlier.met + met))
-  claim search.has_one_ordering(outcome, sum, least)
-
-  if outcome is :followed(route) {
-    mul_monotonic(1, met, least * certainty * search.ahead().units(route))
-  }
-}
-
 // A route that's dropped leads to none that reaches the cutoff.
 proof fn dropping_loses_nothing(
   search: Search,

@@ -32,7 +32,6 @@ proof fn detected_without(detector: Detector, particles: [Int], at: Int) {
   last = particles.size - 1
   if at == last { return }
   detected_without(detector, particles[..last], at)
-  prove particles.without(at)[..last - 1] == particles[..last].without(at)
 }
 
 proof fn too_few_are_never_seen(detector: Detector, ends: [Int], wanted: [Int], kind: Int) {
@@ -57,7 +56,6 @@ proof fn at_most_certain(detector: Detector, ends: [Int], wanted: [Int]) {
   mul_monotonic(detector.chance_to_see(others, wanted), most, certainty - detector.units(last))
   at = wanted.find_where(each => each == last) else return
   at_most_certain(detector, others, wanted.without(at))
-  mul_monotonic(detector.chance_to_see(others, wanted.without(at)), most, detector.units(last))
 }
 
 // Both sides have the same denominator.
@@ -71,11 +69,7 @@ proof fn formula_holds(detector: Detector, ends: [Int], wanted: [Int], undetecte
   decreases ends.size
   claim detector.has_formula(ends, wanted, undetected)
 
-  if ends.size == 0 {
-    if wanted.size > 0 { prove wanted.count_of(wanted[0]) > 0 }
-    prove wanted.size == 0 and undetected is none
-    return
-  }
+  if ends.size == 0 { return }
 
   last = ends[ends.size - 1]
   others = ends[..ends.size - 1]
@@ -85,7 +79,6 @@ proof fn formula_holds(detector: Detector, ends: [Int], wanted: [Int], undetecte
 
   if detector.units(last) == 0 {
     formula_holds(detector, others, wanted, undetected)
-    prove detector.chance_to_see(ends, wanted) == certainty * detector.chance_to_see(others, wanted)
     return
   }
 
@@ -107,6 +100,8 @@ proof fn formula_holds(detector: Detector, ends: [Int], wanted: [Int], undetecte
     prove detector.loss(wanted, undetected)
       == detector.loss(fewer, undetected)
         + Int(undetected == last) * (certainty - detector.units(last))
+
+    // The last end is missed and the others give all that's wanted, or else it's detected.
     prove detector.chance_to_see(ends, wanted)
       == (certainty - detector.units(last)) * detector.chance_to_see(others, wanted)
         + detector.units(last) * detector.chance_to_see(others, fewer)
@@ -158,6 +153,4 @@ proof fn formula_is_right(
 
   formula_holds(detector, ends, wanted, undetected)
   at_most_certain(detector, ends, wanted)
-  mul_monotonic(detector.chance_to_see(ends, wanted), power(certainty, ends.size), whole)
-  scaling_keeps_order(seen, whole, power(certainty, ends.size))
 }

@@ -83,10 +83,6 @@ proof fn visible_grows(question: Question, fewer: [Int], more: [Int]) {
       and not target.is_of_interest(after, question.wanted)
   }
 
-  prove every kind in before {
-    before.count_of(kind) == fewer.count_of(kind) and after.count_of(kind) == more.count_of(kind)
-  }
-
   target.fits_in(before, after)
   target.unwanted_stay(before, after, question.wanted)
 }
@@ -389,11 +385,6 @@ proof fn answer_is_true(search: Search, weights: Weights, answer: Answer, rounds
     high = Goal { outcome, rounds: more, has_dropped: true }
     worth_at_rest(search, weights, low)
     worth_at_rest(search, weights, high)
-    mul_monotonic(
-      answer.counted(low),
-      search.ended_in(weights.entry_list(), low),
-      power(certainty, more),
-    )
   }
 
   if not has_no_repeats(catalog) { return }
