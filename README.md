@@ -1,6 +1,6 @@
 # Particle Decay Path Finder
 
-An HTTP service on Postgres. Curators keep tables of particles and their decays. An analyst names a starting particle and some final ones, and gets the routes between them with expected counts, the routes that look the same if one particle goes undetected, and a remainder. The arithmetic is exact.
+An HTTP service on Postgres. Curators keep tables of particles and their decays. An analyst names a starting particle and some final ones, and gets the routes between them with expected counts, the routes that look the same if one particle goes undetected, and a remainder. With a detector, it also says how much of each route is seen. The arithmetic is exact.
 
 ## Running it
 
@@ -8,7 +8,7 @@ An HTTP service on Postgres. Curators keep tables of particles and their decays.
     export ADMIN_TOKEN=$(openssl rand -hex 16)
     DATABASE_URL=postgres://localhost/decays tmp/main
 
-It needs an empty database on Postgres 14 or later, and listens on 127.0.0.1:8080 unless HOST or PORT says otherwise. Then, with the same ADMIN_TOKEN:
+It needs a database of its own on Postgres 14 or later, and listens on 127.0.0.1:8080 unless HOST or PORT says otherwise. Then, with the same ADMIN_TOKEN:
 
     post() { curl -s "127.0.0.1:8080$1" -H "Authorization: Bearer $ADMIN_TOKEN" --json "$2"; echo; }
     post /tables '{"name": "charm"}'
@@ -37,6 +37,18 @@ The search answers:
        "other": {"probability": 0, "expected": 0},
        "remainder": {"probability": 0.875432, "expected": 875432}}}
 
+The same search, as a detector sees it:
+
+    post /tables/1/detectors '{"name": "main", "efficiencies": {"K-": 0.8, "pi+": 0.9, "pi0": 0.6}}'
+    post /tables/1/search '{"start": "D*+", "final": ["K-", "pi+", "pi+"], "detector": "main", "cutoff": 1e-6, "count": 1000000}'
+
+Its routes are these, and `totals.matches` and `totals.lookalikes` gain a `seen` too:
+
+    "matches": [{"route": "D*+ -> [D0 -> K- pi+] pi+", "invisible": [], "probability": 0.02708, "expected": 27080,
+                 "seen": {"probability": 0.01754784, "expected": 17547.84}}],
+    "lookalikes": [{"route": "D*+ -> [D0 -> K- pi+ pi0] pi+", "undetected": "pi0", "invisible": [], "probability": 0.097488, "expected": 97488,
+                    "seen": {"probability": 0.0252688896, "expected": 25268.8896}}]
+
 ## The API
 Every request but `GET /healthz` needs a bearer token. A curator may do all that an analyst may, and an admin all that a curator may.
 
@@ -45,18 +57,28 @@ Every request but `GET /healthz` needs a bearer token. A curator may do all that
 | `GET`, `POST /accounts` | admin | `name`, and `role`: `analyst`, `curator` or `admin` |
 | `POST /accounts/:id/token` | admin | None. It returns a new `token`, and ends the last |
 | `DELETE /accounts/:id` | admin | |
-| `GET /tables`, `/tables/:id/particles`, `/tables/:id/decays` | analyst | Decays can be narrowed by `?parent_id=` |
+| `GET /tables`, `/tables/:id/particles`, `/tables/:id/decays`, `/tables/:id/detectors` | analyst | Decays can be narrowed by `?parent_id=` |
 | `POST /tables` | curator | `name` |
 | `POST /tables/:id/particles` | curator | `name`, `stable`, and `charge`, such as `1` or `"-2/3"` |
 | `PATCH /tables/:id/particles/:id` | curator | `name` or `stable` |
 | `POST /tables/:id/decays` | curator | `parent`, `products`, and `probability`, with up to 18 decimal places |
 | `PATCH /tables/:id/decays/:id` | curator | `probability` |
-| `DELETE` a table, a particle or a decay | curator | |
-| `POST /tables/:id/search` | analyst | `start`, `final`, `cutoff`, and optionally `count` and `undecayed` |
+| `POST /tables/:id/detectors` | curator | `name`, and `efficiencies`, such as `{"nu": 0, "K-": 0.8}`, with up to 18 decimal places |
+| `PATCH /tables/:id/detectors/:id` | curator | `name`, or all of `efficiencies` |
+| `DELETE` a table, a particle, a decay or a detector | curator | |
+| `POST /tables/:id/search` | analyst | `start`, `final`, `cutoff`, and optionally `count`, `undecayed` and `detector` |
 
 A list has `items`, and a `next` to pass as `?after=` if there are more. Adding something returns its `id`, and is safe to retry under one `idempotency-key` header. A refusal has an `error`, and may have a `code`, such as `charge_not_conserved`, or the `field` at fault.
 
 In a search, particles decay until they're stable, or are named in `final` or `undecayed`. List a particle in `final` once for each copy. A route is listed, likeliest first, if its probability is at least `cutoff`, which may be 0. `expected` is the probability times `count`, the number of starting particles, which is 1 by default. `other` is what can be neither a match nor a lookalike. The remainder is what the cutoff dropped or the table lacks, and `missing_from` says whose decays those are. Numbers aren't rounded, so one may have hundreds of digits.
+
+### Detectors
+An efficiency is the chance of detecting one copy of a particle, independently of the others. An unlisted particle has 1, and one with 0 is *invisible*. In a search that names a `detector`:
+- Each listed particle is left whole, as if it were in `undecayed`, unless it's of the starting particle's kind.
+- Invisible ends don't count toward a match or a lookalike, and each route names its own in `invisible`. An invisible particle in `final` gets 422 `invisible_particle`.
+- A route's `seen` is the chance that it happens and just the `final` particles are detected. Both lists go by that, greatest first. The cutoff and all the other numbers are about what happens, and not about what's seen.
+- **Losing two visible particles isn't counted.** A route with two or more to spare is `other`, so the real background may be more than the lookalikes' `seen`.
+- Invisible particles can make routes endless. A search that would have to follow one beyond 33 ends gets 422 `too_wide`, which a higher cutoff usually mends.
 
 ## What's proved
 These are about the calls that return, and so not about a search that's refused as too wide.
@@ -68,23 +90,29 @@ These are about the calls that return, and so not about a search that's refused 
 - No search is run on a table that has a decay in it twice. The check for that finds a repeat if and only if there is one.
 
 **Routes**
-- Each listed route begins at the starting particle and is made of the table's decays. It ends only in particles that are stable or were named in `final` or `undecayed`, and none of those decays on the way.
-- Each match ends in exactly the particles asked for, each lookalike in those and its undetected particle, and neither is below the cutoff.
+- Each listed route begins at the starting particle and is made of the table's decays. It ends only in particles that are stable, were named in `final` or `undecayed` or are left whole by the detector, and none of those decays on the way.
+- Each match's visible ends are exactly the particles asked for, each lookalike's are those and its undetected particle, and neither is below the cutoff.
 - No route is listed twice, even with its products in another order.
-- Every match or lookalike whose true probability reaches the cutoff is listed, with exactly that probability. So dropping a branch early never costs one.
+- Every match or lookalike whose true probability reaches the cutoff is listed, with exactly that probability. So dropping a branch early never costs one, and nor do invisible particles.
+
+**Detectors**
+- A detector leaves whole just the particles that it lists, apart from the starting kind, and its invisible ones are just those with 0.
+- A route's `seen` is exactly its probability times the chance that just the particles asked for are detected, and is never more than its probability. That chance comes of taking each end in turn as missed or detected, which is `chance_to_see` in src/detector_spec.stet.
+- A route's `invisible` has just its invisible ends, once for each copy.
+- Working out what's seen loses no route, repeats none and changes no probability.
 
 **The remainder**
-- A search's matches, lookalikes, other outcomes and remainder add up to exactly 1, and each total is the sum of its parts.
+- A search's matches, lookalikes, other outcomes and remainder add up to exactly 1, with or without a detector, and each total is the sum of its parts.
 - `other`, and each particle in `missing_from`, gets no more than its true probability, and lacks no more than is in `below_cutoff`.
 - A branch is counted as `other` only if it's neither a match nor a lookalike, and no further decay could make it one, even a decay that the table lacks.
-- A branch is dropped early only if it would be under the cutoff even with its weight multiplied by its number of orderings. With a cutoff of 0, `below_cutoff` is 0.
+- A branch is dropped early only if it would be under the cutoff even with its weight multiplied by its number of orderings. Where there can be invisible ends, the weight is first divided by a count of the orderings that have met in it. With a cutoff of 0, `below_cutoff` is 0.
 
 A *true probability* is what comes of following every sequence of decays, one particle at a time and with no cutoff, until it ends, reaches a gap in the table or can no longer match or look alike. So a gap that's further down such a branch counts as `other`, and not as missing. That's `chance` in src/search_spec.stet. The proofs about it suppose that no particle's decays add up to more than 1. The lemmas are in src/proofs/, and cutoff.stet there begins with the argument for the cutoff.
 
 ## What's tested, or checked as it runs
-- That a route's true probability is the product of its decays' probabilities, added up over its orderings, is tested against a plain model that writes out every ordering. Its generated tables have up to eight products in a decay, and 17 final particles.
+- That a route's true probability is the product of its decays' probabilities, added up over its orderings, is tested against a plain model that writes out every ordering. Its generated tables have up to eight products in a decay, and 17 final particles. Those with invisible particles are smaller, and have no circles, which have examples of their own.
 - That the remainder covers all that the listed routes missed follows from the proofs above, but isn't a claim of its own. It's tested by hiding some of a table's decays from a search.
-- That a search within the limits gets an answer, that its lists have the likeliest first, and that `missing_from` names a particle once, are tested.
-- Loading and saving rows, looking up a request's names, expected counts and writing the reply are tested, and so are roles, tokens that end during a request, retries and curators who write at the same time.
+- That a search within the limits gets an answer, that its lists are in order, and that `missing_from` names a particle once, are tested.
+- Loading and saving rows, reading a table and its detector as of one moment, looking up a request's names, expected counts and writing the reply are tested, and so are roles, tokens that end during a request, retries and curators who write at the same time.
 - Postgres checks charge, the two products and each particle's total again at every commit, whoever writes. It doesn't refuse a repeated decay, so after an import by SQL that has one, the table's searches get 409 `duplicate_decay` until a copy is removed.
-- test/largest.py runs the fullest table and the widest searches through the built program, while another curator writes. It needs Python and `psql`.
+- test/largest.py runs the fullest table and the widest searches through the built program, while another curator writes, and test/largest_detectors.py does so for detectors. They need Python and `psql`.
