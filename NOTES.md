@@ -1,7 +1,7 @@
 # Notes
 
 ## Open questions about the spec
-- **With invisible particles, may a branch be ruled out because of what the table's decays always give?** Here it isn't. Any particle that's still to decay is taken to be able to vanish, so only visible ends that are left whole rule a branch out. That's on the safe side of rule 8, but a table with `A -> A A` then needs a cutoff above 0, even if A never gives anything invisible. The alternative is to work out which particles can vanish, which only helps where their decays add up to exactly 1.
+- **With invisible particles, may a branch be ruled out because of what the table's decays always give?** Here it isn't. Any particle that's still to decay is taken to be able to vanish, so only visible ends that are left whole rule a branch out. That's on the safe side of rule 8, but a table with `A -> A A` can then be too wide at a low cutoff, even if A never gives anything invisible. The alternative is to work out which particles can vanish, which only helps where their decays add up to exactly 1.
 
 ## Rules that must always hold
 1. No decay in a table gains or loses electric charge.
