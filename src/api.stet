@@ -12,9 +12,9 @@ pub Added is Row
 // Reads a list's `after` and `limit` from the query string.
 pub type Paging = owned.Wanted<500>
 
-// Refuses to add one more where there are `most` already.
-pub fn check_quota(count: Int, most: Int) {
-  if count >= most {
+// Refuses to add to `count` things if there would then be more than `most`.
+pub fn check_quota(count: Int, most: Int, adding: Int = 1) {
+  if count + adding > most {
     fail error.conflict("There's only room for {most}.", code: "quota")
   }
 }

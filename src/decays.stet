@@ -10,6 +10,7 @@ import ./access { Curator, Member, Token }
 import ./api { Added, Paging }
 import ./decay { Accepted, Fraction, Listed, Refusal }
 import ./decay_tables
+import ./mirror { Pairing }
 import ./particles { Name, Particle }
 
 pub fn add_routes(edit router: http.Router<Token>) {
@@ -17,6 +18,7 @@ pub fn add_routes(edit router: http.Router<Token>) {
   router.change("POST /tables/:table_id/decays", add_decay)
   router.change("PATCH /tables/:table_id/decays/:id", change_decay)
   router.change("DELETE /tables/:table_id/decays/:id", remove_decay)
+  router.change("POST /tables/:table_id/mirror", mirror_decays)
 }
 
 const max_per_table = 20_000
@@ -29,6 +31,17 @@ data NewDecay is Json { parent: Name, products: Products, probability: Fraction 
 data DecayView is Json, Row { id: Int, parent: Text, products: List<Text>, probability: Fraction }
 data Revision is Json { probability: Fraction }
 data Filter is http.Query { parent_id: Int? = none }
+
+type Pair = List<Name> where it.size == 2, "must have two names"
+type Pairs = List<Pair> where has_no_name_twice(it), "can't have a name twice"
+
+fn has_no_name_twice(pairs: [Pair]) -> Bool {
+  names = pairs.flat_map(pair => copy pair)
+  Set.of(names).size == names.size
+}
+
+data NewMirrors is Json { parent: Name, pairs: Pairs }
+data Mirrored is Json { added: Int, changed: Int }
 
 fn list_decays(
   member: Member,
@@ -62,10 +75,15 @@ fn add_decay(curator: Curator, edit tx: Tx, table_id: Int, new: NewDecay) -> Cre
     fail explain(refusal)
   }
 
-  count = tx.one<Int>("select count(*) from {access.decays(member, table_id)}")
-  api.check_quota(row.required(count), max_per_table)
-  api.check_quota(others.size, max_per_particle)
+  check_quotas(edit tx, member, table_id, others, adding: 1)
   Created(insert(edit tx, curator, table_id, accepted))
+}
+
+// `others` are the decays that the new ones' parent has already.
+fn check_quotas(edit tx: Tx, member: Member, table_id: Int, others: [Listed], adding: Int) {
+  count = tx.one<Int>("select count(*) from {access.decays(member, table_id)}")
+  api.check_quota(row.required(count), max_per_table, adding)
+  api.check_quota(others.size, max_per_particle, adding)
 }
 
 fn insert(edit tx: Tx, curator: Curator, table_id: Int, accepted: Accepted) -> Added {
@@ -89,9 +107,13 @@ fn change_decay(curator: Curator, edit tx: Tx, table_id: Int, id: Int, revision:
   saved = error.found(tx.find<Listed>(listed(member, table_id), id))
   others = decays_of(edit tx, member, table_id, saved.parent_id).filter(other => other.id != id)
   if not decay.has_room(others, revision.probability) { fail explain(:over_certainty) }
+  revise(edit tx, curator, table_id, id, revision.probability)
+}
+
+fn revise(edit tx: Tx, curator: Curator, table_id: Int, id: Int, probability: Fraction) {
   tx.must_change("""
     update {access.editable_decays(curator, table_id)}
-    set probability = {revision.probability} where id = {id}
+    set probability = {probability} where id = {id}
     """)
 }
 
@@ -99,15 +121,51 @@ fn remove_decay(curator: Curator, edit tx: Tx, table_id: Int, id: Int) {
   tx.must_change("delete from {access.editable_decays(curator, table_id)} where id = {id}")
 }
 
+fn mirror_decays(curator: Curator, edit tx: Tx, table_id: Int, new: NewMirrors) -> Mirrored {
+  member = curator.member
+  decay_tables.check_exists(edit tx, member, table_id)
+  known = tx.all<Particle>("select * from {access.particles(member, table_id)}")
+  parent = particles.find(known, new.parent, "parent")
+  pairing = pairing_of(new.pairs, known)
+  by_id = Map.of(known, particle => (particle.id, copy particle))
+  antiparticle = mirror.particle_of(by_id, pairing.antiparticle(parent.id))
+
+  originals = decays_of(edit tx, member, table_id, parent.id)
+  existing = decays_of(edit tx, member, table_id, antiparticle.id)
+  plan = pairing.plan(parent.id, originals, existing)
+  added = plan.accept(antiparticle, by_id) catch refusal { fail explain(refusal) }
+  check_quotas(edit tx, member, table_id, existing, adding: added.size)
+
+  // Adding locks particles and revising locks decays, which is the order that removing a table has.
+  changed = plan.changed(existing)
+  for accepted in added { _ = insert(edit tx, curator, table_id, accepted) }
+  for each in changed {
+    revise(edit tx, curator, table_id, each.id, each.probability)
+  }
+
+  Mirrored { added: added.size, changed: changed.size }
+}
+
+fn pairing_of(pairs: Pairs, known: [Particle]) -> Pairing {
+  var ids = List<(Int, Int)>()
+  for index, pair in pairs {
+    found = particles.find_all(known, pair, "pairs[{index}]")
+    ids.push((found[0].id, found[1].id))
+  }
+
+  Pairing(ids)
+}
+
 fn decays_of(edit tx: Tx, member: Member, table_id: Int, parent_id: Int) -> List<Listed> {
-  tx.all<Listed>("select * from {listed(member, table_id).where("parent_id = {parent_id}")}")
+  rows = listed(member, table_id).where("parent_id = {parent_id}")
+  tx.all<Listed>("select * from {rows} order by id")
 }
 
 pub fn listed(member: Member, table_id: Int) -> sql.Rows<Listed> {
   """
     select decay.id, decay.parent_id, decay.probability, array(
       select product.particle_id from {access.products(member, table_id)}
-      where product.decay_id = decay.id) as products
+      where product.decay_id = decay.id order by product.position) as products
     from {access.decays(member, table_id)}
     """
 }

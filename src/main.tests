@@ -915,6 +915,164 @@ test "a search sees its table and its detector as of one moment" {
   })
 }
 
+// ## Mirrors
+
+const all_pairs: Str =
+  `[["D*+","D*-"],["anti-D0","D0"],["K+","K-"],["pi+","pi-"],["e+","e-"],["nu","anti-nu"]]`
+
+fn mirror_body(parent: Str, pairs: Str = all_pairs) -> Text {
+  json.object().put("parent", parent).raw("pairs", pairs).finish()
+}
+
+fn post_mirror(table: Str, parent: Str, pairs: Str = all_pairs) -> Reply {
+  admin().post("{table}/mirror", mirror_body(parent, pairs))
+}
+
+// If it's the first table, its particles' ids count from 1, and so do its decays'.
+fn add_table_to_mirror() -> Text {
+  table = add_table("to mirror")
+  for (names, charge, stable) in [
+    ("D*+", "1", false),
+    ("D*-", "-1", false),
+    ("D0 anti-D0 K0L", "0", false),
+    ("K+ pi+ e+", "1", true),
+    ("K- pi- e-", "-1", true),
+    ("pi0 nu anti-nu", "0", true),
+  ] {
+    for name in names.words() { _ = add_particle(table, name, charge, stable) }
+  }
+
+  add_charm_decays(table, [
+    ("D*+", "D0 pi+", "0.677"),
+    ("D0", "K- pi+", "0.04"),
+    ("D0", "K- pi+ pi0", "0.144"),
+    ("D0", "K- e+ nu", "0.035"),
+    ("K0L", "pi- e+ nu", "0.2"),
+  ])
+  table
+}
+
+// A line for each of a particle's decays, with its id, its products and its probability.
+fn decay_lines(table: Str, parent: Str) -> List<Text> {
+  listed = json.parse(admin().get("{table}/decays").body)
+  var lines = List<Text>()
+  for item in listed.at("items").items() {
+    if item.at("parent").text() != parent { continue }
+    products = item.at("products").decode<List<Text>>().join(" ")
+    probability = item.at("probability").json().without_trailing_zeros()
+    lines.push("{item.at("id").int()}: {products} {probability}")
+  }
+
+  lines
+}
+
+fn is_refused(reply: Reply, status: Int, code: Str) -> Bool {
+  reply.status() == status and reply.text_at("code") == code
+}
+
+test "a particle's decays are mirrored, searched, revised and mirrored again" {
+  with_server(() => {
+    table = add_table_to_mirror()
+    first = add_member("cy", :curator).post("{table}/mirror", mirror_body("D0"))
+    expect first.status() == 200 and first.body == `{"added":3,"changed":0}`
+    expect decay_lines(table, "anti-D0")
+      == ["6: K+ pi- 0.04", "7: K+ pi- pi0 0.144", "8: K+ e- anti-nu 0.035"]
+    expect decay_lines(table, "D*-").is_empty()
+    expect post_mirror(table, "D0").body == `{"added":0,"changed":0}`
+
+    expect post_mirror(table, "D*+").body == `{"added":1,"changed":0}`
+    found = admin().post("{table}/search", `{"start":"D*-","final":["K+","pi-","pi-"],"cutoff":0}`)
+    expect column(found, "matches", "route") == `"D*- -> [anti-D0 -> K+ pi-] pi-"`
+    expect column(found, "matches", "probability") == "0.02708"
+    expect column(found, "lookalikes", "undetected") == `"pi0"`
+    expect column(found, "lookalikes", "probability") == "0.097488"
+    expect found.json_at("totals.other.probability") == "0.023695"
+    expect found.json_at("totals.remainder.probability") == "0.851737"
+
+    expect admin().patch("{table}/decays/2", `{"probability":0.0395}`).status() == 204
+    _ = add_decay(table, "anti-D0", "K- pi+", "0.00015")
+    expect post_mirror(table, "D0").body == `{"added":0,"changed":1}`
+    expect decay_lines(table, "anti-D0")
+      == ["6: K+ pi- 0.0395", "7: K+ pi- pi0 0.144", "8: K+ e- anti-nu 0.035", "10: K- pi+ 0.00015"]
+    expect decay_lines(table, "D0")
+      == ["2: K- pi+ 0.0395", "3: K- pi+ pi0 0.144", "4: K- e+ nu 0.035"]
+
+    expect post_mirror(table, "K0L").body == `{"added":1,"changed":0}`
+    expect decay_lines(table, "K0L") == ["5: pi- e+ nu 0.2", "11: pi+ e- anti-nu 0.2"]
+    expect admin().patch("{table}/decays/11", `{"probability":0.21}`).status() == 204
+    expect post_mirror(table, "K0L").body == `{"added":0,"changed":0}`
+    expect decay_lines(table, "K0L") == ["5: pi- e+ nu 0.2", "11: pi+ e- anti-nu 0.21"]
+
+    expect post_mirror(table, "pi+").body == `{"added":0,"changed":0}`
+  })
+}
+
+test "a request to mirror that makes no sense is refused, and changes nothing" {
+  with_server(() => {
+    table = add_table_to_mirror()
+    _ = add_particle(add_table("other"), "mu+", "1")
+    before = admin().get("{table}/decays")
+    expect add_member("ann", :analyst).post("{table}/mirror", mirror_body("D0")).status() == 403
+    for pairs in [
+      `[["K+"]]`,
+      `[[]]`,
+      `[["K+","K-","pi0"]]`,
+      `[["pi0","pi0"]]`,
+      `[["K+","K-"],["K-","K+"]]`,
+      `[["K+","K-"],["mu+","K-"]]`,
+      `[["K+","K -"]]`,
+      "null",
+    ] {
+      expect post_mirror(table, "D0", pairs).status() == 400
+    }
+
+    for (reply, field) in [
+      (post_mirror(table, "D0", `[["K+","K-"],["mu+","e-"]]`), "pairs[1][0]"),
+      (post_mirror(table, "pi+", `[["e-","mu+"]]`), "pairs[0][1]"),
+      (post_mirror(table, "B0"), "parent"),
+    ] {
+      expect is_refused(reply, 422, "unknown_particle") and reply.text_at("field") == field
+    }
+
+    expect admin().post("{table}/mirror", `{"parent":"D0"}`).status() == 400
+    expect post_mirror("/tables/9", "D0").status() == 404
+    expect post_mirror(table, "D0", "[]").body == `{"added":0,"changed":0}`
+    expect admin().get("{table}/decays").body == before.body
+  })
+}
+
+test "no mirror is saved if one of them would break a rule" {
+  with_server(() => {
+    table = add_table_to_mirror()
+    anti_d0 = "{table}/particles/4"
+    expect admin().patch(anti_d0, `{"stable":true}`).status() == 204
+    expect is_refused(post_mirror(table, "D0"), 409, "stable_parent")
+    expect admin().patch(anti_d0, `{"stable":false}`).status() == 204
+
+    _ = add_decay(table, "anti-D0", "pi- K+", "0.01")
+    _ = add_decay(table, "anti-D0", "pi0 pi0", "0.781000000000000001")
+    before = admin().get("{table}/decays")
+    without_electrons = all_pairs.replace(`["e+","e-"],`, "")
+    expect is_refused(post_mirror(table, "D0", without_electrons), 422, "charge_not_conserved")
+    expect is_refused(post_mirror(table, "D0"), 409, "over_certainty")
+    expect admin().get("{table}/decays").body == before.body
+
+    expect admin().patch("{table}/decays/7", `{"probability":0.781}`).status() == 204
+    expect post_mirror(table, "D0").body == `{"added":2,"changed":1}`
+  })
+}
+
+test "mirrors may take the probability that another gives up in the same request" {
+  with_server(() => {
+    table = add_table_to_mirror()
+    _ = add_decay(table, "anti-D0", "K+ pi-", "0.01")
+    _ = add_decay(table, "anti-D0", "pi0 pi- K+", "0.99")
+    expect post_mirror(table, "D0").body == `{"added":1,"changed":2}`
+    expect decay_lines(table, "anti-D0")
+      == ["6: K+ pi- 0.04", "7: pi0 pi- K+ 0.144", "8: K+ e- anti-nu 0.035"]
+  })
+}
+
 // ## Every route
 
 test "a retry doesn't add a decay twice, even if a reply is lost" {
@@ -950,6 +1108,7 @@ const requests: List<(Text, Text, Text)> = [
   ("DELETE", "/tables/1/particles/1", "\{}"),
   ("POST", "/tables/1/decays", `{"parent":"D0","products":["pi+","pi-"],"probability":0.1}`),
   ("PATCH", "/tables/1/decays/1", `{"probability":0.5}`),
+  ("POST", "/tables/1/mirror", `{"parent":"D0","pairs":[["D0","pi0"]]}`),
   ("POST", "/tables/1/detectors", `{"name":"spare","efficiencies":{"K-":0.8}}`),
   ("PATCH", "/tables/1/detectors/1", `{"efficiencies":{"K-":0.5}}`),
   ("DELETE", "/tables/1/detectors/1", "\{}"),
@@ -992,6 +1151,7 @@ fn set_up_team(name: Str) -> Customer {
   _ = curator.post("{table}/particles", `{"name":"eta","charge":0,"stable":false}`)
   _ = curator.post("{table}/decays", `{"parent":"D0","products":["K-","pi+"],"probability":0.04}`)
   _ = add_decay(table, "pi0", "gamma gamma", "0.988")
+  _ = curator.post("{table}/mirror", mirror_body("D0", `[["D0","eta"],["pi0","gamma"]]`))
   _ = analyst.get("{table}/decays?after={analyst.get("{table}/decays?limit=1").text_at("next")}")
   _ = curator.post("{table}/detectors", `{"name":"main","efficiencies":{"K-":0.8,"pi0":0}}`)
   _ = curator.patch(add_detector(table, "spare", `{}`), `{"efficiencies":{"gamma":0,"pi+":0.9}}`)
