@@ -43,4 +43,5 @@
 - Searches aren't saved, and nor are a table's earlier values.
 - Account 1 is the admin whose token is ADMIN_TOKEN. It can't be removed, or given another token.
 - One account's writes take turns, except for account 1's. A read that has begun when its token ends may finish.
+- The largest mirror takes about four seconds, and several times that if others are writing. Writes to any table may then wait for it, for up to 15 seconds.
 - Removing a table ignores an `idempotency-key`, so a retry gets 404. The fullest takes about ten seconds, and writes to it wait.

@@ -18,7 +18,11 @@ pub fn add_routes(edit router: http.Router<Token>) {
   router.change("POST /tables/:table_id/decays", add_decay)
   router.change("PATCH /tables/:table_id/decays/:id", change_decay)
   router.change("DELETE /tables/:table_id/decays/:id", remove_decay)
-  router.change("POST /tables/:table_id/mirror", mirror_decays)
+
+  // The largest takes seconds, and is tried several times if others are writing.
+  router.with(http.Options { time_limit: 3m }, group => {
+    group.change("POST /tables/:table_id/mirror", mirror_decays)
+  })
 }
 
 const max_per_table = 20_000

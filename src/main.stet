@@ -47,6 +47,10 @@ fn main() {
   var opened = db.open_from_settings(db.all_serializable())
   opened.migrate<database.Migrations>()
 
+  // A transaction that keeps losing to other writes gets to run alone, if it takes no longer than
+  // this. The largest mirror takes about four seconds, and would otherwise lose every time.
+  opened.max_write_pause = 15s
+
   // Up to four cores serve requests. They share what's created above, and the database's
   // connections. Each has its own copy of anything that's created inside this call.
   cores.each(config.core_count(port), _ => {
