@@ -359,6 +359,7 @@ test "a table is removed whole, whatever is written to it at the same time" {
     ("POST", "/decays", `{"parent":"pi0","products":["gamma","gamma"],"probability":1}`, 201),
     ("PATCH", "/decays/1", `{"probability":0.5}`, 204),
     ("DELETE", "/decays/1", "", 204),
+    ("POST", "/mirror", `{"parent":"D0","pairs":[["D0","pi0"]]}`, 200),
     ("POST", "/detectors", `{"name":"spare","efficiencies":{"gamma":0.7}}`, 201),
     ("PATCH", "/detectors/1", `{"efficiencies":{"gamma":0.7}}`, 204),
     ("DELETE", "/detectors/1", "", 204),
@@ -1073,6 +1074,114 @@ test "mirrors may take the probability that another gives up in the same request
   })
 }
 
+test "mirrors fill a table's last three places, and none is saved if only two are left" {
+  set_time_limit(120s)
+  with_server(() => {
+    table = add_table_to_mirror()
+
+    // Ten more particles get 19,993 decays, each into a different pair of 100 others.
+    import_rows([
+      "insert into particle select n, 1, 'x' || n, 0, false from generate_series(100, 199) n",
+      "insert into decay select 100 + n, 1, 100 + n / 2000, 0.0001 from generate_series(0, 19992) n",
+      "insert into product select 1, id, 1, 100 + id % 50 from decay where id >= 100",
+      "insert into product select 1, id, 2, 150 + id / 50 % 40 from decay where id >= 100",
+      "analyze particle, decay, product",
+    ])
+
+    expect is_refused(post_mirror(table, "D0"), 409, "quota")
+    expect admin().get("{table}/decays?parent_id=4").int_at("items.size") == 0
+    expect admin().delete("{table}/decays/100").status() == 204
+    expect post_mirror(table, "D0").body == `{"added":3,"changed":0}`
+
+    // A full table still has room for a revision.
+    expect admin().patch("{table}/decays/2", `{"probability":0.0395}`).status() == 204
+    expect post_mirror(table, "D0").body == `{"added":0,"changed":1}`
+  })
+}
+
+test "mirrors count toward their parent's 2,000 decays" {
+  with_server(() => {
+    table = add_table_to_mirror()
+    import_rows([
+      "insert into particle select n, 1, 'x' || n, 0, true from generate_series(100, 199) n",
+      "insert into decay select 100 + n, 1, 4, 0.0001 from generate_series(0, 1997) n",
+      "insert into product select 1, id, 1, 100 + id % 50 from decay where id >= 100",
+      "insert into product select 1, id, 2, 150 + id / 50 % 40 from decay where id >= 100",
+      "analyze particle, decay, product",
+    ])
+
+    expect is_refused(post_mirror(table, "D0"), 409, "quota")
+    expect admin().delete("{table}/decays/100").status() == 204
+    expect post_mirror(table, "D0").body == `{"added":3,"changed":0}`
+    expect post_mirror(table, "D0").body == `{"added":0,"changed":0}`
+  })
+}
+
+test "a search sees all of a request's mirrors or none" {
+  with_server(() => {
+    table = add_table_to_mirror()
+    _ = add_decay(table, "anti-D0", "K+ pi-", "0.01")
+    body = `{"start":"anti-D0","final":["K+","pi-"],"cutoff":0}`
+    before = admin().post("{table}/search", body).body
+    replies = simulate(only: [], () => tasks.map_index(3, i => {
+      if i == 0 { post_mirror(table, "D0").body } else { admin().post("{table}/search", body).body }
+    }))
+
+    after = admin().post("{table}/search", body).body
+    expect replies[0] == `{"added":2,"changed":1}` and after != before
+    expect replies[1..].all(seen => seen == before or seen == after)
+  })
+}
+
+test "a mirror isn't added twice, whatever else adds it at the same time" {
+  is_by_hand = each(false, true)
+  with_server(() => {
+    table = add_table_to_mirror()
+    replies = simulate(only: [], () => tasks.map_index(2, i => {
+      if i == 1 and is_by_hand { return post_decay(table, "anti-D0", "pi- K+", "0.5") }
+      post_mirror(table, "D0")
+    }))
+
+    if not is_by_hand {
+      expect replies.map(reply => reply.int_at("added")).sorted() == [0, 3]
+    } else if replies[1].status() == 201 {
+      expect replies[0].body == `{"added":2,"changed":1}`
+    } else {
+      expect replies[0].int_at("added") == 3 and is_refused(replies[1], 409, "duplicate_decay")
+    }
+
+    expect column(admin().get("{table}/decays?parent_id=4"), "items", "probability")
+      == "0.040000000000000000 0.144000000000000000 0.035000000000000000"
+  })
+}
+
+test "two particles that are mirrored onto each other at once end up alike" {
+  with_server(() => {
+    table = add_table_to_mirror()
+    _ = add_decay(table, "anti-D0", "K+ pi-", "0.01")
+    parents = ["D0", "anti-D0"]
+    changed = simulate(only: [], () => {
+      tasks.map_index(2, i => post_mirror(table, parents[i]).int_at("changed"))
+    })
+
+    expect changed.sorted() == [0, 1]
+    expect column(admin().get("{table}/decays?parent_id=3"), "items", "probability")
+      == column(admin().get("{table}/decays?parent_id=4"), "items", "probability")
+  })
+}
+
+test "a request saves all of its mirrors or none, whatever fails" {
+  with_server(() => {
+    table = add_table_to_mirror()
+    _ = add_decay(table, "anti-D0", "K+ pi-", "0.01")
+    reply = simulate(() => post_mirror(table, "D0"))
+    rows = test_db.rows("select probability::float8 from decay where parent_id = 4 order by id")
+    saved = rows.filter_map(columns => copy columns[0])
+    expect saved == ["0.04", "0.144", "0.035"]
+      or (saved == ["0.01"] and reply.end is not :status(200))
+  })
+}
+
 // ## Every route
 
 test "a retry doesn't add a decay twice, even if a reply is lost" {
@@ -1094,6 +1203,21 @@ test "a retry of a new detector gets its id, even if a reply is lost" {
     _ = simulate(only: [:lost_reply], () => curator.post(path, body))
     expect curator.post(path, body).int_at("id") == admin().get(path).int_at("items.0.id")
     expect admin().get(path).int_at("items.size") == 1
+  })
+}
+
+test "a retry of a mirror gets the first counts, and doesn't undo a later revision" {
+  with_server(() => {
+    table = add_table_to_mirror()
+    curator = add_member("cy", :curator).with_header("idempotency-key", "k")
+    (path, body) = ("{table}/mirror", mirror_body("D0"))
+    _ = simulate(only: [:lost_reply], () => curator.post(path, body))
+    expect curator.post(path, body).body == `{"added":3,"changed":0}`
+
+    id = admin().get("{table}/decays?parent_id=4").int_at("items.0.id")
+    expect admin().patch("{table}/decays/{id}", `{"probability":0.05}`).status() == 204
+    expect curator.post(path, body).body == `{"added":3,"changed":0}`
+    expect decay_lines(table, "anti-D0")[0] == "{id}: K+ pi- 0.05"
   })
 }
 
