@@ -124,6 +124,16 @@ test "invisible ends don't count, and a particle that's still to decay may vanis
   expect lines([("ABxxx", 1)], from_a("x", invisible: "z")) == ["other: 1"]
 }
 
+test "a branch isn't ruled out because of what the table's decays always give" {
+  // A always gives two x or more, and never a z.
+  decays: List<(Str, Fraction)> = [("AAA", 0.5), ("Axx", 0.5)]
+  expect lines(decays, from_a("x", 0.5)) == ["A -> x x less x: 0.5", "other: 0.5"]
+
+  // Only A -> [A -> x x] [A -> x x] has shown too many by the time that the cutoff is reached.
+  expect lines(decays, from_a("x", 0.5, invisible: "z"))
+    == ["A -> x x less x: 0.5", "cut: 0.375", "other: 0.125"]
+}
+
 test "an invisible particle that always decays changes nothing" {
   decays: List<(Str, Fraction)> = [("AAA", 0.5), ("Axx", 0.4)]
   expect lines(decays, from_a("xxx", invisible: "A")) == lines(decays, from_a("xxx"))
