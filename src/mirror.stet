@@ -1,4 +1,6 @@
 // Works out what mirroring a particle's decays does to those of its antiparticle.
+part mirror_spec, proofs/mirror
+
 import ./decay { Accepted, Fraction, Listed, Refusal, certainty }
 import ./particles { Particle }
 
@@ -7,6 +9,16 @@ pub type Pairing { partners: Map<Int, Int> }
 
 // No particle may be in `pairs` twice.
 pub fn Pairing.new(pairs: [(Int, Int)]) -> Pairing {
+  claim if are_apart(pairs) {
+    result.is_mutual() and every (first, second) in pairs {
+      result.antiparticle(first) == second and result.antiparticle(second) == first
+    }
+  }
+
+  claim every id: Int {
+    result.antiparticle(id) == id or any pair in pairs { is_in(id, pair) }
+  }
+
   var partners = Map<Int, Int>()
   for (first, second) in pairs {
     partners[first] = second
@@ -27,24 +39,184 @@ pub data Plan { kept: List<Listed>, added: List<Mirror> }
 
 // `originals` are the parent's decays, and `existing` are its antiparticle's.
 pub fn Pairing.plan(self, parent_id: Int, originals: [Listed], existing: [Listed]) -> Plan {
-  // The same products in another order are the same decay.
-  mirrors = Map.of(originals, original => {
-    products = original.products.map(id => @antiparticle(id))
-    (products.sorted(), Mirror { products, probability: original.probability })
-  })
+  // The antiparticle has the mirror of each original.
+  claim every original in originals {
+    (any listed in result.kept { @is_mirror(listed.products, original) })
+      or any mirror in result.added { @is_mirror(mirror.products, original) }
+  }
 
-  is_own_antiparticle = @antiparticle(parent_id) == parent_id
-  kept = existing.map(listed => match mirrors.get(listed.products.sorted()) {
-    some(mirror) if not is_own_antiparticle => Listed { ..listed, probability: mirror.probability }
-    else => listed
-  })
+  // If it's a different particle, each mirror has exactly its original's probability.
+  claim if @antiparticle(parent_id) != parent_id and @is_mutual() and has_no_repeats(originals) {
+    every original in originals {
+      (every listed in result.kept {
+        if @is_mirror(listed.products, original) { listed.probability == original.probability }
+      })
+        and every mirror in result.added {
+          if @is_mirror(mirror.products, original) { mirror.probability == original.probability }
+        }
+    }
+  }
+
+  // No decay is lost, and only the probability of a mirror onto a different particle changes.
+  claim result.kept.size == existing.size and every at, listed in result.kept {
+    listed == existing[at]
+      or (listed == Listed { ..existing[at], probability: listed.probability }
+        and @antiparticle(parent_id) != parent_id
+        and any original in originals {
+          @is_exact_mirror(listed.products, listed.probability, original)
+        })
+  }
+
+  // Nothing but a mirror is added, and never one that would repeat a decay.
+  claim are_different(result.added)
+  claim every mirror in result.added {
+    (any original in originals {
+      @is_exact_mirror(mirror.products, mirror.probability, original)
+    }) and (every listed in existing { not is_permutation(listed.products, mirror.products) })
+  }
+
+  mirrors = @mirrors_of(originals)
+  added = lacking(existing, mirrors)
+  if @antiparticle(parent_id) == parent_id { return Plan { kept: existing, added } }
+
+  kept = existing.map(listed => revised(listed, mirrors))
+  prove every at, listed in kept {
+    listed == Listed { ..existing[at], probability: listed.probability }
+      and ((listed == existing[at]
+          and every _, mirror in mirrors { not is_permutation(listed.products, mirror.products) })
+        or any _, mirror in mirrors {
+          is_permutation(listed.products, mirror.products)
+            and listed.probability == mirror.probability
+        })
+  }
+
+  prove every at, listed in kept {
+    (listed == existing[at]
+        and every original in originals { not @is_mirror(listed.products, original) })
+      or any original in originals {
+        @is_exact_mirror(listed.products, listed.probability, original)
+      }
+  }
+
+  prove every listed in kept {
+    if @is_mutual()
+        and has_no_repeats(originals)
+        and (any original in originals {
+          @is_exact_mirror(listed.products, listed.probability, original)
+        }) {
+      every original in originals {
+        if @is_mirror(listed.products, original) { listed.probability == original.probability }
+      }
+    }
+  } by {
+    @is_exact_for_all(listed.products, listed.probability, originals)
+  }
+
+  prove every mirror in added {
+    if @is_mutual() and has_no_repeats(originals) {
+      every original in originals {
+        if @is_mirror(mirror.products, original) { mirror.probability == original.probability }
+      }
+    }
+  } by {
+    @is_exact_for_all(mirror.products, mirror.probability, originals)
+  }
+
+  Plan { kept, added }
+}
+
+// The same products in another order are the same decay, so each key is its mirror's, sorted.
+type Mirrors = Map<List<Int>, Mirror>
+
+fn Pairing.mirrors_of(self, originals: [Listed]) -> Mirrors {
+  claim are_keyed(result)
+  claim every _, mirror in result {
+    any original in originals {
+      @is_exact_mirror(mirror.products, mirror.probability, original)
+    }
+  }
+
+  claim every original in originals {
+    any _, mirror in result { @is_mirror(mirror.products, original) }
+  }
+
+  var mirrors = Mirrors()
+  for done, original in originals {
+    invariant are_keyed(mirrors)
+    invariant every _, mirror in mirrors {
+      any each in originals { @is_exact_mirror(mirror.products, mirror.probability, each) }
+    }
+
+    invariant every each in originals[..done] {
+      mirrors.has(each.products.map(id => @antiparticle(id)).sorted())
+    }
+
+    products = original.products.map(id => @antiparticle(id))
+    mirrors[products.sorted()] = Mirror { products, probability: original.probability }
+  }
+
+  mirrors
+}
+
+fn revised(listed: Listed, mirrors: Mirrors) -> Listed {
+  proved require are_keyed(mirrors)
+  claim result == Listed { ..listed, probability: result.probability }
+  claim every _, mirror in mirrors {
+    if is_permutation(listed.products, mirror.products) { result.probability == mirror.probability }
+  }
+
+  claim result == listed
+    or any _, mirror in mirrors { is_permutation(listed.products, mirror.products) }
+
+  mirror = mirrors.get(listed.products.sorted()) else return listed
+  Listed { ..listed, probability: mirror.probability }
+}
+
+// Returns the mirrors that aren't among `existing`.
+fn lacking(existing: [Listed], mirrors: Mirrors) -> List<Mirror> {
+  proved require are_keyed(mirrors)
+  claim every _, mirror in mirrors {
+    result.has(mirror)
+      or any listed in existing { is_permutation(listed.products, mirror.products) }
+  }
+
+  claim every mirror in result {
+    (any _, each in mirrors { each == mirror })
+      and every listed in existing { not is_permutation(listed.products, mirror.products) }
+  }
+
+  claim are_different(result)
 
   present = Set.of(existing.map(listed => listed.products.sorted()))
-  Plan { kept, added: mirrors.values().filter(mirror => not present.has(mirror.products.sorted())) }
+  all = mirrors.values()
+  prove every mirror in all {
+    present.has(mirror.products.sorted())
+      == any listed in existing { is_permutation(listed.products, mirror.products) }
+  }
+
+  prove all.all_distinct(mirror => mirror.products.sorted())
+  prove are_different(all)
+  all.filter(mirror => not present.has(mirror.products.sorted()))
 }
 
 // Returns the decays to add, if the whole plan may be saved. `by_id` has the table's particles.
 pub fn Plan.accept(self, antiparticle: Particle, by_id: Map<Int, Particle>) -> List<Accepted> {
+  claim if succeeds {
+    result.size == @added.size and every at, mirror in @added {
+      result[at].parent == antiparticle
+        and result[at].products == mirror.products.map(id => particle_of(by_id, id))
+        and result[at].probability == mirror.probability
+    }
+  }
+
+  claim succeeds
+    == (@total() <= certainty and every mirror in @added {
+      mirror.products.size >= 2
+        and mirror.products.map(id => particle_of(by_id, id)).sum(product => product.charge_thirds)
+          == antiparticle.charge_thirds
+        and not antiparticle.is_stable
+    })
+
   // Each is judged alone here, since a plan adds no repeat and its total is judged below.
   accepted = @added.map(mirror => {
     products = mirror.products.map(id => particle_of(by_id, id))
@@ -61,6 +233,12 @@ pub fn Plan.accept(self, antiparticle: Particle, by_id: Map<Int, Particle>) -> L
 
 // Returns the kept decays whose probability differs. `existing` is what the plan was made from.
 pub fn Plan.changed(self, existing: [Listed]) -> List<Listed> {
+  require existing.size == @kept.size
+  claim result
+    == range_list(0, @kept.size)
+      .filter(at => @kept[at].probability != existing[at].probability)
+      .map(at => @kept[at])
+
   var changed = List<Listed>()
   for at, listed in @kept {
     if listed.probability != existing[at].probability { changed.push(listed) }

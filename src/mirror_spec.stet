@@ -1,0 +1,53 @@
+// The terms of the claims about mirrors. None of this is built into the program.
+part of mirror
+
+// These are the original's products, each replaced by its antiparticle, in any order.
+spec fn Pairing.is_mirror(self, products: [Int], original: Listed) -> Bool {
+  is_permutation(products, original.products.map(id => @antiparticle(id)))
+}
+
+spec fn Pairing.is_exact_mirror(
+  self,
+  products: [Int],
+  probability: Fraction,
+  original: Listed,
+) -> Bool {
+  @is_mirror(products, original) and probability == original.probability
+}
+
+// No two of these are into the same products.
+spec fn has_no_repeats(decays: [Listed]) -> Bool {
+  every j in 0..decays.size {
+    every i in 0..j { not is_permutation(decays[i].products, decays[j].products) }
+  }
+}
+
+spec fn are_different(mirrors: [Mirror]) -> Bool {
+  every j in 0..mirrors.size {
+    every i in 0..j { not is_permutation(mirrors[i].products, mirrors[j].products) }
+  }
+}
+
+// No particle is in two pairs, or twice in one.
+spec fn are_apart(pairs: [(Int, Int)]) -> Bool {
+  every j, (first, second) in pairs {
+    first != second
+      and every i in 0..j { not is_in(first, pairs[i]) and not is_in(second, pairs[i]) }
+  }
+}
+
+spec fn is_in(id: Int, pair: (Int, Int)) -> Bool { id == pair.0 or id == pair.1 }
+
+// Each particle is its antiparticle's antiparticle.
+spec fn Pairing.is_mutual(self) -> Bool {
+  every id: Int { @antiparticle(@antiparticle(id)) == id }
+}
+
+spec fn are_keyed(mirrors: Mirrors) -> Bool {
+  every key, mirror in mirrors { key == mirror.products.sorted() }
+}
+
+// In a Fraction's units.
+spec fn Plan.total(self) -> Int {
+  @kept.sum(listed => listed.probability.units) + @added.sum(mirror => mirror.probability.units)
+}
