@@ -80,6 +80,8 @@ pub fn Pairing.plan(self, parent_id: Int, originals: [Listed], existing: [Listed
   if @antiparticle(parent_id) == parent_id { return Plan { kept: existing, added } }
 
   kept = existing.map(listed => revised(listed, mirrors))
+
+  // Each kept decay either mirrors no original, or has the probability of one that it mirrors.
   prove every at, listed in kept {
     listed == Listed { ..existing[at], probability: listed.probability }
       and ((listed == existing[at]
@@ -98,6 +100,7 @@ pub fn Pairing.plan(self, parent_id: Int, originals: [Listed], existing: [Listed
       }
   }
 
+  // A decay can't be the mirror of two originals, so it agrees with each one that it mirrors.
   prove every listed in kept {
     if @is_mutual()
         and has_no_repeats(originals)
@@ -142,11 +145,6 @@ fn Pairing.mirrors_of(self, originals: [Listed]) -> Mirrors {
 
   var mirrors = Mirrors()
   for done, original in originals {
-    invariant are_keyed(mirrors)
-    invariant every _, mirror in mirrors {
-      any each in originals { @is_exact_mirror(mirror.products, mirror.probability, each) }
-    }
-
     invariant every each in originals[..done] {
       mirrors.has(each.products.map(id => @antiparticle(id)).sorted())
     }

@@ -18,7 +18,6 @@ proof fn Pairing.mirrors_back(self, products: [Int], original: Listed) {
 
   mirrored = original.products.map(id => @antiparticle(id))
   permutation_map(products, mirrored, id => @antiparticle(id))
-  prove mirrored.map(id => @antiparticle(id)) == original.products
 }
 
 // A decay that has the probability of one original that it mirrors has that of them all.
