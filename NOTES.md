@@ -19,7 +19,7 @@
 
 ## Other rules
 - One server is one collaboration. All of its members read every table, and any of its curators may change any table.
-- Tables are written only through the API. The checks against other writers stay, and no more are added: Postgres keeps rules 1 and 2, and a search checks rule 9.
+- Tables are written only through the API. The checks against other writers stay, and no more are added: Postgres keeps rules 1 and 2, and a search checks rule 9. So a decay that was imported twice is mirrored once, with the later copy's probability.
 - Every copy of a particle that's named in `final` or `undecayed` is left whole, even the starting particle. So a search for `pi0 gamma gamma` counts `D0 -> pi0 [pi0 -> gamma gamma]` as `other`.
 - A particle that the search's detector lists is left whole too, unless it's of the starting particle's kind.
 - An unstable particle can be the undetected one only when it's left whole. A `pi0` that goes on to two photons counts as two.

@@ -63,6 +63,7 @@ Every request but `GET /healthz` needs a bearer token. A curator may do all that
 | `PATCH /tables/:id/particles/:id` | curator | `name` or `stable` |
 | `POST /tables/:id/decays` | curator | `parent`, `products`, and `probability`, with up to 18 decimal places |
 | `PATCH /tables/:id/decays/:id` | curator | `probability` |
+| `POST /tables/:id/mirror` | curator | `parent`, and `pairs`, such as `[["D0", "anti-D0"], ["K-", "K+"]]` |
 | `POST /tables/:id/detectors` | curator | `name`, and `efficiencies`, such as `{"nu": 0, "K-": 0.8}`, with up to 18 decimal places |
 | `PATCH /tables/:id/detectors/:id` | curator | `name`, or all of `efficiencies` |
 | `DELETE` a table, a particle, a decay or a detector | curator | |
@@ -71,6 +72,20 @@ Every request but `GET /healthz` needs a bearer token. A curator may do all that
 A list has `items`, and a `next` to pass as `?after=` if there are more. Adding something returns its `id`, and is safe to retry under one `idempotency-key` header. A refusal has an `error`, and may have a `code`, such as `charge_not_conserved`, or the `field` at fault.
 
 In a search, particles decay until they're stable, or are named in `final` or `undecayed`. List a particle in `final` once for each copy. A route is listed, likeliest first, if its probability is at least `cutoff`, which may be 0. `expected` is the probability times `count`, the number of starting particles, which is 1 by default. `other` is what can be neither a match nor a lookalike. The remainder is what the cutoff dropped or the table lacks, and `missing_from` says whose decays those are. Numbers aren't rounded, so one may have hundreds of digits.
+
+### Mirrors
+One request copies a particle's decays onto its antiparticle. This goes on from the table above:
+
+    post /tables/1/particles '{"name": "anti-D0", "charge": 0, "stable": false}'
+    post /tables/1/particles '{"name": "K+", "charge": 1, "stable": true}'
+    post /tables/1/particles '{"name": "pi-", "charge": -1, "stable": true}'
+    post /tables/1/mirror '{"parent": "D0", "pairs": [["D0", "anti-D0"], ["K-", "K+"], ["pi+", "pi-"]]}'
+
+It answers `{"added": 2, "changed": 0}`: how many decays are new, and how many got a different probability.
+- Each pair names two particles that are each other's antiparticle, in either order, and no name may be there twice. A particle in no pair is its own. Pairs aren't saved.
+- A decay's *mirror* has the antiparticles of its parent and its products, and the same probability. One that the table lacks is added, and one that it has keeps its id and takes the probability. Other decays stay as they are.
+- If `parent` is its own antiparticle, the mirrors that it lacks are added, and no probability changes.
+- All of the mirrors are saved or none. They're refused as any decay would be, with `charge_not_conserved`, `stable_parent`, `over_certainty` or `quota`. A retry under one `idempotency-key` gets the first counts.
 
 ### Detectors
 An efficiency is the chance of detecting one copy of a particle, independently of the others. An unlisted particle has 1, and one with 0 is *invisible*. In a search that names a `detector`:
@@ -88,6 +103,15 @@ These are about the calls that return, and so not about a search that's refused 
 - The check on a new or revised probability passes only if it and the parent's other decays add up to at most 1.
 - Given a table's rows, with no two particles sharing an id, a search sees each particle's own decays, with their products and probabilities, and no others.
 - No search is run on a table that has a decay in it twice. The check for that finds a repeat if and only if there is one.
+
+**Mirrors**
+
+These are about the plan that's worked out from the two particles' decays. Saving it is only tested.
+- Given pairs with no particle in them twice, each particle's antiparticle is the other of its pair, or else itself.
+- The plan leaves the antiparticle with the mirror of each of the parent's decays. If it's a different particle, each has exactly its original's probability. That supposes that the parent has no decay twice, which only an import could cause.
+- It adds nothing but mirrors, with their originals' probabilities, and never repeats a decay. Every decay that was there keeps its id and its products. Only a mirror's probability changes, and none does if the parent is its own antiparticle.
+- A plan passes its check if and only if the antiparticle's decays then add up to at most 1, and each added one conserves charge and has two or more products and an unstable parent. The quotas are only tested.
+- The decays that count as `changed` are just those whose probability differs.
 
 **Routes**
 - Each listed route begins at the starting particle and is made of the table's decays. It ends only in particles that are stable, were named in `final` or `undecayed` or are left whole by the detector, and none of those decays on the way.
@@ -114,5 +138,6 @@ A *true probability* is what comes of following every sequence of decays, one pa
 - That the remainder covers all that the listed routes missed follows from the proofs above, but isn't a claim of its own. It's tested by hiding some of a table's decays from a search.
 - That a search within the limits gets an answer, that its lists are in order, and that `missing_from` names a particle once, are tested.
 - Loading and saving rows, reading a table and its detector as of one moment, looking up a request's names, expected counts and writing the reply are tested, and so are roles, tokens that end during a request, retries and curators who write at the same time.
+- Mirroring is also tested against a plain model. That a request saves all of its mirrors or none, and that no search sees only some, is tested with simulated faults and races.
 - Postgres checks charge, the two products and each particle's total again at every commit, whoever writes. It doesn't refuse a repeated decay, so after an import by SQL that has one, the table's searches get 409 `duplicate_decay` until a copy is removed.
-- test/largest.py runs the fullest table and the widest searches through the built program, while another curator writes, and test/largest_detectors.py does so for detectors. They need Python and `psql`.
+- test/largest.py runs the fullest table and the widest searches through the built program, while another curator writes, and test/largest_detectors.py and test/largest_mirrors.py do so for detectors and mirrors. They need Python and `psql`.

@@ -74,6 +74,10 @@ test "only the final total has to be within certainty" {
   expect mirrored([("ANN", 0.8), ("ann", 0.1), ("ass", 0.3)], "Aa Nn") fails Refusal.over_certainty
 }
 
+test "a decay that was imported twice is mirrored once" {
+  expect mirrored([("ANs", 0.1), ("AsN", 0.2)], "Aa Nn")[2..] == [("asn", 0.2)]
+}
+
 test "a mirror has to conserve charge, and have an unstable parent" {
   expect mirrored([("ANN", 0.1), ("APp", 0.1)], "Aa PN") fails Refusal.charge_not_conserved
   expect mirrored([("ANN", 0.1)], "As") fails Refusal.stable_parent
