@@ -22,7 +22,9 @@ import ./search { Answer, Cutoff, Question }
 // space.
 pub fn add_routes(edit router: http.Router<Token>) {
   // The widest search that search.Limits allows takes a few seconds, and a few hundred megabytes.
-  router.with(http.Options { slow: :cut, memory: 512 << 20 }, group => {
+  // A signed-in read may go past the CPU limit without `slow`. With it, a search that ends just as
+  // it reaches that limit often gets 500.
+  router.with(http.Options { memory: 512 << 20 }, group => {
     group.read("POST /tables/:table_id/search", search_table)
   })
 }
