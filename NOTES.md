@@ -38,7 +38,7 @@
 - There's room for 1,000 tables. Each holds 2,000 particles, 100 detectors and 20,000 decays, with 2,000 for one parent. A detector may list every particle. A decay has up to 32 products, and a search up to 32 final particles.
 - A search that would list over 10,000 routes, hold over 50,000 at once or do more than a few seconds' work gets 422 `too_wide`, and never part of an answer. So does one that would have to decay a particle on a route that already has over 33 ends, invisible ones included.
 - The widest search needs a few hundred megabytes. Several at once can get 429, 503, 504 or 507 on a server that's short of time or memory.
-- A request's body has up to 64 KiB, or 1 MiB for a detector. That's about 750 `pairs` of the longest names.
+- A request's body has up to 64 KiB, or 1 MiB for a detector. So a mirror has room for about 740 `pairs` of the longest names.
 - A detector's unknown particle is reported in a `field` such as `efficiencies.K-`. A search's `detector` that no detector could be called, such as an empty one, gets 400.
 - Searches aren't saved, and nor are a table's earlier values.
 - Account 1 is the admin whose token is ADMIN_TOKEN. It can't be removed, or given another token.
