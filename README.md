@@ -96,7 +96,12 @@ An efficiency is the chance of detecting one copy of a particle, independently o
 - Invisible particles can make routes endless. A search that would have to follow one beyond 33 ends gets 422 `too_wide`, which a higher cutoff usually mends.
 
 ## What's proved
-These are about the calls that return, and so not about a search that's refused as too wide.
+The code around these rules is only tested: reading a request, loading and saving rows, and writing the reply, with its expected counts. Nothing is proved of a search that's refused as too wide.
+
+The rules use these terms:
+- A particle is *left whole* if it's stable, is named in `final` or `undecayed`, or is kept from decaying by the detector. That goes for every copy of it, and **no proof counts a route on which it decays**. So a search for `pi0 gamma gamma` counts `D0 -> pi0 [pi0 -> gamma gamma]` as `other`, and not in the remainder.
+- A *branch* is a route as far as it's been followed. Its *orderings* are the ways to get it by swapping identical particles.
+- A *true probability* is what comes of following every sequence of decays with no cutoff, until it ends, reaches a gap in the table or can no longer match or look alike. So a gap that's further down such a branch counts as `other`, and not as missing. The proofs about it suppose that no particle's decays add up to more than 1.
 
 **Tables**
 - The check on a new decay passes only if the products' charges add up to the parent's, there are at least two, the parent is unstable, and it has no decay into the same products in any order. It doesn't refuse a sound decay that's new and fits.
@@ -106,7 +111,7 @@ These are about the calls that return, and so not about a search that's refused 
 
 **Mirrors**
 
-These are about the plan that's worked out from the two particles' decays. Saving it is only tested.
+A request first works out a *plan* of what to add and change, and these are about that plan. Your `pairs` are taken on trust, so a wrong or forgotten one can overwrite the wrong decay.
 - Given pairs with no particle in them twice, each particle's antiparticle is the other of its pair, or else itself.
 - The plan leaves the antiparticle with the mirror of each of the parent's decays. If it's a different particle, each has exactly its original's probability. That supposes that the parent has no decay twice, which only an import could cause.
 - It adds nothing but mirrors, with their originals' probabilities, and never repeats a decay. Every decay that was there keeps its id and its products. Only a mirror's probability changes, and none does if the parent is its own antiparticle.
@@ -114,24 +119,24 @@ These are about the plan that's worked out from the two particles' decays. Savin
 - The decays that count as `changed` are just those whose probability differs.
 
 **Routes**
-- Each listed route begins at the starting particle and is made of the table's decays. It ends only in particles that are stable, were named in `final` or `undecayed` or are left whole by the detector, and none of those decays on the way.
+- Each listed route begins at the starting particle and is made of the table's decays. It ends only in particles that are left whole, and none of those decays on the way.
 - Each match's visible ends are exactly the particles asked for, each lookalike's are those and its undetected particle, and neither is below the cutoff.
 - No route is listed twice, even with its products in another order.
 - Every match or lookalike whose true probability reaches the cutoff is listed, with exactly that probability. So dropping a branch early never costs one, and nor do invisible particles.
 
 **Detectors**
 - A detector leaves whole just the particles that it lists, apart from the starting kind, and its invisible ones are just those with 0.
-- A route's `seen` is exactly its probability times the chance that just the particles asked for are detected, and is never more than its probability. That chance comes of taking each end in turn as missed or detected, which is `chance_to_see` in src/detector_spec.stet.
+- A route's `seen` is exactly its probability times the chance that just the particles asked for are detected, and is never more than its probability.
 - A route's `invisible` has just its invisible ends, once for each copy.
 - Working out what's seen loses no route, repeats none and changes no probability.
 
 **The remainder**
 - A search's matches, lookalikes, other outcomes and remainder add up to exactly 1, with or without a detector, and each total is the sum of its parts.
-- `other`, and each particle in `missing_from`, gets no more than its true probability, and lacks no more than is in `below_cutoff`.
-- A branch is counted as `other` only if it's neither a match nor a lookalike, and no further decay could make it one, even a decay that the table lacks.
-- A branch is dropped early only if it would be under the cutoff even with its weight multiplied by its number of orderings. Where there can be invisible ends, the weight is first divided by a count of the orderings that have met in it. With a cutoff of 0, `below_cutoff` is 0.
+- `other`, and each particle in `missing_from`, is never above its true probability, and falls short of it by at most `below_cutoff`.
+- A branch is counted as `other` only if it's neither a match nor a lookalike, and couldn't become one however the particles that aren't left whole go on to decay, even in ways that the table lacks.
+- A branch is dropped early only if it's under the cutoff with all of its orderings counted. With a cutoff of 0, `below_cutoff` is 0.
 
-A *true probability* is what comes of following every sequence of decays, one particle at a time and with no cutoff, until it ends, reaches a gap in the table or can no longer match or look alike. So a gap that's further down such a branch counts as `other`, and not as missing. That's `chance` in src/search_spec.stet. The proofs about it suppose that no particle's decays add up to more than 1. The lemmas are in src/proofs/, and cutoff.stet there begins with the argument for the cutoff.
+In the code, a true probability is `chance` in src/search_spec.stet, and the chance of being detected is `chance_to_see` in src/detector_spec.stet. The lemmas are in src/proofs/, and cutoff.stet there begins with the argument for the cutoff.
 
 ## What's tested, or checked as it runs
 - That a route's true probability is the product of its decays' probabilities, added up over its orderings, is tested against a plain model that writes out every ordering. Its generated tables have up to eight products in a decay, and 17 final particles. Those with invisible particles are smaller, and have no circles, which have examples of their own.
