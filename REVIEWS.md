@@ -1,5 +1,41 @@
 # Reviews
 
+## 2027-01-09, at 98a036d
+**One bug found.** It's slowness, and no answer was wrong.
+
+### Bug: listing a new table's decays takes nine minutes, and can get 504
+**Input.** This was all through the API, on Postgres 15 with its default settings, autovacuum included. Every particle is neutral, every probability is 0.0004, and each decay has 2 to 5 products, drawn at random from its table.
+1. Add 100 tables, each with 600 unstable particles and 3,000 decays. It's quickest to add 300 decays of one parent, and mirror it onto nine others. Wait two minutes.
+2. Add a table of 2,000 particles, and 20,000 decays spread over 1,000 parents.
+3. Read `GET /tables/101/decays`, and follow `next` through its 40 pages.
+
+**The right answer** is the list within seconds. The table is within NOTES.md's limits, and the server has a tenth of the tables that it has room for. A page of an older table took 0.01 s, and a search of the new one, which reads all of its decays, took 0.09 s.
+
+**What the program did.** A page took 12 to 14 s, and the whole list took **546 s**. When ten analysts each asked for the first page at once, on four cores, **all ten got 504** after 30 s. It was no better 12 minutes after the last decay was added, or from a freshly started server. After `ANALYZE` by hand, the whole list took 0.34 s.
+
+A new table of the same size as the older ones took 1.8 s a page. The last review saw 2 s a page and didn't count it, but it grows with the table, and waiting didn't end it.
+
+### What else was tried
+This went over HTTP to the built program, and looked where the last review didn't. None of it showed a bug.
+- README.md's examples, as they're written.
+- Upgrading a database from the first version (b4e8d7f), with three versions serving it at once. Then `pg_dump` and `pg_restore`, a new ADMIN_TOKEN, and starting the previous version again.
+- Four curators who built, mirrored, searched and removed 610 tables, retrying under their keys. Meanwhile 2,473 database connections were cut at random, and the database was out of reach for ten seconds. Nothing was lost, saved twice or left behind.
+- Exactly 10,000 routes of 64 ends, with names that all need escaping (a reply of 158 MB), and then 10,100. Also 48,400 finished routes that wait for one long one.
+- Forty wide searches that were abandoned, and forty more at once. Other members' calls still took 0.02 s.
+- One key used by two accounts, on two tables and across a replaced token. Combining and invisible characters, escaped repeats of a detector's key, and exponents that overflow.
+- Searches, mirrors and removals in databases of several sizes, and just after a large table was removed.
+
+### For the owner to decide
+The last review's six cases still stand. These are smaller.
+1. **An unknown query parameter is ignored,** though an unknown field in a body gets 400. So `GET /tables/1/decays?parent=D0` lists every parent's decays, as does an empty `?parent_id=`. A script that removes what's listed would empty the table.
+2. **Names that look the same can be different particles.** Names are compared byte for byte, and may hold a byte order mark, a soft hyphen or a zero-width joiner. So a pasted name can add a second particle that looks just like the first.
+3. **`GET /healthz` answers 200 while the database is out of reach.**
+
+### Slow, but not counted as bugs
+Both of these passed by themselves within a minute.
+- A page of 100 new detectors of 2,000 particles each took 25 s, in a database that had one small table before. It then took 0.3 s.
+- After all but a tiny table had been removed, adding 1,000 decays of one parent took 59 s, against 10 s in an emptied database.
+
 ## 2027-01-09, at 167ac7f
 **No bug found.**
 
