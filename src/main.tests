@@ -1042,6 +1042,67 @@ test "a request to mirror that makes no sense is refused, and changes nothing" {
   })
 }
 
+// Both D0 and anti-D0 have a measured decay into K- pi+. The particles' ids count from 1.
+fn add_measured_table() -> Text {
+  table = add_table("measured")
+  for (names, charge, stable) in [
+    ("D*+", "1", false),
+    ("D*-", "-1", false),
+    ("D0 anti-D0", "0", false),
+    ("K+ pi+ e+", "1", true),
+    ("K- pi- e-", "-1", true),
+    ("gamma", "0", true),
+  ] {
+    for name in names.words() { _ = add_particle(table, name, charge, stable) }
+  }
+
+  add_charm_decays(table, [
+    ("D*+", "D0 pi+", "0.677"),
+    ("D0", "K- pi+", "0.0395"),
+    ("anti-D0", "K- pi+", "0.00015"),
+  ])
+  table
+}
+
+test "a mirror is refused if a charged particle is in no pair, and no value is lost" {
+  with_server(() => {
+    table = add_measured_table()
+    before = admin().get("{table}/decays")
+    for (parent, pairs, unpaired) in [
+      ("D0", `[["D0","anti-D0"]]`, "K-"),
+      ("D0", `[["D0","anti-D0"],["K-","K+"]]`, "pi+"),
+      ("D*+", `[["D0","anti-D0"],["pi+","pi-"]]`, "D*+"),
+      ("e+", "[]", "e+"),
+    ] {
+      reply = post_mirror(table, parent, pairs)
+      expect admin().get("{table}/decays").body == before.body
+      expect is_refused(reply, 422, "unpaired_particle") and reply.text_at("field") == "pairs"
+      expect reply.text_at("error").words().has(unpaired)
+    }
+  })
+}
+
+test "a pair whose charges aren't opposite is refused, even if no decay uses it" {
+  with_server(() => {
+    table = add_measured_table()
+    before = admin().get("{table}/decays")
+    for (pairs, code, field) in [
+      (`[["D0","anti-D0"],["K-","pi-"]]`, "charges_not_opposite", "pairs[1]"),
+      (
+        `[["D0","anti-D0"],["K-","K+"],["pi+","pi-"],["e+","gamma"]]`,
+        "charges_not_opposite",
+        "pairs[3]",
+      ),
+      (`[["K-","pi-"],["e+","gamma"]]`, "charges_not_opposite", "pairs[0]"),
+      (`[["K-","pi-"],["mu+","e-"]]`, "unknown_particle", "pairs[1][0]"),
+    ] {
+      reply = post_mirror(table, "D0", pairs)
+      expect is_refused(reply, 422, code) and reply.text_at("field") == field
+      expect admin().get("{table}/decays").body == before.body
+    }
+  })
+}
+
 test "no mirror is saved if one of them would break a rule" {
   with_server(() => {
     table = add_table_to_mirror()
