@@ -136,7 +136,7 @@ fn mirror_decays(curator: Curator, edit tx: Tx, table_id: Int, new: NewMirrors) 
 
   originals = decays_of(edit tx, member, table_id, parent.id)
   existing = decays_of(edit tx, member, table_id, antiparticle.id)
-  plan = pairing.plan(parent.id, originals, existing)
+  plan = pairing.plan(parent.id, originals, existing, proof_only(by_id))
   added = plan.accept(antiparticle, by_id) catch refusal { fail explain(refusal) }
   check_quotas(edit tx, member, table_id, existing, adding: added.size)
 

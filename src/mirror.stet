@@ -37,8 +37,18 @@ pub data Mirror { products: List<Int>, probability: Fraction }
 // All of the antiparticle's decays, as they're to be. `kept` are those that it has already.
 pub data Plan { kept: List<Listed>, added: List<Mirror> }
 
-// `originals` are the parent's decays, and `existing` are its antiparticle's.
-pub fn Pairing.plan(self, parent_id: Int, originals: [Listed], existing: [Listed]) -> Plan {
+// `originals` are the parent's decays, and `existing` are its antiparticle's. `by_id` has the
+// table's particles.
+pub fn Pairing.plan(
+  self,
+  parent_id: Int,
+  originals: [Listed],
+  existing: [Listed],
+  by_id: ProofOnly<Map<Int, Particle>>,
+) -> Plan {
+  // Otherwise a "mirror" could be some other decay, whose measured probability would be lost.
+  proved require @reverses_charges(parent_id, originals, by_id)
+
   // The antiparticle has the mirror of each original.
   claim every original in originals {
     (any listed in result.kept { @is_mirror(listed.products, original) })

@@ -37,7 +37,7 @@ fn mirrored(decays: Table, pairs: Str) -> Table {
   pairing = pairing_of(pairs)
   antiparticle = particle_of(by_id, pairing.antiparticle('A'))
   existing = decays_of(decays, antiparticle.id)
-  plan = pairing.plan('A', decays_of(decays, 'A'), existing)
+  plan = pairing.plan('A', decays_of(decays, 'A'), existing, proof_only(by_id))
   var after = copy decays
   for listed in plan.changed(existing) {
     expect after[listed.id].1 != listed.probability
@@ -87,13 +87,15 @@ test "a mirror has to conserve charge, and have an unstable parent" {
 
 fn is_same_decay(a: Str, b: Str) -> Bool { a[0] == b[0] and a.bytes.sorted() == b.bytes.sorted() }
 
-// Returns none if the table that it would leave breaks a rule.
+// Returns none if the pairs don't fit the charges, or the table that it would leave breaks a rule.
 fn model(decays: Table, pairs: Str) -> Table? {
+  if pairs.words().any(pair => pair.count("P") != pair.count("p")) { return none }
   var after = copy decays
   for (letters, probability) in decays.filter(each => each.0[0] == 'A') {
     var mirror = ""
     for letter in letters.bytes {
       pair = pairs.words().first_where(each => each.has(letter))
+      if pair is none and letter is 'P' | 'p' { return none }
       mirror.push_char(Char(if pair is some(two) { two[Int(two[0] == letter)] } else { letter }))
     }
 
@@ -114,7 +116,10 @@ fn is_sound(decays: Table) -> Bool {
 }
 
 const some_products: List<Text> = ["NN", "nn", "Nn", "nN", "PpN", "npP", "Pp", "AN", "na", "Ns"]
-const some_pairs: List<Text> = ["", "Nn", "Nn Pp", "Aa", "aA Nn", "Aa Nn Pp", "Aa PN", "As Nn"]
+
+const some_pairs: List<Text> = [
+  "", "Nn", "Nn Pp", "Aa", "aA Nn", "Aa Nn Pp", "Aa PN", "As Nn", "AP",
+]
 
 type Choice = Int where 0 <= it < 10
 type Tenths = Int where 1 <= it <= 5

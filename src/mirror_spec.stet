@@ -15,6 +15,24 @@ spec fn Pairing.is_exact_mirror(
   @is_mirror(products, original) and probability == original.probability
 }
 
+// The parent, and each product of its decays, is mirrored by a particle of the opposite charge.
+spec fn Pairing.reverses_charges(
+  self,
+  parent_id: Int,
+  originals: [Listed],
+  by_id: Map<Int, Particle>,
+) -> Bool {
+  are_opposite(by_id, parent_id, @antiparticle(parent_id)) and every original in originals {
+    every id in original.products { are_opposite(by_id, id, @antiparticle(id)) }
+  }
+}
+
+spec fn are_opposite(by_id: Map<Int, Particle>, first_id: Int, second_id: Int) -> Bool {
+  by_id.get(first_id) is some(first)
+    and by_id.get(second_id) is some(second)
+    and first.charge_thirds + second.charge_thirds == 0
+}
+
 // No two of these are into the same products.
 spec fn has_no_repeats(decays: [Listed]) -> Bool {
   every j in 0..decays.size {
