@@ -1,7 +1,7 @@
 # Notes
 
 ## Open questions about the spec
-- **Should a mirror be refused if a pair's charges aren't opposite, or a charged particle is in no pair?** Here it isn't, so long as each mirror conserves charge. So mirroring `D0 -> K- pi+` with only the pair of D0 and anti-D0 adds `anti-D0 -> K- pi+`, or overwrites its probability. Refusing would catch a forgotten pair, but the ticket says that a particle in no pair is its own.
+None.
 
 ## Rules that must always hold
 1. No decay in a table gains or loses electric charge.
@@ -16,6 +16,7 @@
 10. `seen` is exactly the chance that the route happens and my detector sees just the particles that I asked for. It never exceeds the route's probability.
 11. Once I've mirrored a particle onto a different one, that one has the mirror of each of its decays, with exactly the same probability.
 12. A request saves all of its mirrors or none, and no search sees only some of them.
+13. A mirror is saved only if each of its particles has the opposite charge to the one that it mirrors.
 
 ## Other rules
 - One server is one collaboration. All of its members read every table, and any of its curators may change any table.
@@ -30,7 +31,7 @@
 - A charge is a whole number of thirds, from -1000 to 1000. It can't be changed: remove the particle and add it again. An antiparticle is added like any other particle, and the table doesn't record whose it is.
 - A mirror is a copy. Revising or removing a decay leaves its mirror alone, and mirroring again never removes one.
 - Mirrors are judged by the table that they'd leave, so one may take the probability that another gives up in the same request. Only those that are added count toward a quota, and a parent with no decays gives 0 and 0 even if its antiparticle is stable.
-- An added mirror lists its products in the order of the decay that it's from. `pairs` has to be sent, but may be empty.
+- An added mirror lists its products in the order of the decay that it's from. `pairs` has to be sent, but may be empty. `unpaired_particle` names the parent if it can, and otherwise the first such product of the parent's oldest decay that has one.
 - A particle can't be removed while a decay names it or a detector lists it, or be stable while it has decays. An unstable one with none is all missing.
 - A particle's name has 1 to 40 bytes, with no space, square bracket or `->`. Names are compared byte for byte.
 - A lookalike's expected count is how often its route happens. Only its `seen` is scaled by the chance of missing the particle.

@@ -82,10 +82,11 @@ One request copies a particle's decays onto its antiparticle. This goes on from 
     post /tables/1/mirror '{"parent": "D0", "pairs": [["D0", "anti-D0"], ["K-", "K+"], ["pi+", "pi-"]]}'
 
 It answers `{"added": 2, "changed": 0}`: how many decays are new, and how many got a different probability.
-- Each pair names two particles that are each other's antiparticle, in either order, and no name may be there twice. A particle in no pair is its own. Pairs aren't saved.
+- Each pair names two particles that are each other's antiparticle, in either order, and no name may be there twice. A neutral particle in no pair is its own. Pairs aren't saved.
+- A pair whose charges don't add up to 0 gets 422 `charges_not_opposite`, even if no decay uses it. If the parent, or a product of one of its decays, is charged and in no pair, the request gets 422 `unpaired_particle`. These are checked in that order, after unknown names.
 - A decay's *mirror* has the antiparticles of its parent and its products, and the same probability. One that the table lacks is added, and one that it has keeps its id and takes the probability. Other decays stay as they are.
 - If `parent` is its own antiparticle, the mirrors that it lacks are added, and no probability changes.
-- All of the mirrors are saved or none. They're refused as any decay would be, with `charge_not_conserved`, `stable_parent`, `over_certainty` or `quota`. A retry under one `idempotency-key` gets the first counts.
+- All of the mirrors are saved or none. Once the pairs have passed, they're refused as any decay would be, with `stable_parent`, `over_certainty` or `quota`. A retry under one `idempotency-key` gets the first counts.
 
 ### Detectors
 An efficiency is the chance of detecting one copy of a particle, independently of the others. An unlisted particle has 1, and one with 0 is *invisible*. In a search that names a `detector`:
@@ -111,7 +112,9 @@ The rules use these terms:
 
 **Mirrors**
 
-A request first works out a *plan* of what to add and change, and these are about that plan. Your `pairs` are taken on trust, so a wrong or forgotten one can overwrite the wrong decay.
+A request first works out a *plan* of what to add and change, and these are about that plan. Apart from their charges, your `pairs` are taken on trust.
+- No plan is made unless the parent, and each product of its decays, has an antiparticle of the opposite charge.
+- Pairs pass their check if and only if the charges of each add up to 0, and they include the parent and those products wherever they're charged. Which pair or particle a refusal names is only tested.
 - Given pairs with no particle in them twice, each particle's antiparticle is the other of its pair, or else itself.
 - The plan leaves the antiparticle with the mirror of each of the parent's decays. If it's a different particle, each has exactly its original's probability. That supposes that the parent has no decay twice, which only an import could cause.
 - It adds nothing but mirrors, with their originals' probabilities, and never repeats a decay. Every decay that was there keeps its id and its products. Only a mirror's probability changes, and none does if the parent is its own antiparticle.

@@ -10,7 +10,7 @@ import ./access { Curator, Member, Token }
 import ./api { Added, Paging }
 import ./decay { Accepted, Fraction, Listed, Refusal }
 import ./decay_tables
-import ./mirror { Pairing }
+import ./mirror { Mismatch }
 import ./particles { Name, Particle }
 
 pub fn add_routes(edit router: http.Router<Token>) {
@@ -130,11 +130,14 @@ fn mirror_decays(curator: Curator, edit tx: Tx, table_id: Int, new: NewMirrors) 
   decay_tables.check_exists(edit tx, member, table_id)
   known = tx.all<Particle>("select * from {access.particles(member, table_id)}")
   parent = particles.find(known, new.parent, "parent")
-  pairing = pairing_of(new.pairs, known)
+  pairs = ids_of(new.pairs, known)
   by_id = Map.of(known, particle => (particle.id, copy particle))
-  antiparticle = mirror.particle_of(by_id, pairing.antiparticle(parent.id))
-
   originals = decays_of(edit tx, member, table_id, parent.id)
+  pairing = mirror.accept_pairs(pairs, parent.id, originals, by_id) catch mismatch {
+    fail explain_mismatch(mismatch)
+  }
+
+  antiparticle = mirror.particle_of(by_id, pairing.antiparticle(parent.id))
   existing = decays_of(edit tx, member, table_id, antiparticle.id)
   plan = pairing.plan(parent.id, originals, existing, proof_only(by_id))
   added = plan.accept(antiparticle, by_id) catch refusal { fail explain(refusal) }
@@ -150,14 +153,14 @@ fn mirror_decays(curator: Curator, edit tx: Tx, table_id: Int, new: NewMirrors) 
   Mirrored { added: added.size, changed: changed.size }
 }
 
-fn pairing_of(pairs: Pairs, known: [Particle]) -> Pairing {
+fn ids_of(pairs: Pairs, known: [Particle]) -> List<(Int, Int)> {
   var ids = List<(Int, Int)>()
   for index, pair in pairs {
     found = particles.find_all(known, pair, "pairs[{index}]")
     ids.push((found[0].id, found[1].id))
   }
 
-  Pairing(ids)
+  ids
 }
 
 fn decays_of(edit tx: Tx, member: Member, table_id: Int, parent_id: Int) -> List<Listed> {
@@ -183,5 +186,19 @@ fn explain(refusal: Refusal) -> error.Error {
     :stable_parent => error.conflict("The parent is stable.", code)
     :duplicate_decay => error.conflict("The parent already has a decay into those products.", code)
     :over_certainty => error.conflict("The parent's decays would add up to more than 1.", code)
+  }
+}
+
+fn explain_mismatch(mismatch: Mismatch) -> error.Error {
+  match mismatch {
+    :charges_not_opposite(at) => error.with_field(
+      error.new(422, "has charges that don't add up to 0", code: "charges_not_opposite"),
+      "pairs[{at}]",
+    )
+    :unpaired_particle(particle) => error.with_sentence(
+      error.with_field(error.new(422, code: "unpaired_particle"), "pairs"),
+      `{name} is charged, and is in no pair`,
+      [("name", particle.name)],
+    )
   }
 }

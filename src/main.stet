@@ -10,6 +10,7 @@ import server/db { Db, Tx }
 import server/http
 import ./access { Role, Token }
 import ./accounts
+import ./api
 import ./database
 import ./decay_tables
 import ./decays
@@ -60,7 +61,7 @@ fn main() {
         port,
         http_config,
         request => access.sign_in(request, admin_token),
-        http.json_errors,
+        api.render_error,
         add_routes,
       )
     }

@@ -359,7 +359,7 @@ test "a table is removed whole, whatever is written to it at the same time" {
     ("POST", "/decays", `{"parent":"pi0","products":["gamma","gamma"],"probability":1}`, 201),
     ("PATCH", "/decays/1", `{"probability":0.5}`, 204),
     ("DELETE", "/decays/1", "", 204),
-    ("POST", "/mirror", `{"parent":"D0","pairs":[["D0","pi0"]]}`, 200),
+    ("POST", "/mirror", `{"parent":"D0","pairs":[["D0","pi0"],["K-","pi+"]]}`, 200),
     ("POST", "/detectors", `{"name":"spare","efficiencies":{"gamma":0.7}}`, 201),
     ("PATCH", "/detectors/1", `{"efficiencies":{"gamma":0.7}}`, 204),
     ("DELETE", "/detectors/1", "", 204),
@@ -1037,7 +1037,7 @@ test "a request to mirror that makes no sense is refused, and changes nothing" {
 
     expect admin().post("{table}/mirror", `{"parent":"D0"}`).status() == 400
     expect post_mirror("/tables/9", "D0").status() == 404
-    expect post_mirror(table, "D0", "[]").body == `{"added":0,"changed":0}`
+    expect post_mirror(table, "anti-D0", "[]").body == `{"added":0,"changed":0}`
     expect admin().get("{table}/decays").body == before.body
   })
 }
@@ -1115,7 +1115,7 @@ test "no mirror is saved if one of them would break a rule" {
     _ = add_decay(table, "anti-D0", "pi0 pi0", "0.781000000000000001")
     before = admin().get("{table}/decays")
     without_electrons = all_pairs.replace(`["e+","e-"],`, "")
-    expect is_refused(post_mirror(table, "D0", without_electrons), 422, "charge_not_conserved")
+    expect is_refused(post_mirror(table, "D0", without_electrons), 422, "unpaired_particle")
     expect is_refused(post_mirror(table, "D0"), 409, "over_certainty")
     expect admin().get("{table}/decays").body == before.body
 
@@ -1293,7 +1293,7 @@ const requests: List<(Text, Text, Text)> = [
   ("DELETE", "/tables/1/particles/1", "\{}"),
   ("POST", "/tables/1/decays", `{"parent":"D0","products":["pi+","pi-"],"probability":0.1}`),
   ("PATCH", "/tables/1/decays/1", `{"probability":0.5}`),
-  ("POST", "/tables/1/mirror", `{"parent":"D0","pairs":[["D0","pi0"]]}`),
+  ("POST", "/tables/1/mirror", `{"parent":"D0","pairs":[["D0","pi0"],["K-","K+"],["pi+","pi-"]]}`),
   ("POST", "/tables/1/detectors", `{"name":"spare","efficiencies":{"K-":0.8}}`),
   ("PATCH", "/tables/1/detectors/1", `{"efficiencies":{"K-":0.5}}`),
   ("DELETE", "/tables/1/detectors/1", "\{}"),
@@ -1336,7 +1336,10 @@ fn set_up_team(name: Str) -> Customer {
   _ = curator.post("{table}/particles", `{"name":"eta","charge":0,"stable":false}`)
   _ = curator.post("{table}/decays", `{"parent":"D0","products":["K-","pi+"],"probability":0.04}`)
   _ = add_decay(table, "pi0", "gamma gamma", "0.988")
-  _ = curator.post("{table}/mirror", mirror_body("D0", `[["D0","eta"],["pi0","gamma"]]`))
+  _ = curator.post(
+    "{table}/mirror",
+    mirror_body("D0", `[["D0","eta"],["pi0","gamma"],["K-","pi+"]]`),
+  )
   _ = analyst.get("{table}/decays?after={analyst.get("{table}/decays?limit=1").text_at("next")}")
   _ = curator.post("{table}/detectors", `{"name":"main","efficiencies":{"K-":0.8,"pi0":0}}`)
   _ = curator.patch(add_detector(table, "spare", `{}`), `{"efficiencies":{"gamma":0,"pi+":0.9}}`)

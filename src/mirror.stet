@@ -19,6 +19,13 @@ pub fn Pairing.new(pairs: [(Int, Int)]) -> Pairing {
     result.antiparticle(id) == id or any pair in pairs { is_in(id, pair) }
   }
 
+  claim every id: Int {
+    match result.partners.get(id) {
+      some(partner) => pairs.has((id, partner)) or pairs.has((partner, id))
+      none => every pair in pairs { not is_in(id, pair) }
+    }
+  }
+
   var partners = Map<Int, Int>()
   for (first, second) in pairs {
     partners[first] = second
@@ -30,6 +37,55 @@ pub fn Pairing.new(pairs: [(Int, Int)]) -> Pairing {
 
 // A particle in no pair is its own.
 pub fn Pairing.antiparticle(self, id: Int) -> Int { @partners.get(id) else id }
+
+// Why some pairs can't mirror a parent's decays. A pair is known by its position.
+pub type Mismatch = charges_not_opposite(Int) | unpaired_particle(Particle)
+
+// Returns the pairing for these pairs, if it gives the parent and each product of its decays an
+// antiparticle of the opposite charge. `by_id` has the table's particles.
+pub fn accept_pairs(
+  pairs: [(Int, Int)],
+  parent_id: Int,
+  originals: [Listed],
+  by_id: Map<Int, Particle>,
+) -> Pairing {
+  claim if succeeds {
+    result == Pairing(pairs) and result.reverses_charges(parent_id, originals, by_id)
+  }
+
+  claim succeeds
+    == ((every (first, second) in pairs { are_opposite(by_id, first, second) })
+      and is_neutral_or_paired(parent_id, pairs, by_id)
+      and every original in originals {
+        every id in original.products { is_neutral_or_paired(id, pairs, by_id) }
+      })
+
+  for at, (first, second) in pairs {
+    invariant every pair in pairs[..at] { are_opposite(by_id, pair.0, pair.1) }
+
+    if particle_of(by_id, first).charge_thirds != -particle_of(by_id, second).charge_thirds {
+      fail Mismatch.charges_not_opposite(at)
+    }
+  }
+
+  pairing = Pairing(pairs)
+  pairing.check_are_paired([parent_id], by_id)
+  for original in originals { pairing.check_are_paired(original.products, by_id) }
+
+  pairing
+}
+
+// Only a neutral particle can be its own antiparticle.
+fn Pairing.check_are_paired(self, ids: [Int], by_id: Map<Int, Particle>) {
+  claim succeeds == every id in ids { are_opposite(by_id, id, id) or @partners.has(id) }
+
+  for id in ids {
+    particle = particle_of(by_id, id)
+    if particle.charge_thirds != 0 and not @partners.has(id) {
+      fail Mismatch.unpaired_particle(particle)
+    }
+  }
+}
 
 // A decay of the antiparticle, which has no id until it's saved.
 pub data Mirror { products: List<Int>, probability: Fraction }

@@ -16,8 +16,8 @@ fn ids(letters: Str) -> List<Int> { letters.bytes.map(letter => Int(letter)) }
 fn spelled(products: [Int]) -> Text { products.map(id => particle_of(by_id, id).name).join("") }
 
 // `pairs` has spaces between its pairs, as in "Aa Pp".
-fn pairing_of(pairs: Str) -> Pairing {
-  Pairing(pairs.words().map(pair => (Int(pair[0]), Int(pair[1]))))
+fn pairs_of(pairs: Str) -> List<(Int, Int)> {
+  pairs.words().map(pair => (Int(pair[0]), Int(pair[1])))
 }
 
 // Each decay is a parent and its products, as in "APp" for A -> P p.
@@ -34,10 +34,11 @@ fn decays_of(decays: Table, parent_id: Int) -> List<Listed> {
 
 // Returns the table after mirroring A. A decay's position is its id.
 fn mirrored(decays: Table, pairs: Str) -> Table {
-  pairing = pairing_of(pairs)
+  originals = decays_of(decays, 'A')
+  pairing = accept_pairs(pairs_of(pairs), 'A', originals, by_id)
   antiparticle = particle_of(by_id, pairing.antiparticle('A'))
   existing = decays_of(decays, antiparticle.id)
-  plan = pairing.plan('A', decays_of(decays, 'A'), existing, proof_only(by_id))
+  plan = pairing.plan('A', originals, existing, proof_only(by_id))
   var after = copy decays
   for listed in plan.changed(existing) {
     expect after[listed.id].1 != listed.probability
@@ -79,7 +80,8 @@ test "a decay that was imported twice is mirrored once" {
 }
 
 test "a mirror has to conserve charge, and have an unstable parent" {
-  expect mirrored([("ANN", 0.1), ("APp", 0.1)], "Aa PN") fails Refusal.charge_not_conserved
+  expect mirrored([("ANN", 0.1), ("APp", 0.1)], "Aa PN") fails Mismatch.charges_not_opposite(1)
+  expect mirrored([("ANN", 0.1), ("APN", 0.1)], "Aa Pp") fails Refusal.charge_not_conserved
   expect mirrored([("ANN", 0.1)], "As") fails Refusal.stable_parent
 }
 

@@ -33,6 +33,11 @@ spec fn are_opposite(by_id: Map<Int, Particle>, first_id: Int, second_id: Int) -
     and first.charge_thirds + second.charge_thirds == 0
 }
 
+spec fn is_neutral_or_paired(id: Int, pairs: [(Int, Int)], by_id: Map<Int, Particle>) -> Bool {
+  (by_id.get(id) is some(particle) and particle.charge_thirds == 0)
+    or any pair in pairs { is_in(id, pair) }
+}
+
 // No two of these are into the same products.
 spec fn has_no_repeats(decays: [Listed]) -> Bool {
   every j in 0..decays.size {
