@@ -1103,6 +1103,28 @@ test "a pair whose charges aren't opposite is refused, even if no decay uses it"
   })
 }
 
+test "a mirror says which particle it went onto, even if it's retried or has nothing to do" {
+  with_server(() => {
+    table = add_measured_table()
+    (path, keyed) = ("{table}/mirror", admin().with_header("idempotency-key", "k"))
+    body = mirror_body("D0", `[["D0","anti-D0"],["K-","K+"],["pi+","pi-"]]`)
+    expect keyed.post(path, body).body == `{"added":1,"changed":0,"onto":"anti-D0"}`
+    expect decay_lines(table, "anti-D0") == ["3: K- pi+ 0.00015", "4: K+ pi- 0.0395"]
+    expect keyed.post(path, body).body == `{"added":1,"changed":0,"onto":"anti-D0"}`
+    expect admin().post(path, body).body == `{"added":0,"changed":0,"onto":"anti-D0"}`
+  })
+}
+
+test "a mirror whose parent is in no pair says that it went onto the parent" {
+  with_server(() => {
+    table = add_measured_table()
+    expect post_mirror(table, "D0", `[["K-","K+"],["pi+","pi-"]]`).body
+      == `{"added":1,"changed":0,"onto":"D0"}`
+    expect decay_lines(table, "D0") == ["2: K- pi+ 0.0395", "4: K+ pi- 0.0395"]
+    expect decay_lines(table, "anti-D0") == ["3: K- pi+ 0.00015"]
+  })
+}
+
 test "no mirror is saved if one of them would break a rule" {
   with_server(() => {
     table = add_table_to_mirror()
