@@ -1125,6 +1125,26 @@ test "a mirror whose parent is in no pair says that it went onto the parent" {
   })
 }
 
+test "whichever pairs are forgotten or wrong, only the particle that the reply names is changed" {
+  parent = each("D*+", "D*-", "D0", "anti-D0")
+  (charged_pairs, neutral_pair) = (
+    each(`["D*+","D*-"],["K-","K+"],["pi+","pi-"]`, `["e-","D*+"],["D*-","K+"],["K-","pi+"]`),
+    each("", `,["D0","anti-D0"]`, `,["anti-D0","D0"]`, `,["D0","gamma"]`),
+  )
+
+  with_server(() => {
+    (table, parents) = (add_measured_table(), ["D*+", "D*-", "D0", "anti-D0"])
+    before = parents.map(name => decay_lines(table, name))
+    reply = post_mirror(table, parent, "[{charged_pairs}{neutral_pair}]")
+    is_saved = reply.status() == 200 and reply.int_at("added") + reply.int_at("changed") > 0
+    if reply.status() != 200 { expect is_refused(reply, 409, "stable_parent") }
+    for at, name in parents {
+      is_changed = decay_lines(table, name) != before[at]
+      expect is_changed == (is_saved and reply.text_at("onto") == name)
+    }
+  })
+}
+
 test "no mirror is saved if one of them would break a rule" {
   with_server(() => {
     table = add_table_to_mirror()
