@@ -81,12 +81,13 @@ One request copies a particle's decays onto its antiparticle. This goes on from 
     post /tables/1/particles '{"name": "pi-", "charge": -1, "stable": true}'
     post /tables/1/mirror '{"parent": "D0", "pairs": [["D0", "anti-D0"], ["K-", "K+"], ["pi+", "pi-"]]}'
 
-It answers `{"added": 2, "changed": 0}`: how many decays are new, and how many got a different probability.
+It answers `{"added": 2, "changed": 0, "onto": "anti-D0"}`: how many decays are new, how many got a different probability, and whose they are.
 - Each pair names two particles that are each other's antiparticle, in either order, and no name may be there twice. A neutral particle in no pair is its own. Pairs aren't saved.
 - A pair whose charges don't add up to 0 gets 422 `charges_not_opposite`, even if no decay uses it. If the parent, or a product of one of its decays, is charged and in no pair, the request gets 422 `unpaired_particle`. These are checked in that order, after unknown names.
+- **A forgotten neutral pair, or a wrong pair with opposite charges, can't be detected.** So check `onto`, which is the parent's antiparticle as `pairs` gave it, even if nothing was added or changed. Without D0's own pair, it would be `D0`. It doesn't show a mistake in a product's pair.
 - A decay's *mirror* has the antiparticles of its parent and its products, and the same probability. One that the table lacks is added, and one that it has keeps its id and takes the probability. Other decays stay as they are.
 - If `parent` is its own antiparticle, the mirrors that it lacks are added, and no probability changes.
-- All of the mirrors are saved or none. Once the pairs have passed, they're refused as any decay would be, with `stable_parent`, `over_certainty` or `quota`. A retry under one `idempotency-key` gets the first counts.
+- All of the mirrors are saved or none. Once the pairs have passed, they're refused as any decay would be, with `stable_parent`, `over_certainty` or `quota`. A retry under one `idempotency-key` gets the first reply.
 
 ### Detectors
 An efficiency is the chance of detecting one copy of a particle, independently of the others. An unlisted particle has 1, and one with 0 is *invisible*. In a search that names a `detector`:

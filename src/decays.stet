@@ -5,6 +5,7 @@ import sql { Row }
 import server/db { Page, Tx }
 import server/http { Created }
 import server/row
+import server/row_ids
 import server/verbs { Verbs }
 import ./access { Curator, Member, Token }
 import ./api { Added, Paging }
@@ -45,7 +46,10 @@ fn has_no_name_twice(pairs: [Pair]) -> Bool {
 }
 
 data NewMirrors is Json { parent: Name, pairs: Pairs }
-data Mirrored is Json { added: Int, changed: Int }
+data Mirrored is Json { added: Int, changed: Int, onto: Text }
+
+// `onto` is always a name that the request had, so a retry can't learn of a removed particle by it.
+Mirrored is row_ids.Searchable { skip onto }
 
 fn list_decays(
   member: Member,
@@ -150,7 +154,7 @@ fn mirror_decays(curator: Curator, edit tx: Tx, table_id: Int, new: NewMirrors) 
     revise(edit tx, curator, table_id, each.id, each.probability)
   }
 
-  Mirrored { added: added.size, changed: changed.size }
+  Mirrored { added: added.size, changed: changed.size, onto: antiparticle.name }
 }
 
 fn ids_of(pairs: Pairs, known: [Particle]) -> List<(Int, Int)> {

@@ -975,13 +975,13 @@ test "a particle's decays are mirrored, searched, revised and mirrored again" {
   with_server(() => {
     table = add_table_to_mirror()
     first = add_member("cy", :curator).post("{table}/mirror", mirror_body("D0"))
-    expect first.status() == 200 and first.body == `{"added":3,"changed":0}`
+    expect first.status() == 200 and first.body == `{"added":3,"changed":0,"onto":"anti-D0"}`
     expect decay_lines(table, "anti-D0")
       == ["6: K+ pi- 0.04", "7: K+ pi- pi0 0.144", "8: K+ e- anti-nu 0.035"]
     expect decay_lines(table, "D*-").is_empty()
-    expect post_mirror(table, "D0").body == `{"added":0,"changed":0}`
+    expect post_mirror(table, "D0").body == `{"added":0,"changed":0,"onto":"anti-D0"}`
 
-    expect post_mirror(table, "D*+").body == `{"added":1,"changed":0}`
+    expect post_mirror(table, "D*+").body == `{"added":1,"changed":0,"onto":"D*-"}`
     found = admin().post("{table}/search", `{"start":"D*-","final":["K+","pi-","pi-"],"cutoff":0}`)
     expect column(found, "matches", "route") == `"D*- -> [anti-D0 -> K+ pi-] pi-"`
     expect column(found, "matches", "probability") == "0.02708"
@@ -992,19 +992,19 @@ test "a particle's decays are mirrored, searched, revised and mirrored again" {
 
     expect admin().patch("{table}/decays/2", `{"probability":0.0395}`).status() == 204
     _ = add_decay(table, "anti-D0", "K- pi+", "0.00015")
-    expect post_mirror(table, "D0").body == `{"added":0,"changed":1}`
+    expect post_mirror(table, "D0").body == `{"added":0,"changed":1,"onto":"anti-D0"}`
     expect decay_lines(table, "anti-D0")
       == ["6: K+ pi- 0.0395", "7: K+ pi- pi0 0.144", "8: K+ e- anti-nu 0.035", "10: K- pi+ 0.00015"]
     expect decay_lines(table, "D0")
       == ["2: K- pi+ 0.0395", "3: K- pi+ pi0 0.144", "4: K- e+ nu 0.035"]
 
-    expect post_mirror(table, "K0L").body == `{"added":1,"changed":0}`
+    expect post_mirror(table, "K0L").body == `{"added":1,"changed":0,"onto":"K0L"}`
     expect decay_lines(table, "K0L") == ["5: pi- e+ nu 0.2", "11: pi+ e- anti-nu 0.2"]
     expect admin().patch("{table}/decays/11", `{"probability":0.21}`).status() == 204
-    expect post_mirror(table, "K0L").body == `{"added":0,"changed":0}`
+    expect post_mirror(table, "K0L").body == `{"added":0,"changed":0,"onto":"K0L"}`
     expect decay_lines(table, "K0L") == ["5: pi- e+ nu 0.2", "11: pi+ e- anti-nu 0.21"]
 
-    expect post_mirror(table, "pi+").body == `{"added":0,"changed":0}`
+    expect post_mirror(table, "pi+").body == `{"added":0,"changed":0,"onto":"pi-"}`
   })
 }
 
@@ -1037,7 +1037,7 @@ test "a request to mirror that makes no sense is refused, and changes nothing" {
 
     expect admin().post("{table}/mirror", `{"parent":"D0"}`).status() == 400
     expect post_mirror("/tables/9", "D0").status() == 404
-    expect post_mirror(table, "anti-D0", "[]").body == `{"added":0,"changed":0}`
+    expect post_mirror(table, "anti-D0", "[]").body == `{"added":0,"changed":0,"onto":"anti-D0"}`
     expect admin().get("{table}/decays").body == before.body
   })
 }
@@ -1162,7 +1162,7 @@ test "no mirror is saved if one of them would break a rule" {
     expect admin().get("{table}/decays").body == before.body
 
     expect admin().patch("{table}/decays/7", `{"probability":0.781}`).status() == 204
-    expect post_mirror(table, "D0").body == `{"added":2,"changed":1}`
+    expect post_mirror(table, "D0").body == `{"added":2,"changed":1,"onto":"anti-D0"}`
   })
 }
 
@@ -1171,7 +1171,7 @@ test "mirrors may take the probability that another gives up in the same request
     table = add_table_to_mirror()
     _ = add_decay(table, "anti-D0", "K+ pi-", "0.01")
     _ = add_decay(table, "anti-D0", "pi0 pi- K+", "0.99")
-    expect post_mirror(table, "D0").body == `{"added":1,"changed":2}`
+    expect post_mirror(table, "D0").body == `{"added":1,"changed":2,"onto":"anti-D0"}`
     expect decay_lines(table, "anti-D0")
       == ["6: K+ pi- 0.04", "7: pi0 pi- K+ 0.144", "8: K+ e- anti-nu 0.035"]
   })
@@ -1194,11 +1194,11 @@ test "mirrors fill a table's last three places, and none is saved if only two ar
     expect is_refused(post_mirror(table, "D0"), 409, "quota")
     expect admin().get("{table}/decays?parent_id=4").int_at("items.size") == 0
     expect admin().delete("{table}/decays/100").status() == 204
-    expect post_mirror(table, "D0").body == `{"added":3,"changed":0}`
+    expect post_mirror(table, "D0").body == `{"added":3,"changed":0,"onto":"anti-D0"}`
 
     // A full table still has room for a revision.
     expect admin().patch("{table}/decays/2", `{"probability":0.0395}`).status() == 204
-    expect post_mirror(table, "D0").body == `{"added":0,"changed":1}`
+    expect post_mirror(table, "D0").body == `{"added":0,"changed":1,"onto":"anti-D0"}`
   })
 }
 
@@ -1215,8 +1215,8 @@ test "mirrors count toward their parent's 2,000 decays" {
 
     expect is_refused(post_mirror(table, "D0"), 409, "quota")
     expect admin().delete("{table}/decays/100").status() == 204
-    expect post_mirror(table, "D0").body == `{"added":3,"changed":0}`
-    expect post_mirror(table, "D0").body == `{"added":0,"changed":0}`
+    expect post_mirror(table, "D0").body == `{"added":3,"changed":0,"onto":"anti-D0"}`
+    expect post_mirror(table, "D0").body == `{"added":0,"changed":0,"onto":"anti-D0"}`
   })
 }
 
@@ -1231,7 +1231,7 @@ test "a search sees all of a request's mirrors or none" {
     }))
 
     after = admin().post("{table}/search", body).body
-    expect replies[0] == `{"added":2,"changed":1}` and after != before
+    expect replies[0] == `{"added":2,"changed":1,"onto":"anti-D0"}` and after != before
     expect replies[1..].all(seen => seen == before or seen == after)
   })
 }
@@ -1248,7 +1248,7 @@ test "a mirror isn't added twice, whatever else adds it at the same time" {
     if not is_by_hand {
       expect replies.map(reply => reply.int_at("added")).sorted() == [0, 3]
     } else if replies[1].status() == 201 {
-      expect replies[0].body == `{"added":2,"changed":1}`
+      expect replies[0].body == `{"added":2,"changed":1,"onto":"anti-D0"}`
     } else {
       expect replies[0].int_at("added") == 3 and is_refused(replies[1], 409, "duplicate_decay")
     }
@@ -1315,11 +1315,11 @@ test "a retry of a mirror gets the first counts, and doesn't undo a later revisi
     curator = add_member("cy", :curator).with_header("idempotency-key", "k")
     (path, body) = ("{table}/mirror", mirror_body("D0"))
     _ = simulate(only: [:lost_reply], () => curator.post(path, body))
-    expect curator.post(path, body).body == `{"added":3,"changed":0}`
+    expect curator.post(path, body).body == `{"added":3,"changed":0,"onto":"anti-D0"}`
 
     id = admin().get("{table}/decays?parent_id=4").int_at("items.0.id")
     expect admin().patch("{table}/decays/{id}", `{"probability":0.05}`).status() == 204
-    expect curator.post(path, body).body == `{"added":3,"changed":0}`
+    expect curator.post(path, body).body == `{"added":3,"changed":0,"onto":"anti-D0"}`
     expect decay_lines(table, "anti-D0")[0] == "{id}: K+ pi- 0.05"
   })
 }

@@ -30,7 +30,8 @@ def most_mirrors():
     for what, parent, reply in [("adding 2,000 mirrors", 0, {"added": 2000, "changed": 0}),
                                 ("mirroring again", 0, {"added": 0, "changed": 0}),
                                 ("revising 2,000 mirrors", 2, {"added": 0, "changed": 2000})]:
-        assert timed(what, "POST", f"{table}/mirror", request(parent, pairs + [(parent, 1)])) == reply
+        body = request(parent, pairs + [(parent, 1)])
+        assert timed(what, "POST", f"{table}/mirror", body) == {**reply, "onto": name(1)}
         assert decays_of(table, 1) == [([name(int(each[1:]) + 1000) for each in products], probability)
                                        for products, probability in decays_of(table, parent)]
 
