@@ -1285,6 +1285,34 @@ test "a request saves all of its mirrors or none, whatever fails" {
   })
 }
 
+// ## Lists
+
+fn is_bad_field(reply: Reply, field: Str) -> Bool {
+  reply.status() == 400 and reply.text_at("field") == field
+}
+
+test "a mistyped or empty filter is refused, once the caller has been let in" {
+  with_server(() => {
+    table = add_measured_table()
+    for (target, field) in [
+      ("{table}/decays?parent=D0", "parent"),
+      ("{table}/decays?parent_id=", "parent_id"),
+      ("{table}/decays?parent_id", "parent_id"),
+      ("{table}/particles?parent_id=1", "parent_id"),
+      ("{table}/detectors?name=x", "name"),
+      ("/accounts?name=x", "name"),
+      ("/tables?name=x", "name"),
+    ] {
+      expect is_bad_field(admin().get(target), field)
+      expect anonymous().get(target).status() == 401
+    }
+
+    expect add_member("cy", :curator).get("/accounts?name=x").status() == 403
+    expect column(admin().get("{table}/decays?parent_id=3"), "items", "id") == "2"
+    expect column(admin().get("{table}/decays?after=&limit=2"), "items", "id") == "1 2"
+  })
+}
+
 // ## Every route
 
 test "a retry doesn't add a decay twice, even if a reply is lost" {
