@@ -1313,6 +1313,54 @@ test "a mistyped or empty filter is refused, once the caller has been let in" {
   })
 }
 
+// Each is a name as it's sent, and as it's meant.
+const parameter_names: List<(Text, Text)> = [
+  ("parent_id", "parent_id"),
+  ("parent%5Fid", "parent_id"),
+  ("Parent_id", "Parent_id"),
+  ("parent_id+", "parent_id "),
+  ("parent_id%5B%5D", "parent_id[]"),
+  ("parent_id%3D3", "parent_id=3"),
+  ("?parent_id", "?parent_id"),
+  ("id", "id"),
+  ("limits", "limits"),
+  ("%CF%80", "π"),
+]
+
+test "a list either applies a parameter or refuses it, however it's written" {
+  list =
+    each("/accounts", "/tables", "/tables/1/particles", "/tables/1/decays", "/tables/1/detectors")
+  with_server(() => {
+    _ = add_measured_table()
+    expect admin().get("{list}?&after=&&").body == admin().get(list).body
+    for (sent, meant) in parameter_names {
+      for value in [
+        "",
+        "=",
+        "=3",
+        "=%33",
+        "=D0",
+        "=null",
+        "=+",
+        "=3,4",
+        "=3&{sent}=",
+        "=&{sent}=3",
+      ] {
+        for query in [sent + value, "after=&{sent}{value}&limit=2"] {
+          reply = admin().get("{list}?{query}")
+          if list.ends_with("decays") and meant == "parent_id" and value is "=3" | "=%33" {
+            expect column(reply, "items", "parent") == `"D0"`
+          } else {
+            expect is_bad_field(reply, meant)
+          }
+        }
+      }
+    }
+
+    expect admin().get("{list}?=3").status() == 400
+  })
+}
+
 // ## Every route
 
 test "a retry doesn't add a decay twice, even if a reply is lost" {
