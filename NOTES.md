@@ -17,6 +17,7 @@ None.
 11. Once I've mirrored a particle onto a different one, that one has the mirror of each of its decays, with exactly the same probability.
 12. A request saves all of its mirrors or none, and no search sees only some of them.
 13. A mirror is saved only if each of its particles has the opposite charge to the one that it mirrors.
+14. A list never ignores a filter that I sent.
 
 ## Other rules
 - One server is one collaboration. All of its members read every table, and any of its curators may change any table.
@@ -41,6 +42,7 @@ None.
 - The widest search needs a few hundred megabytes. Several at once can get 429, 503, 504 or 507 on a server that's short of time or memory.
 - A request's body has up to 64 KiB, or 1 MiB for a detector. So a mirror has room for about 740 `pairs` of the longest names.
 - A detector's unknown particle is reported in a `field` such as `efficiencies.K-`. A search's `detector` that no detector could be called, such as an empty one, gets 400.
+- A list's bad parameter gets 400 even if there's no such table. Routes that aren't lists ignore a query string.
 - Searches aren't saved, and nor are a table's earlier values.
 - Account 1 is the admin whose token is ADMIN_TOKEN. It can't be removed, or given another token.
 - One account's writes take turns, except for account 1's. A read that has begun when its token ends may finish.

@@ -69,7 +69,9 @@ Every request but `GET /healthz` needs a bearer token. A curator may do all that
 | `DELETE` a table, a particle, a decay or a detector | curator | |
 | `POST /tables/:id/search` | analyst | `start`, `final`, `cutoff`, and optionally `count`, `undecayed` and `detector` |
 
-A list has `items`, and a `next` to pass as `?after=` if there are more. Adding something returns its `id`, and is safe to retry under one `idempotency-key` header. A refusal has an `error`, and may have a `code`, such as `charge_not_conserved`, or the `field` at fault.
+A list has `items`, and a `next` to pass as `?after=` if there are more. An empty `after` means the first page, and `?limit=` asks for fewer than 500. Any parameter that a list doesn't take, or an empty `parent_id`, gets 400 with its name as the `field`.
+
+Adding something returns its `id`, and is safe to retry under one `idempotency-key` header. A refusal has an `error`, and may have a `code`, such as `charge_not_conserved`, or the `field` at fault.
 
 In a search, particles decay until they're stable, or are named in `final` or `undecayed`. List a particle in `final` once for each copy. A route is listed, likeliest first, if its probability is at least `cutoff`, which may be 0. `expected` is the probability times `count`, the number of starting particles, which is 1 by default. `other` is what can be neither a match nor a lookalike. The remainder is what the cutoff dropped or the table lacks, and `missing_from` says whose decays those are. Numbers aren't rounded, so one may have hundreds of digits.
 

@@ -14,3 +14,6 @@ limits src/main.stet
 
   // A serializable transaction doesn't notice a conflict with one of these.
   only src/decay_tables may use db.read_committed
+
+  // A list gets its page from src/api.stet, which refuses a parameter that would be ignored.
+  only src/api may use server/owned.Wanted.page

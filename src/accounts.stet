@@ -24,8 +24,8 @@ type Name = Text where 1 <= it.char_count() <= 100
 data NewAccount is Json { name: Name, role: Role }
 data Account is Json, Row { id: Int, name: Text, role: Role }
 
-fn list_accounts(admin: Admin, paging: Paging) -> Page<Account> {
-  db.page<Account>(access.accounts(admin), "id", paging.page())
+fn list_accounts(admin: Admin, request: http.Request, paging: Paging) -> Page<Account> {
+  db.page<Account>(access.accounts(admin), "id", paging.page(request))
 }
 
 fn add_account(admin: Admin, edit tx: Tx, new: NewAccount) -> Created<Added> {

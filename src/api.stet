@@ -2,6 +2,8 @@
 import error
 import json { Json }
 import sql { Row }
+import url
+import server/db
 import server/http
 import server/owned
 
@@ -11,7 +13,20 @@ pub Added is Json
 pub Added is Row
 
 // Reads a list's `after` and `limit` from the query string.
-pub type Paging = owned.Wanted<500>
+pub type Paging = distinct owned.Wanted<500>
+
+// Returns the page that's wanted. The library ignores a parameter that no input reads, so this
+// fails with 400 for any but `after`, `limit` and the list's own `filters`.
+pub fn Paging.page(self, request: http.Request, filters: [Str] = []) -> db.PageRequest {
+  (_, query) = request.target().cut('?')
+  for parameter in url.parse_query(query else "") {
+    if parameter.name is not "after" | "limit" and not filters.has(parameter.name) {
+      fail error.with_field(error.bad_request("isn't a parameter of this list"), parameter.name)
+    }
+  }
+
+  @value.page()
+}
 
 // Refuses to add to `count` things if there would then be more than `most`.
 pub fn check_quota(count: Int, most: Int, adding: Int = 1) {

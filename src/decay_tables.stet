@@ -32,8 +32,8 @@ pub fn check_exists(edit tx: Tx, member: Member, table_id: Int) {
   _ = error.found(tx.find<DecayTable>(access.decay_tables(member), table_id))
 }
 
-fn list_tables(member: Member, paging: Paging) -> Page<DecayTable> {
-  db.page<DecayTable>(access.decay_tables(member), "id", paging.page())
+fn list_tables(member: Member, request: http.Request, paging: Paging) -> Page<DecayTable> {
+  db.page<DecayTable>(access.decay_tables(member), "id", paging.page(request))
 }
 
 fn add_table(curator: Curator, edit tx: Tx, new: NewTable) -> Created<Added> {

@@ -35,7 +35,10 @@ type Products = List<Name> where it.size <= max_products
 data NewDecay is Json { parent: Name, products: Products, probability: Fraction }
 data DecayView is Json, Row { id: Int, parent: Text, products: List<Text>, probability: Fraction }
 data Revision is Json { probability: Fraction }
-data Filter is http.Query { parent_id: Int? = none }
+
+// An empty `parent_id` is refused, since taking it for none would list every decay.
+data Filter { parent_id: Int? = none }
+Filter is http.Query { null_is_none = false }
 
 type Pair = List<Name> where it.size == 2, "must have two names"
 type Pairs = List<Pair> where has_no_name_twice(it), "can't have a name twice"
@@ -54,10 +57,12 @@ Mirrored is row_ids.Searchable { skip onto }
 fn list_decays(
   member: Member,
   edit tx: Tx,
+  request: http.Request,
   table_id: Int,
   filter: Filter,
   paging: Paging,
 ) -> Page<DecayView> {
+  wanted = paging.page(request, filters: ["parent_id"])
   decay_tables.check_exists(edit tx, member, table_id)
   var decays = access.decays(member, table_id)
   if filter.parent_id is some(parent_id) { decays = decays.where("parent_id = {parent_id}") }
@@ -69,7 +74,7 @@ fn list_decays(
       where product.decay_id = decay.id order by product.position) as products
     from {decays} join {known} parent on parent.id = decay.parent_id
     """
-  tx.page<DecayView>(views, "id", paging.page())
+  tx.page<DecayView>(views, "id", wanted)
 }
 
 fn add_decay(curator: Curator, edit tx: Tx, table_id: Int, new: NewDecay) -> Created<Added> {

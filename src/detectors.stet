@@ -40,11 +40,13 @@ data Listed is Row { particle: Text, efficiency: Efficiency }
 fn list_detectors(
   member: Member,
   edit tx: Tx,
+  request: http.Request,
   table_id: Int,
   paging: Paging,
 ) -> Page<DetectorView> {
+  wanted = paging.page(request)
   decay_tables.check_exists(edit tx, member, table_id)
-  page = tx.page<Saved>(access.detectors(member, table_id), "id", paging.page())
+  page = tx.page<Saved>(access.detectors(member, table_id), "id", wanted)
   items = page.items.map(saved => DetectorView {
     id: saved.id,
     name: saved.name,

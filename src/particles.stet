@@ -45,11 +45,13 @@ Changes is Json { null_is_none = false }
 fn list_particles(
   member: Member,
   edit tx: Tx,
+  request: http.Request,
   table_id: Int,
   paging: Paging,
 ) -> Page<ParticleView> {
+  wanted = paging.page(request)
   decay_tables.check_exists(edit tx, member, table_id)
-  page = tx.page<Particle>(access.particles(member, table_id), "id", paging.page())
+  page = tx.page<Particle>(access.particles(member, table_id), "id", wanted)
   items = page.items.map(particle => ParticleView {
     id: particle.id,
     name: particle.name,
