@@ -708,6 +708,46 @@ test "a search that makes no sense is refused" {
   })
 }
 
+fn search_counting(table: Str, count: Str) -> Reply {
+  body = json.object().put("start", "D0").raw("final", names_json("K- pi+")).put("cutoff", 0)
+  admin().post("{table}/search", body.raw("count", count).finish())
+}
+
+test "a count is any whole number from 1 to the largest, however it's written" {
+  with_server(() => {
+    table = add_measured_table()
+    for (count, plain, expected) in [
+      ("4.71e8", "471000000", "18604500"),
+      ("1e6", "1000000", "39500"),
+      ("1E+6", "1000000", "39500"),
+      ("1000000.0", "1000000", "39500"),
+      ("10e-1", "1", "0.0395"),
+      ("9.223372036854775807e18", "9223372036854775807", "364323195455763644.3765"),
+      ("1{"0".repeat(60_000)}e-60000", "1", "0.0395"),
+    ] {
+      reply = search_counting(table, count)
+      expect reply.status() == 200 and column(reply, "matches", "expected") == expected
+      expect reply.body == search_counting(table, plain).body
+    }
+
+    for count in [
+      "1.5",
+      "1e-1",
+      "1.0000000000000000001e18",
+      "0e5",
+      "-1e3",
+      "9.223372036854775808e18",
+      "1e999999999",
+      `"5"`,
+      "null",
+      "1e18446744073709551616",
+      "1e-18446744073709551616",
+    ] {
+      expect is_bad_field(search_counting(table, count), "count")
+    }
+  })
+}
+
 // ## Searches with a detector
 
 // Adds a table with the detector "main". Its particles' ids count from 1, if it's the first.
