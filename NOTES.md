@@ -18,6 +18,7 @@ None.
 12. A request saves all of its mirrors or none, and no search sees only some of them.
 13. A mirror is saved only if each of its particles has the opposite charge to the one that it mirrors.
 14. A list never ignores a filter that I sent.
+15. A `count` gives exactly the same answer however it's written, and is never rounded.
 
 ## Other rules
 - One server is one collaboration. All of its members read every table, and any of its curators may change any table.
@@ -28,7 +29,7 @@ None.
 - A branch that's ruled out counts as `other`, however unlikely it is and whatever the table lacks below it. It's ruled out once it has two particles too many, or has ended without one that's wanted. If the detector has an invisible particle that's left whole, only visible ends that are left whole count as too many.
 - A branch is never ruled out because of what the table's decays always give. With an invisible particle, anything that's still to decay is taken to be able to vanish. So a table with `A -> A A` can be too wide at a low cutoff, even if A never gives anything invisible.
 - A decay has at least two products, so mixing such as K0 to K0S is entered as a decay straight to K0S. There are no masses, so a table may go round in circles.
-- A decay's probability is above 0. A cutoff has up to 18 decimal places, and `count` is a whole number with no exponent, so `1e6` is refused.
+- A decay's probability is above 0. A cutoff has up to 18 decimal places.
 - A charge is a whole number of thirds, from -1000 to 1000. It can't be changed: remove the particle and add it again. An antiparticle is added like any other particle, and the table doesn't record whose it is.
 - A mirror is a copy. Revising or removing a decay leaves its mirror alone, and mirroring again never removes one.
 - Mirrors are judged by the table that they'd leave, so one may take the probability that another gives up in the same request. Only those that are added count toward a quota, and a parent with no decays gives 0 and 0 even if its antiparticle is stable.

@@ -73,7 +73,7 @@ A list has `items`, and a `next` to pass as `?after=` if there are more. An empt
 
 Adding something returns its `id`, and is safe to retry under one `idempotency-key` header. A refusal has an `error`, and may have a `code`, such as `charge_not_conserved`, or the `field` at fault.
 
-In a search, particles decay until they're stable, or are named in `final` or `undecayed`. List a particle in `final` once for each copy. A route is listed, likeliest first, if its probability is at least `cutoff`, which may be 0. `expected` is the probability times `count`, the number of starting particles, which is 1 by default. `other` is what can be neither a match nor a lookalike. The remainder is what the cutoff dropped or the table lacks, and `missing_from` says whose decays those are. Numbers aren't rounded, so one may have hundreds of digits.
+In a search, particles decay until they're stable, or are named in `final` or `undecayed`. List a particle in `final` once for each copy. A route is listed, likeliest first, if its probability is at least `cutoff`, which may be 0. `expected` is the probability times `count`, the number of starting particles, which is 1 by default. It may be any JSON number whose exact value is a whole number from 1 to 9223372036854775807, such as `4.71e8`. `other` is what can be neither a match nor a lookalike. The remainder is what the cutoff dropped or the table lacks, and `missing_from` says whose decays those are. Numbers aren't rounded, so one may have hundreds of digits.
 
 ### Mirrors
 One request copies a particle's decays onto its antiparticle. This goes on from the table above:

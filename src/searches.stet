@@ -1,5 +1,6 @@
 // The route that searches a table, and its reply.
 import big { Nat }
+import decimal
 import error
 import format
 import json { Json, RawJson }
@@ -32,14 +33,30 @@ pub fn add_routes(edit router: http.Router<Token>) {
 type Wanted = List<Name> where 1 <= it.size <= search.max_wanted
 type Count = Int where it >= 1
 
+// JSON's reader only takes plain digits for an Int, and a short exponent for a Decimal.
+type WrittenCount = json.Number
+  where count_of(it) is not none, "must be a whole number from 1 to 9223372036854775807"
+
+// Goes by the number's exact value, so 4.71e8 is a count and 1.0000000000000000001e18 isn't.
+fn count_of(number: json.Number) -> Count? {
+  written = try decimal.split(number.source)
+  if written.is_negative { return none }
+  (digits, exponent) = written.significant()
+  Count.of(try decimal.from_digits(try digits.to_int(), exponent, places: 0))
+}
+
 // `count` is how many starting particles there are.
 data NewSearch is Json {
   start: Name,
   final: Wanted,
   cutoff: Cutoff,
-  count: Count = 1,
+  count: WrittenCount = json.Number.from_int(1),
   undecayed: List<Name> = [],
   detector: TableName? = none,
+}
+
+fn NewSearch.starting_count(self) -> Count {
+  count_of(@count) else panic("a WrittenCount is a count")
 }
 
 // These are JSON numbers, which may have hundreds of digits.
@@ -108,7 +125,7 @@ fn search_table(
     }
 
     observation = detector.map(named => named.observe(question, answer))
-    json.encode(view(answer, observation, catalog.names, new.count))
+    json.encode(view(answer, observation, catalog.names, new.starting_count()))
   })
 
   http.json(200, body)

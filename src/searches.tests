@@ -2,7 +2,7 @@
 fn count_read_from(text: Str) -> Int? {
   body = `{"start":"A","final":["B"],"cutoff":0,"count":` + text + "}"
   new = try json.try_decode<NewSearch>(body)
-  new.count
+  new.starting_count()
 }
 
 type Digits = Int where 0 <= it <= 1_200
