@@ -1,5 +1,5 @@
 """Starts the built server, and has what the scripts beside it need to fill its tables and call it."""
-import http.client, itertools, json, os, subprocess, sys, threading, time
+import http.client, itertools, json, os, random, subprocess, sys, threading, time
 from concurrent.futures import ThreadPoolExecutor
 from contextlib import contextmanager
 from decimal import Decimal
@@ -53,7 +53,12 @@ def name(number):
     return f"p{number:039}"
 
 
-def load(title, particles, unstable, decays):
+def psql(*lines):
+    subprocess.run(["psql", "-q", "-v", "ON_ERROR_STOP=1", os.environ["DATABASE_URL"]],
+                   input="\n".join(lines), text=True, check=True)
+
+
+def load(title, particles, unstable, decays, analyze=True):
     """Adds a table of neutral particles. Its rows go in by SQL, which is far quicker."""
     table = call("POST", "/tables", {"name": title}, 201)["id"]
     base = table * 1_000_000
@@ -64,12 +69,38 @@ def load(title, particles, unstable, decays):
     lines += ["\\.", "copy product (table_id, decay_id, position, particle_id) from stdin;"]
     for n, (_, products, _) in enumerate(decays):
         lines += [f"{table}\t{base + n}\t{at}\t{base + p}" for at, p in enumerate(products, 1)]
-    lines += ["\\.", "analyze particle, decay, product;", "commit;"]
+    lines += ["\\.", "analyze particle, decay, product;" if analyze else "", "commit;"]
     began = time.monotonic()
-    subprocess.run(["psql", "-q", "-v", "ON_ERROR_STOP=1", os.environ["DATABASE_URL"]],
-                   input="\n".join(lines), text=True, check=True)
+    psql(*lines)
     print(f"loading {title}: {time.monotonic() - began:.2f} s", flush=True)
     return f"/tables/{table}"
+
+
+def drawn_decays(particles, parents, each):
+    """Each parent gets that many different decays, into 2 to 5 products."""
+    draw, decays = random.Random(particles), {}
+    for parent in range(parents):
+        while len(decays) < (parent + 1) * each:
+            products = draw.choices(range(particles), k=draw.randint(2, 5))
+            decays[(parent, *sorted(products))] = (parent, products, "0.0004")
+    return list(decays.values())
+
+
+def check_listed_quickly(table, decays):
+    """Each page takes under a second, they have each decay once, and ten readers all get one."""
+    listed, after, slowest = [], "", 0
+    while after is not None:
+        began = time.monotonic()
+        page = call("GET", f"{table}/decays?after={after}")
+        slowest = max(slowest, time.monotonic() - began)
+        assert slowest < 1, f"a page of decays took {slowest:.2f} s"
+        listed += [(each["parent"], each["products"]) for each in page["items"]]
+        after = page.get("next")
+    print(f"the slowest page of decays: {slowest:.2f} s", flush=True)
+    assert listed == [(name(parent), [name(n) for n in products]) for parent, products, _ in decays]
+    with ThreadPoolExecutor(10) as pool:
+        statuses = pool.map(lambda _: status_of(TOKEN, "GET", f"{table}/decays"), range(10))
+        assert list(statuses) == [200] * 10
 
 
 def search(what, table, final, cutoff, status=200, **more):
@@ -111,10 +142,10 @@ def another_curator_at_work():
         worker.result()
 
 
-def run(*scenes):
+def run(*scenes, meanwhile=another_curator_at_work):
     try:
         wait_for_server()
-        with another_curator_at_work():
+        with meanwhile():
             for scene in scenes:
                 scene()
     except BaseException:
