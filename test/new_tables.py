@@ -3,7 +3,7 @@
 large server it may never get round to one. slow/new_table.py does the same at full size."""
 import time
 from contextlib import contextmanager
-from harness import TOKEN, call, check_listed_quickly, drawn_decays, load, psql, run, status_of
+from harness import TOKEN, call, check_listed_quickly, drawn_decays, load, name, psql, run, status_of
 
 SQL_TABLES = ["particle", "decay", "product", "detector", "efficiency"]
 
@@ -31,20 +31,62 @@ def add_table(title, particles, decays, detectors):
     return table
 
 
+def start_again(older):
+    """Leaves the server with just these tables, each with one detector, and with their statistics."""
+    psql("set client_min_messages = warning; truncate decay_table cascade")
+    for n, (particles, decays) in enumerate(older):
+        add_table(f"older {n}", particles, decays, detectors=1)
+    analyze()
+
+
 def seconds_for(*request):
     """The best of three, since other scripts are running too."""
     times = []
     for _ in range(3):
         began = time.monotonic()
-        assert status_of(TOKEN, *request) == 200
+        status = status_of(TOKEN, *request)
+        assert status == 200, (request, status)
         times.append(time.monotonic() - began)
     return min(times)
 
 
-def among_older_tables():
-    for n in range(10):
-        add_table(f"older {n}", 600, drawn_decays(600, 10, 300), detectors=1)
+def slower_than_when_analyzed(history):
+    """Adds a full table, and returns the reads that analyzing it makes much quicker."""
+    table = add_table("new", 2000, drawn_decays(2000, 1000, 20), detectors=30)
+    first = call("GET", f"{table}/decays?limit=1")
+    parent_id = call("GET", f"{table}/particles?limit=1")["items"][0]["id"]
+    question = {"start": name(0), "final": [name(1)], "cutoff": 0.1}
+    reads = {
+        "particles": ("GET", f"{table}/particles"),
+        "decays": ("GET", f"{table}/decays"),
+        "later decays": ("GET", f"{table}/decays?after={first['next']}"),
+        "a parent's decays": ("GET", f"{table}/decays?parent_id={parent_id}"),
+        "detectors": ("GET", f"{table}/detectors"),
+        "a search": ("POST", f"{table}/search", question),
+        "a search with a detector": ("POST", f"{table}/search", {**question, "detector": "1"}),
+    }
+    before = {what: seconds_for(*read) for what, read in reads.items()}
     analyze()
+    after = {what: seconds_for(*read) for what, read in reads.items()}
+    return [f"{history}, {what}: {before[what]:.2f} s, against {after[what]:.2f} s"
+            for what in reads if before[what] > 4 * after[what] + 0.5]
+
+
+def whatever_came_before():
+    """No read depends on what the server held when Postgres last analyzed it, or on its having done so."""
+    slow = slower_than_when_analyzed("never analyzed")
+    for history, older in [
+        ("after one long decay", [(2, [(0, [1] * 32, "1")])]),
+        ("after many small tables", [(20, drawn_decays(20, 2, 5))] * 30),
+        ("after one large table", [(2000, drawn_decays(2000, 100, 20))]),
+    ]:
+        start_again(older)
+        slow += slower_than_when_analyzed(history)
+    assert not slow, "\n".join(slow)
+
+
+def among_older_tables():
+    start_again([(600, drawn_decays(600, 10, 300))] * 10)
     decays = drawn_decays(2000, 1000, 20)
     table = add_table("new", 2000, decays, detectors=100)
     check_listed_quickly(table, decays)
@@ -54,4 +96,4 @@ def among_older_tables():
     assert [len(detector["efficiencies"]) for detector in listed] == [2000] * 100
 
 
-run(among_older_tables, meanwhile=left_untended)
+run(whatever_came_before, among_older_tables, meanwhile=left_untended)
