@@ -47,5 +47,6 @@ None.
 - Searches aren't saved, and nor are a table's earlier values.
 - Account 1 is the admin whose token is ADMIN_TOKEN. It can't be removed, or given another token.
 - One account's writes take turns, except for account 1's. A read that has begun when its token ends may finish.
+- A new table is listed and searched about as quickly as an old one, whatever else the server holds, with nobody tending the database by hand.
 - The largest mirror takes about four seconds, and several times that if others are writing. Writes to any table may then wait for it, for up to 15 seconds.
 - Removing a table ignores an `idempotency-key`, so a retry gets 404. The fullest takes about ten seconds, and writes to it wait.

@@ -149,6 +149,8 @@ In the code, a true probability is `chance` in src/search_spec.stet, and the cha
 - That the remainder covers all that the listed routes missed follows from the proofs above, but isn't a claim of its own. It's tested by hiding some of a table's decays from a search.
 - That a search within the limits gets an answer, that its lists are in order, and that `missing_from` names a particle once, are tested.
 - Loading and saving rows, reading a table and its detector as of one moment, looking up a request's names, expected counts and writing the reply are tested, and so are roles, tokens that end during a request, retries and curators who write at the same time.
+- That a list applies or refuses each parameter, that a `count` is read exactly however it's written, and that a mirror changes only the particle in `onto`, are tested.
 - Mirroring is also tested against a plain model. That a request saves all of its mirrors or none, and that no search sees only some, is tested with simulated faults and races.
 - Postgres checks charge, the two products and each particle's total again at every commit, whoever writes. It doesn't refuse a repeated decay, so after an import by SQL that has one, the table's searches get 409 `duplicate_decay` until a copy is removed.
 - test/largest.py runs the fullest table and the widest searches through the built program, while another curator writes, and test/largest_detectors.py and test/largest_mirrors.py do so for detectors and mirrors. They need Python and `psql`.
+- test/new_tables.py times the lists and searches of a table that Postgres hasn't analyzed. slow/new_table.py lists one on a server that was filled through the API, and is run by hand.

@@ -1,7 +1,7 @@
 // The decays of a table.
 import error
 import json { Json }
-import sql { Row }
+import sql
 import server/db { Page, Tx }
 import server/http { Created }
 import server/row
@@ -33,7 +33,7 @@ const max_products = 32
 type Products = List<Name> where it.size <= max_products
 
 data NewDecay is Json { parent: Name, products: Products, probability: Fraction }
-data DecayView is Json, Row { id: Int, parent: Text, products: List<Text>, probability: Fraction }
+data DecayView is Json { id: Int, parent: Text, products: List<Text>, probability: Fraction }
 data Revision is Json { probability: Fraction }
 
 // An empty `parent_id` is refused, since taking it for none would list every decay.
@@ -64,17 +64,19 @@ fn list_decays(
 ) -> Page<DecayView> {
   wanted = paging.page(request, filters: ["parent_id"])
   decay_tables.check_exists(edit tx, member, table_id)
-  var decays = access.decays(member, table_id)
-  if filter.parent_id is some(parent_id) { decays = decays.where("parent_id = {parent_id}") }
-  known = access.particles(member, table_id)
-  views: sql.Rows<DecayView> = """
-    select decay.id, parent.name as parent, decay.probability, array(
-      select particle.name from {access.products(member, table_id)}
-      join {known} on particle.id = product.particle_id
-      where product.decay_id = decay.id order by product.position) as products
-    from {decays} join {known} parent on parent.id = decay.parent_id
-    """
-  tx.page<DecayView>(views, "id", wanted)
+  keep_to_indexes(edit tx)
+  var rows = listed(member, table_id)
+  if filter.parent_id is some(parent_id) { rows = rows.where("parent_id = {parent_id}") }
+  page = tx.page<Listed>(rows, "id", wanted)
+  names = particles.names_in(edit tx, member, table_id)
+  items = page.items.map(saved => DecayView {
+    id: saved.id,
+    parent: names.get(saved.parent_id),
+    products: saved.products.map(id => names.get(id)),
+    probability: saved.probability,
+  })
+
+  Page { items, next: page.next }
 }
 
 fn add_decay(curator: Curator, edit tx: Tx, table_id: Int, new: NewDecay) -> Created<Added> {
@@ -184,6 +186,13 @@ pub fn listed(member: Member, table_id: Int) -> sql.Rows<Listed> {
       where product.decay_id = decay.id order by product.position) as products
     from {access.decays(member, table_id)}
     """
+}
+
+// Call this before reading `listed` in a snapshot, until whose end it lasts. If Postgres last
+// analyzed a server with only a decay or two, it expects each decay to have most of all the
+// products, and would scan them for every one.
+pub fn keep_to_indexes(edit tx: Tx) {
+  _ = tx.one<Text>("select set_config('enable_seqscan', 'off', true)")
 }
 
 fn explain(refusal: Refusal) -> error.Error {

@@ -10,7 +10,7 @@ import ./access { Curator, Member, Token }
 import ./api { Added, Paging }
 import ./decay_tables { TableName }
 import ./detector { Efficiency }
-import ./particles { Name }
+import ./particles { Name, Names }
 
 pub fn add_routes(edit router: http.Router<Token>) {
   router.query("GET /tables/:table_id/detectors", list_detectors)
@@ -35,7 +35,7 @@ data Changes { name: TableName?, efficiencies: Efficiencies? }
 Changes is Json { null_is_none = false }
 
 data Saved is Row { id: Int, name: Text }
-data Listed is Row { particle: Text, efficiency: Efficiency }
+data Listed is Row { particle_id: Int, efficiency: Efficiency }
 
 fn list_detectors(
   member: Member,
@@ -47,10 +47,11 @@ fn list_detectors(
   wanted = paging.page(request)
   decay_tables.check_exists(edit tx, member, table_id)
   page = tx.page<Saved>(access.detectors(member, table_id), "id", wanted)
+  names = particles.names_in(edit tx, member, table_id)
   items = page.items.map(saved => DetectorView {
     id: saved.id,
     name: saved.name,
-    efficiencies: efficiencies_of(edit tx, member, table_id, saved.id),
+    efficiencies: efficiencies_of(edit tx, member, table_id, saved.id, names),
   })
 
   Page { items, next: page.next }
@@ -63,17 +64,22 @@ pub fn find(edit tx: Tx, member: Member, table_id: Int, name: Str) -> Map<Text, 
     "detector",
   )
 
-  efficiencies_of(edit tx, member, table_id, id)
+  names = particles.names_in(edit tx, member, table_id)
+  efficiencies_of(edit tx, member, table_id, id, names)
 }
 
-fn efficiencies_of(edit tx: Tx, member: Member, table_id: Int, id: Int) -> Map<Text, Efficiency> {
+fn efficiencies_of(
+  edit tx: Tx,
+  member: Member,
+  table_id: Int,
+  id: Int,
+  names: Names,
+) -> Map<Text, Efficiency> {
   listed = tx.all<Listed>("""
-    select particle.name as particle, efficiency.chance as efficiency
-    from {access.efficiencies(member, table_id)}
-    join {access.particles(member, table_id)} on particle.id = efficiency.particle_id
-    where efficiency.detector_id = {id} order by particle.id
+    select particle_id, chance as efficiency from {access.efficiencies(member, table_id)}
+    where detector_id = {id} order by particle_id
     """)
-  Map.of(listed, each => (copy each.particle, each.efficiency))
+  Map.of(listed, each => (names.get(each.particle_id), each.efficiency))
 }
 
 fn add_detector(curator: Curator, edit tx: Tx, table_id: Int, new: NewDetector) -> Created<Added> {

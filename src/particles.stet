@@ -129,6 +129,20 @@ pub fn named(edit tx: Tx, member: Member, table_id: Int, names: [Text]) -> List<
   tx.all<Particle>("select * from {access.particles(member, table_id)} where name = any({names})")
 }
 
+// The names of a table's particles. Look them up here, and don't join the particles in SQL.
+// Postgres takes a table that it hasn't analyzed to have one, so it would go through all of them
+// again for each row, and on a large server it may never analyze that table.
+pub type Names { by_id: Map<Int, Text> }
+
+pub fn names_in(edit tx: Tx, member: Member, table_id: Int) -> Names {
+  known = tx.all<Particle>("select * from {access.particles(member, table_id)}")
+  Names { by_id: Map.of(known, particle => (particle.id, copy particle.name)) }
+}
+
+pub fn Names.get(self, id: Int) -> Text {
+  @by_id.get(id) else panic("foreign keys keep the particles that a row refers to in its table")
+}
+
 // Returns the particle that a request's `field` names, or fails with 422.
 pub fn find(known: [Particle], name: Str, field: Str) -> Particle {
   known.first_where(particle => particle.name == name) else fail unknown(field)

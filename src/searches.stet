@@ -100,6 +100,7 @@ fn search_table(
   // begins, which then holds no connection.
   (known, listed, efficiencies) = db.snapshot(tx => {
     decay_tables.check_exists(edit tx, member, table_id)
+    decays.keep_to_indexes(edit tx)
     (
       tx.all<Particle>("select * from {access.particles(member, table_id)}"),
       tx.all<Listed>("select * from {decays.listed(member, table_id)}"),
