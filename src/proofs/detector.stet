@@ -73,6 +73,8 @@ proof fn formula_holds(detector: Detector, ends: [Int], wanted: [Int], undetecte
 
   last = ends[ends.size - 1]
   others = ends[..ends.size - 1]
+
+  // Taking the last end away leaves one fewer of its kind, and as many of each other.
   prove every kind: Int {
     ends.count_of(kind) == others.count_of(kind) + Int(kind == last)
   }
@@ -91,6 +93,8 @@ proof fn formula_holds(detector: Detector, ends: [Int], wanted: [Int], undetecte
 
   if wanted.find_where(each => each == last) is some(at) {
     fewer = wanted.without(at)
+
+    // The same goes for what's wanted, so the other ends look like the rest of it.
     prove every kind: Int {
       wanted.count_of(kind) == fewer.count_of(kind) + Int(kind == last)
     }
@@ -116,6 +120,7 @@ proof fn formula_holds(detector: Detector, ends: [Int], wanted: [Int], undetecte
       power(certainty, others.size),
     )
   } else {
+    // A visible end that isn't wanted can only be the undetected one.
     prove wanted.count_of(last) == 0 and undetected == last
   }
 }
