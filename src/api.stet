@@ -37,13 +37,14 @@ pub fn check_quota(count: Int, most: Int, adding: Int = 1) {
 
 pub fn name_taken() -> error.Error { error.conflict("That name is taken.", code: "name_taken") }
 
-// An error's own message is logged, so it can't have a name that a member chose. One that has to
-// name something carries a sentence for the caller too, which is sent in its place.
+// An error's own message is logged, so it can't have a name that a member chose. One about a field
+// may carry a sentence for the caller too, which can, and that's sent in its place.
 pub fn render_error(request: http.Request, e: error.Error) -> http.Response {
+  field = error.field_of(e)
+  if field.is_empty() { return http.json_errors(request, e) }
   (sentence, values) = e.sentence() else return http.json_errors(request, e)
   var message = copy sentence
   for (placeholder, value) in values { message = message.replace("\{{placeholder}}", value) }
-  field = error.field_of(e)
   body = json.object().put("error", "{field}: {message}").put("code", e.client_code())
   http.json(e.status, body.put("field", field).finish())
 }
