@@ -1,0 +1,73 @@
+// Accounts and their tokens.
+import keys
+import tasks
+import server/scenarios { anonymous, wait }
+import ../access { Role }
+import ../main { test_keys, with_server }
+import ./helpers { add_member, admin, with_token }
+
+with scenarios, Keys, keys.KeyChecks = test_keys()
+
+test "the admin adds accounts, and a stranger can't" {
+  with_server(() => {
+    body = `{"name":"ann","role":"curator"}`
+    expect admin().post("/accounts", body).status() == 201
+    expect admin().post("/accounts", `{"name":"bo","role":"king"}`).status() == 400
+    expect anonymous().post("/accounts", body).status() == 401
+    expect with_token("eve", "a guess").post("/accounts", body).status() == 401
+  })
+}
+
+test "only admins manage accounts" {
+  with_server(() => {
+    member = add_member("ann", each(Role.analyst, Role.curator))
+    expect member.get("/accounts").status() == 403
+    expect member.post("/accounts", `{"name":"bo","role":"admin"}`).status() == 403
+    expect member.post("/accounts/2/token", "").status() == 403
+    expect member.delete("/accounts/2").status() == 403
+    expect admin().get("/accounts").text_at("items.1.name") == "ann"
+  })
+}
+
+test "a token ends when it's replaced, or its account is removed" {
+  with_server(() => {
+    (ann, bo) = (add_member("ann", :admin), add_member("bo", :admin))
+    expect ann.get("/accounts").status() == 200 and bo.get("/accounts").status() == 200
+    expect admin().post("/accounts/2/token", "").status() == 201
+    expect admin().delete("/accounts/3").status() == 204
+    expect ann.get("/accounts").status() == 401 and bo.get("/accounts").status() == 401
+    expect admin().delete("/accounts/3").status() == 404
+  })
+}
+
+test "a stolen token that's replaced can't get another by a request that it began earlier" {
+  with_server(() => {
+    thief = add_member("ann", :admin).with_slow_body(1s)
+    statuses = tasks.map_index(2, i => {
+      if i == 0 {
+        return thief.post("/accounts/2/token", "{" ".repeat(20)}\{}").status()
+      }
+
+      wait(300ms)
+      admin().post("/accounts/2/token", "").status()
+    })
+
+    expect statuses == [401, 201]
+  })
+}
+
+test "of two admins who remove each other at once, one is left" {
+  with_server(() => {
+    admins = [add_member("ann", :admin), add_member("bo", :admin)]
+    statuses = tasks.map_index(2, i => admins[i].delete("/accounts/{3 - i}").status())
+    expect statuses.has(204) and statuses.has(401)
+    expect admin().get("/accounts").int_at("items.size") == 2
+  })
+}
+
+test "the first admin can't be removed, or given a second token" {
+  with_server(() => {
+    expect admin().delete("/accounts/1").text_at("code") == "first_admin"
+    expect admin().post("/accounts/1/token", "").text_at("code") == "first_admin"
+  })
+}

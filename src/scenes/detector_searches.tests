@@ -1,0 +1,210 @@
+// Searches that name a detector.
+import json
+import keys
+import tasks
+import server/scenarios { Reply }
+import ../main { test_keys, with_server }
+import ./helpers { add_decay, add_detector, add_particle, add_table, admin, column, names_json }
+
+with scenarios, Keys, keys.KeyChecks = test_keys()
+
+// Adds a table with the detector "main". Its particles' ids count from 1, if it's the first.
+fn add_beauty_table() -> Text {
+  table = add_table("beauty")
+  for (particle, charge) in [
+    ("nu", "0"),
+    ("gamma", "0"),
+    ("K-", "-1"),
+    ("pi-", "-1"),
+    ("mu-", "-1"),
+    ("pi+", "1"),
+  ] {
+    _ = add_particle(table, particle, charge, stable: true)
+  }
+
+  for (particle, charge) in [("B-", "-1"), ("tau-", "-1"), ("D0", "0"), ("pi0", "0")] {
+    _ = add_particle(table, particle, charge)
+  }
+
+  for (parent, products, probability) in [
+    ("B-", "D0 mu- nu", "0.2"),
+    ("B-", "D0 pi-", "0.1"),
+    ("B-", "D0 tau- nu", "0.1"),
+    ("tau-", "mu- nu nu", "0.2"),
+    ("tau-", "pi- nu", "0.8"),
+    ("D0", "K- pi+", "0.25"),
+    ("D0", "K- pi+ pi0", "0.75"),
+    ("pi0", "gamma gamma", "1"),
+  ] {
+    _ = add_decay(table, parent, products, probability)
+  }
+
+  _ = add_detector(table, "main", `{"nu":0,"K-":0.8,"pi+":0.9,"mu-":0.5,"pi0":0.6,"gamma":0.7}`)
+  table
+}
+
+fn search_with(
+  table: Str,
+  from: Str,
+  final: Str,
+  cutoff: Str = "0",
+  detector: Str = "main",
+) -> Reply {
+  body = json.object().put("start", from).raw("final", names_json(final)).raw("cutoff", cutoff)
+  admin().post("{table}/search", body.put("count", 1000).put("detector", detector).finish())
+}
+
+test "a detector overlooks neutrinos, loses a pi0, and says how much is seen" {
+  with_server(() => {
+    table = add_beauty_table()
+    reply = search_with(table, "B-", "K- pi+ mu-")
+    routes = [
+      `{"route":"B- -> [D0 -> K- pi+] mu- nu","invisible":["nu"],"probability":0.05,"expected":50,"seen":{"probability":0.018,"expected":18}}`,
+      `{"route":"B- -> [D0 -> K- pi+] nu [tau- -> mu- nu nu]","invisible":["nu","nu","nu"],"probability":0.005,"expected":5,"seen":{"probability":0.0018,"expected":1.8}}`,
+      `{"route":"B- -> [D0 -> K- pi+ pi0] mu- nu","undetected":"pi0","invisible":["nu"],"probability":0.15,"expected":150,"seen":{"probability":0.0216,"expected":21.6}}`,
+      `{"route":"B- -> [D0 -> K- pi+ pi0] nu [tau- -> mu- nu nu]","undetected":"pi0","invisible":["nu","nu","nu"],"probability":0.015,"expected":15,"seen":{"probability":0.00216,"expected":2.16}}`,
+    ]
+    expect reply.json_at("matches") == "[{routes[0]},{routes[1]}]"
+    expect reply.json_at("lookalikes") == "[{routes[2]},{routes[3]}]"
+    for (path, json_text) in [
+      (
+        "totals.matches",
+        `{"probability":0.055,"expected":55,"seen":{"probability":0.0198,"expected":19.8}}`,
+      ),
+      (
+        "totals.lookalikes",
+        `{"probability":0.165,"expected":165,"seen":{"probability":0.02376,"expected":23.76}}`,
+      ),
+      ("totals.other", `{"probability":0.18,"expected":180}`),
+      ("totals.remainder", `{"probability":0.6,"expected":600}`),
+      ("remainder.missing_from", `[{"particle":"B-","probability":0.6,"expected":600}]`),
+    ] {
+      expect reply.json_at(path) == json_text
+    }
+
+    // The cutoff is about what happens, and not about what's seen.
+    stricter = search_with(table, "B-", "K- pi+ mu-", "0.05")
+    expect stricter.json_at("matches") == "[{routes[0]}]"
+    expect stricter.json_at("lookalikes") == "[{routes[2]}]"
+
+    expect admin().patch("{table}/particles/1", `{"name":"neutrino"}`).status() == 204
+    expect search_with(table, "B-", "K- pi+ mu-").body == reply.body.replace("nu", "neutrino")
+  })
+}
+
+test "a search that names no detector isn't changed by one" {
+  with_server(() => {
+    body = `{"start":"B-","final":["K-","pi+","mu-"],"cutoff":0}`
+    reply = admin().post("{add_beauty_table()}/search", body)
+    expect reply.json_at("matches") == "[]"
+    expect reply.json_at("lookalikes")
+      == `[{"route":"B- -> [D0 -> K- pi+] mu- nu","undetected":"nu","probability":0.05,"expected":0.05}]`
+    expect not reply.body.contains("seen") and not reply.body.contains("invisible")
+  })
+}
+
+test "a lookalike that's never seen is still listed, after those that are" {
+  with_server(() => {
+    reply = search_with(add_beauty_table(), "B-", "K- pi+")
+    expect column(reply, "lookalikes", "undetected") == `"mu-" "mu-" "pi-" "pi-"`
+    expect column(reply, "lookalikes", "probability") == "0.05 0.005 0.025 0.02"
+    expect column(reply, "lookalikes", "seen.probability") == "0.018 0.0018 0 0"
+    expect reply.json_at("lookalikes.2.invisible") == "[]" and reply.json_at("matches") == "[]"
+    expect reply.json_at("totals.matches.seen") == `{"probability":0,"expected":0}`
+  })
+}
+
+test "the starting particle decays even if it's listed, and either of two photons may be lost" {
+  with_server(() => {
+    table = add_beauty_table()
+    (both, one) = (search_with(table, "pi0", "gamma gamma"), search_with(table, "pi0", "gamma"))
+    expect column(both, "matches", "probability") == "1"
+    expect column(both, "matches", "seen.probability") == "0.49"
+    expect column(one, "lookalikes", "probability") == "1"
+    expect column(one, "lookalikes", "seen.probability") == "0.42"
+    expect column(search_with(table, "pi0", "pi0"), "matches", "seen.probability") == "0.6"
+
+    _ = add_detector(table, "blind", `{"pi0":0}`)
+    blind = search_with(table, "pi0", "gamma gamma", detector: "blind")
+    expect column(blind, "matches", "seen.probability") == "1"
+    expect search_with(table, "pi0", "pi0", detector: "blind").text_at("code")
+      == "invisible_particle"
+  })
+}
+
+test "a search can't ask for an invisible particle, or name another table's detector" {
+  with_server(() => {
+    table = add_beauty_table()
+    _ = add_detector(add_table("other"), "spare", `{}`)
+    for (reply, code, field) in [
+      (search_with(table, "B-", "K- pi+ mu- nu"), "invisible_particle", "final[3]"),
+      (search_with(table, "B-", "K- pi+ mu-", detector: "spare"), "unknown_detector", "detector"),
+    ] {
+      expect reply.status() == 422
+        and reply.text_at("code") == code
+        and reply.text_at("field") == field
+    }
+  })
+}
+
+test "routes with any number of invisible ends are found, and endless ones need a cutoff" {
+  with_server(() => {
+    table = add_table("hidden")
+    for name in ["x", "nu", "H", "Z", "A"] {
+      _ = add_particle(table, name, "0", stable: name[0] >= 'a')
+    }
+
+    for (parent, products, probability) in [
+      ("H", "x Z Z", "1"),
+      ("Z", "nu nu", "0.3"),
+      ("Z", "nu nu nu", "0.2"),
+      ("A", "A nu", "0.5"),
+      ("A", "x x", "0.5"),
+    ] {
+      _ = add_decay(table, parent, products, probability)
+    }
+
+    _ = add_detector(table, "main", `{"nu":0}`)
+    all = search_with(table, "H", "x")
+    expect column(all, "matches", "probability") == "0.12 0.09 0.04"
+    expect all.json_at("totals.remainder.probability") == "0.75"
+
+    likeliest = search_with(table, "H", "x", "0.1")
+    expect column(likeliest, "matches", "route") == `"H -> [Z -> nu nu] [Z -> nu nu nu] x"`
+    expect column(likeliest, "matches", "probability") == "0.12"
+    expect likeliest.int_at("matches.0.invisible.size") == 5
+    expect likeliest.json_at("totals.remainder.probability") == "0.88"
+    expect likeliest.json_at("totals.other.probability") == "0"
+
+    endless = search_with(table, "A", "x x", "0.1")
+    expect column(endless, "matches", "probability") == "0.5 0.25 0.125"
+    expect endless.json_at("remainder.below_cutoff.probability") == "0.125"
+    refused = search_with(table, "A", "x x")
+    expect refused.status() == 422 and refused.text_at("code") == "too_wide"
+  })
+}
+
+test "invisible ends are named in byte order, and an unstable one is left whole" {
+  with_server(() => {
+    table = add_beauty_table()
+    _ = add_detector(table, "muons", `{"nu":0,"pi0":0,"pi+":0,"K-":0}`)
+    reply = search_with(table, "B-", "mu-", detector: "muons")
+    expect reply.json_at("matches.0.invisible") == `["K-","nu","pi+","pi0"]`
+  })
+}
+
+test "a search sees its table and its detector as of one moment" {
+  with_server(() => {
+    table = add_beauty_table()
+    totals = simulate(only: [], () => tasks.map_index(2, i => {
+      if i == 0 {
+        return search_with(table, "B-", "K- pi+ mu-").json_at("totals")
+      }
+
+      expect admin().patch("{table}/particles/1", `{"name":"neutrino"}`).status() == 204
+      search_with(table, "B-", "K- pi+ mu-").json_at("totals")
+    }))
+
+    expect totals[0] == totals[1]
+  })
+}

@@ -1,0 +1,105 @@
+// What holds for every route: tokens that end, and roles.
+import keys
+import tasks
+import server/access_test { Customer }
+import server/scenarios { start, wait }
+import server/test_db
+import ../main { test_keys, with_server }
+import ./helpers {
+  add_charm_table, add_decay, add_detector, add_member, admin, golden_mode, mirror_body, with_token,
+}
+
+with scenarios, Keys, keys.KeyChecks = test_keys()
+
+// Each request that has a body or changes something.
+const requests: List<(Text, Text, Text)> = [
+  ("POST", "/accounts", `{"name":"bo","role":"admin"}`),
+  ("POST", "/accounts/2/token", "\{}"),
+  ("DELETE", "/accounts/2", "\{}"),
+  ("POST", "/tables", `{"name":"beauty"}`),
+  ("POST", "/tables/1/particles", `{"name":"K+","charge":1,"stable":true}`),
+  ("PATCH", "/tables/1/particles/1", `{"name":"D*"}`),
+  ("DELETE", "/tables/1/particles/1", "\{}"),
+  ("POST", "/tables/1/decays", `{"parent":"D0","products":["pi+","pi-"],"probability":0.1}`),
+  ("PATCH", "/tables/1/decays/1", `{"probability":0.5}`),
+  ("POST", "/tables/1/mirror", `{"parent":"D0","pairs":[["D0","pi0"],["K-","K+"],["pi+","pi-"]]}`),
+  ("POST", "/tables/1/detectors", `{"name":"spare","efficiencies":{"K-":0.8}}`),
+  ("PATCH", "/tables/1/detectors/1", `{"efficiencies":{"K-":0.5}}`),
+  ("DELETE", "/tables/1/detectors/1", "\{}"),
+  ("POST", "/tables/1/search", `{"start":"D0","final":["K-","pi+"],"cutoff":0}`),
+  ("DELETE", "/tables/1/decays/1", "\{}"),
+  ("DELETE", "/tables/1", "\{}"),
+]
+
+test "a request that's under way is refused if its token ends, and otherwise goes through" {
+  ending = each("none", "replaced", "removed")
+  with_server(() => {
+    _ = add_decay(add_charm_table(), "D0", "K- pi+", "0.04")
+    _ = add_detector("/tables/1", "main", `{}`)
+    _ = add_member("cy", :curator)
+    for index, (method, path, body) in requests {
+      id = admin().post("/accounts", `{"name":"ann","role":"admin"}`).int_at("id")
+      ann = with_token("ann {index}", admin().post("/accounts/{id}/token", "").text_at("token"))
+      statuses = tasks.map_index(2, i => {
+        if i == 0 {
+          return ann.with_slow_body(1s).call(method, path, body.pad_start(20)).status()
+        }
+
+        wait(300ms)
+        match ending {
+          "replaced" => admin().post("/accounts/{id}/token", "").status()
+          "removed" => admin().delete("/accounts/{id}").status()
+          else => 200
+        }
+      })
+
+      expect statuses[1] < 300
+        and if ending == "none" { statuses[0] < 300 } else { statuses[0] == 401 }
+    }
+  })
+}
+
+fn set_up_team(name: Str) -> Customer {
+  (curator, analyst) = (add_member("{name}-cy", :curator), add_member("{name}-ann", :analyst))
+  table = add_charm_table(name)
+  _ = curator.post("{table}/particles", `{"name":"eta","charge":0,"stable":false}`)
+  _ = curator.post("{table}/decays", `{"parent":"D0","products":["K-","pi+"],"probability":0.04}`)
+  _ = add_decay(table, "pi0", "gamma gamma", "0.988")
+  _ = curator.post(
+    "{table}/mirror",
+    mirror_body("D0", `[["D0","eta"],["pi0","gamma"],["K-","pi+"]]`),
+  )
+  _ = analyst.get("{table}/decays?after={analyst.get("{table}/decays?limit=1").text_at("next")}")
+  _ = curator.post("{table}/detectors", `{"name":"main","efficiencies":{"K-":0.8,"pi0":0}}`)
+  _ = curator.patch(add_detector(table, "spare", `{}`), `{"efficiencies":{"gamma":0,"pi+":0.9}}`)
+  _ = analyst.get(
+    "{table}/detectors?after={analyst.get("{table}/detectors?limit=1").text_at("next")}"
+  )
+  _ = analyst.post("{table}/search", golden_mode)
+  _ = analyst.post("{table}/search", golden_mode.replace(`"count"`, `"detector":"main","count"`))
+  Customer {
+    people: [curator, analyst],
+    staff: [admin()],
+    staff_only: ["/accounts/*"],
+    never_changes: [
+      ([analyst], "select * from decay_table"),
+      ([analyst], "select * from particle"),
+      ([analyst], "select * from decay"),
+      ([analyst], "select * from product"),
+      ([analyst], "select * from detector"),
+      ([analyst], "select * from efficiency"),
+      ([curator, analyst], "select id, name, role, token_hash::text from account"),
+    ],
+  }
+}
+
+// This finds each route by itself, including any that's added later. Members share all the tables.
+test "no route lets a stranger in, or a member go beyond their role" {
+  set_time_limit(5m)
+  access_test.run(
+    scene => with_server(scene),
+    set_up_team,
+    [:shared("/tables/*")],
+    read_rows: test_db.rows,
+  )
+}

@@ -1,0 +1,77 @@
+// The parameters of the lists.
+import keys
+import server/scenarios { anonymous }
+import ../main { test_keys, with_server }
+import ./helpers { add_measured_table, add_member, admin, column, is_bad_field }
+
+with scenarios, Keys, keys.KeyChecks = test_keys()
+
+test "a mistyped or empty filter is refused, once the caller has been let in" {
+  with_server(() => {
+    table = add_measured_table()
+    for (target, field) in [
+      ("{table}/decays?parent=D0", "parent"),
+      ("{table}/decays?parent_id=", "parent_id"),
+      ("{table}/decays?parent_id", "parent_id"),
+      ("{table}/particles?parent_id=1", "parent_id"),
+      ("{table}/detectors?name=x", "name"),
+      ("/accounts?name=x", "name"),
+      ("/tables?name=x", "name"),
+    ] {
+      expect is_bad_field(admin().get(target), field)
+      expect anonymous().get(target).status() == 401
+    }
+
+    expect add_member("cy", :curator).get("/accounts?name=x").status() == 403
+    expect column(admin().get("{table}/decays?parent_id=3"), "items", "id") == "2"
+    expect column(admin().get("{table}/decays?after=&limit=2"), "items", "id") == "1 2"
+  })
+}
+
+// Each is a name as it's sent, and as it's meant.
+const parameter_names: List<(Text, Text)> = [
+  ("parent_id", "parent_id"),
+  ("parent%5Fid", "parent_id"),
+  ("Parent_id", "Parent_id"),
+  ("parent_id+", "parent_id "),
+  ("parent_id%5B%5D", "parent_id[]"),
+  ("parent_id%3D3", "parent_id=3"),
+  ("?parent_id", "?parent_id"),
+  ("id", "id"),
+  ("limits", "limits"),
+  ("%CF%80", "π"),
+]
+
+test "a list either applies a parameter or refuses it, however it's written" {
+  list =
+    each("/accounts", "/tables", "/tables/1/particles", "/tables/1/decays", "/tables/1/detectors")
+  with_server(() => {
+    _ = add_measured_table()
+    expect admin().get("{list}?&after=&&").body == admin().get(list).body
+    for (sent, meant) in parameter_names {
+      for value in [
+        "",
+        "=",
+        "=3",
+        "=%33",
+        "=D0",
+        "=null",
+        "=+",
+        "=3,4",
+        "=3&{sent}=",
+        "=&{sent}=3",
+      ] {
+        for query in [sent + value, "after=&{sent}{value}&limit=2"] {
+          reply = admin().get("{list}?{query}")
+          if list.ends_with("decays") and meant == "parent_id" and value is "=3" | "=%33" {
+            expect column(reply, "items", "parent") == `"D0"`
+          } else {
+            expect is_bad_field(reply, meant)
+          }
+        }
+      }
+    }
+
+    expect admin().get("{list}?=3").status() == 400
+  })
+}

@@ -1,0 +1,159 @@
+// Searches that name no detector.
+import json
+import keys
+import server/scenarios { Reply, anonymous, kill, start }
+import ../main { test_keys, with_server }
+import ./helpers {
+  add_charm_decays, add_charm_table, add_decay, add_measured_table, add_member, admin, charm_decays,
+  column, golden_mode, import_rows, is_bad_field, names_json,
+}
+
+with scenarios, Keys, keys.KeyChecks = test_keys()
+
+test "a search returns matches, lookalikes and the remainder, with expected counts" {
+  with_server(() => {
+    table = add_charm_table()
+    add_charm_decays(table)
+    reply = add_member("ann", :analyst).post("{table}/search", golden_mode)
+    expect reply.json_at("matches")
+      == `[{"route":"D*+ -> [D0 -> K- pi+] pi+","probability":0.02708,"expected":27080}]`
+    expect reply.json_at("lookalikes.0")
+      == `{"route":"D*+ -> [D0 -> K- pi+ pi0] pi+","undetected":"pi0","probability":0.097488,"expected":97488}`
+    expect reply.text_at("lookalikes.1.undetected") == "gamma"
+    expect reply.json_at("remainder.missing_from")
+      == `[{"particle":"D0","probability":0.5511457,"expected":551145.7},{"particle":"D*+","probability":0.323,"expected":323000}]`
+
+    stricter = admin().post("{table}/search", golden_mode.replace("1e-4", "1e-3"))
+    expect stricter.int_at("lookalikes.size") == 1
+    for (path, expected) in [
+      ("remainder.below_cutoff", "270.8"),
+      ("remainder.missing", "874145.7"),
+      ("totals.matches", "27080"),
+      ("totals.lookalikes", "97488"),
+      ("totals.other", "1015.5"),
+      ("totals.remainder", "874416.5"),
+    ] {
+      expect stricter.json_at("{path}.expected") == expected
+    }
+  })
+}
+
+test "an answer doesn't depend on the order of the table or the question, and outlasts a restart" {
+  with_server(() => {
+    (first, second) = (add_charm_table("first"), add_charm_table("second"))
+    add_charm_decays(first)
+    add_charm_decays(second, charm_decays.reversed())
+    before = admin().post("{first}/search", golden_mode)
+    kill()
+    start([])
+    after = admin().post("{second}/search", golden_mode.replace(`"K-","pi+"`, `"pi+","K-"`))
+    expect after.status() == 200 and after.body == before.body
+  })
+}
+
+test "a search combines identical particles, and follows a curator's changes" {
+  with_server(() => {
+    table = add_charm_table()
+    _ = add_decay(table, "D0", "pi0 pi0", "0.5")
+    photons = add_decay(table, "pi0", "gamma gamma", "0.6")
+    pions = add_decay(table, "pi0", "pi- pi+", "0.1")
+    body = `{"start":"D0","final":["gamma","pi+","gamma","pi-"],"cutoff":0.06}`
+
+    // Each of the two orderings has 0.03, which is under the cutoff.
+    reply = admin().post("{table}/search", body)
+    expect reply.json_at("matches")
+      == `[{"route":"D0 -> [pi0 -> gamma gamma] [pi0 -> pi+ pi-]","probability":0.06,"expected":0.06}]`
+    expect reply.json_at("totals.other.probability") == "0.185"
+    expect reply.json_at("remainder.missing_from")
+      == `[{"particle":"D0","probability":0.5,"expected":0.5},{"particle":"pi0","probability":0.255,"expected":0.255}]`
+
+    expect admin().patch(photons, `{"probability":0.5}`).status() == 204
+    revised = admin().post("{table}/search", body)
+    expect revised.int_at("matches.size") == 0
+    expect revised.json_at("remainder.below_cutoff.probability") == "0.05"
+
+    expect admin().delete(pions).status() == 204
+    expect admin().post("{table}/search", body).json_at("remainder.missing.probability") == "0.875"
+  })
+}
+
+test "a table that was imported with a decay in it twice isn't searched until one is removed" {
+  with_server(() => {
+    table = add_charm_table()
+    _ = add_decay(table, "D0", "K- pi+", "0.6")
+    import_rows([
+      "insert into decay (table_id, parent_id, probability) values (1, 2, 0.1)",
+      "insert into product values (1, 2, 1, 5), (1, 2, 2, 4)",
+    ])
+
+    body = `{"start":"D0","final":["K-","pi+"],"cutoff":0.5}`
+    refused = admin().post("{table}/search", body)
+    expect refused.status() == 409 and refused.text_at("code") == "duplicate_decay"
+    expect refused.text_at("error").contains("parent_id=2")
+
+    expect admin().delete("{table}/decays/2").status() == 204
+    expect admin().post("{table}/search", body).json_at("matches.0.probability") == "0.6"
+  })
+}
+
+test "a search that makes no sense is refused" {
+  with_server(() => {
+    table = add_charm_table()
+    for (from, to, status, field) in [
+      ("D*+", "B0", 422, "start"),
+      ("K-", "K+", 422, "final[0]"),
+      ("pi0", "eta", 422, "undecayed[0]"),
+      (`"K-","pi+","pi+"`, "", 400, "final"),
+      (`"K-",`, `"K-",`.repeat(31)[..], 400, "final"),
+      ("1e-4", "-1e-4", 400, "cutoff"),
+      ("1e-4", "1.1", 400, "cutoff"),
+      ("1000000", "0", 400, "count"),
+    ] {
+      reply = admin().post("{table}/search", golden_mode.replace(from, to))
+      expect reply.status() == status and reply.text_at("field") == field
+    }
+
+    expect admin().post("/tables/9/search", golden_mode).status() == 404
+    expect anonymous().post("{table}/search", golden_mode).status() == 401
+  })
+}
+
+fn search_counting(table: Str, count: Str) -> Reply {
+  body = json.object().put("start", "D0").raw("final", names_json("K- pi+")).put("cutoff", 0)
+  admin().post("{table}/search", body.raw("count", count).finish())
+}
+
+test "a count is any whole number from 1 to the largest, however it's written" {
+  with_server(() => {
+    table = add_measured_table()
+    for (count, plain, expected) in [
+      ("4.71e8", "471000000", "18604500"),
+      ("1e6", "1000000", "39500"),
+      ("1E+6", "1000000", "39500"),
+      ("1000000.0", "1000000", "39500"),
+      ("10e-1", "1", "0.0395"),
+      ("9.223372036854775807e18", "9223372036854775807", "364323195455763644.3765"),
+      ("1{"0".repeat(60_000)}e-60000", "1", "0.0395"),
+    ] {
+      reply = search_counting(table, count)
+      expect reply.status() == 200 and column(reply, "matches", "expected") == expected
+      expect reply.body == search_counting(table, plain).body
+    }
+
+    for count in [
+      "1.5",
+      "1e-1",
+      "1.0000000000000000001e18",
+      "0e5",
+      "-1e3",
+      "9.223372036854775808e18",
+      "1e999999999",
+      `"5"`,
+      "null",
+      "1e18446744073709551616",
+      "1e-18446744073709551616",
+    ] {
+      expect is_bad_field(search_counting(table, count), "count")
+    }
+  })
+}

@@ -1,0 +1,74 @@
+// Adding, listing and removing tables.
+import keys
+import sql
+import tasks
+import server/scenarios { anonymous, start }
+import server/test_db
+import ../main { test_keys, with_server }
+import ./helpers { add_charm_table, add_decay, add_detector, add_member, add_table, admin }
+
+with scenarios, Keys, keys.KeyChecks = test_keys()
+
+test "curators add and remove tables, and analysts only list them" {
+  with_server(() => {
+    (curator, analyst) = (add_member("cy", :curator), add_member("ann", :analyst))
+    expect analyst.post("/tables", `{"name":"charm"}`).status() == 403
+    id = curator.post("/tables", `{"name":"charm"}`).int_at("id")
+    expect curator.post("/tables", `{"name":"charm"}`).text_at("code") == "name_taken"
+    expect analyst.get("/tables").text_at("items.0.name") == "charm"
+    expect anonymous().get("/tables").status() == 401
+
+    expect analyst.delete("/tables/{id}").status() == 403
+    expect curator.delete("/tables/{id}").status() == 204
+    expect analyst.get("/tables").int_at("items.size") == 0
+  })
+}
+
+test "a body that's too large gets 413, whoever sends it" {
+  with_server(() => {
+    for caller in [admin(), add_member("cy", :curator)] {
+      expect caller.post("/tables", `{"name":"beauty"}`.pad_start(65_537)).status() == 413
+    }
+  })
+}
+
+test "there's room for 1,000 tables" {
+  nearly_full: Sql = "insert into decay_table (name) select n::text from generate_series(1, 999) n"
+  with_server(inserts: [nearly_full], () => {
+    _ = add_table("the last")
+    expect admin().post("/tables", `{"name":"one more"}`).text_at("code") == "quota"
+  })
+}
+
+test "a table is removed whole, whatever is written to it at the same time" {
+  set_time_limit(120s)
+  (method, path, body, status) = each(
+    ("POST", "/particles", `{"name":"K+","charge":1,"stable":true}`, 201),
+    ("PATCH", "/particles/1", `{"name":"D*"}`, 204),
+    ("DELETE", "/particles/1", "", 204),
+    ("POST", "/decays", `{"parent":"pi0","products":["gamma","gamma"],"probability":1}`, 201),
+    ("PATCH", "/decays/1", `{"probability":0.5}`, 204),
+    ("DELETE", "/decays/1", "", 204),
+    ("POST", "/mirror", `{"parent":"D0","pairs":[["D0","pi0"],["K-","pi+"]]}`, 200),
+    ("POST", "/detectors", `{"name":"spare","efficiencies":{"gamma":0.7}}`, 201),
+    ("PATCH", "/detectors/1", `{"efficiencies":{"gamma":0.7}}`, 204),
+    ("DELETE", "/detectors/1", "", 204),
+  )
+
+  with_server(() => {
+    table = add_charm_table()
+    _ = add_decay(table, "D0", "K- pi+", "0.04")
+    _ = add_detector(table, "main", `{"K-":0.8}`)
+    statuses = simulate(only: [], () => tasks.map_index(2, i => {
+      if i == 0 {
+        admin().delete(table).status()
+      } else {
+        admin().call(method, table + path, body).status()
+      }
+    }))
+
+    expect statuses == [204, status] or statuses == [204, 404]
+    expect test_db.rows("select id from particle union all select id from decay").is_empty()
+    expect test_db.rows("select id from detector").is_empty()
+  })
+}
