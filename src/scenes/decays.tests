@@ -6,15 +6,14 @@ import server/db
 import server/scenarios
 import server/test_db
 import ../main { test_keys, with_server }
-import ./helpers {
-  add_charm_table, add_decay, add_member, add_particle, add_table, admin, post_decay,
-}
+import ./helpers { add_decay, add_member, add_particle, add_table, admin, post_decay }
+import ./samples { charm_particles }
 
 with scenarios, Keys, keys.KeyChecks = test_keys()
 
 test "decays are listed as they were given" {
   with_server(() => {
-    table = add_charm_table()
+    table = add_table("charm", charm_particles)
     _ = add_decay(table, "D0", "pi+ K- pi+ pi-", "8.22e-2")
     _ = add_decay(table, "pi0", "gamma gamma", "1")
     expect admin().get("{table}/decays").json_at("items.0")
@@ -30,7 +29,7 @@ test "decays are listed as they were given" {
 
 test "a decay that breaks a rule is refused, with the reason" {
   with_server(() => {
-    table = add_charm_table()
+    table = add_table("charm", charm_particles)
     _ = add_particle(add_table("other"), "X", "0")
     _ = add_decay(table, "D0", "K- pi+", "0.6")
     for (parent, products, probability, status, code) in [
@@ -57,7 +56,7 @@ test "a decay that breaks a rule is refused, with the reason" {
 test "of two decays that can't both be added, only one is, even if they're sent at once" {
   (second, probability) = each(("pi+ pi-", "0.6"), ("pi+ K-", "0.1"))
   with_server(() => {
-    (table, products) = (add_charm_table(), ["K- pi+", second])
+    (table, products) = (add_table("charm", charm_particles), ["K- pi+", second])
     statuses = tasks.map_index(2, i => post_decay(table, "D0", products[i], probability).status())
     expect statuses.has(201) and statuses.has(409)
     expect admin().get("{table}/decays").int_at("items.size") == 1
@@ -66,7 +65,7 @@ test "of two decays that can't both be added, only one is, even if they're sent 
 
 test "a decay's probability is revised within what the others leave" {
   with_server(() => {
-    table = add_charm_table()
+    table = add_table("charm", charm_particles)
     first = add_decay(table, "D0", "K- pi+", "0.6")
     second = add_decay(table, "D0", "pi+ pi-", "0.3")
     expect admin().patch(second, `{"probability":0.41}`).text_at("code") == "over_certainty"
@@ -84,7 +83,7 @@ test "a decay's probability is revised within what the others leave" {
 
 test "two revisions at once can't both take what's left" {
   with_server(() => {
-    table = add_charm_table()
+    table = add_table("charm", charm_particles)
     paths = [add_decay(table, "D0", "K- pi+", "0.3"), add_decay(table, "D0", "pi+ pi-", "0.3")]
     statuses = tasks.map_index(2, i => admin().patch(paths[i], `{"probability":0.7}`).status())
     expect statuses.has(204) and statuses.has(409)
@@ -93,7 +92,7 @@ test "two revisions at once can't both take what's left" {
 
 test "a particle stays, and stays unstable, while a decay needs it" {
   with_server(() => {
-    table = add_charm_table()
+    table = add_table("charm", charm_particles)
     (pi0, gamma) = ("{table}/particles/3", "{table}/particles/7")
     to_photons = add_decay(table, "pi0", "gamma gamma", "1")
     expect admin().patch(pi0, `{"stable":true}`).text_at("code") == "has_decays"
@@ -109,7 +108,7 @@ test "a particle stays, and stays unstable, while a decay needs it" {
 test "a decay isn't added while its parent is made stable, or a product is removed" {
   removes = each(false, true)
   with_server(() => {
-    table = add_charm_table()
+    table = add_table("charm", charm_particles)
     statuses = simulate(only: [], () => tasks.map_index(2, i => {
       if i == 0 { return post_decay(table, "pi0", "gamma gamma", "1").status() }
       if removes { return admin().delete("{table}/particles/7").status() }
@@ -132,7 +131,7 @@ test "the database itself refuses a write that breaks a table's rules" {
   ]
 
   with_server(() => {
-    table = add_charm_table()
+    table = add_table("charm", charm_particles)
     _ = add_decay(table, "D0", "K- pi+", "0.5")
     _ = add_decay(table, "D0", "gamma gamma", "0.5")
     with db.Pool = db.new_pool(), db.Db = test_db.of_scene() {
@@ -150,7 +149,7 @@ test "the database itself refuses a write that breaks a table's rules" {
 
 test "a retry doesn't add a decay twice, even if a reply is lost" {
   with_server(() => {
-    path = "{add_charm_table()}/decays"
+    path = "{add_table("charm", charm_particles)}/decays"
     curator = add_member("cy", :curator).with_header("idempotency-key", "k")
     body = `{"parent":"D0","products":["K-","pi+"],"probability":0.04}`
     _ = simulate(only: [:lost_reply], () => curator.post(path, body))

@@ -4,44 +4,10 @@ import keys
 import tasks
 import server/scenarios { Reply }
 import ../main { test_keys, with_server }
-import ./helpers { add_decay, add_detector, add_particle, add_table, admin, column, names_json }
+import ./helpers { Contents, add_detector, add_table, admin, column, names_json }
+import ./samples { beauty }
 
 with scenarios, Keys, keys.KeyChecks = test_keys()
-
-// Adds a table with the detector "main". Its particles' ids count from 1, if it's the first.
-fn add_beauty_table() -> Text {
-  table = add_table("beauty")
-  for (particle, charge) in [
-    ("nu", "0"),
-    ("gamma", "0"),
-    ("K-", "-1"),
-    ("pi-", "-1"),
-    ("mu-", "-1"),
-    ("pi+", "1"),
-  ] {
-    _ = add_particle(table, particle, charge, stable: true)
-  }
-
-  for (particle, charge) in [("B-", "-1"), ("tau-", "-1"), ("D0", "0"), ("pi0", "0")] {
-    _ = add_particle(table, particle, charge)
-  }
-
-  for (parent, products, probability) in [
-    ("B-", "D0 mu- nu", "0.2"),
-    ("B-", "D0 pi-", "0.1"),
-    ("B-", "D0 tau- nu", "0.1"),
-    ("tau-", "mu- nu nu", "0.2"),
-    ("tau-", "pi- nu", "0.8"),
-    ("D0", "K- pi+", "0.25"),
-    ("D0", "K- pi+ pi0", "0.75"),
-    ("pi0", "gamma gamma", "1"),
-  ] {
-    _ = add_decay(table, parent, products, probability)
-  }
-
-  _ = add_detector(table, "main", `{"nu":0,"K-":0.8,"pi+":0.9,"mu-":0.5,"pi0":0.6,"gamma":0.7}`)
-  table
-}
 
 fn search_with(
   table: Str,
@@ -56,7 +22,7 @@ fn search_with(
 
 test "a detector overlooks neutrinos, loses a pi0, and says how much is seen" {
   with_server(() => {
-    table = add_beauty_table()
+    table = add_table("beauty", beauty)
     reply = search_with(table, "B-", "K- pi+ mu-")
     routes = [
       `{"route":"B- -> [D0 -> K- pi+] mu- nu","invisible":["nu"],"probability":0.05,"expected":50,"seen":{"probability":0.018,"expected":18}}`,
@@ -95,7 +61,7 @@ test "a detector overlooks neutrinos, loses a pi0, and says how much is seen" {
 test "a search that names no detector isn't changed by one" {
   with_server(() => {
     body = `{"start":"B-","final":["K-","pi+","mu-"],"cutoff":0}`
-    reply = admin().post("{add_beauty_table()}/search", body)
+    reply = admin().post("{add_table("beauty", beauty)}/search", body)
     expect reply.json_at("matches") == "[]"
     expect reply.json_at("lookalikes")
       == `[{"route":"B- -> [D0 -> K- pi+] mu- nu","undetected":"nu","probability":0.05,"expected":0.05}]`
@@ -105,7 +71,7 @@ test "a search that names no detector isn't changed by one" {
 
 test "a lookalike that's never seen is still listed, after those that are" {
   with_server(() => {
-    reply = search_with(add_beauty_table(), "B-", "K- pi+")
+    reply = search_with(add_table("beauty", beauty), "B-", "K- pi+")
     expect column(reply, "lookalikes", "undetected") == `"mu-" "mu-" "pi-" "pi-"`
     expect column(reply, "lookalikes", "probability") == "0.05 0.005 0.025 0.02"
     expect column(reply, "lookalikes", "seen.probability") == "0.018 0.0018 0 0"
@@ -116,7 +82,7 @@ test "a lookalike that's never seen is still listed, after those that are" {
 
 test "the starting particle decays even if it's listed, and either of two photons may be lost" {
   with_server(() => {
-    table = add_beauty_table()
+    table = add_table("beauty", beauty)
     (both, one) = (search_with(table, "pi0", "gamma gamma"), search_with(table, "pi0", "gamma"))
     expect column(both, "matches", "probability") == "1"
     expect column(both, "matches", "seen.probability") == "0.49"
@@ -134,7 +100,7 @@ test "the starting particle decays even if it's listed, and either of two photon
 
 test "a search can't ask for an invisible particle, or name another table's detector" {
   with_server(() => {
-    table = add_beauty_table()
+    table = add_table("beauty", beauty)
     _ = add_detector(add_table("other"), "spare", `{}`)
     for (reply, code, field) in [
       (search_with(table, "B-", "K- pi+ mu- nu"), "invisible_particle", "final[3]"),
@@ -149,22 +115,18 @@ test "a search can't ask for an invisible particle, or name another table's dete
 
 test "routes with any number of invisible ends are found, and endless ones need a cutoff" {
   with_server(() => {
-    table = add_table("hidden")
-    for name in ["x", "nu", "H", "Z", "A"] {
-      _ = add_particle(table, name, "0", stable: name[0] >= 'a')
-    }
+    table = add_table("hidden", Contents {
+      particles: [("x nu", "0", :stable), ("H Z A", "0", :unstable)],
+      decays: [
+        ("H", "x Z Z", "1"),
+        ("Z", "nu nu", "0.3"),
+        ("Z", "nu nu nu", "0.2"),
+        ("A", "A nu", "0.5"),
+        ("A", "x x", "0.5"),
+      ],
+      detectors: [("main", `{"nu":0}`)],
+    })
 
-    for (parent, products, probability) in [
-      ("H", "x Z Z", "1"),
-      ("Z", "nu nu", "0.3"),
-      ("Z", "nu nu nu", "0.2"),
-      ("A", "A nu", "0.5"),
-      ("A", "x x", "0.5"),
-    ] {
-      _ = add_decay(table, parent, products, probability)
-    }
-
-    _ = add_detector(table, "main", `{"nu":0}`)
     all = search_with(table, "H", "x")
     expect column(all, "matches", "probability") == "0.12 0.09 0.04"
     expect all.json_at("totals.remainder.probability") == "0.75"
@@ -186,7 +148,7 @@ test "routes with any number of invisible ends are found, and endless ones need 
 
 test "invisible ends are named in byte order, and an unstable one is left whole" {
   with_server(() => {
-    table = add_beauty_table()
+    table = add_table("beauty", beauty)
     _ = add_detector(table, "muons", `{"nu":0,"pi0":0,"pi+":0,"K-":0}`)
     reply = search_with(table, "B-", "mu-", detector: "muons")
     expect reply.json_at("matches.0.invisible") == `["K-","nu","pi+","pi0"]`
@@ -195,7 +157,7 @@ test "invisible ends are named in byte order, and an unstable one is left whole"
 
 test "a search sees its table and its detector as of one moment" {
   with_server(() => {
-    table = add_beauty_table()
+    table = add_table("beauty", beauty)
     totals = simulate(only: [], () => tasks.map_index(2, i => {
       if i == 0 {
         return search_with(table, "B-", "K- pi+ mu-").json_at("totals")

@@ -4,15 +4,15 @@ import tasks
 import server/scenarios { start }
 import server/test_db
 import ../main { test_keys, with_server }
-import ./helpers {
-  add_charm_table, add_detector, add_member, add_particle, add_table, admin, post_detector,
-}
+import ./helpers { add_detector, add_member, add_particle, add_table, admin, post_detector }
+import ./samples { charm_particles }
 
 with scenarios, Keys, keys.KeyChecks = test_keys()
 
 test "curators add detectors, and analysts list them in pages" {
   with_server(() => {
-    (path, body) = ("{add_charm_table()}/detectors", `{"name":"ideal","efficiencies":{}}`)
+    (path, body) =
+      ("{add_table("charm", charm_particles)}/detectors", `{"name":"ideal","efficiencies":{}}`)
     (curator, analyst) = (add_member("cy", :curator), add_member("ann", :analyst))
     _ = add_detector("/tables/1", "main", `{"K-":0.999999999999999999,"pi+":1,"gamma":0}`)
     expect analyst.post(path, body).status() == 403
@@ -30,7 +30,7 @@ test "curators add detectors, and analysts list them in pages" {
 
 test "a detector that breaks a rule is refused, and nothing of it is saved" {
   with_server(() => {
-    (table, other) = (add_charm_table(), add_table("other"))
+    (table, other) = (add_table("charm", charm_particles), add_table("other"))
     _ = add_particle(other, "X", "0")
     _ = add_detector(table, "main", `{}`)
     taken = post_detector(table, "main", `{"K-":0.5}`)
@@ -57,7 +57,7 @@ test "a detector that breaks a rule is refused, and nothing of it is saved" {
 test "of two detectors with one name, or with room for one, only one is added" {
   (count, second, code) = each((1, "main", "name_taken"), (99, "spare", "quota"))
   with_server(() => {
-    (table, names) = (add_charm_table(), ["main", second])
+    (table, names) = (add_table("charm", charm_particles), ["main", second])
     for number in 0..count { _ = add_detector(table, "{number}", `{}`) }
     replies = tasks.map_index(2, i => post_detector(table, names[i], `{"K-":0.5}`))
     expect replies.count(reply => reply.status() == 201) == 1
@@ -68,7 +68,7 @@ test "of two detectors with one name, or with room for one, only one is added" {
 
 test "a listed particle keeps its efficiency when it's renamed, and goes only with its table" {
   with_server(() => {
-    table = add_charm_table()
+    table = add_table("charm", charm_particles)
     _ = add_detector(table, "main", `{"gamma":0.7}`)
     expect admin().patch("{table}/particles/7", `{"name":"photon"}`).status() == 204
     expect admin().get("{table}/detectors").json_at("items.0.efficiencies")
@@ -83,7 +83,7 @@ test "a listed particle keeps its efficiency when it's renamed, and goes only wi
 
 test "curators change and remove detectors, and a refused change saves nothing" {
   with_server(() => {
-    table = add_charm_table()
+    table = add_table("charm", charm_particles)
     (curator, analyst) = (add_member("cy", :curator), add_member("ann", :analyst))
     path = add_detector(table, "main", `{"K-":0.8,"pi+":0.9}`)
     _ = add_detector(table, "spare", `{"K-":0.5}`)
@@ -120,7 +120,7 @@ test "curators change and remove detectors, and a refused change saves nothing" 
 
 test "a particle can be removed once no detector lists it" {
   with_server(() => {
-    table = add_charm_table()
+    table = add_table("charm", charm_particles)
     first = add_detector(table, "main", `{"gamma":0.7}`)
     second = add_detector(table, "spare", `{"gamma":1}`)
     expect admin().delete(first).status() == 204
@@ -133,7 +133,7 @@ test "a particle can be removed once no detector lists it" {
 test "two replacements of a detector's efficiencies at once aren't mixed" {
   earlier = each(`{}`, `{"gamma":0.7}`)
   with_server(() => {
-    table = add_charm_table()
+    table = add_table("charm", charm_particles)
     path = add_detector(table, "main", earlier)
     bodies = [`{"efficiencies":{"K-":0}}`, `{"efficiencies":{"pi+":0}}`]
     statuses =
@@ -145,7 +145,7 @@ test "two replacements of a detector's efficiencies at once aren't mixed" {
 
 test "a detector's body may be larger than any other" {
   with_server(() => {
-    (table, curator) = (add_charm_table(), add_member("cy", :curator))
+    (table, curator) = (add_table("charm", charm_particles), add_member("cy", :curator))
     body = `{"name":"main","efficiencies":{}}`
     expect curator.post("{table}/detectors", body.pad_start(1 << 20)).status() == 201
     expect curator.post("{table}/detectors", body.pad_start((1 << 20) + 1)).status() == 413
@@ -154,7 +154,7 @@ test "a detector's body may be larger than any other" {
 
 test "a detector isn't added while a particle that it lists is removed" {
   with_server(() => {
-    table = add_charm_table()
+    table = add_table("charm", charm_particles)
     statuses = simulate(only: [], () => tasks.map_index(2, i => {
       if i == 0 {
         return post_detector(table, "main", `{"gamma":0.7}`).status()
@@ -170,7 +170,7 @@ test "a detector isn't added while a particle that it lists is removed" {
 
 test "a retry of a new detector gets its id, even if a reply is lost" {
   with_server(() => {
-    path = "{add_charm_table()}/detectors"
+    path = "{add_table("charm", charm_particles)}/detectors"
     curator = add_member("cy", :curator).with_header("idempotency-key", "k")
     body = `{"name":"main","efficiencies":{"K-":0.8}}`
     _ = simulate(only: [:lost_reply], () => curator.post(path, body))

@@ -6,8 +6,9 @@ import server/scenarios { start, wait }
 import server/test_db
 import ../main { test_keys, with_server }
 import ./helpers {
-  add_charm_table, add_decay, add_detector, add_member, admin, golden_mode, mirror_body, with_token,
+  add_decay, add_detector, add_member, add_table, admin, golden_mode, mirror_body, with_token,
 }
+import ./samples { charm_particles }
 
 with scenarios, Keys, keys.KeyChecks = test_keys()
 
@@ -34,7 +35,7 @@ const requests: List<(Text, Text, Text)> = [
 test "a request that's under way is refused if its token ends, and otherwise goes through" {
   ending = each("none", "replaced", "removed")
   with_server(() => {
-    _ = add_decay(add_charm_table(), "D0", "K- pi+", "0.04")
+    _ = add_decay(add_table("charm", charm_particles), "D0", "K- pi+", "0.04")
     _ = add_detector("/tables/1", "main", `{}`)
     _ = add_member("cy", :curator)
     for index, (method, path, body) in requests {
@@ -61,7 +62,7 @@ test "a request that's under way is refused if its token ends, and otherwise goe
 
 fn set_up_team(name: Str) -> Customer {
   (curator, analyst) = (add_member("{name}-cy", :curator), add_member("{name}-ann", :analyst))
-  table = add_charm_table(name)
+  table = add_table(name, charm_particles)
   _ = curator.post("{table}/particles", `{"name":"eta","charge":0,"stable":false}`)
   _ = curator.post("{table}/decays", `{"parent":"D0","products":["K-","pi+"],"probability":0.04}`)
   _ = add_decay(table, "pi0", "gamma gamma", "0.988")

@@ -1,4 +1,5 @@
-// What the scenes in this folder share.
+// What the scenes in this folder share. Several particles are written as one text, with spaces
+// between their names.
 import json
 import sql
 import server/db
@@ -6,6 +7,8 @@ import server/scenarios { Reply, TestClient, as_user }
 import server/test_db
 import ../access { Role }
 import ../main { admin_token }
+
+// ## Callers
 
 pub fn with_token(name: Str, token: Str) -> TestClient {
   as_user(name).with_header("authorization", "Bearer {token}")
@@ -19,33 +22,53 @@ pub fn add_member(name: Str, role: Role) -> TestClient {
   with_token(name, admin().post("/accounts/{id}/token", "").text_at("token"))
 }
 
-// Writes to the scene's database, as someone might with psql.
-pub fn import_rows(statements: [Sql]) {
-  with db.Pool = db.new_pool(), db.Db = test_db.of_scene() {
-    db.transaction(tx => {
-      for statement in statements { tx.execute(db.unchecked(statement)) }
-    })
-  }
+// ## Filling a table
+
+pub type Stability = stable | unstable
+
+// What a new table is given, in this order. samples.tests has those that several scenes use.
+pub data Contents {
+  particles: List<(Text, Text, Stability)> = [],  // names, and the charge that each of them has
+  decays: List<(Text, Text, Text)> = [],          // a parent, its products and the probability
+  detectors: List<(Text, Text)> = [],             // a name, and the efficiencies as JSON
 }
 
 // Returns the table's path.
-pub fn add_table(name: Str) -> Text {
-  "/tables/{admin().post("/tables", json.object().put("name", name).finish()).int_at("id")}"
+pub fn add_table(name: Str, contents: Contents = Contents {}) -> Text {
+  added = admin().post("/tables", json.object().put("name", name).finish())
+  table = "/tables/{added.int_at("id")}"
+  for (names, charge, stability) in contents.particles {
+    for particle in names.words() { _ = add_particle(table, particle, charge, stability) }
+  }
+
+  for (parent, products, probability) in contents.decays {
+    _ = add_decay(table, parent, products, probability)
+  }
+
+  for (detector, efficiencies) in contents.detectors {
+    _ = add_detector(table, detector, efficiencies)
+  }
+
+  table
 }
 
-pub fn post_particle(table: Str, name: Str, charge: Str, stable: Bool = false) -> Reply {
-  body = json.object().put("name", name).put("charge", charge).put("stable", stable).finish()
-  admin().post("{table}/particles", body)
+pub fn post_particle(
+  table: Str,
+  name: Str,
+  charge: Str,
+  stability: Stability = :unstable,
+) -> Reply {
+  body = json.object().put("name", name).put("charge", charge)
+  admin().post("{table}/particles", body.put("stable", stability is :stable).finish())
 }
 
 // Returns the particle's path.
-pub fn add_particle(table: Str, name: Str, charge: Str, stable: Bool = false) -> Text {
-  "{table}/particles/{post_particle(table, name, charge, stable).int_at("id")}"
+pub fn add_particle(table: Str, name: Str, charge: Str, stability: Stability = :unstable) -> Text {
+  "{table}/particles/{post_particle(table, name, charge, stability).int_at("id")}"
 }
 
 pub fn names_json(names: Str) -> Text { json.encode(names.words().list()) }
 
-// `products` has spaces between its names.
 pub fn post_decay(table: Str, parent: Str, products: Str, probability: Str) -> Reply {
   body = json.object().put("parent", parent).raw("products", names_json(products))
   admin().post("{table}/decays", body.raw("probability", probability).finish())
@@ -54,19 +77,6 @@ pub fn post_decay(table: Str, parent: Str, products: Str, probability: Str) -> R
 // Returns the decay's path.
 pub fn add_decay(table: Str, parent: Str, products: Str, probability: Str) -> Text {
   "{table}/decays/{post_decay(table, parent, products, probability).int_at("id")}"
-}
-
-// Adds a table that has particles and no decays. Their ids count from 1, if it's the first.
-pub fn add_charm_table(name: Str = "charm") -> Text {
-  table = add_table(name)
-  _ = add_particle(table, "D*+", "1")
-  _ = add_particle(table, "D0", "0")
-  _ = add_particle(table, "pi0", "0")
-  for (particle, charge) in [("K-", "-1"), ("pi+", "1"), ("pi-", "-1"), ("gamma", "0")] {
-    _ = add_particle(table, particle, charge, stable: true)
-  }
-
-  table
 }
 
 pub fn post_detector(table: Str, name: Str, efficiencies: Str) -> Reply {
@@ -79,18 +89,12 @@ pub fn add_detector(table: Str, name: Str, efficiencies: Str) -> Text {
   "{table}/detectors/{post_detector(table, name, efficiencies).int_at("id")}"
 }
 
-pub const charm_decays: List<(Text, Text, Text)> = [
-  ("D*+", "D0 pi+", "0.677"),
-  ("D0", "K- pi+", "0.04"),
-  ("D0", "K- pi+ gamma", "0.0004"),
-  ("D0", "K- pi+ pi0", "0.144"),
-  ("D0", "pi+ pi-", "0.0015"),
-  ("pi0", "gamma gamma", "0.988"),
-]
-
-pub fn add_charm_decays(table: Str, decays: [(Text, Text, Text)] = charm_decays) {
-  for (parent, products, probability) in decays {
-    _ = add_decay(table, parent, products, probability)
+// Writes to the scene's database, as someone might with psql.
+pub fn import_rows(statements: [Sql]) {
+  with db.Pool = db.new_pool(), db.Db = test_db.of_scene() {
+    db.transaction(tx => {
+      for statement in statements { tx.execute(db.unchecked(statement)) }
+    })
   }
 }
 
@@ -113,54 +117,8 @@ pub fn post_mirror(table: Str, parent: Str, pairs: Str = all_pairs) -> Reply {
   admin().post("{table}/mirror", mirror_body(parent, pairs))
 }
 
-// If it's the first table, its particles' ids count from 1, and so do its decays'.
-pub fn add_table_to_mirror() -> Text {
-  table = add_table("to mirror")
-  for (names, charge, stable) in [
-    ("D*+", "1", false),
-    ("D*-", "-1", false),
-    ("D0 anti-D0 K0L", "0", false),
-    ("K+ pi+ e+", "1", true),
-    ("K- pi- e-", "-1", true),
-    ("pi0 nu anti-nu", "0", true),
-  ] {
-    for name in names.words() { _ = add_particle(table, name, charge, stable) }
-  }
-
-  add_charm_decays(table, [
-    ("D*+", "D0 pi+", "0.677"),
-    ("D0", "K- pi+", "0.04"),
-    ("D0", "K- pi+ pi0", "0.144"),
-    ("D0", "K- e+ nu", "0.035"),
-    ("K0L", "pi- e+ nu", "0.2"),
-  ])
-  table
-}
-
 pub fn is_refused(reply: Reply, status: Int, code: Str) -> Bool {
   reply.status() == status and reply.text_at("code") == code
-}
-
-// Both D0 and anti-D0 have a measured decay into K- pi+. The particles' ids count from 1.
-pub fn add_measured_table() -> Text {
-  table = add_table("measured")
-  for (names, charge, stable) in [
-    ("D*+", "1", false),
-    ("D*-", "-1", false),
-    ("D0 anti-D0", "0", false),
-    ("K+ pi+ e+", "1", true),
-    ("K- pi- e-", "-1", true),
-    ("gamma", "0", true),
-  ] {
-    for name in names.words() { _ = add_particle(table, name, charge, stable) }
-  }
-
-  add_charm_decays(table, [
-    ("D*+", "D0 pi+", "0.677"),
-    ("D0", "K- pi+", "0.0395"),
-    ("anti-D0", "K- pi+", "0.00015"),
-  ])
-  table
 }
 
 pub fn is_bad_field(reply: Reply, field: Str) -> Bool {

@@ -2,13 +2,14 @@
 import keys
 import server/scenarios { anonymous }
 import ../main { test_keys, with_server }
-import ./helpers { add_measured_table, add_member, admin, column, is_bad_field }
+import ./helpers { add_member, add_table, admin, column, is_bad_field }
+import ./samples { measured }
 
 with scenarios, Keys, keys.KeyChecks = test_keys()
 
 test "a mistyped or empty filter is refused, once the caller has been let in" {
   with_server(() => {
-    table = add_measured_table()
+    table = add_table("measured", measured)
     for (target, field) in [
       ("{table}/decays?parent=D0", "parent"),
       ("{table}/decays?parent_id=", "parent_id"),
@@ -46,7 +47,7 @@ test "a list either applies a parameter or refuses it, however it's written" {
   list =
     each("/accounts", "/tables", "/tables/1/particles", "/tables/1/decays", "/tables/1/detectors")
   with_server(() => {
-    _ = add_measured_table()
+    _ = add_table("measured", measured)
     expect admin().get("{list}?&after=&&").body == admin().get(list).body
     for (sent, meant) in parameter_names {
       for value in [

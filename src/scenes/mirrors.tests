@@ -6,9 +6,10 @@ import server/scenarios
 import server/test_db
 import ../main { test_keys, with_server }
 import ./helpers {
-  add_decay, add_measured_table, add_member, add_particle, add_table, add_table_to_mirror, admin,
-  all_pairs, column, import_rows, is_refused, mirror_body, post_decay, post_mirror,
+  add_decay, add_member, add_particle, add_table, admin, all_pairs, column, import_rows, is_refused,
+  mirror_body, post_decay, post_mirror,
 }
+import ./samples { measured, unmirrored }
 
 with scenarios, Keys, keys.KeyChecks = test_keys()
 
@@ -28,7 +29,7 @@ fn decay_lines(table: Str, parent: Str) -> List<Text> {
 
 test "a particle's decays are mirrored, searched, revised and mirrored again" {
   with_server(() => {
-    table = add_table_to_mirror()
+    table = add_table("unmirrored", unmirrored)
     first = add_member("cy", :curator).post("{table}/mirror", mirror_body("D0"))
     expect first.status() == 200 and first.body == `{"added":3,"changed":0,"onto":"anti-D0"}`
     expect decay_lines(table, "anti-D0")
@@ -65,7 +66,7 @@ test "a particle's decays are mirrored, searched, revised and mirrored again" {
 
 test "a request to mirror that makes no sense is refused, and changes nothing" {
   with_server(() => {
-    table = add_table_to_mirror()
+    table = add_table("unmirrored", unmirrored)
     _ = add_particle(add_table("other"), "mu+", "1")
     before = admin().get("{table}/decays")
     expect add_member("ann", :analyst).post("{table}/mirror", mirror_body("D0")).status() == 403
@@ -99,7 +100,7 @@ test "a request to mirror that makes no sense is refused, and changes nothing" {
 
 test "a mirror is refused if a charged particle is in no pair, and no value is lost" {
   with_server(() => {
-    table = add_measured_table()
+    table = add_table("measured", measured)
     before = admin().get("{table}/decays")
     for (parent, pairs, unpaired) in [
       ("D0", `[["D0","anti-D0"]]`, "K-"),
@@ -117,7 +118,7 @@ test "a mirror is refused if a charged particle is in no pair, and no value is l
 
 test "a pair whose charges aren't opposite is refused, even if no decay uses it" {
   with_server(() => {
-    table = add_measured_table()
+    table = add_table("measured", measured)
     before = admin().get("{table}/decays")
     for (pairs, code, field) in [
       (`[["D0","anti-D0"],["K-","pi-"]]`, "charges_not_opposite", "pairs[1]"),
@@ -138,7 +139,7 @@ test "a pair whose charges aren't opposite is refused, even if no decay uses it"
 
 test "a mirror says which particle it went onto, even if it's retried or has nothing to do" {
   with_server(() => {
-    table = add_measured_table()
+    table = add_table("measured", measured)
     (path, keyed) = ("{table}/mirror", admin().with_header("idempotency-key", "k"))
     body = mirror_body("D0", `[["D0","anti-D0"],["K-","K+"],["pi+","pi-"]]`)
     expect keyed.post(path, body).body == `{"added":1,"changed":0,"onto":"anti-D0"}`
@@ -150,7 +151,7 @@ test "a mirror says which particle it went onto, even if it's retried or has not
 
 test "a mirror whose parent is in no pair says that it went onto the parent" {
   with_server(() => {
-    table = add_measured_table()
+    table = add_table("measured", measured)
     expect post_mirror(table, "D0", `[["K-","K+"],["pi+","pi-"]]`).body
       == `{"added":1,"changed":0,"onto":"D0"}`
     expect decay_lines(table, "D0") == ["2: K- pi+ 0.0395", "4: K+ pi- 0.0395"]
@@ -166,7 +167,7 @@ test "whichever pairs are forgotten or wrong, only the particle that the reply n
   )
 
   with_server(() => {
-    (table, parents) = (add_measured_table(), ["D*+", "D*-", "D0", "anti-D0"])
+    (table, parents) = (add_table("measured", measured), ["D*+", "D*-", "D0", "anti-D0"])
     before = parents.map(name => decay_lines(table, name))
     reply = post_mirror(table, parent, "[{charged_pairs}{neutral_pair}]")
     is_saved = reply.status() == 200 and reply.int_at("added") + reply.int_at("changed") > 0
@@ -180,7 +181,7 @@ test "whichever pairs are forgotten or wrong, only the particle that the reply n
 
 test "no mirror is saved if one of them would break a rule" {
   with_server(() => {
-    table = add_table_to_mirror()
+    table = add_table("unmirrored", unmirrored)
     anti_d0 = "{table}/particles/4"
     expect admin().patch(anti_d0, `{"stable":true}`).status() == 204
     expect is_refused(post_mirror(table, "D0"), 409, "stable_parent")
@@ -201,7 +202,7 @@ test "no mirror is saved if one of them would break a rule" {
 
 test "mirrors may take the probability that another gives up in the same request" {
   with_server(() => {
-    table = add_table_to_mirror()
+    table = add_table("unmirrored", unmirrored)
     _ = add_decay(table, "anti-D0", "K+ pi-", "0.01")
     _ = add_decay(table, "anti-D0", "pi0 pi- K+", "0.99")
     expect post_mirror(table, "D0").body == `{"added":1,"changed":2,"onto":"anti-D0"}`
@@ -213,7 +214,7 @@ test "mirrors may take the probability that another gives up in the same request
 test "mirrors fill a table's last three places, and none is saved if only two are left" {
   set_time_limit(120s)
   with_server(() => {
-    table = add_table_to_mirror()
+    table = add_table("unmirrored", unmirrored)
 
     // Ten more particles get 19,993 decays, each into a different pair of 100 others.
     import_rows([
@@ -237,7 +238,7 @@ test "mirrors fill a table's last three places, and none is saved if only two ar
 
 test "mirrors count toward their parent's 2,000 decays" {
   with_server(() => {
-    table = add_table_to_mirror()
+    table = add_table("unmirrored", unmirrored)
     import_rows([
       "insert into particle select n, 1, 'x' || n, 0, true from generate_series(100, 199) n",
       "insert into decay select 100 + n, 1, 4, 0.0001 from generate_series(0, 1997) n",
@@ -255,7 +256,7 @@ test "mirrors count toward their parent's 2,000 decays" {
 
 test "a search sees all of a request's mirrors or none" {
   with_server(() => {
-    table = add_table_to_mirror()
+    table = add_table("unmirrored", unmirrored)
     _ = add_decay(table, "anti-D0", "K+ pi-", "0.01")
     body = `{"start":"anti-D0","final":["K+","pi-"],"cutoff":0}`
     before = admin().post("{table}/search", body).body
@@ -272,7 +273,7 @@ test "a search sees all of a request's mirrors or none" {
 test "a mirror isn't added twice, whatever else adds it at the same time" {
   is_by_hand = each(false, true)
   with_server(() => {
-    table = add_table_to_mirror()
+    table = add_table("unmirrored", unmirrored)
     replies = simulate(only: [], () => tasks.map_index(2, i => {
       if i == 1 and is_by_hand { return post_decay(table, "anti-D0", "pi- K+", "0.5") }
       post_mirror(table, "D0")
@@ -293,7 +294,7 @@ test "a mirror isn't added twice, whatever else adds it at the same time" {
 
 test "two particles that are mirrored onto each other at once end up alike" {
   with_server(() => {
-    table = add_table_to_mirror()
+    table = add_table("unmirrored", unmirrored)
     _ = add_decay(table, "anti-D0", "K+ pi-", "0.01")
     parents = ["D0", "anti-D0"]
     changed = simulate(only: [], () => {
@@ -308,7 +309,7 @@ test "two particles that are mirrored onto each other at once end up alike" {
 
 test "a request saves all of its mirrors or none, whatever fails" {
   with_server(() => {
-    table = add_table_to_mirror()
+    table = add_table("unmirrored", unmirrored)
     _ = add_decay(table, "anti-D0", "K+ pi-", "0.01")
     reply = simulate(() => post_mirror(table, "D0"))
     rows = test_db.rows("select probability::float8 from decay where parent_id = 4 order by id")
@@ -320,7 +321,7 @@ test "a request saves all of its mirrors or none, whatever fails" {
 
 test "a retry of a mirror gets the first counts, and doesn't undo a later revision" {
   with_server(() => {
-    table = add_table_to_mirror()
+    table = add_table("unmirrored", unmirrored)
     curator = add_member("cy", :curator).with_header("idempotency-key", "k")
     (path, body) = ("{table}/mirror", mirror_body("D0"))
     _ = simulate(only: [:lost_reply], () => curator.post(path, body))

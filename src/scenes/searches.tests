@@ -4,16 +4,16 @@ import keys
 import server/scenarios { Reply, anonymous, kill, start }
 import ../main { test_keys, with_server }
 import ./helpers {
-  add_charm_decays, add_charm_table, add_decay, add_measured_table, add_member, admin, charm_decays,
-  column, golden_mode, import_rows, is_bad_field, names_json,
+  Contents, add_decay, add_member, add_table, admin, column, golden_mode, import_rows, is_bad_field,
+  names_json,
 }
+import ./samples { charm, charm_particles, measured }
 
 with scenarios, Keys, keys.KeyChecks = test_keys()
 
 test "a search returns matches, lookalikes and the remainder, with expected counts" {
   with_server(() => {
-    table = add_charm_table()
-    add_charm_decays(table)
+    table = add_table("charm", charm)
     reply = add_member("ann", :analyst).post("{table}/search", golden_mode)
     expect reply.json_at("matches")
       == `[{"route":"D*+ -> [D0 -> K- pi+] pi+","probability":0.02708,"expected":27080}]`
@@ -40,9 +40,8 @@ test "a search returns matches, lookalikes and the remainder, with expected coun
 
 test "an answer doesn't depend on the order of the table or the question, and outlasts a restart" {
   with_server(() => {
-    (first, second) = (add_charm_table("first"), add_charm_table("second"))
-    add_charm_decays(first)
-    add_charm_decays(second, charm_decays.reversed())
+    first = add_table("first", charm)
+    second = add_table("second", Contents { ..charm, decays: charm.decays.reversed() })
     before = admin().post("{first}/search", golden_mode)
     kill()
     start([])
@@ -53,7 +52,7 @@ test "an answer doesn't depend on the order of the table or the question, and ou
 
 test "a search combines identical particles, and follows a curator's changes" {
   with_server(() => {
-    table = add_charm_table()
+    table = add_table("charm", charm_particles)
     _ = add_decay(table, "D0", "pi0 pi0", "0.5")
     photons = add_decay(table, "pi0", "gamma gamma", "0.6")
     pions = add_decay(table, "pi0", "pi- pi+", "0.1")
@@ -79,7 +78,7 @@ test "a search combines identical particles, and follows a curator's changes" {
 
 test "a table that was imported with a decay in it twice isn't searched until one is removed" {
   with_server(() => {
-    table = add_charm_table()
+    table = add_table("charm", charm_particles)
     _ = add_decay(table, "D0", "K- pi+", "0.6")
     import_rows([
       "insert into decay (table_id, parent_id, probability) values (1, 2, 0.1)",
@@ -98,7 +97,7 @@ test "a table that was imported with a decay in it twice isn't searched until on
 
 test "a search that makes no sense is refused" {
   with_server(() => {
-    table = add_charm_table()
+    table = add_table("charm", charm_particles)
     for (from, to, status, field) in [
       ("D*+", "B0", 422, "start"),
       ("K-", "K+", 422, "final[0]"),
@@ -125,7 +124,7 @@ fn search_counting(table: Str, count: Str) -> Reply {
 
 test "a count is any whole number from 1 to the largest, however it's written" {
   with_server(() => {
-    table = add_measured_table()
+    table = add_table("measured", measured)
     for (count, plain, expected) in [
       ("4.71e8", "471000000", "18604500"),
       ("1e6", "1000000", "39500"),

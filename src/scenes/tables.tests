@@ -5,7 +5,8 @@ import tasks
 import server/scenarios { anonymous, start }
 import server/test_db
 import ../main { test_keys, with_server }
-import ./helpers { add_charm_table, add_decay, add_detector, add_member, add_table, admin }
+import ./helpers { add_decay, add_detector, add_member, add_table, admin }
+import ./samples { charm_particles }
 
 with scenarios, Keys, keys.KeyChecks = test_keys()
 
@@ -56,7 +57,7 @@ test "a table is removed whole, whatever is written to it at the same time" {
   )
 
   with_server(() => {
-    table = add_charm_table()
+    table = add_table("charm", charm_particles)
     _ = add_decay(table, "D0", "K- pi+", "0.04")
     _ = add_detector(table, "main", `{"K-":0.8}`)
     statuses = simulate(only: [], () => tasks.map_index(2, i => {
