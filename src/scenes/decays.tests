@@ -6,7 +6,10 @@ import server/db
 import server/scenarios
 import server/test_db
 import ../main { test_keys, with_server }
-import ./helpers { add_decay, add_member, add_particle, add_table, admin, post_decay }
+import ./helpers {
+  add_decay, add_member, add_particle, add_table, admin, decays_path, particle_id, particle_path,
+  post_decay,
+}
 import ./samples { charm_particles }
 
 with scenarios, Keys, keys.KeyChecks = test_keys()
@@ -18,7 +21,7 @@ test "decays are listed as they were given" {
     _ = add_decay(table, "pi0", "gamma gamma", "1")
     expect admin().get("{table}/decays").json_at("items.0")
       == `{"id":1,"parent":"D0","products":["pi+","K-","pi+","pi-"],"probability":0.082200000000000000}`
-    of_pi0 = admin().get("{table}/decays?parent_id=3")
+    of_pi0 = admin().get(decays_path(table, "pi0"))
     expect of_pi0.int_at("items.size") == 1 and of_pi0.text_at("items.0.parent") == "pi0"
     expect admin().get("{add_table("empty")}/decays").int_at("items.size") == 0
 
@@ -72,7 +75,7 @@ test "a decay's probability is revised within what the others leave" {
     expect admin().patch(second, `{"probability":0.4}`).status() == 204
     expect admin().get("{table}/decays").json_at("items.1.probability") == "0.400000000000000000"
 
-    elsewhere = "{add_table("other")}/decays/1"
+    elsewhere = first.replace(table, add_table("other"))
     expect admin().patch(elsewhere, `{"probability":0.1}`).status() == 404
     expect admin().delete(elsewhere).status() == 404
 
@@ -93,7 +96,7 @@ test "two revisions at once can't both take what's left" {
 test "a particle stays, and stays unstable, while a decay needs it" {
   with_server(() => {
     table = add_table("charm", charm_particles)
-    (pi0, gamma) = ("{table}/particles/3", "{table}/particles/7")
+    (pi0, gamma) = (particle_path(table, "pi0"), particle_path(table, "gamma"))
     to_photons = add_decay(table, "pi0", "gamma gamma", "1")
     expect admin().patch(pi0, `{"stable":true}`).text_at("code") == "has_decays"
     expect admin().delete(pi0).text_at("code") == "in_use"
@@ -109,10 +112,11 @@ test "a decay isn't added while its parent is made stable, or a product is remov
   removes = each(false, true)
   with_server(() => {
     table = add_table("charm", charm_particles)
+    (pi0, gamma) = (particle_path(table, "pi0"), particle_path(table, "gamma"))
     statuses = simulate(only: [], () => tasks.map_index(2, i => {
       if i == 0 { return post_decay(table, "pi0", "gamma gamma", "1").status() }
-      if removes { return admin().delete("{table}/particles/7").status() }
-      admin().patch("{table}/particles/3", `{"stable":true}`).status()
+      if removes { return admin().delete(gamma).status() }
+      admin().patch(pi0, `{"stable":true}`).status()
     }))
 
     expect statuses == [201, 409] or statuses == [if removes { 422 } else { 409 }, 204]
@@ -124,8 +128,20 @@ test "the database itself refuses a write that breaks a table's rules" {
   writes: List<(Sql, Str)> = [
     ("update particle set charge_thirds = 2 where name = 'pi+'", "decay_conserves_charge"),
     ("update particle set charge_thirds = 1 where name = 'D0'", "decay_conserves_charge"),
-    ("update product set particle_id = 5 where particle_id = 4", "decay_conserves_charge"),
-    ("delete from product where particle_id = 7 and position = 1", "decay_has_two_products"),
+    (
+      """
+        update product set particle_id = (select id from particle where name = 'pi+')
+        where particle_id = (select id from particle where name = 'K-')
+        """,
+      "decay_conserves_charge",
+    ),
+    (
+      """
+        delete from product
+        where particle_id = (select id from particle where name = 'gamma') and position = 1
+        """,
+      "decay_has_two_products",
+    ),
     ("update decay set probability = 0.6", "decays_within_certainty"),
     ("update particle set is_stable = true", "decays_within_certainty"),
   ]

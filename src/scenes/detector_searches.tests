@@ -4,7 +4,7 @@ import keys
 import tasks
 import server/scenarios { Reply }
 import ../main { test_keys, with_server }
-import ./helpers { Contents, add_detector, add_table, admin, column, names_json }
+import ./helpers { Contents, add_detector, add_table, admin, column, names_json, particle_path }
 import ./samples { beauty }
 
 with scenarios, Keys, keys.KeyChecks = test_keys()
@@ -53,7 +53,7 @@ test "a detector overlooks neutrinos, loses a pi0, and says how much is seen" {
     expect stricter.json_at("matches") == "[{routes[0]}]"
     expect stricter.json_at("lookalikes") == "[{routes[2]}]"
 
-    expect admin().patch("{table}/particles/1", `{"name":"neutrino"}`).status() == 204
+    expect admin().patch(particle_path(table, "nu"), `{"name":"neutrino"}`).status() == 204
     expect search_with(table, "B-", "K- pi+ mu-").body == reply.body.replace("nu", "neutrino")
   })
 }
@@ -158,12 +158,13 @@ test "invisible ends are named in byte order, and an unstable one is left whole"
 test "a search sees its table and its detector as of one moment" {
   with_server(() => {
     table = add_table("beauty", beauty)
+    nu = particle_path(table, "nu")
     totals = simulate(only: [], () => tasks.map_index(2, i => {
       if i == 0 {
         return search_with(table, "B-", "K- pi+ mu-").json_at("totals")
       }
 
-      expect admin().patch("{table}/particles/1", `{"name":"neutrino"}`).status() == 204
+      expect admin().patch(nu, `{"name":"neutrino"}`).status() == 204
       search_with(table, "B-", "K- pi+ mu-").json_at("totals")
     }))
 

@@ -4,17 +4,20 @@ import tasks
 import server/scenarios { start }
 import server/test_db
 import ../main { test_keys, with_server }
-import ./helpers { add_detector, add_member, add_particle, add_table, admin, post_detector }
+import ./helpers {
+  add_detector, add_member, add_particle, add_table, admin, no_such_table, particle_id,
+  particle_path, post_detector,
+}
 import ./samples { charm_particles }
 
 with scenarios, Keys, keys.KeyChecks = test_keys()
 
 test "curators add detectors, and analysts list them in pages" {
   with_server(() => {
-    (path, body) =
-      ("{add_table("charm", charm_particles)}/detectors", `{"name":"ideal","efficiencies":{}}`)
+    table = add_table("charm", charm_particles)
+    (path, body) = ("{table}/detectors", `{"name":"ideal","efficiencies":{}}`)
     (curator, analyst) = (add_member("cy", :curator), add_member("ann", :analyst))
-    _ = add_detector("/tables/1", "main", `{"K-":0.999999999999999999,"pi+":1,"gamma":0}`)
+    _ = add_detector(table, "main", `{"K-":0.999999999999999999,"pi+":1,"gamma":0}`)
     expect analyst.post(path, body).status() == 403
     expect curator.post(path, body).status() == 201
 
@@ -24,7 +27,7 @@ test "curators add detectors, and analysts list them in pages" {
     expect analyst.get("{path}?after={first.text_at("next")}").json_at("items")
       == `[{"id":2,"name":"ideal","efficiencies":{}}]`
     expect analyst.get("{add_table("other")}/detectors").int_at("items.size") == 0
-    expect analyst.get("/tables/9/detectors").status() == 404
+    expect analyst.get("{no_such_table}/detectors").status() == 404
   })
 }
 
@@ -47,7 +50,7 @@ test "a detector that breaks a rule is refused, and nothing of it is saved" {
     }
 
     expect admin().post("{table}/detectors", `{"name":"spare"}`).status() == 400
-    expect post_detector("/tables/9", "spare", `{}`).status() == 404
+    expect post_detector(no_such_table, "spare", `{}`).status() == 404
 
     expect test_db.rows("select id from detector union all select 0 from efficiency").size == 1
     expect post_detector(other, "main", `{"X":0.5}`).status() == 201
@@ -69,11 +72,12 @@ test "of two detectors with one name, or with room for one, only one is added" {
 test "a listed particle keeps its efficiency when it's renamed, and goes only with its table" {
   with_server(() => {
     table = add_table("charm", charm_particles)
+    gamma = particle_path(table, "gamma")
     _ = add_detector(table, "main", `{"gamma":0.7}`)
-    expect admin().patch("{table}/particles/7", `{"name":"photon"}`).status() == 204
+    expect admin().patch(gamma, `{"name":"photon"}`).status() == 204
     expect admin().get("{table}/detectors").json_at("items.0.efficiencies")
       == `{"photon":0.700000000000000000}`
-    refused = admin().delete("{table}/particles/7")
+    refused = admin().delete(gamma)
     expect refused.status() == 409 and refused.text_at("code") == "in_use"
 
     expect admin().delete(table).status() == 204
@@ -102,7 +106,7 @@ test "curators change and remove detectors, and a refused change saves nothing" 
       expect curator.patch(path, body).status() == status
     }
 
-    elsewhere = "{add_table("other")}/detectors/1"
+    elsewhere = path.replace(table, add_table("other"))
     expect curator.patch(elsewhere, `{"efficiencies":{}}`).status() == 404
     expect curator.delete(elsewhere).status() == 404
     expect analyst.get("{table}/detectors").body == before.body
@@ -121,12 +125,13 @@ test "curators change and remove detectors, and a refused change saves nothing" 
 test "a particle can be removed once no detector lists it" {
   with_server(() => {
     table = add_table("charm", charm_particles)
+    gamma = particle_path(table, "gamma")
     first = add_detector(table, "main", `{"gamma":0.7}`)
     second = add_detector(table, "spare", `{"gamma":1}`)
     expect admin().delete(first).status() == 204
-    expect admin().delete("{table}/particles/7").text_at("code") == "in_use"
+    expect admin().delete(gamma).text_at("code") == "in_use"
     expect admin().patch(second, `{"efficiencies":{}}`).status() == 204
-    expect admin().delete("{table}/particles/7").status() == 204
+    expect admin().delete(gamma).status() == 204
   })
 }
 
@@ -155,12 +160,13 @@ test "a detector's body may be larger than any other" {
 test "a detector isn't added while a particle that it lists is removed" {
   with_server(() => {
     table = add_table("charm", charm_particles)
+    gamma = particle_path(table, "gamma")
     statuses = simulate(only: [], () => tasks.map_index(2, i => {
       if i == 0 {
         return post_detector(table, "main", `{"gamma":0.7}`).status()
       }
 
-      admin().delete("{table}/particles/7").status()
+      admin().delete(gamma).status()
     }))
 
     expect statuses == [201, 409] or statuses == [422, 204]

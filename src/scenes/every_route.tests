@@ -6,39 +6,45 @@ import server/scenarios { start, wait }
 import server/test_db
 import ../main { test_keys, with_server }
 import ./helpers {
-  add_decay, add_detector, add_member, add_table, admin, golden_mode, mirror_body, with_token,
+  account_path, add_decay, add_detector, add_member, add_table, admin, golden_mode, mirror_body,
+  particle_path, with_token,
 }
 import ./samples { charm_particles }
 
 with scenarios, Keys, keys.KeyChecks = test_keys()
 
-// Each request that has a body or changes something.
-const requests: List<(Text, Text, Text)> = [
-  ("POST", "/accounts", `{"name":"bo","role":"admin"}`),
-  ("POST", "/accounts/2/token", "\{}"),
-  ("DELETE", "/accounts/2", "\{}"),
-  ("POST", "/tables", `{"name":"beauty"}`),
-  ("POST", "/tables/1/particles", `{"name":"K+","charge":1,"stable":true}`),
-  ("PATCH", "/tables/1/particles/1", `{"name":"D*"}`),
-  ("DELETE", "/tables/1/particles/1", "\{}"),
-  ("POST", "/tables/1/decays", `{"parent":"D0","products":["pi+","pi-"],"probability":0.1}`),
-  ("PATCH", "/tables/1/decays/1", `{"probability":0.5}`),
-  ("POST", "/tables/1/mirror", `{"parent":"D0","pairs":[["D0","pi0"],["K-","K+"],["pi+","pi-"]]}`),
-  ("POST", "/tables/1/detectors", `{"name":"spare","efficiencies":{"K-":0.8}}`),
-  ("PATCH", "/tables/1/detectors/1", `{"efficiencies":{"K-":0.5}}`),
-  ("DELETE", "/tables/1/detectors/1", "\{}"),
-  ("POST", "/tables/1/search", `{"start":"D0","final":["K-","pi+"],"cutoff":0}`),
-  ("DELETE", "/tables/1/decays/1", "\{}"),
-  ("DELETE", "/tables/1", "\{}"),
-]
+// Returns each request that has a body or changes something, once it has added what they need.
+fn set_up_requests() -> List<(Text, Text, Text)> {
+  table = add_table("charm", charm_particles)
+  unused = particle_path(table, "D*+")
+  decay = add_decay(table, "D0", "K- pi+", "0.04")
+  detector = add_detector(table, "main", `{}`)
+  _ = add_member("cy", :curator)
+  account = account_path("cy")
+  [
+    ("POST", "/accounts", `{"name":"bo","role":"admin"}`),
+    ("POST", "{account}/token", `{}`),
+    ("DELETE", account, `{}`),
+    ("POST", "/tables", `{"name":"beauty"}`),
+    ("POST", "{table}/particles", `{"name":"K+","charge":1,"stable":true}`),
+    ("PATCH", unused, `{"name":"D*"}`),
+    ("DELETE", unused, `{}`),
+    ("POST", "{table}/decays", `{"parent":"D0","products":["pi+","pi-"],"probability":0.1}`),
+    ("PATCH", decay, `{"probability":0.5}`),
+    ("POST", "{table}/mirror", mirror_body("D0", `[["D0","pi0"],["K-","K+"],["pi+","pi-"]]`)),
+    ("POST", "{table}/detectors", `{"name":"spare","efficiencies":{"K-":0.8}}`),
+    ("PATCH", detector, `{"efficiencies":{"K-":0.5}}`),
+    ("DELETE", detector, `{}`),
+    ("POST", "{table}/search", `{"start":"D0","final":["K-","pi+"],"cutoff":0}`),
+    ("DELETE", decay, `{}`),
+    ("DELETE", table, `{}`),
+  ]
+}
 
 test "a request that's under way is refused if its token ends, and otherwise goes through" {
   ending = each("none", "replaced", "removed")
   with_server(() => {
-    _ = add_decay(add_table("charm", charm_particles), "D0", "K- pi+", "0.04")
-    _ = add_detector("/tables/1", "main", `{}`)
-    _ = add_member("cy", :curator)
-    for index, (method, path, body) in requests {
+    for index, (method, path, body) in set_up_requests() {
       id = admin().post("/accounts", `{"name":"ann","role":"admin"}`).int_at("id")
       ann = with_token("ann {index}", admin().post("/accounts/{id}/token", "").text_at("token"))
       statuses = tasks.map_index(2, i => {

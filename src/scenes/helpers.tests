@@ -98,6 +98,43 @@ pub fn import_rows(statements: [Sql]) {
   }
 }
 
+// ## Finding things by name
+
+pub const no_such_table: Str = "/tables/999"
+
+// Returns the id of the first item in a list that's the one described.
+fn listed_id(list: Str, is_it: fn(json.Node) -> Bool) -> Int {
+  page = json.parse(admin().get(list).body)
+  for item in page.at("items").items() {
+    if is_it(item) { return item.at("id").int() }
+  }
+
+  panic("it isn't on the first page of {list}")
+}
+
+fn named_id(list: Str, name: Str) -> Int { listed_id(list, item => item.at("name").text() == name) }
+
+pub fn account_path(name: Str) -> Text { "/accounts/{named_id("/accounts", name)}" }
+
+pub fn particle_id(table: Str, name: Str) -> Int { named_id("{table}/particles", name) }
+
+pub fn particle_path(table: Str, name: Str) -> Text {
+  "{table}/particles/{particle_id(table, name)}"
+}
+
+// The path that lists one particle's decays.
+pub fn decays_path(table: Str, parent: Str) -> Text {
+  "{table}/decays?parent_id={particle_id(table, parent)}"
+}
+
+// `products` are in the order that the decay was given.
+pub fn decay_path(table: Str, parent: Str, products: Str) -> Text {
+  id = listed_id(decays_path(table, parent), item => products_of(item) == products)
+  "{table}/decays/{id}"
+}
+
+pub fn products_of(decay: json.Node) -> Text { decay.at("products").decode<List<Text>>().join(" ") }
+
 pub const golden_mode: Str =
   `{"start":"D*+","final":["K-","pi+","pi+"],"undecayed":["pi0"],"cutoff":1e-4,"count":1000000}`
 

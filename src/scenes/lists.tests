@@ -2,7 +2,7 @@
 import keys
 import server/scenarios { anonymous }
 import ../main { test_keys, with_server }
-import ./helpers { add_member, add_table, admin, column, is_bad_field }
+import ./helpers { add_member, add_table, admin, column, decays_path, is_bad_field, particle_id }
 import ./samples { measured }
 
 with scenarios, Keys, keys.KeyChecks = test_keys()
@@ -24,8 +24,8 @@ test "a mistyped or empty filter is refused, once the caller has been let in" {
     }
 
     expect add_member("cy", :curator).get("/accounts?name=x").status() == 403
-    expect column(admin().get("{table}/decays?parent_id=3"), "items", "id") == "2"
-    expect column(admin().get("{table}/decays?after=&limit=2"), "items", "id") == "1 2"
+    expect column(admin().get(decays_path(table, "D0")), "items", "parent") == `"D0"`
+    expect column(admin().get("{table}/decays?after=&limit=2"), "items", "parent") == `"D*+" "D0"`
   })
 }
 
@@ -44,10 +44,10 @@ const parameter_names: List<(Text, Text)> = [
 ]
 
 test "a list either applies a parameter or refuses it, however it's written" {
-  list =
-    each("/accounts", "/tables", "/tables/1/particles", "/tables/1/decays", "/tables/1/detectors")
   with_server(() => {
-    _ = add_table("measured", measured)
+    table = add_table("measured", measured)
+    list = each("/accounts", "/tables", "{table}/particles", "{table}/decays", "{table}/detectors")
+    expect particle_id(table, "D0") == 3  // as the values below take it to be
     expect admin().get("{list}?&after=&&").body == admin().get(list).body
     for (sent, meant) in parameter_names {
       for value in [

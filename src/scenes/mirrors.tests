@@ -1,13 +1,15 @@
 // Mirroring a particle's decays onto its antiparticle.
 import json
 import keys
+import sql
 import tasks
 import server/scenarios
 import server/test_db
 import ../main { test_keys, with_server }
 import ./helpers {
-  add_decay, add_member, add_particle, add_table, admin, all_pairs, column, import_rows, is_refused,
-  mirror_body, post_decay, post_mirror,
+  add_decay, add_member, add_particle, add_table, admin, all_pairs, column, decay_path, decays_path,
+  import_rows, is_refused, mirror_body, no_such_table, particle_path, post_decay, post_mirror,
+  products_of,
 }
 import ./samples { measured, unmirrored }
 
@@ -19,9 +21,8 @@ fn decay_lines(table: Str, parent: Str) -> List<Text> {
   var lines = List<Text>()
   for item in listed.at("items").items() {
     if item.at("parent").text() != parent { continue }
-    products = item.at("products").decode<List<Text>>().join(" ")
     probability = item.at("probability").json().without_trailing_zeros()
-    lines.push("{item.at("id").int()}: {products} {probability}")
+    lines.push("{item.at("id").int()}: {products_of(item)} {probability}")
   }
 
   lines
@@ -46,7 +47,8 @@ test "a particle's decays are mirrored, searched, revised and mirrored again" {
     expect found.json_at("totals.other.probability") == "0.023695"
     expect found.json_at("totals.remainder.probability") == "0.851737"
 
-    expect admin().patch("{table}/decays/2", `{"probability":0.0395}`).status() == 204
+    expect admin().patch(decay_path(table, "D0", "K- pi+"), `{"probability":0.0395}`).status()
+      == 204
     _ = add_decay(table, "anti-D0", "K- pi+", "0.00015")
     expect post_mirror(table, "D0").body == `{"added":0,"changed":1,"onto":"anti-D0"}`
     expect decay_lines(table, "anti-D0")
@@ -56,7 +58,10 @@ test "a particle's decays are mirrored, searched, revised and mirrored again" {
 
     expect post_mirror(table, "K0L").body == `{"added":1,"changed":0,"onto":"K0L"}`
     expect decay_lines(table, "K0L") == ["5: pi- e+ nu 0.2", "11: pi+ e- anti-nu 0.2"]
-    expect admin().patch("{table}/decays/11", `{"probability":0.21}`).status() == 204
+    expect admin()
+        .patch(decay_path(table, "K0L", "pi+ e- anti-nu"), `{"probability":0.21}`)
+        .status()
+      == 204
     expect post_mirror(table, "K0L").body == `{"added":0,"changed":0,"onto":"K0L"}`
     expect decay_lines(table, "K0L") == ["5: pi- e+ nu 0.2", "11: pi+ e- anti-nu 0.21"]
 
@@ -92,7 +97,7 @@ test "a request to mirror that makes no sense is refused, and changes nothing" {
     }
 
     expect admin().post("{table}/mirror", `{"parent":"D0"}`).status() == 400
-    expect post_mirror("/tables/9", "D0").status() == 404
+    expect post_mirror(no_such_table, "D0").status() == 404
     expect post_mirror(table, "anti-D0", "[]").body == `{"added":0,"changed":0,"onto":"anti-D0"}`
     expect admin().get("{table}/decays").body == before.body
   })
@@ -182,20 +187,20 @@ test "whichever pairs are forgotten or wrong, only the particle that the reply n
 test "no mirror is saved if one of them would break a rule" {
   with_server(() => {
     table = add_table("unmirrored", unmirrored)
-    anti_d0 = "{table}/particles/4"
+    anti_d0 = particle_path(table, "anti-D0")
     expect admin().patch(anti_d0, `{"stable":true}`).status() == 204
     expect is_refused(post_mirror(table, "D0"), 409, "stable_parent")
     expect admin().patch(anti_d0, `{"stable":false}`).status() == 204
 
     _ = add_decay(table, "anti-D0", "pi- K+", "0.01")
-    _ = add_decay(table, "anti-D0", "pi0 pi0", "0.781000000000000001")
+    too_likely = add_decay(table, "anti-D0", "pi0 pi0", "0.781000000000000001")
     before = admin().get("{table}/decays")
     without_electrons = all_pairs.replace(`["e+","e-"],`, "")
     expect is_refused(post_mirror(table, "D0", without_electrons), 422, "unpaired_particle")
     expect is_refused(post_mirror(table, "D0"), 409, "over_certainty")
     expect admin().get("{table}/decays").body == before.body
 
-    expect admin().patch("{table}/decays/7", `{"probability":0.781}`).status() == 204
+    expect admin().patch(too_likely, `{"probability":0.781}`).status() == 204
     expect post_mirror(table, "D0").body == `{"added":2,"changed":1,"onto":"anti-D0"}`
   })
 }
@@ -211,27 +216,39 @@ test "mirrors may take the probability that another gives up in the same request
   })
 }
 
+// Imports 100 more particles into the scene's only table, and then the decays that `insert` adds.
+// The ids of both count from 100. The decays go through each pair of one of 50 products and one of
+// 40 others, so no 2,000 in a row have a repeat. Returns the path of the first.
+fn import_decays(table: Str, insert: Sql) -> Text {
+  import_rows([
+    "insert into particle select n, 1, 'x' || n, 0, false from generate_series(100, 199) n",
+    insert,
+    "insert into product select 1, id, 1, 100 + id % 50 from decay where id >= 100",
+    "insert into product select 1, id, 2, 150 + id / 50 % 40 from decay where id >= 100",
+    "analyze particle, decay, product",
+  ])
+
+  "{table}/decays/100"
+}
+
 test "mirrors fill a table's last three places, and none is saved if only two are left" {
   set_time_limit(120s)
   with_server(() => {
     table = add_table("unmirrored", unmirrored)
 
-    // Ten more particles get 19,993 decays, each into a different pair of 100 others.
-    import_rows([
-      "insert into particle select n, 1, 'x' || n, 0, false from generate_series(100, 199) n",
-      "insert into decay select 100 + n, 1, 100 + n / 2000, 0.0001 from generate_series(0, 19992) n",
-      "insert into product select 1, id, 1, 100 + id % 50 from decay where id >= 100",
-      "insert into product select 1, id, 2, 150 + id / 50 % 40 from decay where id >= 100",
-      "analyze particle, decay, product",
-    ])
+    // The table has five decays, and ten more particles get 19,993.
+    one_of_them = import_decays(table, """
+      insert into decay select 100 + n, 1, 100 + n / 2000, 0.0001 from generate_series(0, 19992) n
+      """)
 
     expect is_refused(post_mirror(table, "D0"), 409, "quota")
-    expect admin().get("{table}/decays?parent_id=4").int_at("items.size") == 0
-    expect admin().delete("{table}/decays/100").status() == 204
+    expect admin().get(decays_path(table, "anti-D0")).int_at("items.size") == 0
+    expect admin().delete(one_of_them).status() == 204
     expect post_mirror(table, "D0").body == `{"added":3,"changed":0,"onto":"anti-D0"}`
 
     // A full table still has room for a revision.
-    expect admin().patch("{table}/decays/2", `{"probability":0.0395}`).status() == 204
+    expect admin().patch(decay_path(table, "D0", "K- pi+"), `{"probability":0.0395}`).status()
+      == 204
     expect post_mirror(table, "D0").body == `{"added":0,"changed":1,"onto":"anti-D0"}`
   })
 }
@@ -239,16 +256,13 @@ test "mirrors fill a table's last three places, and none is saved if only two ar
 test "mirrors count toward their parent's 2,000 decays" {
   with_server(() => {
     table = add_table("unmirrored", unmirrored)
-    import_rows([
-      "insert into particle select n, 1, 'x' || n, 0, true from generate_series(100, 199) n",
-      "insert into decay select 100 + n, 1, 4, 0.0001 from generate_series(0, 1997) n",
-      "insert into product select 1, id, 1, 100 + id % 50 from decay where id >= 100",
-      "insert into product select 1, id, 2, 150 + id / 50 % 40 from decay where id >= 100",
-      "analyze particle, decay, product",
-    ])
+    one_of_them = import_decays(table, """
+      insert into decay select 100 + n, table_id, particle.id, 0.0001
+      from generate_series(0, 1997) n, particle where name = 'anti-D0'
+      """)
 
     expect is_refused(post_mirror(table, "D0"), 409, "quota")
-    expect admin().delete("{table}/decays/100").status() == 204
+    expect admin().delete(one_of_them).status() == 204
     expect post_mirror(table, "D0").body == `{"added":3,"changed":0,"onto":"anti-D0"}`
     expect post_mirror(table, "D0").body == `{"added":0,"changed":0,"onto":"anti-D0"}`
   })
@@ -287,7 +301,7 @@ test "a mirror isn't added twice, whatever else adds it at the same time" {
       expect replies[0].int_at("added") == 3 and is_refused(replies[1], 409, "duplicate_decay")
     }
 
-    expect column(admin().get("{table}/decays?parent_id=4"), "items", "probability")
+    expect column(admin().get(decays_path(table, "anti-D0")), "items", "probability")
       == "0.040000000000000000 0.144000000000000000 0.035000000000000000"
   })
 }
@@ -302,8 +316,8 @@ test "two particles that are mirrored onto each other at once end up alike" {
     })
 
     expect changed.sorted() == [0, 1]
-    expect column(admin().get("{table}/decays?parent_id=3"), "items", "probability")
-      == column(admin().get("{table}/decays?parent_id=4"), "items", "probability")
+    expect column(admin().get(decays_path(table, "D0")), "items", "probability")
+      == column(admin().get(decays_path(table, "anti-D0")), "items", "probability")
   })
 }
 
@@ -312,7 +326,10 @@ test "a request saves all of its mirrors or none, whatever fails" {
     table = add_table("unmirrored", unmirrored)
     _ = add_decay(table, "anti-D0", "K+ pi-", "0.01")
     reply = simulate(() => post_mirror(table, "D0"))
-    rows = test_db.rows("select probability::float8 from decay where parent_id = 4 order by id")
+    rows = test_db.rows("""
+      select probability::float8 from decay
+      where parent_id = (select id from particle where name = 'anti-D0') order by id
+      """)
     saved = rows.filter_map(columns => copy columns[0])
     expect saved == ["0.04", "0.144", "0.035"]
       or (saved == ["0.01"] and reply.end is not :status(200))
@@ -327,7 +344,7 @@ test "a retry of a mirror gets the first counts, and doesn't undo a later revisi
     _ = simulate(only: [:lost_reply], () => curator.post(path, body))
     expect curator.post(path, body).body == `{"added":3,"changed":0,"onto":"anti-D0"}`
 
-    id = admin().get("{table}/decays?parent_id=4").int_at("items.0.id")
+    id = admin().get(decays_path(table, "anti-D0")).int_at("items.0.id")
     expect admin().patch("{table}/decays/{id}", `{"probability":0.05}`).status() == 204
     expect curator.post(path, body).body == `{"added":3,"changed":0,"onto":"anti-D0"}`
     expect decay_lines(table, "anti-D0")[0] == "{id}: K+ pi- 0.05"

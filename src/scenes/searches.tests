@@ -4,8 +4,8 @@ import keys
 import server/scenarios { Reply, anonymous, kill, start }
 import ../main { test_keys, with_server }
 import ./helpers {
-  Contents, add_decay, add_member, add_table, admin, column, golden_mode, import_rows, is_bad_field,
-  names_json,
+  Contents, add_decay, add_member, add_table, admin, column, decay_path, golden_mode, import_rows,
+  is_bad_field, names_json, no_such_table, particle_id,
 }
 import ./samples { charm, charm_particles, measured }
 
@@ -80,17 +80,19 @@ test "a table that was imported with a decay in it twice isn't searched until on
   with_server(() => {
     table = add_table("charm", charm_particles)
     _ = add_decay(table, "D0", "K- pi+", "0.6")
+
+    // The copy has its two products the other way round.
     import_rows([
-      "insert into decay (table_id, parent_id, probability) values (1, 2, 0.1)",
-      "insert into product values (1, 2, 1, 5), (1, 2, 2, 4)",
+      "insert into decay (table_id, parent_id, probability) select table_id, parent_id, 0.1 from decay",
+      "insert into product select table_id, decay_id + 1, 3 - position, particle_id from product",
     ])
 
     body = `{"start":"D0","final":["K-","pi+"],"cutoff":0.5}`
     refused = admin().post("{table}/search", body)
     expect refused.status() == 409 and refused.text_at("code") == "duplicate_decay"
-    expect refused.text_at("error").contains("parent_id=2")
+    expect refused.text_at("error").contains("parent_id={particle_id(table, "D0")}")
 
-    expect admin().delete("{table}/decays/2").status() == 204
+    expect admin().delete(decay_path(table, "D0", "pi+ K-")).status() == 204
     expect admin().post("{table}/search", body).json_at("matches.0.probability") == "0.6"
   })
 }
@@ -112,7 +114,7 @@ test "a search that makes no sense is refused" {
       expect reply.status() == status and reply.text_at("field") == field
     }
 
-    expect admin().post("/tables/9/search", golden_mode).status() == 404
+    expect admin().post("{no_such_table}/search", golden_mode).status() == 404
     expect anonymous().post("{table}/search", golden_mode).status() == 401
   })
 }

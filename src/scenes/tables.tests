@@ -5,7 +5,7 @@ import tasks
 import server/scenarios { anonymous, start }
 import server/test_db
 import ../main { test_keys, with_server }
-import ./helpers { add_decay, add_detector, add_member, add_table, admin }
+import ./helpers { add_decay, add_detector, add_member, add_table, admin, particle_path }
 import ./samples { charm_particles }
 
 with scenarios, Keys, keys.KeyChecks = test_keys()
@@ -43,28 +43,35 @@ test "there's room for 1,000 tables" {
 
 test "a table is removed whole, whatever is written to it at the same time" {
   set_time_limit(120s)
-  (method, path, body, status) = each(
-    ("POST", "/particles", `{"name":"K+","charge":1,"stable":true}`, 201),
-    ("PATCH", "/particles/1", `{"name":"D*"}`, 204),
-    ("DELETE", "/particles/1", "", 204),
-    ("POST", "/decays", `{"parent":"pi0","products":["gamma","gamma"],"probability":1}`, 201),
-    ("PATCH", "/decays/1", `{"probability":0.5}`, 204),
-    ("DELETE", "/decays/1", "", 204),
-    ("POST", "/mirror", `{"parent":"D0","pairs":[["D0","pi0"],["K-","pi+"]]}`, 200),
-    ("POST", "/detectors", `{"name":"spare","efficiencies":{"gamma":0.7}}`, 201),
-    ("PATCH", "/detectors/1", `{"efficiencies":{"gamma":0.7}}`, 204),
-    ("DELETE", "/detectors/1", "", 204),
-  )
-
   with_server(() => {
     table = add_table("charm", charm_particles)
-    _ = add_decay(table, "D0", "K- pi+", "0.04")
-    _ = add_detector(table, "main", `{"K-":0.8}`)
+    unused = particle_path(table, "D*+")
+    decay = add_decay(table, "D0", "K- pi+", "0.04")
+    detector = add_detector(table, "main", `{"K-":0.8}`)
+    writes: List<(Str, Text, Str, Int)> = [
+      ("POST", "{table}/particles", `{"name":"K+","charge":1,"stable":true}`, 201),
+      ("PATCH", unused, `{"name":"D*"}`, 204),
+      ("DELETE", unused, "", 204),
+      (
+        "POST",
+        "{table}/decays",
+        `{"parent":"pi0","products":["gamma","gamma"],"probability":1}`,
+        201,
+      ),
+      ("PATCH", decay, `{"probability":0.5}`, 204),
+      ("DELETE", decay, "", 204),
+      ("POST", "{table}/mirror", `{"parent":"D0","pairs":[["D0","pi0"],["K-","pi+"]]}`, 200),
+      ("POST", "{table}/detectors", `{"name":"spare","efficiencies":{"gamma":0.7}}`, 201),
+      ("PATCH", detector, `{"efficiencies":{"gamma":0.7}}`, 204),
+      ("DELETE", detector, "", 204),
+    ]
+
+    (method, path, body, status) = writes[each(0..writes.size)]
     statuses = simulate(only: [], () => tasks.map_index(2, i => {
       if i == 0 {
         admin().delete(table).status()
       } else {
-        admin().call(method, table + path, body).status()
+        admin().call(method, path, body).status()
       }
     }))
 
