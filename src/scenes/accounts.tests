@@ -4,7 +4,7 @@ import tasks
 import server/scenarios { anonymous, wait }
 import ../access { Role }
 import ../main { test_keys, with_server }
-import ./helpers { account_path, add_member, admin, with_token }
+import ./helpers { account_path, add_member, admin, is_refused, with_token }
 
 with scenarios, Keys, keys.KeyChecks = test_keys()
 
@@ -69,7 +69,7 @@ test "of two admins who remove each other at once, one is left" {
 
 test "the first admin can't be removed, or given a second token" {
   with_server(() => {
-    expect admin().delete("/accounts/1").text_at("code") == "first_admin"
-    expect admin().post("/accounts/1/token", "").text_at("code") == "first_admin"
+    expect is_refused(admin().delete("/accounts/1"), 409, "first_admin")
+    expect is_refused(admin().post("/accounts/1/token", ""), 409, "first_admin")
   })
 }

@@ -7,7 +7,7 @@ import server/scenarios
 import server/test_db
 import ../main { test_keys, with_server }
 import ./helpers {
-  add_decay, add_member, add_particle, add_table, admin, decays_path, particle_id, particle_path,
+  add_decay, add_member, add_particle, add_table, admin, decays_path, is_refused, particle_path,
   post_decay,
 }
 import ./samples { charm_particles }
@@ -43,11 +43,15 @@ test "a decay that breaks a rule is refused, with the reason" {
       ("D0", "pi+ K-", "0.1", 409, "duplicate_decay"),
       ("D0", "pi+ pi-", "0.400000000000000001", 409, "over_certainty"),
     ] {
-      reply = post_decay(table, parent, products, probability)
-      expect reply.status() == status and reply.text_at("code") == code
+      expect is_refused(post_decay(table, parent, products, probability), status, code)
     }
 
-    expect post_decay(table, "D0", "pi0 X", "0.1").text_at("field") == "products[1]"
+    expect is_refused(
+      post_decay(table, "D0", "pi0 X", "0.1"),
+      422,
+      "unknown_particle",
+      "products[1]",
+    )
     for probability in ["0", "-0.1", "1.1", "1e-19", "0.1000000000000000001", "1e400"] {
       expect post_decay(table, "D0", "pi+ pi-", probability).status() == 400
     }
@@ -71,7 +75,7 @@ test "a decay's probability is revised within what the others leave" {
     table = add_table("charm", charm_particles)
     first = add_decay(table, "D0", "K- pi+", "0.6")
     second = add_decay(table, "D0", "pi+ pi-", "0.3")
-    expect admin().patch(second, `{"probability":0.41}`).text_at("code") == "over_certainty"
+    expect is_refused(admin().patch(second, `{"probability":0.41}`), 409, "over_certainty")
     expect admin().patch(second, `{"probability":0.4}`).status() == 204
     expect admin().get("{table}/decays").json_at("items.1.probability") == "0.400000000000000000"
 
@@ -98,9 +102,9 @@ test "a particle stays, and stays unstable, while a decay needs it" {
     table = add_table("charm", charm_particles)
     (pi0, gamma) = (particle_path(table, "pi0"), particle_path(table, "gamma"))
     to_photons = add_decay(table, "pi0", "gamma gamma", "1")
-    expect admin().patch(pi0, `{"stable":true}`).text_at("code") == "has_decays"
-    expect admin().delete(pi0).text_at("code") == "in_use"
-    expect admin().delete(gamma).text_at("code") == "in_use"
+    expect is_refused(admin().patch(pi0, `{"stable":true}`), 409, "has_decays")
+    expect is_refused(admin().delete(pi0), 409, "in_use")
+    expect is_refused(admin().delete(gamma), 409, "in_use")
 
     expect admin().delete(to_photons).status() == 204
     expect admin().patch(pi0, `{"stable":true}`).status() == 204

@@ -4,7 +4,9 @@ import keys
 import tasks
 import server/scenarios { Reply }
 import ../main { test_keys, with_server }
-import ./helpers { Contents, add_detector, add_table, admin, column, names_json, particle_path }
+import ./helpers {
+  Contents, add_detector, add_table, admin, column, is_refused, names_json, particle_path,
+}
 import ./samples { beauty }
 
 with scenarios, Keys, keys.KeyChecks = test_keys()
@@ -93,8 +95,11 @@ test "the starting particle decays even if it's listed, and either of two photon
     _ = add_detector(table, "blind", `{"pi0":0}`)
     blind = search_with(table, "pi0", "gamma gamma", detector: "blind")
     expect column(blind, "matches", "seen.probability") == "1"
-    expect search_with(table, "pi0", "pi0", detector: "blind").text_at("code")
-      == "invisible_particle"
+    expect is_refused(
+      search_with(table, "pi0", "pi0", detector: "blind"),
+      422,
+      "invisible_particle",
+    )
   })
 }
 
@@ -106,9 +111,7 @@ test "a search can't ask for an invisible particle, or name another table's dete
       (search_with(table, "B-", "K- pi+ mu- nu"), "invisible_particle", "final[3]"),
       (search_with(table, "B-", "K- pi+ mu-", detector: "spare"), "unknown_detector", "detector"),
     ] {
-      expect reply.status() == 422
-        and reply.text_at("code") == code
-        and reply.text_at("field") == field
+      expect is_refused(reply, 422, code, field)
     }
   })
 }
@@ -142,7 +145,7 @@ test "routes with any number of invisible ends are found, and endless ones need 
     expect column(endless, "matches", "probability") == "0.5 0.25 0.125"
     expect endless.json_at("remainder.below_cutoff.probability") == "0.125"
     refused = search_with(table, "A", "x x")
-    expect refused.status() == 422 and refused.text_at("code") == "too_wide"
+    expect is_refused(refused, 422, "too_wide")
   })
 }
 

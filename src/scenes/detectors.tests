@@ -5,7 +5,7 @@ import server/scenarios { start }
 import server/test_db
 import ../main { test_keys, with_server }
 import ./helpers {
-  add_detector, add_member, add_particle, add_table, admin, no_such_table, particle_id,
+  add_detector, add_member, add_particle, add_table, admin, is_refused, no_such_table,
   particle_path, post_detector,
 }
 import ./samples { charm_particles }
@@ -37,10 +37,9 @@ test "a detector that breaks a rule is refused, and nothing of it is saved" {
     _ = add_particle(other, "X", "0")
     _ = add_detector(table, "main", `{}`)
     taken = post_detector(table, "main", `{"K-":0.5}`)
-    expect taken.status() == 409 and taken.text_at("code") == "name_taken"
+    expect is_refused(taken, 409, "name_taken")
     unknown = post_detector(table, "spare", `{"K-":0.5,"X":0.5}`)
-    expect unknown.status() == 422 and unknown.text_at("code") == "unknown_particle"
-    expect unknown.text_at("field") == "efficiencies.X"
+    expect is_refused(unknown, 422, "unknown_particle", "efficiencies.X")
     for efficiency in ["1.1", "-0.1", "1e-19", "null", `0.5,"K-":0.6`, `0.5,"pi +":1`] {
       expect post_detector(table, "spare", "\{\"K-\":{efficiency}}").status() == 400
     }
@@ -64,7 +63,7 @@ test "of two detectors with one name, or with room for one, only one is added" {
     for number in 0..count { _ = add_detector(table, "{number}", `{}`) }
     replies = tasks.map_index(2, i => post_detector(table, names[i], `{"K-":0.5}`))
     expect replies.count(reply => reply.status() == 201) == 1
-    expect replies.any(reply => reply.status() == 409 and reply.text_at("code") == code)
+    expect replies.any(reply => is_refused(reply, 409, code))
     expect admin().get("{table}/detectors?limit=500").int_at("items.size") == count + 1
   })
 }
@@ -78,7 +77,7 @@ test "a listed particle keeps its efficiency when it's renamed, and goes only wi
     expect admin().get("{table}/detectors").json_at("items.0.efficiencies")
       == `{"photon":0.700000000000000000}`
     refused = admin().delete(gamma)
-    expect refused.status() == 409 and refused.text_at("code") == "in_use"
+    expect is_refused(refused, 409, "in_use")
 
     expect admin().delete(table).status() == 204
     expect test_db.rows("select id from detector union all select 0 from efficiency").is_empty()
@@ -129,7 +128,7 @@ test "a particle can be removed once no detector lists it" {
     first = add_detector(table, "main", `{"gamma":0.7}`)
     second = add_detector(table, "spare", `{"gamma":1}`)
     expect admin().delete(first).status() == 204
-    expect admin().delete(gamma).text_at("code") == "in_use"
+    expect is_refused(admin().delete(gamma), 409, "in_use")
     expect admin().patch(second, `{"efficiencies":{}}`).status() == 204
     expect admin().delete(gamma).status() == 204
   })

@@ -138,11 +138,6 @@ pub fn products_of(decay: json.Node) -> Text { decay.at("products").decode<List<
 pub const golden_mode: Str =
   `{"start":"D*+","final":["K-","pi+","pi+"],"undecayed":["pi0"],"cutoff":1e-4,"count":1000000}`
 
-// One field of each item of a list, as JSON, with spaces between them.
-pub fn column(reply: Reply, list: Str, field: Str) -> Text {
-  List.filled_by(reply.int_at("{list}.size"), at => reply.json_at("{list}.{at}.{field}")).join(" ")
-}
-
 pub const all_pairs: Str =
   `[["D*+","D*-"],["anti-D0","D0"],["K+","K-"],["pi+","pi-"],["e+","e-"],["nu","anti-nu"]]`
 
@@ -154,8 +149,18 @@ pub fn post_mirror(table: Str, parent: Str, pairs: Str = all_pairs) -> Reply {
   admin().post("{table}/mirror", mirror_body(parent, pairs))
 }
 
-pub fn is_refused(reply: Reply, status: Int, code: Str) -> Bool {
-  reply.status() == status and reply.text_at("code") == code
+// ## Reading replies
+
+// One field of each item of a list, as JSON, with spaces between them.
+pub fn column(reply: Reply, list: Str, field: Str) -> Text {
+  List.filled_by(reply.int_at("{list}.size"), at => reply.json_at("{list}.{at}.{field}")).join(" ")
+}
+
+// The reply's `field` is only looked at if one is given.
+pub fn is_refused(reply: Reply, status: Int, code: Str, field: Str? = none) -> Bool {
+  reply.status() == status
+    and reply.text_at("code") == code
+    and (field is none or reply.text_at("field") == field)
 }
 
 pub fn is_bad_field(reply: Reply, field: Str) -> Bool {

@@ -93,7 +93,7 @@ test "a request to mirror that makes no sense is refused, and changes nothing" {
       (post_mirror(table, "pi+", `[["e-","mu+"]]`), "pairs[0][1]"),
       (post_mirror(table, "B0"), "parent"),
     ] {
-      expect is_refused(reply, 422, "unknown_particle") and reply.text_at("field") == field
+      expect is_refused(reply, 422, "unknown_particle", field)
     }
 
     expect admin().post("{table}/mirror", `{"parent":"D0"}`).status() == 400
@@ -115,7 +115,7 @@ test "a mirror is refused if a charged particle is in no pair, and no value is l
     ] {
       reply = post_mirror(table, parent, pairs)
       expect admin().get("{table}/decays").body == before.body
-      expect is_refused(reply, 422, "unpaired_particle") and reply.text_at("field") == "pairs"
+      expect is_refused(reply, 422, "unpaired_particle", "pairs")
       expect reply.text_at("error").words().has(unpaired)
     }
   })
@@ -136,7 +136,7 @@ test "a pair whose charges aren't opposite is refused, even if no decay uses it"
       (`[["K-","pi-"],["mu+","e-"]]`, "unknown_particle", "pairs[1][0]"),
     ] {
       reply = post_mirror(table, "D0", pairs)
-      expect is_refused(reply, 422, code) and reply.text_at("field") == field
+      expect is_refused(reply, 422, code, field)
       expect admin().get("{table}/decays").body == before.body
     }
   })

@@ -2,7 +2,7 @@
 import keys
 import server/scenarios
 import ../main { test_keys, with_server }
-import ./helpers { add_particle, add_table, admin, import_rows, post_particle }
+import ./helpers { add_particle, add_table, admin, import_rows, is_refused, post_particle }
 
 with scenarios, Keys, keys.KeyChecks = test_keys()
 
@@ -12,7 +12,7 @@ test "a particle is added, renamed and removed, and keeps its charge" {
     up = add_particle(table, "u", "2/3")
     expect admin().post("{table}/particles", `{"name":"π⁻","charge":-1,"stable":true}`).status()
       == 201
-    expect admin().patch(up, `{"name":"π⁻"}`).text_at("code") == "name_taken"
+    expect is_refused(admin().patch(up, `{"name":"π⁻"}`), 409, "name_taken")
     expect admin().patch(up, `{"charge":1}`).status() == 400
     expect admin().patch(up, `{"name":"up"}`).status() == 204
     expect admin().patch(up, `{"stable":true}`).status() == 204
@@ -33,7 +33,7 @@ test "a name or a charge that could mislead is refused" {
 
     expect post_particle(table, "d", "-0.33").status() == 400
     expect post_particle(table, "K*(892)0", "0").status() == 201
-    expect post_particle(table, "K*(892)0", "1").text_at("code") == "name_taken"
+    expect is_refused(post_particle(table, "K*(892)0", "1"), 409, "name_taken")
   })
 }
 

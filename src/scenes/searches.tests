@@ -5,7 +5,7 @@ import server/scenarios { Reply, anonymous, kill, start }
 import ../main { test_keys, with_server }
 import ./helpers {
   Contents, add_decay, add_member, add_table, admin, column, decay_path, golden_mode, import_rows,
-  is_bad_field, names_json, no_such_table, particle_id,
+  is_bad_field, is_refused, names_json, no_such_table, particle_id,
 }
 import ./samples { charm, charm_particles, measured }
 
@@ -89,7 +89,7 @@ test "a table that was imported with a decay in it twice isn't searched until on
 
     body = `{"start":"D0","final":["K-","pi+"],"cutoff":0.5}`
     refused = admin().post("{table}/search", body)
-    expect refused.status() == 409 and refused.text_at("code") == "duplicate_decay"
+    expect is_refused(refused, 409, "duplicate_decay")
     expect refused.text_at("error").contains("parent_id={particle_id(table, "D0")}")
 
     expect admin().delete(decay_path(table, "D0", "pi+ K-")).status() == 204
@@ -100,18 +100,23 @@ test "a table that was imported with a decay in it twice isn't searched until on
 test "a search that makes no sense is refused" {
   with_server(() => {
     table = add_table("charm", charm_particles)
-    for (from, to, status, field) in [
-      ("D*+", "B0", 422, "start"),
-      ("K-", "K+", 422, "final[0]"),
-      ("pi0", "eta", 422, "undecayed[0]"),
-      (`"K-","pi+","pi+"`, "", 400, "final"),
-      (`"K-",`, `"K-",`.repeat(31)[..], 400, "final"),
-      ("1e-4", "-1e-4", 400, "cutoff"),
-      ("1e-4", "1.1", 400, "cutoff"),
-      ("1000000", "0", 400, "count"),
+    for (from, to, field) in [
+      ("D*+", "B0", "start"),
+      ("K-", "K+", "final[0]"),
+      ("pi0", "eta", "undecayed[0]"),
     ] {
       reply = admin().post("{table}/search", golden_mode.replace(from, to))
-      expect reply.status() == status and reply.text_at("field") == field
+      expect is_refused(reply, 422, "unknown_particle", field)
+    }
+
+    for (from, to, field) in [
+      (`"K-","pi+","pi+"`, "", "final"),
+      (`"K-",`, `"K-",`.repeat(31)[..], "final"),
+      ("1e-4", "-1e-4", "cutoff"),
+      ("1e-4", "1.1", "cutoff"),
+      ("1000000", "0", "count"),
+    ] {
+      expect is_bad_field(admin().post("{table}/search", golden_mode.replace(from, to)), field)
     }
 
     expect admin().post("{no_such_table}/search", golden_mode).status() == 404

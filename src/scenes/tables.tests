@@ -5,7 +5,9 @@ import tasks
 import server/scenarios { anonymous, start }
 import server/test_db
 import ../main { test_keys, with_server }
-import ./helpers { add_decay, add_detector, add_member, add_table, admin, particle_path }
+import ./helpers {
+  add_decay, add_detector, add_member, add_table, admin, is_refused, particle_path,
+}
 import ./samples { charm_particles }
 
 with scenarios, Keys, keys.KeyChecks = test_keys()
@@ -15,7 +17,7 @@ test "curators add and remove tables, and analysts only list them" {
     (curator, analyst) = (add_member("cy", :curator), add_member("ann", :analyst))
     expect analyst.post("/tables", `{"name":"charm"}`).status() == 403
     id = curator.post("/tables", `{"name":"charm"}`).int_at("id")
-    expect curator.post("/tables", `{"name":"charm"}`).text_at("code") == "name_taken"
+    expect is_refused(curator.post("/tables", `{"name":"charm"}`), 409, "name_taken")
     expect analyst.get("/tables").text_at("items.0.name") == "charm"
     expect anonymous().get("/tables").status() == 401
 
@@ -37,7 +39,7 @@ test "there's room for 1,000 tables" {
   nearly_full: Sql = "insert into decay_table (name) select n::text from generate_series(1, 999) n"
   with_server(inserts: [nearly_full], () => {
     _ = add_table("the last")
-    expect admin().post("/tables", `{"name":"one more"}`).text_at("code") == "quota"
+    expect is_refused(admin().post("/tables", `{"name":"one more"}`), 409, "quota")
   })
 }
 
