@@ -1,31 +1,19 @@
 // Searches that name a detector.
-import json
 import keys
 import tasks
-import server/scenarios { Reply }
+import server/scenarios
 import ../main { test_keys, with_server }
 import ./helpers {
-  Contents, add_detector, add_table, admin, column, is_refused, names_json, particle_path,
+  Contents, Search, add_detector, add_table, admin, column, is_refused, particle_path, post_search,
 }
-import ./samples { beauty }
+import ./samples { beauty, semileptonic }
 
 with scenarios, Keys, keys.KeyChecks = test_keys()
-
-fn search_with(
-  table: Str,
-  from: Str,
-  final: Str,
-  cutoff: Str = "0",
-  detector: Str = "main",
-) -> Reply {
-  body = json.object().put("start", from).raw("final", names_json(final)).raw("cutoff", cutoff)
-  admin().post("{table}/search", body.put("count", 1000).put("detector", detector).finish())
-}
 
 test "a detector overlooks neutrinos, loses a pi0, and says how much is seen" {
   with_server(() => {
     table = add_table("beauty", beauty)
-    reply = search_with(table, "B-", "K- pi+ mu-")
+    reply = post_search(table, semileptonic)
     routes = [
       `{"route":"B- -> [D0 -> K- pi+] mu- nu","invisible":["nu"],"probability":0.05,"expected":50,"seen":{"probability":0.018,"expected":18}}`,
       `{"route":"B- -> [D0 -> K- pi+] nu [tau- -> mu- nu nu]","invisible":["nu","nu","nu"],"probability":0.005,"expected":5,"seen":{"probability":0.0018,"expected":1.8}}`,
@@ -51,19 +39,18 @@ test "a detector overlooks neutrinos, loses a pi0, and says how much is seen" {
     }
 
     // The cutoff is about what happens, and not about what's seen.
-    stricter = search_with(table, "B-", "K- pi+ mu-", "0.05")
+    stricter = post_search(table, Search { ..semileptonic, cutoff: "0.05" })
     expect stricter.json_at("matches") == "[{routes[0]}]"
     expect stricter.json_at("lookalikes") == "[{routes[2]}]"
 
     expect admin().patch(particle_path(table, "nu"), `{"name":"neutrino"}`).status() == 204
-    expect search_with(table, "B-", "K- pi+ mu-").body == reply.body.replace("nu", "neutrino")
+    expect post_search(table, semileptonic).body == reply.body.replace("nu", "neutrino")
   })
 }
 
 test "a search that names no detector isn't changed by one" {
   with_server(() => {
-    body = `{"start":"B-","final":["K-","pi+","mu-"],"cutoff":0}`
-    reply = admin().post("{add_table("beauty", beauty)}/search", body)
+    reply = post_search(add_table("beauty", beauty), Search { start: "B-", final: "K- pi+ mu-" })
     expect reply.json_at("matches") == "[]"
     expect reply.json_at("lookalikes")
       == `[{"route":"B- -> [D0 -> K- pi+] mu- nu","undetected":"nu","probability":0.05,"expected":0.05}]`
@@ -73,7 +60,7 @@ test "a search that names no detector isn't changed by one" {
 
 test "a lookalike that's never seen is still listed, after those that are" {
   with_server(() => {
-    reply = search_with(add_table("beauty", beauty), "B-", "K- pi+")
+    reply = post_search(add_table("beauty", beauty), Search { ..semileptonic, final: "K- pi+" })
     expect column(reply, "lookalikes", "undetected") == `"mu-" "mu-" "pi-" "pi-"`
     expect column(reply, "lookalikes", "probability") == "0.05 0.005 0.025 0.02"
     expect column(reply, "lookalikes", "seen.probability") == "0.018 0.0018 0 0"
@@ -85,21 +72,21 @@ test "a lookalike that's never seen is still listed, after those that are" {
 test "the starting particle decays even if it's listed, and either of two photons may be lost" {
   with_server(() => {
     table = add_table("beauty", beauty)
-    (both, one) = (search_with(table, "pi0", "gamma gamma"), search_with(table, "pi0", "gamma"))
+    photons = Search { start: "pi0", final: "gamma gamma", detector: "main" }
+    both = post_search(table, photons)
     expect column(both, "matches", "probability") == "1"
     expect column(both, "matches", "seen.probability") == "0.49"
+    one = post_search(table, Search { ..photons, final: "gamma" })
     expect column(one, "lookalikes", "probability") == "1"
     expect column(one, "lookalikes", "seen.probability") == "0.42"
-    expect column(search_with(table, "pi0", "pi0"), "matches", "seen.probability") == "0.6"
+    whole = post_search(table, Search { ..photons, final: "pi0" })
+    expect column(whole, "matches", "seen.probability") == "0.6"
 
     _ = add_detector(table, "blind", `{"pi0":0}`)
-    blind = search_with(table, "pi0", "gamma gamma", detector: "blind")
+    blind = post_search(table, Search { ..photons, detector: "blind" })
     expect column(blind, "matches", "seen.probability") == "1"
-    expect is_refused(
-      search_with(table, "pi0", "pi0", detector: "blind"),
-      422,
-      "invisible_particle",
-    )
+    refused = post_search(table, Search { ..photons, final: "pi0", detector: "blind" })
+    expect is_refused(refused, 422, "invisible_particle")
   })
 }
 
@@ -107,11 +94,11 @@ test "a search can't ask for an invisible particle, or name another table's dete
   with_server(() => {
     table = add_table("beauty", beauty)
     _ = add_detector(add_table("other"), "spare", `{}`)
-    for (reply, code, field) in [
-      (search_with(table, "B-", "K- pi+ mu- nu"), "invisible_particle", "final[3]"),
-      (search_with(table, "B-", "K- pi+ mu-", detector: "spare"), "unknown_detector", "detector"),
+    for (search, code, field) in [
+      (Search { ..semileptonic, final: "K- pi+ mu- nu" }, "invisible_particle", "final[3]"),
+      (Search { ..semileptonic, detector: "spare" }, "unknown_detector", "detector"),
     ] {
-      expect is_refused(reply, 422, code, field)
+      expect is_refused(post_search(table, search), 422, code, field)
     }
   })
 }
@@ -130,22 +117,23 @@ test "routes with any number of invisible ends are found, and endless ones need 
       detectors: [("main", `{"nu":0}`)],
     })
 
-    all = search_with(table, "H", "x")
+    from_h = Search { start: "H", final: "x", detector: "main" }
+    all = post_search(table, from_h)
     expect column(all, "matches", "probability") == "0.12 0.09 0.04"
     expect all.json_at("totals.remainder.probability") == "0.75"
 
-    likeliest = search_with(table, "H", "x", "0.1")
+    likeliest = post_search(table, Search { ..from_h, cutoff: "0.1" })
     expect column(likeliest, "matches", "route") == `"H -> [Z -> nu nu] [Z -> nu nu nu] x"`
     expect column(likeliest, "matches", "probability") == "0.12"
     expect likeliest.int_at("matches.0.invisible.size") == 5
     expect likeliest.json_at("totals.remainder.probability") == "0.88"
     expect likeliest.json_at("totals.other.probability") == "0"
 
-    endless = search_with(table, "A", "x x", "0.1")
+    from_a = Search { start: "A", final: "x x", detector: "main" }
+    endless = post_search(table, Search { ..from_a, cutoff: "0.1" })
     expect column(endless, "matches", "probability") == "0.5 0.25 0.125"
     expect endless.json_at("remainder.below_cutoff.probability") == "0.125"
-    refused = search_with(table, "A", "x x")
-    expect is_refused(refused, 422, "too_wide")
+    expect is_refused(post_search(table, from_a), 422, "too_wide")
   })
 }
 
@@ -153,7 +141,7 @@ test "invisible ends are named in byte order, and an unstable one is left whole"
   with_server(() => {
     table = add_table("beauty", beauty)
     _ = add_detector(table, "muons", `{"nu":0,"pi0":0,"pi+":0,"K-":0}`)
-    reply = search_with(table, "B-", "mu-", detector: "muons")
+    reply = post_search(table, Search { ..semileptonic, final: "mu-", detector: "muons" })
     expect reply.json_at("matches.0.invisible") == `["K-","nu","pi+","pi0"]`
   })
 }
@@ -163,12 +151,10 @@ test "a search sees its table and its detector as of one moment" {
     table = add_table("beauty", beauty)
     nu = particle_path(table, "nu")
     totals = simulate(only: [], () => tasks.map_index(2, i => {
-      if i == 0 {
-        return search_with(table, "B-", "K- pi+ mu-").json_at("totals")
-      }
+      if i == 0 { return post_search(table, semileptonic).json_at("totals") }
 
       expect admin().patch(nu, `{"name":"neutrino"}`).status() == 204
-      search_with(table, "B-", "K- pi+ mu-").json_at("totals")
+      post_search(table, semileptonic).json_at("totals")
     }))
 
     expect totals[0] == totals[1]

@@ -6,10 +6,10 @@ import server/scenarios { start, wait }
 import server/test_db
 import ../main { test_keys, with_server }
 import ./helpers {
-  account_path, add_decay, add_detector, add_member, add_table, admin, golden_mode, mirror_body,
-  particle_path, with_token,
+  Search, account_path, add_decay, add_detector, add_member, add_table, admin, mirror_body,
+  particle_path, post_search, search_body, with_token,
 }
-import ./samples { charm_particles }
+import ./samples { charm_particles, golden_mode }
 
 with scenarios, Keys, keys.KeyChecks = test_keys()
 
@@ -35,7 +35,7 @@ fn set_up_requests() -> List<(Text, Text, Text)> {
     ("POST", "{table}/detectors", `{"name":"spare","efficiencies":{"K-":0.8}}`),
     ("PATCH", detector, `{"efficiencies":{"K-":0.5}}`),
     ("DELETE", detector, `{}`),
-    ("POST", "{table}/search", `{"start":"D0","final":["K-","pi+"],"cutoff":0}`),
+    ("POST", "{table}/search", search_body(Search { start: "D0", final: "K- pi+" })),
     ("DELETE", decay, `{}`),
     ("DELETE", table, `{}`),
   ]
@@ -82,8 +82,8 @@ fn set_up_team(name: Str) -> Customer {
   _ = analyst.get(
     "{table}/detectors?after={analyst.get("{table}/detectors?limit=1").text_at("next")}"
   )
-  _ = analyst.post("{table}/search", golden_mode)
-  _ = analyst.post("{table}/search", golden_mode.replace(`"count"`, `"detector":"main","count"`))
+  _ = post_search(table, golden_mode, analyst)
+  _ = post_search(table, Search { ..golden_mode, detector: "main" }, analyst)
   Customer {
     people: [curator, analyst],
     staff: [admin()],

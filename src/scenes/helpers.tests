@@ -67,7 +67,7 @@ pub fn add_particle(table: Str, name: Str, charge: Str, stability: Stability = :
   "{table}/particles/{post_particle(table, name, charge, stability).int_at("id")}"
 }
 
-pub fn names_json(names: Str) -> Text { json.encode(names.words().list()) }
+fn names_json(names: Str) -> Text { json.encode(names.words().list()) }
 
 pub fn post_decay(table: Str, parent: Str, products: Str, probability: Str) -> Reply {
   body = json.object().put("parent", parent).raw("products", names_json(products))
@@ -135,18 +135,33 @@ pub fn decay_path(table: Str, parent: Str, products: Str) -> Text {
 
 pub fn products_of(decay: json.Node) -> Text { decay.at("products").decode<List<Text>>().join(" ") }
 
-pub const golden_mode: Str =
-  `{"start":"D*+","final":["K-","pi+","pi+"],"undecayed":["pi0"],"cutoff":1e-4,"count":1000000}`
+// ## Searches and mirrors
 
-pub const all_pairs: Str =
-  `[["D*+","D*-"],["anti-D0","D0"],["K+","K-"],["pi+","pi-"],["e+","e-"],["nu","anti-nu"]]`
-
-pub fn mirror_body(parent: Str, pairs: Str = all_pairs) -> Text {
-  json.object().put("parent", parent).raw("pairs", pairs).finish()
+// `cutoff` and `count` are sent as they're written here.
+pub data Search {
+  start: Text,
+  final: Text,
+  cutoff: Text = "0",
+  count: Text? = none,
+  undecayed: Text? = none,
+  detector: Text? = none,
 }
 
-pub fn post_mirror(table: Str, parent: Str, pairs: Str = all_pairs) -> Reply {
-  admin().post("{table}/mirror", mirror_body(parent, pairs))
+pub fn search_body(search: Search) -> Text {
+  var body = json.object().put("start", search.start).raw("final", names_json(search.final))
+  body = body.raw("cutoff", search.cutoff)
+  if search.count is some(count) { body = body.raw("count", count) }
+  if search.undecayed is some(names) { body = body.raw("undecayed", names_json(names)) }
+  if search.detector is some(name) { body = body.put("detector", name) }
+  body.finish()
+}
+
+pub fn post_search(table: Str, search: Search, caller: TestClient = admin()) -> Reply {
+  caller.post("{table}/search", search_body(search))
+}
+
+pub fn mirror_body(parent: Str, pairs: Str) -> Text {
+  json.object().put("parent", parent).raw("pairs", pairs).finish()
 }
 
 // ## Reading replies

@@ -3,17 +3,25 @@ import json
 import keys
 import sql
 import tasks
-import server/scenarios
+import server/scenarios { Reply }
 import server/test_db
 import ../main { test_keys, with_server }
 import ./helpers {
-  add_decay, add_member, add_particle, add_table, admin, all_pairs, column, decay_path, decays_path,
-  import_rows, is_refused, mirror_body, no_such_table, particle_path, post_decay, post_mirror,
+  Search, add_decay, add_member, add_particle, add_table, admin, column, decay_path, decays_path,
+  import_rows, is_refused, mirror_body, no_such_table, particle_path, post_decay, post_search,
   products_of,
 }
 import ./samples { measured, unmirrored }
 
 with scenarios, Keys, keys.KeyChecks = test_keys()
+
+// Those of the `unmirrored` table.
+const all_pairs: Str =
+  `[["D*+","D*-"],["anti-D0","D0"],["K+","K-"],["pi+","pi-"],["e+","e-"],["nu","anti-nu"]]`
+
+fn post_mirror(table: Str, parent: Str, pairs: Str = all_pairs) -> Reply {
+  admin().post("{table}/mirror", mirror_body(parent, pairs))
+}
 
 // A line for each of a particle's decays, with its id, its products and its probability.
 fn decay_lines(table: Str, parent: Str) -> List<Text> {
@@ -31,7 +39,7 @@ fn decay_lines(table: Str, parent: Str) -> List<Text> {
 test "a particle's decays are mirrored, searched, revised and mirrored again" {
   with_server(() => {
     table = add_table("unmirrored", unmirrored)
-    first = add_member("cy", :curator).post("{table}/mirror", mirror_body("D0"))
+    first = add_member("cy", :curator).post("{table}/mirror", mirror_body("D0", all_pairs))
     expect first.status() == 200 and first.body == `{"added":3,"changed":0,"onto":"anti-D0"}`
     expect decay_lines(table, "anti-D0")
       == ["6: K+ pi- 0.04", "7: K+ pi- pi0 0.144", "8: K+ e- anti-nu 0.035"]
@@ -39,7 +47,7 @@ test "a particle's decays are mirrored, searched, revised and mirrored again" {
     expect post_mirror(table, "D0").body == `{"added":0,"changed":0,"onto":"anti-D0"}`
 
     expect post_mirror(table, "D*+").body == `{"added":1,"changed":0,"onto":"D*-"}`
-    found = admin().post("{table}/search", `{"start":"D*-","final":["K+","pi-","pi-"],"cutoff":0}`)
+    found = post_search(table, Search { start: "D*-", final: "K+ pi- pi-" })
     expect column(found, "matches", "route") == `"D*- -> [anti-D0 -> K+ pi-] pi-"`
     expect column(found, "matches", "probability") == "0.02708"
     expect column(found, "lookalikes", "undetected") == `"pi0"`
@@ -74,7 +82,8 @@ test "a request to mirror that makes no sense is refused, and changes nothing" {
     table = add_table("unmirrored", unmirrored)
     _ = add_particle(add_table("other"), "mu+", "1")
     before = admin().get("{table}/decays")
-    expect add_member("ann", :analyst).post("{table}/mirror", mirror_body("D0")).status() == 403
+    expect add_member("ann", :analyst).post("{table}/mirror", mirror_body("D0", all_pairs)).status()
+      == 403
     for pairs in [
       `[["K+"]]`,
       `[[]]`,
@@ -272,13 +281,13 @@ test "a search sees all of a request's mirrors or none" {
   with_server(() => {
     table = add_table("unmirrored", unmirrored)
     _ = add_decay(table, "anti-D0", "K+ pi-", "0.01")
-    body = `{"start":"anti-D0","final":["K+","pi-"],"cutoff":0}`
-    before = admin().post("{table}/search", body).body
+    search = Search { start: "anti-D0", final: "K+ pi-" }
+    before = post_search(table, search).body
     replies = simulate(only: [], () => tasks.map_index(3, i => {
-      if i == 0 { post_mirror(table, "D0").body } else { admin().post("{table}/search", body).body }
+      if i == 0 { post_mirror(table, "D0").body } else { post_search(table, search).body }
     }))
 
-    after = admin().post("{table}/search", body).body
+    after = post_search(table, search).body
     expect replies[0] == `{"added":2,"changed":1,"onto":"anti-D0"}` and after != before
     expect replies[1..].all(seen => seen == before or seen == after)
   })
@@ -340,7 +349,7 @@ test "a retry of a mirror gets the first counts, and doesn't undo a later revisi
   with_server(() => {
     table = add_table("unmirrored", unmirrored)
     curator = add_member("cy", :curator).with_header("idempotency-key", "k")
-    (path, body) = ("{table}/mirror", mirror_body("D0"))
+    (path, body) = ("{table}/mirror", mirror_body("D0", all_pairs))
     _ = simulate(only: [:lost_reply], () => curator.post(path, body))
     expect curator.post(path, body).body == `{"added":3,"changed":0,"onto":"anti-D0"}`
 

@@ -1,5 +1,5 @@
-// The tables that scenes begin with. Pass one to `add_table`.
-import ./helpers { Contents }
+// The tables that scenes begin with, for `add_table`, and the searches that go with them.
+import ./helpers { Contents, Search }
 
 pub const charm_particles = Contents {
   particles: [
@@ -24,6 +24,14 @@ pub const charm = Contents {
   ],
 }
 
+pub const golden_mode = Search {
+  start: "D*+",
+  final: "K- pi+ pi+",
+  undecayed: "pi0",
+  cutoff: "1e-4",
+  count: "1000000",
+}
+
 // Its detector can't see neutrinos.
 pub const beauty = Contents {
   particles: [
@@ -44,6 +52,13 @@ pub const beauty = Contents {
     ("pi0", "gamma gamma", "1"),
   ],
   detectors: [("main", `{"nu":0,"K-":0.8,"pi+":0.9,"mu-":0.5,"pi0":0.6,"gamma":0.7}`)],
+}
+
+pub const semileptonic = Search {
+  start: "B-",
+  final: "K- pi+ mu-",
+  count: "1000",
+  detector: "main",
 }
 
 // D*- and anti-D0 have no decays yet.

@@ -1,20 +1,19 @@
 // Searches that name no detector.
-import json
 import keys
-import server/scenarios { Reply, anonymous, kill, start }
+import server/scenarios { anonymous, kill, start }
 import ../main { test_keys, with_server }
 import ./helpers {
-  Contents, add_decay, add_member, add_table, admin, column, decay_path, golden_mode, import_rows,
-  is_bad_field, is_refused, names_json, no_such_table, particle_id,
+  Contents, Search, add_decay, add_member, add_table, admin, column, decay_path, import_rows,
+  is_bad_field, is_refused, no_such_table, particle_id, post_search,
 }
-import ./samples { charm, charm_particles, measured }
+import ./samples { charm, charm_particles, golden_mode, measured }
 
 with scenarios, Keys, keys.KeyChecks = test_keys()
 
 test "a search returns matches, lookalikes and the remainder, with expected counts" {
   with_server(() => {
     table = add_table("charm", charm)
-    reply = add_member("ann", :analyst).post("{table}/search", golden_mode)
+    reply = post_search(table, golden_mode, add_member("ann", :analyst))
     expect reply.json_at("matches")
       == `[{"route":"D*+ -> [D0 -> K- pi+] pi+","probability":0.02708,"expected":27080}]`
     expect reply.json_at("lookalikes.0")
@@ -23,7 +22,7 @@ test "a search returns matches, lookalikes and the remainder, with expected coun
     expect reply.json_at("remainder.missing_from")
       == `[{"particle":"D0","probability":0.5511457,"expected":551145.7},{"particle":"D*+","probability":0.323,"expected":323000}]`
 
-    stricter = admin().post("{table}/search", golden_mode.replace("1e-4", "1e-3"))
+    stricter = post_search(table, Search { ..golden_mode, cutoff: "1e-3" })
     expect stricter.int_at("lookalikes.size") == 1
     for (path, expected) in [
       ("remainder.below_cutoff", "270.8"),
@@ -42,10 +41,10 @@ test "an answer doesn't depend on the order of the table or the question, and ou
   with_server(() => {
     first = add_table("first", charm)
     second = add_table("second", Contents { ..charm, decays: charm.decays.reversed() })
-    before = admin().post("{first}/search", golden_mode)
+    before = post_search(first, golden_mode)
     kill()
     start([])
-    after = admin().post("{second}/search", golden_mode.replace(`"K-","pi+"`, `"pi+","K-"`))
+    after = post_search(second, Search { ..golden_mode, final: "pi+ K- pi+" })
     expect after.status() == 200 and after.body == before.body
   })
 }
@@ -56,10 +55,10 @@ test "a search combines identical particles, and follows a curator's changes" {
     _ = add_decay(table, "D0", "pi0 pi0", "0.5")
     photons = add_decay(table, "pi0", "gamma gamma", "0.6")
     pions = add_decay(table, "pi0", "pi- pi+", "0.1")
-    body = `{"start":"D0","final":["gamma","pi+","gamma","pi-"],"cutoff":0.06}`
+    search = Search { start: "D0", final: "gamma pi+ gamma pi-", cutoff: "0.06" }
 
     // Each of the two orderings has 0.03, which is under the cutoff.
-    reply = admin().post("{table}/search", body)
+    reply = post_search(table, search)
     expect reply.json_at("matches")
       == `[{"route":"D0 -> [pi0 -> gamma gamma] [pi0 -> pi+ pi-]","probability":0.06,"expected":0.06}]`
     expect reply.json_at("totals.other.probability") == "0.185"
@@ -67,12 +66,12 @@ test "a search combines identical particles, and follows a curator's changes" {
       == `[{"particle":"D0","probability":0.5,"expected":0.5},{"particle":"pi0","probability":0.255,"expected":0.255}]`
 
     expect admin().patch(photons, `{"probability":0.5}`).status() == 204
-    revised = admin().post("{table}/search", body)
+    revised = post_search(table, search)
     expect revised.int_at("matches.size") == 0
     expect revised.json_at("remainder.below_cutoff.probability") == "0.05"
 
     expect admin().delete(pions).status() == 204
-    expect admin().post("{table}/search", body).json_at("remainder.missing.probability") == "0.875"
+    expect post_search(table, search).json_at("remainder.missing.probability") == "0.875"
   })
 }
 
@@ -87,51 +86,46 @@ test "a table that was imported with a decay in it twice isn't searched until on
       "insert into product select table_id, decay_id + 1, 3 - position, particle_id from product",
     ])
 
-    body = `{"start":"D0","final":["K-","pi+"],"cutoff":0.5}`
-    refused = admin().post("{table}/search", body)
+    search = Search { start: "D0", final: "K- pi+", cutoff: "0.5" }
+    refused = post_search(table, search)
     expect is_refused(refused, 409, "duplicate_decay")
     expect refused.text_at("error").contains("parent_id={particle_id(table, "D0")}")
 
     expect admin().delete(decay_path(table, "D0", "pi+ K-")).status() == 204
-    expect admin().post("{table}/search", body).json_at("matches.0.probability") == "0.6"
+    expect post_search(table, search).json_at("matches.0.probability") == "0.6"
   })
 }
 
 test "a search that makes no sense is refused" {
   with_server(() => {
     table = add_table("charm", charm_particles)
-    for (from, to, field) in [
-      ("D*+", "B0", "start"),
-      ("K-", "K+", "final[0]"),
-      ("pi0", "eta", "undecayed[0]"),
+    for (search, field) in [
+      (Search { ..golden_mode, start: "B0" }, "start"),
+      (Search { ..golden_mode, final: "K+ pi+ pi+" }, "final[0]"),
+      (Search { ..golden_mode, undecayed: "eta" }, "undecayed[0]"),
     ] {
-      reply = admin().post("{table}/search", golden_mode.replace(from, to))
-      expect is_refused(reply, 422, "unknown_particle", field)
+      expect is_refused(post_search(table, search), 422, "unknown_particle", field)
     }
 
-    for (from, to, field) in [
-      (`"K-","pi+","pi+"`, "", "final"),
-      (`"K-",`, `"K-",`.repeat(31)[..], "final"),
-      ("1e-4", "-1e-4", "cutoff"),
-      ("1e-4", "1.1", "cutoff"),
-      ("1000000", "0", "count"),
+    for (search, field) in [
+      (Search { ..golden_mode, final: "" }, "final"),
+      (Search { ..golden_mode, final: "K- ".repeat(31) + "pi+ pi+" }, "final"),
+      (Search { ..golden_mode, cutoff: "-1e-4" }, "cutoff"),
+      (Search { ..golden_mode, cutoff: "1.1" }, "cutoff"),
+      (Search { ..golden_mode, count: "0" }, "count"),
     ] {
-      expect is_bad_field(admin().post("{table}/search", golden_mode.replace(from, to)), field)
+      expect is_bad_field(post_search(table, search), field)
     }
 
-    expect admin().post("{no_such_table}/search", golden_mode).status() == 404
-    expect anonymous().post("{table}/search", golden_mode).status() == 401
+    expect post_search(no_such_table, golden_mode).status() == 404
+    expect post_search(table, golden_mode, anonymous()).status() == 401
   })
-}
-
-fn search_counting(table: Str, count: Str) -> Reply {
-  body = json.object().put("start", "D0").raw("final", names_json("K- pi+")).put("cutoff", 0)
-  admin().post("{table}/search", body.raw("count", count).finish())
 }
 
 test "a count is any whole number from 1 to the largest, however it's written" {
   with_server(() => {
     table = add_table("measured", measured)
+    search = Search { start: "D0", final: "K- pi+" }
     for (count, plain, expected) in [
       ("4.71e8", "471000000", "18604500"),
       ("1e6", "1000000", "39500"),
@@ -141,9 +135,9 @@ test "a count is any whole number from 1 to the largest, however it's written" {
       ("9.223372036854775807e18", "9223372036854775807", "364323195455763644.3765"),
       ("1{"0".repeat(60_000)}e-60000", "1", "0.0395"),
     ] {
-      reply = search_counting(table, count)
+      reply = post_search(table, Search { ..search, count })
       expect reply.status() == 200 and column(reply, "matches", "expected") == expected
-      expect reply.body == search_counting(table, plain).body
+      expect reply.body == post_search(table, Search { ..search, count: plain }).body
     }
 
     for count in [
@@ -159,7 +153,7 @@ test "a count is any whole number from 1 to the largest, however it's written" {
       "1e18446744073709551616",
       "1e-18446744073709551616",
     ] {
-      expect is_bad_field(search_counting(table, count), "count")
+      expect is_bad_field(post_search(table, Search { ..search, count }), "count")
     }
   })
 }
