@@ -7,10 +7,10 @@ import server/scenarios
 import server/test_db
 import ../main { test_keys, with_server }
 import ./helpers {
-  add_decay, add_member, add_particle, add_table, admin, decays_path, is_refused, particle_path,
-  post_decay,
+  add_decay, add_member, add_particle, add_table, admin, column, decays_path, is_bad_field,
+  is_refused, particle_path, post_decay,
 }
-import ./samples { charm_particles }
+import ./samples { charm_particles, neutral_pions }
 
 with scenarios, Keys, keys.KeyChecks = test_keys()
 
@@ -27,6 +27,18 @@ test "decays are listed as they were given" {
 
     expect admin().delete(table).status() == 204
     expect admin().get("{table}/decays").status() == 404
+  })
+}
+
+test "a parent's decays are listed in pages, with the names that their particles have now" {
+  with_server(() => {
+    table = add_table("neutral pions", neutral_pions)
+    expect admin().patch(particle_path(table, "pi0"), `{"name":"π⁰"}`).status() == 204
+    path = "{decays_path(table, "D0")}&limit=2"
+    first = admin().get(path)
+    expect column(first, "items", "products") == `["pi+","K-"] ["K-","pi+","π⁰"]`
+    last = admin().get("{path}&after={first.text_at("next")}")
+    expect column(last, "items", "products") == `["π⁰","π⁰"]` and not last.contains(`"next"`)
   })
 }
 
@@ -57,6 +69,18 @@ test "a decay that breaks a rule is refused, with the reason" {
     }
 
     expect admin().get("{table}/decays").int_at("items.size") == 1
+  })
+}
+
+test "a decay that breaks several rules is told of the first, and may have 32 products" {
+  with_server(() => {
+    table = add_table("neutral pions", neutral_pions)
+    expect is_refused(post_decay(table, "X", "X", "1"), 422, "unknown_particle", "parent")
+    expect is_refused(post_decay(table, "gamma", "pi+", "1"), 422, "too_few_products")
+    expect is_refused(post_decay(table, "gamma", "pi+ pi+", "1"), 422, "charge_not_conserved")
+    expect is_refused(post_decay(table, "D0", "K- pi+", "1"), 409, "duplicate_decay")
+    expect is_bad_field(post_decay(table, "D0", "gamma ".repeat(33), "1"), "products")
+    expect post_decay(table, "anti-D0", "gamma ".repeat(32), "1").status() == 201
   })
 }
 

@@ -4,9 +4,10 @@ import tasks
 import server/scenarios
 import ../main { test_keys, with_server }
 import ./helpers {
-  Contents, Search, add_detector, add_table, admin, column, is_refused, particle_path, post_search,
+  Contents, Search, add_detector, add_table, admin, column, is_bad_field, is_refused, particle_path,
+  post_search,
 }
-import ./samples { beauty, semileptonic }
+import ./samples { beauty, neutral_pions, semileptonic }
 
 with scenarios, Keys, keys.KeyChecks = test_keys()
 
@@ -158,5 +159,50 @@ test "a search sees its table and its detector as of one moment" {
     }))
 
     expect totals[0] == totals[1]
+  })
+}
+
+test "losing two photons isn't counted, and a null detector is none" {
+  with_server(() => {
+    table = add_table("neutral pions", neutral_pions)
+    plain = Search { start: "D0", final: "K- pi+" }
+    reply = post_search(table, Search { ..plain, detector: "main" })
+    expect column(reply, "matches", "probability") == "0.04"
+    expect column(reply, "matches", "seen.probability") == "0.04"
+    expect reply.json_at("lookalikes") == "[]"
+    expect reply.json_at("totals.other.probability") == "0.244"
+    expect reply.json_at("totals.remainder.probability") == "0.716"
+
+    with_null = `{"start":"D0","final":["K-","pi+"],"cutoff":0,"detector":null}`
+    expect admin().post("{table}/search", with_null).body == post_search(table, plain).body
+  })
+}
+
+test "each of four photons has to be detected" {
+  with_server(() => {
+    table = add_table("neutral pions", neutral_pions)
+    reply = post_search(table, Search { start: "D0", final: "gamma ".repeat(4), detector: "main" })
+    expect column(reply, "matches", "route") == `"D0 -> [pi0 -> gamma gamma] [pi0 -> gamma gamma]"`
+    expect column(reply, "matches", "probability") == "0.1"
+    expect column(reply, "matches", "seen.probability") == "0.00625"
+    expect reply.json_at("totals.other.probability") == "0.184"
+  })
+}
+
+test "a search with several faults is told of them in a fixed order" {
+  with_server(() => {
+    table = add_table("neutral pions", neutral_pions)
+    var search = Search { start: "X", final: "nu X", undecayed: "X", detector: "X" }
+    expect is_refused(post_search(table, search), 422, "unknown_detector")
+    search.detector = "main"
+    expect is_refused(post_search(table, search), 422, "unknown_particle", "start")
+    search.start = "D0"
+    expect is_refused(post_search(table, search), 422, "unknown_particle", "final[1]")
+    search.final = "nu"
+    expect is_refused(post_search(table, search), 422, "unknown_particle", "undecayed[0]")
+    search.undecayed = ""
+    expect is_refused(post_search(table, search), 422, "invisible_particle", "final[0]")
+    search.detector = ""
+    expect is_bad_field(post_search(table, search), "detector")
   })
 }

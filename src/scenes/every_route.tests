@@ -1,4 +1,5 @@
-// What holds for every route: tokens that end, and roles.
+// What holds for every route: the length of names, tokens that end, and roles.
+import json
 import keys
 import tasks
 import server/access_test { Customer }
@@ -7,11 +8,29 @@ import server/test_db
 import ../main { test_keys, with_server }
 import ./helpers {
   Search, account_path, add_decay, add_detector, add_member, add_table, admin, mirror_body,
-  particle_path, post_search, search_body, with_token,
+  particle_path, post_detector, post_particle, post_search, search_body, with_token,
 }
-import ./samples { charm_particles, golden_mode }
+import ./samples { charm_particles, golden_mode, neutral_pions }
 
 with scenarios, Keys, keys.KeyChecks = test_keys()
+
+test "a name has up to 100 characters, or 40 bytes if it's a particle's" {
+  with_server(() => {
+    table = add_table("neutral pions", neutral_pions)
+    for (length, added, searched) in [(100, 201, 200), (101, 400, 400)] {
+      name = "π".repeat(length)
+      account = json.object().put("name", name).put("role", "analyst").finish()
+      expect admin().post("/accounts", account).status() == added
+      expect admin().post("/tables", json.object().put("name", name).finish()).status() == added
+      expect post_detector(table, name, `{}`).status() == added
+      search = Search { start: "D0", final: "K- pi+", detector: name }
+      expect post_search(table, search).status() == searched
+    }
+
+    expect post_particle(table, "π".repeat(20), "0").status() == 201
+    expect post_particle(table, "π".repeat(21), "0").status() == 400
+  })
+}
 
 // Returns each request that has a body or changes something, once it has added what they need.
 fn set_up_requests() -> List<(Text, Text, Text)> {

@@ -2,8 +2,11 @@
 import keys
 import server/scenarios { anonymous }
 import ../main { test_keys, with_server }
-import ./helpers { add_member, add_table, admin, column, decays_path, is_bad_field, particle_id }
-import ./samples { measured }
+import ./helpers {
+  Search, add_member, add_table, admin, column, decays_path, is_bad_field, no_such_table,
+  particle_id, post_search, search_body,
+}
+import ./samples { measured, neutral_pions }
 
 with scenarios, Keys, keys.KeyChecks = test_keys()
 
@@ -26,6 +29,30 @@ test "a mistyped or empty filter is refused, once the caller has been let in" {
     expect add_member("cy", :curator).get("/accounts?name=x").status() == 403
     expect column(admin().get(decays_path(table, "D0")), "items", "parent") == `"D0"`
     expect column(admin().get("{table}/decays?after=&limit=2"), "items", "parent") == `"D*+" "D0"`
+  })
+}
+
+test "a list's bad parameter is refused before its table is looked for" {
+  with_server(() => {
+    for list in ["particles", "decays", "detectors"] {
+      expect is_bad_field(admin().get("{no_such_table}/{list}?name=x"), "name")
+      expect admin().get("{no_such_table}/{list}").status() == 404
+    }
+  })
+}
+
+test "a page has 1 to 500 items, and a search ignores a query string" {
+  with_server(() => {
+    table = add_table("neutral pions", neutral_pions)
+    for (limit, status) in [(500, 200), (0, 400), (501, 400)] {
+      expect admin().get("{table}/decays?limit={limit}").status() == status
+    }
+
+    search = Search { start: "D0", final: "K- pi+" }
+    for target in [table[..], no_such_table] {
+      expect admin().post("{target}/search?name=x", search_body(search)).body
+        == post_search(target, search).body
+    }
   })
 }
 

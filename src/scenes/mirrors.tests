@@ -11,7 +11,7 @@ import ./helpers {
   import_rows, is_refused, mirror_body, no_such_table, particle_path, post_decay, post_search,
   products_of,
 }
-import ./samples { measured, unmirrored }
+import ./samples { measured, neutral_pions, unmirrored }
 
 with scenarios, Keys, keys.KeyChecks = test_keys()
 
@@ -127,6 +127,15 @@ test "a mirror is refused if a charged particle is in no pair, and no value is l
       expect is_refused(reply, 422, "unpaired_particle", "pairs")
       expect reply.text_at("error").words().has(unpaired)
     }
+  })
+}
+
+test "the unpaired particle that's named is the first in the oldest decay" {
+  with_server(() => {
+    table = add_table("neutral pions", neutral_pions)
+    expect admin().patch(particle_path(table, "pi0"), `{"name":"π⁰"}`).status() == 204
+    reply = post_mirror(table, "D0", `[["D0","anti-D0"]]`)
+    expect is_refused(reply, 422, "unpaired_particle") and reply.text_at("error").words().has("pi+")
   })
 }
 

@@ -96,3 +96,20 @@ pub const measured = Contents {
     ("anti-D0", "K- pi+", "0.00015"),
   ],
 }
+
+// D0 gives one pi0 or two, and the detector misses half of their photons.
+pub const neutral_pions = Contents {
+  particles: [
+    ("D0 anti-D0 pi0", "0", :unstable),
+    ("gamma nu", "0", :stable),
+    ("K+ pi+", "1", :stable),
+    ("K- pi-", "-1", :stable),
+  ],
+  decays: [
+    ("D0", "pi+ K-", "0.04"),
+    ("D0", "K- pi+ pi0", "0.144"),
+    ("D0", "pi0 pi0", "0.1"),
+    ("pi0", "gamma gamma", "1"),
+  ],
+  detectors: [("main", `{"gamma":0.5,"nu":0}`)],
+}

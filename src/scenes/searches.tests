@@ -6,7 +6,7 @@ import ./helpers {
   Contents, Search, add_decay, add_member, add_table, admin, column, decay_path, import_rows,
   is_bad_field, is_refused, no_such_table, particle_id, post_search,
 }
-import ./samples { charm, charm_particles, golden_mode, measured }
+import ./samples { charm, charm_particles, golden_mode, measured, neutral_pions }
 
 with scenarios, Keys, keys.KeyChecks = test_keys()
 
@@ -72,6 +72,16 @@ test "a search combines identical particles, and follows a curator's changes" {
 
     expect admin().delete(pions).status() == 204
     expect post_search(table, search).json_at("remainder.missing.probability") == "0.875"
+  })
+}
+
+test "every copy of a final particle is left whole, so a route on which one decays is other" {
+  with_server(() => {
+    table = add_table("neutral pions", neutral_pions)
+    reply = post_search(table, Search { start: "D0", final: "pi0 gamma gamma" })
+    expect reply.json_at("matches") == "[]" and reply.json_at("lookalikes") == "[]"
+    expect reply.json_at("totals.other.probability") == "0.284"
+    expect reply.json_at("totals.remainder.probability") == "0.716"
   })
 }
 

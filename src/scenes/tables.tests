@@ -8,7 +8,7 @@ import ../main { test_keys, with_server }
 import ./helpers {
   add_decay, add_detector, add_member, add_table, admin, is_refused, particle_path,
 }
-import ./samples { charm_particles }
+import ./samples { charm_particles, neutral_pions }
 
 with scenarios, Keys, keys.KeyChecks = test_keys()
 
@@ -40,6 +40,15 @@ test "there's room for 1,000 tables" {
   with_server(inserts: [nearly_full], () => {
     _ = add_table("the last")
     expect is_refused(admin().post("/tables", `{"name":"one more"}`), 409, "quota")
+  })
+}
+
+test "removing a table ignores an idempotency key" {
+  with_server(() => {
+    table = add_table("neutral pions", neutral_pions)
+    keyed = admin().with_header("idempotency-key", "k")
+    expect keyed.delete(table).status() == 204
+    expect keyed.delete(table).status() == 404
   })
 }
 
