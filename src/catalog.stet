@@ -9,8 +9,9 @@ pub data Channel { products: List<Int>, probability: Fraction } where products.s
 pub data Species { is_stable: Bool, channels: List<Channel> }
 
 // A particle is known by its position in both lists. They're in order of name, so that a search's
-// answer doesn't depend on the order in which the table was entered.
-pub data Catalog { names: List<Text>, species: List<Species> }
+// answer doesn't depend on the order in which the table was entered. `positions` goes by the ids
+// of a saved table's particles.
+pub data Catalog { names: List<Text>, species: List<Species>, positions: Map<Int, Int> = Map() }
 
 // The decays have to be those of a table that has these particles.
 pub fn Catalog.new(particles: [Particle], decays: [Listed]) -> Catalog {
@@ -35,8 +36,10 @@ pub fn Catalog.new(particles: [Particle], decays: [Listed]) -> Catalog {
     species[parent].channels.push(Channel { products, probability: listed.probability })
   }
 
-  Catalog { names: sorted.map(particle => copy particle.name), species }
+  Catalog { names: sorted.map(particle => copy particle.name), species, positions }
 }
+
+pub fn Catalog.position(self, id: Int) -> Int { position_of(@positions, id) }
 
 fn by_name(particles: [Particle]) -> List<Particle> {
   claim is_permutation(result, particles)
@@ -76,7 +79,7 @@ spec fn is_same(channel: Channel, listed: Listed, particles: [Particle]) -> Bool
 }
 
 fn position_of(positions: Map<Int, Int>, id: Int) -> Int {
-  positions.get(id) else panic("foreign keys keep a decay's particles in its table")
+  positions.get(id) else panic("foreign keys keep the particles that a row refers to in its table")
 }
 
 // The probability of the decays that the table lacks, in a Fraction's units.

@@ -12,7 +12,7 @@ import ./api { Added, Paging }
 import ./decay { Accepted, Fraction, Listed, Refusal }
 import ./decay_tables
 import ./mirror { Mismatch }
-import ./particles { Name, Particle }
+import ./particles { Name, Roster }
 
 pub fn add_routes(edit router: http.Router<Token>) {
   router.query("GET /tables/:table_id/decays", list_decays)
@@ -68,11 +68,11 @@ fn list_decays(
   var rows = listed(member, table_id)
   if filter.parent_id is some(parent_id) { rows = rows.where("parent_id = {parent_id}") }
   page = tx.page<Listed>(rows, "id", wanted)
-  names = particles.names_in(edit tx, member, table_id)
+  known = particles.load_all(edit tx, member, table_id)
   items = page.items.map(saved => DecayView {
     id: saved.id,
-    parent: names.get(saved.parent_id),
-    products: saved.products.map(id => names.get(id)),
+    parent: known.get(saved.parent_id).name,
+    products: saved.products.map(id => known.get(id).name),
     probability: saved.probability,
   })
 
@@ -82,9 +82,9 @@ fn list_decays(
 fn add_decay(curator: Curator, edit tx: Tx, table_id: Int, new: NewDecay) -> Created<Added> {
   member = curator.member
   decay_tables.check_exists(edit tx, member, table_id)
-  known = particles.named(edit tx, member, table_id, new.products + [new.parent])
-  parent = particles.find(known, new.parent, "parent")
-  products = particles.find_all(known, new.products, "products")
+  known = particles.load_named(edit tx, member, table_id, new.products + [new.parent])
+  parent = known.find(new.parent, "parent")
+  products = known.find_all(new.products, "products")
   others = decays_of(edit tx, member, table_id, parent.id)
   accepted = decay.accept(parent, products, new.probability, others) catch refusal {
     fail explain(refusal)
@@ -139,19 +139,18 @@ fn remove_decay(curator: Curator, edit tx: Tx, table_id: Int, id: Int) {
 fn mirror_decays(curator: Curator, edit tx: Tx, table_id: Int, new: NewMirrors) -> Mirrored {
   member = curator.member
   decay_tables.check_exists(edit tx, member, table_id)
-  known = tx.all<Particle>("select * from {access.particles(member, table_id)}")
-  parent = particles.find(known, new.parent, "parent")
+  known = particles.load_all(edit tx, member, table_id)
+  parent = known.find(new.parent, "parent")
   pairs = ids_of(new.pairs, known)
-  by_id = Map.of(known, particle => (particle.id, copy particle))
   originals = decays_of(edit tx, member, table_id, parent.id)
-  pairing = mirror.accept_pairs(pairs, parent.id, originals, by_id) catch mismatch {
+  pairing = mirror.accept_pairs(pairs, parent.id, originals, known) catch mismatch {
     fail explain_mismatch(mismatch)
   }
 
-  antiparticle = mirror.particle_of(by_id, pairing.antiparticle(parent.id))
+  antiparticle = known.get(pairing.antiparticle(parent.id))
   existing = decays_of(edit tx, member, table_id, antiparticle.id)
-  plan = pairing.plan(parent.id, originals, existing, proof_only(by_id))
-  added = plan.accept(antiparticle, by_id) catch refusal { fail explain(refusal) }
+  plan = pairing.plan(parent.id, originals, existing, proof_only(known))
+  added = plan.accept(antiparticle, known) catch refusal { fail explain(refusal) }
   check_quotas(edit tx, member, table_id, existing, adding: added.size)
 
   // Adding locks particles and revising locks decays, which is the order that removing a table has.
@@ -164,10 +163,10 @@ fn mirror_decays(curator: Curator, edit tx: Tx, table_id: Int, new: NewMirrors) 
   Mirrored { added: added.size, changed: changed.size, onto: antiparticle.name }
 }
 
-fn ids_of(pairs: Pairs, known: [Particle]) -> List<(Int, Int)> {
+fn ids_of(pairs: Pairs, known: Roster) -> List<(Int, Int)> {
   var ids = List<(Int, Int)>()
   for index, pair in pairs {
-    found = particles.find_all(known, pair, "pairs[{index}]")
+    found = known.find_all(pair, "pairs[{index}]")
     ids.push((found[0].id, found[1].id))
   }
 

@@ -10,7 +10,7 @@ import ./access { Curator, Member, Token }
 import ./api { Added, Paging }
 import ./decay_tables { TableName }
 import ./detector { Efficiency }
-import ./particles { Name, Names }
+import ./particles { Name }
 
 pub fn add_routes(edit router: http.Router<Token>) {
   router.query("GET /tables/:table_id/detectors", list_detectors)
@@ -35,7 +35,8 @@ data Changes { name: TableName?, efficiencies: Efficiencies? }
 Changes is Json { null_is_none = false }
 
 data Saved is Row { id: Int, name: Text }
-data Listed is Row { particle_id: Int, efficiency: Efficiency }
+pub data Listed { particle_id: Int, efficiency: Efficiency }
+pub Listed is Row
 
 fn list_detectors(
   member: Member,
@@ -47,39 +48,31 @@ fn list_detectors(
   wanted = paging.page(request)
   decay_tables.check_exists(edit tx, member, table_id)
   page = tx.page<Saved>(access.detectors(member, table_id), "id", wanted)
-  names = particles.names_in(edit tx, member, table_id)
-  items = page.items.map(saved => DetectorView {
-    id: saved.id,
-    name: saved.name,
-    efficiencies: efficiencies_of(edit tx, member, table_id, saved.id, names),
+  known = particles.load_all(edit tx, member, table_id)
+  items = page.items.map(saved => {
+    rows = efficiencies_of(edit tx, member, table_id, saved.id)
+    by_name = Map.of(rows, each => (copy known.get(each.particle_id).name, each.efficiency))
+    DetectorView { id: saved.id, name: saved.name, efficiencies: by_name }
   })
 
   Page { items, next: page.next }
 }
 
 // Returns the efficiencies of the detector that a search names, or fails with 422.
-pub fn find(edit tx: Tx, member: Member, table_id: Int, name: Str) -> Map<Text, Efficiency> {
+pub fn find(edit tx: Tx, member: Member, table_id: Int, name: Str) -> List<Listed> {
   id = id_of(edit tx, member, table_id, name) else fail error.with_field(
     error.new(422, "isn't a detector of this table", code: "unknown_detector"),
     "detector",
   )
 
-  names = particles.names_in(edit tx, member, table_id)
-  efficiencies_of(edit tx, member, table_id, id, names)
+  efficiencies_of(edit tx, member, table_id, id)
 }
 
-fn efficiencies_of(
-  edit tx: Tx,
-  member: Member,
-  table_id: Int,
-  id: Int,
-  names: Names,
-) -> Map<Text, Efficiency> {
-  listed = tx.all<Listed>("""
+fn efficiencies_of(edit tx: Tx, member: Member, table_id: Int, id: Int) -> List<Listed> {
+  tx.all<Listed>("""
     select particle_id, chance as efficiency from {access.efficiencies(member, table_id)}
     where detector_id = {id} order by particle_id
     """)
-  Map.of(listed, each => (names.get(each.particle_id), each.efficiency))
 }
 
 fn add_detector(curator: Curator, edit tx: Tx, table_id: Int, new: NewDetector) -> Created<Added> {
@@ -119,8 +112,8 @@ fn remove_detector(curator: Curator, edit tx: Tx, table_id: Int, id: Int) {
 
 fn add_efficiencies(edit tx: Tx, curator: Curator, table_id: Int, id: Int, given: Efficiencies) {
   names = given.map((name, _) => Text(name))
-  known = particles.named(edit tx, curator.member, table_id, names)
-  ids = names.map(name => particles.find(known, name, "efficiencies.{name}").id)
+  known = particles.load_named(edit tx, curator.member, table_id, names)
+  ids = names.map(name => known.find(name, "efficiencies.{name}").id)
   tx.execute("""
     insert into {access.editable_efficiencies(curator, table_id)}
       (table_id, detector_id, particle_id, chance)

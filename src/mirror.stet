@@ -2,7 +2,7 @@
 part mirror_spec, proofs/mirror
 
 import ./decay { Accepted, Fraction, Listed, Refusal, certainty }
-import ./particles { Particle }
+import ./particles { Particle, Roster }
 
 // Says which particles are each other's antiparticle. A particle is known by its id.
 pub type Pairing { partners: Map<Int, Int> }
@@ -42,45 +42,45 @@ pub fn Pairing.antiparticle(self, id: Int) -> Int { @partners.get(id) else id }
 pub type Mismatch = charges_not_opposite(Int) | unpaired_particle(Particle)
 
 // Returns the pairing for these pairs, if it gives the parent and each product of its decays an
-// antiparticle of the opposite charge. `by_id` has the table's particles.
+// antiparticle of the opposite charge. `known` has the table's particles.
 pub fn accept_pairs(
   pairs: [(Int, Int)],
   parent_id: Int,
   originals: [Listed],
-  by_id: Map<Int, Particle>,
+  known: Roster,
 ) -> Pairing {
   claim if succeeds {
-    result == Pairing(pairs) and result.reverses_charges(parent_id, originals, by_id)
+    result == Pairing(pairs) and result.reverses_charges(parent_id, originals, known)
   }
 
   claim succeeds
-    == ((every (first, second) in pairs { are_opposite(by_id, first, second) })
-      and is_neutral_or_paired(parent_id, pairs, by_id)
+    == ((every (first, second) in pairs { are_opposite(known, first, second) })
+      and is_neutral_or_paired(parent_id, pairs, known)
       and every original in originals {
-        every id in original.products { is_neutral_or_paired(id, pairs, by_id) }
+        every id in original.products { is_neutral_or_paired(id, pairs, known) }
       })
 
   for at, (first, second) in pairs {
-    invariant every pair in pairs[..at] { are_opposite(by_id, pair.0, pair.1) }
+    invariant every pair in pairs[..at] { are_opposite(known, pair.0, pair.1) }
 
-    if particle_of(by_id, first).charge_thirds != -particle_of(by_id, second).charge_thirds {
+    if known.get(first).charge_thirds != -known.get(second).charge_thirds {
       fail Mismatch.charges_not_opposite(at)
     }
   }
 
   pairing = Pairing(pairs)
-  pairing.check_are_paired([parent_id], by_id)
-  for original in originals { pairing.check_are_paired(original.products, by_id) }
+  pairing.check_are_paired([parent_id], known)
+  for original in originals { pairing.check_are_paired(original.products, known) }
 
   pairing
 }
 
 // Only a neutral particle can be its own antiparticle.
-fn Pairing.check_are_paired(self, ids: [Int], by_id: Map<Int, Particle>) {
-  claim succeeds == every id in ids { are_opposite(by_id, id, id) or @partners.has(id) }
+fn Pairing.check_are_paired(self, ids: [Int], known: Roster) {
+  claim succeeds == every id in ids { are_opposite(known, id, id) or @partners.has(id) }
 
   for id in ids {
-    particle = particle_of(by_id, id)
+    particle = known.get(id)
     if particle.charge_thirds != 0 and not @partners.has(id) {
       fail Mismatch.unpaired_particle(particle)
     }
@@ -93,17 +93,17 @@ pub data Mirror { products: List<Int>, probability: Fraction }
 // All of the antiparticle's decays, as they're to be. `kept` are those that it has already.
 pub data Plan { kept: List<Listed>, added: List<Mirror> }
 
-// `originals` are the parent's decays, and `existing` are its antiparticle's. `by_id` has the
+// `originals` are the parent's decays, and `existing` are its antiparticle's. `known` has the
 // table's particles.
 pub fn Pairing.plan(
   self,
   parent_id: Int,
   originals: [Listed],
   existing: [Listed],
-  by_id: ProofOnly<Map<Int, Particle>>,
+  known: ProofOnly<Roster>,
 ) -> Plan {
   // Otherwise a "mirror" could be some other decay, whose measured probability would be lost.
-  proved require @reverses_charges(parent_id, originals, by_id)
+  proved require @reverses_charges(parent_id, originals, known)
 
   // The antiparticle has the mirror of each original.
   claim every original in originals {
@@ -263,12 +263,12 @@ fn lacking(existing: [Listed], mirrors: Mirrors) -> List<Mirror> {
   all.filter(mirror => not present.has(mirror.products.sorted()))
 }
 
-// Returns the decays to add, if the whole plan may be saved. `by_id` has the table's particles.
-pub fn Plan.accept(self, antiparticle: Particle, by_id: Map<Int, Particle>) -> List<Accepted> {
+// Returns the decays to add, if the whole plan may be saved. `known` has the table's particles.
+pub fn Plan.accept(self, antiparticle: Particle, known: Roster) -> List<Accepted> {
   claim if succeeds {
     result.size == @added.size and every at, mirror in @added {
       result[at].parent == antiparticle
-        and result[at].products == mirror.products.map(id => particle_of(by_id, id))
+        and result[at].products == mirror.products.map(id => copy known.get(id))
         and result[at].probability == mirror.probability
     }
   }
@@ -276,14 +276,14 @@ pub fn Plan.accept(self, antiparticle: Particle, by_id: Map<Int, Particle>) -> L
   claim succeeds
     == (@total() <= certainty and every mirror in @added {
       mirror.products.size >= 2
-        and mirror.products.map(id => particle_of(by_id, id)).sum(product => product.charge_thirds)
+        and mirror.products.map(id => copy known.get(id)).sum(product => product.charge_thirds)
           == antiparticle.charge_thirds
         and not antiparticle.is_stable
     })
 
   // Each is judged alone here, since a plan adds no repeat and its total is judged below.
   accepted = @added.map(mirror => {
-    products = mirror.products.map(id => particle_of(by_id, id))
+    products = mirror.products.map(id => copy known.get(id))
     decay.accept(antiparticle, products, mirror.probability, others: [])
   })
 
@@ -309,8 +309,4 @@ pub fn Plan.changed(self, existing: [Listed]) -> List<Listed> {
   }
 
   changed
-}
-
-pub fn particle_of(by_id: Map<Int, Particle>, id: Int) -> Particle {
-  by_id.get(id) else panic("a decay's particles, and their antiparticles, are in its table")
 }

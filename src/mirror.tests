@@ -1,19 +1,18 @@
 // Each particle is a letter, and its id is that letter's byte. Only P and p are charged, and only s
 // is stable.
-const by_id = Map.of("AaNnPpSs".bytes, letter => {
+const known = Roster("AaNnPpSs".bytes.map(letter => {
   charge_thirds = match letter {
     'P' => 3
     'p' => -3
     else => 0
   }
 
-  id = Int(letter)
-  (id, Particle { id, name: "{Char(letter)}", charge_thirds, is_stable: letter == 's' })
-})
+  Particle { id: letter, name: "{Char(letter)}", charge_thirds, is_stable: letter == 's' }
+}))
 
 fn ids(letters: Str) -> List<Int> { letters.bytes.map(letter => Int(letter)) }
 
-fn spelled(products: [Int]) -> Text { products.map(id => particle_of(by_id, id).name).join("") }
+fn spelled(products: [Int]) -> Text { products.map(id => known.get(id).name).join("") }
 
 // `pairs` has spaces between its pairs, as in "Aa Pp".
 fn pairs_of(pairs: Str) -> List<(Int, Int)> {
@@ -35,17 +34,17 @@ fn decays_of(decays: Table, parent_id: Int) -> List<Listed> {
 // Returns the table after mirroring A. A decay's position is its id.
 fn mirrored(decays: Table, pairs: Str) -> Table {
   originals = decays_of(decays, 'A')
-  pairing = accept_pairs(pairs_of(pairs), 'A', originals, by_id)
-  antiparticle = particle_of(by_id, pairing.antiparticle('A'))
+  pairing = accept_pairs(pairs_of(pairs), 'A', originals, known)
+  antiparticle = known.get(pairing.antiparticle('A'))
   existing = decays_of(decays, antiparticle.id)
-  plan = pairing.plan('A', originals, existing, proof_only(by_id))
+  plan = pairing.plan('A', originals, existing, proof_only(known))
   var after = copy decays
   for listed in plan.changed(existing) {
     expect after[listed.id].1 != listed.probability
     after[listed.id].1 = listed.probability
   }
 
-  for new in plan.accept(antiparticle, by_id) {
+  for new in plan.accept(antiparticle, known) {
     after.push((new.parent.name + spelled(new.products.map(each => each.id)), new.probability))
   }
 

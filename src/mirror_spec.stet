@@ -16,25 +16,20 @@ spec fn Pairing.is_exact_mirror(
 }
 
 // The parent, and each product of its decays, is mirrored by a particle of the opposite charge.
-spec fn Pairing.reverses_charges(
-  self,
-  parent_id: Int,
-  originals: [Listed],
-  by_id: Map<Int, Particle>,
-) -> Bool {
-  are_opposite(by_id, parent_id, @antiparticle(parent_id)) and every original in originals {
-    every id in original.products { are_opposite(by_id, id, @antiparticle(id)) }
+spec fn Pairing.reverses_charges(self, parent_id: Int, originals: [Listed], known: Roster) -> Bool {
+  are_opposite(known, parent_id, @antiparticle(parent_id)) and every original in originals {
+    every id in original.products { are_opposite(known, id, @antiparticle(id)) }
   }
 }
 
-spec fn are_opposite(by_id: Map<Int, Particle>, first_id: Int, second_id: Int) -> Bool {
-  by_id.get(first_id) is some(first)
-    and by_id.get(second_id) is some(second)
+spec fn are_opposite(known: Roster, first_id: Int, second_id: Int) -> Bool {
+  known.by_id.get(first_id) is some(first)
+    and known.by_id.get(second_id) is some(second)
     and first.charge_thirds + second.charge_thirds == 0
 }
 
-spec fn is_neutral_or_paired(id: Int, pairs: [(Int, Int)], by_id: Map<Int, Particle>) -> Bool {
-  (by_id.get(id) is some(particle) and particle.charge_thirds == 0)
+spec fn is_neutral_or_paired(id: Int, pairs: [(Int, Int)], known: Roster) -> Bool {
+  (known.by_id.get(id) is some(particle) and particle.charge_thirds == 0)
     or any pair in pairs { is_in(id, pair) }
 }
 

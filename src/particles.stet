@@ -124,37 +124,47 @@ fn check_name_is_free(edit tx: Tx, member: Member, table_id: Int, name: Str) {
   if tx.one<Int>("select id from {rows} where name = {name}") is not none { fail api.name_taken() }
 }
 
-// Returns those of the table's particles that have one of these names.
-pub fn named(edit tx: Tx, member: Member, table_id: Int, names: [Text]) -> List<Particle> {
-  tx.all<Particle>("select * from {access.particles(member, table_id)} where name = any({names})")
+// Particles that have been loaded from one table. Look a row's particles up here, and don't join
+// them in SQL. Postgres takes a table that it hasn't analyzed to have one, so it would go through
+// all of them again for each row, and on a large server it may never analyze that table.
+pub type Roster { pub readonly by_id: Map<Int, Particle> }
+
+pub fn Roster.new(take particles: List<Particle>) -> Roster {
+  var by_id = Map<Int, Particle>()
+  for particle in take particles { by_id.put(particle.id, particle) }
+  Roster { by_id }
 }
 
-// The names of a table's particles. Look them up here, and don't join the particles in SQL.
-// Postgres takes a table that it hasn't analyzed to have one, so it would go through all of them
-// again for each row, and on a large server it may never analyze that table.
-pub type Names { by_id: Map<Int, Text> }
-
-pub fn names_in(edit tx: Tx, member: Member, table_id: Int) -> Names {
-  known = tx.all<Particle>("select * from {access.particles(member, table_id)}")
-  Names { by_id: Map.of(known, particle => (particle.id, copy particle.name)) }
+pub fn load_all(edit tx: Tx, member: Member, table_id: Int) -> Roster {
+  Roster(tx.all<Particle>("select * from {access.particles(member, table_id)}"))
 }
 
-pub fn Names.get(self, id: Int) -> Text {
+// Loads just those that have one of these names.
+pub fn load_named(edit tx: Tx, member: Member, table_id: Int, names: [Text]) -> Roster {
+  rows = access.particles(member, table_id)
+  Roster(tx.all<Particle>("select * from {rows} where name = any({names})"))
+}
+
+pub fn Roster.get(self, id: Int) -> read Particle {
   @by_id.get(id) else panic("foreign keys keep the particles that a row refers to in its table")
 }
 
 // Returns the particle that a request's `field` names, or fails with 422.
-pub fn find(known: [Particle], name: Str, field: Str) -> Particle {
-  known.first_where(particle => particle.name == name) else fail unknown(field)
+pub fn Roster.find(self, name: Str, field: Str) -> Particle {
+  for _, particle in @by_id {
+    if particle.name == name { return particle }
+  }
+
+  fail unknown(field)
 }
 
-pub fn find_all(known: [Particle], names: [Text], field: Str) -> List<Particle> {
+pub fn Roster.find_all(self, names: [Text], field: Str) -> List<Particle> {
   var found = List<Particle>()
-  for index, name in names { found.push(find(known, name, "{field}[{index}]")) }
+  for index, name in names { found.push(@find(name, "{field}[{index}]")) }
   found
 }
 
-pub fn unknown(field: Str) -> error.Error {
+fn unknown(field: Str) -> error.Error {
   error.with_field(
     error.new(422, "isn't a particle of this table", code: "unknown_particle"),
     field,

@@ -12,10 +12,10 @@ import ./catalog { Catalog }
 import ./decay { Listed }
 import ./decay_tables { TableName }
 import ./decays
-import ./detector { Detector, Efficiency, Observation, Sighting }
+import ./detector { Detector, Observation, Sighting }
 import ./detectors
 import ./exact
-import ./particles { Name, Particle }
+import ./particles { Name, Roster }
 import ./route { Route }
 import ./search { Answer, Cutoff, Question }
 
@@ -102,20 +102,20 @@ fn search_table(
     decay_tables.check_exists(edit tx, member, table_id)
     decays.keep_to_indexes(edit tx)
     (
-      tx.all<Particle>("select * from {access.particles(member, table_id)}"),
+      particles.load_all(edit tx, member, table_id),
       tx.all<Listed>("select * from {decays.listed(member, table_id)}"),
       new.detector.map(name => detectors.find(edit tx, member, table_id, name)),
     )
   })
 
   body = request.compute(() => {
-    catalog = Catalog(known, listed)
+    catalog = Catalog(known.by_id.values(), listed)
     if catalog.find_repeat() is some(parent) {
-      fail repeated_decay(particles.find(known, catalog.names[parent], "parent").id)
+      fail repeated_decay(known.find(catalog.names[parent], "parent").id)
     }
 
-    plain = question_of(new, catalog)
-    detector = efficiencies.map(by_name => detector_of(by_name, catalog))
+    plain = question_of(new, known, catalog)
+    detector = efficiencies.map(rows => detector_of(rows, catalog))
     question = if detector is some(named) { named.applied_to(plain) } else { plain }
     if question.wanted.find_where(particle => question.invisible.has(particle)) is some(index) {
       fail invisible_particle("final[{index}]")
@@ -147,35 +147,19 @@ fn repeated_decay(parent_id: Int) -> error.Error {
   )
 }
 
-fn question_of(new: NewSearch, catalog: Catalog) -> Question {
+fn question_of(new: NewSearch, known: Roster, catalog: Catalog) -> Question {
   Question {
-    start: position_of(catalog, new.start, "start"),
-    wanted: positions_of(catalog, new.final, "final"),
-    undecayed: positions_of(catalog, new.undecayed, "undecayed"),
+    start: catalog.position(known.find(new.start, "start").id),
+    wanted: known.find_all(new.final, "final").map(each => catalog.position(each.id)),
+    undecayed: known.find_all(new.undecayed, "undecayed").map(each => catalog.position(each.id)),
     cutoff: new.cutoff,
   }
 }
 
-fn detector_of(efficiencies: Map<Text, Efficiency>, catalog: Catalog) -> Detector {
-  var by_position = Map<Int, Efficiency>()
-  for position, name in catalog.names {
-    if efficiencies.get(name) is some(efficiency) { by_position[position] = efficiency }
+fn detector_of(rows: [detectors.Listed], catalog: Catalog) -> Detector {
+  Detector {
+    efficiencies: Map.of(rows, each => (catalog.position(each.particle_id), each.efficiency)),
   }
-
-  Detector { efficiencies: by_position }
-}
-
-fn position_of(catalog: Catalog, name: Str, field: Str) -> Int {
-  catalog.names.find_where(each => each == name) else fail particles.unknown(field)
-}
-
-fn positions_of(catalog: Catalog, names: [Text], field: Str) -> List<Int> {
-  var positions = List<Int>()
-  for index, name in names {
-    positions.push(position_of(catalog, name, "{field}[{index}]"))
-  }
-
-  positions
 }
 
 // Turns an answer's weights into the reply's numbers.
