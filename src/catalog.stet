@@ -1,5 +1,5 @@
 // A table in the form that a search reads.
-import ./decay { Fraction, Listed, certainty }
+import ./decay { Fraction, SavedDecay, certainty }
 import ./particles { Particle }
 import ./target
 
@@ -14,7 +14,7 @@ pub data Species { is_stable: Bool, channels: List<Channel> }
 pub data Catalog { names: List<Text>, species: List<Species>, positions: Map<Int, Int> = Map() }
 
 // The decays have to be those of a table that has these particles.
-pub fn Catalog.new(particles: [Particle], decays: [Listed]) -> Catalog {
+pub fn Catalog.new(particles: [Particle], decays: [SavedDecay]) -> Catalog {
   spec sorted_particles = by_name(particles)
   claim result.names == sorted_particles.map(particle => copy particle.name)
   claim if has_unique_ids(particles) { holds_just(result.species, sorted_particles, decays) }
@@ -28,12 +28,12 @@ pub fn Catalog.new(particles: [Particle], decays: [Listed]) -> Catalog {
   }
 
   var species = sorted.map(particle => Species { is_stable: particle.is_stable, channels: [] })
-  for done, listed in decays {
+  for done, saved in decays {
     invariant if has_unique_ids(sorted) { holds_just(species, sorted, decays[..done]) }
 
-    products = listed.products.map(id => position_of(positions, id))
-    parent = position_of(positions, listed.parent_id)
-    species[parent].channels.push(Channel { products, probability: listed.probability })
+    products = saved.products.map(id => position_of(positions, id))
+    parent = position_of(positions, saved.parent_id)
+    species[parent].channels.push(Channel { products, probability: saved.probability })
   }
 
   Catalog { names: sorted.map(particle => copy particle.name), species, positions }
@@ -54,27 +54,27 @@ spec fn has_unique_ids(particles: [Particle]) -> Bool {
 }
 
 // Each particle is as stable as it was saved, and has its own decays and no others.
-spec fn holds_just(species: [Species], particles: [Particle], decays: [Listed]) -> Bool {
+spec fn holds_just(species: [Species], particles: [Particle], decays: [SavedDecay]) -> Bool {
   species.size == particles.size and every position, particle in particles {
     species[position].is_stable == particle.is_stable
       and are_same(
         species[position].channels,
-        decays.filter(listed => listed.parent_id == particle.id),
+        decays.filter(saved => saved.parent_id == particle.id),
         particles,
       )
   }
 }
 
-spec fn are_same(channels: [Channel], decays: [Listed], particles: [Particle]) -> Bool {
+spec fn are_same(channels: [Channel], decays: [SavedDecay], particles: [Particle]) -> Bool {
   channels.size == decays.size
     and every at, channel in channels { is_same(channel, decays[at], particles) }
 }
 
-spec fn is_same(channel: Channel, listed: Listed, particles: [Particle]) -> Bool {
-  channel.probability == listed.probability
-    and channel.products.size == listed.products.size
+spec fn is_same(channel: Channel, saved: SavedDecay, particles: [Particle]) -> Bool {
+  channel.probability == saved.probability
+    and channel.products.size == saved.products.size
     and every at, position in channel.products {
-      particles.get(position) is some(particle) and particle.id == listed.products[at]
+      particles.get(position) is some(particle) and particle.id == saved.products[at]
     }
 }
 

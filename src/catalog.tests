@@ -5,7 +5,7 @@ test "particles are numbered by name, and what isn't listed is known" {
       Particle { id: 20, name: "gamma", charge_thirds: 0, is_stable: true },
       Particle { id: 30, name: "eta", charge_thirds: 0, is_stable: false },
     ],
-    [Listed { id: 1, parent_id: 10, products: [20, 20], probability: 0.75 }],
+    [SavedDecay { id: 1, parent_id: 10, products: [20, 20], probability: 0.75 }],
   )
 
   expect catalog.names == ["eta", "gamma", "pi0"]

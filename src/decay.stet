@@ -9,8 +9,8 @@ pub type Fraction = Decimal(18) where 0 < it <= 1
 pub const certainty = 1_000_000_000_000_000_000
 
 // A decay as it's stored. `products` has a particle's id once for each copy of it.
-pub data Listed { id: Int, parent_id: Int, products: List<Int>, probability: Fraction }
-pub Listed is Row
+pub data SavedDecay { id: Int, parent_id: Int, products: List<Int>, probability: Fraction }
+pub SavedDecay is Row
 
 // A decay that may be saved. Only `accept` makes one.
 pub type Accepted {
@@ -33,7 +33,7 @@ pub fn accept(
   parent: Particle,
   products: [Particle],
   probability: Fraction,
-  others: [Listed],
+  others: [SavedDecay],
 ) -> Accepted {
   claim if succeeds {
     result.parent == parent and result.products == products and result.probability == probability
@@ -43,7 +43,7 @@ pub fn accept(
     == (products.size >= 2
       and products.sum(product => product.charge_thirds) == parent.charge_thirds
       and not parent.is_stable
-      and not is_listed(products, others)
+      and not is_repeat(products, others)
       and others.sum(other => other.probability.units) + probability.units <= certainty)
 
   if products.size < 2 { fail Refusal.too_few_products }
@@ -52,21 +52,21 @@ pub fn accept(
   }
 
   if parent.is_stable { fail Refusal.stable_parent }
-  if is_listed(products, others) { fail Refusal.duplicate_decay }
+  if is_repeat(products, others) { fail Refusal.duplicate_decay }
   if not has_room(others, probability) { fail Refusal.over_certainty }
 
   Accepted { parent, products, probability }
 }
 
 // Whether a parent with these other decays can have one more with this probability.
-pub fn has_room(others: [Listed], probability: Fraction) -> Bool {
+pub fn has_room(others: [SavedDecay], probability: Fraction) -> Bool {
   claim result == (others.sum(other => other.probability.units) + probability.units <= certainty)
 
   others.sum(other => i128(other.probability.units)) + probability.units <= certainty
 }
 
 // The same products in another order are the same decay.
-fn is_listed(products: [Particle], others: [Listed]) -> Bool {
+fn is_repeat(products: [Particle], others: [SavedDecay]) -> Bool {
   // A search's cutoff relies on this, since it takes a route to have one decay at each step.
   claim result == any other in others {
     is_permutation(other.products, products.map(product => product.id))

@@ -9,8 +9,8 @@ const up = particle(2, 2)
 const anti_down = particle(3, 1)
 const photon = particle(4, 0, is_stable: true)
 
-fn listed(take products: List<Int>, probability: Fraction) -> Listed {
-  Listed { id: 1, parent_id: w_plus.id, products, probability }
+fn saved(take products: List<Int>, probability: Fraction) -> SavedDecay {
+  SavedDecay { id: 1, parent_id: w_plus.id, products, probability }
 }
 
 test "charge has to balance to the last third" {
@@ -27,13 +27,13 @@ test "only an unstable particle decays, and into two or more" {
 }
 
 test "a decay isn't listed twice by reordering its products" {
-  others = [listed([3, 4, 2], 0.1)]
+  others = [saved([3, 4, 2], 0.1)]
   expect accept(w_plus, [photon, up, anti_down], 0.1, others) fails :duplicate_decay
   expect accept(w_plus, [photon, up, anti_down, photon], 0.1, others).probability == 0.1
 }
 
 test "a particle's decays may add up to 1, and not a digit more" {
-  others = [listed([1, 4], 0.1), listed([1, 4, 4], 0.2)]
+  others = [saved([1, 4], 0.1), saved([1, 4, 4], 0.2)]
   expect accept(w_plus, [up, anti_down], 0.7, others).probability == 0.7
   expect accept(w_plus, [up, anti_down], 0.700000000000000001, others) fails :over_certainty
 }

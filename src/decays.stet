@@ -9,7 +9,7 @@ import server/row_ids
 import server/verbs { Verbs }
 import ./access { Curator, Member, Token }
 import ./api { Added, Paging }
-import ./decay { Accepted, Fraction, Listed, Refusal }
+import ./decay { Accepted, Fraction, SavedDecay, Refusal }
 import ./decay_tables
 import ./mirror { Mismatch }
 import ./particles { Name, Roster }
@@ -67,7 +67,7 @@ fn list_decays(
   keep_to_indexes(edit tx)
   var rows = listed(member, table_id)
   if filter.parent_id is some(parent_id) { rows = rows.where("parent_id = {parent_id}") }
-  page = tx.page<Listed>(rows, "id", wanted)
+  page = tx.page<SavedDecay>(rows, "id", wanted)
   known = particles.load_all(edit tx, member, table_id)
   items = page.items.map(saved => DecayView {
     id: saved.id,
@@ -95,7 +95,7 @@ fn add_decay(curator: Curator, edit tx: Tx, table_id: Int, new: NewDecay) -> Cre
 }
 
 // `others` are the decays that the new ones' parent has already.
-fn check_quotas(edit tx: Tx, member: Member, table_id: Int, others: [Listed], adding: Int) {
+fn check_quotas(edit tx: Tx, member: Member, table_id: Int, others: [SavedDecay], adding: Int) {
   count = tx.one<Int>("select count(*) from {access.decays(member, table_id)}")
   api.check_quota(row.required(count), max_per_table, adding)
   api.check_quota(others.size, max_per_particle, adding)
@@ -119,7 +119,7 @@ fn insert(edit tx: Tx, curator: Curator, table_id: Int, accepted: Accepted) -> A
 
 fn change_decay(curator: Curator, edit tx: Tx, table_id: Int, id: Int, revision: Revision) {
   member = curator.member
-  saved = error.found(tx.find<Listed>(listed(member, table_id), id))
+  saved = error.found(tx.find<SavedDecay>(listed(member, table_id), id))
   others = decays_of(edit tx, member, table_id, saved.parent_id).filter(other => other.id != id)
   if not decay.has_room(others, revision.probability) { fail explain(:over_certainty) }
   revise(edit tx, curator, table_id, id, revision.probability)
@@ -173,12 +173,12 @@ fn ids_of(pairs: Pairs, known: Roster) -> List<(Int, Int)> {
   ids
 }
 
-fn decays_of(edit tx: Tx, member: Member, table_id: Int, parent_id: Int) -> List<Listed> {
+fn decays_of(edit tx: Tx, member: Member, table_id: Int, parent_id: Int) -> List<SavedDecay> {
   rows = listed(member, table_id).where("parent_id = {parent_id}")
-  tx.all<Listed>("select * from {rows} order by id")
+  tx.all<SavedDecay>("select * from {rows} order by id")
 }
 
-pub fn listed(member: Member, table_id: Int) -> sql.Rows<Listed> {
+pub fn listed(member: Member, table_id: Int) -> sql.Rows<SavedDecay> {
   """
     select decay.id, decay.parent_id, decay.probability, array(
       select product.particle_id from {access.products(member, table_id)}

@@ -34,9 +34,9 @@ data DetectorView is Json { id: Int, name: Text, efficiencies: Map<Text, Efficie
 data Changes { name: TableName?, efficiencies: Efficiencies? }
 Changes is Json { null_is_none = false }
 
-data Saved is Row { id: Int, name: Text }
-pub data Listed { particle_id: Int, efficiency: Efficiency }
-pub Listed is Row
+data SavedDetector is Row { id: Int, name: Text }
+pub data SavedEfficiency { particle_id: Int, efficiency: Efficiency }
+pub SavedEfficiency is Row
 
 fn list_detectors(
   member: Member,
@@ -47,7 +47,7 @@ fn list_detectors(
 ) -> Page<DetectorView> {
   wanted = paging.page(request)
   decay_tables.check_exists(edit tx, member, table_id)
-  page = tx.page<Saved>(access.detectors(member, table_id), "id", wanted)
+  page = tx.page<SavedDetector>(access.detectors(member, table_id), "id", wanted)
   known = particles.load_all(edit tx, member, table_id)
   items = page.items.map(saved => {
     rows = efficiencies_of(edit tx, member, table_id, saved.id)
@@ -59,7 +59,7 @@ fn list_detectors(
 }
 
 // Returns the efficiencies of the detector that a search names, or fails with 422.
-pub fn find(edit tx: Tx, member: Member, table_id: Int, name: Str) -> List<Listed> {
+pub fn find(edit tx: Tx, member: Member, table_id: Int, name: Str) -> List<SavedEfficiency> {
   id = id_of(edit tx, member, table_id, name) else fail error.with_field(
     error.new(422, "isn't a detector of this table", code: "unknown_detector"),
     "detector",
@@ -68,8 +68,8 @@ pub fn find(edit tx: Tx, member: Member, table_id: Int, name: Str) -> List<Liste
   efficiencies_of(edit tx, member, table_id, id)
 }
 
-fn efficiencies_of(edit tx: Tx, member: Member, table_id: Int, id: Int) -> List<Listed> {
-  tx.all<Listed>("""
+fn efficiencies_of(edit tx: Tx, member: Member, table_id: Int, id: Int) -> List<SavedEfficiency> {
+  tx.all<SavedEfficiency>("""
     select particle_id, chance as efficiency from {access.efficiencies(member, table_id)}
     where detector_id = {id} order by particle_id
     """)
@@ -92,7 +92,7 @@ fn change_detector(curator: Curator, edit tx: Tx, table_id: Int, id: Int, change
   rows = access.editable_detectors(curator, table_id)
 
   // The detector is locked before its particles, as it is when its table is removed.
-  saved = error.found(tx.find_for_update<Saved>(rows, id))
+  saved = error.found(tx.find_for_update<SavedDetector>(rows, id))
   if changes.name is some(name) and name != saved.name {
     if id_of(edit tx, curator.member, table_id, name) is not none { fail api.name_taken() }
     tx.must_change("update {rows} set name = {name} where id = {id}")

@@ -1,7 +1,7 @@
 // Works out what mirroring a particle's decays does to those of its antiparticle.
 part mirror_spec, proofs/mirror
 
-import ./decay { Accepted, Fraction, Listed, Refusal, certainty }
+import ./decay { Accepted, Fraction, SavedDecay, Refusal, certainty }
 import ./particles { Particle, Roster }
 
 // Says which particles are each other's antiparticle. A particle is known by its id.
@@ -46,7 +46,7 @@ pub type Mismatch = charges_not_opposite(Int) | unpaired_particle(Particle)
 pub fn accept_pairs(
   pairs: [(Int, Int)],
   parent_id: Int,
-  originals: [Listed],
+  originals: [SavedDecay],
   known: Roster,
 ) -> Pairing {
   claim if succeeds {
@@ -91,15 +91,15 @@ fn Pairing.check_are_paired(self, ids: [Int], known: Roster) {
 pub data Mirror { products: List<Int>, probability: Fraction }
 
 // All of the antiparticle's decays, as they're to be. `kept` are those that it has already.
-pub data Plan { kept: List<Listed>, added: List<Mirror> }
+pub data Plan { kept: List<SavedDecay>, added: List<Mirror> }
 
 // `originals` are the parent's decays, and `existing` are its antiparticle's. `known` has the
 // table's particles.
 pub fn Pairing.plan(
   self,
   parent_id: Int,
-  originals: [Listed],
-  existing: [Listed],
+  originals: [SavedDecay],
+  existing: [SavedDecay],
   known: ProofOnly<Roster>,
 ) -> Plan {
   // Otherwise a "mirror" could be some other decay, whose measured probability would be lost.
@@ -107,15 +107,15 @@ pub fn Pairing.plan(
 
   // The antiparticle has the mirror of each original.
   claim every original in originals {
-    (any listed in result.kept { @is_mirror(listed.products, original) })
+    (any saved in result.kept { @is_mirror(saved.products, original) })
       or any mirror in result.added { @is_mirror(mirror.products, original) }
   }
 
   // If it's a different particle, each mirror has exactly its original's probability.
   claim if @antiparticle(parent_id) != parent_id and @is_mutual() and has_no_repeats(originals) {
     every original in originals {
-      (every listed in result.kept {
-        if @is_mirror(listed.products, original) { listed.probability == original.probability }
+      (every saved in result.kept {
+        if @is_mirror(saved.products, original) { saved.probability == original.probability }
       })
         and every mirror in result.added {
           if @is_mirror(mirror.products, original) { mirror.probability == original.probability }
@@ -124,12 +124,12 @@ pub fn Pairing.plan(
   }
 
   // No decay is lost, and only the probability of a mirror onto a different particle changes.
-  claim result.kept.size == existing.size and every at, listed in result.kept {
-    listed == existing[at]
-      or (listed == Listed { ..existing[at], probability: listed.probability }
+  claim result.kept.size == existing.size and every at, saved in result.kept {
+    saved == existing[at]
+      or (saved == SavedDecay { ..existing[at], probability: saved.probability }
         and @antiparticle(parent_id) != parent_id
         and any original in originals {
-          @is_exact_mirror(listed.products, listed.probability, original)
+          @is_exact_mirror(saved.products, saved.probability, original)
         })
   }
 
@@ -138,47 +138,47 @@ pub fn Pairing.plan(
   claim every mirror in result.added {
     (any original in originals {
       @is_exact_mirror(mirror.products, mirror.probability, original)
-    }) and (every listed in existing { not is_permutation(listed.products, mirror.products) })
+    }) and (every saved in existing { not is_permutation(saved.products, mirror.products) })
   }
 
   mirrors = @mirrors_of(originals)
   added = lacking(existing, mirrors)
   if @antiparticle(parent_id) == parent_id { return Plan { kept: existing, added } }
 
-  kept = existing.map(listed => revised(listed, mirrors))
+  kept = existing.map(saved => revised(saved, mirrors))
 
   // Each kept decay either mirrors no original, or has the probability of one that it mirrors.
-  prove every at, listed in kept {
-    listed == Listed { ..existing[at], probability: listed.probability }
-      and ((listed == existing[at]
-          and every _, mirror in mirrors { not is_permutation(listed.products, mirror.products) })
+  prove every at, saved in kept {
+    saved == SavedDecay { ..existing[at], probability: saved.probability }
+      and ((saved == existing[at]
+          and every _, mirror in mirrors { not is_permutation(saved.products, mirror.products) })
         or any _, mirror in mirrors {
-          is_permutation(listed.products, mirror.products)
-            and listed.probability == mirror.probability
+          is_permutation(saved.products, mirror.products)
+            and saved.probability == mirror.probability
         })
   }
 
-  prove every at, listed in kept {
-    (listed == existing[at]
-        and every original in originals { not @is_mirror(listed.products, original) })
+  prove every at, saved in kept {
+    (saved == existing[at]
+        and every original in originals { not @is_mirror(saved.products, original) })
       or any original in originals {
-        @is_exact_mirror(listed.products, listed.probability, original)
+        @is_exact_mirror(saved.products, saved.probability, original)
       }
   }
 
   // A decay can't be the mirror of two originals, so it agrees with each one that it mirrors.
-  prove every listed in kept {
+  prove every saved in kept {
     if @is_mutual()
         and has_no_repeats(originals)
         and (any original in originals {
-          @is_exact_mirror(listed.products, listed.probability, original)
+          @is_exact_mirror(saved.products, saved.probability, original)
         }) {
       every original in originals {
-        if @is_mirror(listed.products, original) { listed.probability == original.probability }
+        if @is_mirror(saved.products, original) { saved.probability == original.probability }
       }
     }
   } by {
-    @is_exact_for_all(listed.products, listed.probability, originals)
+    @is_exact_for_all(saved.products, saved.probability, originals)
   }
 
   prove every mirror in added {
@@ -197,7 +197,7 @@ pub fn Pairing.plan(
 // The same products in another order are the same decay, so each key is its mirror's, sorted.
 type Mirrors = Map<List<Int>, Mirror>
 
-fn Pairing.mirrors_of(self, originals: [Listed]) -> Mirrors {
+fn Pairing.mirrors_of(self, originals: [SavedDecay]) -> Mirrors {
   claim are_keyed(result)
   claim every _, mirror in result {
     any original in originals {
@@ -222,40 +222,39 @@ fn Pairing.mirrors_of(self, originals: [Listed]) -> Mirrors {
   mirrors
 }
 
-fn revised(listed: Listed, mirrors: Mirrors) -> Listed {
+fn revised(saved: SavedDecay, mirrors: Mirrors) -> SavedDecay {
   proved require are_keyed(mirrors)
-  claim result == Listed { ..listed, probability: result.probability }
+  claim result == SavedDecay { ..saved, probability: result.probability }
   claim every _, mirror in mirrors {
-    if is_permutation(listed.products, mirror.products) { result.probability == mirror.probability }
+    if is_permutation(saved.products, mirror.products) { result.probability == mirror.probability }
   }
 
-  claim result == listed
-    or any _, mirror in mirrors { is_permutation(listed.products, mirror.products) }
+  claim result == saved
+    or any _, mirror in mirrors { is_permutation(saved.products, mirror.products) }
 
-  mirror = mirrors.get(listed.products.sorted()) else return listed
-  Listed { ..listed, probability: mirror.probability }
+  mirror = mirrors.get(saved.products.sorted()) else return saved
+  SavedDecay { ..saved, probability: mirror.probability }
 }
 
 // Returns the mirrors that aren't among `existing`.
-fn lacking(existing: [Listed], mirrors: Mirrors) -> List<Mirror> {
+fn lacking(existing: [SavedDecay], mirrors: Mirrors) -> List<Mirror> {
   proved require are_keyed(mirrors)
   claim every _, mirror in mirrors {
-    result.has(mirror)
-      or any listed in existing { is_permutation(listed.products, mirror.products) }
+    result.has(mirror) or any saved in existing { is_permutation(saved.products, mirror.products) }
   }
 
   claim every mirror in result {
     (any _, each in mirrors { each == mirror })
-      and every listed in existing { not is_permutation(listed.products, mirror.products) }
+      and every saved in existing { not is_permutation(saved.products, mirror.products) }
   }
 
   claim are_different(result)
 
-  present = Set.of(existing.map(listed => listed.products.sorted()))
+  present = Set.of(existing.map(saved => saved.products.sorted()))
   all = mirrors.values()
   prove every mirror in all {
     present.has(mirror.products.sorted())
-      == any listed in existing { is_permutation(listed.products, mirror.products) }
+      == any saved in existing { is_permutation(saved.products, mirror.products) }
   }
 
   prove all.all_distinct(mirror => mirror.products.sorted())
@@ -288,7 +287,7 @@ pub fn Plan.accept(self, antiparticle: Particle, known: Roster) -> List<Accepted
   })
 
   // Only the final total counts, as one decay may take what another gives up.
-  total = @kept.sum(listed => i128(listed.probability.units))
+  total = @kept.sum(saved => i128(saved.probability.units))
     + @added.sum(mirror => i128(mirror.probability.units))
   if total > certainty { fail Refusal.over_certainty }
 
@@ -296,16 +295,16 @@ pub fn Plan.accept(self, antiparticle: Particle, known: Roster) -> List<Accepted
 }
 
 // Returns the kept decays whose probability differs. `existing` is what the plan was made from.
-pub fn Plan.changed(self, existing: [Listed]) -> List<Listed> {
+pub fn Plan.changed(self, existing: [SavedDecay]) -> List<SavedDecay> {
   require existing.size == @kept.size
   claim result
     == range_list(0, @kept.size)
       .filter(at => @kept[at].probability != existing[at].probability)
       .map(at => @kept[at])
 
-  var changed = List<Listed>()
-  for at, listed in @kept {
-    if listed.probability != existing[at].probability { changed.push(listed) }
+  var changed = List<SavedDecay>()
+  for at, saved in @kept {
+    if saved.probability != existing[at].probability { changed.push(saved) }
   }
 
   changed

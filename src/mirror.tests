@@ -22,13 +22,13 @@ fn pairs_of(pairs: Str) -> List<(Int, Int)> {
 // Each decay is a parent and its products, as in "APp" for A -> P p.
 type Table = List<(Text, Fraction)>
 
-fn decays_of(decays: Table, parent_id: Int) -> List<Listed> {
+fn decays_of(decays: Table, parent_id: Int) -> List<SavedDecay> {
   List
     .filled_by(decays.size, id => {
       (letters, probability) = decays[id]
-      Listed { id, parent_id: letters[0], products: ids(letters[1..]), probability }
+      SavedDecay { id, parent_id: letters[0], products: ids(letters[1..]), probability }
     })
-    .filter(listed => listed.parent_id == parent_id)
+    .filter(saved => saved.parent_id == parent_id)
 }
 
 // Returns the table after mirroring A. A decay's position is its id.
@@ -39,9 +39,9 @@ fn mirrored(decays: Table, pairs: Str) -> Table {
   existing = decays_of(decays, antiparticle.id)
   plan = pairing.plan('A', originals, existing, proof_only(known))
   var after = copy decays
-  for listed in plan.changed(existing) {
-    expect after[listed.id].1 != listed.probability
-    after[listed.id].1 = listed.probability
+  for saved in plan.changed(existing) {
+    expect after[saved.id].1 != saved.probability
+    after[saved.id].1 = saved.probability
   }
 
   for new in plan.accept(antiparticle, known) {

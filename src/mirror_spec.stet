@@ -2,7 +2,7 @@
 part of mirror
 
 // These are the original's products, each replaced by its antiparticle, in any order.
-spec fn Pairing.is_mirror(self, products: [Int], original: Listed) -> Bool {
+spec fn Pairing.is_mirror(self, products: [Int], original: SavedDecay) -> Bool {
   is_permutation(products, original.products.map(id => @antiparticle(id)))
 }
 
@@ -10,13 +10,18 @@ spec fn Pairing.is_exact_mirror(
   self,
   products: [Int],
   probability: Fraction,
-  original: Listed,
+  original: SavedDecay,
 ) -> Bool {
   @is_mirror(products, original) and probability == original.probability
 }
 
 // The parent, and each product of its decays, is mirrored by a particle of the opposite charge.
-spec fn Pairing.reverses_charges(self, parent_id: Int, originals: [Listed], known: Roster) -> Bool {
+spec fn Pairing.reverses_charges(
+  self,
+  parent_id: Int,
+  originals: [SavedDecay],
+  known: Roster,
+) -> Bool {
   are_opposite(known, parent_id, @antiparticle(parent_id)) and every original in originals {
     every id in original.products { are_opposite(known, id, @antiparticle(id)) }
   }
@@ -34,7 +39,7 @@ spec fn is_neutral_or_paired(id: Int, pairs: [(Int, Int)], known: Roster) -> Boo
 }
 
 // No two of these are into the same products.
-spec fn has_no_repeats(decays: [Listed]) -> Bool {
+spec fn has_no_repeats(decays: [SavedDecay]) -> Bool {
   every j in 0..decays.size {
     every i in 0..j { not is_permutation(decays[i].products, decays[j].products) }
   }
@@ -67,5 +72,5 @@ spec fn are_keyed(mirrors: Mirrors) -> Bool {
 
 // In a Fraction's units.
 spec fn Plan.total(self) -> Int {
-  @kept.sum(listed => listed.probability.units) + @added.sum(mirror => mirror.probability.units)
+  @kept.sum(saved => saved.probability.units) + @added.sum(mirror => mirror.probability.units)
 }

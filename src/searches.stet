@@ -9,7 +9,7 @@ import server/http
 import server/verbs { Verbs }
 import ./access { Member, Token }
 import ./catalog { Catalog }
-import ./decay { Listed }
+import ./decay { SavedDecay }
 import ./decay_tables { TableName }
 import ./decays
 import ./detector { Detector, Observation, Sighting }
@@ -103,7 +103,7 @@ fn search_table(
     decays.keep_to_indexes(edit tx)
     (
       particles.load_all(edit tx, member, table_id),
-      tx.all<Listed>("select * from {decays.listed(member, table_id)}"),
+      tx.all<SavedDecay>("select * from {decays.listed(member, table_id)}"),
       new.detector.map(name => detectors.find(edit tx, member, table_id, name)),
     )
   })
@@ -156,7 +156,7 @@ fn question_of(new: NewSearch, known: Roster, catalog: Catalog) -> Question {
   }
 }
 
-fn detector_of(rows: [detectors.Listed], catalog: Catalog) -> Detector {
+fn detector_of(rows: [detectors.SavedEfficiency], catalog: Catalog) -> Detector {
   Detector {
     efficiencies: Map.of(rows, each => (catalog.position(each.particle_id), each.efficiency)),
   }

@@ -2,7 +2,7 @@
 part of mirror
 
 // Mirroring again gives the products back, so two different decays never have the same mirror.
-proof fn Pairing.one_original(self, products: [Int], originals: [Listed], i: Int, j: Int) {
+proof fn Pairing.one_original(self, products: [Int], originals: [SavedDecay], i: Int, j: Int) {
   require @is_mutual(), has_no_repeats(originals), 0 <= i < originals.size, 0 <= j < originals.size
   require @is_mirror(products, originals[i]), @is_mirror(products, originals[j])
   claim i == j
@@ -12,7 +12,7 @@ proof fn Pairing.one_original(self, products: [Int], originals: [Listed], i: Int
   prove is_permutation(originals[i].products, originals[j].products)
 }
 
-proof fn Pairing.mirrors_back(self, products: [Int], original: Listed) {
+proof fn Pairing.mirrors_back(self, products: [Int], original: SavedDecay) {
   require @is_mutual(), @is_mirror(products, original)
   claim is_permutation(products.map(id => @antiparticle(id)), original.products)
 
@@ -25,7 +25,7 @@ proof fn Pairing.is_exact_for_all(
   self,
   products: [Int],
   probability: Fraction,
-  originals: [Listed],
+  originals: [SavedDecay],
 ) {
   require @is_mutual(), has_no_repeats(originals)
   require any original in originals { @is_exact_mirror(products, probability, original) }
