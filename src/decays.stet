@@ -1,15 +1,14 @@
 // The decays of a table.
 import error
 import json { Json }
-import sql
 import server/db { Page, Tx }
 import server/http { Created }
-import server/row
 import server/row_ids
 import server/verbs { Verbs }
 import ./access { Curator, Member, Token }
 import ./api { Added, Paging }
-import ./decay { Accepted, Fraction, SavedDecay, Refusal }
+import ./decay { Fraction, Refusal }
+import ./decay_rows
 import ./decay_tables
 import ./mirror { Mismatch }
 import ./particles { Name, Roster }
@@ -26,8 +25,6 @@ pub fn add_routes(edit router: http.Router<Token>) {
   })
 }
 
-const max_per_table = 20_000
-const max_per_particle = 2_000
 const max_products = 32
 
 type Products = List<Name> where it.size <= max_products
@@ -64,10 +61,7 @@ fn list_decays(
 ) -> Page<DecayView> {
   wanted = paging.page(request, filters: ["parent_id"])
   decay_tables.check_exists(edit tx, member, table_id)
-  keep_to_indexes(edit tx)
-  var rows = listed(member, table_id)
-  if filter.parent_id is some(parent_id) { rows = rows.where("parent_id = {parent_id}") }
-  page = tx.page<SavedDecay>(rows, "id", wanted)
+  page = decay_rows.page(edit tx, member, table_id, filter.parent_id, wanted)
   known = particles.load_all(edit tx, member, table_id)
   items = page.items.map(saved => DecayView {
     id: saved.id,
@@ -85,55 +79,26 @@ fn add_decay(curator: Curator, edit tx: Tx, table_id: Int, new: NewDecay) -> Cre
   known = particles.load_named(edit tx, member, table_id, new.products + [new.parent])
   parent = known.find(new.parent, "parent")
   products = known.find_all(new.products, "products")
-  others = decays_of(edit tx, member, table_id, parent.id)
+  others = decay_rows.of_parent(edit tx, member, table_id, parent.id)
   accepted = decay.accept(parent, products, new.probability, others) catch refusal {
     fail explain(refusal)
   }
 
-  check_quotas(edit tx, member, table_id, others, adding: 1)
-  Created(insert(edit tx, curator, table_id, accepted))
-}
-
-// `others` are the decays that the new ones' parent has already.
-fn check_quotas(edit tx: Tx, member: Member, table_id: Int, others: [SavedDecay], adding: Int) {
-  count = tx.one<Int>("select count(*) from {access.decays(member, table_id)}")
-  api.check_quota(row.required(count), max_per_table, adding)
-  api.check_quota(others.size, max_per_particle, adding)
-}
-
-fn insert(edit tx: Tx, curator: Curator, table_id: Int, accepted: Accepted) -> Added {
-  added = row.required(tx.execute_one<Added>("""
-    insert into {access.editable_decays(curator, table_id)} (table_id, parent_id, probability)
-    values ({table_id}, {accepted.parent.id}, {accepted.probability}) returning id
-    """))
-
-  ids = accepted.products.map(product => product.id)
-  tx.execute("""
-    insert into {access.editable_products(curator, table_id)}
-      (table_id, decay_id, position, particle_id)
-    select {table_id}, {added.id}, given.position, given.id
-    from unnest({ids}::bigint[]) with ordinality as given (id, position)
-    """)
-  added
+  decay_rows.check_quotas(edit tx, member, table_id, others, adding: 1)
+  Created(decay_rows.insert(edit tx, curator, table_id, accepted))
 }
 
 fn change_decay(curator: Curator, edit tx: Tx, table_id: Int, id: Int, revision: Revision) {
   member = curator.member
-  saved = error.found(tx.find<SavedDecay>(listed(member, table_id), id))
-  others = decays_of(edit tx, member, table_id, saved.parent_id).filter(other => other.id != id)
+  saved = error.found(decay_rows.find(edit tx, member, table_id, id))
+  others =
+    decay_rows.of_parent(edit tx, member, table_id, saved.parent_id).filter(other => other.id != id)
   if not decay.has_room(others, revision.probability) { fail explain(:over_certainty) }
-  revise(edit tx, curator, table_id, id, revision.probability)
-}
-
-fn revise(edit tx: Tx, curator: Curator, table_id: Int, id: Int, probability: Fraction) {
-  tx.must_change("""
-    update {access.editable_decays(curator, table_id)}
-    set probability = {probability} where id = {id}
-    """)
+  decay_rows.revise(edit tx, curator, table_id, id, revision.probability)
 }
 
 fn remove_decay(curator: Curator, edit tx: Tx, table_id: Int, id: Int) {
-  tx.must_change("delete from {access.editable_decays(curator, table_id)} where id = {id}")
+  decay_rows.remove(edit tx, curator, table_id, id)
 }
 
 fn mirror_decays(curator: Curator, edit tx: Tx, table_id: Int, new: NewMirrors) -> Mirrored {
@@ -142,22 +107,22 @@ fn mirror_decays(curator: Curator, edit tx: Tx, table_id: Int, new: NewMirrors) 
   known = particles.load_all(edit tx, member, table_id)
   parent = known.find(new.parent, "parent")
   pairs = ids_of(new.pairs, known)
-  originals = decays_of(edit tx, member, table_id, parent.id)
+  originals = decay_rows.of_parent(edit tx, member, table_id, parent.id)
   pairing = mirror.accept_pairs(pairs, parent.id, originals, known) catch mismatch {
     fail explain_mismatch(mismatch)
   }
 
   antiparticle = known.get(pairing.antiparticle(parent.id))
-  existing = decays_of(edit tx, member, table_id, antiparticle.id)
+  existing = decay_rows.of_parent(edit tx, member, table_id, antiparticle.id)
   plan = pairing.plan(parent.id, originals, existing, proof_only(known))
   added = plan.accept(antiparticle, known) catch refusal { fail explain(refusal) }
-  check_quotas(edit tx, member, table_id, existing, adding: added.size)
+  decay_rows.check_quotas(edit tx, member, table_id, existing, adding: added.size)
 
   // Adding locks particles and revising locks decays, which is the order that removing a table has.
   changed = plan.changed(existing)
-  for accepted in added { _ = insert(edit tx, curator, table_id, accepted) }
+  for accepted in added { _ = decay_rows.insert(edit tx, curator, table_id, accepted) }
   for each in changed {
-    revise(edit tx, curator, table_id, each.id, each.probability)
+    decay_rows.revise(edit tx, curator, table_id, each.id, each.probability)
   }
 
   Mirrored { added: added.size, changed: changed.size, onto: antiparticle.name }
@@ -171,27 +136,6 @@ fn ids_of(pairs: Pairs, known: Roster) -> List<(Int, Int)> {
   }
 
   ids
-}
-
-fn decays_of(edit tx: Tx, member: Member, table_id: Int, parent_id: Int) -> List<SavedDecay> {
-  rows = listed(member, table_id).where("parent_id = {parent_id}")
-  tx.all<SavedDecay>("select * from {rows} order by id")
-}
-
-pub fn listed(member: Member, table_id: Int) -> sql.Rows<SavedDecay> {
-  """
-    select decay.id, decay.parent_id, decay.probability, array(
-      select product.particle_id from {access.products(member, table_id)}
-      where product.decay_id = decay.id order by product.position) as products
-    from {access.decays(member, table_id)}
-    """
-}
-
-// Call this before reading `listed` in a snapshot, until whose end it lasts. If Postgres last
-// analyzed a server with only a decay or two, it expects each decay to have most of all the
-// products, and would scan them for every one.
-pub fn keep_to_indexes(edit tx: Tx) {
-  _ = tx.one<Text>("select set_config('enable_seqscan', 'off', true)")
 }
 
 fn explain(refusal: Refusal) -> error.Error {

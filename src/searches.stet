@@ -9,9 +9,8 @@ import server/http
 import server/verbs { Verbs }
 import ./access { Member, Token }
 import ./catalog { Catalog }
-import ./decay { SavedDecay }
+import ./decay_rows
 import ./decay_tables { TableName }
-import ./decays
 import ./detector { Detector, Observation, Sighting }
 import ./detectors
 import ./exact
@@ -98,18 +97,17 @@ fn search_table(
 ) -> http.Response {
   // One snapshot, so that a curator's change is seen whole or not at all. It ends before the search
   // begins, which then holds no connection.
-  (known, listed, efficiencies) = db.snapshot(tx => {
+  (decays, known, efficiencies) = db.snapshot(tx => {
     decay_tables.check_exists(edit tx, member, table_id)
-    decays.keep_to_indexes(edit tx)
     (
+      decay_rows.all(edit tx, member, table_id),
       particles.load_all(edit tx, member, table_id),
-      tx.all<SavedDecay>("select * from {decays.listed(member, table_id)}"),
       new.detector.map(name => detectors.find(edit tx, member, table_id, name)),
     )
   })
 
   body = request.compute(() => {
-    catalog = Catalog(known.by_id.values(), listed)
+    catalog = Catalog(known.by_id.values(), decays)
     if catalog.find_repeat() is some(parent) {
       fail repeated_decay(known.find(catalog.names[parent], "parent").id)
     }
