@@ -15,6 +15,7 @@ import ./database
 import ./decay_tables
 import ./decays
 import ./detectors
+import ./mirrors
 import ./particles
 import ./searches
 
@@ -23,6 +24,7 @@ fn add_routes(edit router: http.Router<Token>) {
   decay_tables.add_routes(edit router)
   particles.add_routes(edit router)
   decays.add_routes(edit router)
+  mirrors.add_routes(edit router)
   detectors.add_routes(edit router)
   searches.add_routes(edit router)
   router.health("/healthz", () => true)
