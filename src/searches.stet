@@ -1,22 +1,19 @@
-// The route that searches a table, and its reply.
-import big { Nat }
-import decimal
+// The route that searches a table.
 import error
-import format
-import json { Json, RawJson }
+import json { Json }
 import server/db
 import server/http
 import server/verbs { Verbs }
 import ./access { Member, Token }
 import ./catalog { Catalog }
+import ./count { WrittenCount }
 import ./decay_rows
 import ./decay_tables { TableName }
-import ./detector { Detector, Observation, Sighting }
+import ./detector { Detector }
 import ./detectors
-import ./exact
 import ./particles { Name, Roster }
-import ./route { Route }
-import ./search { Answer, Cutoff, Question }
+import ./search { Cutoff, Question }
+import ./search_reply
 
 // This saves nothing. It's a POST because a + in a query string, as in pi+, would be read as a
 // space.
@@ -30,22 +27,9 @@ pub fn add_routes(edit router: http.Router<Token>) {
 }
 
 type Wanted = List<Name> where 1 <= it.size <= search.max_wanted
-type Count = Int where it >= 1
-
-// JSON's reader only takes plain digits for an Int, and a short exponent for a Decimal.
-type WrittenCount = json.Number
-  where count_of(it) is not none, "must be a whole number from 1 to 9223372036854775807"
-
-// Goes by the number's exact value, so 4.71e8 is a count and 1.0000000000000000001e18 isn't.
-fn count_of(number: json.Number) -> Count? {
-  written = try decimal.split(number.source)
-  if written.is_negative { return none }
-  (digits, exponent) = written.significant()
-  Count.of(try decimal.from_digits(try digits.to_int(), exponent, places: 0))
-}
 
 // `count` is how many starting particles there are.
-data NewSearch is Json {
+pub data NewSearch {
   start: Name,
   final: Wanted,
   cutoff: Cutoff,
@@ -54,40 +38,7 @@ data NewSearch is Json {
   detector: TableName? = none,
 }
 
-fn NewSearch.starting_count(self) -> Count {
-  count_of(@count) else panic("a WrittenCount is a count")
-}
-
-// These are JSON numbers, which may have hundreds of digits.
-data Amount is Json { probability: RawJson, expected: RawJson }
-
-// Only a search with a detector has `invisible` and `seen`.
-data RouteView is Json {
-  route: Text,
-  undetected: Text?,
-  invisible: List<Text>? = none,
-  amount: format.Flat<Amount>,
-  seen: Amount? = none,
-}
-
-data TotalView is Json { amount: format.Flat<Amount>, seen: Amount? }
-data GapView is Json { particle: Text, amount: format.Flat<Amount> }
-
-data TotalsView is Json {
-  matches: TotalView,
-  lookalikes: TotalView,
-  other: Amount,
-  remainder: Amount,
-}
-
-data RemainderView is Json { below_cutoff: Amount, missing: Amount, missing_from: List<GapView> }
-
-data AnswerView is Json {
-  matches: List<RouteView>,
-  lookalikes: List<RouteView>,
-  remainder: RemainderView,
-  totals: TotalsView,
-}
+pub NewSearch is Json
 
 fn search_table(
   member: Member,
@@ -124,7 +75,7 @@ fn search_table(
     }
 
     observation = detector.map(named => named.observe(question, answer))
-    json.encode(view(answer, observation, catalog.names, new.starting_count()))
+    search_reply.encode(answer, observation, catalog.names, count.of(new.count))
   })
 
   http.json(200, body)
@@ -157,85 +108,5 @@ fn question_of(new: NewSearch, known: Roster, catalog: Catalog) -> Question {
 fn detector_of(rows: [detectors.SavedEfficiency], catalog: Catalog) -> Detector {
   Detector {
     efficiencies: Map.of(rows, each => (catalog.position(each.particle_id), each.efficiency)),
-  }
-}
-
-// Turns an answer's weights into the reply's numbers.
-data Scale { places: Size, count: Count }
-
-fn Scale.amount(self, weight: Nat) -> Amount {
-  Amount { probability: @number(weight), expected: @number(weight.mul(Nat.from_u64(u64(@count)))) }
-}
-
-fn Scale.number(self, units: Nat) -> RawJson {
-  RawJson.read_json(exact.decimal(units, @places)) else panic("a decimal is a JSON number")
-}
-
-fn Scale.route(self, route: Route, weight: Nat, undetected: Int?, names: [Text]) -> RouteView {
-  RouteView {
-    route: route.describe(names),
-    undetected: undetected.map(particle => copy names[particle]),
-    amount: format.Flat(@amount(weight)),
-  }
-}
-
-// The matches or the lookalikes. With a detector, `seen` is their total.
-data Listing { routes: List<RouteView>, seen: Amount? = none }
-
-fn listings(
-  answer: Answer,
-  observation: Observation?,
-  scale: Scale,
-  names: [Text],
-) -> (Listing, Listing) {
-  if observation is some(observed) {
-    finer = Scale { ..scale, places: observed.places }
-    return (
-      seen_listing(observed.matches, scale, finer, names),
-      seen_listing(observed.lookalikes, scale, finer, names),
-    )
-  }
-
-  matches = answer.matches.map(found => scale.route(found.route, found.weight, none, names))
-  lookalikes =
-    answer.lookalikes.map(found => scale.route(found.route, found.weight, found.undetected, names))
-  (Listing { routes: matches }, Listing { routes: lookalikes })
-}
-
-// `finer` is the scale of what's seen.
-fn seen_listing(sightings: [Sighting], scale: Scale, finer: Scale, names: [Text]) -> Listing {
-  routes = sightings.map(each => RouteView {
-    ..scale.route(each.route, each.weight, each.undetected, names),
-    invisible: each.invisible.map(particle => copy names[particle]),
-    seen: finer.amount(each.seen),
-  })
-
-  Listing { routes, seen: finer.amount(search.total(sightings, each => each.seen)) }
-}
-
-fn view(answer: Answer, observation: Observation?, names: [Text], count: Count) -> AnswerView {
-  scale = Scale { places: answer.places, count }
-  totals = answer.totals()
-  (matches, lookalikes) = listings(answer, observation, scale, names)
-  AnswerView {
-    matches: take matches.routes,
-    lookalikes: take lookalikes.routes,
-    remainder: RemainderView {
-      below_cutoff: scale.amount(answer.below_cutoff),
-      missing: scale.amount(totals.missing),
-      missing_from: answer.gaps.map(gap => GapView {
-        particle: copy names[gap.particle],
-        amount: format.Flat(scale.amount(gap.weight)),
-      }),
-    },
-    totals: TotalsView {
-      matches: TotalView { amount: format.Flat(scale.amount(totals.matches)), seen: matches.seen },
-      lookalikes: TotalView {
-        amount: format.Flat(scale.amount(totals.lookalikes)),
-        seen: lookalikes.seen,
-      },
-      other: scale.amount(answer.other),
-      remainder: scale.amount(totals.remainder),
-    },
   }
 }

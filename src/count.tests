@@ -1,8 +1,10 @@
+import ./searches { NewSearch }
+
 // Returns the count that a search would use, or none if it's refused.
 fn count_read_from(text: Str) -> Int? {
   body = `{"start":"A","final":["B"],"cutoff":0,"count":` + text + "}"
   new = try json.try_decode<NewSearch>(body)
-  new.starting_count()
+  of(new.count)
 }
 
 type Digits = Int where 0 <= it <= 1_200
