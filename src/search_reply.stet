@@ -6,7 +6,7 @@ import ./count { Count }
 import ./detector { Observation, Sighting }
 import ./exact
 import ./route { Route }
-import ./search { Answer }
+import ./search { Answer, Gap }
 
 // These are JSON numbers, which may have hundreds of digits.
 data Amount is Json { probability: RawJson, expected: RawJson }
@@ -15,9 +15,9 @@ data Amount is Json { probability: RawJson, expected: RawJson }
 data RouteView is Json {
   route: Text,
   undetected: Text?,
-  invisible: List<Text>? = none,
+  invisible: List<Text>?,
   amount: format.Flat<Amount>,
-  seen: Amount? = none,
+  seen: Amount?,
 }
 
 data TotalView is Json { amount: format.Flat<Amount>, seen: Amount? }
@@ -42,85 +42,95 @@ data AnswerView is Json {
 // `names` has each particle's name at its position. Only a search with a detector has an
 // `observation`.
 pub fn encode(answer: Answer, observation: Observation?, names: [Text], count: Count) -> Text {
-  json.encode(view(answer, observation, names, count))
-}
-
-// Turns an answer's weights into the reply's numbers.
-data Scale { places: Size, count: Count }
-
-fn Scale.amount(self, weight: Nat) -> Amount {
-  Amount { probability: @number(weight), expected: @number(weight.mul(Nat.from_u64(u64(@count)))) }
-}
-
-fn Scale.number(self, units: Nat) -> RawJson {
-  RawJson.read_json(exact.decimal(units, @places)) else panic("a decimal is a JSON number")
-}
-
-fn Scale.route(self, route: Route, weight: Nat, undetected: Int?, names: [Text]) -> RouteView {
-  RouteView {
-    route: route.describe(names),
-    undetected: undetected.map(particle => copy names[particle]),
-    amount: format.Flat(@amount(weight)),
-  }
-}
-
-// The matches or the lookalikes. With a detector, `seen` is their total.
-data Listing { routes: List<RouteView>, seen: Amount? = none }
-
-fn listings(
-  answer: Answer,
-  observation: Observation?,
-  scale: Scale,
-  names: [Text],
-) -> (Listing, Listing) {
-  if observation is some(observed) {
-    finer = Scale { ..scale, places: observed.places }
-    return (
-      seen_listing(observed.matches, scale, finer, names),
-      seen_listing(observed.lookalikes, scale, finer, names),
-    )
-  }
-
-  matches = answer.matches.map(found => scale.route(found.route, found.weight, none, names))
-  lookalikes =
-    answer.lookalikes.map(found => scale.route(found.route, found.weight, found.undetected, names))
-  (Listing { routes: matches }, Listing { routes: lookalikes })
-}
-
-// `finer` is the scale of what's seen.
-fn seen_listing(sightings: [Sighting], scale: Scale, finer: Scale, names: [Text]) -> Listing {
-  routes = sightings.map(each => RouteView {
-    ..scale.route(each.route, each.weight, each.undetected, names),
-    invisible: each.invisible.map(particle => copy names[particle]),
-    seen: finer.amount(each.seen),
-  })
-
-  Listing { routes, seen: finer.amount(search.total(sightings, each => each.seen)) }
-}
-
-fn view(answer: Answer, observation: Observation?, names: [Text], count: Count) -> AnswerView {
-  scale = Scale { places: answer.places, count }
+  writer = Writer { names, count, places: answer.places, seen_places: observation?.places }
+  (matches, lookalikes) = entries(answer, observation)
   totals = answer.totals()
-  (matches, lookalikes) = listings(answer, observation, scale, names)
-  AnswerView {
-    matches: take matches.routes,
-    lookalikes: take lookalikes.routes,
+  json.encode(AnswerView {
+    matches: matches.map(entry => writer.route(entry)),
+    lookalikes: lookalikes.map(entry => writer.route(entry)),
     remainder: RemainderView {
-      below_cutoff: scale.amount(answer.below_cutoff),
-      missing: scale.amount(totals.missing),
-      missing_from: answer.gaps.map(gap => GapView {
-        particle: copy names[gap.particle],
-        amount: format.Flat(scale.amount(gap.weight)),
-      }),
+      below_cutoff: writer.amount(answer.below_cutoff),
+      missing: writer.amount(totals.missing),
+      missing_from: answer.gaps.map(gap => writer.gap(gap)),
     },
     totals: TotalsView {
-      matches: TotalView { amount: format.Flat(scale.amount(totals.matches)), seen: matches.seen },
-      lookalikes: TotalView {
-        amount: format.Flat(scale.amount(totals.lookalikes)),
-        seen: lookalikes.seen,
-      },
-      other: scale.amount(answer.other),
-      remainder: scale.amount(totals.remainder),
+      matches: writer.total(totals.matches, matches),
+      lookalikes: writer.total(totals.lookalikes, lookalikes),
+      other: writer.amount(answer.other),
+      remainder: writer.amount(totals.remainder),
     },
+  })
+}
+
+// A match or a lookalike, with what's seen of it if there's a detector.
+data Entry {
+  route: read Route,
+  weight: read Nat,
+  undetected: Int? = none,
+  sighting: read Sighting? = none,
+}
+
+// Returns the matches and the lookalikes. An observation has the same ones as its answer, in the
+// order of what's seen.
+fn entries(answer: Answer, observation: Observation?) -> (List<Entry>, List<Entry>) {
+  if observation is some(observed) {
+    return (observed.matches.map(sighted), observed.lookalikes.map(sighted))
   }
+
+  (
+    answer.matches.map(found => Entry { route: found.route, weight: found.weight }),
+    answer.lookalikes.map(found => {
+      Entry { route: found.route, weight: found.weight, undetected: found.undetected }
+    }),
+  )
+}
+
+fn sighted(sighting: Sighting) -> Entry {
+  Entry {
+    route: sighting.route,
+    weight: sighting.weight,
+    undetected: sighting.undetected,
+    sighting,
+  }
+}
+
+// Turns positions into names, and weights into numbers. `places` is for an answer's weights, and
+// `seen_places` for an observation's.
+data Writer { names: [Text], count: Count, places: Size, seen_places: Size? }
+
+fn Writer.route(self, entry: Entry) -> RouteView {
+  RouteView {
+    route: entry.route.describe(@names),
+    undetected: entry.undetected.map(particle => @name(particle)),
+    invisible: entry.sighting.map(each => each.invisible.map(particle => @name(particle))),
+    amount: format.Flat(@amount(entry.weight)),
+    seen: @seen(entry.sighting?.seen),
+  }
+}
+
+fn Writer.total(self, weight: Nat, entries: [Entry]) -> TotalView {
+  seen = search.total(entries.filter_map(entry => entry.sighting), each => each.seen)
+  TotalView { amount: format.Flat(@amount(weight)), seen: @seen(seen) }
+}
+
+fn Writer.gap(self, gap: Gap) -> GapView {
+  GapView { particle: @name(gap.particle), amount: format.Flat(@amount(gap.weight)) }
+}
+
+fn Writer.name(self, particle: Int) -> Text { @names[particle] }
+
+fn Writer.amount(self, weight: Nat) -> Amount { amount_of(weight, @places, @count) }
+
+// Without a detector, this is none.
+fn Writer.seen(self, weight: Nat?) -> Amount? { amount_of(try weight, try @seen_places, @count) }
+
+fn amount_of(weight: Nat, places: Size, count: Count) -> Amount {
+  Amount {
+    probability: number(weight, places),
+    expected: number(weight.mul(search.nat(count)), places),
+  }
+}
+
+fn number(units: Nat, places: Size) -> RawJson {
+  RawJson.read_json(exact.decimal(units, places)) else panic("a decimal is a JSON number")
 }
