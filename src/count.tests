@@ -1,4 +1,4 @@
-import ./searches { NewSearch }
+import ./search_request { NewSearch }
 
 // Returns the count that a search would use, or none if it's refused.
 fn count_read_from(text: Str) -> Int? {

@@ -1,19 +1,20 @@
 // The route that searches a table.
 import error
-import json { Json }
 import server/db
 import server/http
 import server/verbs { Verbs }
 import ./access { Member, Token }
 import ./catalog { Catalog }
-import ./count { WrittenCount }
+import ./count
+import ./decay { SavedDecay }
 import ./decay_rows
-import ./decay_tables { TableName }
+import ./decay_tables
 import ./detector { Detector }
-import ./detectors
-import ./particles { Name, Roster }
-import ./search { Cutoff, Question }
+import ./detectors { SavedEfficiency }
+import ./particles { Roster }
+import ./search
 import ./search_reply
+import ./search_request { NewSearch }
 
 // This saves nothing. It's a POST because a + in a query string, as in pi+, would be read as a
 // space.
@@ -26,19 +27,8 @@ pub fn add_routes(edit router: http.Router<Token>) {
   })
 }
 
-type Wanted = List<Name> where 1 <= it.size <= search.max_wanted
-
-// `count` is how many starting particles there are.
-pub data NewSearch {
-  start: Name,
-  final: Wanted,
-  cutoff: Cutoff,
-  count: WrittenCount = json.Number.from_int(1),
-  undecayed: List<Name> = [],
-  detector: TableName? = none,
-}
-
-pub NewSearch is Json
+// All that a search reads. It has `efficiencies` if it names a detector.
+data Table { particles: Roster, decays: List<SavedDecay>, efficiencies: List<SavedEfficiency>? }
 
 fn search_table(
   member: Member,
@@ -46,66 +36,51 @@ fn search_table(
   table_id: Int,
   new: NewSearch,
 ) -> http.Response {
-  // One snapshot, so that a curator's change is seen whole or not at all. It ends before the search
-  // begins, which then holds no connection.
-  (decays, known, efficiencies) = db.snapshot(tx => {
+  table = load(member, table_id, new.detector)
+  http.json(200, request.compute(() => reply_to(new, table)))
+}
+
+// One snapshot, so that a curator's change is seen whole or not at all. It ends before the search
+// begins, which then holds no connection.
+fn load(member: Member, table_id: Int, detector_name: Text?) -> Table {
+  db.snapshot(tx => {
     decay_tables.check_exists(edit tx, member, table_id)
-    (
-      decay_rows.all(edit tx, member, table_id),
-      particles.load_all(edit tx, member, table_id),
-      new.detector.map(name => detectors.find(edit tx, member, table_id, name)),
-    )
+    Table {
+      decays: decay_rows.all(edit tx, member, table_id),
+      particles: particles.load_all(edit tx, member, table_id),
+      efficiencies: detector_name.map(name => detectors.find(edit tx, member, table_id, name)),
+    }
   })
-
-  body = request.compute(() => {
-    catalog = Catalog(known.by_id.values(), decays)
-    if catalog.find_repeat() is some(parent) {
-      fail repeated_decay(known.find(catalog.names[parent], "parent").id)
-    }
-
-    plain = question_of(new, known, catalog)
-    detector = efficiencies.map(rows => detector_of(rows, catalog))
-    question = if detector is some(named) { named.applied_to(plain) } else { plain }
-    if question.wanted.find_where(particle => question.invisible.has(particle)) is some(index) {
-      fail invisible_particle("final[{index}]")
-    }
-
-    answer = search.run(catalog, question) catch _ {
-      fail error.new(422, "There are too many routes. Raise the cutoff.", code: "too_wide")
-    }
-
-    observation = detector.map(named => named.observe(question, answer))
-    search_reply.encode(answer, observation, catalog.names, count.of(new.count))
-  })
-
-  http.json(200, body)
 }
 
-fn invisible_particle(field: Str) -> error.Error {
-  error.with_field(
-    error.new(422, "is invisible to this detector", code: "invisible_particle"),
-    field,
-  )
-}
-
-// The API refuses to add a decay twice, but Postgres doesn't.
-fn repeated_decay(parent_id: Int) -> error.Error {
-  error.conflict(
-    "Two of the decays with parent_id={parent_id} have the same products. Remove one.",
-    code: "duplicate_decay",
-  )
-}
-
-fn question_of(new: NewSearch, known: Roster, catalog: Catalog) -> Question {
-  Question {
-    start: catalog.position(known.find(new.start, "start").id),
-    wanted: known.find_all(new.final, "final").map(each => catalog.position(each.id)),
-    undecayed: known.find_all(new.undecayed, "undecayed").map(each => catalog.position(each.id)),
-    cutoff: new.cutoff,
+fn reply_to(new: NewSearch, table: Table) -> Text {
+  catalog = table.catalog()
+  detector = table.efficiencies.map(rows => detector_of(rows, catalog))
+  question = new.question(table.particles, catalog, detector)
+  answer = search.run(catalog, question) catch _ {
+    fail error.new(422, "There are too many routes. Raise the cutoff.", code: "too_wide")
   }
+
+  observation = detector.map(named => named.observe(question, answer))
+  search_reply.encode(answer, observation, catalog.names, count.of(new.count))
 }
 
-fn detector_of(rows: [detectors.SavedEfficiency], catalog: Catalog) -> Detector {
+// Fails with 409 if the table has a decay in it twice. The API refuses to add one, but Postgres
+// doesn't.
+fn Table.catalog(self) -> Catalog {
+  catalog = Catalog(@particles.by_id.values(), @decays)
+  if catalog.find_repeat() is some(parent) {
+    parent_id = @particles.find(catalog.names[parent], "parent").id
+    fail error.conflict(
+      "Two of the decays with parent_id={parent_id} have the same products. Remove one.",
+      code: "duplicate_decay",
+    )
+  }
+
+  catalog
+}
+
+fn detector_of(rows: [SavedEfficiency], catalog: Catalog) -> Detector {
   Detector {
     efficiencies: Map.of(rows, each => (catalog.position(each.particle_id), each.efficiency)),
   }
