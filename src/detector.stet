@@ -23,7 +23,7 @@ fn Detector.efficiency(self, particle: Int) -> Int {
 // Returns the same question, as it's asked of this detector.
 pub fn Detector.applied_to(self, plain: Question) -> Question {
   claim result.start == plain.start
-    and result.wanted == plain.wanted
+    and result.final == plain.final
     and result.cutoff == plain.cutoff
   claim every particle: Int {
     result.undecayed.has(particle)
@@ -41,7 +41,7 @@ pub fn Detector.applied_to(self, plain: Question) -> Question {
   }
 }
 
-// A listed route. `seen` is the weight of its happening with just the wanted particles detected.
+// A listed route. `seen` is the weight of its happening with just the final particles detected.
 pub data Sighting { route: Route, weight: Nat, undetected: Int?, invisible: List<Int>, seen: Nat }
 
 // `places` is for each `seen`. Each list has the likeliest to be seen first.
@@ -50,11 +50,11 @@ pub data Observation { places: Size, matches: List<Sighting>, lookalikes: List<S
 pub fn Detector.observe(self, question: Question, answer: Answer) -> Observation {
   proved require @is_asked_by(question)
   proved require answer.lists_only(question, 0)
-  claim result.places == answer.places + 18 * (question.wanted.size + 1)
+  claim result.places == answer.places + 18 * (question.final.size + 1)
 
   // Each route's `seen` is exact, and no more than its probability.
-  claim every sighting in result.matches { @is_right(sighting, question.wanted) }
-  claim every sighting in result.lookalikes { @is_right(sighting, question.wanted) }
+  claim every sighting in result.matches { @is_right(sighting, question.final) }
+  claim every sighting in result.lookalikes { @is_right(sighting, question.final) }
 
   // The detector loses no route, repeats none and changes no weight.
   claim is_permutation(
@@ -66,48 +66,48 @@ pub fn Detector.observe(self, question: Question, answer: Answer) -> Observation
     answer.lookalikes.map(found => (found.route, found.weight, some(found.undetected))),
   )
 
-  wanted = question.wanted
-  prove every found in answer.matches { @looks_like(found.route.leaves(), wanted, none) } by {
+  final = question.final
+  prove every found in answer.matches { @looks_like(found.route.leaves(), final, none) } by {
     visible_counts(question, found.route.leaves())
   }
 
   prove every found in answer.lookalikes {
-    @looks_like(found.route.leaves(), wanted, found.undetected)
+    @looks_like(found.route.leaves(), final, found.undetected)
   } by {
     visible_counts(question, found.route.leaves())
   }
 
   Observation {
-    places: answer.places + 18 * (wanted.size + 1),
+    places: answer.places + 18 * (final.size + 1),
     matches: most_seen_first(
-      answer.matches.map(found => @sight(found.route, found.weight, wanted, none))
+      answer.matches.map(found => @sight(found.route, found.weight, final, none))
     ),
     lookalikes: most_seen_first(
-      answer.lookalikes.map(found => @sight(found.route, found.weight, wanted, found.undetected))
+      answer.lookalikes.map(found => @sight(found.route, found.weight, final, found.undetected))
     ),
   }
 }
 
-// `seen` has 18 more places than `weight` for each wanted particle, and 18 for the undetected one.
-fn Detector.sight(self, route: Route, weight: Nat, wanted: [Int], undetected: Int?) -> Sighting {
-  proved require @looks_like(route.leaves(), wanted, undetected)
+// `seen` has 18 more places than `weight` for each final particle, and 18 for the undetected one.
+fn Detector.sight(self, route: Route, weight: Nat, final: [Int], undetected: Int?) -> Sighting {
+  proved require @looks_like(route.leaves(), final, undetected)
   claim result.route == route and result.weight == weight and result.undetected == undetected
-  claim @is_right(result, wanted)
+  claim @is_right(result, final)
 
   var chance = nat(certainty)
   if undetected is some(lost) {
     // Any one of its copies may be the one that's lost.
-    chance = nat(certainty - @efficiency(lost)).mul(nat(wanted.count(each => each == lost) + 1))
+    chance = nat(certainty - @efficiency(lost)).mul(nat(final.count(each => each == lost) + 1))
   }
 
-  for done, particle in wanted {
-    invariant chance.value() == @loss(wanted, undetected) * @all_detected(wanted[..done])
+  for done, particle in final {
+    invariant chance.value() == @loss(final, undetected) * @all_detected(final[..done])
 
     chance = chance.mul(nat(@efficiency(particle)))
   }
 
   ends = route.ends()
-  proof formula_is_right(self, ends, wanted, undetected, weight)
+  proof formula_is_right(self, ends, final, undetected, weight)
   invisible = ends.filter(particle => @efficiency(particle) == 0).sorted()
   Sighting { route, weight, undetected, invisible, seen: weight.mul(chance) }
 }

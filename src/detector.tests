@@ -10,21 +10,17 @@ fn catalog_of(decays: [(List<Int>, Fraction)]) -> Catalog {
   Catalog { names: ["A", "w", "x", "y", "z"], species }
 }
 
-fn Detector.search(self, catalog: Catalog, wanted: List<Int>) -> Observation {
-  question = @applied_to(Question { start: 0, wanted, cutoff: 0 })
+fn Detector.search(self, catalog: Catalog, final: List<Int>) -> Observation {
+  question = @applied_to(Question { start: 0, final, cutoff: 0 })
   @observe(question, search.run(catalog, question))
 }
 
 test "listed particles are left whole, apart from the starting kind, and those with 0 are invisible" {
   detector = Detector { efficiencies: Map.of_pairs([(0, 0), (1, 1), (2, 0), (3, 0.5)]) }
-  question = detector.applied_to(Question { start: 0, wanted: [3], undecayed: [4], cutoff: 0 })
+  question = detector.applied_to(Question { start: 0, final: [3], undecayed: [4], cutoff: 0 })
   expect question.undecayed.sorted() == [1, 2, 3, 4] and question.invisible == Set.of([0, 2])
-  expect detector.applied_to(Question {
-    start: 0,
-    wanted: [3],
-    undecayed: [0],
-    cutoff: 0,
-  }).undecayed.has(0)
+  expect detector.applied_to(Question { start: 0, final: [3], undecayed: [0], cutoff: 0 }).undecayed
+    .has(0)
 }
 
 test "lookalikes go by what's seen, then by probability, and then by route" {
@@ -53,8 +49,8 @@ test "the least efficiencies aren't rounded away" {
     efficiencies: Map.of_pairs([(1, 0.000000000000000001), (2, 0.999999999999999999)]),
   }
 
-  wanted = List.filled(search.max_wanted, 1)
-  observation = detector.search(catalog_of([(wanted + [2], 1)]), wanted)
+  final = List.filled(search.max_final, 1)
+  observation = detector.search(catalog_of([(final + [2], 1)]), final)
   expect exact.decimal(observation.lookalikes[0].seen, observation.places)
     == "0.{"0".repeat(18 * 33 - 1)}1"
 }
@@ -82,11 +78,11 @@ test "what's seen agrees with a plain model" (drawn: Ends, quarters: [Quarters; 
   }
 
   invisible = ends.filter(particle => quarters[particle - 1] == 0).sorted()
-  for wanted, chance in chances {
-    observation = detector.search(catalog_of([(ends, 1)]), wanted)
+  for final, chance in chances {
+    observation = detector.search(catalog_of([(ends, 1)]), final)
     found = observation.matches + observation.lookalikes
-    loses_few = wanted.size + invisible.size + 1 >= ends.size
-    expect found.size == Int(loses_few and not wanted.any(particle => invisible.has(particle)))
+    loses_few = final.size + invisible.size + 1 >= ends.size
+    expect found.size == Int(loses_few and not final.any(particle => invisible.has(particle)))
     for each in found {
       expect exact.decimal(each.seen, observation.places) == exact.decimal(nat(chance), 18)
       expect each.invisible == invisible

@@ -13,23 +13,23 @@ import ./proofs/pairing { Column, Share, permanent, removed }
 import ./route { Route, grown_is_sorted, grown_leaves, idle_swaps, swaps }
 import ./target
 
-pub const max_wanted = 32
+pub const max_final = 32
 
 // A route is followed while it has at most this many ends, which is what Route.orderings allows.
 // Only invisible particles let a longer one be of interest.
-const max_ends = max_wanted + 1
+const max_ends = max_final + 1
 
 pub type Cutoff = Decimal(18) where 0 <= it <= 1
 
-// Stable particles don't decay, and nor do those in `wanted` or `undecayed`. Ends that are
-// `invisible` don't count toward a match or a lookalike.
+// A particle is left whole, and doesn't decay, if it's stable or is in `final` or `undecayed`. Ends
+// that are `invisible` don't count toward a match or a lookalike.
 pub data Question {
   start: Int,
-  wanted: List<Int>,
+  final: List<Int>,
   undecayed: List<Int> = [],
   invisible: Set<Int> = Set(),
   cutoff: Cutoff,
-} where wanted.size <= max_wanted
+} where final.size <= max_final
 
 fn Question.visible(self, take ends: List<Int>) -> List<Int> {
   claim result == visible_of(self, ends)
@@ -103,19 +103,19 @@ data Tally { weight: Nat, met: i128 }
 
 type Weights = Map<Outcome, Tally>
 
-// What stays the same throughout a search. `is_final` has an item for each particle.
+// What stays the same throughout a search. `left_whole` has an item for each particle.
 // With `can_vanish`, a particle that's still to decay may leave no visible end.
 type Search {
   catalog: read Catalog,
   question: read Question,
-  is_final: List<Bool>,
+  left_whole: List<Bool>,
   can_vanish: Bool,
   limits: Limits,
 }
   claim @can_vanish == has_invisible_ends(@catalog, @question)
-  claim @is_final.size == @catalog.species.size
-  claim every particle, is_final in @is_final {
-    is_final == is_left_whole(@catalog, @question, particle)
+  claim @left_whole.size == @catalog.species.size
+  claim every particle, is_whole in @left_whole {
+    is_whole == is_left_whole(@catalog, @question, particle)
   }
 
 pub fn run(catalog: Catalog, question: Question, limits: Limits = Limits {}) -> Answer {
@@ -159,9 +159,9 @@ pub fn run(catalog: Catalog, question: Question, limits: Limits = Limits {}) -> 
   // With no cutoff, nothing is dropped.
   claim if succeeds and question.cutoff == 0 { result.below_cutoff.value() == 0 }
 
-  is_final = final_particles(catalog, question)
-  can_vanish = question.invisible.any(particle => is_final[particle])
-  search = Search { catalog, question, is_final, can_vanish, limits }
+  left_whole = which_are_left_whole(catalog, question)
+  can_vanish = question.invisible.any(particle => left_whole[particle])
+  search = Search { catalog, question, left_whole, can_vanish, limits }
 
   // `least` is the cutoff, as a weight.
   var weights = Weights(), places: Size = 18, least = nat(question.cutoff.units), work = 0
@@ -192,23 +192,23 @@ pub fn run(catalog: Catalog, question: Question, limits: Limits = Limits {}) -> 
   answer
 }
 
-fn final_particles(catalog: Catalog, question: Question) -> List<Bool> {
+fn which_are_left_whole(catalog: Catalog, question: Question) -> List<Bool> {
   claim result.size == catalog.species.size
-  claim every particle, is_final in result {
-    is_final == is_left_whole(catalog, question, particle)
+  claim every particle, is_whole in result {
+    is_whole == is_left_whole(catalog, question, particle)
   }
 
-  var is_final = catalog.species.map(species => species.is_stable)
-  named = question.wanted + question.undecayed
+  var left_whole = catalog.species.map(species => species.is_stable)
+  named = question.final + question.undecayed
   for done, particle in named {
-    invariant every each in 0..is_final.size {
-      is_final[each] == (catalog.species[each].is_stable or named[..done].has(each))
+    invariant every each in 0..left_whole.size {
+      left_whole[each] == (catalog.species[each].is_stable or named[..done].has(each))
     }
 
-    is_final[particle] = true
+    left_whole[particle] = true
   }
 
-  is_final
+  left_whole
 }
 
 pub fn nat(number: Int) -> Nat { Nat.from_u64(u64(number)) }
@@ -217,7 +217,7 @@ fn Search.is_unfinished(self, outcome: Outcome) -> Bool {
   claim result
     == (outcome is :followed(route) and not is_finished(@catalog, @question, route.leaves()))
 
-  outcome is :followed(route) and route.ends().any(particle => not @is_final[particle])
+  outcome is :followed(route) and route.ends().any(particle => not @left_whole[particle])
 }
 
 // The new weights, and `least`, have 18 more places than the old.
@@ -426,7 +426,7 @@ fn Search.branches(self, outcome: Outcome, edit work: Int) -> List<Branch> {
 
   if outcome is :followed(route) {
     ends = route.ends()
-    if ends.first_where(particle => not @is_final[particle]) is some(parent) {
+    if ends.first_where(particle => not @left_whole[particle]) is some(parent) {
       if ends.size > max_ends { fail TooWide {} }
       work += @catalog.species[parent].channels.sum(channel => ends.size + channel.products.size)
       return @decays(route, ends, parent)
@@ -450,7 +450,7 @@ fn Search.decays(self, route: Route, ends: [Int], parent: Int) -> List<Branch> {
 
   species = @catalog.species[parent]
   unlisted = species.unlisted()
-  settled = ends.filter(particle => @is_final[particle])
+  settled = ends.filter(particle => @left_whole[particle])
 
   var branches = List<Branch>(), ruled_out = 0
   for done, channel in species.channels {
@@ -519,14 +519,14 @@ fn Search.is_ruled_out(self, end_count: Int, settled: [Int], products: [Int]) ->
     settled + settled_of(@catalog, @question, products),
   )
 
-  now_settled = settled + products.filter(particle => @is_final[particle])
+  now_settled = settled + products.filter(particle => @left_whole[particle])
   has_ended = now_settled.size == end_count
   visible = @question.visible(now_settled)
-  if has_ended { return target.judge(visible, @question.wanted) is :other }
+  if has_ended { return target.judge(visible, @question.final) is :other }
   target.is_out_of_reach(
     if @can_vanish { visible.size } else { end_count },
     visible,
-    @question.wanted,
+    @question.final,
   )
 }
 
@@ -584,7 +584,7 @@ fn Search.sort_out(self, weights: Weights, places: Size, least: Nat) -> Answer {
       :other => answer.other = answer.other.add(weight)
       :below_cutoff => answer.below_cutoff = answer.below_cutoff.add(weight)
       :missing(particle) => answer.gaps.push(Gap { particle, weight })
-      :followed(route) => match target.judge(@question.visible(route.ends()), @question.wanted) {
+      :followed(route) => match target.judge(@question.visible(route.ends()), @question.final) {
         :other => answer.other = answer.other.add(weight)
         _ if weight.compare(least) < 0 => answer.below_cutoff = answer.below_cutoff.add(weight)
         :exact => answer.matches.push(Match { route, weight })

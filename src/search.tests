@@ -20,10 +20,10 @@ fn catalog_of(decays: [(Str, Fraction)]) -> Catalog {
   Catalog { names: letters.bytes.map(letter => "{Char(letter)}"), species }
 }
 
-fn from_a(wanted: Str, cutoff: Cutoff = 0, undecayed: Str = "", invisible: Str = "") -> Question {
+fn from_a(final: Str, cutoff: Cutoff = 0, undecayed: Str = "", invisible: Str = "") -> Question {
   Question {
     start: 0,
-    wanted: positions(wanted),
+    final: positions(final),
     undecayed: positions(undecayed),
     invisible: Set.of(positions(invisible)),
     cutoff,
@@ -79,7 +79,7 @@ test "different trees of the same decays stay apart" {
   ]
 }
 
-test "a particle that's wanted, or listed as undecayed, is left whole" {
+test "a particle that's listed as final or as undecayed is left whole" {
   decays: List<(Str, Fraction)> = [("ABxy", 1), ("Bzz", 1)]
   expect lines(decays, from_a("Bxy")) == ["A -> B x y: 1"]
   expect lines(decays, from_a("xy")) == ["other: 1"]
@@ -95,7 +95,7 @@ test "a table that goes round in circles is searched to the end, even with no cu
 }
 
 test "the longest and least likely route isn't rounded away" {
-  found = lines([("AAx", 0.000000000000000001), ("Axy", 0.1)], from_a("x".repeat(max_wanted)))
+  found = lines([("AAx", 0.000000000000000001), ("Axy", 0.1)], from_a("x".repeat(max_final)))
   expect found[0].ends_with("less y: 0.{"0".repeat(18 * 31)}1")
 }
 
@@ -218,16 +218,16 @@ fn trees(decays: [(Str, Fraction)], whole: Str, particle: u8, room: Int) -> List
 // table mustn't go round in circles.
 fn model(
   decays: [(Str, Fraction)],
-  wanted: Str,
+  final: Str,
   undecayed: Str,
   invisible: Str = "",
 ) -> Map<(Text, Text), Chance> {
   var found = Map<(Text, Text), Chance>()
-  room = if invisible.is_empty() { wanted.size + 1 } else { 99 }
-  for tree in trees(decays, wanted + undecayed, 'A', room) {
+  room = if invisible.is_empty() { final.size + 1 } else { 99 }
+  for tree in trees(decays, final + undecayed, 'A', room) {
     visible = tree.ends.bytes.filter(letter => not invisible.has(letter))
     for undetected in ["", "A", "B", "C", "x", "y"] {
-      if visible.sorted() == (wanted + undetected).bytes.sorted() {
+      if visible.sorted() == (final + undetected).bytes.sorted() {
         found.get_or_insert((copy tree.text, copy undetected), 0) += tree.probability
       }
     }
@@ -256,12 +256,12 @@ fn as_in_model(route: Route, names: [Text]) -> Text {
   read_tree(edit words)
 }
 
-fn expect_as_model(decays: [(Str, Fraction)], wanted: Str, undecayed: Str, invisible: Str = "") {
-  (catalog, all) = (catalog_of(decays), model(decays, wanted, undecayed, invisible))
+fn expect_as_model(decays: [(Str, Fraction)], final: Str, undecayed: Str, invisible: Str = "") {
+  (catalog, all) = (catalog_of(decays), model(decays, final, undecayed, invisible))
 
   // Each route's own probability is a cutoff that it has to pass by a tie.
   for cutoff in Set.of(all.values().first_items(6) + [0, 0.05]) {
-    answer = run(catalog, from_a(wanted, Cutoff.units(cutoff.units), undecayed, invisible))
+    answer = run(catalog, from_a(final, Cutoff.units(cutoff.units), undecayed, invisible))
     listed = answer.matches.map(found => (found.route, "", found.weight))
       + answer.lookalikes.map(found => {
         (found.route, catalog.names[found.undetected][..], found.weight)
@@ -313,8 +313,8 @@ test "a search agrees with the model on generated tables" (drawn: [Drawn; 12], k
   set_time_limit(120s)
   table = table_of(drawn)
   decays = table.map(decay => (decay.0[..], decay.1))
-  for wanted in ["xy", "xxy", "Bxy", "xxyy"] {
-    expect_as_model(decays, wanted, if keeps_c { "C" } else { "" })
+  for final in ["xy", "xxy", "Bxy", "xxyy"] {
+    expect_as_model(decays, final, if keeps_c { "C" } else { "" })
   }
 }
 
@@ -338,8 +338,8 @@ test "a search with invisible particles agrees with the model on generated table
   set_time_limit(120s)
   table = table_without_circles(drawn)
   decays = table.map(decay => (decay.0[..], decay.1))
-  for (wanted, invisible) in [("x", "y"), ("xx", "y"), ("xxx", "Cy"), ("Bx", "Ay"), ("xy", "C")] {
-    expect_as_model(decays, wanted, if keeps_c { "C" } else { "" }, invisible)
+  for (final, invisible) in [("x", "y"), ("xx", "y"), ("xxx", "Cy"), ("Bx", "Ay"), ("xy", "C")] {
+    expect_as_model(decays, final, if keeps_c { "C" } else { "" }, invisible)
   }
 }
 
@@ -389,18 +389,18 @@ test "a search agrees with the model on wide decays, with up to 17 final particl
   set_time_limit(120s)
   table = wide.decays()
   size = max(2 * (wide.bs + wide.cs) + extra - 1, 2)
-  wanted = "x".repeat(min(xs, size)) + "y".repeat(max(size - xs, 0))
-  expect_as_model(table.map(decay => (decay.0[..], decay.1)), wanted, "")
+  final = "x".repeat(min(xs, size)) + "y".repeat(max(size - xs, 0))
+  expect_as_model(table.map(decay => (decay.0[..], decay.1)), final, "")
 }
 
 test "a route of 32 final particles passes a cutoff by a tie, and fails the next one up" {
   // The route has 12,870 orderings, and each is far below the cutoff.
   twins = "A" + "B".repeat(16)
   decays: List<(Str, Fraction)> = [(twins[..], 1), ("Bxx", 0.5), ("Byy", 0.5)]
-  wanted = "x".repeat(16) + "y".repeat(16)
+  final = "x".repeat(16) + "y".repeat(16)
   tie: Cutoff = 0.196380615234375
-  expect lines(decays, from_a(wanted, tie))[0].ends_with("]: 0.196380615234375")
-  expect run(catalog_of(decays), from_a(wanted, Cutoff.units(tie.units + 1))).matches.is_empty()
+  expect lines(decays, from_a(final, tie))[0].ends_with("]: 0.196380615234375")
+  expect run(catalog_of(decays), from_a(final, Cutoff.units(tie.units + 1))).matches.is_empty()
 }
 
 // ## The remainder
@@ -442,11 +442,11 @@ fn expect_remainder_covers(
   }
 
   cutoff = Cutoff.units(percent * (certainty / 100))
-  for wanted in searches {
-    answer = run(catalog_of(known), from_a(wanted, cutoff, "", invisible))
+  for final in searches {
+    answer = run(catalog_of(known), from_a(final, cutoff, "", invisible))
     totals = answer.totals()
     listed = as_chance(totals.matches.add(totals.lookalikes), answer)
-    truth = model(all, wanted, "", invisible).values().sum()
+    truth = model(all, final, "", invisible).values().sum()
     expect listed <= truth and truth <= listed + as_chance(totals.remainder, answer)
   }
 }

@@ -8,12 +8,12 @@ import ./detector { Detector }
 import ./particles { Name, Roster }
 import ./search { Cutoff, Question }
 
-type Wanted = List<Name> where 1 <= it.size <= search.max_wanted
+type FinalNames = List<Name> where 1 <= it.size <= search.max_final
 
 // `count` is how many starting particles there are.
 pub data NewSearch {
   start: Name,
-  final: Wanted,
+  final: FinalNames,
   cutoff: Cutoff,
   count: WrittenCount = json.Number.from_int(1),
   undecayed: List<Name> = [],
@@ -27,13 +27,13 @@ pub NewSearch is Json
 pub fn NewSearch.question(self, known: Roster, catalog: Catalog, detector: Detector?) -> Question {
   plain = Question {
     start: catalog.position(known.find(@start, "start").id),
-    wanted: known.find_all(@final, "final").map(each => catalog.position(each.id)),
+    final: known.find_all(@final, "final").map(each => catalog.position(each.id)),
     undecayed: known.find_all(@undecayed, "undecayed").map(each => catalog.position(each.id)),
     cutoff: @cutoff,
   }
 
   question = if detector is some(named) { named.applied_to(plain) } else { plain }
-  if question.wanted.find_where(particle => question.invisible.has(particle)) is some(index) {
+  if question.final.find_where(particle => question.invisible.has(particle)) is some(index) {
     fail invisible_particle("final[{index}]")
   }
 

@@ -21,13 +21,13 @@ spec fn Answer.whole(self) -> Int {
 // Whether each route that's listed is what it's said to be, and weighs at least `least`.
 pub spec fn Answer.lists_only(self, question: Question, least: Int) -> Bool {
   (every found in @matches {
-    target.is_same(visible_of(question, found.route.leaves()), question.wanted)
+    target.is_same(visible_of(question, found.route.leaves()), question.final)
       and found.weight.value() >= least
   })
     and every found in @lookalikes {
       target.is_same(
         visible_of(question, found.route.leaves()),
-        question.wanted + [found.undetected],
+        question.final + [found.undetected],
       ) and found.weight.value() >= least
     }
 }
@@ -36,7 +36,7 @@ pub spec fn Answer.lists_only(self, question: Question, least: Int) -> Bool {
 
 spec fn is_left_whole(catalog: Catalog, question: Question, particle: Int) -> Bool {
   (catalog.species.get(particle) is some(species) and species.is_stable)
-    or question.wanted.has(particle)
+    or question.final.has(particle)
     or question.undecayed.has(particle)
 }
 
@@ -97,9 +97,9 @@ spec fn has_invisible_ends(catalog: Catalog, question: Question) -> Bool {
 // lookalike, or is sure to have two visible particles too many.
 spec fn is_hopeless(catalog: Catalog, question: Question, end_count: Int, settled: [Int]) -> Bool {
   visible = visible_of(question, settled)
-  if settled.size == end_count { return not target.is_of_interest(visible, question.wanted) }
+  if settled.size == end_count { return not target.is_of_interest(visible, question.final) }
   fewest = if has_invisible_ends(catalog, question) { visible.size } else { end_count }
-  fewest > question.wanted.size + 1 or target.has_two_unwanted(visible, question.wanted)
+  fewest > question.final.size + 1 or target.has_two_spare(visible, question.final)
 }
 
 spec fn is_other(catalog: Catalog, question: Question, route: Route) -> Bool {
@@ -117,7 +117,7 @@ pub proof fn other_stays_other(
 ) {
   require is_other(catalog, question, route)
   claim if is_finished(catalog, question, route.leaves()) {
-    not target.is_of_interest(visible_of(question, route.leaves()), question.wanted)
+    not target.is_of_interest(visible_of(question, route.leaves()), question.final)
   }
 
   claim if route.leaves().has(parent)

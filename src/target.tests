@@ -1,4 +1,4 @@
-test "a match has the wanted particles in any order, and a lookalike has one more" {
+test "a match has the final particles in any order, and a lookalike has one more" {
   expect judge([2, 1, 2], [1, 2, 2]) == :exact
   expect judge([2, 3, 1], [1, 2]) == :lookalike(3)
   expect judge([2, 1, 2], [1, 2]) == :lookalike(2)
@@ -20,8 +20,8 @@ type Kind = Int where 0 <= it <= 2
 test "no part of a match or a lookalike is out of reach" (settled: List<Kind>, later: List<Kind>) {
   ends = (settled + later).map(kind => Int(kind))
   for undetected in 0..ends.size {
-    wanted = ends[..undetected] + ends[undetected + 1..]
-    expect not is_out_of_reach(ends.size, ends[..settled.size], wanted)
+    final = ends[..undetected] + ends[undetected + 1..]
+    expect not is_out_of_reach(ends.size, ends[..settled.size], final)
   }
 
   expect not is_out_of_reach(ends.size, ends[..settled.size], ends)

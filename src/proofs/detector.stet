@@ -1,12 +1,12 @@
 // Why the formula for what's seen gives the true chance.
 part of detector
 
-// The visible ends are the wanted particles, and any undetected one.
-spec fn Detector.looks_like(self, ends: [Int], wanted: [Int], undetected: Int?) -> Bool {
-  (every kind in wanted { Int.min_value() <= kind <= Int.max_value() })
+// The visible ends are the final particles, and any undetected one.
+spec fn Detector.looks_like(self, ends: [Int], final: [Int], undetected: Int?) -> Bool {
+  (every kind in final { Int.min_value() <= kind <= Int.max_value() })
     and (if undetected is some(lost) { ends.has(lost) })
     and every kind: Int {
-      wanted.count_of(kind) + Int(undetected == kind)
+      final.count_of(kind) + Int(undetected == kind)
         == if @units(kind) == 0 { 0 } else { ends.count_of(kind) }
     }
 }
@@ -18,9 +18,9 @@ spec fn Detector.all_detected(self, particles: [Int]) -> Int {
   @all_detected(particles[..particles.size - 1]) * @units(last)
 }
 
-spec fn Detector.loss(self, wanted: [Int], undetected: Int?) -> Int {
+spec fn Detector.loss(self, final: [Int], undetected: Int?) -> Int {
   lost = undetected else return certainty
-  (certainty - @units(lost)) * (wanted.count_of(lost) + 1)
+  (certainty - @units(lost)) * (final.count_of(lost) + 1)
 }
 
 proof fn detected_without(detector: Detector, particles: [Int], at: Int) {
@@ -34,40 +34,40 @@ proof fn detected_without(detector: Detector, particles: [Int], at: Int) {
   detected_without(detector, particles[..last], at)
 }
 
-proof fn too_few_are_never_seen(detector: Detector, ends: [Int], wanted: [Int], kind: Int) {
-  require ends.count_of(kind) < wanted.count_of(kind)
+proof fn too_few_are_never_seen(detector: Detector, ends: [Int], final: [Int], kind: Int) {
+  require ends.count_of(kind) < final.count_of(kind)
   decreases ends.size
-  claim detector.chance_to_see(ends, wanted) == 0
+  claim detector.chance_to_see(ends, final) == 0
 
   last = ends.last() else return
-  too_few_are_never_seen(detector, ends[..ends.size - 1], wanted, kind)
-  at = wanted.find_where(each => each == last) else return
-  too_few_are_never_seen(detector, ends[..ends.size - 1], wanted.without(at), kind)
+  too_few_are_never_seen(detector, ends[..ends.size - 1], final, kind)
+  at = final.find_where(each => each == last) else return
+  too_few_are_never_seen(detector, ends[..ends.size - 1], final.without(at), kind)
 }
 
-proof fn at_most_certain(detector: Detector, ends: [Int], wanted: [Int]) {
+proof fn at_most_certain(detector: Detector, ends: [Int], final: [Int]) {
   decreases ends.size
-  claim 0 <= detector.chance_to_see(ends, wanted) <= power(certainty, ends.size)
+  claim 0 <= detector.chance_to_see(ends, final) <= power(certainty, ends.size)
 
   last = ends.last() else return
   others = ends[..ends.size - 1]
   most = power(certainty, others.size)
-  at_most_certain(detector, others, wanted)
-  mul_monotonic(detector.chance_to_see(others, wanted), most, certainty - detector.units(last))
-  at = wanted.find_where(each => each == last) else return
-  at_most_certain(detector, others, wanted.without(at))
+  at_most_certain(detector, others, final)
+  mul_monotonic(detector.chance_to_see(others, final), most, certainty - detector.units(last))
+  at = final.find_where(each => each == last) else return
+  at_most_certain(detector, others, final.without(at))
 }
 
 // Both sides have the same denominator.
-spec fn Detector.has_formula(self, ends: [Int], wanted: [Int], undetected: Int?) -> Bool {
-  @chance_to_see(ends, wanted) * power(certainty, wanted.size + 1)
-    == @loss(wanted, undetected) * @all_detected(wanted) * power(certainty, ends.size)
+spec fn Detector.has_formula(self, ends: [Int], final: [Int], undetected: Int?) -> Bool {
+  @chance_to_see(ends, final) * power(certainty, final.size + 1)
+    == @loss(final, undetected) * @all_detected(final) * power(certainty, ends.size)
 }
 
-proof fn formula_holds(detector: Detector, ends: [Int], wanted: [Int], undetected: Int?) {
-  require detector.looks_like(ends, wanted, undetected)
+proof fn formula_holds(detector: Detector, ends: [Int], final: [Int], undetected: Int?) {
+  require detector.looks_like(ends, final, undetected)
   decreases ends.size
-  claim detector.has_formula(ends, wanted, undetected)
+  claim detector.has_formula(ends, final, undetected)
 
   if ends.size == 0 { return }
 
@@ -80,52 +80,52 @@ proof fn formula_holds(detector: Detector, ends: [Int], wanted: [Int], undetecte
   }
 
   if detector.units(last) == 0 {
-    formula_holds(detector, others, wanted, undetected)
+    formula_holds(detector, others, final, undetected)
     return
   }
 
   // The last end can be missed only if it's of the undetected kind.
   if undetected == last {
-    formula_holds(detector, others, wanted, none)
+    formula_holds(detector, others, final, none)
   } else {
-    too_few_are_never_seen(detector, others, wanted, last)
+    too_few_are_never_seen(detector, others, final, last)
   }
 
-  if wanted.find_where(each => each == last) is some(at) {
-    fewer = wanted.without(at)
+  if final.find_where(each => each == last) is some(at) {
+    fewer = final.without(at)
 
-    // The same goes for what's wanted, so the other ends look like the rest of it.
+    // The same goes for the final particles, so the other ends look like the rest of them.
     prove every kind: Int {
-      wanted.count_of(kind) == fewer.count_of(kind) + Int(kind == last)
+      final.count_of(kind) == fewer.count_of(kind) + Int(kind == last)
     }
 
     formula_holds(detector, others, fewer, undetected)
-    detected_without(detector, wanted, at)
-    prove detector.loss(wanted, undetected)
+    detected_without(detector, final, at)
+    prove detector.loss(final, undetected)
       == detector.loss(fewer, undetected)
         + Int(undetected == last) * (certainty - detector.units(last))
 
-    // The last end is missed and the others give all that's wanted, or else it's detected.
-    prove detector.chance_to_see(ends, wanted)
-      == (certainty - detector.units(last)) * detector.chance_to_see(others, wanted)
+    // The last end is missed and the others give all of `final`, or else it's detected.
+    prove detector.chance_to_see(ends, final)
+      == (certainty - detector.units(last)) * detector.chance_to_see(others, final)
         + detector.units(last) * detector.chance_to_see(others, fewer)
     missed_or_detected(
       detector.units(last),
-      detector.chance_to_see(others, wanted),
+      detector.chance_to_see(others, final),
       detector.chance_to_see(others, fewer),
       Int(undetected == last),
       detector.loss(fewer, undetected),
       detector.all_detected(fewer),
-      power(certainty, wanted.size),
+      power(certainty, final.size),
       power(certainty, others.size),
     )
   } else {
-    // A visible end that isn't wanted can only be the undetected one.
-    prove wanted.count_of(last) == 0 and undetected == last
+    // A visible end that isn't in `final` can only be the undetected one.
+    prove final.count_of(last) == 0 and undetected == last
   }
 }
 
-// The algebra of that step, for a last end that's wanted. `is_lost` is 1 if it may be missed.
+// The algebra of that step, for a last end that's in `final`. `is_lost` is 1 if it may be missed.
 proof fn missed_or_detected(
   units: Int,
   if_missed: Int,
@@ -133,29 +133,29 @@ proof fn missed_or_detected(
   is_lost: Int,
   loss: Int,
   rest: Int,
-  wanted_scale: Int,
+  final_scale: Int,
   ends_scale: Int,
 ) {
-  require if_missed * wanted_scale == is_lost * rest * units * ends_scale
-  require if_detected * wanted_scale == loss * rest * ends_scale
-  claim ((certainty - units) * if_missed + units * if_detected) * (certainty * wanted_scale)
+  require if_missed * final_scale == is_lost * rest * units * ends_scale
+  require if_detected * final_scale == loss * rest * ends_scale
+  claim ((certainty - units) * if_missed + units * if_detected) * (certainty * final_scale)
     == (loss + is_lost * (certainty - units)) * (rest * units) * (certainty * ends_scale)
 }
 
 proof fn formula_is_right(
   detector: Detector,
   ends: [Int],
-  wanted: [Int],
+  final: [Int],
   undetected: Int?,
   weight: Nat,
 ) {
-  require detector.looks_like(ends, wanted, undetected)
+  require detector.looks_like(ends, final, undetected)
 
-  spec seen = weight.value() * (detector.loss(wanted, undetected) * detector.all_detected(wanted))
-  spec whole = weight.value() * power(certainty, wanted.size + 1)
-  claim seen * power(certainty, ends.size) == whole * detector.chance_to_see(ends, wanted)
+  spec seen = weight.value() * (detector.loss(final, undetected) * detector.all_detected(final))
+  spec whole = weight.value() * power(certainty, final.size + 1)
+  claim seen * power(certainty, ends.size) == whole * detector.chance_to_see(ends, final)
   claim seen <= whole
 
-  formula_holds(detector, ends, wanted, undetected)
-  at_most_certain(detector, ends, wanted)
+  formula_holds(detector, ends, final, undetected)
+  at_most_certain(detector, ends, final)
 }

@@ -78,13 +78,12 @@ proof fn visible_grows(question: Question, fewer: [Int], more: [Int]) {
   spec after = visible_of(question, more)
   claim before.size <= after.size
   claim every kind in before { before.count_of(kind) <= after.count_of(kind) }
-  claim if target.has_two_unwanted(before, question.wanted) {
-    target.has_two_unwanted(after, question.wanted)
-      and not target.is_of_interest(after, question.wanted)
+  claim if target.has_two_spare(before, question.final) {
+    target.has_two_spare(after, question.final) and not target.is_of_interest(after, question.final)
   }
 
   target.fits_in(before, after)
-  target.unwanted_stay(before, after, question.wanted)
+  target.spares_stay(before, after, question.final)
 }
 
 proof fn settled_are_visible(catalog: Catalog, question: Question, ends: [Int]) {
@@ -268,7 +267,7 @@ proof fn finished_outcome(catalog: Catalog, question: Question, outcome: Outcome
   claim if outcome is :followed(route) {
     is_finished(catalog, question, route.leaves())
       and is_other(catalog, question, route)
-        == not target.is_of_interest(visible_of(question, route.leaves()), question.wanted)
+        == not target.is_of_interest(visible_of(question, route.leaves()), question.final)
   }
 }
 

@@ -1,30 +1,30 @@
-// Lemmas about unwanted particles.
+// Lemmas about spare particles, which are those beyond the final ones.
 part of target
 
-// More particles don't make up for two unwanted ones.
-pub proof fn unwanted_stay(settled: [Int], ends: [Int], wanted: [Int]) {
+// More particles don't make up for two spare ones.
+pub proof fn spares_stay(settled: [Int], ends: [Int], final: [Int]) {
   require every kind in settled { settled.count_of(kind) <= ends.count_of(kind) }
-  claim if has_two_unwanted(settled, wanted) {
-    has_two_unwanted(ends, wanted) and not is_of_interest(ends, wanted)
+  claim if has_two_spare(settled, final) {
+    has_two_spare(ends, final) and not is_of_interest(ends, final)
   }
 
   prove every first in settled {
     every second in settled {
-      if are_unwanted(first, second, settled, wanted) {
-        has_two_unwanted(ends, wanted) and not is_of_interest(ends, wanted)
+      if are_spare(first, second, settled, final) {
+        has_two_spare(ends, final) and not is_of_interest(ends, final)
       }
     }
   } by {
-    two_are_too_many(first, second, ends, wanted)
+    two_are_too_many(first, second, ends, final)
   }
 }
 
-proof fn two_are_too_many(first: Int, second: Int, ends: [Int], wanted: [Int]) {
-  require are_unwanted(first, second, ends, wanted)
-  claim has_two_unwanted(ends, wanted) and not is_of_interest(ends, wanted)
+proof fn two_are_too_many(first: Int, second: Int, ends: [Int], final: [Int]) {
+  require are_spare(first, second, ends, final)
+  claim has_two_spare(ends, final) and not is_of_interest(ends, final)
 
-  if is_of_interest(ends, wanted) {
-    more = wanted + [first, second]
+  if is_of_interest(ends, final) {
+    more = final + [first, second]
 
     fits_in(more, ends)
   }
