@@ -8,7 +8,7 @@ import server/http { Created }
 import server/row
 import server/verbs { Verbs }
 import ./access { Admin, Role, Token }
-import ./api { Added, Paging }
+import ./api { Added, Label, Paging }
 
 pub fn add_routes(edit router: http.Router<Token>) {
   router.read("GET /accounts", list_accounts)
@@ -19,9 +19,7 @@ pub fn add_routes(edit router: http.Router<Token>) {
   router.change("POST /accounts/:id/token", replace_token, key: :ignored)
 }
 
-type Name = Text where 1 <= it.char_count() <= 100
-
-data NewAccount is Json { name: Name, role: Role }
+data NewAccount is Json { name: Label, role: Role }
 data Account is Json, Row { id: Int, name: Text, role: Role }
 
 fn list_accounts(admin: Admin, request: http.Request, paging: Paging) -> Page<Account> {

@@ -7,6 +7,9 @@ import server/db
 import server/http
 import server/owned
 
+// The name of a table, a detector or an account.
+pub type Label = Text where 1 <= it.char_count() <= 100
+
 // The reply to a request that adds something.
 pub data Added { id: Int }
 pub Added is Json

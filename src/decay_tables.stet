@@ -8,7 +8,7 @@ import server/http { Created }
 import server/row
 import server/verbs { Verbs }
 import ./access { Curator, Member, Token, WaitingCurator }
-import ./api { Added, Paging }
+import ./api { Added, Label, Paging }
 
 pub fn add_routes(edit router: http.Router<Token>) {
   router.read("GET /tables", list_tables)
@@ -22,9 +22,7 @@ pub fn add_routes(edit router: http.Router<Token>) {
 
 const max_tables = 1_000
 
-pub type TableName = Text where 1 <= it.char_count() <= 100
-
-data NewTable is Json { name: TableName }
+data NewTable is Json { name: Label }
 data DecayTable is Json, Row { id: Int, name: Text }
 
 // Fails with 404 if there's no such table.

@@ -7,8 +7,8 @@ import server/http { Created }
 import server/row
 import server/verbs { Verbs }
 import ./access { Curator, Member, Token }
-import ./api { Added, Paging }
-import ./decay_tables { TableName }
+import ./api { Added, Label, Paging }
+import ./decay_tables
 import ./detector { Efficiency }
 import ./particles { Name }
 
@@ -28,10 +28,10 @@ const max_per_table = 100
 // Each key is a particle's name.
 type Efficiencies = Map<Name, Efficiency>
 
-data NewDetector is Json { name: TableName, efficiencies: Efficiencies }
+data NewDetector is Json { name: Label, efficiencies: Efficiencies }
 data DetectorView is Json { id: Int, name: Text, efficiencies: Map<Text, Efficiency> }
 
-data Changes { name: TableName?, efficiencies: Efficiencies? }
+data Changes { name: Label?, efficiencies: Efficiencies? }
 Changes is Json { null_is_none = false }
 
 data SavedDetector is Row { id: Int, name: Text }

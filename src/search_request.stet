@@ -1,9 +1,9 @@
 // A search's body, and the question that it asks of a table.
 import error
 import json { Json }
+import ./api { Label }
 import ./catalog { Catalog }
 import ./count { WrittenCount }
-import ./decay_tables { TableName }
 import ./detector { Detector }
 import ./particles { Name, Roster }
 import ./search { Cutoff, Question }
@@ -17,7 +17,7 @@ pub data NewSearch {
   cutoff: Cutoff,
   count: WrittenCount = json.Number.from_int(1),
   undecayed: List<Name> = [],
-  detector: TableName? = none,
+  detector: Label? = none,
 }
 
 pub NewSearch is Json
