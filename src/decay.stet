@@ -2,11 +2,18 @@
 import sql { Row }
 import ./particles { Particle }
 
+pub type Probability = Decimal(18) where 0 <= it <= 1
+
 // The probability that a particle decays in one particular way.
 pub type Fraction = Decimal(18) where 0 < it <= 1
 
+// The decimal places of those two types, which a Decimal needs written out.
+pub const unit_places = 18
+
 // The probability 1, in a Fraction's units.
-pub const certainty = 1_000_000_000_000_000_000
+pub const certainty = 10.pow(unit_places)
+
+expect Probability(1).units == certainty and Fraction(1).units == certainty
 
 // A decay as it's stored. `products` has a particle's id once for each copy of it.
 pub data SavedDecay { id: Int, parent_id: Int, products: List<Int>, probability: Fraction }

@@ -2,13 +2,13 @@
 part detector_spec, proofs/detector
 
 import big { Nat, power }
-import ./decay { certainty }
+import ./decay { Probability, certainty, unit_places }
 import ./route { Route }
 import ./search { Answer, Question, nat, visible_counts, visible_of }
 import ./target
 
 // The chance of detecting one copy of a particle.
-pub type Efficiency = Decimal(18) where 0 <= it <= 1
+pub type Efficiency = Probability
 
 // Each key is a particle's position in a catalog.
 pub data Detector { efficiencies: Map<Int, Efficiency> }
@@ -50,7 +50,7 @@ pub data Observation { places: Size, matches: List<Sighting>, lookalikes: List<S
 pub fn Detector.observe(self, question: Question, answer: Answer) -> Observation {
   proved require @is_asked_by(question)
   proved require answer.lists_only(question, 0)
-  claim result.places == answer.places + 18 * (question.final.size + 1)
+  claim result.places == answer.places + unit_places * (question.final.size + 1)
 
   // Each route's `seen` is exact, and no more than its probability.
   claim every sighting in result.matches { @is_right(sighting, question.final) }
@@ -78,7 +78,7 @@ pub fn Detector.observe(self, question: Question, answer: Answer) -> Observation
   }
 
   Observation {
-    places: answer.places + 18 * (final.size + 1),
+    places: answer.places + unit_places * (final.size + 1),
     matches: most_seen_first(
       answer.matches.map(found => @sight(found.route, found.weight, final, none))
     ),
@@ -88,7 +88,8 @@ pub fn Detector.observe(self, question: Question, answer: Answer) -> Observation
   }
 }
 
-// `seen` has 18 more places than `weight` for each final particle, and 18 for the undetected one.
+// `seen` has `unit_places` more places than `weight` for each final particle, and as many again for
+// the undetected one.
 fn Detector.sight(self, route: Route, weight: Nat, final: [Int], undetected: Int?) -> Sighting {
   proved require @looks_like(route.leaves(), final, undetected)
   claim result.route == route and result.weight == weight and result.undetected == undetected

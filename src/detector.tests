@@ -84,7 +84,7 @@ test "what's seen agrees with a plain model" (drawn: Ends, quarters: [Quarters; 
     loses_few = final.size + invisible.size + 1 >= ends.size
     expect found.size == Int(loses_few and not final.any(particle => invisible.has(particle)))
     for each in found {
-      expect exact.decimal(each.seen, observation.places) == exact.decimal(nat(chance), 18)
+      expect exact.decimal(each.seen, observation.places) == exact.decimal(nat(chance), unit_places)
       expect each.invisible == invisible
     }
   }

@@ -8,7 +8,7 @@ part search_spec, proofs/search, proofs/cutoff, proofs/fits, proofs/one_ordering
 
 import big { Nat, power }
 import ./catalog { Catalog, Channel, has_no_repeats }
-import ./decay { certainty }
+import ./decay { Probability, certainty, unit_places }
 import ./proofs/pairing { Column, Share, permanent, removed }
 import ./route { Route, grown_is_sorted, grown_leaves, idle_swaps, swaps }
 import ./target
@@ -19,7 +19,7 @@ pub const max_final = 32
 // Only invisible particles let a longer one be of interest.
 const max_ends = max_final + 1
 
-pub type Cutoff = Decimal(18) where 0 <= it <= 1
+pub type Cutoff = Probability
 
 // A particle is left whole, and doesn't decay, if it's stable or is in `final` or `undecayed`. Ends
 // that are `invisible` don't count toward a match or a lookalike.
@@ -127,7 +127,7 @@ pub fn run(catalog: Catalog, question: Question, limits: Limits = Limits {}) -> 
 
   // Each listed route has the visible ends that it's said to, and reaches the cutoff.
   claim if succeeds {
-    result.lists_only(question, question.cutoff.units * power(10, result.places - 18))
+    result.lists_only(question, question.cutoff.units * power(10, result.places - unit_places))
   }
 
   // Each listed route leads from the starting particle to its ends by the table's decays.
@@ -164,21 +164,21 @@ pub fn run(catalog: Catalog, question: Question, limits: Limits = Limits {}) -> 
   search = Search { catalog, question, left_whole, can_vanish, limits }
 
   // `least` is the cutoff, as a weight.
-  var weights = Weights(), places: Size = 18, least = nat(question.cutoff.units), work = 0
+  var weights = Weights(), places: Size = unit_places, least = nat(question.cutoff.units), work = 0
   search.add(edit weights, :followed(Route(question.start)), nat(certainty), 1)
   spec var rounds = 0
 
   while weights.any((outcome, _) => search.is_unfinished(outcome)) {
-    invariant places >= 18 and weight_in(weights) == power(10, places)
-    invariant least.value() == question.cutoff.units * power(10, places - 18)
+    invariant places >= unit_places and weight_in(weights) == power(10, places)
+    invariant least.value() == question.cutoff.units * power(10, places - unit_places)
     invariant every outcome, _ in weights { search.can_happen(outcome) }
     invariant if question.cutoff == 0 { weight_at(weights, :below_cutoff) == 0 }
     invariant search.is_on_track(weights, rounds)
       and search.all_have_one_ordering(weights, least.value())
 
-    proof big.exponents_add(10, places, 18)
-    proof big.exponents_add(10, places - 18, 18)
-    places += 18
+    proof big.exponents_add(10, places, unit_places)
+    proof big.exponents_add(10, places - unit_places, unit_places)
+    places += unit_places
     least = least.mul(nat(certainty))
     spec before = weights
     weights = search.next_round(weights, least, edit work)
@@ -220,7 +220,7 @@ fn Search.is_unfinished(self, outcome: Outcome) -> Bool {
   outcome is :followed(route) and route.ends().any(particle => not @left_whole[particle])
 }
 
-// The new weights, and `least`, have 18 more places than the old.
+// The new weights, and `least`, have `unit_places` more places than the old.
 fn Search.next_round(self, weights: Weights, least: Nat, edit work: Int) -> Weights {
   proved require every outcome, _ in weights { @can_happen(outcome) }
   proved require every outcome, tally in weights {

@@ -281,7 +281,7 @@ fn expect_as_model(decays: [(Str, Fraction)], final: Str, undecayed: Str, invisi
 
     // What was left out is in the remainder, and not among the outcomes of no interest.
     dropped = all.values().filter(probability => probability < cutoff).sum(each => each.units)
-    least = nat(dropped).mul(nat(10).pow(answer.places - 18))
+    least = nat(dropped).mul(nat(10).pow(answer.places - unit_places))
     expect answer.below_cutoff.compare(least) >= 0
     expect cutoff > 0 or answer.below_cutoff.is_zero()
   }

@@ -220,7 +220,7 @@ spec fn Answer.is_true_to(
   more: Int,
 ) -> Bool {
   start = Outcome.followed(Route(question.start))
-  truth = certainty * chance(catalog, question, start, outcome, @places / 18 - 1 + more)
+  truth = certainty * chance(catalog, question, start, outcome, @places / unit_places - 1 + more)
   scale = power(certainty, more)
   @weight_of(outcome) * scale <= truth <= (@weight_of(outcome) + @below_cutoff.value()) * scale
 }
@@ -233,7 +233,7 @@ spec fn Answer.has_all_of(
   route: Route,
   more: Int,
 ) -> Bool {
-  rounds = @places / 18 - 1 + more
+  rounds = @places / unit_places - 1 + more
   truth = certainty
     * chance(catalog, question, :followed(Route(question.start)), :followed(route), rounds)
   if truth >= question.cutoff.units * power(certainty, rounds) {

@@ -354,7 +354,9 @@ proof fn answer_is_true(search: Search, weights: Weights, answer: Answer, rounds
     next_parent(search.catalog, search.question, outcome) is none
   }
 
-  require search.is_on_track(weights, rounds), rounds >= 0, answer.places == 18 * (rounds + 1)
+  require search.is_on_track(weights, rounds),
+    rounds >= 0,
+    answer.places == unit_places * (rounds + 1)
   require least == search.question.cutoff.units * power(certainty, rounds)
   require every goal: Goal {
     if search.is_sorted_out(weights, least, goal) {
