@@ -3,8 +3,9 @@ part detector_spec, proofs/detector
 
 import big { Nat, power }
 import ./decay { Probability, certainty, unit_places }
+import ./exact { nat }
 import ./route { Route }
-import ./search { Answer, Question, nat, visible_counts, visible_of }
+import ./search { Answer, Question, visible_counts, visible_of }
 import ./target
 
 // The chance of detecting one copy of a particle.

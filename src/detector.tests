@@ -1,6 +1,5 @@
 import ./catalog { Catalog, Channel, Species }
 import ./decay { Fraction }
-import ./exact
 
 // Particle 0 decays in these ways, and 1 to 4 are stable.
 fn catalog_of(decays: [(List<Int>, Fraction)]) -> Catalog {

@@ -9,6 +9,7 @@ part search_spec, proofs/search, proofs/cutoff, proofs/fits, proofs/one_ordering
 import big { Nat, power }
 import ./catalog { Catalog, Channel, has_no_repeats }
 import ./decay { Probability, certainty, unit_places }
+import ./exact { nat }
 import ./proofs/pairing { Column, Share, permanent, removed }
 import ./route { Route, grown_is_sorted, grown_leaves, idle_swaps, swaps }
 import ./target
@@ -74,22 +75,13 @@ pub fn Answer.totals(self) -> Totals {
   claim result.missing.value() == @gaps.sum(gap => gap.weight.value())
   claim result.remainder.value() == result.missing.value() + @below_cutoff.value()
 
-  missing = total(@gaps, gap => gap.weight)
+  missing = exact.total(@gaps, gap => gap.weight)
   Totals {
-    matches: total(@matches, found => found.weight),
-    lookalikes: total(@lookalikes, found => found.weight),
+    matches: exact.total(@matches, found => found.weight),
+    lookalikes: exact.total(@lookalikes, found => found.weight),
     remainder: missing.add(@below_cutoff),
     missing,
   }
-}
-
-pub fn total<T>(items: [T], weight_of: fn(T) -> Nat) -> Nat {
-  claim result.value() == items.sum(item => weight_of(item).value())
-
-  var sum = Nat.zero()
-  for item in items { sum = sum.add(weight_of(item)) }
-
-  sum
 }
 
 type Outcome = followed(Route) | other | below_cutoff | missing(Int)
@@ -164,7 +156,10 @@ pub fn run(catalog: Catalog, question: Question, limits: Limits = Limits {}) -> 
   search = Search { catalog, question, left_whole, can_vanish, limits }
 
   // `least` is the cutoff, as a weight.
-  var weights = Weights(), places: Size = unit_places, least = nat(question.cutoff.units), work = 0
+  var weights = Weights()
+  var places: Size = unit_places
+  var least = nat(question.cutoff.units)
+  var work = 0
   search.add(edit weights, :followed(Route(question.start)), nat(certainty), 1)
   spec var rounds = 0
 
@@ -210,8 +205,6 @@ fn which_are_left_whole(catalog: Catalog, question: Question) -> List<Bool> {
 
   left_whole
 }
-
-pub fn nat(number: Int) -> Nat { Nat.from_u64(u64(number)) }
 
 fn Search.is_unfinished(self, outcome: Outcome) -> Bool {
   claim result

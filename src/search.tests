@@ -1,6 +1,5 @@
 import ./catalog { Channel, Species }
 import ./decay { Fraction }
-import ./exact
 
 // Each particle is a letter. Capitals are unstable.
 const letters = "ABCDwxyz"

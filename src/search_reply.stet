@@ -109,7 +109,7 @@ fn Writer.route(self, entry: Entry) -> RouteView {
 }
 
 fn Writer.total(self, weight: Nat, entries: [Entry]) -> TotalView {
-  seen = search.total(entries.filter_map(entry => entry.sighting), each => each.seen)
+  seen = exact.total(entries.filter_map(entry => entry.sighting), each => each.seen)
   TotalView { amount: format.Flat(@amount(weight)), seen: @seen(seen) }
 }
 
@@ -127,7 +127,7 @@ fn Writer.seen(self, weight: Nat?) -> Amount? { amount_of(try weight, try @seen_
 fn amount_of(weight: Nat, places: Size, count: Count) -> Amount {
   Amount {
     probability: number(weight, places),
-    expected: number(weight.mul(search.nat(count)), places),
+    expected: number(weight.mul(exact.nat(count)), places),
   }
 }
 
