@@ -84,7 +84,8 @@ test "a mirror has to conserve charge, and have an unstable parent" {
   expect mirrored([("ANN", 0.1)], "As") fails Refusal.stable_parent
 }
 
-// ## A plain model, from the ticket's words
+// ## A plain model
+// It follows README.md's rules for mirrors, with none of the mirror's code.
 
 fn is_same_decay(a: Str, b: Str) -> Bool { a[0] == b[0] and a.bytes.sorted() == b.bytes.sorted() }
 
