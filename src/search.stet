@@ -10,7 +10,8 @@ import big { Nat, power }
 import ./catalog { Catalog, Channel, has_no_repeats }
 import ./decay { Probability, certainty, unit_places }
 import ./exact { nat }
-import ./proofs/pairing { Column, Share, permanent, removed }
+import ./proofs/permanents { Column, Share, permanent, removed }
+import ./proofs/sums { both_scaled, sum_at_least, sum_at_most, sums_agree, weighted_sum }
 import ./route { Route, grown_is_sorted, grown_leaves, idle_swaps, swaps }
 import ./target
 

@@ -75,27 +75,6 @@ proof fn permanent_at_most(setting: Setting, pattern: Route, columns: [Column], 
   prove (twins + 1) * most == swaps(pattern, rows) * setting.units_among(pattern.products[..rows])
 }
 
-proof fn sum_at_most<T: Exact>(items: [T], value: fn(T) -> Int, counts: fn(T) -> Bool, most: Int) {
-  require every item in items {
-    value(item) <= if counts(item) { most } else { 0 }
-  }
-
-  claim items.sum(value) <= items.count(counts) * most
-}
-
-proof fn sum_at_least<T: Exact>(
-  items: [T],
-  value: fn(T) -> Int,
-  counts: fn(T) -> Bool,
-  least: Int,
-) {
-  require every item in items {
-    value(item) >= if counts(item) { least } else { 0 }
-  }
-
-  claim items.sum(value) >= items.count(counts) * least
-}
-
 // Before any decay, the fits to be expected are one ordering's probability for each swap.
 proof fn fits_at_start(setting: Setting, pattern: Route, start: Route, depth: Int) {
   require setting.looks_ahead, start.products.is_empty()
@@ -116,8 +95,9 @@ proof fn fits_at_start(setting: Setting, pattern: Route, start: Route, depth: In
     grown_particles(start, start.particle, channel.products)
   }
 
-  pairing.scaled_le(
+  both_scaled(
     channels,
+    1,
     most,
     channel => channel.probability.units,
     channel => setting.paired(
@@ -372,19 +352,6 @@ proof fn chance_by_fits(
       scale,
     )
   }
-}
-
-proof fn both_scaled<T: Exact>(
-  items: [T],
-  a: Int,
-  b: Int,
-  weight: fn(T) -> Int,
-  low: fn(T) -> Int,
-  high: fn(T) -> Int,
-) {
-  require every item in items { weight(item) >= 0 and a * low(item) <= b * high(item) }
-  claim a * items.sum(item => weight(item) * low(item))
-    <= b * items.sum(item => weight(item) * high(item))
 }
 
 // Nothing that a route leads to is likelier than all of that route's orderings together.

@@ -70,7 +70,7 @@ proof fn paired_at(
     pattern.products.size,
   )
 
-  pairing.in_any_order(
+  permanents.in_any_order(
     routes.map(route => setting.column(pattern, route, depth)),
     [setting.column(pattern, first, depth)]
       + rest.map(route => setting.column(pattern, route, depth)),
@@ -158,7 +158,7 @@ proof fn fits_on_average(setting: Setting, pattern: Route, route: Route, parent:
     )
   }
 
-  pairing.mixture(shares, certainty, setting.column(pattern, child, depth - 1), rest, rows)
+  permanents.mixture(shares, certainty, setting.column(pattern, child, depth - 1), rest, rows)
   paired_at(setting, pattern, route.products, child, others, depth - 1)
   prove every i in 0..channels.size {
     setting.paired(pattern, route.grown(parent, channels[i].products).products, depth - 1)
@@ -182,13 +182,6 @@ proof fn fits_on_average(setting: Setting, pattern: Route, route: Route, parent:
     channel => channel.probability.units
       * setting.paired(pattern, route.grown(parent, channel.products).products, depth - 1),
   )
-}
-
-proof fn sums_agree<A: Exact, B: Exact>(xs: [A], f: fn(A) -> Int, ys: [B], g: fn(B) -> Int) {
-  require xs.size == ys.size, every i in 0..xs.size { f(xs[i]) == g(ys[i]) }
-  claim xs.sum(f) == ys.sum(g)
-
-  if xs.size > 0 { sums_agree(xs[..xs.size - 1], f, ys[..ys.size - 1], g) }
 }
 
 // A decay doesn't undo a way that the pattern already fits.
@@ -223,7 +216,7 @@ proof fn fits_stay(
     fits_stay(setting, pattern.products[row], child, parent, products, depth - 1)
   }
 
-  pairing.mixture(
+  permanents.mixture(
     [Share { column: setting.column(pattern, child, depth - 1), weight: 1 }],
     1,
     setting.column(pattern, longer, depth - 1),

@@ -231,11 +231,6 @@ proof fn chance_is_bounded(
   }
 }
 
-proof fn weighted_sum<T: Exact>(items: [T], weight: fn(T) -> Int, value: fn(T) -> Int, most: Int) {
-  require every item in items { weight(item) >= 0 and 0 <= value(item) <= most }
-  claim 0 <= items.sum(item => weight(item) * value(item)) <= items.sum(weight) * most
-}
-
 proof fn chance_at_rest(
   catalog: Catalog,
   question: Question,

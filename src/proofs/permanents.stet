@@ -1,6 +1,7 @@
 // The permanent of a square table: for each way of pairing its rows with its columns, multiply the
 // paired cells, and add those up. proofs/cutoff.stet pairs two routes' products with it.
 import ../route { Route }
+import ./sums { both_scaled, sum_splits, swap_sums }
 
 pub spec data Column { route: Route, cells: List<Int> }
 
@@ -134,8 +135,9 @@ pub proof fn mixture(shares: [Share], scale: Int, most: Column, rest: [Column], 
     column => column.at(last)
       * shares.sum(share => share.weight * permanent([share.column] + removed(rest, column), last))
   )
-  scaled_le(
+  both_scaled(
     rest,
+    1,
     scale,
     column => column.at(last),
     column => shares.sum(
@@ -145,58 +147,4 @@ pub proof fn mixture(shares: [Share], scale: Int, most: Column, rest: [Column], 
   )
   prove shares.sum(share => share.weight * without_last(share.column, rest, rows))
     <= scale * without_last(most, rest, rows)
-}
-
-proof fn sum_splits<T: Exact>(
-  items: [T],
-  scale: Int,
-  first: fn(T) -> Int,
-  second: fn(T) -> Int,
-  both: fn(T) -> Int,
-) {
-  require every item in items { both(item) == scale * first(item) + second(item) }
-  claim items.sum(both) == scale * items.sum(first) + items.sum(second)
-}
-
-proof fn swap_sums<A: Exact, B: Exact>(
-  xs: [A],
-  ys: [B],
-  f: fn(A) -> Int,
-  g: fn(B) -> Int,
-  cell: fn(A, B) -> Int,
-) {
-  claim xs.sum(x => f(x) * ys.sum(y => g(y) * cell(x, y)))
-    == ys.sum(y => g(y) * xs.sum(x => f(x) * cell(x, y)))
-
-  prove every x in xs {
-    f(x) * ys.sum(y => g(y) * cell(x, y)) == ys.sum(y => f(x) * g(y) * cell(x, y))
-  } by {
-    sum_scaled(ys, f(x), y => g(y) * cell(x, y), y => f(x) * g(y) * cell(x, y))
-  }
-
-  prove every y in ys {
-    g(y) * xs.sum(x => f(x) * cell(x, y)) == xs.sum(x => f(x) * g(y) * cell(x, y))
-  } by {
-    sum_scaled(xs, g(y), x => f(x) * cell(x, y), x => f(x) * g(y) * cell(x, y))
-  }
-
-  sum_by_rows_or_columns(
-    xs,
-    ys,
-    (x, y) => f(x) * g(y) * cell(x, y),
-    x => f(x) * ys.sum(y => g(y) * cell(x, y)),
-    y => g(y) * xs.sum(x => f(x) * cell(x, y)),
-  )
-}
-
-pub proof fn scaled_le<T: Exact>(
-  items: [T],
-  scale: Int,
-  weight: fn(T) -> Int,
-  low: fn(T) -> Int,
-  high: fn(T) -> Int,
-) {
-  require every item in items { weight(item) >= 0 and low(item) <= scale * high(item) }
-  claim items.sum(item => weight(item) * low(item))
-    <= scale * items.sum(item => weight(item) * high(item))
 }
