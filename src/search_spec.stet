@@ -102,40 +102,9 @@ spec fn is_hopeless(catalog: Catalog, question: Question, end_count: Int, settle
   fewest > question.final.size + 1 or target.has_two_spare(visible, question.final)
 }
 
+// `other_stays_other`, in proofs/search.stet, shows that nothing of interest can come of these.
 spec fn is_other(catalog: Catalog, question: Question, route: Route) -> Bool {
   is_hopeless(catalog, question, route.leaves().size, settled_of(catalog, question, route.leaves()))
-}
-
-// What's counted as `other` is neither a match nor a lookalike, and doesn't become one by any
-// further decay, even one that the table lacks.
-pub proof fn other_stays_other(
-  catalog: Catalog,
-  question: Question,
-  route: Route,
-  parent: Int,
-  products: [Int],
-) {
-  require is_other(catalog, question, route)
-  claim if is_finished(catalog, question, route.leaves()) {
-    not target.is_of_interest(visible_of(question, route.leaves()), question.final)
-  }
-
-  claim if route.leaves().has(parent)
-      and not is_left_whole(catalog, question, parent)
-      and 0 < products.size <= 1 << 48 {
-    is_other(catalog, question, route.grown(parent, products))
-  }
-
-  settled_is_all(catalog, question, route.leaves())
-  if route.leaves().has(parent)
-      and not is_left_whole(catalog, question, parent)
-      and 0 < products.size <= 1 << 48 {
-    before = settled_of(catalog, question, route.leaves())
-    after = settled_of(catalog, question, route.grown(parent, products).leaves())
-    grown_settled(catalog, question, route, parent, products)
-    visible_grows(question, before, after)
-    settled_are_visible(catalog, question, route.grown(parent, products).leaves())
-  }
 }
 
 // ## Where the probability goes

@@ -143,6 +143,9 @@ pub proof fn grown_is_sorted(route: Route, parent: Int, products: [Int]) {
 }
 
 // Sorted routes that differ only in the order of their products don't differ at all.
+//
+// Nothing else calls this, but keep it. README.md's promise that no route is listed twice, even
+// with its products in another order, rests on it.
 pub proof fn reorderings_are_equal(a: Route, b: Route, depth: Int) {
   decreases depth
   require a.is_sorted(), b.is_sorted()

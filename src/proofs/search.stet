@@ -114,6 +114,41 @@ proof fn grown_is_hopeless(
   visible_grows(question, settled, after)
 }
 
+// What's counted as `other` is neither a match nor a lookalike, and doesn't become one by any
+// further decay, even one that the table lacks.
+//
+// Nothing calls this, but keep it. `run`'s claims only say that `other` is what `is_other` picks
+// out, so README.md's promise of what's counted as `other` rests on this lemma.
+pub proof fn other_stays_other(
+  catalog: Catalog,
+  question: Question,
+  route: Route,
+  parent: Int,
+  products: [Int],
+) {
+  require is_other(catalog, question, route)
+  claim if is_finished(catalog, question, route.leaves()) {
+    not target.is_of_interest(visible_of(question, route.leaves()), question.final)
+  }
+
+  claim if route.leaves().has(parent)
+      and not is_left_whole(catalog, question, parent)
+      and 0 < products.size <= 1 << 48 {
+    is_other(catalog, question, route.grown(parent, products))
+  }
+
+  settled_is_all(catalog, question, route.leaves())
+  if route.leaves().has(parent)
+      and not is_left_whole(catalog, question, parent)
+      and 0 < products.size <= 1 << 48 {
+    before = settled_of(catalog, question, route.leaves())
+    after = settled_of(catalog, question, route.grown(parent, products).leaves())
+    grown_settled(catalog, question, route, parent, products)
+    visible_grows(question, before, after)
+    settled_are_visible(catalog, question, route.grown(parent, products).leaves())
+  }
+}
+
 // ## Where the probability goes
 // For any goal, each weight times the chance that its outcome goes on to the goal adds up to the
 // chance at the start. A round changes that sum only by what it drops.
