@@ -4,12 +4,11 @@ away. That takes about fifteen minutes, so the gate doesn't run it. After `stet 
 
     PROGRAM=$PWD/tmp/main PORT=8090 DATA=$(mktemp -d) kit/bin/with-database slow/new_table.py
 """
-import os, sys, tempfile, time
+import sys, time
 from contextlib import nullcontext
 from pathlib import Path
 
 sys.path.insert(0, str(Path(__file__).resolve().parent.parent / "test"))
-os.chdir(tempfile.mkdtemp())  # The harness starts the server, whose log goes here.
 from harness import call, check_listed_quickly, connection, drawn_decays, name, run
 
 

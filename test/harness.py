@@ -1,5 +1,5 @@
-"""Starts the built server, and has what the scripts beside it need to fill its tables and call it."""
-import http.client, itertools, json, os, random, subprocess, sys, threading, time
+"""What the scripts need to fill the built server's tables and call it. `run` starts the server."""
+import http.client, itertools, json, os, random, subprocess, sys, tempfile, threading, time
 from concurrent.futures import ThreadPoolExecutor
 from contextlib import contextmanager
 from decimal import Decimal
@@ -7,8 +7,6 @@ from fractions import Fraction
 
 TOKEN = "the admin's token for this script"
 PORT = int(os.environ["PORT"])
-server = subprocess.Popen(
-    [os.environ["PROGRAM"]], env={**os.environ, "ADMIN_TOKEN": TOKEN}, stderr=open("log", "w"))
 connection = http.client.HTTPConnection("127.0.0.1", PORT, timeout=200)
 
 
@@ -143,13 +141,17 @@ def another_curator_at_work():
 
 
 def run(*scenes, meanwhile=another_curator_at_work):
+    """Starts the server, plays each scene, and stops it. A failure prints the end of its log."""
+    log = tempfile.NamedTemporaryFile()
+    server = subprocess.Popen(
+        [os.environ["PROGRAM"]], env={**os.environ, "ADMIN_TOKEN": TOKEN}, stderr=log)
     try:
         wait_for_server()
         with meanwhile():
             for scene in scenes:
                 scene()
     except BaseException:
-        print("".join(open("log").readlines()[-10:]))
+        print("".join(open(log.name).readlines()[-10:]))
         raise
     finally:
         server.terminate()
