@@ -9,7 +9,8 @@ from contextlib import nullcontext
 from pathlib import Path
 
 sys.path.insert(0, str(Path(__file__).resolve().parent.parent / "test"))
-from harness import call, check_listed_quickly, connection, drawn_decays, name, run
+from harness import (call, check_listed_quickly, connection, drawn_decays, list_fullest_detectors,
+                     name, run)
 
 
 def add_table(title, particles, decays):
@@ -39,11 +40,7 @@ def new_table():
     efficiencies = {name(n): 0.5 for n in range(2000)}
     for n in range(100):
         call("POST", f"{table}/detectors", {"name": f"{n}", "efficiencies": efficiencies}, 201)
-    began = time.monotonic()
-    listed = call("GET", f"{table}/detectors")["items"]
-    seconds = time.monotonic() - began
-    print(f"the page of detectors: {seconds:.2f} s")
-    assert seconds < 3 and [len(detector["efficiencies"]) for detector in listed] == [2000] * 100
+    assert list_fullest_detectors(table) < 3
 
 
 run(older_tables, new_table, meanwhile=nullcontext)

@@ -4,6 +4,7 @@ from concurrent.futures import ThreadPoolExecutor
 from contextlib import contextmanager
 from decimal import Decimal
 from fractions import Fraction
+from urllib.parse import urlencode
 
 TOKEN = "the admin's token for this script"
 PORT = int(os.environ["PORT"])
@@ -84,16 +85,40 @@ def drawn_decays(particles, parents, each):
     return list(decays.values())
 
 
-def check_listed_quickly(table, decays):
-    """Each page takes under a second, they have each decay once, and ten readers all get one."""
-    listed, after, slowest = [], "", 0
+def widest_decays(parent, count, common, firsts_from, seconds_from):
+    """That many decays of 32 products, of which 30 are `common`. A parent can't have a decay twice,
+    so the last two tell them apart: each particle from `firsts_from` on is paired in turn with the
+    50 from `seconds_from`. That way 90 particles are enough for 2,000 decays."""
+    pairs = (divmod(n, 50) for n in range(count))
+    return [(parent, [common] * 30 + [firsts_from + first, seconds_from + second], "0.0004")
+            for first, second in pairs]
+
+
+def pages_of(path, **filters):
+    """Yields each page's items, and the seconds that it took."""
+    after = ""
     while after is not None:
         began = time.monotonic()
-        page = call("GET", f"{table}/decays?after={after}")
-        slowest = max(slowest, time.monotonic() - began)
-        assert slowest < 1, f"a page of decays took {slowest:.2f} s"
-        listed += [(each["parent"], each["products"]) for each in page["items"]]
+        page = call("GET", f"{path}?{urlencode({**filters, 'after': after})}")
+        yield page["items"], time.monotonic() - began
         after = page.get("next")
+
+
+def list_fullest_detectors(table):
+    """Checks that one page has 100 detectors of 2,000 particles each. Returns the seconds it took."""
+    [(listed, seconds)] = pages_of(f"{table}/detectors")
+    print(f"the page of detectors: {seconds:.2f} s", flush=True)
+    assert [len(detector["efficiencies"]) for detector in listed] == [2000] * 100
+    return seconds
+
+
+def check_listed_quickly(table, decays):
+    """Each page takes under a second, they have each decay once, and ten readers all get one."""
+    listed, slowest = [], 0
+    for items, seconds in pages_of(f"{table}/decays"):
+        assert seconds < 1, f"a page of decays took {seconds:.2f} s"
+        slowest = max(slowest, seconds)
+        listed += [(each["parent"], each["products"]) for each in items]
     print(f"the slowest page of decays: {slowest:.2f} s", flush=True)
     assert listed == [(name(parent), [name(n) for n in products]) for parent, products, _ in decays]
     with ThreadPoolExecutor(10) as pool:

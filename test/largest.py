@@ -5,13 +5,13 @@ import itertools, time
 from concurrent.futures import ThreadPoolExecutor
 from fractions import Fraction
 from math import comb
-from harness import add_curator, call, load, name, run, search, status_of, timed
+from harness import add_curator, call, load, name, run, search, status_of, timed, widest_decays
 
 
 def fullest_table():
     """2,000 particles and 20,000 decays of 32 products, with 2,000 for each parent."""
-    decays = [(parent, [12] * 30 + [11 + n // 50, 100 + n % 50], "0.0004")
-              for parent in range(10) for n in range(2000)]
+    decays = [decay for parent in range(10)
+              for decay in widest_decays(parent, 2000, common=12, firsts_from=11, seconds_from=100)]
     table = load("the fullest table", 2000, 11, decays[1:])
     last = {"parent": name(0), "products": [name(12)] * 30 + [name(11), name(100)], "probability": 0.0004}
     added = timed("adding the last decay", "POST", f"{table}/decays", last, status=201)["id"]
@@ -60,7 +60,7 @@ def endless_choices():
 
 def busy_curator():
     """A curator whose writes always overlap can still be removed."""
-    decays = [(0, [1] * 30 + [2 + n // 50, 50 + n % 50], "0.0004") for n in range(1900)]
+    decays = widest_decays(0, 1900, common=1, firsts_from=2, seconds_from=50)
     table = load("the busy table", 100, 1, decays)
     account, token = add_curator()
     refused = {"parent": name(0), "products": [name(1), name(2)], "probability": 1}
@@ -81,7 +81,7 @@ def busy_curator():
 
 def growing_table():
     """A table that's getting new decays is removed, with those too."""
-    decays = [(0, [1] * 30 + [2 + n // 50, 50 + n % 50], "0.0004") for n in range(1000)]
+    decays = widest_decays(0, 1000, common=1, firsts_from=2, seconds_from=50)
     table, (_, token) = load("the growing table", 100, 100, decays), add_curator()
 
     def add_decays():

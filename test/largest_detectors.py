@@ -4,7 +4,8 @@ All of that has to work while someone is writing to another table."""
 import itertools
 from concurrent.futures import ThreadPoolExecutor
 from fractions import Fraction
-from harness import add_curator, call, load, name, run, search, status_of, timed
+from harness import (add_curator, call, list_fullest_detectors, load, name, run, search, status_of,
+                     timed, widest_decays)
 
 LONG_EFFICIENCY = 0.012345678901234567
 
@@ -25,15 +26,14 @@ def observe(what, table, final, status=200):
 
 def fullest_detectors():
     """100 detectors that each list 2,000 particles."""
-    decays = [(0, [1] * 30 + [2 + n // 50, 100 + n % 50], "0.0004") for n in range(2000)]
+    decays = widest_decays(0, 2000, common=1, firsts_from=2, seconds_from=100)
     table = load("the fullest detectors", 2000, 1, decays)
     efficiencies = {n: LONG_EFFICIENCY for n in range(2000)}
     added = [add_detector(table, efficiencies, f"detector {n}")["id"] for n in range(100)]
     assert add_detector(table, {}, status=409)["code"] == "quota"
     changes = {"name": "main", "efficiencies": {name(n): 0.5 if n < 100 else 0 for n in range(2000)}}
     timed("changing a detector", "PATCH", f"{table}/detectors/{added[0]}", changes, status=204)
-    listed = timed("listing detectors", "GET", f"{table}/detectors")["items"]
-    assert [len(detector["efficiencies"]) for detector in listed] == [2000] * 100
+    list_fullest_detectors(table)
     assert len(observe("searching with one", table, [1] * 30)["lookalikes"]) == 2000
     timed("removing their table", "DELETE", table, status=204)
 

@@ -3,7 +3,7 @@
 That has to work while someone is writing to another table."""
 import time
 from concurrent.futures import ThreadPoolExecutor
-from harness import add_curator, call, load, name, run, status_of, timed
+from harness import add_curator, call, load, name, pages_of, run, status_of, timed, widest_decays
 
 
 def request(parent, pairs):
@@ -12,19 +12,15 @@ def request(parent, pairs):
 
 def decays_of(table, parent):
     parent_id = call("GET", f"{table}/particles")["items"][parent]["id"]
-    path, decays, after = f"{table}/decays?parent_id={parent_id}", [], ""
-    while after is not None:
-        page = call("GET", f"{path}&after={after}")
-        decays += [(each["products"], each["probability"]) for each in page["items"]]
-        after = page.get("next")
-    return decays
+    pages = pages_of(f"{table}/decays", parent_id=parent_id)
+    return [(each["products"], each["probability"]) for items, _ in pages for each in items]
 
 
 def most_mirrors():
     """2,000 decays of 32 products among 2,000 particles, with about as many pairs as a body holds.
     Particle 0 is mirrored onto 1, which has no decays, and then so is 2, which revises them all."""
-    decays = [(parent, [12] * 30 + [100 + n // 50, 200 + n % 50], probability)
-              for parent, probability in [(0, "0.0004"), (2, "0.0005")] for n in range(2000)]
+    decays = widest_decays(0, 2000, common=12, firsts_from=100, seconds_from=200)
+    decays += [(2, products, "0.0005") for _, products, _ in decays]
     table = load("the most mirrors", 2000, 3, decays)
     pairs = [(n, n + 1000) for n in range(10, 720)]
     for what, parent, reply in [("adding 2,000 mirrors", 0, {"added": 2000, "changed": 0}),
