@@ -131,6 +131,7 @@ pub type Roster { pub readonly by_id: Map<Int, Particle> }
 
 pub fn Roster.new(take particles: List<Particle>) -> Roster {
   var by_id = Map<Int, Particle>()
+  by_id.reserve(particles.size)
   for particle in take particles { by_id.put(particle.id, particle) }
   Roster { by_id }
 }
