@@ -46,7 +46,7 @@ None.
 - Account 1 is the admin whose token is ADMIN_TOKEN. It can't be removed, or given another token.
 - One account's writes take turns, except for account 1's. A read that has begun when its token ends may finish.
 - A detector's unknown particle is reported in a `field` such as `efficiencies.K-`. A search's `detector` that no detector could be called, such as an empty one, gets 400.
-- A list's bad parameter gets 400 even if there's no such table. Routes that aren't lists ignore a query string.
+- A list's bad parameter gets 400 even if there's no such table. Any other request ignores a query string.
 - Removing a table ignores an `idempotency-key`, so a retry gets 404.
 - `/healthz` answers 200 even if the database is out of reach.
 

@@ -1,14 +1,28 @@
 # Particle Decay Path Finder
 
-An HTTP service on Postgres. Curators keep tables of particles and their decays. An analyst names a starting particle and some final ones, and gets the routes between them with expected counts, the routes that look the same if one particle goes undetected, and a remainder. With a detector, it also says how much of each route is seen. The arithmetic is exact.
+This service helps a particle physics collaboration work out how often a chosen set of particles will turn up, and what else could be mistaken for it. It's an HTTP server that keeps its data in Postgres.
 
-## Running it
+An unstable particle breaks into others, and those may break up again. *Curators* keep tables of those decays and their probabilities. An *analyst* names a starting particle and the *final* particles of interest, and the service searches a table for the ways from one to the other. Its arithmetic is exact, and its answer uses these words:
+- A *route* is one way for the starting particle to decay, followed all the way down. For example, `D*+ -> [D0 -> K- pi+] pi+` says that a D*+ gives a D0 and a pi+, and that the D0 then gives a K- and a pi+. The particles that a route finishes with are its *ends*.
+- A *match* is a route whose ends are exactly the final particles.
+- A *lookalike* is a route that has those ends and one more, so it looks like a match if that one goes undetected.
+- The *cutoff* is the least probability that a route must have to be listed. The analyst chooses it.
+- The *remainder* is the probability that the search couldn't account for, because it fell below the cutoff or the table lacks the decays. It's the most that the listed routes could have missed.
+- Everything else is *other*, which means that it can be neither a match nor a lookalike.
+
+## A first search
+You need Stet, Postgres 14 or later, openssl, and curl 7.82 or later. Run all of the commands on this page in one shell, from the top of the project.
+
+These build the server, create a database for it and start it on 127.0.0.1:8080. The last one waits until it's ready. ADMIN_TOKEN is the secret that the first admin signs in with.
 
     stet build
     export ADMIN_TOKEN=$(openssl rand -hex 16)
-    DATABASE_URL=postgres://localhost/decays tmp/main
+    kit/bin/with-database tmp/main 2> server.log &
+    curl -s --retry 30 --retry-delay 1 --retry-connrefused 127.0.0.1:8080/healthz
 
-It needs a database of its own on Postgres 14 or later, and listens on 127.0.0.1:8080 unless HOST or PORT says otherwise. Then, with the same ADMIN_TOKEN:
+As long as DATABASE_URL isn't set, `with-database` starts a Postgres of its own, and creates an empty database there the first time. server.log says where that's kept. When you've finished, `kill %1` stops the server and its Postgres.
+
+Now add a table, give it five particles and three decays, and search it. The first table in a new database has the id 1.
 
     post() { curl -s "127.0.0.1:8080$1" -H "Authorization: Bearer $ADMIN_TOKEN" --json "$2"; echo; }
     post /tables '{"name": "charm"}'
@@ -22,7 +36,7 @@ It needs a database of its own on Postgres 14 or later, and listens on 127.0.0.1
     post /tables/1/decays '{"parent": "D0", "products": ["K-", "pi+", "pi0"], "probability": 0.144}'
     post /tables/1/search '{"start": "D*+", "final": ["K-", "pi+", "pi+"], "undecayed": ["pi0"], "cutoff": 1e-6, "count": 1000000}'
 
-The search answers:
+The search asks what becomes of a million D*+, and tells the service not to follow the decays of pi0. It finds one match, and one lookalike whose pi0 would have to be missed. Most of the probability is in the remainder, since this table has so few decays:
 
     {"matches": [{"route": "D*+ -> [D0 -> K- pi+] pi+", "probability": 0.02708, "expected": 27080}],
      "lookalikes": [{"route": "D*+ -> [D0 -> K- pi+ pi0] pi+", "undetected": "pi0", "probability": 0.097488, "expected": 97488}],
@@ -37,22 +51,34 @@ The search answers:
        "other": {"probability": 0, "expected": 0},
        "remainder": {"probability": 0.875432, "expected": 875432}}}
 
-The same search, as a detector sees it:
+A real detector misses some particles. To allow for that, add one with its chance of detecting each kind, and name it in the search:
 
     post /tables/1/detectors '{"name": "main", "efficiencies": {"K-": 0.8, "pi+": 0.9, "pi0": 0.6}}'
     post /tables/1/search '{"start": "D*+", "final": ["K-", "pi+", "pi+"], "detector": "main", "cutoff": 1e-6, "count": 1000000}'
 
-Its routes are these, and `totals.matches` and `totals.lookalikes` gain a `seen` too:
+Each route now says how much of it is `seen`, and `totals.matches` and `totals.lookalikes` gain a `seen` too:
 
     "matches": [{"route": "D*+ -> [D0 -> K- pi+] pi+", "invisible": [], "probability": 0.02708, "expected": 27080,
                  "seen": {"probability": 0.01754784, "expected": 17547.84}}],
     "lookalikes": [{"route": "D*+ -> [D0 -> K- pi+ pi0] pi+", "undetected": "pi0", "invisible": [], "probability": 0.097488, "expected": 97488,
                     "seen": {"probability": 0.0252688896, "expected": 25268.8896}}]
 
+## Giving a colleague a token
+An admin adds an account, and then asks for its token. The first request here answers `{"id":2}`, and the second answers `{"token":"…"}`. The token is only shown once, so pass it on to your colleague, who sends it with each request as the last command does.
+
+    post /accounts '{"name": "Ada", "role": "analyst"}'
+    ADA_TOKEN=$(post /accounts/2/token '{}' | cut -d '"' -f 4)
+    curl -s 127.0.0.1:8080/tables -H "Authorization: Bearer $ADA_TOKEN"
+
+Asking for a token again ends the old one. A colleague who is to edit tables needs the role `curator`.
+
+## Running it for a collaboration
+Give the server an empty database of its own on your Postgres, such as one made by `createdb decays`. Set DATABASE_URL to its address, in the form `postgres://USER:PASSWORD@localhost/decays`, set ADMIN_TOKEN to a secret of at least 16 bytes, and run `tmp/main`. The server sets up the database when it starts. HOST and PORT say where it listens, and HOSTS lists the names that it answers to. NOTES.md gives the limits, and the smaller rules that this page leaves out.
+
 ## The API
 Every request but `GET /healthz` needs a bearer token. A curator may do all that an analyst may, and an admin all that a curator may.
 
-| Route | Who | Body |
+| Request | Who | Body |
 |-|-|-|
 | `GET`, `POST /accounts` | admin | `name`, and `role`: `analyst`, `curator` or `admin` |
 | `POST /accounts/:id/token` | admin | None. It returns a new `token`, and ends the last |
@@ -73,7 +99,7 @@ A list has `items`, and a `next` to pass as `?after=` if there are more. An empt
 
 Adding something returns its `id`, and is safe to retry under one `idempotency-key` header. A refusal has an `error`, and may have a `code`, such as `charge_not_conserved`, or the `field` at fault.
 
-In a search, particles decay until they're stable, or are named in `final` or `undecayed`. List a particle in `final` once for each copy. A route is listed, likeliest first, if its probability is at least `cutoff`, which may be 0. `expected` is the probability times `count`, the number of starting particles, which is 1 by default. It may be any JSON number whose exact value is a whole number from 1 to 9223372036854775807, such as `4.71e8`. `other` is what can be neither a match nor a lookalike. The remainder is what the cutoff dropped or the table lacks, and `missing_from` says whose decays those are. Numbers aren't rounded, so one may have hundreds of digits.
+In a search, a particle is *left whole*, and doesn't decay, if it's stable or is named in `final` or `undecayed`. List a particle in `final` once for each copy. A route is listed, likeliest first, if its probability is at least `cutoff`, which may be 0. `expected` is the probability times `count`, the number of starting particles, which is 1 by default. It may be any JSON number whose exact value is a whole number from 1 to 9223372036854775807, such as `4.71e8`. In the remainder, `below_cutoff` is what the cutoff dropped, `missing` is what the table lacks, and `missing_from` says whose decays those are. Numbers aren't rounded, so one may have hundreds of digits.
 
 ### Mirrors
 One request copies a particle's decays onto its antiparticle. This goes on from the table above:
@@ -100,9 +126,15 @@ An efficiency is the chance of detecting one copy of a particle, independently o
 - Invisible particles can make routes endless. A search that would have to follow one beyond 33 ends gets 422 `too_wide`, which a higher cutoff usually mends.
 
 ## What's proved
-The code around these rules is only tested: reading a request, loading and saving rows, and writing the reply, with its expected counts. Nothing is proved of a search that's refused as too wide.
+A proof covers every input, and not just the cases that a test tries. In short, these are proved:
+- The check on a new decay passes only if it conserves charge, and its parent's decays add up to at most 1.
+- A search lists every match and lookalike that reaches the cutoff, once, with its exact probability. Those, `other` and the remainder add up to exactly 1.
+- What a detector sees of each listed route is worked out exactly.
+- Mirroring plans to give the antiparticle the mirror of each decay, and to change nothing else.
 
-The rules use these terms:
+The code around those rules is only tested. That includes who may do what, reading a request, loading and saving rows, and writing the reply, with its expected counts. Nothing is proved of a search that's refused as too wide.
+
+The rest of this section says exactly what's proved, and what each proof supposes. It uses these terms:
 - A particle is *left whole* if it's stable, is named in `final` or `undecayed`, or is kept from decaying by the detector. That goes for every copy of it, and **no proof counts a route on which it decays**. So a search for `pi0 gamma gamma` counts `D0 -> pi0 [pi0 -> gamma gamma]` as `other`, and not in the remainder.
 - A *branch* is a route as far as it's been followed. Its *orderings* are the ways to get it by swapping identical particles.
 - A *true probability* is what comes of following every sequence of decays with no cutoff, until it ends, reaches a gap in the table or can no longer match or look alike. So a gap that's further down such a branch counts as `other`, and not as missing. The proofs about it suppose that no particle's decays add up to more than 1.
@@ -142,9 +174,10 @@ A request first works out a *plan* of what to add and change, and these are abou
 - A branch is counted as `other` only if it's neither a match nor a lookalike, and couldn't become one however the particles that aren't left whole go on to decay, even in ways that the table lacks.
 - A branch is dropped early only if it's under the cutoff with all of its orderings counted. With a cutoff of 0, `below_cutoff` is 0.
 
-In the code, a true probability is `chance` in src/search_spec.stet, and the chance of being detected is `chance_to_see` in src/detector_spec.stet. The lemmas are in src/proofs/, and cutoff.stet there begins with the argument for the cutoff.
+In the code, a true probability is `chance` in src/search_spec.stet, and the chance of being detected is `chance_to_see` in src/detector_spec.stet. The lemmas are in src/proofs/, and cutoff.stet there begins with the argument for the cutoff. The promise of what's counted as `other` rests on the lemma `other_stays_other`, and that of a route in another order on `reorderings_are_equal`.
 
 ## What's tested, or checked as it runs
+These aren't proved. `stet test --scripts` runs the tests, and `stet prove` checks the proofs above.
 - That a route's true probability is the product of its decays' probabilities, added up over its orderings, is tested against a plain model that writes out every ordering. Its generated tables have up to eight products in a decay, and 17 final particles. Those with invisible particles are smaller, and have no circles, which have examples of their own.
 - That the remainder covers all that the listed routes missed follows from the proofs above, but isn't a claim of its own. It's tested by hiding some of a table's decays from a search.
 - That a search within the limits gets an answer, that its lists are in order, and that `missing_from` names a particle once, are tested.
